@@ -1,0 +1,137 @@
+// How wikitext nests. A bar or a comma that's inside a link, a template, a comment or a footnote
+// belongs to that, and not to the text around it.
+
+// MediaWiki doesn't look for bars or braces inside these tags.
+const sealed_tags: List<Text> = [
+  "ref", "references", "nowiki", "pre", "math", "chem", "gallery", "imagemap", "mapframe",
+  "maplink", "poem", "score", "source", "syntaxhighlight", "templatedata", "timeline",
+]
+
+pub fn is_at(text: Str, at: Int, part: Str) -> Bool { text.bytes[at..].starts_with(part) }
+
+fn is_at_in_any_case(text: Str, at: Int, part: Str) -> Bool {
+  part.size <= text.size - at and text.bytes[at..at + part.size].equals_no_case_ascii(part)
+}
+
+// Returns the position just past the next `part`.
+fn past(text: Str, from: Int, part: Str) -> Int? {
+  from + (try text.bytes[from..].find_bytes(part)) + part.size
+}
+
+// A comment that's never closed runs to the end of the text, as it does in MediaWiki.
+fn comment_end(text: Str, at: Int) -> Int? {
+  if not is_at(text, at, "<!--") { return none }
+  past(text, at + 4, "-->") else text.size
+}
+
+fn is_tag_name_at(text: Str, at: Int, name: Str) -> Bool {
+  is_at_in_any_case(text, at, name)
+    and text.get(at + name.size) is some(' ' | '\t' | '\r' | '\n' | '/' | '>')
+}
+
+fn tag_end(text: Str, at: Int, name: Str) -> Int? {
+  if text[at] != '<' or not is_tag_name_at(text, at + 1, name) { return none }
+  var end = try past(text, at, ">")
+  if text[end - 2] == '/' { return end }
+
+  loop {
+    end = try past(text, end, "</")
+    if is_tag_name_at(text, end, name) { return past(text, end, ">") }
+  }
+}
+
+// Returns the end of the comment or sealed tag that starts here, if one does.
+pub fn sealed_end(text: Str, at: Int) -> Int? {
+  if text[at] != '<' { return none }
+  for name in sealed_tags {
+    if tag_end(text, at, name) is some(end) { return end }
+  }
+
+  comment_end(text, at)
+}
+
+table Bracket | open: Str | close: Str {
+  parameter   | `{{{`     | `}}}`
+  template    | `{{`      | `}}`
+  link        | "[["      | "]]"
+}
+
+fn bracket_at(text: Str, at: Int) -> Bracket? {
+  if text[at] is not ('{' | '[') { return none }
+  Bracket.all.first_where(bracket => is_at(text, at, bracket.open))
+}
+
+// Returns the end of the template or link that starts here, if one does and it's closed.
+pub fn group_end(text: Str, start: Int) -> Int? {
+  first = try bracket_at(text, start)
+  var unclosed: List<Bracket> = [first], at = start + first.open.size
+  while unclosed.last() is some(innermost) {
+    if at >= text.size { return none }
+    if is_at(text, at, innermost.close) {
+      at += innermost.close.size
+      _ = unclosed.pop()
+    } else if bracket_at(text, at) is some(bracket) {
+      at += bracket.open.size
+      unclosed.push(bracket)
+    } else {
+      at = sealed_end(text, at) else (at + 1)
+    }
+  }
+
+  at
+}
+
+fn next_at_top(text: Str, at: Int) -> Int {
+  sealed_end(text, at) else group_end(text, at) else (at + 1)
+}
+
+// Splits at each separator that isn't nested in anything.
+pub fn split(text: Str, separator: Str) -> List<Text> {
+  var parts = List<Text>(), start = 0, at = 0
+  while at < text.size and not separator.is_empty() {
+    if is_at(text, at, separator) {
+      parts.push(text[start..at])
+      at += separator.size
+      start = at
+    } else {
+      at = next_at_top(text, at)
+    }
+  }
+
+  parts.push(text[start..])
+  parts
+}
+
+// Returns the text without its comments, and what each of them says.
+pub fn take_comments(text: Str) -> (Text, List<Text>) {
+  var rest = "", comments = List<Text>(), start = 0, at = 0
+  while at < text.size {
+    if comment_end(text, at) is some(end) {
+      rest.add(text[start..at])
+      comments.push(text[at + 4..end].trim_suffix("-->").trim())
+      start = end
+    }
+
+    at = sealed_end(text, at) else (at + 1)
+  }
+
+  rest.add(text[start..])
+  (rest, comments)
+}
+
+// Separates a value from the footnotes and comments that follow it.
+pub fn cut_footnotes(value: Str) -> (Text, Text) {
+  var body_end = 0, at = 0
+  while at < value.size {
+    if (comment_end(value, at) else tag_end(value, at, "ref")) is some(end) {
+      at = end
+    } else if value[at].is_space() {
+      at += 1
+    } else {
+      at = next_at_top(value, at)
+      body_end = at
+    }
+  }
+
+  (value[..body_end], value[body_end..])
+}
