@@ -1,0 +1,146 @@
+// Finding a template's calls in an article, and reading their fields.
+import unicode
+import ./nesting { is_at }
+
+pub data Field { name: Text, value: Text }
+
+// One part of a call. Its value is empty if it holds nothing but comments. `notes` are the comments
+// that aren't in a filled-in value.
+data Part { field: Field, notes: List<Text> }
+
+fn raw_parts(source: Str) -> List<Text> {
+  nesting.split(source.trim_prefix(`{{`).trim_suffix(`}}`), "|")
+}
+
+pub fn is_filled_in(value: Str) -> Bool { not nesting.take_comments(value).0.is_blank() }
+
+fn read_part(raw_name: Str, raw_value: Str) -> Part {
+  (name, name_notes) = nesting.take_comments(raw_name)
+  if is_filled_in(raw_value) {
+    return Part { field: Field { name: name.trim(), value: raw_value.trim() }, notes: name_notes }
+  }
+
+  notes = name_notes + nesting.take_comments(raw_value).1
+  Part { field: Field { name: name.trim(), value: "" }, notes }
+}
+
+// A value with no name is known by its position, as it is in MediaWiki.
+fn read_parts(source: Str) -> List<Part> {
+  var parts = List<Part>(), unnamed = 0
+  for raw in raw_parts(source)[1..] {
+    sides = nesting.split(raw, "=")
+    if sides.size == 1 {
+      unnamed += 1
+      parts.push(read_part("{unnamed}", raw))
+    } else {
+      parts.push(read_part(sides[0], sides[1..].join("=")))
+    }
+  }
+
+  parts
+}
+
+// Every field that a call mentions, including the empty ones.
+pub fn all_fields(source: Str) -> List<Field> { read_parts(source).map(part => part.field) }
+
+pub fn filled_fields(source: Str) -> List<Field> {
+  all_fields(source).filter(field => not field.value.is_empty())
+}
+
+fn read_notes(source: Str) -> List<Text> {
+  var notes = nesting.take_comments(raw_parts(source)[0]).1
+  for part in read_parts(source) {
+    for note in part.notes { notes.push("{part.field.name}: {note}") }
+  }
+
+  notes
+}
+
+// Returns the name of the template whose braces open at `start`, even if they never close.
+pub fn name_at(text: Str, start: Int) -> Text {
+  var at = start + 2
+  while at < text.size and text[at] is not ('|' | '{' | '}') {
+    at = nesting.sealed_end(text, at) else (at + 1)
+  }
+
+  nesting.take_comments(text[start + 2..at]).0.trim()
+}
+
+// Two names mean the same template if they have the same key. MediaWiki ignores the namespace,
+// underscores, repeated spaces and the case of the first letter.
+pub fn name_key(name: Str) -> Text {
+  (namespace, rest) = name.cut(':')
+  bare = if namespace.trim().equals_no_case_ascii("template") { rest else name } else { name }
+  spaced = bare.replace("_", " ").words().list().join(" ")
+  first = spaced.first_chars(1)
+  unicode.lower(first) + spaced[first.size..]
+}
+
+// `lead` is the article's text between the previous call and this one, and `source` is the call
+// as it's written. `fields` has just those that are filled in.
+pub data Call { lead: Text, source: Text, fields: List<Field>, notes: List<Text> }
+
+// An article, cut at the calls of one template. It's tangled if one of those is never closed, or
+// is inside another.
+pub data Reading { calls: List<Call>, tail: Text, is_tangled: Bool }
+
+pub spec fn Reading.text(self) -> [u8] {
+  @calls.flat_map(call => call.lead.bytes + call.source.bytes) + @tail.bytes
+}
+
+fn call_starts(text: Str, names: [Text]) -> List<Int> {
+  keys = names.map(name => name_key(name))
+  var starts = List<Int>(), at = 0
+  while at < text.size {
+    if text[at] == '{' and is_at(text, at, `{{`) and keys.has(name_key(name_at(text, at))) {
+      starts.push(at)
+    }
+
+    at = nesting.sealed_end(text, at) else (at + 1)
+  }
+
+  starts
+}
+
+fn read_call(lead: Str, source: Str) -> Call {
+  Call { lead, source, fields: filled_fields(source), notes: read_notes(source) }
+}
+
+// Finds the calls of the template that goes by any of these names.
+pub fn read_article(text: Str, names: [Text]) -> Reading {
+  // Every byte of the article is in one of the pieces, in order.
+  claim result.text() == text.bytes
+
+  var calls = List<Call>(), done = 0, is_tangled = false
+  for start in call_starts(text, names) {
+    if start >= done and nesting.group_end(text, start) is some(end) {
+      calls.push(read_call(text[done..start], text[start..end]))
+      done = end
+    } else {
+      is_tangled = true
+    }
+  }
+
+  Reading { calls, tail: text[done..], is_tangled }
+}
+
+// Writes a call that has the same layout and notes as `original`.
+pub fn write_call(name: Str, fields: [Field], original: Call) -> Text {
+  notes = original.notes.map(note => "<!-- {note} -->")
+  if not original.source.has('\n') {
+    parts = fields.map(field => "|{field.name}={field.value}")
+    return `{{` + name + (notes + parts).join("") + `}}`
+  }
+
+  newline = if original.source.contains("\r\n") { "\r\n" } else { "\n" }
+  width = fields.map(field => field.name.char_count()).max() else 0
+  lines = notes + fields.map(field => "| {field.name.pad_end(width)} = {field.value}")
+  `{{` + name + newline + lines.map(line => line + newline).join("") + `}}`
+}
+
+// Whether a value would be read back as it is. A stray bar or bracket would spill out of its field.
+pub fn is_writable(value: Str) -> Bool {
+  source = `{{t|v=` + value + "\n" + `}}`
+  nesting.group_end(source, 0) == source.size
+    and filled_fields(source) == [Field { name: "v", value }]
+}
