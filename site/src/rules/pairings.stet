@@ -1,0 +1,130 @@
+// A pairing says where the values of some retiring fields go.
+import json { Json }
+import ./calls { Field }
+import ./nesting
+import ./units { Conversion, Unconvertible }
+
+// How several parts are written as one value.
+pub data Pattern { before: Text = "", between: Text, after: Text = "" }
+
+pub type Pairing =
+  | carry(source: Text, target: Text)
+  | convert(source: Text, target: Text, conversion: Conversion)
+  | split(source: Text, targets: List<Text>, pattern: Pattern)
+  | join(sources: List<Text>, target: Text, pattern: Pattern, needs_all: Bool)
+  | drop(source: Text)
+  | by_hand(source: Text)
+
+pub Pattern is Json
+pub Pairing is Json
+
+// Why a value needs repair.
+pub type Reason =
+  | unpaired
+  | left_by_choice
+  | unconvertible(Unconvertible)
+  | wrong_parts(wanted: Int)
+  | missing_part(source: Text)
+  | repeated
+  | unknown_target
+  | unwritable
+
+// What becomes of one filled-in value. One that's listed for repair remembers where it was headed.
+pub type Fate = carried(writes: List<Field>) | dropped | listed(reason: Reason, headed: List<Field>)
+
+pub fn headed_for(targets: [Text], value: Str) -> List<Field> {
+  targets.map(name => Field { name, value })
+}
+
+pub fn Pairing.sources(self) -> List<Text> {
+  match self {
+    :carry(source, _) | :convert(source, _, _) | :split(source, _, _) => [source]
+    :drop(source) | :by_hand(source) => [source]
+    :join(sources, _, _, _) => sources
+  }
+}
+
+pub fn Pairing.targets(self) -> List<Text> {
+  match self {
+    :carry(_, target) | :convert(_, target, _) | :join(_, target, _, _) => [target]
+    :split(_, targets, _) => targets
+    :drop(_) | :by_hand(_) => []
+  }
+}
+
+pub fn Pairing.covers(self, name: Str) -> Bool {
+  match self {
+    :carry(source, _) | :convert(source, _, _) | :split(source, _, _) => source == name
+    :drop(source) | :by_hand(source) => source == name
+    :join(sources, _, _, _) => sources.any(source => source == name)
+  }
+}
+
+pub fn Pairing.overlaps(self, other: Pairing) -> Bool {
+  @sources().any(source => other.covers(source))
+}
+
+// Returns none unless the value has this pattern, with something in each part. The spaces around
+// a separator are optional, unless it's a word or nothing but spaces.
+pub fn Pattern.parts_of(self, value: Str) -> List<Text>? {
+  inner = try (try value.strip_prefix(@before)).strip_suffix(@after)
+  is_word = @between.bytes.all(c => c is 'a'..='z' | 'A'..='Z' | ' ')
+  separator = if is_word { @between[..] } else { @between.trim() }
+  parts: List<Text> = nesting.split(inner, separator).map(part => "{part.trim()}")
+  if parts.all(part => calls.is_filled_in(part)) { parts } else { none }
+}
+
+fn convert_value(value: Str, target: Str, conversion: Conversion) -> Fate {
+  (body, footnotes) = nesting.cut_footnotes(value)
+  converted = conversion.apply(body) catch why {
+    return :listed(:unconvertible(why), [Field { name: target, value }])
+  }
+
+  :carried([Field { name: target, value: converted + footnotes }])
+}
+
+// Footnotes stay with the last part.
+fn split_value(value: Str, targets: [Text], pattern: Pattern) -> Fate {
+  (body, footnotes) = nesting.cut_footnotes(value)
+  var parts = pattern.parts_of(body) else []
+  if parts.is_empty() or parts.size != targets.size {
+    return :listed(:wrong_parts(targets.size), headed_for(targets, value))
+  }
+
+  parts[parts.size - 1].add(footnotes)
+  :carried(List.filled_by(parts.size, i => Field { name: targets[i], value: parts[i] }))
+}
+
+fn join_values(
+  fields: [Field],
+  sources: [Text],
+  target: Str,
+  pattern: Pattern,
+  needs_all: Bool,
+) -> Fate {
+  parts = sources.flat_map(source => fields.filter(field => field.name == source))
+  value = pattern.before + parts.map(part => part.value).join(pattern.between) + pattern.after
+  joined: List<Field> = [Field { name: target, value }]
+  missing = sources.first_where(source => not fields.any(field => field.name == source))
+  if needs_all and missing is some(source) { return :listed(:missing_part(source), joined) }
+  :carried(joined)
+}
+
+// `fields` are all of the call's, in which a join finds its other parts.
+pub fn Pairing.fate_of(self, value: Str, fields: [Field]) -> Fate {
+  claim (result is :dropped) == (self is :drop(_))
+  claim if result is :carried(writes) { not writes.is_empty() }
+  claim if self is :carry(_, target) {
+    result is :carried([write]) and write.name == target and write.value == value
+  }
+
+  match self {
+    :carry(_, target) => :carried([Field { name: target, value }])
+    :convert(_, target, conversion) => convert_value(value, target, conversion)
+    :split(_, targets, pattern) => split_value(value, targets, pattern)
+    :join(sources, target, pattern, needs_all) =>
+      join_values(fields, sources, target, pattern, needs_all)
+    :drop(_) => :dropped
+    :by_hand(_) => :listed(:left_by_choice, [])
+  }
+}
