@@ -1,8 +1,11 @@
 // Finding a template's calls in an article, and reading their fields.
+import json { Json }
 import unicode
 import ./nesting { is_at }
 
 pub data Field { name: Text, value: Text }
+
+pub Field is Json
 
 // One part of a call. Its value is empty if it holds nothing but comments. `notes` are the comments
 // that aren't in a filled-in value.

@@ -102,7 +102,8 @@ fn join_values(
   pattern: Pattern,
   needs_all: Bool,
 ) -> Fate {
-  parts = sources.flat_map(source => fields.filter(field => field.name == source))
+  parts: List<Field> =
+    sources.filter_map(source => fields.first_where(field => field.name == source))
   value = pattern.before + parts.map(part => part.value).join(pattern.between) + pattern.after
   joined: List<Field> = [Field { name: target, value }]
   missing = sources.first_where(source => not fields.any(field => field.name == source))

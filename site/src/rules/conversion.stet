@@ -1,0 +1,124 @@
+// Converts an article. The claims here are the three rules of SPEC.md.
+import ./calls { Call, Field, Reading }
+import ./ledger { Entry, Fix }
+import ./nesting
+import ./plan { Plan }
+import ./templates { Template }
+
+// `text` is the new call, or none if it can't be written.
+pub data Rewrite { entries: List<Entry>, text: Text? }
+
+// `text` is the new article, or none if its conversion is stopped.
+pub data Outcome { rewrites: List<Rewrite>, text: Text? }
+
+// Each field is written once, in the kept template's order.
+fn fields_to_write(entries: [Entry], kept_fields: [Text]) -> List<Field> {
+  claim every entry in entries {
+    if entry.fate is :carried(writes) and every other in entries { ledger.agree(entry, other) } {
+      every write in writes {
+        if kept_fields.has(write.name) { result.has(write) }
+      }
+    }
+  }
+
+  kept_fields.filter_map(name => carried_to(name, entries))
+}
+
+fn carried_to(name: Str, entries: [Entry]) -> Field? {
+  for entry in entries {
+    :carried(writes) = entry.fate else continue
+    if writes.first_where(write => write.name == name) is some(write) { return write }
+  }
+
+  none
+}
+
+fn new_call(call: Call, entries: [Entry], kept: Template) -> Text? {
+  if entries.any(entry => ledger.clash_of(entry, entries) is not none) { return none }
+  fields = fields_to_write(entries, kept.fields)
+  text = calls.write_call(kept.name(), fields, call)
+
+  // Two values that are harmless alone can swallow what's between them, as an opening and a
+  // closing tag do. So the call is read back before it's trusted.
+  if nesting.group_end(text, 0) != text.size or calls.filled_fields(text) != fields { return none }
+  text
+}
+
+// Each filled-in value has an entry. It's only dropped if an editor said so, and if it's carried,
+// it can be read back from the new call.
+pub spec fn is_accounted_for(
+  rewrite: Rewrite,
+  call: Call,
+  index: Int,
+  plan: Plan,
+  fixes: [Fix],
+) -> Bool {
+  rewrite.entries.map(entry => entry.field) == call.fields and every entry in rewrite.entries {
+    match entry.fate {
+      :dropped => ledger.is_told_to_drop(entry.field, index, plan, fixes)
+      :carried(writes) => not writes.is_empty() and every write in writes {
+        if rewrite.text is some(text) { calls.filled_fields(text).has(write) }
+      }
+      :listed(_, _) => true
+    }
+  }
+}
+
+pub spec fn has_no_clash(entries: [Entry]) -> Bool {
+  every a in entries {
+    every b in entries { ledger.agree(a, b) }
+  }
+}
+
+fn rewrite_call(call: Call, index: Int, plan: Plan, fixes: [Fix], kept: Template) -> Rewrite {
+  claim is_accounted_for(result, call, index, plan, fixes)
+  claim result.text is none or has_no_clash(result.entries)
+
+  entries = ledger.account(call.fields, index, plan, fixes, kept.fields)
+  Rewrite { text: new_call(call, entries, kept), entries }
+}
+
+// The article, with other text in place of each call.
+pub spec fn with_new_calls(reading: Reading, rewrites: [Rewrite]) -> [u8] {
+  pieces = range_list(0, rewrites.size).flat_map(i => {
+    reading.calls[i].lead.bytes + (rewrites[i].text else "").bytes
+  })
+
+  pieces + reading.tail.bytes
+}
+
+fn assemble(reading: Reading, rewrites: [Rewrite]) -> Text? {
+  require rewrites.size == reading.calls.size
+  claim (result is not none) == every rewrite in rewrites { rewrite.text is not none }
+  claim if result is some(text) { text.bytes == with_new_calls(reading, rewrites) }
+
+  var text = ""
+  for i, rewrite in rewrites {
+    text.add(reading.calls[i].lead)
+    text.add(try rewrite.text)
+  }
+
+  text + reading.tail
+}
+
+pub fn convert(reading: Reading, plan: Plan, fixes: [Fix], kept: Template) -> Outcome {
+  // No filled-in value disappears silently.
+  claim result.rewrites.size == reading.calls.size
+  claim every i, rewrite in result.rewrites {
+    is_accounted_for(rewrite, reading.calls[i], i, plan, fixes)
+  }
+
+  // Two different values that are headed for one field stop the whole article.
+  claim every rewrite in result.rewrites {
+    result.text is none or (has_no_clash(rewrite.entries) and rewrite.text is not none)
+  }
+
+  // Text outside the calls stays exactly as it was.
+  claim if result.text is some(text) { text.bytes == with_new_calls(reading, result.rewrites) }
+
+  var rewrites = List<Rewrite>()
+  for i, call in reading.calls { rewrites.push(rewrite_call(call, i, plan, fixes, kept)) }
+
+  text = if reading.is_tangled { none } else { assemble(reading, rewrites) }
+  Outcome { rewrites, text }
+}

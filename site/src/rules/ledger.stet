@@ -1,0 +1,126 @@
+// Accounts for each filled-in value of a call, and finds those that compete for one field.
+import json { Json }
+import ./calls { Field }
+import ./pairings { Fate, Pairing }
+import ./plan { Plan }
+
+pub type Remedy = place(List<Field>) | drop
+
+// An editor's decision about one value in one of an article's calls. It names the value as well as
+// the field, so it lapses if the article changes.
+pub data Fix { call: Int, field: Field, remedy: Remedy }
+
+pub Remedy is Json
+pub Fix is Json
+
+pub data Entry { field: Field, fate: Fate }
+
+pub fn Entry.headed(self) -> [Field] {
+  match @fate {
+    :carried(fields) | :listed(_, fields) => fields
+    :dropped => []
+  }
+}
+
+pub fn fix_for(fixes: [Fix], call: Int, field: Field) -> read Fix? {
+  fixes.first_where(fix => fix.call == call and fix.field == field)
+}
+
+pub spec fn is_told_to_drop(field: Field, call: Int, plan: Plan, fixes: [Fix]) -> Bool {
+  plan.pairings.has(:drop(field.name)) or fixes.has(Fix { call, field, remedy: :drop })
+}
+
+// A value that's written to a field which the kept template lacks would never be shown.
+fn vetted(take fate: Fate, kept_fields: [Text]) -> Fate {
+  :carried(writes) = fate else return fate
+  if not writes.all(write => kept_fields.has(write.name)) {
+    return :listed(:unknown_target, writes)
+  }
+
+  if writes.is_empty() or not writes.all(write => calls.is_writable(write.value)) {
+    return :listed(:unwritable, writes)
+  }
+
+  fate
+}
+
+// `unfixed` has the call's values that nobody has dealt with by hand.
+pub fn paired_fate(field: Field, unfixed: [Field], pairing: Pairing, kept_fields: [Text]) -> Fate {
+  claim if result is :dropped { pairing is :drop(_) }
+  claim if result is :carried(writes) {
+    not writes.is_empty() and every write in writes { kept_fields.has(write.name) }
+  }
+
+  is_repeated = unfixed.any(other => other.name == field.name and other.value != field.value)
+  if is_repeated and not pairing.targets().is_empty() {
+    return :listed(:repeated, pairings.headed_for(pairing.targets(), field.value))
+  }
+
+  vetted(pairing.fate_of(field.value, unfixed), kept_fields)
+}
+
+pub fn unfixed_fields(fields: [Field], call: Int, fixes: [Fix]) -> List<Field> {
+  fields.filter(field => fix_for(fixes, call, field) is none)
+}
+
+pub fn account(
+  fields: [Field],
+  call: Int,
+  plan: Plan,
+  fixes: [Fix],
+  kept_fields: [Text],
+) -> List<Entry> {
+  claim result.map(entry => entry.field) == fields
+  claim every entry in result {
+    if entry.fate is :dropped { is_told_to_drop(entry.field, call, plan, fixes) }
+  }
+
+  claim every entry in result {
+    if entry.fate is :carried(writes) {
+      not writes.is_empty() and every write in writes { kept_fields.has(write.name) }
+    }
+  }
+
+  unfixed = unfixed_fields(fields, call, fixes)
+  var entries = List<Entry>()
+  for field in fields {
+    fate: Fate = if fix_for(fixes, call, field) is some(fix) {
+      match fix.remedy {
+        :place(writes) => vetted(:carried(writes), kept_fields)
+        :drop => :dropped
+      }
+    } else if plan.pairing_for(field.name) is some(pairing) {
+      paired_fate(field, unfixed, pairing, kept_fields)
+    } else {
+      :listed(:unpaired, [])
+    }
+
+    entries.push(Entry { field, fate })
+  }
+
+  entries
+}
+
+// A different `value`, from the retiring field `source`, is headed for `target` too.
+pub data Clash { target: Text, source: Text, value: Text }
+
+pub fn clash_of(entry: Entry, entries: [Entry]) -> Clash? {
+  claim (result is none) == every other in entries { agree(entry, other) }
+
+  for other in entries {
+    for theirs in other.headed() {
+      if entry.headed().any(ours => ours.name == theirs.name and ours.value != theirs.value) {
+        return Clash { target: theirs.name, source: other.field.name, value: theirs.value }
+      }
+    }
+  }
+
+  none
+}
+
+// Wherever these two are headed for the same field, they have the same value.
+pub spec fn agree(a: Entry, b: Entry) -> Bool {
+  every theirs in b.headed() {
+    every ours in a.headed() { ours.name != theirs.name or ours.value == theirs.value }
+  }
+}

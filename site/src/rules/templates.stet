@@ -1,0 +1,69 @@
+// A template's names and fields, read from what an editor pastes.
+import json { Json }
+import ./calls
+import ./nesting
+
+// `names` has the template's name and then its redirects, with commas between them. `listing` is a
+// blank call, as a template's documentation gives it, or a plain list of fields.
+pub data Pasted { names: Text = "", listing: Text = "" }
+
+pub Pasted is Json
+
+pub data Template { names: List<Text>, fields: List<Text> }
+
+pub fn Template.name(self) -> Str { @names.first() else "" }
+
+pub fn Template.is_complete(self) -> Bool { not @names.is_empty() and not @fields.is_empty() }
+
+fn tidy(names: [Text]) -> List<Text> {
+  var kept = List<Text>()
+  for name in names {
+    if not name.is_blank() and not kept.has(name.trim()) { kept.push(name.trim()) }
+  }
+
+  kept
+}
+
+fn blank_call(listing: Str) -> Str? {
+  start = try listing.find_bytes(`{{`)
+
+  // A template that follows an equals sign is a field's sample value.
+  if listing[..start].lines().any(line => line.has('=') and not line.starts_with("<")) {
+    return none
+  }
+
+  listing[start..nesting.group_end(listing, start) else listing.size]
+}
+
+fn listed_fields(listing: Str) -> List<Text> {
+  lines = nesting.split(nesting.take_comments(listing).0, "\n")
+  parts = lines.flat_map(line => nesting.split(line.trim().trim_prefix("*"), "|"))
+  parts.flat_map(part => nesting.split(part.cut('=').0, ","))
+}
+
+pub fn Pasted.template(self) -> Template {
+  typed = nesting.split(@names.replace(`{{`, "").replace(`}}`, ""), ",")
+  names: List<Text> = typed.map(name => "{name.trim().trim_prefix("Template:")}")
+  source = blank_call(@listing)
+    else return Template { names: tidy(names), fields: tidy(listed_fields(@listing)) }
+
+  // In a blank call, a bare word is a field's name and not an unnamed value.
+  fields = listed_fields(nesting.split(source[2..].trim_suffix(`}}`), "|")[1..].join("\n"))
+  Template { names: tidy(names + [calls.name_at(source, 0)]), fields: tidy(fields) }
+}
+
+test "a blank call gives both the name and the fields" {
+  listing = "<pre style=x>\{\{Lake\n| name = \{\{PAGENAME}} <!-- a, b | c -->\n| depth = 1, 2\n| name\n}}</pre>"
+  expect Pasted { listing }.template() == Template { names: ["Lake"], fields: ["name", "depth"] }
+}
+
+test "a plain list can be written in several ways" {
+  listing = each(
+    "name, max depth",
+    "name\r\n\r\nmax depth\r\n",
+    "* name\n* max depth",
+    "| name = \{\{a|b}}\n| max depth =",
+  )
+  template = Pasted { names: `{{Lake}}, Template:Loch,`, listing }.template()
+  expect template == Template { names: ["Lake", "Loch"], fields: ["name", "max depth"] }
+}
