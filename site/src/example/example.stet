@@ -1,0 +1,22 @@
+// The merge that the page opens with. Its lakes are real, but their figures are only illustrative.
+import ../rules/importing
+import ../rules/merge { Merge }
+import ../rules/templates { Pasted }
+
+const retiring: Str = embed "retiring.wiki"
+const kept: Str = embed "kept.wiki"
+const articles: Str = embed "articles.wiki"
+
+pub fn lakes() -> Merge {
+  var example = Merge {
+    retiring: Pasted { listing: retiring },
+    kept: Pasted { listing: kept },
+    is_example: true,
+  }
+
+  _ = example.add_articles(importing.read_pages(articles, ""))
+  example
+}
+
+expect lakes().articles.size == 16
+expect lakes().obstacle() is none

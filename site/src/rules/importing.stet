@@ -1,0 +1,105 @@
+// Reads the articles in a paste or a file.
+
+// The title is empty if nothing gives one.
+pub data Page { title: Text, text: Text }
+
+fn between(text: Str, open: Str, close: Str) -> Str? {
+  from text
+
+  (inside, after) = (try text.cut_text(open).1).cut_text(close)
+  if after is none { none } else { inside }
+}
+
+fn entity_text(name: Str) -> Text? {
+  match name {
+    "lt" => "<"
+    "gt" => ">"
+    "amp" => "&"
+    "quot" => "\""
+    "apos" => "'"
+    else => {
+      digits = try name.strip_prefix("#")
+      code = try if digits.strip_prefix("x") is some(hex) {
+        hex.parse_digits(16)
+      } else {
+        digits.parse_digits(10)
+      }
+
+      "{try Char.of(code)}"
+    }
+  }
+}
+
+fn unescape(xml: Str) -> Text {
+  parts = xml.split('&').list()
+  var text = "{parts[0]}"
+  for part in parts[1..] {
+    if part.cut(';') is (name, some(rest)) and entity_text(name) is some(meaning) {
+      text.add(meaning + rest)
+    } else {
+      text.add("&{part}")
+    }
+  }
+
+  text
+}
+
+// An export lists a page's revisions from the oldest to the newest.
+fn exported_page(xml: Str) -> Page {
+  element = xml.cut_last_text("<text").1 else ""
+  Page {
+    title: unescape(between(xml, "<title>", "</title>") else ""),
+    text: unescape(between(element, ">", "</text>") else ""),
+  }
+}
+
+fn marker_title(line: Str) -> Str? {
+  (try (try line.trim().strip_prefix("<!-- article:")).strip_suffix("-->")).trim()
+}
+
+fn marked_pages(text: Str, title: Str) -> List<Page> {
+  var pages: List<Page> = [Page { title, text: "" }]
+  for line in text.split_inclusive('\n') {
+    if marker_title(line) is some(next_title) {
+      pages.push(Page { title: next_title, text: "" })
+    } else {
+      pages[pages.size - 1].text.add(line)
+    }
+  }
+
+  pages
+}
+
+// The text is one article, several that each follow a line such as <!-- article: Loch Ness -->, or
+// the XML from a wiki's Special:Export. An article with no title is named by its first bold words.
+pub fn read_pages(text: Str, title: Str) -> List<Page> {
+  is_export = text.trim().starts_with("<mediawiki") or text.starts_with("<?xml")
+  var pages = if is_export {
+    text.split_text("<page>")[1..].map(xml => exported_page(xml))
+  } else {
+    marked_pages(text, title.trim())
+  }
+
+  pages.retain(page => not page.text.is_blank())
+  for edit page in pages {
+    if page.title.is_empty() { page.title = copy (between(page.text, "'''", "'''") else "") }
+  }
+
+  pages
+}
+
+expect read_pages(" a\r\n\r\n", "T") == [Page { title: "T", text: " a\r\n\r\n" }]
+expect read_pages("The '''Dead Sea''' is", "")[0].title == "Dead Sea"
+expect read_pages(" \n", "T").is_empty()
+
+expect read_pages("<!-- article: A -->\r\none\n<!-- article: B -->\ntwo", "")
+  == [Page { title: "A", text: "one\n" }, Page { title: "B", text: "two" }]
+
+test "an export gives the newest text of each page" {
+  xml = """
+    <mediawiki><page><title>A &amp; B</title><text>old</text>
+    <text bytes="9">&lt;ref&gt;&amp;nbsp;&#39;&#xe9;</text></page>
+    <page><title>Empty</title><text bytes="0" /></page></mediawiki>
+    """
+  expect read_pages(xml, "") == [Page { title: "A & B", text: "<ref>&nbsp;'é" }]
+}

@@ -1,0 +1,117 @@
+// All that the editors have pasted and decided. Everything else is worked out from this.
+import json { Json }
+import ./calls { Field }
+import ./importing { Page }
+import ./ledger { Fix }
+import ./plan { Plan }
+import ./templates { Pasted }
+
+pub data Article { key id: Int, title: Text, text: Text }
+
+pub data ArticleFix { article: Int, fix: Fix }
+
+pub data Merge {
+  retiring: Pasted = Pasted {},
+  kept: Pasted = Pasted {},
+  articles: List<Article> = [],
+  plan: Plan = Plan(),
+  fixes: List<ArticleFix> = [],
+  next_id: Int = 1,
+  is_example: Bool = false,
+}
+
+pub Article is Json
+pub ArticleFix is Json
+pub Merge is Json
+
+// Says what has to be pasted or changed before there's anything to pair.
+pub fn Merge.obstacle(self) -> Str? {
+  (retiring, kept) = (@retiring.template(), @kept.template())
+  if not retiring.is_complete() { return "The retiring template needs a name and some fields." }
+  if not kept.is_complete() { return "The kept template needs a name and some fields." }
+  kept_keys = kept.names.map(name => calls.name_key(name))
+  if retiring.names.any(name => kept_keys.has(calls.name_key(name))) {
+    return "The two templates need different names."
+  }
+
+  none
+}
+
+// Returns how many were added. An article that's already here, word for word, is skipped.
+pub fn Merge.add_articles(edit self, pages: [Page]) -> Int {
+  before = @articles.size
+  for page in pages {
+    is_here = @articles.any(article => {
+      article.text == page.text and (page.title.is_empty() or article.title.starts_with(page.title))
+    })
+
+    if is_here { continue }
+    @articles.push(Article {
+      id: @next_id,
+      title: @free_title(page.title, @next_id),
+      text: page.text,
+    })
+
+    @next_id += 1
+  }
+
+  @articles.size - before
+}
+
+// Titles are kept apart by a number, since the repair list names articles by them.
+fn Merge.free_title(self, wanted: Str, id: Int) -> Text {
+  base = if wanted.is_blank() { "Untitled" } else { wanted.trim() }
+  var title = "{base}", number = 1
+  while @articles.any(article => article.title == title and article.id != id) {
+    number += 1
+    title = "{base} ({number})"
+  }
+
+  title
+}
+
+pub fn Merge.revise_article(edit self, id: Int, page: Page) {
+  at = @articles.find_where(article => article.id == id) else return
+  @articles[at] = Article { id, title: @free_title(page.title, id), text: page.text }
+}
+
+pub fn Merge.remove_article(edit self, id: Int) {
+  @articles.retain(article => article.id != id)
+  @fixes.retain(saved => saved.article != id)
+}
+
+pub fn Merge.fixes_for(self, article: Int) -> List<Fix> {
+  @fixes.filter(saved => saved.article == article).map(saved => saved.fix)
+}
+
+pub fn Merge.remove_fix(edit self, article: Int, call: Int, field: Field) {
+  @fixes.retain(
+    saved => saved.article != article or saved.fix.call != call or saved.fix.field != field
+  )
+}
+
+pub fn Merge.set_fix(edit self, article: Int, take fix: Fix) {
+  @remove_fix(article, fix.call, fix.field)
+  @fixes.push(ArticleFix { article, fix })
+}
+
+test "a repeated paste is skipped, and another article with the same title is numbered" {
+  var merge = Merge {}
+  pages = [
+    Page { title: "A", text: "1" },
+    Page { title: "A", text: "2" },
+    Page { title: "", text: "3" },
+  ]
+  expect merge.add_articles(pages) == 3
+  expect merge.add_articles(pages) == 0
+  expect merge.articles.map(article => article.title) == ["A", "A (2)", "Untitled"]
+}
+
+test "a template can't be merged into itself" {
+  merge = Merge {
+    retiring: Pasted { listing: `{{Lake|a=}}` },
+    kept: Pasted { listing: `{{lake|b=}}` },
+  }
+
+  expect merge.obstacle() == "The two templates need different names."
+}
