@@ -1,0 +1,130 @@
+// What a merge does to its sample articles, value by value.
+import ./calls { Call, Reading }
+import ./conversion { Outcome }
+import ./ledger { Clash, Entry, Fix }
+import ./merge { Article, Merge }
+import ./templates { Template }
+
+// `reading` is cut at the retiring template's calls. The kept one's only serve as examples.
+pub data Sample { key id: Int, title: Text, reading: Reading, kept_calls: List<Call> }
+
+pub fn Sample.uses_retiring(self) -> Bool { not @reading.calls.is_empty() or @reading.is_tangled }
+
+pub fn read_samples(articles: [Article], retiring: Template, kept: Template) -> List<Sample> {
+  articles.map(article => Sample {
+    id: article.id,
+    title: article.title,
+    reading: calls.read_article(article.text, retiring.names),
+    kept_calls: calls.read_article(article.text, kept.names).calls,
+  })
+}
+
+// One filled-in value of an article. `call` counts from 0.
+pub data Item { call: Int, entry: Entry, clash: Clash? }
+
+pub fn Item.needs_repair(self) -> Bool { @clash is not none or @entry.fate is :listed(_, _) }
+
+fn call_items(call: Int, entries: [Entry]) -> List<Item> {
+  claim result.map(item => item.entry) == entries
+
+  entries.map(entry => Item { call, entry, clash: ledger.clash_of(entry, entries) })
+}
+
+fn items_of(outcome: Outcome) -> List<Item> {
+  claim result.map(item => item.entry) == outcome.rewrites.flat_map(rewrite => rewrite.entries)
+
+  var items = List<Item>()
+  for call, rewrite in outcome.rewrites {
+    invariant items.map(item => item.entry)
+      == outcome.rewrites[..call].flat_map(done => done.entries)
+
+    items.append(call_items(call, rewrite.entries))
+  }
+
+  items
+}
+
+pub type Converted {
+  pub readonly key id: Int,
+  pub readonly title: Text,
+  pub readonly outcome: Outcome,
+  pub readonly items: List<Item>,
+  pub readonly fixes: List<Fix>,
+}
+  // The page is told of every value that the conversion accounted for.
+  claim @items.map(item => item.entry) == @outcome.rewrites.flat_map(rewrite => rewrite.entries)
+
+pub fn convert_all(samples: [Sample], merge: Merge) -> List<Converted> {
+  kept = merge.kept.template()
+  var all = List<Converted>()
+  for sample in samples {
+    if not sample.uses_retiring() { continue }
+    fixes = merge.fixes_for(sample.id)
+    outcome = conversion.convert(sample.reading, merge.plan, fixes, kept)
+    all.push(Converted {
+      id: sample.id,
+      title: sample.title,
+      items: items_of(outcome),
+      outcome,
+      fixes,
+    })
+  }
+
+  all
+}
+
+pub fn Converted.repairs(self) -> List<Item> {
+  claim every item in @items {
+    result.has(item) == (item.entry.fate is :listed(_, _) or item.clash is not none)
+  }
+
+  @items.filter(item => item.needs_repair())
+}
+
+pub fn Converted.is_stopped(self) -> Bool { @outcome.text is none }
+
+// Whether it's stopped by its markup, which no decision about a value is sure to mend.
+pub fn Converted.is_garbled(self) -> Bool {
+  @is_stopped() and @items.all(item => item.clash is none)
+}
+
+pub fn Converted.is_fixed(self, item: Item) -> Bool {
+  ledger.fix_for(@fixes, item.call, item.entry.field) is not none
+}
+
+pub table Status | label: Str {
+  ready          | "Ready"
+  incomplete     | "Needs repair"
+  stopped        | "Stopped"
+}
+
+pub fn Converted.status(self) -> Status {
+  if @is_stopped() { return :stopped }
+  if @items.any(item => item.needs_repair()) { :incomplete } else { :ready }
+}
+
+// A value is held if nothing is wrong with it, but its article is stopped.
+pub table Standing | label: Str {
+  carried          | "Carried over"
+  dropped          | "Dropped"
+  listed           | "To repair"
+  held             | "Held by a stop"
+  waiting          | "Not paired yet"
+}
+
+pub fn Converted.standing(self, item: Item) -> Standing {
+  claim (result is :listed | :waiting) == item.needs_repair()
+
+  if item.clash is not none { return :listed }
+  match item.entry.fate {
+    :listed(:unpaired, _) => :waiting
+    :listed(_, _) => :listed
+    :carried(_) | :dropped if @is_stopped() => :held
+    :carried(_) => :carried
+    :dropped => :dropped
+  }
+}
+
+pub fn count_values(all: [Converted], standing: Standing) -> Int {
+  all.sum(article => article.items.count(item => article.standing(item) == standing))
+}

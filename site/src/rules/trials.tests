@@ -1,0 +1,93 @@
+import ./importing { Page }
+import ./ledger { Fix }
+import ./merge { Merge }
+import ./pairings { Pattern }
+import ./report { Standing }
+import ./templates { Pasted }
+
+fn merge_of(texts: [Text]) -> Merge {
+  var made = Merge {
+    retiring: Pasted { listing: `{{Old|a|b|c}}` },
+    kept: Pasted { listing: `{{New|a|b|c}}` },
+  }
+
+  _ = made.add_articles(texts.map(text => Page { title: "", text }))
+  made
+}
+
+fn convert(given: Merge) -> List<Converted> {
+  samples = report.read_samples(given.articles, given.retiring.template(), given.kept.template())
+  report.convert_all(samples, given)
+}
+
+test "each value and each article is counted once" {
+  var given = merge_of([
+    `{{Old|a=1|c=1}}`,
+    `{{Old|a=1|x=1|y=1|z=1}}`,
+    `{{Old|a=1|b=2|c=3}}`,
+    `{{Old|a=`,
+    `{{New|a=1}}`,
+  ])
+  given.plan.approve(:carry("a", "a"))
+  given.plan.approve(:carry("b", "a"))
+  given.plan.approve(:drop("c"))
+  all = convert(given)
+  expect all.map(article => article.status()) == [:ready, :incomplete, :stopped, :stopped]
+  expect all.map(article => article.is_garbled()) == [false, false, false, true]
+  expect Standing.all.map(standing => report.count_values(all, standing)) == [2, 1, 2, 1, 3]
+}
+
+test "a trial gives each article's verdict" {
+  var given = merge_of([`{{Old|c=1}}`, `{{Old|a=1,2|b=2}}`, `{{Old|a=1}}`, `{{Old|a=1,2|b=3}}`])
+  given.plan.approve(:carry("b", "b"))
+  pairing = Pairing.split("a", ["a", "b"], Pattern { between: "," })
+  trials = try_on_all(pairing, convert(given), given.plan, ["a", "b"])
+  expect trials.map(trial => trial.verdict) == [:unused, :kept, :lost, :clash]
+}
+
+type Name = a | b | c
+type Step = carry(Name, Name) | split(Name) | join(Name, Name, Name, Bool) | drop(Name)
+
+table Value | text: Str {
+  one       | "1"
+  two       | "2"
+  pair      | "1,2"
+}
+
+fn Step.pairing(self) -> Pairing {
+  commas = Pattern { between: "," }
+  match self {
+    :carry(from, to) => :carry(from.name, to.name)
+    :split(from) => :split(from.name, ["a", "b"], commas)
+    :join(first, second, to, needs_all) =>
+      :join([first.name, second.name], to.name, commas, needs_all)
+    :drop(from) => :drop(from.name)
+  }
+}
+
+test "a trial foretells what approving does" (
+  filled: List<(Name, Value)>,
+  approved: List<Step>,
+  tried: Step,
+  placed: (Name, Name)?,
+) {
+  written = filled.map(((name, value)) => "|{name.name}={value.text}").join("")
+  var given = merge_of(["\{\{Old{written}}}"])
+  for step in approved { given.plan.approve(step.pairing()) }
+
+  if placed is some((from, to)) {
+    remedy = ledger.Remedy.place([Field { name: to.name, value: "2" }])
+    given.set_fix(1, Fix { call: 0, field: Field { name: from.name, value: "1" }, remedy })
+  }
+
+  pairing = tried.pairing()
+  foretold = try_on_all(pairing, convert(given), given.plan, ["a", "b", "c"])[0].items
+  given.plan.approve(pairing)
+  real = convert(given)[0].items.filter(item => pairing.covers(item.entry.field.name))
+  expect foretold.size == real.size
+  for item in real {
+    expect foretold.any(
+      told => told.entry == item.entry and (told.clash is none) == (item.clash is none)
+    )
+  }
+}
