@@ -1,6 +1,5 @@
 // Proposes pairings. These are only guesses, and none takes effect until it's approved.
 import ../rules/pairings { Pairing }
-import ../rules/plan { Plan }
 import ../rules/report { Sample }
 import ../rules/templates { Template }
 import ../rules/units { Conversion }
@@ -97,33 +96,4 @@ pub fn Study.propose(self) -> List<Proposal> {
   }
 
   made
-}
-
-pub type Stage = unmatched | proposed | approved
-
-// A line of the editors' agenda, which is known by the first retiring field that it covers.
-pub data Row { key field: Text, pairing: Pairing, stage: Stage, reasons: List<Text> }
-
-// Gives each retiring field its approved pairing, or else its proposal, or else an empty place.
-pub fn agenda(fields: [Text], proposed: [Proposal], plan: Plan) -> List<Row> {
-  open = proposed.filter(it => not plan.pairings.any(approved => it.pairing.overlaps(approved)))
-  var rows = List<Row>()
-  for field in fields {
-    if rows.any(row => row.pairing.covers(field)) { continue }
-    if plan.pairing_for(field) is some(pairing) {
-      reasons = proposed.first_where(it => it.pairing == pairing)?.reasons else []
-      rows.push(Row { field, pairing, stage: :approved, reasons })
-    } else if open.first_where(it => it.pairing.covers(field)) is some(proposal) {
-      rows.push(Row {
-        field,
-        pairing: proposal.pairing,
-        stage: :proposed,
-        reasons: proposal.reasons,
-      })
-    } else {
-      rows.push(Row { field, pairing: :by_hand(field), stage: :unmatched, reasons: [] })
-    }
-  }
-
-  rows
 }

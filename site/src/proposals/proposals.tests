@@ -68,11 +68,3 @@ test "nothing is proposed that would change what a value means" {
   expect propose("area, catchment_area", "area") == [:carry("area", "area")]
   expect propose("size", "length, width", text: `{{Old|size=6 × 5 mi}}`) == []
 }
-
-test "the agenda keeps a field whose proposed partner was decided alone" {
-  var plan = Plan()
-  plan.approve(:drop("b"))
-  join = Proposal { pairing: :join(["a", "b"], "c", commas, false), reasons: [] }
-  expect agenda(["a", "b"], [join], Plan()).map(row => row.stage) == [:proposed]
-  expect agenda(["a", "b"], [join], plan).map(row => row.stage) == [:unmatched, :approved]
-}

@@ -1,0 +1,66 @@
+// The page's state: the saved merge, what follows from it, and the ways to change it.
+import storage
+import extra/undo
+import ./example/example
+import ./proposals/proposals
+import ./proposals/agenda { Line }
+import ./rules/merge { Merge }
+import ./rules/pairings { Pairing }
+import ./rules/report
+import ./rules/trials { Trial }
+
+var history = undo.History<Merge>.new(max_steps: 100)
+
+live saved = storage.slot("merge", example.lakes(), on.outside_change: @history.clear())
+
+pub live current = @saved.value
+
+// Each of these is only worked out again when what it reads has changed. So approving a pairing
+// doesn't parse the articles again.
+pub live articles = @current.articles
+pub live retiring = @current.retiring.template()
+pub live kept = @current.kept.template()
+pub live samples = report.read_samples(@articles, @retiring, @kept)
+pub live study = proposals.study(@samples, @retiring, @kept)
+pub live source_fields = @study.sources.map(profile => profile.name)
+live proposed = @study.propose()
+pub live converted = report.convert_all(@samples, @current)
+
+pub live lines = agenda.rows(@source_fields, @proposed, @current.plan)
+  .map(row => Line { row, trials: try_pairing(row.pairing) })
+
+pub live harmless = agenda.harmless(@lines)
+
+pub live can_undo = @history.can_undo()
+pub live can_redo = @history.can_redo()
+
+pub fn try_pairing(pairing: Pairing) -> List<Trial> {
+  trials.try_on_all(pairing, @converted, @current.plan, @kept.fields)
+}
+
+fn change(make_change: fn(edit Merge)) {
+  var next = copy @current
+  @history.change(edit next, make_change)
+  @saved.set(next)
+}
+
+pub fn step_back() {
+  var next = copy @current
+  if @history.undo(edit next) { @saved.set(next) }
+}
+
+pub fn step_forward() {
+  var next = copy @current
+  if @history.redo(edit next) { @saved.set(next) }
+}
+
+pub fn approve(pairing: Pairing) { change(it => it.plan.approve(pairing)) }
+
+pub fn withdraw(pairing: Pairing) { change(it => it.plan.withdraw(pairing)) }
+
+pub fn approve_harmless() {
+  pairings = copy @harmless
+  change(it => {
+    for pairing in pairings { it.plan.approve(pairing) }
+  })
+}

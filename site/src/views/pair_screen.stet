@@ -1,0 +1,110 @@
+// The screen on which editors review each pairing.
+import icons { Icon }
+import ../proposals/agenda { Line, Row }
+import ../rules/pairings { Pairing }
+import ../rules/trials
+import ../session
+import ./board { Board }
+import ./trial_table { TrialTable }
+
+var chosen_field: Text? = none
+
+// Until someone chooses, the first pairing that would lose something is the one to look at.
+live selected: Line? = session.lines.first_where(
+  line => @chosen_field is some(name) and line.row.pairing.covers(name)
+)
+  else session.lines.first_where(
+    line => line.row.stage != :approved and not trials.is_lossless(line.trials)
+  )
+  else session.lines.first()
+
+// On a narrow screen the details are below the board, and the focus brings them into view.
+fn select(field: Str) {
+  @chosen_field = field
+  Window.focus("detail")
+}
+
+// Approves a pairing, and moves on to the next one that's undecided.
+fn decide(take pairing: Pairing) {
+  session.approve(pairing)
+  at = session.lines.find_where(line => line.row.pairing == pairing) else return
+  next = session.lines[at..].first_where(line => line.row.stage != :approved)
+    else session.lines.first_where(line => line.row.stage != :approved)
+    else session.lines[at]
+  @chosen_field = next.row.field
+}
+
+pub view PairScreen() {
+  live decided = session.lines.count(line => line.row.stage == :approved)
+
+  <div class="pair-screen">
+    <section class="sheet stack">
+      <header class="row">
+        <h2>"{@decided} of {session.lines.size} pairings decided"</h2>
+        if not session.harmless.is_empty() {
+          <button class="small end" on.click={session.approve_harmless()}>
+            "Approve {session.harmless.size} with no losses"
+          </button>
+        }
+      </header>
+      <Board selected={@selected?.row.field else ""} on.select={select(value)}/>
+    </section>
+    if @selected is some(line) { <Detail line={line}/> }
+  </div>
+}
+
+fn heading(row: Row) -> Text {
+  (sources, targets) = (row.pairing.sources().join(" and "), row.pairing.targets().join(" and "))
+  match row.pairing {
+    :carry(_, _) => "Carry {sources} over to {targets}"
+    :convert(_, _, conversion) => "Convert {sources} to {conversion.to.symbol} for {targets}"
+    :split(_, _, _) => "Split {sources} into {targets}"
+    :join(_, _, _, _) => "Join {sources} into {targets}"
+    :drop(_) => "Drop {sources}"
+    :by_hand(_) if row.stage == :unmatched => "No kept field looks like {sources}"
+    :by_hand(_) => "Leave {sources} for hand repair"
+  }
+}
+
+view Detail(line: Line) {
+  <section class="sheet stack detail" id="detail" tabindex="-1" aria-label="The selected pairing">
+    <hgroup aria-live="polite">
+      <p class="eyebrow">{line.row.stage.name}</p>
+      <h2>{heading(line.row)}</h2>
+      <p class="muted reasons">{line.row.reasons.map(reason => "{reason}.").join(" ")}</p>
+    </hgroup>
+    <Decisions row={line.row}/>
+    <TrialTable key={line.row.field} tried={line.trials}/>
+  </section>
+}
+
+view Decisions(row: Row) {
+  // The second click of a double click would land on the next pairing, before anyone had seen it.
+  fn press(click: PointerEvent, pairing: Pairing) {
+    if click.click_count < 2 { decide(pairing) }
+  }
+
+  fn withdraw(click: PointerEvent) {
+    if click.click_count >= 2 { return }
+    @chosen_field = row.field
+    session.withdraw(row.pairing)
+  }
+
+  <div class="row">
+    match row.stage {
+      :proposed => <button class="primary" on.click={press(event, row.pairing)}>
+        <Icon name={icons.check}/>"Approve"
+      </button>
+      :approved => <button on.click={withdraw(event)}>"Withdraw approval"</button>
+      :unmatched => {}
+    }
+    if row.stage != :approved {
+      <button class="ghost" on.click={press(event, :by_hand(row.field))}>
+        <Icon name={icons.wrench}/>"Leave for repair"
+      </button>
+      <button class="ghost" on.click={press(event, :drop(row.field))}>
+        <Icon name={icons.trash_2}/>"Drop {row.field}"
+      </button>
+    }
+  </div>
+}

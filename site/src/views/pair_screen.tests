@@ -1,0 +1,98 @@
+import test_tabs { css, open_tab }
+import ../helpers { tally }
+
+with test_tabs
+
+fn marks(tab: test_tabs.BrowserTab, line: Int) -> Text {
+  var signs = ""
+  for column in 1..=12 {
+    class = tab.attribute(css(".board-line:nth-of-type({line}) .mark:nth-child({column})"), "class")
+      else ""
+    for (verdict, sign) in [
+      ("unused", "."), ("kept", "o"), ("dropped", "-"), ("lost", "!"), ("clash", "x"),
+    ] {
+      if class.contains(verdict) { signs.add(sign) }
+    }
+  }
+
+  signs
+}
+
+test "the page opens on a pairing that would lose something, with nothing yet in effect" {
+  tab = open_tab("/")
+  expect tab.texts(css("h2"))
+    == ["0 of 15 pairings decided", "Split location into region and country"]
+  expect tab.texts(css(".tally p")) == ["131 values in 12 articles"]
+  expect tally(tab) == "0 0 0 0 131"
+  expect tab.texts(css(".verdicts li")) == ["Needs repair: 1", "Nothing lost: 11"]
+  expect tab.texts(css(".trials .marked"))[..2] == ["Lake Tahoe", "Crater Lake"]
+  expect tab.texts(css(".trials .field-value"))[1..4]
+    == ["location = [[Oregon]], United States", "region = [[Oregon]]", "country = United States"]
+  expect marks(tab, 3) == "o!oooooooooo"
+  expect marks(tab, 12) == "oooo.oooooxo"
+}
+
+test "approving moves on, lasts through a reload, and can be withdrawn" {
+  tab = open_tab("/")
+  tab.click("Approve")
+  expect tally(tab) == "11 0 1 0 119"
+  expect tab.is_visible("Join lat and long into coordinates")
+  tab.reload()
+  tab.click("location, approved")
+  tab.click("Withdraw approval")
+  expect tally(tab) == "0 0 0 0 131"
+}
+
+test "a double click approves one pairing" {
+  tab = open_tab("/")
+  tab.double_click("Approve")
+  expect tab.is_visible("1 of 15 pairings decided")
+}
+
+test "a second pairing for one field shows its clash before it's approved" {
+  tab = open_tab("/")
+  tab.click("max_depth, proposed")
+  expect marks(tab, 10) == "..oo...o...."
+  tab.click("Approve")
+
+  // Windermere's 210 ft is its 64 m, but Loch Ness's 755 ft isn't its 227 m.
+  expect marks(tab, 10) == "..xo...o...."
+  expect tab.texts(css(".problem")) == ["max_depth puts a different value in max_depth_m: 230"]
+  tab.click("Approve")
+  expect tally(tab) == "11 0 2 0 118"
+}
+
+test "a drop is counted, undone and redone" {
+  tab = open_tab("/")
+  tab.click("border_color, unmatched")
+  tab.click("Drop border_color")
+  expect marks(tab, 14) == "-.....-....-" and tally(tab) == "0 3 0 0 128"
+  tab.click("Undo")
+  expect tally(tab) == "0 0 0 0 131" and tab.is_disabled("Undo")
+  tab.click("Redo")
+  expect tally(tab) == "0 3 0 0 128"
+}
+
+test "approving in bulk leaves out pairings that could clash with each other" {
+  tab = open_tab("/")
+  tab.click("Approve 6 with no losses")
+
+  // That's 12 names, 9 photos, 11 types, 7 inlets, 6 outlets and an island.
+  expect tally(tab) == "46 0 0 0 85"
+  expect tab.is_visible("max_depth, proposed") and tab.is_visible("max_depth_m, proposed")
+}
+
+test "two tabs add to each other's work, and neither can undo the other's" {
+  (first, second) = (open_tab("/"), open_tab("/"))
+  first.click("Approve")
+  second.click("Approve 6 with no losses")
+  expect tally(first) == "57 0 1 0 73" and first.is_disabled("Undo")
+}
+
+test "work goes on when the browser's storage is full" {
+  tab = open_tab("/")
+  tab.set_storage_full(true)
+  tab.click("Approve")
+  tab.click("Approve")
+  expect tab.is_visible("2 of 15 pairings decided")
+}

@@ -1,0 +1,43 @@
+// The sentences in which the page explains what happens to a value.
+import ../rules/pairings { Pairing, Reason }
+import ../rules/report { Item }
+
+pub fn verb(pairing: Pairing) -> Text {
+  match pairing {
+    :carry(_, _) => "carry"
+    :convert(_, _, conversion) => "to {conversion.to.symbol}"
+    :split(_, _, _) => "split"
+    :join(_, _, _, _) => "join"
+    :drop(_) => "drop"
+    :by_hand(_) => "by hand"
+  }
+}
+
+fn explain(reason: Reason) -> Text {
+  match reason {
+    :unpaired => "Its field has no approved pairing yet."
+    :left_by_choice => "Its field isn't paired with a kept one."
+    :unconvertible(:not_a_measure) => "It isn't one plain figure in a known unit."
+    :unconvertible(:no_unit) => "It doesn't say what unit it's in."
+    :unconvertible(:wrong_dimension) => "Its unit measures something else."
+    :wrong_parts(wanted) => "It doesn't split into {wanted} parts."
+    :missing_part(source) => "It can't be joined without {source}."
+    :repeated => "Its field is filled in twice."
+    :unknown_target => "It's headed for a field that the kept template lacks."
+    :unwritable => "It would have a stray bar or bracket, which breaks the call."
+  }
+}
+
+pub fn problem(item: Item) -> Text? {
+  if item.clash is some(clash) {
+    rival = if clash.source == item.entry.field.name {
+      "Another {clash.source}"
+    } else {
+      clash.source
+    }
+
+    return "{rival} puts a different value in {clash.target}: {clash.value}"
+  }
+
+  if item.entry.fate is :listed(reason, _) { explain(reason) } else { none }
+}
