@@ -32,6 +32,15 @@ h2 { font-family: var(--font-heading); font-size: 1.25rem; overflow-wrap: anywhe
 .sheet { --background: var(--card); min-width: 0; padding: 1.1rem; border: 1px solid var(--border); border-radius: 10px; background: var(--card); outline: none }
 .eyebrow { color: var(--muted-foreground); font-size: 0.72rem; font-weight: 600; letter-spacing: 0.08em; text-transform: uppercase }
 
+.steps { counter-reset: step }
+.steps [role="tab"] { gap: 0.5rem; font-size: 0.95rem }
+.steps [role="tab"]::before { counter-increment: step; content: counter(step) / ""; display: grid; place-content: center; width: 1.3rem; height: 1.3rem; border-radius: 50%; background: var(--blank); font-size: 0.75rem }
+.steps [aria-selected="true"]::before { background: var(--kept); color: var(--card) }
+
+.wikitext { font-family: var(--font-mono, monospace); font-size: 0.8rem; min-height: 13rem; max-height: 24rem }
+dialog.roomy { width: min(54rem, 100vw - 1.5rem); max-width: none }
+.drop-zone.dropping { outline: 2px dashed var(--kept) }
+
 /* Fields and values */
 
 .retiring-name { color: var(--retiring) }

@@ -1,21 +1,79 @@
 import icons { Icon }
 import site
+import widgets/dialog
+import widgets/tabs
+import widgets/toasts
 import widgets/tooltips
+import ./example/example
+import ./rules/merge { Merge }
 import ./session
 import ./views/pair_screen { PairScreen }
+import ./views/paste_screen { PasteScreen }
 import ./views/tally { Tally }
 
 const config = site.Config { base: "./" }
+
+table Step | label: Str {
+  paste    | "Paste"
+  pair     | "Pair"
+}
+
+var step: Step = if session.converted.is_empty() { :paste } else { :pair }
+
+action start_over(fresh: Merge) {
+  skip if running
+
+  has_work = session.current != example.lakes() and session.current != Merge {}
+  if has_work {
+    detail = "Its templates, articles and decisions will go."
+    if not await dialog.confirm(
+      "Discard this merge?",
+      detail: detail,
+      accept: "Discard",
+      is_destructive: true,
+    ) {
+      return
+    }
+  }
+
+  session.start_over(fresh)
+  @step = if fresh.is_example { :pair } else { :paste }
+}
 
 view Page() {
   <div class="app">
     <Masthead/>
     <main class="stack">
-      <Tally/>
-      <PairScreen/>
+      <tabs.Tabs
+        id="steps"
+        class="steps"
+        aria-label="Steps"
+        items={Step.all}
+        selected={@step}
+        on.select={@step = value}
+      >
+        view label(item) { {item.label} }
+      </tabs.Tabs>
+      <tabs.Panel id="steps" class="stack"><Screen/></tabs.Panel>
     </main>
+    <dialog.ConfirmDialog/>
+    <toasts.ToastList/>
     <tooltips.Tooltips/>
   </div>
+}
+
+view Screen() {
+  if @step == :paste {
+    <PasteScreen on.done={@step = :pair}/>
+  } else if session.current.obstacle() is some(obstacle) {
+    <div class="sheet empty">
+      <p>{obstacle}</p>
+      <button class="primary" on.click={@step = :paste}>"Paste the templates"</button>
+    </div>
+  } else {
+    <Tally/>
+    <PairScreen/>
+  }
 }
 
 view Masthead() {
@@ -23,12 +81,25 @@ view Masthead() {
     <h1><Icon name={icons.merge}/>"Fact Box Merge"</h1>
     if session.current.obstacle() is none {
       <p class="merging">
+        if session.current.is_example {
+          "An example: moving articles from "
+        } else {
+          "Moving articles from "
+        }
         <code class="retiring-name">"\{\{{session.retiring.name()}}}"</code>
-        " into "
+        " to "
         <code class="kept-name">"\{\{{session.kept.name()}}}"</code>
       </p>
     }
     <div class="row end">
+      if session.current.is_example {
+        <button class="small" on.click={start_over(Merge {})}>"Start your own merge"</button>
+      } else {
+        <button class="ghost small" on.click={start_over(example.lakes())}>
+          "Open the example"
+        </button>
+        <button class="ghost small" on.click={start_over(Merge {})}>"Start over"</button>
+      }
       <button
         class="ghost icon"
         aria-label="Undo"

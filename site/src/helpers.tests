@@ -2,3 +2,21 @@ import test_tabs { BrowserTab, css }
 
 // The counts of values that are carried, dropped, to repair, held and not paired.
 pub fn tally(tab: BrowserTab) -> Text { tab.texts(css(".tally li b")).join(" ") }
+
+pub fn paste_articles(tab: BrowserTab, text: Str) {
+  tab.click("Paste articles")
+  tab.type("Wikitext", text)
+  tab.click("Save")
+}
+
+// Pastes a merge of Old into New, and stays on that screen.
+pub fn own_merge(old_fields: Str, new_fields: Str, articles: Str) -> BrowserTab {
+  tab = test_tabs.open_tab("/")
+  tab.click("Start your own merge")
+  tab.type("Name of the retiring template", "Old")
+  tab.type("Fields of the retiring template", old_fields)
+  tab.type("Name of the kept template", "New")
+  tab.type("Fields of the kept template", new_fields)
+  paste_articles(tab, articles)
+  tab
+}

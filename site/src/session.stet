@@ -4,12 +4,19 @@ import extra/undo
 import ./example/example
 import ./proposals/proposals
 import ./proposals/agenda { Line }
+import ./rules/importing { Page }
+import ./rules/templates { Pasted }
 import ./rules/merge { Merge }
 import ./rules/pairings { Pairing }
 import ./rules/report
 import ./rules/trials { Trial }
 
+pub type Side = retiring | kept
+
 var history = undo.History<Merge>.new(max_steps: 100)
+
+// The template that the latest step typed into. More typing there joins that step.
+var typing_in: Side? = none
 
 live saved = storage.slot("merge", example.lakes(), on.outside_change: @history.clear())
 
@@ -39,17 +46,20 @@ pub fn try_pairing(pairing: Pairing) -> List<Trial> {
 }
 
 fn change(make_change: fn(edit Merge)) {
+  @typing_in = none
   var next = copy @current
   @history.change(edit next, make_change)
   @saved.set(next)
 }
 
 pub fn step_back() {
+  @typing_in = none
   var next = copy @current
   if @history.undo(edit next) { @saved.set(next) }
 }
 
 pub fn step_forward() {
+  @typing_in = none
   var next = copy @current
   if @history.redo(edit next) { @saved.set(next) }
 }
@@ -64,3 +74,25 @@ pub fn approve_harmless() {
     for pairing in pairings { it.plan.approve(pairing) }
   })
 }
+
+pub fn set_template(side: Side, pasted: Pasted) {
+  if @typing_in != side { @history.record(@current) }
+  @typing_in = side
+  @saved.set(match side {
+    :retiring => Merge { ..@current, retiring: pasted }
+    :kept => Merge { ..@current, kept: pasted }
+  })
+}
+
+// Returns how many of them were new.
+pub fn add_articles(pages: [Page]) -> Int {
+  var added = 0
+  change(it => added = it.add_articles(pages))
+  added
+}
+
+pub fn revise_article(id: Int, page: Page) { change(it => it.revise_article(id, page)) }
+
+pub fn remove_article(id: Int) { change(it => it.remove_article(id)) }
+
+pub fn start_over(fresh: Merge) { change(it => it = fresh) }

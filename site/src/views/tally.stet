@@ -1,4 +1,4 @@
-// Where every filled-in value stands. It stays in view on each screen.
+// Where every filled-in value stands.
 import ../rules/report { Standing }
 import ../session
 

@@ -1,0 +1,155 @@
+// The sample articles, and the ways to add, edit and remove them.
+import fields
+import icons { Icon }
+import uploads
+import extra/data_table
+import widgets/dialog
+import widgets/toasts
+import ../rules/importing { Page }
+import ../rules/merge { Article }
+import ../rules/report { Sample }
+import ../session
+
+data ArticleRow { id: Int, title: Text, role: Text }
+
+ArticleRow is fields.Fields
+
+fn role_of(sample: Sample) -> Str {
+  if sample.uses_retiring() { return "To convert" }
+  if sample.kept_calls.is_empty() {
+    "Uses neither template"
+  } else {
+    "Example of the kept template"
+  }
+}
+
+fn add_pages(text: Str, title: Str) {
+  pages = importing.read_pages(text, title)
+  added = session.add_articles(pages)
+  skipped = if added < pages.size { " Skipped {pages.size - added} already here." } else { "" }
+  toasts.show("Added {added.with_noun("article", "articles")}.{skipped}")
+}
+
+action open_file(file: File) {
+  queue if running
+
+  name = Files.name(file)
+  if await Files.read_text(file) is some(text) {
+    add_pages(text, name.cut_last('.').0)
+  } else {
+    toasts.show("{name} isn't UTF-8 text.", kind: :error)
+  }
+}
+
+pub view ArticleList() {
+  var is_pasting = false
+  var editing: Article? = none
+
+  live rows = session.samples.map(sample => ArticleRow {
+    id: sample.id,
+    title: sample.title,
+    role: role_of(sample),
+  })
+
+  live columns = [
+    data_table.column("title", "Article"),
+    data_table.column("role", "Role", filter: true),
+    data_table.actions_column("Actions", width: 160),
+  ]
+  live table = data_table.table(@rows, row => "{row.id}", @columns)
+
+  <uploads.DropZone class="sheet stack" on.files={for file in value { open_file(file) }}>
+    <header class="row">
+      <hgroup>
+        <h2>"Sample articles"</h2>
+        <p class="muted">
+          "Include some that use the kept template, so that its typical values can be seen."
+        </p>
+      </hgroup>
+      <button class="end" on.click={@is_pasting = true}>
+        <Icon name={icons.clipboard_paste}/>"Paste articles"
+      </button>
+      <uploads.FileButton on.files={for file in value { open_file(file) }}>
+        <Icon name={icons.folder_open}/>"Open files"
+      </uploads.FileButton>
+    </header>
+    <data_table.DataTable
+      table={@table}
+      label="Sample articles"
+      empty="Paste some wikitext, or drop text files or a Special:Export file here."
+    >
+      view cell(row, field) {
+        if field is "title" | "role" {
+          "{@table.cell_text(row, field)}"
+        } else {
+          <button
+            class="ghost small"
+            aria-label="Edit {row.title}"
+            on.click={@editing = session.articles.first_where(it => it.id == row.id)}
+          >
+            "Edit"
+          </button>
+          <button
+            class="ghost small"
+            aria-label="Remove {row.title}"
+            on.click={if event.click_count < 2 { session.remove_article(row.id) }}
+          >
+            "Remove"
+          </button>
+        }
+      }
+    </data_table.DataTable>
+  </uploads.DropZone>
+  if @is_pasting {
+    <ArticleDialog key="new" article={none} on.close={@is_pasting = false}/>
+  }
+  if @editing is some(article) {
+    <ArticleDialog key={article.id} article={article} on.close={@editing = none}/>
+  }
+}
+
+// Edits an article, or adds new ones if there's none.
+view ArticleDialog(article: Article?, on.close) {
+  var title: Text = article?.title else ""
+  var text: Text = article?.text else ""
+
+  live heading = if article is none { "New articles" } else { "Edit the article" }
+
+  fn save() {
+    if article is some(original) {
+      session.revise_article(original.id, Page { title: @title, text: @text })
+    } else {
+      add_pages(@text, @title)
+    }
+
+    on.close()
+  }
+
+  <dialog.AlertDialog class="roomy" aria-label={@heading} on.close={on.close()}>
+    <form on.submit={save()}>
+      <h2>{@heading}</h2>
+      <label>
+        "Wikitext"
+        <textarea
+          class="wikitext"
+          aria-label="Wikitext"
+          autofocus
+          spellcheck="false"
+          value={edit @text}
+        ></textarea>
+        if article is none {
+          <small>
+            "To paste several, put a line such as "
+            <code>"<!-- article: Loch Ness -->"</code>
+            " above each, or paste the XML from Special:Export."
+          </small>
+        }
+      </label>
+      <label>"Title" <input placeholder="Optional" value={edit @title}/></label>
+      <footer>
+        <button type="button" on.click={on.close()}>"Cancel"</button>
+        <button class="primary" disabled={@text.is_blank()}>"Save"</button>
+      </footer>
+    </form>
+  </dialog.AlertDialog>
+}

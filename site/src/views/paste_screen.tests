@@ -1,0 +1,78 @@
+import test_tabs { css, open_tab }
+import ../helpers { own_merge, paste_articles, tally }
+
+with test_tabs
+
+const two_lakes = """
+  <!-- article: A -->
+  \{\{Old|depth_ft=100}}
+  <!-- article: B -->
+  \{\{New|depth_m=5}}
+  """
+
+test "pasted templates and articles lead to a proposal" {
+  tab = own_merge("depth_ft, ice", "depth_m", two_lakes)
+  expect tab.texts(css(".columns .badge")) == ["2 fields", "1 field"]
+  expect tab.texts(css("tbody td:nth-child(2)")) == ["To convert", "Example of the kept template"]
+  tab.click("See the pairings")
+  expect tab.texts(css(".field-value")) == ["depth_ft = 100", "depth_m = 30.5"]
+}
+
+test "an empty merge says what it needs" {
+  tab = open_tab("/")
+  tab.click("Start your own merge")
+  expect tab.is_disabled("See the pairings")
+  tab.click("Pair")
+  expect tab.is_visible("The retiring template needs a name and some fields.")
+}
+
+test "articles can be pasted twice, edited and removed" {
+  tab = own_merge("depth_ft", "depth_m", two_lakes)
+  paste_articles(tab, two_lakes)
+  expect tab.is_visible("Added 0 articles. Skipped 2 already here.")
+  tab.click("Edit B")
+  tab.type("Wikitext", `{{Old|depth_ft=1|ice=2}}`)
+  tab.click("Save")
+  tab.click("Remove A")
+  tab.click("Pair")
+  expect tab.texts(css(".tally p")) == ["2 values in 1 article"]
+}
+
+test "a dropped file is named for itself, and one that isn't text is refused" {
+  tab = own_merge("a", "a", "plain")
+  tab.add_file("Loch Awe.wiki", "text/plain", `{{Old|a=1}}`.bytes)
+  tab.add_file("map.png", "image/png", [0xff, 0xfe, 0x80])
+  tab.drop_files(css(".drop-zone"), ["Loch Awe.wiki", "map.png"])
+  expect tab.texts(css("tbody td:first-child")) == ["Untitled", "Loch Awe"]
+  expect tab.is_visible("map.png isn't UTF-8 text.")
+}
+
+test "a burst of typing is one step to undo" {
+  tab = own_merge("a", "a", "plain")
+  tab.type("Fields of the kept template", "ab")
+  tab.type("Fields of the kept template", "abc")
+  tab.click("Undo")
+  expect tab.value("Fields of the kept template") == "a"
+}
+
+test "starting over asks before it discards work" {
+  tab = open_tab("/")
+  tab.click("Approve")
+  tab.click("Start your own merge")
+  tab.click("Cancel")
+  expect tally(tab) == "11 0 1 0 119"
+  tab.click("Start your own merge")
+  tab.click("Discard")
+  tab.click("Open the example")
+  expect tally(tab) == "0 0 0 0 131"
+}
+
+test "removing a kept field sends its approved values to repair" {
+  tab = own_merge("depth_ft", "depth_m", two_lakes)
+  tab.click("Pair")
+  tab.click("Approve")
+  tab.click("Paste")
+  tab.type("Fields of the kept template", "name")
+  tab.click("Pair")
+  expect tally(tab) == "0 0 1 0 0"
+}
