@@ -39,6 +39,12 @@ h2 { font-family: var(--font-heading); font-size: 1.25rem; overflow-wrap: anywhe
 
 .wikitext { font-family: var(--font-mono, monospace); font-size: 0.8rem; min-height: 13rem; max-height: 24rem }
 dialog.roomy { width: min(54rem, 100vw - 1.5rem); max-width: none }
+dialog.pinned { margin-top: 4vh; max-height: 92dvh }
+dialog .segmented { align-self: start; justify-self: start }
+.form-row { display: grid; grid-template-columns: repeat(auto-fit, minmax(10rem, 1fr)); align-items: start; gap: 0.75rem }
+.pattern input { font-family: var(--font-mono, monospace) }
+.picker { display: grid; gap: 0.375rem }
+.picker > span { font-weight: 500 }
 .drop-zone.dropping { outline: 2px dashed var(--kept) }
 
 /* Fields and values */

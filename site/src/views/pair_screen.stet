@@ -5,6 +5,7 @@ import ../rules/pairings { Pairing }
 import ../rules/trials
 import ../session
 import ./board { Board }
+import ./pairing_dialog { PairingDialog }
 import ./trial_table { TrialTable }
 
 var chosen_field: Text? = none
@@ -79,6 +80,8 @@ view Detail(line: Line) {
 }
 
 view Decisions(row: Row) {
+  var editing: Row? = none
+
   // The second click of a double click would land on the next pairing, before anyone had seen it.
   fn press(click: PointerEvent, pairing: Pairing) {
     if click.click_count < 2 { decide(pairing) }
@@ -98,6 +101,10 @@ view Decisions(row: Row) {
       :approved => <button on.click={withdraw(event)}>"Withdraw approval"</button>
       :unmatched => {}
     }
+    <button on.click={@editing = row}>
+      <Icon name={icons.pencil}/>
+      if row.pairing.targets().is_empty() { "Pair it…" } else { "Change…" }
+    </button>
     if row.stage != :approved {
       <button class="ghost" on.click={press(event, :by_hand(row.field))}>
         <Icon name={icons.wrench}/>"Leave for repair"
@@ -107,4 +114,15 @@ view Decisions(row: Row) {
       </button>
     }
   </div>
+  if @editing is some(edited) {
+    <PairingDialog
+      key={edited.field}
+      row={edited}
+      on.close={@editing = none}
+      on.approve={
+        @editing = none
+        decide(value)
+      }
+    />
+  }
 }
