@@ -109,6 +109,12 @@ button.board-line[aria-current="true"] { background: color-mix(in srgb, var(--ke
 .trials thead th:first-child { width: 24% }
 .reasons { min-height: 1.5em }
 
+/* Repairs */
+
+.placing { display: grid; grid-template-columns: minmax(0, 1fr) minmax(0, 2fr); align-items: start; gap: 0.5rem }
+.placing textarea { min-height: 0; font-family: var(--font-mono, monospace) }
+.list.repaired > li { display: grid; grid-template-columns: 1fr 2fr 2fr auto; gap: 0.25rem 1rem }
+
 @media (max-width: 1150px) {
   .pair-screen { grid-template-columns: minmax(0, 1fr) }
   .detail { position: static; max-height: none }
@@ -116,6 +122,7 @@ button.board-line[aria-current="true"] { background: color-mix(in srgb, var(--ke
 
 @media (max-width: 640px) {
   .sheet { padding: 0.75rem }
+  .list.repaired > li { grid-template-columns: minmax(0, 1fr); justify-items: start }
   .board-head { display: none }
   button.board-line { grid-template-columns: minmax(0, 1fr) 1.25rem; gap: 0.25rem; padding-block: 0.5rem }
   .board-line :is(.marks, .bar) { grid-row: 2; justify-content: start; gap: 4px }

@@ -9,6 +9,7 @@ import ./rules/merge { Merge }
 import ./session
 import ./views/pair_screen { PairScreen }
 import ./views/paste_screen { PasteScreen }
+import ./views/repair_screen { RepairScreen }
 import ./views/tally { Tally }
 
 const config = site.Config { base: "./" }
@@ -16,6 +17,7 @@ const config = site.Config { base: "./" }
 table Step | label: Str {
   paste    | "Paste"
   pair     | "Pair"
+  repair   | "Repair"
 }
 
 var step: Step = if session.converted.is_empty() { :paste } else { :pair }
@@ -72,7 +74,7 @@ view Screen() {
     </div>
   } else {
     <Tally/>
-    <PairScreen/>
+    if @step == :pair { <PairScreen/> } else { <RepairScreen/> }
   }
 }
 

@@ -20,3 +20,14 @@ pub fn own_merge(old_fields: Str, new_fields: Str, articles: Str) -> BrowserTab 
   paste_articles(tab, articles)
   tab
 }
+
+// Opens the example, approves its 13 proposals, leaves freezes for repair and drops border_color.
+pub fn decided_example() -> BrowserTab {
+  tab = test_tabs.open_tab("/")
+  tab.click("Approve 6 with no losses")
+  for _ in 0..7 { tab.click("Approve") }
+
+  tab.click("Leave for repair")
+  tab.click("Drop border_color")
+  tab
+}

@@ -8,7 +8,8 @@ import ./rules/importing { Page }
 import ./rules/templates { Pasted }
 import ./rules/merge { Merge }
 import ./rules/pairings { Pairing }
-import ./rules/report
+import ./rules/ledger { Fix }
+import ./rules/report { Item }
 import ./rules/trials { Trial }
 
 pub type Side = retiring | kept
@@ -96,3 +97,9 @@ pub fn revise_article(id: Int, page: Page) { change(it => it.revise_article(id, 
 pub fn remove_article(id: Int) { change(it => it.remove_article(id)) }
 
 pub fn start_over(fresh: Merge) { change(it => it = fresh) }
+
+pub fn set_fix(article: Int, fix: Fix) { change(it => it.set_fix(article, fix)) }
+
+pub fn remove_fix(article: Int, item: Item) {
+  change(it => it.remove_fix(article, item.call, item.entry.field))
+}

@@ -2,6 +2,8 @@
 import ../rules/pairings { Pairing, Reason }
 import ../rules/report { Item }
 
+pub const garbled = "A call is unclosed, nested or broken, so edit the article itself."
+
 pub fn verb(pairing: Pairing) -> Text {
   match pairing {
     :carry(_, _) => "carry"

@@ -1,0 +1,58 @@
+// The list of what needs hand repair, for the screen and for a talk page.
+import ../rules/report { Converted, Item }
+import ./wording
+
+// A repair with no item is for the article's markup as a whole.
+pub data Repair { article: Int, title: Text, is_stopped: Bool, item: Item?, problem: Text }
+
+// What stops an article comes first, and what only awaits a pairing comes last.
+fn Repair.rank(self) -> Int {
+  item = @item else return 0
+  if item.clash is not none { 0 } else if item.entry.fate is :listed(:unpaired, _) { 2 } else { 1 }
+}
+
+pub fn gather(all: [Converted]) -> List<Repair> {
+  all.flat_map(article => repairs_of(article)).sorted_by(repair => repair.rank())
+}
+
+fn repairs_of(article: Converted) -> List<Repair> {
+  whole = Repair {
+    article: article.id,
+    title: article.title,
+    is_stopped: article.is_stopped(),
+    item: none,
+    problem: wording.garbled,
+  }
+
+  var repairs =
+    article.repairs().map(item => Repair { ..whole, item, problem: wording.problem(item) else "" })
+  if article.is_garbled() { repairs.push(whole) }
+  repairs
+}
+
+// Keeps a value's own markup from taking effect on the talk page.
+fn quoted(text: Str) -> Text {
+  "<nowiki>{text.replace("&", "&amp;").replace("<", "&lt;").replace("\n", "&#10;")}</nowiki>"
+}
+
+fn quoted_field(item: Item) -> Text {
+  "<code>{quoted("{item.entry.field.name} = {item.entry.field.value}")}</code>"
+}
+
+pub fn as_wikitext(all: [Converted]) -> Text {
+  var text = "== Needs hand repair ==\n"
+  for repair in gather(all) {
+    state = if repair.is_stopped { "not converted" } else { "left out of the new call" }
+    value = if repair.item is some(item) { "{quoted_field(item)} " } else { "" }
+    text.add("* [[{repair.title}]] ({state}): {value}{quoted(repair.problem)}\n")
+  }
+
+  text.add("\n== Dropped on purpose ==\n")
+  for article in all {
+    for item in article.items {
+      if item.entry.fate is :dropped { text.add("* [[{article.title}]]: {quoted_field(item)}\n") }
+    }
+  }
+
+  text
+}

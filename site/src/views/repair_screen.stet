@@ -1,0 +1,143 @@
+// The screen that lists what needs hand repair, and lets editors do it on the spot.
+import fields
+import icons { Icon }
+import extra/data_table
+import ../rules/ledger { Fix, Remedy }
+import ../session
+import ./clipboard
+import ./place_dialog { PlaceDialog }
+import ./repair_list { Repair }
+import ./values { FateOf, FieldValue }
+
+data RepairRow { position: Int, title: Text, effect: Text, value: Text, problem: Text }
+
+RepairRow is fields.Fields
+
+live repairs = repair_list.gather(session.converted)
+
+fn row_for(position: Int, repair: Repair) -> RepairRow {
+  RepairRow {
+    position,
+    title: repair.title,
+    effect: if repair.is_stopped { "Article stopped" } else { "Value left out" },
+    value: repair.item.map(item => "{item.entry.field.name} = {item.entry.field.value}") else "",
+    problem: repair.problem,
+  }
+}
+
+fn mend(repair: Repair, remedy: Remedy) {
+  item = repair.item else return
+  session.set_fix(repair.article, Fix { call: item.call, field: item.entry.field, remedy })
+}
+
+pub view RepairScreen() {
+  var placing: Repair? = none
+
+  live rows = List.filled_by(@repairs.size, position => row_for(position, @repairs[position]))
+  live columns = [
+    data_table.column("title", "Article"),
+    data_table.column("effect", "Effect", filter: true),
+    data_table.column("value", "Value", cell_class: "wrap"),
+    data_table.column("problem", "Problem", cell_class: "wrap"),
+    data_table.actions_column("Actions", width: 160),
+  ]
+  live table = data_table.table(@rows, row => "{row.position}", @columns)
+
+  <section class="sheet stack repairs" tabindex="-1">
+    <header class="row">
+      <hgroup>
+        <h2>"Needs hand repair"</h2>
+        <p class="muted">
+          "Place or drop each value here, or take the list to the wiki and share out the work."
+        </p>
+      </hgroup>
+      <button
+        class="end"
+        on.click={clipboard.copy_text(repair_list.as_wikitext(session.converted))}
+      >
+        <Icon name={icons.clipboard_list}/>"Copy the list as wikitext"
+      </button>
+    </header>
+    <data_table.DataTable
+      table={@table}
+      label="Repairs"
+      empty="Nothing needs repair. Every value is carried over or dropped on purpose."
+    >
+      view cell(row, field) {
+        if @repairs.get(row.position) is some(repair) {
+          <RepairCell repair={repair} row={row} column={field} on.place={@placing = repair}/>
+        }
+      }
+    </data_table.DataTable>
+  </section>
+  <Repaired/>
+  if @placing is some(repair) and repair.item is some(item) {
+    <PlaceDialog
+      key={repair.article}
+      title={repair.title}
+      item={item}
+      on.close={@placing = none}
+      on.place={
+        mend(repair, :place(value))
+        @placing = none
+      }
+    />
+  }
+}
+
+view RepairCell(repair: Repair, row: RepairRow, column: Str, on.place) {
+  match column {
+    "title" => "{row.title}"
+    "effect" => <span
+      class="badge"
+      class.danger={repair.is_stopped}
+      class.warning={not repair.is_stopped}
+    >
+      {row.effect}
+    </span>
+    "value" => if repair.item is some(item) { <FieldValue field={item.entry.field}/> }
+    "problem" => "{row.problem}"
+    else => if repair.item is not none {
+      <button class="small" aria-label="Place {row.value} in {row.title}" on.click={on.place()}>
+        "Place…"
+      </button>
+      // The second click of a double click would drop the value that moves up into this row.
+      <button
+        class="ghost small"
+        aria-label="Drop {row.value} from {row.title}"
+        on.click={if event.click_count < 2 { mend(repair, :drop) }}
+      >
+        "Drop"
+      </button>
+    }
+  }
+}
+
+view Repaired() {
+  if not session.converted.any(article => article.items.any(item => article.is_fixed(item))) {
+    return
+  }
+
+  <section class="sheet stack">
+    <h2>"Repaired here"</h2>
+    <ul class="list repaired">
+      for article in session.converted {
+        for i, item in article.items key i {
+          if not article.is_fixed(item) { continue }
+          <li>
+            <span>{article.title}</span>
+            <FieldValue field={item.entry.field}/>
+            <div><FateOf item={item}/></div>
+            <button
+              class="ghost small"
+              aria-label="Revert {item.entry.field.name} in {article.title}"
+              on.click={if event.click_count < 2 { session.remove_fix(article.id, item) }}
+            >
+              "Revert"
+            </button>
+          </li>
+        }
+      }
+    </ul>
+  </section>
+}

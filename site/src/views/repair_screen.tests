@@ -1,0 +1,72 @@
+import test_tabs { css }
+import ../helpers { decided_example, own_merge, tally }
+
+with test_tabs
+
+test "the list has every value that isn't carried or dropped, with the clashes first" {
+  tab = decided_example()
+  tab.click("Repair")
+  expect tab.texts(css(".repairs .field-value")) == [
+    "max_depth = 755 ft",
+    "max_depth_m = 227",
+    "altitude = 6,383 ft",
+    "altitude = 6,379 ft",
+    "location = [[California]], [[Nevada]], United States",
+    "freezes = January to March",
+    "surface_area = 950–3,300 sq mi",
+    "avg_depth = about 16 ft in a wet year",
+    "freezes = November to June",
+    "lat = 46.36",
+  ]
+  expect tab.count(css(".badge", text: "Article stopped")) == 4
+
+  // Loch Ness has 11 other values, and Mono Lake has 10.
+  expect tally(tab) == "97 3 10 21 0"
+}
+
+test "dropping one side of a clash frees its article, until that's reverted" {
+  tab = decided_example()
+  tab.click("Repair")
+  tab.double_click("Drop max_depth = 755 ft from Loch Ness")
+  expect tally(tab) == "109 4 8 10 0"
+  tab.click("Revert max_depth in Loch Ness")
+  expect tally(tab) == "97 3 10 21 0"
+}
+
+test "a value is split by hand, once the form's mistakes are mended" {
+  tab = decided_example()
+  tab.click("Repair")
+  tab.click("Place location = [[California]], [[Nevada]], United States in Lake Tahoe")
+  tab.type("Value 1", "California|Nevada")
+  expect tab.is_disabled("Place it")
+  tab.type("Value 1", "California and Nevada ")
+  tab.type("Value 2", "United States")
+  tab.type("Kept field 2", "region")
+  expect tab.is_visible("Use each kept field once.")
+  tab.type("Kept field 2", "country")
+  tab.click("Add a field")
+  tab.click("Place it")
+  expect tab.texts(css(".repaired .field-value"))[1..]
+    == ["region = California and Nevada", "country = United States"]
+  expect tally(tab) == "98 3 9 21 0"
+}
+
+test "the copied list quotes each value, and names broken articles and drops too" {
+  tab = own_merge(
+    "a, b",
+    "z",
+    "<!-- article: A -->\n\{\{Old|a=1<ref>x</ref>|b=2}}\n<!-- article: B -->\n\{\{Old|a=",
+  )
+  tab.click("Repair")
+  tab.click("Drop b = 2 from A")
+  tab.click("Copy the list as wikitext")
+  expect tab.copied() == """
+    == Needs hand repair ==
+    * [[B]] (not converted): <nowiki>A call is unclosed, nested or broken, so edit the article itself.</nowiki>
+    * [[A]] (left out of the new call): <code><nowiki>a = 1&lt;ref>x&lt;/ref></nowiki></code> <nowiki>Its field has no approved pairing yet.</nowiki>
+
+    == Dropped on purpose ==
+    * [[A]]: <code><nowiki>b = 2</nowiki></code>
+
+    """
+}
