@@ -87,8 +87,8 @@ dialog .segmented { align-self: start; justify-self: start }
 .board-head, button.board-line { display: grid; grid-template-columns: minmax(0, 1fr) 250px 1.25rem; align-items: center; gap: 0.6rem; width: 100%; padding: 0.25rem 0.5rem }
 .board-head { align-items: end; font-size: 0.75rem; font-weight: 600 }
 button.board-line { min-height: 2rem; border-top: 1px solid var(--border); border-radius: 0; text-align: start }
-button.board-line:hover { background: var(--muted) }
-button.board-line[aria-current="true"] { background: color-mix(in srgb, var(--kept) 11%, transparent); box-shadow: inset 3px 0 var(--kept) }
+:is(button.board-line, .article-choices > button):hover { background: var(--muted) }
+:is(button.board-line, .article-choices > button)[aria-current="true"] { background: color-mix(in srgb, var(--kept) 11%, transparent); box-shadow: inset 3px 0 var(--kept) }
 
 .wire { display: grid; grid-template-columns: minmax(0, 1fr) 4rem minmax(0, 1fr); align-items: center; gap: 0.6rem }
 .ends { display: grid; line-height: 1.3 }
@@ -114,6 +114,18 @@ button.board-line[aria-current="true"] { background: color-mix(in srgb, var(--ke
 .placing { display: grid; grid-template-columns: minmax(0, 1fr) minmax(0, 2fr); align-items: start; gap: 0.5rem }
 .placing textarea { min-height: 0; font-family: var(--font-mono, monospace) }
 .list.repaired > li { display: grid; grid-template-columns: 1fr 2fr 2fr auto; gap: 0.25rem 1rem }
+
+/* The rewritten articles */
+
+.collect-screen { display: grid; grid-template-columns: 20rem minmax(0, 1fr); align-items: start; gap: 1rem }
+.article-choices { max-height: 60dvh; overflow-y: auto }
+.article-choices > button { display: flex; align-items: center; justify-content: space-between; gap: 0.5rem; width: 100%; padding: 0.45rem 0.5rem; border-top: 1px solid var(--border); border-radius: 0; text-align: start }
+.problems { margin: 0; padding: 0; list-style: none }
+.problems li { display: flex; flex-wrap: wrap; align-items: baseline; gap: 0 1rem }
+
+@media (max-width: 860px) {
+  .collect-screen { grid-template-columns: minmax(0, 1fr) }
+}
 
 @media (max-width: 1150px) {
   .pair-screen { grid-template-columns: minmax(0, 1fr) }

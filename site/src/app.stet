@@ -7,6 +7,7 @@ import widgets/tooltips
 import ./example/example
 import ./rules/merge { Merge }
 import ./session
+import ./views/collect_screen { CollectScreen }
 import ./views/pair_screen { PairScreen }
 import ./views/paste_screen { PasteScreen }
 import ./views/repair_screen { RepairScreen }
@@ -18,6 +19,7 @@ table Step | label: Str {
   paste    | "Paste"
   pair     | "Pair"
   repair   | "Repair"
+  collect  | "Collect"
 }
 
 var step: Step = if session.converted.is_empty() { :paste } else { :pair }
@@ -68,14 +70,24 @@ view Screen() {
   if @step == :paste {
     <PasteScreen on.done={@step = :pair}/>
   } else if session.current.obstacle() is some(obstacle) {
-    <div class="sheet empty">
-      <p>{obstacle}</p>
-      <button class="primary" on.click={@step = :paste}>"Paste the templates"</button>
-    </div>
+    <NotYet reason={obstacle}/>
+  } else if @step != :pair and session.converted.is_empty() {
+    <NotYet reason="None of the sample articles uses the retiring template."/>
   } else {
     <Tally/>
-    if @step == :pair { <PairScreen/> } else { <RepairScreen/> }
+    match @step {
+      :paste | :pair => <PairScreen on.done={@step = :repair}/>
+      :repair => <RepairScreen/>
+      :collect => <CollectScreen/>
+    }
   }
+}
+
+view NotYet(reason: Str) {
+  <div class="sheet empty">
+    <p>{reason}</p>
+    <button class="primary" on.click={@step = :paste}>"Go to Paste"</button>
+  </div>
 }
 
 view Masthead() {

@@ -35,14 +35,16 @@ fn decide(take pairing: Pairing) {
   @chosen_field = next.row.field
 }
 
-pub view PairScreen() {
+pub view PairScreen(on.done) {
   live decided = session.lines.count(line => line.row.stage == :approved)
 
   <div class="pair-screen">
     <section class="sheet stack">
       <header class="row">
         <h2>"{@decided} of {session.lines.size} pairings decided"</h2>
-        if not session.harmless.is_empty() {
+        if @decided == session.lines.size {
+          <button class="primary small end" on.click={on.done()}>"Go on to the repairs"</button>
+        } else if not session.harmless.is_empty() {
           <button class="small end" on.click={session.approve_harmless()}>
             "Approve {session.harmless.size} with no losses"
           </button>

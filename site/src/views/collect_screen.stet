@@ -1,0 +1,136 @@
+// The screen on which editors take away the rewritten calls and articles.
+import browser
+import icons { Icon }
+import json { Json }
+import extra/code_view
+import extra/diff_view
+import ../rules/report { Converted, Status }
+import ../session
+import ./clipboard
+import ./values { FieldValue }
+import ./wording
+
+// An article in the file for a bot. A stopped one has no text.
+data Handed { title: Text, status: Text, text: Text?, repairs: List<HandedRepair> }
+data HandedRepair { field: Text, value: Text, problem: Text }
+
+Handed is Json
+HandedRepair is Json
+
+fn hand_over(article: Converted) -> Handed {
+  repairs = article.repairs().map(item => HandedRepair {
+    field: item.entry.field.name,
+    value: item.entry.field.value,
+    problem: wording.problem(item) else "",
+  })
+
+  Handed {
+    title: article.title,
+    status: article.status().name,
+    text: article.outcome.text,
+    repairs,
+  }
+}
+
+fn download_all() {
+  text = json.encode(session.converted.map(article => hand_over(article)))
+  Files.download(File([text], "rewritten-articles.json"))
+}
+
+table tone(status: Status) -> Literal {
+  :ready      => "success"
+  :incomplete => "warning"
+  :stopped    => "danger"
+}
+
+var chosen_id: Int? = none
+
+live shown: Converted? =
+  session.converted.first_where(article => article.id == @chosen_id) else session.converted.first()
+
+fn select(id: Int) {
+  @chosen_id = id
+  Window.focus("rewritten")
+}
+
+pub view CollectScreen() {
+  <div class="collect-screen">
+    <section class="sheet stack">
+      ready = session.converted.count(article => article.status() == :ready)
+      <h2>"{ready} of {session.converted.size} ready"</h2>
+      <div class="article-choices">
+        for article in session.converted row_height 36 {
+          <button
+            class="plain"
+            aria-label="{article.title}: {article.status().label}"
+            aria-current={if article.id == @shown?.id { "true" } else { "false" }}
+            on.click={select(article.id)}
+          >
+            <span>{article.title}</span>
+            <span class="badge {tone(article.status())}">{article.status().label}</span>
+          </button>
+        }
+      </div>
+      <button on.click={download_all()}><Icon name={icons.download}/>"Download all as JSON"</button>
+    </section>
+    <section class="sheet stack" id="rewritten" tabindex="-1" aria-label="The selected article">
+      if @shown is some(article) {
+        if article.outcome.text is some(text) {
+          <Rewritten article={article} text={text}/>
+        } else {
+          <Stopped article={article}/>
+        }
+      }
+    </section>
+  </div>
+}
+
+view Stopped(article: Converted) {
+  <h2>{article.title}</h2>
+  <p class="alert danger">
+    if article.is_garbled() {
+      {wording.garbled}
+    } else {
+      "Different values are headed for one field, so this article stays as it is. Settle that under Repair."
+    }
+  </p>
+  <Problems article={article}/>
+}
+
+view Rewritten(article: Converted, text: Str) {
+  live original: Text = session.articles.first_where(it => it.id == article.id)?.text else ""
+  live left_out = article.repairs().size
+
+  <header class="row">
+    <h2>{article.title}</h2>
+    <button class="ghost end" on.click={Files.download(File([text], "{article.title}.wiki"))}>
+      <Icon name={icons.download}/>"Download"
+    </button>
+    <button class="primary" on.click={clipboard.copy_text(text)}>
+      <Icon name={icons.clipboard_copy}/>"Copy the article"
+    </button>
+  </header>
+  if @left_out > 0 {
+    <p class="alert warning">
+      "The new call leaves out {@left_out.with_noun("value", "values")}, listed for repair."
+    </p>
+    <Problems article={article}/>
+  }
+  for i, rewrite in article.outcome.rewrites key i {
+    if rewrite.text is some(call) {
+      <code_view.Code text={call} title="The new call" line_numbers={false} wrap={true}/>
+    }
+  }
+  <diff_view.Diff path="Changes to the whole article" before={@original} after={text}/>
+}
+
+view Problems(article: Converted) {
+  <ul class="problems">
+    for i, item in article.repairs() key i {
+      <li>
+        <FieldValue field={item.entry.field}/>
+        <span class="muted">{wording.problem(item) else ""}</span>
+      </li>
+    }
+  </ul>
+}

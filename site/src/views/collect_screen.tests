@@ -1,0 +1,68 @@
+import test_tabs { css }
+import ../helpers { decided_example, own_merge }
+
+with test_tabs
+
+test "the example ends with a rewritten article, in which only the call has changed" {
+  tab = decided_example()
+  tab.click("Go on to the repairs")
+  tab.click("Collect")
+  expect tab.texts(css("h2")) == ["5 of 12 ready", "Crater Lake"]
+  tab.click("Copy the article")
+  expect tab.copied() == """
+    \{\{Short description|Caldera lake in Oregon}}
+    \{\{Infobox body of water
+    <!-- outlet: it has none -->
+    | name         = Crater Lake
+    | image        = Crater Lake in winter.jpg
+    | region       = [[Oregon]]
+    | country      = United States
+    | coordinates  = \{\{coord|42.94|-122.11}}
+    | origin       = [[Volcanic]]
+    | area_km2     = 53.4
+    | max_depth_m  = 594<ref>\{\{cite web|title=Sonar survey|year=2000}}</ref>
+    | mean_depth_m = 350
+    | elevation_m  = 1883
+    }}
+    '''Crater Lake''' fills the [[caldera]] that was left when [[Mount Mazama]] collapsed.
+
+    [[Category:Lakes of Oregon]]
+
+    """
+}
+
+test "an incomplete article says what it leaves out, and a stopped one can't be taken" {
+  tab = decided_example()
+  tab.click("Collect")
+  tab.click("Lake Bled: Needs repair")
+  expect tab.texts(css(".alert")) == ["The new call leaves out 1 value, listed for repair."]
+  expect tab.texts(css(".problems .field-value")) == ["lat = 46.36"]
+  expect tab.has_text(css("#rewritten"), "= 1.45") and tab.is_visible("Copy the article")
+  tab.click("Loch Ness: Stopped")
+  expect tab.texts(css(".problems .field-value")) == ["max_depth = 755 ft", "max_depth_m = 227"]
+  expect not tab.is_visible("Copy the article")
+}
+
+test "a file comes back with its own line endings and spaces" {
+  tab = own_merge("a", "a", "<!-- article: Twice -->\n\{\{Old|a=1|a=2}}")
+  tab.add_file("Awe.txt", "text/plain", " é\t\r\n\{\{Old|a=1}} \r\n\r\n".bytes)
+  tab.drop_files(css(".drop-zone"), ["Awe.txt"])
+  tab.click("Pair")
+  tab.click("Approve")
+  tab.click("Collect")
+  tab.click("Awe: Ready")
+  tab.click("Download")
+  tab.click("Download all as JSON")
+  texts = tab.downloads().map(file => file.text())
+  expect texts[0] == " é\t\r\n\{\{New|a=1}} \r\n\r\n"
+  handed = json.decode<List<Handed>>(texts[1])
+  expect handed.map(it => it.text) == [none, some(texts[0])]
+  expect handed.map(it => it.status) == ["stopped", "ready"]
+  expect handed[0].repairs.map(repair => repair.value) == ["1", "2"]
+}
+
+test "with nothing to convert, the screen says so" {
+  tab = own_merge("a", "a", "plain")
+  tab.click("Collect")
+  expect tab.is_visible("None of the sample articles uses the retiring template.")
+}
