@@ -29,7 +29,8 @@ h2 { font-family: var(--font-heading); font-size: 1.25rem; overflow-wrap: anywhe
 .masthead h1 svg { color: var(--kept); rotate: 90deg }
 .masthead .row { --gap: 0.25rem; margin-inline-start: auto }
 .merging { color: var(--muted-foreground) }
-.sheet { --background: var(--card); min-width: 0; padding: 1.1rem; border: 1px solid var(--border); border-radius: 10px; background: var(--card); outline: none }
+.card { min-width: 0; padding: 1.1rem; border-radius: 10px; outline: none }
+h2:focus { outline: none }
 .eyebrow { color: var(--muted-foreground); font-size: 0.72rem; font-weight: 600; letter-spacing: 0.08em; text-transform: uppercase }
 
 .steps { counter-reset: step }
@@ -37,7 +38,7 @@ h2 { font-family: var(--font-heading); font-size: 1.25rem; overflow-wrap: anywhe
 .steps [role="tab"]::before { counter-increment: step; content: counter(step) / ""; display: grid; place-content: center; width: 1.3rem; height: 1.3rem; border-radius: 50%; background: var(--blank); font-size: 0.75rem }
 .steps [aria-selected="true"]::before { background: var(--kept); color: var(--card) }
 
-.wikitext { font-family: var(--font-mono, monospace); font-size: 0.8rem; min-height: 13rem; max-height: 24rem }
+.wikitext { font-family: var(--font-mono, monospace); font-size: 0.8rem; height: 15rem }
 dialog.roomy { width: min(54rem, 100vw - 1.5rem); max-width: none }
 dialog.pinned { margin-top: 4vh; max-height: 92dvh }
 dialog .segmented { align-self: start; justify-self: start }
@@ -108,9 +109,12 @@ button.board-line { min-height: 2rem; border-top: 1px solid var(--border); borde
 .trials table { width: 100%; table-layout: fixed }
 .trials thead th:first-child { width: 24% }
 .reasons { min-height: 1.5em }
+.typical { font-size: 0.85rem }
+.typical p { overflow: hidden; text-overflow: ellipsis; white-space: nowrap }
 
 /* Repairs */
 
+.repairs td button + button { margin-inline-start: 0.25rem }
 .placing { display: grid; grid-template-columns: minmax(0, 1fr) minmax(0, 2fr); align-items: start; gap: 0.5rem }
 .placing textarea { min-height: 0; font-family: var(--font-mono, monospace) }
 .list.repaired > li { display: grid; grid-template-columns: 1fr 2fr 2fr auto; gap: 0.25rem 1rem }
@@ -133,7 +137,7 @@ button.board-line { min-height: 2rem; border-top: 1px solid var(--border); borde
 }
 
 @media (max-width: 640px) {
-  .sheet { padding: 0.75rem }
+  .card { padding: 0.75rem }
   .list.repaired > li { grid-template-columns: minmax(0, 1fr); justify-items: start }
   .board-head { display: none }
   button.board-line { grid-template-columns: minmax(0, 1fr) 1.25rem; gap: 0.25rem; padding-block: 0.5rem }

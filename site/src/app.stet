@@ -1,6 +1,7 @@
 import icons { Icon }
 import site
 import widgets/dialog
+import widgets/shortcuts
 import widgets/tabs
 import widgets/toasts
 import widgets/tooltips
@@ -44,8 +45,25 @@ action start_over(fresh: Merge) {
   @step = if fresh.is_example { :pair } else { :paste }
 }
 
+type Shortcut = undo | redo
+
 view Page() {
-  <div class="app">
+  var listener = shortcuts.Listener()
+
+  live commands = [
+    shortcuts.Command { id: Shortcut.undo, label: "Undo", keys: "mod+z" },
+    shortcuts.Command { id: Shortcut.redo, label: "Redo", keys: "mod+shift+z" },
+  ]
+
+  fn press(key: KeyEvent) {
+    shortcut = @listener.press(key, @commands) else return
+    match shortcut {
+      :undo => session.step_back()
+      :redo => session.step_forward()
+    }
+  }
+
+  <div class="app" on.keydown={press(event)}>
     <Masthead/>
     <main class="stack">
       <tabs.Tabs
@@ -84,7 +102,7 @@ view Screen() {
 }
 
 view NotYet(reason: Str) {
-  <div class="sheet empty">
+  <div class="card empty">
     <p>{reason}</p>
     <button class="primary" on.click={@step = :paste}>"Go to Paste"</button>
   </div>

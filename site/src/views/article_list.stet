@@ -58,7 +58,7 @@ pub view ArticleList() {
   ]
   live table = data_table.table(@rows, row => "{row.id}", @columns)
 
-  <uploads.DropZone class="sheet stack" on.files={for file in value { open_file(file) }}>
+  <uploads.DropZone class="card stack" on.files={for file in value { open_file(file) }}>
     <header class="row">
       <hgroup>
         <h2>"Sample articles"</h2>

@@ -55,7 +55,7 @@ fn select(id: Int) {
 
 pub view CollectScreen() {
   <div class="collect-screen">
-    <section class="sheet stack">
+    <section class="card stack">
       ready = session.converted.count(article => article.status() == :ready)
       <h2>"{ready} of {session.converted.size} ready"</h2>
       <div class="article-choices">
@@ -73,7 +73,7 @@ pub view CollectScreen() {
       </div>
       <button on.click={download_all()}><Icon name={icons.download}/>"Download all as JSON"</button>
     </section>
-    <section class="sheet stack" id="rewritten" tabindex="-1" aria-label="The selected article">
+    <section class="card stack rewritten" aria-label="The selected article">
       if @shown is some(article) {
         if article.outcome.text is some(text) {
           <Rewritten article={article} text={text}/>
@@ -86,7 +86,7 @@ pub view CollectScreen() {
 }
 
 view Stopped(article: Converted) {
-  <h2>{article.title}</h2>
+  <h2 id="rewritten" tabindex="-1">{article.title}</h2>
   <p class="alert danger">
     if article.is_garbled() {
       {wording.garbled}
@@ -102,7 +102,7 @@ view Rewritten(article: Converted, text: Str) {
   live left_out = article.repairs().size
 
   <header class="row">
-    <h2>{article.title}</h2>
+    <h2 id="rewritten" tabindex="-1">{article.title}</h2>
     <button class="ghost end" on.click={Files.download(File([text], "{article.title}.wiki"))}>
       <Icon name={icons.download}/>"Download"
     </button>

@@ -37,7 +37,7 @@ test "an incomplete article says what it leaves out, and a stopped one can't be 
   tab.click("Lake Bled: Needs repair")
   expect tab.texts(css(".alert")) == ["The new call leaves out 1 value, listed for repair."]
   expect tab.texts(css(".problems .field-value")) == ["lat = 46.36"]
-  expect tab.has_text(css("#rewritten"), "= 1.45") and tab.is_visible("Copy the article")
+  expect tab.has_text(css(".rewritten"), "= 1.45") and tab.is_visible("Copy the article")
   tab.click("Loch Ness: Stopped")
   expect tab.texts(css(".problems .field-value")) == ["max_depth = 755 ft", "max_depth_m = 227"]
   expect not tab.is_visible("Copy the article")

@@ -39,9 +39,12 @@ pub view PairScreen(on.done) {
   live decided = session.lines.count(line => line.row.stage == :approved)
 
   <div class="pair-screen">
-    <section class="sheet stack">
+    <section class="card stack">
       <header class="row">
-        <h2>"{@decided} of {session.lines.size} pairings decided"</h2>
+        <hgroup>
+          <h2>"{@decided} of {session.lines.size} pairings decided"</h2>
+          <p class="muted">"Each is tried on every article. Pick one to see what it would do."</p>
+        </hgroup>
         if @decided == session.lines.size {
           <button class="primary small end" on.click={on.done()}>"Go on to the repairs"</button>
         } else if not session.harmless.is_empty() {
@@ -69,14 +72,41 @@ fn heading(row: Row) -> Text {
   }
 }
 
+fn grounds(row: Row) -> Text {
+  if row.stage == :unmatched {
+    return "To give it a field of its own, add that to the kept template under Paste."
+  }
+
+  row.reasons.map(reason => "{reason}.").join(" ")
+}
+
+// How articles that already use the kept template fill in these fields.
+view TypicalValues(targets: [Text]) {
+  live profiles =
+    session.study.targets.filter(it => targets.has(it.name) and not it.values.is_empty())
+
+  if @profiles.is_empty() { return }
+  <div class="typical">
+    for profile in @profiles key profile.name {
+      <p>
+        <span class="muted">
+          "Elsewhere, " <code class="kept-name">{profile.name}</code> " holds "
+        </span>
+        <code>{profile.values[..min(3, profile.values.size)].join(" · ")}</code>
+      </p>
+    }
+  </div>
+}
+
 view Detail(line: Line) {
-  <section class="sheet stack detail" id="detail" tabindex="-1" aria-label="The selected pairing">
+  <section class="card stack detail" tabindex="-1" aria-label="The selected pairing">
     <hgroup aria-live="polite">
       <p class="eyebrow">{line.row.stage.name}</p>
-      <h2>{heading(line.row)}</h2>
-      <p class="muted reasons">{line.row.reasons.map(reason => "{reason}.").join(" ")}</p>
+      <h2 id="detail" tabindex="-1">{heading(line.row)}</h2>
+      <p class="muted reasons">{grounds(line.row)}</p>
     </hgroup>
     <Decisions row={line.row}/>
+    <TypicalValues targets={line.row.pairing.targets()}/>
     <TrialTable key={line.row.field} tried={line.trials}/>
   </section>
 }

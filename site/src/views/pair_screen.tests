@@ -28,6 +28,8 @@ test "the page opens on a pairing that would lose something, with nothing yet in
   expect tab.texts(css(".trials .marked"))[..2] == ["Lake Tahoe", "Crater Lake"]
   expect tab.texts(css(".trials .field-value"))[1..4]
     == ["location = [[Oregon]], United States", "region = [[Oregon]]", "country = United States"]
+  expect tab.texts(css(".typical p"))[1]
+    == "Elsewhere, country holds Scotland · England · United States"
   expect marks(tab, 3) == "o!oooooooooo"
   expect marks(tab, 12) == "oooo.oooooxo"
 }
@@ -57,7 +59,7 @@ test "a second pairing for one field shows its clash before it's approved" {
 
   // Windermere's 210 ft is its 64 m, but Loch Ness's 755 ft isn't its 227 m.
   expect marks(tab, 10) == "..xo...o...."
-  expect tab.texts(css(".problem")) == ["max_depth puts a different value in max_depth_m: 230"]
+  expect tab.texts(css(".problem")) == ["It clashes with max_depth, which gives max_depth_m = 230"]
   tab.click("Approve")
   expect tally(tab) == "11 0 2 0 118"
 }

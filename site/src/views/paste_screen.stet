@@ -27,7 +27,7 @@ pub view PasteScreen(on.done) {
 }
 
 view TemplateForm(side: Side, pasted: Pasted, template: Template) {
-  <section class="sheet stack">
+  <section class="card stack">
     <header class="row">
       <h2 class="{side.name}-name">"The {side.name} template"</h2>
       <span class="badge end">{template.fields.size.with_noun("field", "fields")}</span>

@@ -43,7 +43,7 @@ pub view RepairScreen() {
   ]
   live table = data_table.table(@rows, row => "{row.position}", @columns)
 
-  <section class="sheet stack repairs" tabindex="-1">
+  <section class="card stack repairs" tabindex="-1">
     <header class="row">
       <hgroup>
         <h2>"Needs hand repair"</h2>
@@ -118,7 +118,7 @@ view Repaired() {
     return
   }
 
-  <section class="sheet stack">
+  <section class="card stack">
     <h2>"Repaired here"</h2>
     <ul class="list repaired">
       for article in session.converted {

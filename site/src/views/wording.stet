@@ -24,21 +24,15 @@ fn explain(reason: Reason) -> Text {
     :unconvertible(:wrong_dimension) => "Its unit measures something else."
     :wrong_parts(wanted) => "It doesn't split into {wanted} parts."
     :missing_part(source) => "It can't be joined without {source}."
-    :repeated => "Its field is filled in twice."
+    :repeated => "Its field is filled in again, with a different value."
     :unknown_target => "It's headed for a field that the kept template lacks."
     :unwritable => "It would have a stray bar or bracket, which breaks the call."
   }
 }
 
 pub fn problem(item: Item) -> Text? {
-  if item.clash is some(clash) {
-    rival = if clash.source == item.entry.field.name {
-      "Another {clash.source}"
-    } else {
-      clash.source
-    }
-
-    return "{rival} puts a different value in {clash.target}: {clash.value}"
+  if item.clash is some(clash) and item.entry.fate is not :listed(:repeated, _) {
+    return "It clashes with {clash.source}, which gives {clash.target} = {clash.value}"
   }
 
   if item.entry.fate is :listed(reason, _) { explain(reason) } else { none }

@@ -1,0 +1,30 @@
+import test_tabs { css, open_tab }
+import ./helpers { tally }
+
+with test_tabs
+
+test "the keys undo and redo" {
+  tab = open_tab("/")
+  tab.click("Approve")
+  tab.press("ctrl+z")
+  expect tally(tab) == "0 0 0 0 131"
+  tab.press("ctrl+shift+z")
+  expect tally(tab) == "11 0 1 0 119"
+}
+
+test "every screen fits a phone, where picking a pairing brings its buttons into view" {
+  set_time_limit(120s)
+  tab = open_tab("/")
+  tab.resize(390, 800)
+  tab.click("lake_name, proposed")
+  expect 0.0 < tab.bounding_box("Approve").y < 760.0
+  for screen in Step.all {
+    tab.click(screen.label)
+    expect not tab.overflows_horizontally(css("html"))
+  }
+}
+
+test "nothing that's clicked or typed at random breaks the page" {
+  set_time_limit(120s)
+  open_tab("/").run_random_steps(80)
+}
