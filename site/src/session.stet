@@ -80,8 +80,8 @@ pub fn set_template(side: Side, pasted: Pasted) {
   if @typing_in != side { @history.record(@current) }
   @typing_in = side
   @saved.set(match side {
-    :retiring => Merge { ..@current, retiring: pasted }
-    :kept => Merge { ..@current, kept: pasted }
+    :retiring => Merge { ..@current, retiring: pasted, is_example: false }
+    :kept => Merge { ..@current, kept: pasted, is_example: false }
   })
 }
 

@@ -75,7 +75,8 @@ fn Study.add_splits_and_joins(self, edit made: List<Proposal>) {
     found = parts.find(target, free.sources) else continue
 
     // A list still makes sense with a part missing, but a pair of coordinates doesn't.
-    needs_all = found.pattern.between != ", "
+    has_figures = @sources.any(source => found.fields.has(source.name) and source.shape == :figure)
+    needs_all = has_figures or found.pattern.between != ", "
     pairing = Pairing.join(found.fields, target.name, found.pattern, needs_all)
     made.push(Proposal { pairing, reasons: found.reasons })
     free = free.without(made)

@@ -68,3 +68,8 @@ test "nothing is proposed that would change what a value means" {
   expect propose("area, catchment_area", "area") == [:carry("area", "area")]
   expect propose("size", "length, width", text: `{{Old|size=6 × 5 mi}}`) == []
 }
+
+test "a join of figures needs them all, even with a comma between them" {
+  expect propose("lat, long", "coords", text: `{{Old|lat=1|long=2}}{{New|coords=3.5, 4.5}}`)
+    == [:join(["lat", "long"], "coords", commas, true)]
+}

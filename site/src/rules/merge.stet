@@ -42,7 +42,8 @@ pub fn Merge.add_articles(edit self, pages: [Page]) -> Int {
   before = @articles.size
   for page in pages {
     is_here = @articles.any(article => {
-      article.text == page.text and (page.title.is_empty() or article.title.starts_with(page.title))
+      has_title = article.title == page.title or article.title.starts_with("{page.title} (")
+      article.text == page.text and (has_title or page.title.is_empty())
     })
 
     if is_here { continue }
@@ -105,6 +106,7 @@ test "a repeated paste is skipped, and another article with the same title is nu
   expect merge.add_articles(pages) == 3
   expect merge.add_articles(pages) == 0
   expect merge.articles.map(article => article.title) == ["A", "A (2)", "Untitled"]
+  expect merge.add_articles([Page { title: "Un", text: "3" }]) == 1
 }
 
 test "a template can't be merged into itself" {

@@ -3,8 +3,8 @@ import json { Json }
 import ./calls
 import ./nesting
 
-// `names` has the template's name and then its redirects, with commas between them. `listing` is a
-// blank call, as a template's documentation gives it, or a plain list of fields.
+// `listing` is a blank call, as a template's documentation gives it, or a plain list of fields.
+// `names` has commas between its names. The first is the template's own, unless a call gives that.
 pub data Pasted { names: Text = "", listing: Text = "" }
 
 pub Pasted is Json
@@ -49,7 +49,7 @@ pub fn Pasted.template(self) -> Template {
 
   // In a blank call, a bare word is a field's name and not an unnamed value.
   fields = listed_fields(nesting.split(source[2..].trim_suffix(`}}`), "|")[1..].join("\n"))
-  Template { names: tidy(names + [calls.name_at(source, 0)]), fields: tidy(fields) }
+  Template { names: tidy([calls.name_at(source, 0)] + names), fields: tidy(fields) }
 }
 
 test "a blank call gives both the name and the fields" {
@@ -66,4 +66,8 @@ test "a plain list can be written in several ways" {
   )
   template = Pasted { names: `{{Lake}}, Template:Loch,`, listing }.template()
   expect template == Template { names: ["Lake", "Loch"], fields: ["name", "max depth"] }
+}
+
+test "a redirect doesn't take the place of a blank call's name" {
+  expect Pasted { names: "Loch", listing: `{{Lake|a=}}` }.template().names == ["Lake", "Loch"]
 }

@@ -82,7 +82,8 @@ pub data Measure { figure: Figure, unit: Unit?, style: Style }
 
 // Reads a convert template that has one figure, and so not a range, or feet and inches.
 fn read_convert_template(source: Str) -> Measure? {
-  if nesting.group_end(source, 0) != source.size { return none }
+  // A footnote or a comment inside it would have nowhere to go.
+  if nesting.group_end(source, 0) != source.size or source.has('<') { return none }
   if calls.name_key(calls.name_at(source, 0)) is not ("convert" | "cvt") { return none }
   parts = calls.all_fields(source).filter(field => is_digits(field.name)).map(field => field.value)
   if not (2 <= parts.size <= 4) { return none }

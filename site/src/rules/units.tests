@@ -44,6 +44,7 @@ test "a value that says more than one figure isn't trimmed down to one" {
     `{{convert|5|ft}} in May`,
     `{{other|5|ft}}`,
     `{{convert|5|ft|m|disp=x| at most}}`,
+    `{{convert|5|ft|m<ref>Survey</ref>}}`,
     "1234567890123",
     "-",
     "",

@@ -53,7 +53,7 @@ view TemplateForm(side: Side, pasted: Pasted, template: Template) {
         on.input={session.set_template(side, Pasted { ..pasted, names: value })}
       />
       <small>
-        "A blank call gives this already. To add redirects, write the name and then those, with commas."
+        "A blank call gives this already. Add any redirects too, with commas between them."
       </small>
     </label>
   </section>
