@@ -113,6 +113,7 @@ fn read_call(lead: Str, source: Str) -> Call {
 pub fn read_article(text: Str, names: [Text]) -> Reading {
   // Every byte of the article is in one of the pieces, in order.
   claim result.text() == text.bytes
+  claim every call in result.calls { call.fields == filled_fields(call.source) }
 
   var calls = List<Call>(), done = 0, is_tangled = false
   for start in call_starts(text, names) {

@@ -15,12 +15,7 @@ pub Fix is Json
 
 pub data Entry { field: Field, fate: Fate }
 
-pub fn Entry.headed(self) -> [Field] {
-  match @fate {
-    :carried(fields) | :listed(_, fields) => fields
-    :dropped => []
-  }
-}
+pub fn Entry.headed(self) -> [Field] { @fate.headed() }
 
 pub fn fix_for(fixes: [Fix], call: Int, field: Field) -> read Fix? {
   fixes.first_where(fix => fix.call == call and fix.field == field)
@@ -28,6 +23,12 @@ pub fn fix_for(fixes: [Fix], call: Int, field: Field) -> read Fix? {
 
 pub spec fn is_told_to_drop(field: Field, call: Int, plan: Plan, fixes: [Fix]) -> Bool {
   plan.pairings.has(:drop(field.name)) or fixes.has(Fix { call, field, remedy: :drop })
+}
+
+pub spec fn follows_plan(entry: Entry, call: Int, plan: Plan, fixes: [Fix]) -> Bool {
+  if fix_for(fixes, call, entry.field) is not none { return true }
+  pairing = plan.pairing_for(entry.field.name) else return entry.fate is :listed(:unpaired, _)
+  pairing.is_followed_by(entry.field.value, entry.fate)
 }
 
 // A value that's written to a field which the kept template lacks would never be shown.
@@ -46,6 +47,7 @@ fn vetted(take fate: Fate, kept_fields: [Text]) -> Fate {
 
 // `unfixed` has the call's values that nobody has dealt with by hand.
 pub fn paired_fate(field: Field, unfixed: [Field], pairing: Pairing, kept_fields: [Text]) -> Fate {
+  claim pairing.is_followed_by(field.value, result)
   claim if result is :dropped { pairing is :drop(_) }
   claim if result is :carried(writes) {
     not writes.is_empty() and every write in writes { kept_fields.has(write.name) }
@@ -71,6 +73,7 @@ pub fn account(
   kept_fields: [Text],
 ) -> List<Entry> {
   claim result.map(entry => entry.field) == fields
+  claim every entry in result { follows_plan(entry, call, plan, fixes) }
   claim every entry in result {
     if entry.fate is :dropped { is_told_to_drop(entry.field, call, plan, fixes) }
   }

@@ -32,6 +32,13 @@ pub type Reason =
 // What becomes of one filled-in value. One that's listed for repair remembers where it was headed.
 pub type Fate = carried(writes: List<Field>) | dropped | listed(reason: Reason, headed: List<Field>)
 
+pub fn Fate.headed(self) -> [Field] {
+  match self {
+    :carried(fields) | :listed(_, fields) => fields
+    :dropped => []
+  }
+}
+
 pub fn headed_for(targets: [Text], value: Str) -> List<Field> {
   targets.map(name => Field { name, value })
 }
@@ -111,8 +118,23 @@ fn join_values(
   :carried(joined)
 }
 
+// A value is headed for each of its pairing's targets, even if it needs repair. A plain carry
+// doesn't change it.
+pub spec fn Pairing.is_followed_by(self, value: Str, fate: Fate) -> Bool {
+  headed = fate.headed()
+  match self {
+    :carry(_, target) => headed.size == 1 and headed[0].name == target and headed[0].value == value
+    :convert(_, target, _) | :join(_, target, _, _) => headed.size == 1 and headed[0].name == target
+    :split(_, targets, _) => headed.size == targets.size
+      and every i, target in targets { headed[i].name == target }
+    :drop(_) => fate is :dropped
+    :by_hand(_) => fate is :listed(_, _)
+  }
+}
+
 // `fields` are all of the call's, in which a join finds its other parts.
 pub fn Pairing.fate_of(self, value: Str, fields: [Field]) -> Fate {
+  claim @is_followed_by(value, result)
   claim (result is :dropped) == (self is :drop(_))
   claim if result is :carried(writes) { not writes.is_empty() }
   claim if self is :carry(_, target) {
