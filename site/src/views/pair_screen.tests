@@ -1,5 +1,5 @@
 import test_tabs { css, open_tab }
-import ../helpers { tally }
+import ../helpers { own_merge, tally }
 
 with test_tabs
 
@@ -97,4 +97,27 @@ test "work goes on when the browser's storage is full" {
   tab.click("Approve")
   tab.click("Approve")
   expect tab.is_visible("2 of 15 pairings decided")
+}
+
+test "the board's columns and wires name what their marks are about" {
+  tab = open_tab("/")
+  titles = tab.texts(css(".titles > span"))
+  expect titles.size == 12 and titles[1] == "Lake Tahoe" and titles[10] == "Mono Lake"
+  expect tab.texts(css(".board-line:nth-of-type(4) .retiring-name")) == ["lat", "long"]
+  expect tab.texts(css(".board-line:nth-of-type(4) .kept-name")) == ["coordinates"]
+  expect tab.texts(css(".board-line:nth-of-type(8) .verb")) == ["to km²"]
+}
+
+test "with many articles a line becomes a bar, and its trial has pages" {
+  values = List.filled_by(30, i => if i == 29 { "deep" } else if i < 2 { "" } else { "{i}" })
+  articles = List.filled_by(30, i => "<!-- article: L{i} -->\n\{\{Old|depth_ft={values[i]}}}\n")
+  tab = own_merge("depth_ft", "depth_m", articles.join(""))
+  tab.click("Pair")
+  for (verdict, count) in [("lost", 1), ("kept", 27), ("unused", 2)] {
+    expect tab.attribute(css(".bar .verdict-{verdict}"), "style") == "flex-grow: {count};"
+  }
+
+  expect tab.texts(css(".trials .marked"))[..2] == ["L29", "L2"]
+  tab.click("Next page")
+  expect tab.texts(css(".trials .marked")) == ["L26", "L27", "L28"]
 }
