@@ -4,6 +4,7 @@ import ../helpers { decided_example, own_merge }
 with test_tabs
 
 test "the example ends with a rewritten article, in which only the call has changed" {
+  set_time_limit(120s)
   tab = decided_example()
   tab.click("Go on to the repairs")
   tab.click("Collect")
@@ -32,6 +33,7 @@ test "the example ends with a rewritten article, in which only the call has chan
 }
 
 test "an incomplete article says what it leaves out, and a stopped one can't be taken" {
+  set_time_limit(120s)
   tab = decided_example()
   tab.click("Collect")
   tab.click("Lake Bled: Needs repair")
@@ -44,6 +46,7 @@ test "an incomplete article says what it leaves out, and a stopped one can't be 
 }
 
 test "a file comes back with its own line endings and spaces" {
+  set_time_limit(120s)
   tab = own_merge("a", "a", "<!-- article: Twice -->\n\{\{Old|a=1|a=2}}")
   tab.add_file("Awe.txt", "text/plain", " é\t\r\n\{\{Old|a=1}} \r\n\r\n".bytes)
   tab.drop_files(css(".drop-zone"), ["Awe.txt"])

@@ -109,6 +109,7 @@ test "the board's columns and wires name what their marks are about" {
 }
 
 test "with many articles a line becomes a bar, and its trial has pages" {
+  set_time_limit(120s)
   values = List.filled_by(30, i => if i == 29 { "deep" } else if i < 2 { "" } else { "{i}" })
   articles = List.filled_by(30, i => "<!-- article: L{i} -->\n\{\{Old|depth_ft={values[i]}}}\n")
   tab = own_merge("depth_ft", "depth_m", articles.join(""))

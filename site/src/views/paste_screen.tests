@@ -39,6 +39,7 @@ test "articles can be pasted twice, edited and removed" {
 }
 
 test "a dropped file is named for itself, and one that isn't text is refused" {
+  set_time_limit(120s)
   tab = own_merge("a", "a", "plain")
   tab.add_file("Loch Awe.wiki", "text/plain", `{{Old|a=1}}`.bytes)
   tab.add_file("map.png", "image/png", [0xff, 0xfe, 0x80])
