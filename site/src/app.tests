@@ -1,5 +1,5 @@
 import test_tabs { css, open_tab }
-import ./helpers { tally }
+import ./helpers { example_with, tally }
 
 with test_tabs
 
@@ -27,4 +27,19 @@ test "every screen fits a phone, where picking a pairing brings its buttons into
 test "nothing that's clicked or typed at random breaks the page" {
   set_time_limit(120s)
   open_tab("/").run_random_steps(80)
+}
+
+test "a value that can't be split is marked, listed and left out of its new call" {
+  set_time_limit(120s)
+  tab = example_with("location=Lake District (Cumbria, England)")
+  expect tab.texts(css(".verdicts li")) == ["Needs repair: 2", "Nothing lost: 11"]
+  expect tab.count(css(".board-line:nth-of-type(3) .mark.verdict-lost:nth-child(13)")) == 1
+  tab.click("Approve")
+  tab.click("Repair")
+  expect tab.texts(css(".repairs .field-value")).has("location = Lake District (Cumbria, England)")
+  expect tab.count(css(".repairs .problem", text: "It doesn't split into 2 parts.")) == 2
+  tab.click("Collect")
+  tab.click("Added: Needs repair")
+  tab.click("Copy the article")
+  expect tab.copied() == `{{Infobox body of water}}`
 }

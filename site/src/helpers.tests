@@ -31,3 +31,12 @@ pub fn decided_example() -> BrowserTab {
   tab.click("Drop border_color")
   tab
 }
+
+// Adds a lake called Added to the example, and stops on the board with nothing approved.
+pub fn example_with(fields: Str) -> BrowserTab {
+  tab = test_tabs.open_tab("/")
+  tab.click("Paste")
+  paste_articles(tab, "<!-- article: Added -->\n\{\{Infobox lake|{fields}}}")
+  tab.click("Pair")
+  tab
+}

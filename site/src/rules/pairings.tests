@@ -37,3 +37,33 @@ test "a converted value keeps its footnotes, and one that can't be converted is 
   expect written(pairing.fate_of("100<ref>Survey</ref>", [])) == ["m=30.5<ref>Survey</ref>"]
   expect pairing.fate_of("deep", []) is :listed(:unconvertible(:not_a_measure), _)
 }
+
+test "a value whose only separator is inside something is listed whole" {
+  value = each(
+    "Lake District (Cumbria, England)",
+    "1,200 km north of Perth",
+    "''Bled, Slovenia''",
+    "<small>Bled, Slovenia</small>",
+    "[https://maps.example/?q=46,14 Bled]",
+  )
+  expect split(value, commas) == :listed(:wrong_parts(2), headed_for(["a", "b"], value))
+}
+
+test "the separators that remain decide the parts" {
+  expect written(split("Lakes (north, west), England", commas))
+    == ["a=Lakes (north, west)", "b=England"]
+  expect written(split("1,200 km north of Perth, Australia", commas))
+    == ["a=1,200 km north of Perth", "b=Australia"]
+}
+
+test "a lone apostrophe or an opener that's never closed hides nothing" {
+  expect written(split("Hawai'i, Côte d'Ivoire", commas)) == ["a=Hawai'i", "b=Côte d'Ivoire"]
+  expect written(split("Bled (north, Slovenia", commas)) == ["a=Bled (north", "b=Slovenia"]
+}
+
+test "a separator may itself be a parenthesis or a tag" {
+  (brackets, breaks) = (Pattern { between: " (", after: ")" }, Pattern { between: "<br>" })
+  expect written(split("Bled (Slovenia)", brackets)) == ["a=Bled", "b=Slovenia"]
+  expect written(split("Bled<br>Slovenia", breaks)) == ["a=Bled", "b=Slovenia"]
+  expect split("<small>Bled<br>Slovenia</small>", breaks) is :listed(:wrong_parts(2), _)
+}
