@@ -67,3 +67,127 @@ test "a separator may itself be a parenthesis or a tag" {
   expect written(split("Bled<br>Slovenia", breaks)) == ["a=Bled", "b=Slovenia"]
   expect split("<small>Bled<br>Slovenia</small>", breaks) is :listed(:wrong_parts(2), _)
 }
+
+table Separator | text: Str {
+  comma         | ", "
+  tight_comma   | ","
+  semicolon     | "; "
+  slash         | " / "
+  word          | " and "
+  line_break    | "<br>"
+}
+
+table Wrapper | open: Str                  | close: Str {
+  round       | "("                        | ")"
+  square      | "[https://a.example "      | "]"
+  italics     | "''"                       | "''"
+  bold        | "'''"                      | "'''"
+  small       | "<small>"                  | "</small>"
+  span        | `<SPAN title="a, b; c/d">` | "</span >"
+  link        | "[[a|"                     | "]]"
+  template    | `{{nowrap|`                | `}}`
+}
+
+table Word    | text: Str {
+  name        | "Bled"
+  apostrophe  | "Côte d'Ivoire"
+  thousands   | "km 1,200"
+  millions    | "area 12,345,678.5"
+  broken_line | "north<br />shore"
+}
+
+// Something that belongs together, however many separators are inside it.
+type Fact = word(Word) | wrapped(Wrapper, List<Fact>)
+
+fn Fact.text(self, separator: Separator, around: [Wrapper]) -> Text {
+  match self {
+    :word(word) => word.text
+    // Emphasis can't be inside itself, since its opener would close it.
+    :wrapped(wrapper, _) if wrapper is :italics | :bold and around.has(wrapper) => "Bled"
+    :wrapped(wrapper, facts) => {
+      inner = facts.map(fact => fact.text(separator, around + [wrapper]))
+      "{wrapper.open}{inner.join(separator.text)}{separator.text}Alps{wrapper.close}"
+    }
+  }
+}
+
+fn split_into(count: Int, value: Str, pattern: Pattern) -> Fate {
+  Pairing.split("from", List.filled_by(count, i => "{i}"), pattern).fate_of(value, [])
+}
+
+fn expect_parts(value: Str, pattern: Pattern, parts: [Text]) {
+  for count in 1..=parts.size + 3 {
+    fate = split_into(count, value, pattern)
+    if count == parts.size {
+      expect fate is :carried(_)
+      expect fate.headed().map(write => write.value) == parts
+    } else {
+      expect fate is :listed(:wrong_parts(_), _)
+      expect fate.headed().all(write => write.value == value)
+    }
+  }
+}
+
+test "a split gives back whole the facts that a value was made of, or else lists it" (
+  first: Fact,
+  others: List<Fact>,
+  separator: Separator,
+) {
+  facts = ([first] + others).map(fact => fact.text(separator, []))
+  expect_parts(facts.join(separator.text), Pattern { between: separator.text }, facts)
+}
+
+table Mark     | text: Str {
+  comma        | ","
+  open_round   | "("
+  close_round  | ")"
+  open_square  | "["
+  close_square | "]"
+  open_tag     | "<small>"
+  close_tag    | "</small>"
+  italics      | "''"
+  apostrophe   | "'"
+}
+
+// A plain model: some opener before this place has yet to meet its closer, and later does.
+fn is_inside(marks: [Mark], at: Int, open: Mark, close: Mark) -> Bool {
+  for start in 0..at {
+    if marks[start] != open { continue }
+    var depth = 0
+    for end in start..marks.size {
+      if marks[end] == open { depth += 1 }
+      if marks[end] == close { depth -= 1 }
+      if depth == 0 and end > at { return true }
+      if depth == 0 { break }
+    }
+  }
+
+  false
+}
+
+test "a split matches a plain model where markup is unclosed, stray or crossed" (
+  marks: List<Mark>,
+) {
+  var parts: List<Text> = ["x"]
+  for at, mark in marks {
+    is_hidden = is_inside(marks, at, :open_round, :close_round)
+      or is_inside(marks, at, :open_square, :close_square)
+      or is_inside(marks, at, :open_tag, :close_tag)
+      or (marks[..at].count(it => it == :italics) % 2 == 1 and marks[at..].has(:italics))
+    if mark == :comma and not is_hidden {
+      parts.push("x")
+    } else {
+      parts[parts.size - 1].add("{mark.text}x")
+    }
+  }
+
+  expect_parts("x" + marks.map(mark => "{mark.text}x").join(""), commas, parts)
+}
+
+test "a comma only holds a number together between a digit and exactly three more" {
+  (before, digits, after) = (each("x", "1", "1 ", "1234"), each(1..=5), each("", " km", ".5"))
+  rest = "0".repeat(digits) + after
+  value = "{before},{rest}"
+  is_number = before is "1" | "1234" and digits == 3
+  expect_parts(value, commas, if is_number { [value] } else { [before.trim(), rest] })
+}
