@@ -46,6 +46,24 @@ Where the brief is silent, these were chosen:
 - A new call follows the kept template's order and leaves out empty fields, but keeps their comments.
 - A file's byte order mark isn't counted as part of its text.
 
+## Splits and joins
+
+**A split never leaves the two ends of a bracket, emphasis or tag, or the two halves of a number such
+as 1,200, in different fields.**
+
+- A separator doesn't count inside a wiki link, a template, a comment, parentheses, single square
+  brackets, bold or italics, inside a tag, or between a tag and its closing tag. Nor does a comma with
+  a digit just before it and exactly three just after it.
+- The separators that remain decide the parts. If there are too few or too many, or one is empty, the
+  value is listed whole.
+- An opener that's never closed hides nothing, and neither does a lone apostrophe.
+- A pairing whose own separator is a parenthesis, or a tag such as `<br>`, still splits there, unless
+  that's inside something else.
+
+**No rule can tell whether a part really is a region or a country.** "Slovenia, Bled" splits as well
+as "Bled, Slovenia" does, and both are marked "Nothing lost", so read a split's trial before you
+approve it. Any other comma or point among digits counts too, so `46,14` splits at a comma.
+
 ## What's proved
 
 These hold for every article and every set of decisions, whenever the conversion returns. The main

@@ -37,7 +37,7 @@ test "a value that can't be split is marked, listed and left out of its new call
   tab.click("Approve")
   tab.click("Repair")
   expect tab.texts(css(".repairs .field-value")).has("location = Lake District (Cumbria, England)")
-  expect tab.count(css(".repairs .problem", text: "It doesn't split into 2 parts.")) == 2
+  expect tab.count(css(".repairs td", text: "It doesn't split into 2 parts.")) == 2
   tab.click("Collect")
   tab.click("Added: Needs repair")
   tab.click("Copy the article")

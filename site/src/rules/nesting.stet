@@ -24,7 +24,7 @@ fn comment_end(text: Str, at: Int) -> Int? {
   past(text, at + 4, "-->") else text.size
 }
 
-fn is_tag_name_at(text: Str, at: Int, name: Str) -> Bool {
+pub fn is_tag_name_at(text: Str, at: Int, name: Str) -> Bool {
   is_at_in_any_case(text, at, name)
     and text.get(at + name.size) is some(' ' | '\t' | '\r' | '\n' | '/' | '>')
 }
@@ -81,7 +81,7 @@ pub fn group_end(text: Str, start: Int) -> Int? {
   at
 }
 
-fn next_at_top(text: Str, at: Int) -> Int {
+pub fn next_at_top(text: Str, at: Int) -> Int {
   sealed_end(text, at) else group_end(text, at) else (at + 1)
 }
 

@@ -2,6 +2,7 @@
 import json { Json }
 import ./calls { Field }
 import ./nesting
+import ./separators
 import ./units { Conversion, Unconvertible }
 
 // How several parts are written as one value.
@@ -77,7 +78,7 @@ pub fn Pattern.parts_of(self, value: Str) -> List<Text>? {
   inner = try (try value.strip_prefix(@before)).strip_suffix(@after)
   is_word = @between.bytes.all(c => c is 'a'..='z' | 'A'..='Z' | ' ')
   separator = if is_word { @between[..] } else { @between.trim() }
-  parts: List<Text> = nesting.split(inner, separator).map(part => "{part.trim()}")
+  parts: List<Text> = separators.split(inner, separator, @after).map(part => "{part.trim()}")
   if parts.all(part => calls.is_filled_in(part)) { parts } else { none }
 }
 

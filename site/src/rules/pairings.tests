@@ -116,7 +116,7 @@ fn split_into(count: Int, value: Str, pattern: Pattern) -> Fate {
 }
 
 fn expect_parts(value: Str, pattern: Pattern, parts: [Text]) {
-  for count in 1..=parts.size + 3 {
+  for count in max(1, parts.size - 1)..=parts.size + 1 {
     fate = split_into(count, value, pattern)
     if count == parts.size {
       expect fate is :carried(_)

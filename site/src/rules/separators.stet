@@ -1,0 +1,149 @@
+// Where a split may cut a value. More things belong together for a reader than hide a bar from
+// MediaWiki, so this goes further than `nesting.split`, which finds a call's fields.
+import ./nesting { is_at }
+
+const digits = ascii_set("0123456789")
+const apostrophes = ascii_set("'")
+const name_characters = ascii_set_where(c => c is 'a'..='z' | 'A'..='Z' | '0'..='9' | '-')
+
+// One opening, closing or empty tag, without what it encloses.
+data Tag { name: Text, is_closing: Bool, is_empty: Bool, end: Int }
+
+fn tag_at(text: Str, start: Int) -> Tag? {
+  if text[start] != '<' { return none }
+  is_closing = is_at(text, start, "</")
+  name_start = start + if is_closing { 2 } else { 1 }
+  if text.get(name_start) is not some('a'..='z' | 'A'..='Z') { return none }
+
+  var at = text.bytes.skip(name_start, name_characters)
+  name = text[name_start..at].lower_ascii()
+  if not nesting.is_tag_name_at(text, name_start, name) { return none }
+  while (try text.get(at)) != '>' {
+    if text[at] == '<' and nesting.sealed_end(text, at) is none { return none }
+    at = nesting.next_at_top(text, at)
+  }
+
+  Tag { name, is_closing, is_empty: text[at - 1] == '/', end: at + 1 }
+}
+
+// A piece is never cut. It's a link, a template, a comment, a footnote or other sealed tag, a tag
+// by itself, a run of apostrophes, or else one byte.
+fn piece_end(text: Str, at: Int) -> Int {
+  if text[at] == '\'' { return text.bytes.skip(at, apostrophes) }
+  nesting.sealed_end(text, at)
+    else nesting.group_end(text, at)
+    else tag_at(text, at)?.end
+    else (at + 1)
+}
+
+data Span { start: Int, end: Int }
+
+fn pieces_of(text: Str) -> List<Span> {
+  var pieces = List<Span>(), start = 0
+  while start < text.size {
+    end = piece_end(text, start)
+    pieces.push(Span { start, end })
+    start = end
+  }
+
+  pieces
+}
+
+type Opener = round | square | tag(name: Text)
+
+// What's between each bracket or tag and its closer. Each kind is matched by itself, so a stray
+// one of another kind makes no difference.
+fn bracketed(text: Str, pieces: [Span]) -> List<Span> {
+  var insides = List<Span>(), unclosed = Map<Opener, List<Int>>()
+  for piece in pieces {
+    bytes = text.bytes[piece.start..piece.end]
+    (opener, change): (Opener, Int) = match bytes[0] {
+      '(' => (:round, 1)
+      ')' => (:round, -1)
+      // A piece such as "[[[Bled]]" leaves a bracket open.
+      '[' | ']' => (:square, bytes.count(c => c == '[') - bytes.count(c => c == ']'))
+      else => {
+        tag = tag_at(text, piece.start) else continue
+        if tag.is_empty or tag.end != piece.end { continue }
+        (:tag(tag.name), if tag.is_closing { -1 } else { 1 })
+      }
+    }
+
+    edit starts = unclosed.get_or_insert(opener, [])
+    for _ in 0..change { starts.push(piece.end) }
+    if change < 0 and starts.pop() is some(start) { insides.push(Span { start, end: piece.start }) }
+  }
+
+  insides
+}
+
+// What's in italics or in bold. Two apostrophes switch the one, three the other and five both.
+fn emphasized(text: Str, pieces: [Span]) -> List<Span> {
+  runs = pieces.filter(piece => text[piece.start] == '\'')
+  var italics = runs.filter(run => run.end - run.start is not (1 | 3 | 4))
+  var bold = runs.filter(run => run.end - run.start >= 3)
+
+  // With one of each left over, MediaWiki reads three as an apostrophe and two: ''Titanic'''s.
+  if italics.size % 2 == 1
+      and bold.size % 2 == 1
+      and bold.find_where(run => run.end - run.start < 5) is some(odd) {
+    italics.push(bold.remove(odd))
+    italics.sort_by(run => run.start)
+  }
+
+  between_pairs(italics) + between_pairs(bold)
+}
+
+fn between_pairs(runs: [Span]) -> List<Span> {
+  List.filled_by(runs.size / 2, i => Span { start: runs[2 * i].end, end: runs[2 * i + 1].start })
+}
+
+// For each byte, how many openers and their closers it's between.
+fn depths_of(text: Str) -> List<Int> {
+  pieces = pieces_of(text)
+  var depths = List.filled(text.size, 0)
+  for inside in bracketed(text, pieces) + emphasized(text, pieces) {
+    depths[inside.start] += 1
+    depths[inside.end] -= 1
+  }
+
+  for at in 1..depths.size { depths[at] += depths[at - 1] }
+
+  depths
+}
+
+fn is_thousands_comma(text: Str, at: Int) -> Bool {
+  text[at] == ','
+    and at > 0
+    and text[at - 1].is_digit()
+    and text.bytes.skip(at + 1, digits) == at + 4
+}
+
+fn is_whole_pieces(text: Str, start: Int, end: Int) -> Bool {
+  var at = start
+  while at < end { at = piece_end(text, at) }
+
+  at == end
+}
+
+// Splits at each separator that isn't inside something. A parenthesis or a tag isn't inside itself,
+// so it can be the separator. `after` is the rest of the value, which may close what `text` opens.
+pub fn split(text: Str, separator: Str, after: Str) -> List<Text> {
+  depths = depths_of(text + after)
+  var parts = List<Text>(), start = 0, at = 0
+  while at < text.size and not separator.is_empty() {
+    if is_at(text, at, separator)
+        and depths[at] == 0
+        and not is_thousands_comma(text, at)
+        and is_whole_pieces(text, at, at + separator.size) {
+      parts.push(text[start..at])
+      at += separator.size
+      start = at
+    } else {
+      at = piece_end(text, at)
+    }
+  }
+
+  parts.push(text[start..])
+  parts
+}
