@@ -191,3 +191,8 @@ test "a comma only holds a number together between a digit and exactly three mor
   is_number = before is "1" | "1234" and digits == 3
   expect_parts(value, commas, if is_number { [value] } else { [before.trim(), rest] })
 }
+
+test "a footnote that directly follows a separator goes with the part before it" {
+  expect written(split("[[Cumbria]],<ref>Survey</ref> England<ref name=b/>", commas))
+    == ["a=[[Cumbria]]<ref>Survey</ref>", "b=England<ref name=b/>"]
+}
