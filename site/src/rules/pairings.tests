@@ -196,3 +196,51 @@ test "a footnote that directly follows a separator goes with the part before it"
   expect written(split("[[Cumbria]],<ref>Survey</ref> England<ref name=b/>", commas))
     == ["a=[[Cumbria]]<ref>Survey</ref>", "b=England<ref name=b/>"]
 }
+
+type Footnote = full | reused | commented
+type Footnotes = List<Footnote> where it.size <= 3
+
+// Each has its own label, so one that's lost, repeated or out of order shows.
+fn cite(footnotes: [Footnote], label: Str) -> Text {
+  texts = List.filled_by(footnotes.size, i => match footnotes[i] {
+    :full => "<ref>Survey {label}{i}, pp. 1; 2 (a/b and c</ref>"
+    :reused => "<REF name={label}{i} />"
+    :commented => "<!-- check, please --><ref>\{\{cite|{label}{i}}}</ref>"
+  })
+
+  texts.join("")
+}
+
+// A fact's footnotes may be written on either side of the punctuation that ends it.
+data Cited { word: Word, early: Footnotes, late: Footnotes }
+
+test "a split leaves each footnote with the fact that it was written for" (
+  first: Cited,
+  others: List<Cited>,
+  gap: Bool,
+) {
+  between = each(",", ";", "<br>")
+  facts = [first] + others
+  var value = "", parts = List<Text>()
+  for i, fact in facts {
+    (early, late) = (cite(fact.early, "e{i}-"), cite(fact.late, "l{i}-"))
+    is_last = i == facts.size - 1
+    value.add(fact.word.text + early + (if is_last { "" } else { between }) + late)
+    if gap and not is_last { value.add(" ") }
+    parts.push(fact.word.text + early + late)
+  }
+
+  expect_parts(value, Pattern { between: "{between} " }, parts)
+}
+
+test "what follows a space, and a comment with no footnote, stay with the part after" {
+  expect_parts("A, <ref>x</ref> B", commas, ["A", "<ref>x</ref> B"])
+  expect_parts("A and <ref>x</ref>B", Pattern { between: " and " }, ["A", "<ref>x</ref>B"])
+  expect_parts("A,<!-- x --> B", commas, ["A", "<!-- x --> B"])
+  expect_parts("A ,<ref>x</ref> <ref>y</ref> B", commas, ["A<ref>x</ref>", "<ref>y</ref> B"])
+}
+
+test "a footnote that follows a separator doesn't fill in an empty part" {
+  expect split(each(",<ref>x</ref> B", "A,<ref>x</ref>"), commas) is :listed(:wrong_parts(2), _)
+  expect split_into(3, "A,<ref>x</ref>, C", commas) is :listed(:wrong_parts(3), _)
+}
