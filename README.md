@@ -59,6 +59,8 @@ as 1,200, in different fields.**
 - An opener that's never closed hides nothing, and neither does a lone apostrophe.
 - A pairing whose own separator is a parenthesis, or a tag such as `<br>`, still splits there, unless
   that's inside something else.
+- Footnotes that directly follow a separator, with no space between, go at the end of the part before
+  it. A footnote is a `<ref>` tag, and not a template such as `{{efn}}`.
 
 **No rule can tell whether a part really is a region or a country.** "Slovenia, Bled" splits as well
 as "Bled, Slovenia" does, and both are marked "Nothing lost", so read a split's trial before you

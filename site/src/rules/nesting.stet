@@ -135,3 +135,18 @@ pub fn cut_footnotes(value: Str) -> (Text, Text) {
 
   (value[..body_end], value[body_end..])
 }
+
+// Returns the end of the footnotes that start a text, with nothing but comments before or between.
+pub fn leading_footnotes_end(text: Str) -> Int {
+  var footnotes_end = 0, at = 0
+  while at < text.size {
+    if tag_end(text, at, "ref") is some(end) {
+      at = end
+      footnotes_end = end
+    } else {
+      at = comment_end(text, at) else break
+    }
+  }
+
+  footnotes_end
+}

@@ -78,8 +78,17 @@ pub fn Pattern.parts_of(self, value: Str) -> List<Text>? {
   inner = try (try value.strip_prefix(@before)).strip_suffix(@after)
   is_word = @between.bytes.all(c => c is 'a'..='z' | 'A'..='Z' | ' ')
   separator = if is_word { @between[..] } else { @between.trim() }
-  parts: List<Text> = separators.split(inner, separator, @after).map(part => "{part.trim()}")
-  if parts.all(part => calls.is_filled_in(part)) { parts } else { none }
+  var parts = List<Text>()
+  for i, raw in separators.split(inner, separator, @after) {
+    // Editors put a footnote after the punctuation that ends its fact.
+    follows_closely = i > 0 and not separator.ends_with(" ")
+    start = if follows_closely { nesting.leading_footnotes_end(raw) } else { 0 }
+    if follows_closely { parts[i - 1].add(raw[..start]) }
+    if not calls.is_filled_in(raw[start..]) { return none }
+    parts.push(raw[start..].trim())
+  }
+
+  parts
 }
 
 fn convert_value(value: Str, target: Str, conversion: Conversion) -> Fate {
@@ -91,7 +100,7 @@ fn convert_value(value: Str, target: Str, conversion: Conversion) -> Fate {
   :carried([Field { name: target, value: converted + footnotes }])
 }
 
-// Footnotes stay with the last part.
+// Footnotes that follow the whole value stay with the last part.
 fn split_value(value: Str, targets: [Text], pattern: Pattern) -> Fate {
   (body, footnotes) = nesting.cut_footnotes(value)
   var parts = pattern.parts_of(body) else []
