@@ -43,3 +43,21 @@ test "a value that can't be split is marked, listed and left out of its new call
   tab.click("Copy the article")
   expect tab.copied() == `{{Infobox body of water}}`
 }
+
+test "the trials and the new call have each footnote after what it vouches for" {
+  set_time_limit(120s)
+  tab = example_with(
+    "location=[[Cumbria]],<ref>Survey</ref> England|lat=46.36<ref>A</ref>|long=14.09<ref name=b/>"
+  )
+  expect tab.texts(css(".trials .field-value")).has("region = [[Cumbria]]<ref>Survey</ref>")
+  tab.click("Approve")
+  coordinates = `{{coord|46.36|14.09}}<ref>A</ref><ref name=b/>`
+  expect tab.texts(css(".trials .field-value")).has("coordinates = {coordinates}")
+  tab.click("Approve")
+  tab.click("Collect")
+  tab.click("Added: Ready")
+  tab.click("Copy the article")
+  expect tab.copied()
+    == `{{Infobox body of water|region=[[Cumbria]]<ref>Survey</ref>|country=England`
+      + "|coordinates={coordinates}}}"
+}

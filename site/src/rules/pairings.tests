@@ -244,3 +244,15 @@ test "a footnote that follows a separator doesn't fill in an empty part" {
   expect split(each(",<ref>x</ref> B", "A,<ref>x</ref>"), commas) is :listed(:wrong_parts(2), _)
   expect split_into(3, "A,<ref>x</ref>, C", commas) is :listed(:wrong_parts(3), _)
 }
+
+fn join(values: [Text], pattern: Pattern, needs_all: Bool = true) -> Fate {
+  fields = List.filled_by(values.size, i => Field { name: "{i}", value: values[i] })
+  Pairing.join(fields.map(field => field.name), "to", pattern, needs_all).fate_of(values[0], fields)
+}
+
+test "a join puts footnotes after a template, and otherwise keeps them beside their parts" {
+  expect written(join(["46.36<ref>A</ref>", "14.09<ref name=b/>"], coord))
+    == [`to={{coord|46.36|14.09}}<ref>A</ref><ref name=b/>`]
+  expect written(join(["Bled<ref>A</ref>", "Slovenia"], commas))
+    == ["to=Bled<ref>A</ref>, Slovenia"]
+}
