@@ -101,3 +101,43 @@ test "conversion matches a plain model" (choices: [Choice; 4], filled: List<(Sou
   outcome = convert(calls.read_article("<\{\{Lake{written}}}>", ["Lake"]), plan, [], water)
   expect outcome.text == if is_stopped { none } else { some("<\{\{Water{expected}}}>") }
 }
+
+table Scrap | text: Str {
+  word      | "Bled"
+  figure    | "200"
+  comma     | ","
+  space     | " "
+  open      | "("
+  close     | ")"
+  italics   | "''"
+  comment   | "<!-- a, b -->"
+  footnote  | "<ref>#, p. 1</ref>"
+}
+
+type Scraps = List<Scrap> where it.size <= 8
+
+test "each footnote of a split or joined value is in the new call once, or else listed" (
+  values: [Scraps; 3],
+  needs_all: Bool,
+) {
+  var written = "", footnotes = List<Text>()
+  for i, name in ["where", "lat", "long"] {
+    written.add("|{name}=")
+    for scrap in values[i] {
+      text = scrap.text.replace("#", "{footnotes.size}")
+      written.add(text)
+      if scrap == :footnote { footnotes.push(text) }
+    }
+  }
+
+  (commas, coord) =
+    (Pattern { between: ", " }, Pattern { before: `{{coord|`, between: "|", after: `}}` })
+  var plan = Plan()
+  plan.approve(:split("where", ["name", "place"], commas))
+  plan.approve(:join(["lat", "long"], "depth_m", each(commas, coord), needs_all))
+  outcome = convert(calls.read_article("\{\{Lake{written}}}", ["Lake"]), plan, [], water)
+  listed = outcome.rewrites[0].entries.filter(entry => entry.fate is :listed(_, _))
+  new_text = outcome.text else panic("nothing here should stop the article")
+  handed_back = new_text + listed.map(entry => entry.field.value).join("")
+  expect footnotes.all(footnote => handed_back.split_text(footnote).list().size == 2)
+}

@@ -256,3 +256,52 @@ test "a join puts footnotes after a template, and otherwise keeps them beside th
   expect written(join(["Bled<ref>A</ref>", "Slovenia"], commas))
     == ["to=Bled<ref>A</ref>, Slovenia"]
 }
+
+table Frame    | before: Str         | between: Str | after: Str       | is_template: Bool {
+  coord        | `{{coord|`          | "|"          | `}}`             | true
+  with_options | `near {{coord|`     | "|N|"        | `|E}} (roughly)` | true
+  nested       | `<b>{{a|{{b}}|{{c|` | "|"          | `}}}}</b>`       | true
+  one_each     | `{{a|`              | `}} to {{a|` | `}}`             | true
+  list         | ""                  | ", "         | ""               | false
+  parentheses  | "("                 | "; "         | ")"              | false
+  beside       | `{{flag|SI}} `      | `{{dot}}`    | ` {{efn|a}}`     | false
+  commented    | `<!-- {{ -->`       | "<br>"       | `<!-- }} -->`    | false
+}
+
+test "a join keeps its parts' footnotes in order, and out of any template that it writes" (
+  first: (Word, Footnotes),
+  others: List<(Word, Footnotes)>,
+  frame: Frame,
+) {
+  parts = [first] + others
+  footnotes = List.filled_by(parts.size, i => cite(parts[i].1, "{i}-"))
+  values = List.filled_by(parts.size, i => parts[i].0.text + footnotes[i])
+  expected = if frame.is_template {
+    frame.before
+      + parts.map(part => part.0.text).join(frame.between)
+      + frame.after
+      + footnotes.join("")
+  } else {
+    frame.before + values.join(frame.between) + frame.after
+  }
+
+  pattern = Pattern { before: frame.before, between: frame.between, after: frame.after }
+  expect written(join(values, pattern)) == ["to={expected}"]
+}
+
+test "a template that opens between the parts counts too" {
+  small = Pattern { between: ` {{small|`, after: `}}` }
+  expect written(join(["A<ref>x</ref>", "B<ref>y</ref>"], small))
+    == [`to=A {{small|B}}<ref>x</ref><ref>y</ref>`]
+}
+
+test "a comment stays in a template, unless it's among the footnotes" {
+  expect written(join(["1<!-- a -->", "2 <ref>x</ref><!-- b -->"], coord))
+    == [`to={{coord|1<!-- a -->|2}} <ref>x</ref><!-- b -->`]
+}
+
+test "a part that's only a footnote is missing from a template that needs them all" {
+  expect join(["<ref>x</ref>", "2"], coord) is :listed(:missing_part("0"), _)
+  expect written(join(["<ref>x</ref>", "2"], coord, needs_all: false))
+    == [`to={{coord||2}}<ref>x</ref>`]
+}
