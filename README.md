@@ -38,7 +38,7 @@ Where the brief is silent, these were chosen:
 - A value that needs repair still counts as headed for its field, so "about 90 ft" beside 27 m stops
   the article. So does a paired field that's filled in twice with different values.
 - A value that doesn't fit its pairing, such as a range, is listed whole. Footnotes that follow a
-  value stay with it, or with its last part.
+  converted value stay with it.
 - A converted figure has the fewest decimals that are within 1% and convert back to the original.
   A bare number's unit comes from its field's name or from an editor, and is never guessed.
 - A call that's never closed, or is inside another call of the same template, stops its article.
@@ -59,8 +59,16 @@ as 1,200, in different fields.**
 - An opener that's never closed hides nothing, and neither does a lone apostrophe.
 - A pairing whose own separator is a parenthesis, or a tag such as `<br>`, still splits there, unless
   that's inside something else.
+
+**Every footnote of a split or joined value is in the new call exactly once, or is listed with its
+value.** A footnote is a `<ref>` tag, and not a template such as `{{efn}}`.
+
 - Footnotes that directly follow a separator, with no space between, go at the end of the part before
-  it. A footnote is a `<ref>` tag, and not a template such as `{{efn}}`.
+  it. Those that follow the whole value stay with its last part.
+- When a join writes any part into a template, the footnotes that follow each part come after the
+  whole joined value, in the parts' order, with any comments that are among them. A part that's nothing
+  but a footnote then counts as not filled in.
+- Other joins keep each footnote beside its part.
 
 **No rule can tell whether a part really is a region or a country.** "Slovenia, Bled" splits as well
 as "Bled, Slovenia" does, and both are marked "Nothing lost", so read a split's trial before you
@@ -88,7 +96,8 @@ back. It's proved that no new text is given without passing that check.
 - Reading wikitext: finding the calls, and their fields and values. It follows MediaWiki's rules for
   what infoboxes usually hold, but hasn't been compared with MediaWiki itself.
 - Reading field lists, pastes and exports.
-- That a converted, split or joined value says what the original did.
+- That a converted, split or joined value says what the original did. Where a split cuts, and where
+  splits and joins put footnotes, are tried on generated values.
 - That an article isn't stopped without cause. Conversion is compared with a plain model.
 - That a trial foretells what approving will do, which is tried on generated merges.
 - The proposals, which are guesses, and know only English names.

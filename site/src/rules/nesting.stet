@@ -150,3 +150,14 @@ pub fn leading_footnotes_end(text: Str) -> Int {
 
   footnotes_end
 }
+
+// Whether what's written after this text would be inside a template.
+pub fn leaves_template_open(text: Str) -> Bool {
+  var at = 0
+  while at < text.size {
+    if is_at(text, at, `{{`) and group_end(text, at) is none { return true }
+    at = next_at_top(text, at)
+  }
+
+  false
+}

@@ -119,11 +119,25 @@ fn join_values(
   pattern: Pattern,
   needs_all: Bool,
 ) -> Fate {
-  parts: List<Field> =
-    sources.filter_map(source => fields.first_where(field => field.name == source))
-  value = pattern.before + parts.map(part => part.value).join(pattern.between) + pattern.after
-  joined: List<Field> = [Field { name: target, value }]
-  missing = sources.first_where(source => not fields.any(field => field.name == source))
+  is_template =
+    nesting.leaves_template_open(pattern.before) or nesting.leaves_template_open(pattern.between)
+  var parts = List<Field>(), footnotes = ""
+  for source in sources {
+    field = fields.first_where(it => it.name == source) else continue
+    (body, tail) = nesting.cut_footnotes(field.value)
+
+    // A template would take a footnote for part of its figure, but it doesn't see a comment.
+    moves = is_template and calls.is_filled_in(tail)
+    parts.push(Field { name: source, value: if moves { body } else { field.value } })
+    if moves { footnotes.add(tail) }
+  }
+
+  whole = pattern.before + parts.map(part => part.value).join(pattern.between) + pattern.after
+  joined: List<Field> = [Field { name: target, value: whole + footnotes }]
+  missing = sources.first_where(source => {
+    not parts.any(part => part.name == source and not part.value.is_empty())
+  })
+
   if needs_all and missing is some(source) { return :listed(:missing_part(source), joined) }
   :carried(joined)
 }
