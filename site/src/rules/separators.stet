@@ -129,9 +129,11 @@ fn is_whole_pieces(text: Str, start: Int, end: Int) -> Bool {
 // Splits at each separator that isn't inside something. A parenthesis or a tag isn't inside itself,
 // so it can be the separator. `after` is the rest of the value, which may close what `text` opens.
 pub fn split(text: Str, separator: Str, after: Str) -> List<Text> {
+  if separator.is_empty() or not text.contains(separator) { return [text] }
+
   depths = depths_of(text + after)
   var parts = List<Text>(), start = 0, at = 0
-  while at < text.size and not separator.is_empty() {
+  while at < text.size {
     if is_at(text, at, separator)
         and depths[at] == 0
         and not is_thousands_comma(text, at)
