@@ -48,26 +48,26 @@ Where the brief is silent, these were chosen:
 
 ## Splits and joins
 
-**A split never leaves the two ends of a bracket, emphasis or tag, or the two halves of a number such
-as 1,200, in different fields.**
+**A split never leaves the two ends of a bracket, emphasis or tag, or the two halves of a number
+such as 1,200, in different fields.**
 
 - A separator doesn't count inside a wiki link, a template, a comment, parentheses, single square
-  brackets, bold or italics, inside a tag, or between a tag and its closing tag. Nor does a comma with
-  a digit just before it and exactly three just after it.
-- The separators that remain decide the parts. If there are too few or too many, or one is empty, the
-  value is listed whole.
+  brackets, bold or italics, inside a tag, or between a tag and its closing tag. Nor does a comma
+  with a digit just before it and exactly three just after it.
+- The separators that remain decide the parts. If there are too few or too many, or a part is empty,
+  the value is listed whole.
 - An opener that's never closed hides nothing, and neither does a lone apostrophe.
-- A pairing whose own separator is a parenthesis, or a tag such as `<br>`, still splits there, unless
-  that's inside something else.
+- A pairing whose own separator is a parenthesis, or a tag such as `<br>`, still splits there,
+  unless that's inside something else.
 
 **Every footnote of a split or joined value is in the new call exactly once, or is listed with its
 value.** A footnote is a `<ref>` tag, and not a template such as `{{efn}}`.
 
-- Footnotes that directly follow a separator, with no space between, go at the end of the part before
-  it. Those that follow the whole value stay with its last part.
+- Footnotes that directly follow a separator, with no space between, go at the end of the part
+  before it. Those that follow the whole value stay with its last part.
 - When a join writes any part into a template, the footnotes that follow each part come after the
-  whole joined value, in the parts' order, with any comments that are among them. A part that's nothing
-  but a footnote then counts as not filled in.
+  whole joined value, in the parts' order, with any comments that are among them. A part that's
+  nothing but a footnote then counts as not filled in.
 - Other joins keep each footnote beside its part.
 
 **No rule can tell whether a part really is a region or a country.** "Slovenia, Bled" splits as well
@@ -107,6 +107,7 @@ back. It's proved that no new text is given without passing that check.
 
 In site/src, rules/ has the wikitext, the pairings and the conversion, and proposals/ has the
 guessing. Neither has vars or views. session.stet has the state, and app.stet and views/ draw it.
+A call is cut into fields by rules/nesting.stet, and a value into parts by rules/separators.stet.
 
 The page uses Stet's look, data tables, code and diff views, undo, uploads, icons, tabs, dialogs,
 toasts, tooltips, shortcuts and MultiSelect. It leaves these:
