@@ -70,3 +70,121 @@ test "any jumble of markup is cut into pieces that make it up again" (scraps: Li
   reading = read_lakes(text)
   expect reading.calls.map(call => call.lead + call.source).join("") + reading.tail == text
 }
+
+// From here on, articles are built from calls and values that are known, so that what the reader
+// should find is worked out without it.
+
+table Word   | text: Str {
+  name       | "Léman"
+  figure     | "1,200 m"
+  line_break | "<br />"
+  small      | "<small>est.</small>"
+  less_than  | "< 5"
+  address    | "[https://a.example map]"
+  braced     | `{x} y`
+  reused     | "<ref name=a/>"
+}
+
+// Nothing between one of these and its closer is markup.
+table Quote | open: Str           | close: Str {
+  comment   | "<!--"              | "-->"
+  footnote  | `<ref name="a">`    | "</ref>"
+  shouted   | "<REF>"             | "</Ref >"
+  nowiki    | "<nowiki>"          | "</nowiki>"
+  math      | "<math>"            | "</math>"
+  gallery   | "<gallery\nmode=a>" | "</gallery>"
+}
+
+table Junk | text: Str {
+  bar      | "|"
+  equals   | "="
+  open     | `{{`
+  close    | `}}`
+  link     | "[["
+  tag      | "</b>"
+  call     | `{{Lakebox|a=1}}`
+}
+
+table Group | open: Str     | close: Str {
+  link      | "[[Bled"      | "]]"
+  template  | `{{Lakeboxes` | `}}`
+  parameter | `{{{1`        | `}}}`
+}
+
+type Markup = word(Word) | quoted(Quote, List<Junk>) | group(Group, List<Markup>)
+
+fn Markup.text(self) -> Text {
+  match self {
+    :word(word) => word.text
+    :quoted(quote, junk) => quote.open + junk.map(it => it.text).join("") + quote.close
+    :group(group, inside) => group.open + inside.map(it => "|k={it.text()}").join("") + group.close
+  }
+}
+
+fn spell_out(pieces: [Markup]) -> Text { pieces.map(piece => piece.text()).join(" ") }
+
+table Gap | text: Str {
+  tight   | ""
+  space   | " "
+  line    | "\r\n\t"
+}
+
+table Label | written: Str?             | name: Str? {
+  unnamed   | none                      | none
+  depth     | "depth"                   | "depth"
+  spaced    | "max depth"               | "max depth"
+  number    | "1"                       | "1"
+  commented | "<!-- a=|b -->île<!---->" | "île"
+}
+
+data KnownField { label: Label, gap: Gap, value: List<Markup>, has_equals: Bool }
+
+table Spelling | text: Str {
+  plain        | "Infobox lake"
+  loose        | " infobox_lake\n"
+  namespaced   | "TEMPLATE : Infobox  lake"
+  redirect     | "Lakebox<!-- | }} -->"
+}
+
+data KnownCall { prose: List<Markup>, is_embedded: Bool, name: Spelling, fields: List<KnownField> }
+
+// Returns the call as it's written, and the values that are filled in there.
+fn KnownCall.written(self) -> (Text, List<Field>) {
+  var source = `{{` + @name.text, filled = List<Field>(), unnamed = 0
+  for field in @fields {
+    gap = field.gap.text
+    label = field.label.written.map(it => "{gap}{it}{gap}=") else ""
+    has_equals = field.has_equals and field.label != :unnamed
+    value = (if has_equals { "x==" } else { "" }) + spell_out(field.value)
+    source.add("|{label}{gap}{value}{gap}")
+    if field.label == :unnamed { unnamed += 1 }
+    if has_equals or field.value.any(piece => piece is not :quoted(:comment, _)) {
+      filled.push(Field { name: field.label.name else "{unnamed}", value })
+    }
+  }
+
+  (source + `}}`, filled)
+}
+
+test "every call that an article was built from is found, with every filled-in value" (
+  known: List<KnownCall>,
+  ending: List<Markup>,
+) {
+  var text = "", expected = List<(Text, Text, List<Field>)>(), closer = ""
+  for call in known {
+    lead = closer + spell_out(call.prose) + if call.is_embedded { `{{Park|module=` } else { "" }
+    (source, filled) = call.written()
+    text.add(lead + source)
+    expected.push((lead, source, filled))
+    closer = if call.is_embedded { `}}` } else { "" }
+  }
+
+  tail = closer + spell_out(ending)
+  reading = read_lakes(text + tail)
+  expect reading.calls.map(call => (call.lead, call.source, call.fields)) == expected
+  expect reading.tail == tail and not reading.is_tangled
+}
+
+test "a call that loses its closing braces is never passed over" (call: KnownCall) {
+  expect read_lakes(spell_out(call.prose) + call.written().0.trim_suffix(`}}`)).is_tangled
+}
