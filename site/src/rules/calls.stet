@@ -28,9 +28,9 @@ fn read_part(raw_name: Str, raw_value: Str) -> Part {
 }
 
 // A value with no name is known by its position, as it is in MediaWiki.
-fn read_parts(source: Str) -> List<Part> {
+fn read_parts(raws: [Text]) -> List<Part> {
   var parts = List<Part>(), unnamed = 0
-  for raw in raw_parts(source)[1..] {
+  for raw in raws[1..] {
     sides = nesting.split(raw, "=")
     if sides.size == 1 {
       unnamed += 1
@@ -44,15 +44,21 @@ fn read_parts(source: Str) -> List<Part> {
 }
 
 // Every field that a call mentions, including the empty ones.
-pub fn all_fields(source: Str) -> List<Field> { read_parts(source).map(part => part.field) }
+pub fn all_fields(source: Str) -> List<Field> {
+  read_parts(raw_parts(source)).map(part => part.field)
+}
 
 pub fn filled_fields(source: Str) -> List<Field> {
   all_fields(source).filter(field => not field.value.is_empty())
 }
 
+// All that a whole call has before its first bar, apart from comments.
+pub fn name_of(source: Str) -> Text { nesting.take_comments(raw_parts(source)[0]).0.trim() }
+
 fn read_notes(source: Str) -> List<Text> {
-  var notes = nesting.take_comments(raw_parts(source)[0]).1
-  for part in read_parts(source) {
+  raws = raw_parts(source)
+  var notes = nesting.take_comments(raws[0]).1
+  for part in read_parts(raws) {
     for note in part.notes { notes.push("{part.field.name}: {note}") }
   }
 
@@ -69,12 +75,35 @@ pub fn name_at(text: Str, start: Int) -> Text {
   nesting.take_comments(text[start + 2..at]).0.trim()
 }
 
+const direction_marks: List<Text> = [
+  "\u{200e}",
+  "\u{200f}",
+  "\u{202a}",
+  "\u{202b}",
+  "\u{202c}",
+  "\u{202d}",
+  "\u{202e}",
+]
+
+fn evenly_spaced(name: Str) -> Text {
+  var plain = name.replace("_", " ")
+  if plain.is_ascii() { return plain.words().list().join(" ") }
+  for mark in direction_marks { plain = plain.replace(mark, "") }
+
+  unicode.words(plain).join(" ")
+}
+
 // Two names mean the same template if they have the same key. MediaWiki ignores the namespace,
-// underscores, repeated spaces and the case of the first letter.
+// underscores, the kind and number of spaces, direction marks and the case of the first letter.
 pub fn name_key(name: Str) -> Text {
-  (namespace, rest) = name.cut(':')
-  bare = if namespace.trim().equals_no_case_ascii("template") { rest else name } else { name }
-  spaced = bare.replace("_", " ").words().list().join(" ")
+  whole = evenly_spaced(name)
+  (namespace, rest) = whole.trim_prefix(":").cut(':')
+  spaced = if namespace.trim().equals_no_case_ascii("template") and rest is some(bare) {
+    bare.trim()
+  } else {
+    whole[..]
+  }
+
   first = spaced.first_chars(1)
   unicode.lower(first) + spaced[first.size..]
 }
@@ -83,8 +112,8 @@ pub fn name_key(name: Str) -> Text {
 // as it's written. `fields` has just those that are filled in.
 pub data Call { lead: Text, source: Text, fields: List<Field>, notes: List<Text> }
 
-// An article, cut at the calls of one template. It's tangled if one of those is never closed, or
-// is inside another.
+// An article, cut at the calls of one template. It's tangled if one of those is never closed, is
+// inside another, or may not be a call at all.
 pub data Reading { calls: List<Call>, tail: Text, is_tangled: Bool }
 
 pub spec fn Reading.text(self) -> [u8] {
@@ -105,6 +134,13 @@ fn call_starts(text: Str, names: [Text]) -> List<Int> {
   starts
 }
 
+// A new call would lose whatever follows the name, as in {{Lake {{coord|1|2}}|…}}, where a bar is
+// missing. With a third brace at each end, it's a parameter.
+fn is_surely_a_call(text: Str, start: Int, end: Int) -> Bool {
+  name_of(text[start..end]) == name_at(text, start)
+    and not (start > 0 and text[start - 1] == '{' and text.get(end) == '}')
+}
+
 fn read_call(lead: Str, source: Str) -> Call {
   Call { lead, source, fields: filled_fields(source), notes: read_notes(source) }
 }
@@ -117,7 +153,9 @@ pub fn read_article(text: Str, names: [Text]) -> Reading {
 
   var calls = List<Call>(), done = 0, is_tangled = false
   for start in call_starts(text, names) {
-    if start >= done and nesting.group_end(text, start) is some(end) {
+    if start >= done
+        and nesting.group_end(text, start) is some(end)
+        and is_surely_a_call(text, start, end) {
       calls.push(read_call(text[done..start], text[start..end]))
       done = end
     } else {

@@ -9,6 +9,16 @@ test "a call is found however its name is spelled" {
   expect spell(reading.calls[0].fields) == ["depth=5"]
 }
 
+test "a name may hold the marks and spaces that MediaWiki ignores" {
+  name = each(
+    "Lakebox\u{200e}",
+    "\u{202a}Infobox\u{a0}lake\u{202c}",
+    ":Template:Lakebox",
+    "Template_:_lakebox",
+  )
+  expect spell(read_lakes(`{{` + name + `|depth=5}}`).calls[0].fields) == ["depth=5"]
+}
+
 test "other templates and calls that are only quoted are left alone" {
   text = each(
     `{{Infobox lakes|a=1}}`,
@@ -16,6 +26,7 @@ test "other templates and calls that are only quoted are left alone" {
     `<!-- {{Lakebox|a=1}} -->`,
     `<nowiki>{{Lakebox}}</nowiki>`,
     `{{tl|Lakebox}}`,
+    `{{:Lakebox}}`,
     "",
     `{{`,
   )
@@ -29,6 +40,11 @@ test "a call inside another template is found" {
 
 expect read_lakes(`{{Lakebox|a=[[b}}`).is_tangled
 expect read_lakes(`{{Lakebox|a={{Lakebox|b=1}}}}`).is_tangled
+
+test "a call whose name runs on, or that may be a parameter, is left for an editor" {
+  text = each(`{{Lakebox {{coord|1|2}} |a=1}}`, `{{Lakebox} 200 ft |a=1}}`, `{{{Lakebox|a=1}}}`)
+  expect read_lakes(text) == Reading { calls: [], tail: text, is_tangled: true }
+}
 
 test "fields are read as MediaWiki reads them, but a repeated one keeps both values" {
   source = `{{t| a = x=y |first|b=|c=<!-- hint -->|<!-- n -->d=[[e|f]]|a=2|{{g|h=i}}|}}`
@@ -144,6 +160,7 @@ table Spelling | text: Str {
   loose        | " infobox_lake\n"
   namespaced   | "TEMPLATE : Infobox  lake"
   redirect     | "Lakebox<!-- | }} -->"
+  pasted       | "Infobox\u{a0}lake\u{200e}"
 }
 
 data KnownCall { prose: List<Markup>, is_embedded: Bool, name: Spelling, fields: List<KnownField> }
