@@ -59,7 +59,9 @@ fn read_notes(source: Str) -> List<Text> {
   raws = raw_parts(source)
   var notes = nesting.take_comments(raws[0]).1
   for part in read_parts(raws) {
-    for note in part.notes { notes.push("{part.field.name}: {note}") }
+    for note in part.notes {
+      notes.push("{part.field.name.replace("-->", "--&gt;")}: {note}")
+    }
   }
 
   notes
@@ -166,12 +168,20 @@ pub fn read_article(text: Str, names: [Text]) -> Reading {
   Reading { calls, tail: text[done..], is_tangled }
 }
 
+fn is_one_group(source: Str) -> Bool { nesting.group_end(source, 0) == source.size }
+
+// A lone brace at the end of the last value would be taken for one of the call's own.
+fn closed(unclosed: Str) -> Text {
+  tight = unclosed + `}}`
+  if unclosed.ends_with(`}`) and not is_one_group(tight) { unclosed + ` }}` } else { tight }
+}
+
 // Writes a call that has the same layout and notes as `original`.
 pub fn write_call(name: Str, fields: [Field], original: Call) -> Text {
   notes = original.notes.map(note => "<!-- {note} -->")
   if not original.source.has('\n') {
     parts = fields.map(field => "|{field.name}={field.value}")
-    return `{{` + name + (notes + parts).join("") + `}}`
+    return closed(`{{` + name + (notes + parts).join(""))
   }
 
   newline = if original.source.contains("\r\n") { "\r\n" } else { "\n" }
@@ -180,9 +190,15 @@ pub fn write_call(name: Str, fields: [Field], original: Call) -> Text {
   `{{` + name + newline + lines.map(line => line + newline).join("") + `}}`
 }
 
-// Whether a value would be read back as it is. A stray bar or bracket would spill out of its field.
+// Whether this is one whole call of that template, with just those values.
+pub fn reads_back(source: Str, name: Str, fields: [Field]) -> Bool {
+  is_one_group(source) and name_of(source) == name and filled_fields(source) == fields
+}
+
+// Whether a value would be read back as it is. A stray bar or bracket would spill out of its field,
+// and a tag that's left open would swallow the article's text, up to any closer that's there.
 pub fn is_writable(value: Str) -> Bool {
   source = `{{t|v=` + value + "\n" + `}}`
-  nesting.group_end(source, 0) == source.size
+  nesting.group_end(source + nesting.every_closing_tag, 0) == source.size
     and filled_fields(source) == [Field { name: "v", value }]
 }

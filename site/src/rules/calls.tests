@@ -64,6 +64,7 @@ test "a new call keeps the old one's layout, line endings and loose comments" {
 
 expect is_writable(each("[[a|b]]", "a=b", `{{c|d}}`, "9<ref>|</ref>"))
 expect not is_writable(each("a|b", `a}}`, `{{a`, "[[a", "a<!--", "", "<!-- -->"))
+expect not is_writable(each("a<ref>b", "a<ref name=b", "<NOWIKI>", "[[a|<math>]]"))
 
 type Scrap = open_lake | open | close | bar | equals | comment | end_comment | link | other(Text)
 

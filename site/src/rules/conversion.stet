@@ -1,7 +1,6 @@
 // Converts an article. The claims here are the three rules of SPEC.md.
 import ./calls { Call, Field, Reading }
 import ./ledger { Entry, Fix }
-import ./nesting
 import ./plan { Plan }
 import ./templates { Template }
 
@@ -38,9 +37,9 @@ fn new_call(call: Call, entries: [Entry], kept: Template) -> Text? {
   fields = fields_to_write(entries, kept.fields)
   text = calls.write_call(kept.name(), fields, call)
 
-  // Two values that are harmless alone can swallow what's between them, as an opening and a
-  // closing tag do. So the call is read back before it's trusted.
-  if nesting.group_end(text, 0) != text.size or calls.filled_fields(text) != fields { return none }
+  // The values were only tried one by one, and the kept template's names not at all. So the call is
+  // read back before it's trusted.
+  if not calls.reads_back(text, kept.name(), fields) { return none }
   text
 }
 

@@ -71,9 +71,36 @@ test "a value that's placed by hand obeys the same rules" {
 }
 
 test "markup that can't be rewritten safely stops the article" {
-  expect run(
-    each(`{{Lake|title=A`, `{{Lake|title={{Lake}}}}`, `{{Lake|town=b</ref>|title=<ref>a}}`)
-  ).text is none
+  expect run(each(`{{Lake|title=A`, `{{Lake|title={{Lake}}}}`)).text is none
+}
+
+test "a call that wouldn't read back as the kept template's stops the article" {
+  (name, field) = each(("Water|x", "name"), (`Water{{!}}<!-- x -->`, "name"), ("Water", "a[[b"))
+  var plan = Plan()
+  plan.approve(:carry("title", field))
+  reading = calls.read_article(`{{Lake|title=A}}`, ["Lake"])
+  expect convert(reading, plan, [], Template { names: [name], fields: [field] }).text is none
+}
+
+test "a tag that's left open is listed, since it would swallow all up to the next closer" {
+  outcome = run(`{{Lake|town=b</ref>|title=<ref>a}}`)
+  expect outcome.text == `{{Water|place=b</ref>}}`
+  expect outcome.rewrites[0].entries[1].fate is :listed(:unwritable, _)
+
+  ice = Field { name: "ice", value: "May" }
+  fix = Fix { call: 0, field: ice, remedy: :place([Field { name: "name", value: "May<ref>Log" }]) }
+  placed = run(`{{Lake|ice=May|meters=5}} Deep.<ref>Survey</ref>`, fixes: [fix])
+  expect placed.text == `{{Water|depth_m=5}} Deep.<ref>Survey</ref>`
+  expect placed.rewrites[0].entries[0].fate is :listed(:unwritable, _)
+}
+
+test "a last value that ends in a brace doesn't stop its article" {
+  expect run(`{{Lake|title={x} }}`).text == `{{Water|name={x} }}`
+  expect run(`{{Lake|title={{x}} }}`).text == `{{Water|name={{x}}}}`
+}
+
+test "a field's name can't close the comment that's kept for it" {
+  expect run(`{{Lake|a --> b=<!-- c -->}}`).text == `{{Water<!-- a --&gt; b: c -->}}`
 }
 
 type Source = a | b | c | d

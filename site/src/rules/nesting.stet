@@ -7,6 +7,9 @@ const sealed_tags: List<Text> = [
   "maplink", "poem", "score", "source", "syntaxhighlight", "templatedata", "timeline",
 ]
 
+// This text would close any sealed tag that's open before it, even one that lacks its own `>`.
+pub const every_closing_tag: Text = ">" + sealed_tags.map(name => "</{name}>").join("")
+
 pub fn is_at(text: Str, at: Int, part: Str) -> Bool { text.bytes[at..].starts_with(part) }
 
 fn is_at_in_any_case(text: Str, at: Int, part: Str) -> Bool {

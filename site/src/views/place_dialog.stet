@@ -25,7 +25,7 @@ fn gap_in(writes: [Field], kept_fields: [Text]) -> Text? {
   }
 
   if writes.any(write => not calls.is_writable(write.value)) {
-    return "A stray bar, bracket or comment would break the call."
+    return "A stray bar, bracket, tag or comment would break the call."
   }
 
   none

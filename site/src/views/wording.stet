@@ -26,7 +26,7 @@ fn explain(reason: Reason) -> Text {
     :missing_part(source) => "It can't be joined without {source}."
     :repeated => "Its field is filled in again, with a different value."
     :unknown_target => "It's headed for a field that the kept template lacks."
-    :unwritable => "It would have a stray bar or bracket, which breaks the call."
+    :unwritable => "It would have a stray bar, bracket or tag, which breaks the call."
   }
 }
 
