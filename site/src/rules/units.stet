@@ -1,6 +1,6 @@
 // Reading measurements as editors write them, and converting them.
 import json { Json }
-import ./calls
+import ./calls { Field }
 import ./nesting
 
 pub type Dimension = length | area | volume
@@ -80,12 +80,27 @@ fn read_figure(text: Str) -> Figure? {
 
 pub data Measure { figure: Figure, unit: Unit?, style: Style }
 
+// These options make the convert template show one of its parts as words beside the figure.
+fn adds_words(option: Field) -> Bool {
+  "{option.name}={option.value}" is "adj=mid" | "adj=pre" | "disp=x" | "disp=preunit"
+}
+
 // Reads a convert template that has one figure, and so not a range, or feet and inches.
 fn read_convert_template(source: Str) -> Measure? {
-  // A footnote or a comment inside it would have nowhere to go.
-  if nesting.group_end(source, 0) != source.size or source.has('<') { return none }
+  // A footnote, a comment or another template inside it would have nowhere to go.
+  if nesting.group_end(source, 0) != source.size { return none }
+  if source.has('<') or source[2..].has('{') { return none }
   if calls.name_key(calls.name_at(source, 0)) is not ("convert" | "cvt") { return none }
-  parts = calls.all_fields(source).filter(field => is_digits(field.name)).map(field => field.value)
+  fields = calls.all_fields(source)
+  if fields.any(field => adds_words(field)) { return none }
+
+  var parts = List<Text>()
+  for field in fields {
+    if not is_digits(field.name) { continue }
+    if field.name != "{parts.size + 1}" { return none }
+    parts.push(field.value)
+  }
+
   if not (2 <= parts.size <= 4) { return none }
 
   // A fourth part may only say how to round.

@@ -45,6 +45,11 @@ test "a value that says more than one figure isn't trimmed down to one" {
     `{{other|5|ft}}`,
     `{{convert|5|ft|m|disp=x| at most}}`,
     `{{convert|5|ft|m<ref>Survey</ref>}}`,
+    `{{convert|5|ft|adj=mid| at most}}`,
+    `{{convert|5|ft|disp=x| at most}}`,
+    `{{convert|5|ft|{{efn|in May}}}}`,
+    `{{convert|5|ft|1=20}}`,
+    `{{convert|5}}`,
     "1234567890123",
     "-",
     "",
@@ -62,4 +67,59 @@ test "meters convert back to the feet that were written" (feet: u16) {
   (whole, fraction) = convert("{feet} ft", :m).cut('.')
   micrometers = (whole + (fraction else "").pad_end(6, '0')).to_int() else panic("not a number")
   expect (micrometers - Int(feet) * 304_800).abs() <= min(152_400, Int(feet) * 3048)
+}
+
+// Each unit in tenths of a millimeter, squared or cubed, from its definition and not from `size`.
+fn exact_size(unit: Unit) -> i128 {
+  (meter, foot): (i128, i128) = (10_000, 3048)
+  (kilometer, mile, acre) = (1000 * meter, 5280 * foot, 43_560 * foot * foot)
+  match unit {
+    :m => meter
+    :km => kilometer
+    :ft => foot
+    :yd => 3 * foot
+    :fathom => 6 * foot
+    :mi => mile
+    :m2 => meter * meter
+    :ha => 10_000 * meter * meter
+    :km2 => kilometer * kilometer
+    :acre => acre
+    :sqmi => mile * mile
+    :m3 => meter * meter * meter
+    :km3 => kilometer * kilometer * kilometer
+    :acreft => acre * foot
+    :cumi => mile * mile * mile
+  }
+}
+
+fn scale(decimals: Int) -> i128 { i128(10.pow(decimals)) }
+
+test "between any two units, a figure is within 1% and converts back" (digits: i16) {
+  (from, to, decimals) = (each(Unit.all), each(Unit.all), each(0, 2))
+  text = (F64(digits) / F64(10.pow(decimals))).to_fixed(decimals)
+  if from.dimension != to.dimension {
+    expect convert(text, to, from: from) fails Unconvertible.wrong_dimension
+    return
+  }
+
+  // Twelve decimals are enough, unless the original's last place is under 50 of the twelfth.
+  converted = convert(text, to, from: from) catch why {
+    expect why == :not_a_measure
+    expect exact_size(from) * scale(12) < 50 * exact_size(to) * scale(decimals)
+    return
+  }
+
+  places = converted.cut('.').1?.size else 0
+  new_digits = converted.replace(".", "").to_int() else panic("not a number")
+
+  // Both measures are multiplied by both powers of ten, which leaves whole numbers.
+  last_place = exact_size(from) * scale(places)
+  before = i128(digits) * last_place
+  error = (i128(new_digits) * exact_size(to) * scale(decimals) - before).abs()
+  expect error <= before.abs() / 100 and error <= last_place / 2
+}
+
+test "a figure that's too large or too small to write in the new unit is refused" {
+  expect convert("999,999,999 km3", :m3) fails Unconvertible.not_a_measure
+  expect convert("0.00001 m3", :km3) fails Unconvertible.not_a_measure
 }
