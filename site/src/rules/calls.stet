@@ -155,6 +155,9 @@ pub fn read_article(text: Str, names: [Text]) -> Reading {
 
   var calls = List<Call>(), done = 0, is_tangled = false
   for start in call_starts(text, names) {
+    invariant 0 <= done <= text.size
+    invariant calls.flat_map(call => call.lead.bytes + call.source.bytes) == text.bytes[..done]
+
     if start >= done
         and nesting.group_end(text, start) is some(end)
         and is_surely_a_call(text, start, end) {

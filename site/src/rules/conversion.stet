@@ -72,6 +72,7 @@ pub spec fn has_no_clash(entries: [Entry]) -> Bool {
 fn rewrite_call(call: Call, index: Int, plan: Plan, fixes: [Fix], kept: Template) -> Rewrite {
   claim is_accounted_for(result, call, index, plan, fixes)
   claim every entry in result.entries { ledger.follows_plan(entry, index, plan, fixes) }
+  claim every entry in result.entries { ledger.follows_fix(entry, index, fixes, kept.fields) }
   claim result.text is none or has_no_clash(result.entries)
 
   entries = ledger.account(call.fields, index, plan, fixes, kept.fields)
@@ -111,6 +112,11 @@ pub fn convert(reading: Reading, plan: Plan, fixes: [Fix], kept: Template) -> Ou
   // Each is headed where its approved pairing says, unless it was dealt with by hand.
   claim every i, rewrite in result.rewrites {
     every entry in rewrite.entries { ledger.follows_plan(entry, i, plan, fixes) }
+  }
+
+  // One that was dealt with by hand goes where the editor said.
+  claim every i, rewrite in result.rewrites {
+    every entry in rewrite.entries { ledger.follows_fix(entry, i, fixes, kept.fields) }
   }
 
   // Two different values that are headed for one field stop the whole article.

@@ -18,6 +18,9 @@ pub data Entry { field: Field, fate: Fate }
 pub fn Entry.headed(self) -> [Field] { @fate.headed() }
 
 pub fn fix_for(fixes: [Fix], call: Int, field: Field) -> read Fix? {
+  claim (result is none) == every fix in fixes { fix.call != call or fix.field != field }
+  claim if result is some(fix) { fixes.has(fix) and fix.call == call and fix.field == field }
+
   fixes.first_where(fix => fix.call == call and fix.field == field)
 }
 
@@ -31,8 +34,30 @@ pub spec fn follows_plan(entry: Entry, call: Int, plan: Plan, fixes: [Fix]) -> B
   pairing.is_followed_by(entry.field.value, entry.fate)
 }
 
+pub spec fn can_be_written(writes: [Field], kept_fields: [Text]) -> Bool {
+  not writes.is_empty() and every write in writes {
+    kept_fields.has(write.name) and calls.is_writable(write.value)
+  }
+}
+
+// An editor's decision outranks any pairing. What's placed goes just there, in just those words.
+pub spec fn follows_fix(entry: Entry, call: Int, fixes: [Fix], kept_fields: [Text]) -> Bool {
+  fix = fix_for(fixes, call, entry.field) else return true
+  match fix.remedy {
+    :drop => entry.fate is :dropped
+    :place(writes) if can_be_written(writes, kept_fields) => entry.fate == :carried(writes)
+    :place(writes) => entry.fate is :listed(_, headed) and headed == writes
+  }
+}
+
 // A value that's written to a field which the kept template lacks would never be shown.
 fn vetted(take fate: Fate, kept_fields: [Text]) -> Fate {
+  claim if old fate is :carried(writes) and not can_be_written(writes, kept_fields) {
+    result is :listed(_, headed) and headed == writes
+  } else {
+    result == old fate
+  }
+
   :carried(writes) = fate else return fate
   if not writes.all(write => kept_fields.has(write.name)) {
     return :listed(:unknown_target, writes)
@@ -74,6 +99,7 @@ pub fn account(
 ) -> List<Entry> {
   claim result.map(entry => entry.field) == fields
   claim every entry in result { follows_plan(entry, call, plan, fixes) }
+  claim every entry in result { follows_fix(entry, call, fixes, kept_fields) }
   claim every entry in result {
     if entry.fate is :dropped { is_told_to_drop(entry.field, call, plan, fixes) }
   }

@@ -82,16 +82,34 @@ pub fn Merge.remove_article(edit self, id: Int) {
 }
 
 pub fn Merge.fixes_for(self, article: Int) -> List<Fix> {
+  claim every fix in result { @fixes.has(ArticleFix { article, fix }) }
+  claim every saved in @fixes { saved.article != article or result.has(saved.fix) }
+
   @fixes.filter(saved => saved.article == article).map(saved => saved.fix)
 }
 
+spec fn ArticleFix.is_for(self, article: Int, call: Int, field: Field) -> Bool {
+  @article == article and @fix.call == call and @fix.field == field
+}
+
 pub fn Merge.remove_fix(edit self, article: Int, call: Int, field: Field) {
+  claim @fixes == (old @fixes).filter(saved => not saved.is_for(article, call, field))
+  claim identical(self, Merge { ..old self, fixes: @fixes })
+
   @fixes.retain(
     saved => saved.article != article or saved.fix.call != call or saved.fix.field != field
   )
 }
 
 pub fn Merge.set_fix(edit self, article: Int, take fix: Fix) {
+  // It's the one that a conversion will find for that value, and the other values keep theirs.
+  spec given = old fix
+  claim ledger.fix_for(@fixes_for(article), given.call, given.field) == given
+  claim @fixes
+    == (old @fixes).filter(saved => not saved.is_for(article, given.call, given.field))
+      + [ArticleFix { article, fix: given }]
+  claim identical(self, Merge { ..old self, fixes: @fixes })
+
   @remove_fix(article, fix.call, fix.field)
   @fixes.push(ArticleFix { article, fix })
 }

@@ -14,6 +14,12 @@ pub Plan is Json
 pub fn Plan.new() -> Plan { Plan { pairings: [] } }
 
 pub fn Plan.pairing_for(self, name: Str) -> read Pairing? {
+  claim every pairing in @pairings {
+    if pairing.sources().has(name) { result == pairing }
+  }
+
+  claim if result is some(pairing) { @pairings.has(pairing) and pairing.sources().has(name) }
+
   @pairings.first_where(pairing => pairing.covers(name))
 }
 
@@ -21,6 +27,7 @@ pub fn Plan.pairing_for(self, name: Str) -> read Pairing? {
 pub fn Plan.approve(edit self, take pairing: Pairing) {
   claim @pairings.has(old pairing)
   claim every other in old @pairings { (old pairing).overlaps(other) or @pairings.has(other) }
+  claim every other in @pairings { other == old pairing or (old @pairings).has(other) }
 
   @pairings.retain(other => not pairing.overlaps(other))
   @pairings.push(pairing)
