@@ -49,6 +49,9 @@ pub fn all_fields(source: Str) -> List<Field> {
 }
 
 pub fn filled_fields(source: Str) -> List<Field> {
+  claim never panics
+  claim terminates
+
   all_fields(source).filter(field => not field.value.is_empty())
 }
 
@@ -149,6 +152,9 @@ fn read_call(lead: Str, source: Str) -> Call {
 
 // Finds the calls of the template that goes by any of these names.
 pub fn read_article(text: Str, names: [Text]) -> Reading {
+  claim never panics
+  claim terminates
+
   // Every byte of the article is in one of the pieces, in order.
   claim result.text() == text.bytes
   claim every call in result.calls { call.fields == filled_fields(call.source) }
@@ -201,6 +207,9 @@ pub fn reads_back(source: Str, name: Str, fields: [Field]) -> Bool {
 // Whether a value would be read back as it is. A stray bar or bracket would spill out of its field,
 // and a tag that's left open would swallow the article's text, up to any closer that's there.
 pub fn is_writable(value: Str) -> Bool {
+  claim never panics
+  claim terminates
+
   source = `{{t|v=` + value + "\n" + `}}`
   nesting.group_end(source + nesting.every_closing_tag, 0) == source.size
     and filled_fields(source) == [Field { name: "v", value }]

@@ -33,6 +33,11 @@ pub fn is_tag_name_at(text: Str, at: Int, name: Str) -> Bool {
 }
 
 fn tag_end(text: Str, at: Int, name: Str) -> Int? {
+  require 0 <= at < text.size
+  claim if result is some(end) { at < end <= text.size and text.is_boundary(end) }
+  claim never panics
+  claim terminates
+
   if text[at] != '<' or not is_tag_name_at(text, at + 1, name) { return none }
   var end = try past(text, at, ">")
   if text[end - 2] == '/' { return end }
@@ -45,6 +50,11 @@ fn tag_end(text: Str, at: Int, name: Str) -> Int? {
 
 // Returns the end of the comment or sealed tag that starts here, if one does.
 pub fn sealed_end(text: Str, at: Int) -> Int? {
+  require 0 <= at < text.size
+  claim if result is some(end) { at < end <= text.size and text.is_boundary(end) }
+  claim never panics
+  claim terminates
+
   if text[at] != '<' { return none }
   for name in sealed_tags {
     if tag_end(text, at, name) is some(end) { return end }
@@ -66,6 +76,11 @@ fn bracket_at(text: Str, at: Int) -> Bracket? {
 
 // Returns the end of the template or link that starts here, if one does and it's closed.
 pub fn group_end(text: Str, start: Int) -> Int? {
+  require 0 <= start < text.size
+  claim if result is some(end) { start < end <= text.size and text.is_boundary(end) }
+  claim never panics
+  claim terminates
+
   first = try bracket_at(text, start)
   var unclosed: List<Bracket> = [first], at = start + first.open.size
   while unclosed.last() is some(innermost) {
@@ -90,6 +105,10 @@ pub fn next_at_top(text: Str, at: Int) -> Int {
 
 // Splits at each separator that isn't nested in anything.
 pub fn split(text: Str, separator: Str) -> List<Text> {
+  claim not result.is_empty() and result.join(separator) == text
+  claim never panics
+  claim terminates
+
   var parts = List<Text>(), start = 0, at = 0
   while at < text.size and not separator.is_empty() {
     if is_at(text, at, separator) {
@@ -107,15 +126,19 @@ pub fn split(text: Str, separator: Str) -> List<Text> {
 
 // Returns the text without its comments, and what each of them says.
 pub fn take_comments(text: Str) -> (Text, List<Text>) {
+  claim never panics
+  claim terminates
+
   var rest = "", comments = List<Text>(), start = 0, at = 0
   while at < text.size {
     if comment_end(text, at) is some(end) {
       rest.add(text[start..at])
       comments.push(text[at + 4..end].trim_suffix("-->").trim())
       start = end
+      at = end
+    } else {
+      at = sealed_end(text, at) else (at + 1)
     }
-
-    at = sealed_end(text, at) else (at + 1)
   }
 
   rest.add(text[start..])
@@ -124,8 +147,15 @@ pub fn take_comments(text: Str) -> (Text, List<Text>) {
 
 // Separates a value from the footnotes and comments that follow it.
 pub fn cut_footnotes(value: Str) -> (Text, Text) {
+  claim result.0 + result.1 == value
+  claim never panics
+  claim terminates
+
   var body_end = 0, at = 0
   while at < value.size {
+    invariant 0 <= body_end <= at <= value.size
+    invariant body_end == at or (value.is_boundary(body_end) and value.is_boundary(at))
+
     if (comment_end(value, at) else tag_end(value, at, "ref")) is some(end) {
       at = end
     } else if value[at].is_space() {
@@ -141,6 +171,9 @@ pub fn cut_footnotes(value: Str) -> (Text, Text) {
 
 // Returns the end of the footnotes that start a text, with nothing but comments before or between.
 pub fn leading_footnotes_end(text: Str) -> Int {
+  claim never panics
+  claim terminates
+
   var footnotes_end = 0, at = 0
   while at < text.size {
     if tag_end(text, at, "ref") is some(end) {
@@ -156,6 +189,9 @@ pub fn leading_footnotes_end(text: Str) -> Int {
 
 // Whether what's written after this text would be inside a template.
 pub fn leaves_template_open(text: Str) -> Bool {
+  claim never panics
+  claim terminates
+
   var at = 0
   while at < text.size {
     if is_at(text, at, `{{`) and group_end(text, at) is none { return true }
