@@ -15,7 +15,12 @@ fn raw_parts(source: Str) -> List<Text> {
   nesting.split(source.trim_prefix(`{{`).trim_suffix(`}}`), "|")
 }
 
-pub fn is_filled_in(value: Str) -> Bool { not nesting.take_comments(value).0.is_blank() }
+pub fn is_filled_in(value: Str) -> Bool {
+  claim never panics
+  claim terminates
+
+  not nesting.take_comments(value).0.is_blank()
+}
 
 fn read_part(raw_name: Str, raw_value: Str) -> Part {
   (name, name_notes) = nesting.take_comments(raw_name)

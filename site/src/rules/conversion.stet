@@ -73,6 +73,10 @@ fn rewrite_call(call: Call, index: Int, plan: Plan, fixes: [Fix], kept: Template
   claim is_accounted_for(result, call, index, plan, fixes)
   claim every entry in result.entries { ledger.follows_plan(entry, index, plan, fixes) }
   claim every entry in result.entries { ledger.follows_fix(entry, index, fixes, kept.fields) }
+  claim every entry in result.entries {
+    ledger.has_paired_value(entry, call.fields, index, plan, fixes, kept.fields)
+  }
+
   claim result.text is none or has_no_clash(result.entries)
 
   entries = ledger.account(call.fields, index, plan, fixes, kept.fields)
@@ -114,6 +118,13 @@ pub fn convert(reading: Reading, plan: Plan, fixes: [Fix], kept: Template) -> Ou
     every entry in rewrite.entries { ledger.follows_plan(entry, i, plan, fixes) }
   }
 
+  // What's written there is what the pairing makes of it, and has lost none of its words.
+  claim every i, rewrite in result.rewrites {
+    every entry in rewrite.entries {
+      ledger.has_paired_value(entry, reading.calls[i].fields, i, plan, fixes, kept.fields)
+    }
+  }
+
   // One that was dealt with by hand goes where the editor said.
   claim every i, rewrite in result.rewrites {
     every entry in rewrite.entries { ledger.follows_fix(entry, i, fixes, kept.fields) }
@@ -128,7 +139,14 @@ pub fn convert(reading: Reading, plan: Plan, fixes: [Fix], kept: Template) -> Ou
   claim if result.text is some(text) { text.bytes == with_new_calls(reading, result.rewrites) }
 
   var rewrites = List<Rewrite>()
-  for i, call in reading.calls { rewrites.push(rewrite_call(call, i, plan, fixes, kept)) }
+  for i, call in reading.calls {
+    invariant rewrites.size == i
+    invariant every k, rewrite in rewrites {
+      rewrite == rewrite_call(reading.calls[k], k, plan, fixes, kept)
+    }
+
+    rewrites.push(rewrite_call(call, i, plan, fixes, kept))
+  }
 
   text = if reading.is_tangled { none } else { assemble(reading, rewrites) }
   Outcome { rewrites, text }

@@ -1,6 +1,7 @@
 // Accounts for each filled-in value of a call, and finds those that compete for one field.
 import json { Json }
 import ./calls { Field }
+import ./fidelity
 import ./pairings { Fate, Pairing }
 import ./plan { Plan }
 
@@ -50,13 +51,53 @@ pub spec fn follows_fix(entry: Entry, call: Int, fixes: [Fix], kept_fields: [Tex
   }
 }
 
+spec fn is_vetted(fate: Fate, proposed: Fate, kept_fields: [Text]) -> Bool {
+  if proposed is :carried(writes) and not can_be_written(writes, kept_fields) {
+    fate is :listed(_, headed) and headed == writes
+  } else {
+    fate == proposed
+  }
+}
+
+// What the pairing makes of the value is carried, unless it can't be written, or the value's field
+// is filled in again with another.
+spec fn is_paired_by(
+  entry: Entry,
+  unfixed: [Field],
+  pairing: Pairing,
+  kept_fields: [Text],
+) -> Bool {
+  (name, value) = (entry.field.name, entry.field.value)
+  if not pairing.targets().is_empty()
+      and any other in unfixed { other.name == name and other.value != value } {
+    return entry.fate is :listed(:repeated, headed)
+      and every field in headed { field.value == value }
+  }
+
+  made = pairing.fate_of(value, unfixed)
+  fidelity.is_made_by(pairing, value, unfixed, made) and is_vetted(entry.fate, made, kept_fields)
+}
+
+// `fields` are all of the call's.
+pub spec fn has_paired_value(
+  entry: Entry,
+  fields: [Field],
+  call: Int,
+  plan: Plan,
+  fixes: [Fix],
+  kept_fields: [Text],
+) -> Bool {
+  if fix_for(fixes, call, entry.field) is not none { return true }
+  pairing = plan.pairing_for(entry.field.name) else return entry.headed().is_empty()
+  is_paired_by(entry, unfixed_fields(fields, call, fixes), pairing, kept_fields)
+    and if entry.fate is :carried(writes) {
+      fidelity.keeps_words(pairing, entry.field.value, writes)
+    }
+}
+
 // A value that's written to a field which the kept template lacks would never be shown.
 fn vetted(take fate: Fate, kept_fields: [Text]) -> Fate {
-  claim if old fate is :carried(writes) and not can_be_written(writes, kept_fields) {
-    result is :listed(_, headed) and headed == writes
-  } else {
-    result == old fate
-  }
+  claim is_vetted(result, old fate, kept_fields)
 
   :carried(writes) = fate else return fate
   if not writes.all(write => kept_fields.has(write.name)) {
@@ -73,6 +114,11 @@ fn vetted(take fate: Fate, kept_fields: [Text]) -> Fate {
 // `unfixed` has the call's values that nobody has dealt with by hand.
 pub fn paired_fate(field: Field, unfixed: [Field], pairing: Pairing, kept_fields: [Text]) -> Fate {
   claim pairing.is_followed_by(field.value, result)
+  claim is_paired_by(Entry { field, fate: result }, unfixed, pairing, kept_fields)
+  claim if result is :carried(writes) and unfixed.has(field) and pairing.covers(field.name) {
+    fidelity.keeps_words(pairing, field.value, writes)
+  }
+
   claim if result is :dropped { pairing is :drop(_) }
   claim if result is :carried(writes) {
     not writes.is_empty() and every write in writes { kept_fields.has(write.name) }
@@ -83,10 +129,15 @@ pub fn paired_fate(field: Field, unfixed: [Field], pairing: Pairing, kept_fields
     return :listed(:repeated, pairings.headed_for(pairing.targets(), field.value))
   }
 
-  vetted(pairing.fate_of(field.value, unfixed), kept_fields)
+  made = pairing.fate_of(field.value, unfixed)
+  proof fidelity.made_keeps_words(pairing, field, unfixed, made)
+  vetted(made, kept_fields)
 }
 
 pub fn unfixed_fields(fields: [Field], call: Int, fixes: [Fix]) -> List<Field> {
+  claim result
+    == fields.filter(field => not fixes.any(fix => fix.call == call and fix.field == field))
+
   fields.filter(field => fix_for(fixes, call, field) is none)
 }
 
@@ -99,6 +150,10 @@ pub fn account(
 ) -> List<Entry> {
   claim result.map(entry => entry.field) == fields
   claim every entry in result { follows_plan(entry, call, plan, fixes) }
+  claim every entry in result {
+    has_paired_value(entry, fields, call, plan, fixes, kept_fields)
+  }
+
   claim every entry in result { follows_fix(entry, call, fixes, kept_fields) }
   claim every entry in result {
     if entry.fate is :dropped { is_told_to_drop(entry.field, call, plan, fixes) }

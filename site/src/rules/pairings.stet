@@ -1,6 +1,7 @@
 // A pairing says where the values of some retiring fields go.
 import json { Json }
 import ./calls { Field }
+import ./fidelity { gist }
 import ./nesting
 import ./separators
 import ./units { Conversion, Unconvertible }
@@ -75,23 +76,38 @@ pub fn Pairing.overlaps(self, other: Pairing) -> Bool {
 // Returns none unless the value has this pattern, with something in each part. The spaces around
 // a separator are optional, unless it's a word or nothing but spaces.
 pub fn Pattern.parts_of(self, value: Str) -> List<Text>? {
+  claim if result is some(parts) { gist(parts.join(""), self) == gist(value, self) }
+
   inner = try (try value.strip_prefix(@before)).strip_suffix(@after)
   is_word = @between.bytes.all(c => c is 'a'..='z' | 'A'..='Z' | ' ')
   separator = if is_word { @between[..] } else { @between.trim() }
   var parts = List<Text>()
-  for i, raw in separators.split(inner, separator, @after) {
+  raws = separators.split(inner, separator, @after)
+  proof fidelity.separator_has_no_gist(raws, separator, self)
+  prove gist(@before, self).is_empty() and gist(@after, self).is_empty()
+  prove gist(value, self) == gist(inner, self)
+  for i, raw in raws {
+    invariant parts.size == i and gist(parts.join(""), self) == gist(raws[..i].join(""), self)
+
     // Editors put a footnote after the punctuation that ends its fact.
     follows_closely = i > 0 and not separator.ends_with(" ")
     start = if follows_closely { nesting.leading_footnotes_end(raw) } else { 0 }
+    spec earlier = parts.join("")
     if follows_closely { parts[i - 1].add(raw[..start]) }
+    prove parts.join("") == earlier + raw[..start]
     if not calls.is_filled_in(raw[start..]) { return none }
     parts.push(raw[start..].trim())
+    prove parts.join("") == earlier + raw[..start] + raw[start..].trim()
+    prove raws[..i + 1].join("") == raws[..i].join("") + raw
+    proof fidelity.adding_keeps_gist(earlier, raws[..i].join(""), raw, start, self)
   }
 
   parts
 }
 
 fn convert_value(value: Str, target: Str, conversion: Conversion) -> Fate {
+  claim fidelity.is_converted(value, conversion, result)
+
   (body, footnotes) = nesting.cut_footnotes(value)
   converted = conversion.apply(body) catch why {
     return :listed(:unconvertible(why), [Field { name: target, value }])
@@ -102,6 +118,8 @@ fn convert_value(value: Str, target: Str, conversion: Conversion) -> Fate {
 
 // Footnotes that follow the whole value stay with the last part.
 fn split_value(value: Str, targets: [Text], pattern: Pattern) -> Fate {
+  claim fidelity.is_split(value, targets.size, pattern, result)
+
   (body, footnotes) = nesting.cut_footnotes(value)
   var parts = pattern.parts_of(body) else []
   if parts.is_empty() or parts.size != targets.size {
@@ -119,10 +137,21 @@ fn join_values(
   pattern: Pattern,
   needs_all: Bool,
 ) -> Fate {
+  claim fidelity.is_joined(fields, sources, pattern, needs_all, result)
+
   is_template =
     nesting.leaves_template_open(pattern.before) or nesting.leaves_template_open(pattern.between)
   var parts = List<Field>(), footnotes = ""
-  for source in sources {
+  for i, source in sources {
+    spec done = fidelity.parts_to_join(fields, sources[..i])
+
+    invariant parts.size == done.size
+    invariant every k, part in parts {
+      part.name == done[k].name and part.value.bytes == fidelity.inside(done[k].value, pattern)
+    }
+
+    invariant footnotes.bytes == done.flat_map(part => fidelity.outside(part.value, pattern))
+
     field = fields.first_where(it => it.name == source) else continue
     (body, tail) = nesting.cut_footnotes(field.value)
 
@@ -159,6 +188,7 @@ pub spec fn Pairing.is_followed_by(self, value: Str, fate: Fate) -> Bool {
 // `fields` are all of the call's, in which a join finds its other parts.
 pub fn Pairing.fate_of(self, value: Str, fields: [Field]) -> Fate {
   claim @is_followed_by(value, result)
+  claim fidelity.is_made_by(self, value, fields, result)
   claim (result is :dropped) == (self is :drop(_))
   claim if result is :carried(writes) { not writes.is_empty() }
   claim if self is :carry(_, target) {

@@ -129,6 +129,8 @@ fn is_whole_pieces(text: Str, start: Int, end: Int) -> Bool {
 // Splits at each separator that isn't inside something. A parenthesis or a tag isn't inside itself,
 // so it can be the separator. `after` is the rest of the value, which may close what `text` opens.
 pub fn split(text: Str, separator: Str, after: Str) -> List<Text> {
+  claim not result.is_empty() and result.join(separator) == text
+
   if separator.is_empty() or not text.contains(separator) { return [text] }
 
   depths = depths_of(text + after)

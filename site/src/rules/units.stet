@@ -118,8 +118,20 @@ pub fn read_measure(text: Str) -> Measure? {
   Measure { figure, unit: try read_unit(plain[end..]), style: :with_unit }
 }
 
+// Whether a number in one unit is within 1% of a figure in another, and converts back to it.
+spec fn says_the_same(number: Str, to: Unit, figure: Figure, from: Unit) -> Bool {
+  written = figure.value.to_fixed(figure.decimals)
+  if from == to { return number == written }
+  value = number.to_float() else return false
+  exact = figure.value * from.size / to.size
+  (value - exact).abs() <= exact.abs() / 100.0
+    and (value * to.size / from.size).to_fixed(figure.decimals) == written
+}
+
 // Uses the fewest decimals that are within 1% and convert back to the figure as it was written.
 fn convert_figure(figure: Figure, from: Unit, to: Unit) -> Text? {
+  claim if result is some(number) { says_the_same(number, to, figure, from) }
+
   written = figure.value.to_fixed(figure.decimals)
   if from == to { return written }
   exact = figure.value * from.size / to.size
@@ -137,7 +149,23 @@ fn convert_figure(figure: Figure, from: Unit, to: Unit) -> Text? {
 
 pub type Unconvertible = not_a_measure | no_unit | wrong_dimension
 
+// The figure that's read is converted from its own unit, or else from the one that an editor gave.
+spec fn Conversion.gives(self, text: Str, converted: Str) -> Bool {
+  measure = read_measure(text) else return false
+  unit = (if measure.unit is none { @from } else { measure.unit }) else return false
+  number = convert_figure(measure.figure, unit, @to) else return false
+  unit.dimension == @to.dimension
+    and says_the_same(number, @to, measure.figure, unit)
+    and match @style {
+      :number => converted == number
+      :with_unit => converted == number + " " + @to.symbol
+      :template => converted == `{{convert|` + number + "|" + @to.code + `}}`
+    }
+}
+
 pub fn Conversion.apply(self, text: Str) -> Text fails Unconvertible {
+  claim if succeeds { @gives(text, result) }
+
   measure = read_measure(text) else fail Unconvertible.not_a_measure
   unit = measure.unit else @from else fail Unconvertible.no_unit
   if unit.dimension != @to.dimension { fail Unconvertible.wrong_dimension }

@@ -1,0 +1,109 @@
+// What a conversion, a split or a join has to write. Only claims use this, so it's never run.
+import ./calls { Field }
+import ./nesting
+import ./pairings { Fate, Pairing, Pattern }
+import ./units { Conversion }
+
+part proofs/fidelity
+
+spec fn is_listed_whole(value: Str, fate: Fate) -> Bool {
+  fate is :listed(_, headed) and every field in headed { field.value == value }
+}
+
+// The figure is converted, and its footnotes follow it unchanged.
+pub spec fn is_converted(value: Str, conversion: Conversion, fate: Fate) -> Bool {
+  (body, footnotes) = nesting.cut_footnotes(value)
+  if conversion.apply(body) returns figure {
+    fate is :carried([write]) and write.value == figure + footnotes
+  } else {
+    is_listed_whole(value, fate)
+  }
+}
+
+// Each field gets its own part, and the last gets the footnotes too.
+pub spec fn is_split(value: Str, count: Int, pattern: Pattern, fate: Fate) -> Bool {
+  (body, footnotes) = nesting.cut_footnotes(value)
+  if pattern.parts_of(body) is some(parts) and parts.size == count and count > 0 {
+    fate is :carried(writes)
+      and writes.size == count
+      and (every i in 0..count - 1 { writes[i].value == parts[i] })
+      and writes[count - 1].value == parts[count - 1] + footnotes
+  } else {
+    is_listed_whole(value, fate)
+  }
+}
+
+spec fn moves_footnotes(part: Str, pattern: Pattern) -> Bool {
+  (nesting.leaves_template_open(pattern.before) or nesting.leaves_template_open(pattern.between))
+    and calls.is_filled_in(nesting.cut_footnotes(part).1)
+}
+
+// What a join writes of a part inside its pattern.
+pub spec fn inside(part: Str, pattern: Pattern) -> [u8] {
+  if moves_footnotes(part, pattern) { nesting.cut_footnotes(part).0.bytes } else { part.bytes }
+}
+
+// What it writes of that part after the whole pattern.
+pub spec fn outside(part: Str, pattern: Pattern) -> [u8] {
+  if moves_footnotes(part, pattern) { nesting.cut_footnotes(part).1.bytes } else { [] }
+}
+
+pub spec fn parts_to_join(fields: [Field], sources: [Text]) -> [Field] {
+  sources.filter_map(source => fields.first_where(field => field.name == source))
+}
+
+// The parts that are filled in are written in the pairing's order, and inside its pattern.
+pub spec fn is_joined(
+  fields: [Field],
+  sources: [Text],
+  pattern: Pattern,
+  needs_all: Bool,
+  fate: Fate,
+) -> Bool {
+  parts = parts_to_join(fields, sources)
+  inner = parts.map(part => inside(part.value, pattern)).join(pattern.between)
+  outer = parts.flat_map(part => outside(part.value, pattern))
+  is_complete = every source in sources {
+    any part in parts { part.name == source and inside(part.value, pattern).size > 0 }
+  }
+
+  fate.headed() is [write]
+    and write.value.bytes == pattern.before.bytes + inner + pattern.after.bytes + outer
+    and (fate is :carried(_)) == (is_complete or not needs_all)
+}
+
+// Whether this is exactly what the pairing makes of the value. `fields` are all of the call's.
+pub spec fn is_made_by(pairing: Pairing, value: Str, fields: [Field], fate: Fate) -> Bool {
+  match pairing {
+    :carry(_, _) => fate is :carried([write]) and write.value == value
+    :convert(_, _, conversion) => is_converted(value, conversion, fate)
+    :split(_, targets, pattern) => is_split(value, targets.size, pattern, fate)
+    :join(sources, _, pattern, needs_all) => is_joined(fields, sources, pattern, needs_all, fate)
+    :drop(_) | :by_hand(_) => fate is not :carried(_)
+  }
+}
+
+// What's left of a text without its spaces, and without the characters of this pattern.
+pub spec fn gist(text: [u8], pattern: Pattern) -> [u8] {
+  text.filter(
+    c => not (c.is_space()
+      or pattern.before.has(c)
+      or pattern.between.has(c)
+      or pattern.after.has(c))
+  )
+}
+
+// The harm to rule out, whatever the rules above say: some of a carried value's words are gone.
+pub spec fn keeps_words(pairing: Pairing, value: Str, writes: [Field]) -> Bool {
+  (body, footnotes) = nesting.cut_footnotes(value)
+  match pairing {
+    :carry(_, _) => writes is [write] and write.value == value
+    :convert(_, _, _) => writes is [write] and write.value.bytes.ends_with(footnotes)
+    :split(_, _, pattern) =>
+      gist(writes.flat_map(write => write.value.bytes), pattern) == gist(value, pattern)
+    :join(_, _, _, _) => writes is [write]
+      and write.value.bytes.contains(body)
+      and write.value.bytes.contains(footnotes)
+    :drop(_) | :by_hand(_) => false
+  }
+}
