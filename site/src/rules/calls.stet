@@ -1,7 +1,9 @@
 // Finding a template's calls in an article, and reading their fields.
 import json { Json }
 import unicode
+import ./markup
 import ./nesting { is_at }
+import ./scanning
 
 pub data Field { name: Text, value: Text }
 
@@ -12,10 +14,19 @@ pub Field is Json
 data Part { field: Field, notes: List<Text> }
 
 fn raw_parts(source: Str) -> List<Text> {
+  claim not result.is_empty()
+  claim if source.starts_with(`{{`) and source.ends_with(`}}`) {
+    `{{` + result.join("|") + `}}` == source
+  }
+
+  claim never panics
+  claim terminates
+
   nesting.split(source.trim_prefix(`{{`).trim_suffix(`}}`), "|")
 }
 
 pub fn is_filled_in(value: Str) -> Bool {
+  claim if markup.shows_something(value) { result }
   claim never panics
   claim terminates
 
@@ -32,15 +43,37 @@ fn read_part(raw_name: Str, raw_value: Str) -> Part {
   Part { field: Field { name: name.trim(), value: "" }, notes }
 }
 
+// A part's value is all that follows its first equals sign that isn't nested in anything.
+spec fn value_of(raw: [u8]) -> [u8] {
+  equals = scanning.next_bare(raw, 0, "=")
+  if equals == raw.size { raw } else { raw[equals + 1..] }
+}
+
+// If a part's value shows anything, the field has all of that value but the spaces around it.
+spec fn holds_value_of(field: Field, raw: [u8]) -> Bool {
+  value = value_of(raw)
+  if markup.shows_something(value) {
+    not field.value.is_empty() and field.value.bytes == value.trim()
+  }
+}
+
 // A value with no name is known by its position, as it is in MediaWiki.
 fn read_parts(raws: [Text]) -> List<Part> {
+  require not raws.is_empty()
+  claim result.size == raws.size - 1
+  claim every i, part in result { holds_value_of(part.field, raws[i + 1]) }
+  claim never panics
+  claim terminates
+
   var parts = List<Part>(), unnamed = 0
   for raw in raws[1..] {
     sides = nesting.split(raw, "=")
+    proof markup.trimming_leaves_what_shows(value_of(raw))
     if sides.size == 1 {
       unnamed += 1
       parts.push(read_part("{unnamed}", raw))
     } else {
+      proof markup.join_from_front(sides, "=")
       parts.push(read_part(sides[0], sides[1..].join("=")))
     }
   }
@@ -54,10 +87,23 @@ pub fn all_fields(source: Str) -> List<Field> {
 }
 
 pub fn filled_fields(source: Str) -> List<Field> {
+  // However a call is garbled, nothing that shows in any of its values is passed over.
+  claim every raw in raw_parts(source)[1..] {
+    if markup.shows_something(value_of(raw)) {
+      any field in result { holds_value_of(field, raw) }
+    }
+  }
+
   claim never panics
   claim terminates
 
-  all_fields(source).filter(field => not field.value.is_empty())
+  all = all_fields(source)
+  filled = all.filter(field => not field.value.is_empty())
+  prove every i, raw in raw_parts(source)[1..] {
+    holds_value_of(all[i], raw) and (all[i].value.is_empty() or filled.has(all[i]))
+  }
+
+  filled
 }
 
 // All that a whole call has before its first bar, apart from comments.
@@ -130,7 +176,38 @@ pub spec fn Reading.text(self) -> [u8] {
   @calls.flat_map(call => call.lead.bytes + call.source.bytes) + @tail.bytes
 }
 
+// Where the source of one of the calls starts in the article.
+spec fn start_of(calls: [Call], index: Int) -> Int {
+  require 0 <= index < calls.size
+
+  calls[..index].flat_map(call => call.lead.bytes + call.source.bytes).size + calls[index].lead.size
+}
+
+spec fn is_one_of(name: Text, names: [Text]) -> Bool {
+  names.map(it => name_key(it)).has(name_key(name))
+}
+
+// Whether the template is named here after two braces, outside any comment or sealed tag.
+spec fn is_called_at(text: Str, at: Int, names: [Text]) -> Bool {
+  require text.size <= Size.max_items()
+
+  appears_at(text, `{{`, at)
+    and is_one_of(name_at(text, at), names)
+    and every quote in 0..at { (scanning.sealed_end(text, quote) else 0) <= at }
+}
+
 fn call_starts(text: Str, names: [Text]) -> List<Int> {
+  claim every at in 0..text.size {
+    if is_called_at(text, at, names) { result.has(at) }
+  }
+
+  claim every at in result {
+    appears_at(text, `{{`, at) and is_one_of(name_at(text, at), names)
+  }
+
+  claim never panics
+  claim terminates
+
   keys = names.map(name => name_key(name))
   var starts = List<Int>(), at = 0
   while at < text.size {
@@ -164,8 +241,24 @@ pub fn read_article(text: Str, names: [Text]) -> Reading {
   claim result.text() == text.bytes
   claim every call in result.calls { call.fields == filled_fields(call.source) }
 
+  // No call is passed over, and nothing else is taken for one.
+  claim result.is_tangled or every at in 0..text.size {
+    if is_called_at(text, at, names) {
+      any i in 0..result.calls.size { start_of(result.calls, i) == at }
+    }
+  }
+
+  claim every call in result.calls {
+    call.source.starts_with(`{{`)
+      and call.source.ends_with(`}}`)
+      and is_one_of(name_of(call.source), names)
+  }
+
   var calls = List<Call>(), done = 0, is_tangled = false
-  for start in call_starts(text, names) {
+  starts = call_starts(text, names)
+  for count, start in starts {
+    invariant is_tangled
+      or (calls.size == count and every i in 0..count { start_of(calls, i) == starts[i] })
     invariant 0 <= done <= text.size
     invariant calls.flat_map(call => call.lead.bytes + call.source.bytes) == text.bytes[..done]
 

@@ -1,8 +1,10 @@
 // How wikitext nests. A bar or a comma that's inside a link, a template, a comment or a footnote
 // belongs to that, and not to the text around it.
+import ./markup
+import ./scanning
 
 // MediaWiki doesn't look for bars or braces inside these tags.
-const sealed_tags: List<Text> = [
+pub const sealed_tags: List<Text> = [
   "ref", "references", "nowiki", "pre", "math", "chem", "gallery", "imagemap", "mapframe",
   "maplink", "poem", "score", "source", "syntaxhighlight", "templatedata", "timeline",
 ]
@@ -18,11 +20,18 @@ fn is_at_in_any_case(text: Str, at: Int, part: Str) -> Bool {
 
 // Returns the position just past the next `part`.
 fn past(text: Str, from: Int, part: Str) -> Int? {
+  require 0 <= from <= text.size
+  claim result == scanning.past(text, from, part)
+
   from + (try text.bytes[from..].find_bytes(part)) + part.size
 }
 
 // A comment that's never closed runs to the end of the text, as it does in MediaWiki.
 fn comment_end(text: Str, at: Int) -> Int? {
+  require 0 <= at < text.size
+  claim result == scanning.comment_end(text, at)
+  claim if result is some(end) { at + 4 <= end <= text.size and text.is_boundary(end) }
+
   if not is_at(text, at, "<!--") { return none }
   past(text, at + 4, "-->") else text.size
 }
@@ -34,6 +43,7 @@ pub fn is_tag_name_at(text: Str, at: Int, name: Str) -> Bool {
 
 fn tag_end(text: Str, at: Int, name: Str) -> Int? {
   require 0 <= at < text.size
+  claim result == scanning.tag_end(text, at, name)
   claim if result is some(end) { at < end <= text.size and text.is_boundary(end) }
   claim never panics
   claim terminates
@@ -43,6 +53,9 @@ fn tag_end(text: Str, at: Int, name: Str) -> Int? {
   if text[end - 2] == '/' { return end }
 
   loop {
+    invariant at < end <= text.size
+    invariant scanning.closing_tag_end(text, end, name) == scanning.tag_end(text, at, name)
+
     end = try past(text, end, "</")
     if is_tag_name_at(text, end, name) { return past(text, end, ">") }
   }
@@ -52,11 +65,15 @@ fn tag_end(text: Str, at: Int, name: Str) -> Int? {
 pub fn sealed_end(text: Str, at: Int) -> Int? {
   require 0 <= at < text.size
   claim if result is some(end) { at < end <= text.size and text.is_boundary(end) }
+  claim result == scanning.sealed_end(text, at)
+  claim result is none or markup.opens_quote(text, at)
   claim never panics
   claim terminates
 
   if text[at] != '<' { return none }
-  for name in sealed_tags {
+  for index, name in sealed_tags {
+    invariant scanning.sealed_end_from(text, at, index) == scanning.sealed_end(text, at)
+
     if tag_end(text, at, name) is some(end) { return end }
   }
 
@@ -70,20 +87,39 @@ table Bracket | open: Str | close: Str {
 }
 
 fn bracket_at(text: Str, at: Int) -> Bracket? {
+  require 0 <= at < text.size
+  claim (result is none) == scanning.closer_for(text, at).is_empty()
+  claim if result is some(bracket) {
+    bracket.close.bytes == scanning.closer_for(text, at) and appears_at(text, bracket.open, at)
+  }
+
   if text[at] is not ('{' | '[') { return none }
   Bracket.all.first_where(bracket => is_at(text, at, bracket.open))
 }
 
+spec fn closers_of(brackets: [Bracket]) -> [[u8]] { brackets.map(bracket => bracket.close.bytes) }
+
 // Returns the end of the template or link that starts here, if one does and it's closed.
 pub fn group_end(text: Str, start: Int) -> Int? {
   require 0 <= start < text.size
-  claim if result is some(end) { start < end <= text.size and text.is_boundary(end) }
+  claim result == scanning.group_end(text, start)
+  claim if result is some(end) { start + 4 <= end <= text.size and text.is_boundary(end) }
+  claim if result is some(end) and text[start] == '{' { appears_at(text, `}}`, end - 2) }
   claim never panics
   claim terminates
 
   first = try bracket_at(text, start)
   var unclosed: List<Bracket> = [first], at = start + first.open.size
   while unclosed.last() is some(innermost) {
+    invariant start + 2 <= at <= text.size
+    invariant if unclosed.is_empty() {
+      start + 4 <= at and appears_at(text, first.close, at - first.close.size)
+    } else {
+      unclosed[0] == first
+    }
+
+    invariant scanning.closed_at(text, at, closers_of(unclosed)) == scanning.group_end(text, start)
+
     if at >= text.size { return none }
     if is_at(text, at, innermost.close) {
       at += innermost.close.size
@@ -106,11 +142,19 @@ pub fn next_at_top(text: Str, at: Int) -> Int {
 // Splits at each separator that isn't nested in anything.
 pub fn split(text: Str, separator: Str) -> List<Text> {
   claim not result.is_empty() and result.join(separator) == text
+  claim separator.is_empty()
+    or result.map(part => part.bytes) == scanning.parts_from(text, 0, separator)
   claim never panics
   claim terminates
 
   var parts = List<Text>(), start = 0, at = 0
   while at < text.size and not separator.is_empty() {
+    invariant 0 <= start <= at <= text.size and text.is_boundary(start)
+    invariant separator.is_empty()
+      or (scanning.next_bare(text, start, separator) == scanning.next_bare(text, at, separator)
+        and parts.map(part => part.bytes) + scanning.parts_from(text, start, separator)
+          == scanning.parts_from(text, 0, separator))
+
     if is_at(text, at, separator) {
       parts.push(text[start..at])
       at += separator.size
@@ -126,12 +170,21 @@ pub fn split(text: Str, separator: Str) -> List<Text> {
 
 // Returns the text without its comments, and what each of them says.
 pub fn take_comments(text: Str) -> (Text, List<Text>) {
+  claim result.0.bytes == scanning.without_comments(text, 0)
+  claim markup.keeps_what_shows(result.0, text, text.size)
   claim never panics
   claim terminates
 
   var rest = "", comments = List<Text>(), start = 0, at = 0
   while at < text.size {
+    invariant 0 <= start <= at <= text.size and text.is_boundary(start)
+    invariant rest.bytes + text.bytes[start..at] + scanning.without_comments(text, at)
+      == scanning.without_comments(text, 0)
+    invariant markup.keeps_what_shows(rest, text, start)
+
     if comment_end(text, at) is some(end) {
+      proof markup.adding_keeps_what_shows(rest, text, start, at)
+      prove every inside in at..end { markup.is_in_comment(text, inside) }
       rest.add(text[start..at])
       comments.push(text[at + 4..end].trim_suffix("-->").trim())
       start = end
@@ -141,6 +194,7 @@ pub fn take_comments(text: Str) -> (Text, List<Text>) {
     }
   }
 
+  proof markup.adding_keeps_what_shows(rest, text, start, text.size)
   rest.add(text[start..])
   (rest, comments)
 }
