@@ -5,6 +5,8 @@ import ./markup
 import ./nesting { is_at }
 import ./scanning
 
+part proofs/calls
+
 pub data Field { name: Text, value: Text }
 
 pub Field is Json
@@ -13,11 +15,12 @@ pub Field is Json
 // that aren't in a filled-in value.
 data Part { field: Field, notes: List<Text> }
 
+spec fn is_in_braces(source: [u8]) -> Bool { source.starts_with(`{{`) and source.ends_with(`}}`) }
+
 fn raw_parts(source: Str) -> List<Text> {
   claim not result.is_empty()
-  claim if source.starts_with(`{{`) and source.ends_with(`}}`) {
-    `{{` + result.join("|") + `}}` == source
-  }
+  claim if is_in_braces(source) { `{{` + result.join("|") + `}}` == source }
+  claim if is_in_braces(source) { result.map(raw => raw.bytes) == scanning.call_parts(source) }
 
   claim never panics
   claim terminates
@@ -57,11 +60,18 @@ spec fn holds_value_of(field: Field, raw: [u8]) -> Bool {
   }
 }
 
+spec fn is_read_from(field: Field, raw: [u8]) -> Bool {
+  equals = scanning.next_bare(raw, 0, "=")
+  holds_value_of(field, raw)
+    and (equals == raw.size
+      or field.name.bytes == scanning.without_comments(raw[..equals], 0).trim())
+}
+
 // A value with no name is known by its position, as it is in MediaWiki.
 fn read_parts(raws: [Text]) -> List<Part> {
   require not raws.is_empty()
   claim result.size == raws.size - 1
-  claim every i, part in result { holds_value_of(part.field, raws[i + 1]) }
+  claim every i, part in result { is_read_from(part.field, raws[i + 1]) }
   claim never panics
   claim terminates
 
@@ -83,10 +93,29 @@ fn read_parts(raws: [Text]) -> List<Part> {
 
 // Every field that a call mentions, including the empty ones.
 pub fn all_fields(source: Str) -> List<Field> {
+  claim if is_in_braces(source) {
+    parts = scanning.call_parts(source)
+    result.size == parts.size - 1 and every i, field in result { is_read_from(field, parts[i + 1]) }
+  }
+
+  claim never panics
+  claim terminates
+
   read_parts(raw_parts(source)).map(part => part.field)
 }
 
+// Whether each part that gives a plainly named field a value has that field here.
+spec fn are_filled_from(fields: [Field], parts: [[u8]]) -> Bool {
+  every i in 1..parts.size {
+    every field: Field {
+      if markup.spells(parts[i], field.name, field.value) { fields.has(field) }
+    }
+  }
+}
+
 pub fn filled_fields(source: Str) -> List<Field> {
+  claim if is_in_braces(source) { are_filled_from(result, scanning.call_parts(source)) }
+
   // However a call is garbled, nothing that shows in any of its values is passed over.
   claim every raw in raw_parts(source)[1..] {
     if markup.shows_something(value_of(raw)) {
@@ -103,11 +132,34 @@ pub fn filled_fields(source: Str) -> List<Field> {
     holds_value_of(all[i], raw) and (all[i].value.is_empty() or filled.has(all[i]))
   }
 
+  spec parts = scanning.call_parts(source)
+  prove if is_in_braces(source) { are_filled_from(filled, parts) } by {
+    prove every i in 1..parts.size {
+      every field: Field {
+        if markup.spells(parts[i], field.name, field.value) {
+          all[i - 1] == field and not field.value.is_empty()
+        }
+      }
+    } by {
+      spelled_fields_are_read(parts[i], all[i - 1])
+    }
+  }
+
   filled
 }
 
 // All that a whole call has before its first bar, apart from comments.
-pub fn name_of(source: Str) -> Text { nesting.take_comments(raw_parts(source)[0]).0.trim() }
+pub fn name_of(source: Str) -> Text {
+  claim if is_in_braces(source) { result.bytes == name_in(source) }
+  claim never panics
+  claim terminates
+
+  nesting.take_comments(raw_parts(source)[0]).0.trim()
+}
+
+spec fn name_in(source: [u8]) -> [u8] {
+  scanning.without_comments(scanning.call_parts(source)[0], 0).trim()
+}
 
 fn read_notes(source: Str) -> List<Text> {
   raws = raw_parts(source)
@@ -123,9 +175,30 @@ fn read_notes(source: Str) -> List<Text> {
 
 // Returns the name of the template whose braces open at `start`, even if they never close.
 pub fn name_at(text: Str, start: Int) -> Text {
+  require 0 <= start, is_at(text, start, `{{`)
+  claim every stop in start + 2..text.size {
+    if markup.is_plain(text.bytes[start + 2..stop], '|') and text[stop] is '|' | '}' {
+      result.bytes == text.bytes[start + 2..stop].trim()
+    }
+  }
+
+  claim never panics
+  claim terminates
+
   var at = start + 2
   while at < text.size and text[at] is not ('|' | '{' | '}') {
+    invariant start + 2 <= at <= text.size
+    invariant every stop in start + 2..at {
+      not (markup.is_plain(text.bytes[start + 2..stop], '|') and text[stop] is '|' | '}')
+    }
+
     at = nesting.sealed_end(text, at) else (at + 1)
+  }
+
+  prove if not text.bytes[start + 2..at].has('<') {
+    scanning.without_comments(text.bytes[start + 2..at], 0) == text.bytes[start + 2..at]
+  } by {
+    markup.plain_has_no_comments(text.bytes[start + 2..at], 0)
   }
 
   nesting.take_comments(text[start + 2..at]).0.trim()
@@ -187,12 +260,17 @@ spec fn is_one_of(name: Text, names: [Text]) -> Bool {
   names.map(it => name_key(it)).has(name_key(name))
 }
 
+spec fn is_named_at(text: Str, at: Int, names: [Text]) -> Bool {
+  require text.size <= Size.max_items()
+
+  appears_at(text, `{{`, at) and is_one_of(name_at(text, at), names)
+}
+
 // Whether the template is named here after two braces, outside any comment or sealed tag.
 spec fn is_called_at(text: Str, at: Int, names: [Text]) -> Bool {
   require text.size <= Size.max_items()
 
-  appears_at(text, `{{`, at)
-    and is_one_of(name_at(text, at), names)
+  is_named_at(text, at, names)
     and every quote in 0..at { (scanning.sealed_end(text, quote) else 0) <= at }
 }
 
@@ -201,9 +279,8 @@ fn call_starts(text: Str, names: [Text]) -> List<Int> {
     if is_called_at(text, at, names) { result.has(at) }
   }
 
-  claim every at in result {
-    appears_at(text, `{{`, at) and is_one_of(name_at(text, at), names)
-  }
+  claim every at in result { is_named_at(text, at, names) }
+  claim every i in 1..result.size { result[i - 1] < result[i] }
 
   claim never panics
   claim terminates
@@ -221,11 +298,66 @@ fn call_starts(text: Str, names: [Text]) -> List<Int> {
   starts
 }
 
+// Whether the call from `start` to `end` has a name of plain words, which goes up to `stop`.
+spec fn has_plain_name(text: [u8], start: Int, stop: Int, end: Int) -> Bool {
+  0 <= start
+    and start + 2 <= stop <= end - 2
+    and end <= text.size
+    and markup.is_plain(text[start + 2..stop], '|')
+    and (text[stop] == '|' or stop == end - 2)
+}
+
+spec fn starts_plainly(text: [u8], start: Int, end: Int) -> Bool {
+  not appears_at(text, `{`, start - 1)
+    and any stop in start..end { has_plain_name(text, start, stop, end) }
+}
+
+// Whether the call here is closed, starts plainly and has no other of that template inside it.
+spec fn is_untangled_at(text: Str, start: Int, names: [Text]) -> Bool {
+  require text.size <= Size.max_items()
+
+  end = scanning.group_end(text, start) else return false
+  starts_plainly(text, start, end)
+    and every at in start + 1..end { not is_named_at(text, at, names) }
+}
+
 // A new call would lose whatever follows the name, as in {{Lake {{coord|1|2}}|…}}, where a bar is
 // missing. With a third brace at each end, it's a parameter.
 fn is_surely_a_call(text: Str, start: Int, end: Int) -> Bool {
+  require 0 <= start,
+    start + 4 <= end <= text.size,
+    is_at(text, start, `{{`),
+    is_at(text, end - 2, `}}`)
+  claim if result { name_of(text[start..end]) == name_at(text, start) }
+  claim if starts_plainly(text, start, end) { result }
+  claim never panics
+  claim terminates
+
+  prove every stop in start..end {
+    if has_plain_name(text, start, stop, end) {
+      name_in(text.bytes[start..end]) == text.bytes[start + 2..stop].trim()
+    }
+  } by {
+    plain_name_is_read(text, start, stop, end)
+  }
+
   name_of(text[start..end]) == name_at(text, start)
     and not (start > 0 and text[start - 1] == '{' and text.get(end) == '}')
+}
+
+// Whether this is the whole call that starts there, with its fields.
+spec fn is_read_at(text: [u8], start: Int, call: Call) -> Bool {
+  appears_at(text, call.source, start)
+    and is_in_braces(call.source)
+    and scanning.group_end(text, start) == start + call.source.size
+    and are_filled_from(call.fields, scanning.call_parts(call.source))
+}
+
+// Whether the call has nothing before its first bar but comments and one of these names.
+spec fn has_name_at(text: Str, start: Int, call: Call, names: [Text]) -> Bool {
+  require text.size <= Size.max_items()
+
+  is_named_at(text, start, names) and name_in(call.source) == name_at(text, start).bytes
 }
 
 fn read_call(lead: Str, source: Str) -> Call {
@@ -248,10 +380,14 @@ pub fn read_article(text: Str, names: [Text]) -> Reading {
     }
   }
 
-  claim every call in result.calls {
-    call.source.starts_with(`{{`)
-      and call.source.ends_with(`}}`)
-      and is_one_of(name_of(call.source), names)
+  claim every i, call in result.calls { is_read_at(text, start_of(result.calls, i), call) }
+  claim every i, call in result.calls { has_name_at(text, start_of(result.calls, i), call, names) }
+
+  // It's only tangled for a reason.
+  claim if result.is_tangled {
+    any at in 0..text.size {
+      is_named_at(text, at, names) and not is_untangled_at(text, at, names)
+    }
   }
 
   var calls = List<Call>(), done = 0, is_tangled = false
@@ -259,6 +395,14 @@ pub fn read_article(text: Str, names: [Text]) -> Reading {
   for count, start in starts {
     invariant is_tangled
       or (calls.size == count and every i in 0..count { start_of(calls, i) == starts[i] })
+    invariant if is_tangled {
+      any i in 0..count { not is_untangled_at(text, starts[i], names) }
+    } else {
+      count == 0 and done == 0 or count > 0 and scanning.group_end(text, starts[count - 1]) == done
+    }
+
+    invariant every i, call in calls { is_read_at(text, start_of(calls, i), call) }
+    invariant every i, call in calls { has_name_at(text, start_of(calls, i), call, names) }
     invariant 0 <= done <= text.size
     invariant calls.flat_map(call => call.lead.bytes + call.source.bytes) == text.bytes[..done]
 
@@ -273,6 +417,36 @@ pub fn read_article(text: Str, names: [Text]) -> Reading {
   }
 
   Reading { calls, tail: text[done..], is_tangled }
+}
+
+// A well-formed call is found whole, with each value that it spells, unless its article is stopped.
+pub proof fn no_value_is_missed(
+  text: Str,
+  names: [Text],
+  start: Int,
+  head: [u8],
+  parts: [[u8]],
+  field: Field,
+) {
+  require text.size <= Size.max_items(), is_called_at(text, start, names)
+  require markup.is_well_formed_call(head, parts),
+    appears_at(text, markup.call_text(head, parts), start)
+  require any part in parts { markup.spells(part, field.name, field.value) }
+  claim if read_article(text, names) returns reading {
+    reading.is_tangled or any call in reading.calls {
+      call.source.bytes == markup.call_text(head, parts) and call.fields.has(field)
+    }
+  }
+
+  if read_article(text, names) returns reading and not reading.is_tangled {
+    prove every i, call in reading.calls {
+      if start_of(reading.calls, i) == start {
+        call.source.bytes == markup.call_text(head, parts) and call.fields.has(field)
+      }
+    } by {
+      call_has_field(text, start, call, head, parts, field)
+    }
+  }
 }
 
 fn is_one_group(source: Str) -> Bool { nesting.group_end(source, 0) == source.size }

@@ -1,7 +1,9 @@
 // What the reader's claims mean by wikitext. It calls none of the reader's code, and is never run.
 import ./nesting
+import ./scanning
 
 part proofs/markup
+part proofs/grammar
 
 // Whether a comment opens at or before this byte, and hasn't closed.
 pub spec fn is_in_comment(text: [u8], at: Int) -> Bool {
@@ -30,4 +32,86 @@ pub spec fn opens_quote(text: [u8], at: Int) -> Bool {
     and text[at] == '<'
     and (appears_at(text, "<!--", at)
       or any name in nesting.sealed_tags { text[at + 1..].starts_with_no_case_ascii(name) })
+}
+
+// From here on, this is a grammar of well-formed wikitext. `banned` is a byte that would end the
+// text where it stands, such as a bar in a value, and so may only be nested in something.
+
+pub spec fn is_plain(text: [u8], banned: u8) -> Bool {
+  every c in text { c is not ('{' | '}' | '[' | '<') and c != banned }
+}
+
+pub spec fn is_well_formed(text: [u8], banned: u8) -> Bool {
+  decreases (text.size, 2)
+
+  text.is_empty() or any size in 1..=text.size {
+    is_piece(text[..size], banned) and is_well_formed(text[size..], banned)
+  }
+}
+
+spec fn is_piece(text: [u8], banned: u8) -> Bool {
+  decreases (text.size, 1)
+
+  is_inline(text, banned) or is_comment(text) or is_footnote(text) or is_group(text)
+}
+
+// Plain words, the start of an external link, or a tag such as <br> or </small>.
+spec fn is_inline(text: [u8], banned: u8) -> Bool {
+  if is_plain(text, banned) { return true }
+  text.size >= 2
+    and text[0] != banned
+    and is_plain(text[1..], banned)
+    and (text[0] == '['
+      or (text[0] == '<' and text[text.size - 1] == '>' and not opens_quote(text, 0)))
+}
+
+spec fn is_between(text: [u8], open: [u8], close: [u8]) -> Bool {
+  text.size >= open.size + close.size
+    and appears_at(text, open, 0)
+    and appears_at(text, close, text.size - close.size)
+}
+
+spec fn is_comment(text: [u8]) -> Bool {
+  is_between(text, "<!--", "-->")
+    and every at in 4..text.size - 3 { not appears_at(text, "-->", at) }
+}
+
+// <ref name=a/>, or <ref>…</ref> around anything but another closing tag that starts with an r.
+spec fn is_footnote(text: [u8]) -> Bool {
+  if not (appears_at(text, "<ref>", 0) or appears_at(text, "<ref ", 0)) { return false }
+  open = text.find('>') else return false
+  if appears_at(text, "/", open - 1) { return open == text.size - 1 }
+  open < text.size - 6
+    and appears_at(text, "</ref>", text.size - 6)
+    and every at in open..text.size - 6 {
+      not appears_at(text, "</r", at) and not appears_at(text, "</R", at)
+    }
+}
+
+// A link or a template, with anything that's well formed inside it.
+pub spec fn is_group(text: [u8]) -> Bool {
+  decreases (text.size, 0)
+
+  if is_between(text, "[[", "]]") { return is_well_formed(text[2..text.size - 2], ']') }
+  is_between(text, `{{`, `}}`) and text[2] != '{' and is_well_formed(text[2..text.size - 2], '}')
+}
+
+// A call that's made of these parts, after the one that has the template's name.
+pub spec fn call_text(head: [u8], parts: [[u8]]) -> [u8] {
+  `{{` + head + parts.flat_map(part => "|" + part) + `}}`
+}
+
+pub spec fn is_well_formed_call(head: [u8], parts: [[u8]]) -> Bool {
+  not appears_at(head, `{`, 0)
+    and is_well_formed(head, '|')
+    and every part in parts { is_well_formed(part, '|') }
+}
+
+// Whether a part gives this value to the field with this name, with any spaces around the two.
+pub spec fn spells(part: [u8], name: [u8], value: [u8]) -> Bool {
+  equals = part.find('=') else return false
+  is_plain(part[..equals], '=')
+    and part[..equals].trim() == name
+    and shows_something(part[equals + 1..])
+    and part[equals + 1..].trim() == value
 }

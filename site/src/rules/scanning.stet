@@ -115,3 +115,10 @@ pub spec fn without_comments(text: [u8], at: Int) -> [u8] {
   next = sealed_end(text, at) else (at + 1)
   text[at..next] + without_comments(text, next)
 }
+
+// What's between a call's braces, cut at its own bars.
+pub spec fn call_parts(source: [u8]) -> [[u8]] {
+  claim not result.is_empty()
+
+  parts_from(if source.size < 4 { [] } else { source[2..source.size - 2] }, 0, "|")
+}

@@ -1,0 +1,338 @@
+// The scanner steps over well-formed text as a whole, whatever is around it.
+part of markup
+
+spec fn is_inert(text: [u8], at: Int) -> Bool {
+  scanning.sealed_end(text, at) is none and scanning.closer_for(text, at).is_empty()
+}
+
+proof fn no_tag_opens(text: [u8], at: Int, index: Int) {
+  require 0 <= index
+  require every name in nesting.sealed_tags { not scanning.is_tag_name_at(text, at + 1, name) }
+  decreases nesting.sealed_tags.size - index
+  claim scanning.sealed_end_from(text, at, index) == scanning.comment_end(text, at)
+
+  if index < nesting.sealed_tags.size { no_tag_opens(text, at, index + 1) }
+}
+
+proof fn tag_names_are_lower_case() {
+  claim every name in nesting.sealed_tags {
+    not name.is_empty() and every c in name.bytes { 'a' <= c <= 'z' }
+  }
+}
+
+proof fn inline_is_inert(text: [u8], from: Int, to: Int, banned: u8) {
+  require 0 <= from < to <= text.size, is_inline(text[from..to], banned)
+  claim every at in from..to {
+    is_inert(text, at) and text[at] != banned and text[at] != '}'
+  }
+
+  piece = text[from..to]
+  prove every at in from + 1..to { text[at] == piece[1..][at - from - 1] }
+  prove every at in from + 1..to {
+    text[at] is not ('{' | '}' | '[' | '<') and text[at] != banned
+  }
+
+  if text[from] == '<' {
+    tag_names_are_lower_case()
+    prove every name in nesting.sealed_tags {
+      not scanning.is_tag_name_at(text, from + 1, name)
+    } by {
+      name_is_inside(text, from, to, name)
+    }
+
+    no_tag_opens(text, from, 0)
+    prove not appears_at(text, "<!--", from)
+  }
+}
+
+proof fn name_is_inside(text: [u8], from: Int, to: Int, name: [u8]) {
+  require 0 <= from, from + 2 <= to <= text.size, text[to - 1] == '>'
+  require every c in name { 'a' <= c <= 'z' }
+  claim if scanning.is_tag_name_at(text, from + 1, name) {
+    text[from..to][1..].starts_with_no_case_ascii(name)
+  }
+
+  if scanning.is_tag_name_at(text, from + 1, name) and name.size > to - from - 2 {
+    prove text[from + 1..from + 1 + name.size][to - from - 2].lower_ascii()
+      == name[to - from - 2].lower_ascii()
+  }
+}
+
+proof fn comment_is_sealed(text: [u8], from: Int, to: Int) {
+  require 0 <= from < to <= text.size, is_comment(text[from..to])
+  claim scanning.comment_end(text, from) == to and scanning.sealed_end(text, from) == to
+
+  prove appears_at(text, "<!--", from) and appears_at(text, "-->", to - 3)
+  prove every at in from + 4..to - 3 {
+    appears_at(text, "-->", at) == appears_at(text[from..to], "-->", at - from)
+  }
+
+  prove scanning.comment_end(text, from) == to
+
+  tag_names_are_lower_case()
+  prove text[from + 1] == '!'
+  no_tag_opens(text, from, 0)
+}
+
+proof fn footnote_is_sealed(text: [u8], from: Int, to: Int) {
+  require 0 <= from < to <= text.size, is_footnote(text[from..to])
+  claim scanning.sealed_end(text, from) == to
+
+  piece = text[from..to]
+  open = piece.find('>') else return
+  prove scanning.is_tag_name_at(text, from + 1, "ref")
+  prove appears_at(text, ">", from + open)
+  prove every at in from..from + open {
+    text[at] == piece[at - from] and not appears_at(text, ">", at)
+  }
+
+  prove scanning.past(text, from, ">") == from + open + 1
+  if not appears_at(piece, "/", open - 1) {
+    prove every at in from + open..to - 6 {
+      appears_at(text, "</r", at) == appears_at(piece, "</r", at - from)
+        and appears_at(text, "</R", at) == appears_at(piece, "</R", at - from)
+    }
+
+    footnote_closes(text, from + open + 1, to)
+  }
+
+  prove scanning.tag_end(text, from, "ref") == to
+}
+
+proof fn footnote_closes(text: [u8], from: Int, to: Int) {
+  require 0 <= from <= to - 6, appears_at(text, "</ref>", to - 6)
+  require every at in from..to - 6 {
+    not appears_at(text, "</r", at) and not appears_at(text, "</R", at)
+  }
+
+  decreases to - from
+  claim scanning.closing_tag_end(text, from, "ref") == to
+
+  prove appears_at(text, "</", to - 6) and appears_at(text, ">", to - 1)
+
+  name = scanning.past(text, from, "</") else return
+  if name == to - 4 {
+    prove scanning.is_tag_name_at(text, name, "ref")
+    prove scanning.past(text, name, ">") == to
+  } else {
+    prove name <= to - 6
+    prove not appears_at(text, "</r", name - 2) and not appears_at(text, "</R", name - 2)
+    prove text[name] != 'r' and text[name] != 'R'
+    prove not scanning.is_tag_name_at(text, name, "ref")
+    footnote_closes(text, name, to)
+  }
+}
+
+spec fn starts_with_piece(text: [u8], size: Int, banned: u8) -> Bool {
+  0 < size <= text.size and is_piece(text[..size], banned) and is_well_formed(text[size..], banned)
+}
+
+// Where the first piece ends.
+spec fn first_piece_end(text: [u8], from: Int, to: Int, banned: u8) -> Int {
+  require 0 <= from < to <= text.size, is_well_formed(text[from..to], banned)
+  claim from < result <= to
+  claim is_piece(text[from..result], banned) and is_well_formed(text[result..to], banned)
+
+  whole = text[from..to]
+  sizes = range_list(0, whole.size + 1)
+  prove every n in 0..=whole.size { sizes[n] == n }
+  size = sizes.find_where(n => starts_with_piece(whole, n, banned)) else 0
+  prove every n in 0..=whole.size {
+    if starts_with_piece(whole, sizes[n], banned) { size > 0 }
+  }
+
+  prove starts_with_piece(whole, size, banned)
+  prove whole[..size] == text[from..from + size] and whole[size..] == text[from + size..to]
+  from + size
+}
+
+// The innermost closer can't be met in text that bans this byte.
+spec fn is_awaiting(closers: [[u8]], banned: u8) -> Bool {
+  closers.last() is some(closer) and (closer == `}}` or (closer == "]]" and banned == ']'))
+}
+
+proof fn stays_open(text: [u8], from: Int, to: Int, banned: u8, closers: [[u8]]) {
+  require 0 <= from <= to <= text.size, is_well_formed(text[from..to], banned)
+  require is_awaiting(closers, banned)
+  decreases (to - from, 1)
+  claim scanning.closed_at(text, from, closers) == scanning.closed_at(text, to, closers)
+
+  if from == to { return }
+  end = first_piece_end(text, from, to, banned)
+  stays_open(text, end, to, banned, closers)
+  if is_inline(text[from..end], banned) {
+    inline_is_inert(text, from, end, banned)
+    inert_stays_open(text, from, end, banned, closers)
+  } else if is_comment(text[from..end]) {
+    comment_is_sealed(text, from, end)
+  } else if is_footnote(text[from..end]) {
+    footnote_is_sealed(text, from, end)
+  } else {
+    group_closes(text, from, end, closers)
+  }
+}
+
+proof fn inert_stays_open(text: [u8], from: Int, to: Int, banned: u8, closers: [[u8]]) {
+  require 0 <= from <= to <= text.size, is_awaiting(closers, banned)
+  require every at in from..to {
+    is_inert(text, at) and text[at] != banned and text[at] != '}'
+  }
+
+  decreases to - from
+  claim scanning.closed_at(text, from, closers) == scanning.closed_at(text, to, closers)
+
+  if from < to { inert_stays_open(text, from + 1, to, banned, closers) }
+}
+
+proof fn group_closes(text: [u8], from: Int, to: Int, closers: [[u8]]) {
+  require 0 <= from <= to <= text.size, is_group(text[from..to])
+  decreases (to - from, 0)
+  claim from < to and text[from] is '[' | '{' and scanning.closer_for(text, from).size == 2
+  claim scanning.closed_at(text, from + 2, closers + [scanning.closer_for(text, from)])
+    == scanning.closed_at(text, to, closers)
+
+  closer = scanning.closer_for(text, from)
+  prove text[from..to][2..to - from - 2] == text[from + 2..to - 2]
+  prove closer == if text[from] == '[' { "]]" } else { `}}` }
+  prove appears_at(text, closer, to - 2)
+  stays_open(text, from + 2, to - 2, closer[0], closers + [closer])
+  prove (closers + [closer])[..closers.size] == closers
+}
+
+pub proof fn group_ends(text: [u8], from: Int, to: Int) {
+  require 0 <= from <= to <= text.size, is_group(text[from..to])
+  claim from < to and text[from] is '[' | '{' and scanning.group_end(text, from) == to
+
+  group_closes(text, from, to, [])
+  prove [] + [scanning.closer_for(text, from)] == [scanning.closer_for(text, from)]
+}
+
+pub proof fn has_no_bare(text: [u8], from: Int, to: Int, separator: u8) {
+  require 0 <= from <= to <= text.size, is_well_formed(text[from..to], separator)
+  require separator is '|' | '='
+  decreases to - from
+  claim scanning.next_bare(text, from, [separator]) == scanning.next_bare(text, to, [separator])
+
+  if from == to { return }
+  end = first_piece_end(text, from, to, separator)
+  has_no_bare(text, end, to, separator)
+  if is_inline(text[from..end], separator) {
+    inline_is_inert(text, from, end, separator)
+    inert_has_no_bare(text, from, end, separator)
+  } else if is_comment(text[from..end]) {
+    comment_is_sealed(text, from, end)
+  } else if is_footnote(text[from..end]) {
+    footnote_is_sealed(text, from, end)
+  } else {
+    group_ends(text, from, end)
+  }
+}
+
+proof fn inert_has_no_bare(text: [u8], from: Int, to: Int, separator: u8) {
+  require 0 <= from <= to <= text.size
+  require every at in from..to { is_inert(text, at) and text[at] != separator }
+  decreases to - from
+  claim scanning.next_bare(text, from, [separator]) == scanning.next_bare(text, to, [separator])
+
+  if from < to { inert_has_no_bare(text, from + 1, to, separator) }
+}
+
+proof fn piece_is_well_formed(text: [u8], banned: u8) {
+  require is_piece(text, banned)
+  claim is_well_formed(text, banned)
+
+  prove text[..text.size] == text and is_well_formed(text[text.size..], banned)
+}
+
+pub proof fn both_are_well_formed(first: [u8], second: [u8], banned: u8) {
+  require is_well_formed(first, banned), is_well_formed(second, banned)
+  decreases first.size
+  claim is_well_formed(first + second, banned)
+
+  if first.is_empty() { return }
+  prove first[0..first.size] == first
+  end = first_piece_end(first, 0, first.size, banned)
+  both_are_well_formed(first[end..], second, banned)
+  prove (first + second)[..end] == first[0..end]
+    and (first + second)[end..] == first[end..] + second
+}
+
+proof fn may_have_bars(text: [u8]) {
+  require is_well_formed(text, '|')
+  decreases text.size
+  claim is_well_formed(text, '}')
+
+  if text.is_empty() { return }
+  prove text[0..text.size] == text
+  end = first_piece_end(text, 0, text.size, '|')
+  may_have_bars(text[end..])
+  prove is_piece(text[..end], '}')
+}
+
+spec fn barred(parts: [[u8]]) -> [u8] { parts.flat_map(part => "|" + part) }
+
+proof fn parts_are_well_formed(parts: [[u8]]) {
+  require every part in parts { is_well_formed(part, '|') }
+  claim is_well_formed(barred(parts), '}') and (parts.is_empty() or barred(parts)[0] == '|')
+
+  if parts.is_empty() { return }
+  parts_are_well_formed(parts[1..])
+  may_have_bars(parts[0])
+  piece_is_well_formed("|", '}')
+  both_are_well_formed("|", parts[0], '}')
+  both_are_well_formed("|" + parts[0], barred(parts[1..]), '}')
+  prove barred(parts) == "|" + parts[0] + barred(parts[1..])
+}
+
+proof fn parts_are_found(text: [u8], from: Int, first: [u8], others: [[u8]]) {
+  require 0 <= from <= text.size, text[from..] == first + barred(others)
+  require is_well_formed(first, '|'), every part in others { is_well_formed(part, '|') }
+  decreases others.size
+  claim scanning.parts_from(text, from, "|") == [first] + others
+
+  end = from + first.size
+  prove text[from..end] == first
+  has_no_bare(text, from, end, '|')
+  if others.is_empty() { return }
+  prove barred(others) == "|" + others[0] + barred(others[1..])
+  prove text[end..] == barred(others)
+  prove text[end] == '|' and text[end + 1..] == others[0] + barred(others[1..])
+  prove scanning.next_bare(text, from, "|") == end
+  parts_are_found(text, end + 1, others[0], others[1..])
+  prove others == [others[0]] + others[1..]
+}
+
+// A well-formed call ends at its own braces, and is cut into just the parts that it was made of.
+pub proof fn call_is_read(head: [u8], parts: [[u8]]) {
+  require is_well_formed_call(head, parts)
+  claim is_group(call_text(head, parts))
+  claim scanning.call_parts(call_text(head, parts)) == [head] + parts
+
+  (source, inside) = (call_text(head, parts), head + barred(parts))
+  prove source[2..source.size - 2] == inside
+  parts_are_found(inside, 0, head, parts)
+  may_have_bars(head)
+  parts_are_well_formed(parts)
+  both_are_well_formed(head, barred(parts), '}')
+  prove is_between(source, `{{`, `}}`) and source[2] != '{'
+}
+
+pub proof fn plain_has_no_comments(text: [u8], at: Int) {
+  require 0 <= at <= text.size, not text.has('<')
+  decreases text.size - at
+  claim scanning.without_comments(text, at) == text[at..]
+
+  if at < text.size { plain_has_no_comments(text, at + 1) }
+}
+
+// Plain words end at the first separator after them.
+pub proof fn plain_is_cut(text: [u8], end: Int, separator: u8) {
+  require 0 <= end <= text.size, is_plain(text[..end], separator), separator is '|' | '='
+  require end == text.size or text[end] == separator
+  claim scanning.next_bare(text, 0, [separator]) == end
+  claim scanning.without_comments(text[..end], 0) == text[..end]
+
+  piece_is_well_formed(text[..end], separator)
+  has_no_bare(text, 0, end, separator)
+  plain_has_no_comments(text[..end], 0)
+}
