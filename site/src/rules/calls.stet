@@ -114,6 +114,10 @@ spec fn are_filled_from(fields: [Field], parts: [[u8]]) -> Bool {
 }
 
 pub fn filled_fields(source: Str) -> List<Field> {
+  claim every fields: List<Field> {
+    if is_call_of(source, name_in(source), fields) { result == fields }
+  }
+
   claim if is_in_braces(source) { are_filled_from(result, scanning.call_parts(source)) }
 
   // However a call is garbled, nothing that shows in any of its values is passed over.
@@ -143,6 +147,12 @@ pub fn filled_fields(source: Str) -> List<Field> {
     } by {
       spelled_fields_are_read(parts[i], all[i - 1])
     }
+  }
+
+  prove every fields: List<Field> {
+    if is_call_of(source, name_in(source), fields) { filled == fields }
+  } by {
+    fields_are_read(source, name_in(source), fields, all)
   }
 
   filled
@@ -449,7 +459,30 @@ pub proof fn no_value_is_missed(
   }
 }
 
-fn is_one_group(source: Str) -> Bool { nesting.group_end(source, 0) == source.size }
+pub spec fn are_well_formed(name: [u8], fields: [Field], notes: [Text]) -> Bool {
+  markup.is_plain_name(name)
+    and (every field in fields {
+      markup.is_plain_name(field.name) and markup.is_well_formed_value(field.value)
+    })
+    and every note in notes { markup.fits_in_comment(note) }
+}
+
+// Whether this is one well-formed call of that template, whose parts spell just those fields.
+pub spec fn is_call_of(source: [u8], name: [u8], fields: [Field]) -> Bool {
+  parts = scanning.call_parts(source)
+  markup.is_group(source)
+    and is_in_braces(source)
+    and name_in(source) == name
+    and parts.size == fields.size + 1
+    and every i, field in fields { markup.spells(parts[i + 1], field.name, field.value) }
+}
+
+fn is_one_group(source: Str) -> Bool {
+  claim if markup.is_group(source) { result }
+
+  proof call_is_whole(source, [])
+  nesting.group_end(source, 0) == source.size
+}
 
 // A lone brace at the end of the last value would be taken for one of the call's own.
 fn closed(unclosed: Str) -> Text {
@@ -459,30 +492,43 @@ fn closed(unclosed: Str) -> Text {
 
 // Writes a call that has the same layout and notes as `original`.
 pub fn write_call(name: Str, fields: [Field], original: Call) -> Text {
+  claim if are_well_formed(name, fields, original.notes) { is_call_of(result, name, fields) }
+
   notes = original.notes.map(note => "<!-- {note} -->")
   if not original.source.has('\n') {
     parts = fields.map(field => "|{field.name}={field.value}")
+    proof lines_are_laid_out(notes + parts, fields, original.notes, [], 0)
+    proof layout_is_read(name, fields, original.notes, [], 0)
     return closed(`{{` + name + (notes + parts).join(""))
   }
 
   newline = if original.source.contains("\r\n") { "\r\n" } else { "\n" }
   width = fields.map(field => field.name.char_count()).max() else 0
   lines = notes + fields.map(field => "| {field.name.pad_end(width)} = {field.value}")
-  `{{` + name + newline + lines.map(line => line + newline).join("") + `}}`
+  ended = lines.map(line => line + newline)
+  proof lines_are_laid_out(ended, fields, original.notes, newline, width)
+  proof layout_is_read(name, fields, original.notes, newline, width)
+  `{{` + name + newline + ended.join("") + `}}`
 }
 
 // Whether this is one whole call of that template, with just those values.
 pub fn reads_back(source: Str, name: Str, fields: [Field]) -> Bool {
+  claim if is_call_of(source, name, fields) { result }
+  claim if result { name_of(source) == name and filled_fields(source) == fields }
+
   is_one_group(source) and name_of(source) == name and filled_fields(source) == fields
 }
 
 // Whether a value would be read back as it is. A stray bar or bracket would spill out of its field,
 // and a tag that's left open would swallow the article's text, up to any closer that's there.
 pub fn is_writable(value: Str) -> Bool {
+  claim if markup.is_well_formed_value(value) { result }
   claim never panics
   claim terminates
 
   source = `{{t|v=` + value + "\n" + `}}`
+  proof trial_is_read(Field { name: "v", value }, source)
+  proof call_is_whole(source, nesting.every_closing_tag)
   nesting.group_end(source + nesting.every_closing_tag, 0) == source.size
     and filled_fields(source) == [Field { name: "v", value }]
 }

@@ -4,6 +4,7 @@ import ./scanning
 
 part proofs/markup
 part proofs/grammar
+part proofs/layout
 
 // Whether a comment opens at or before this byte, and hasn't closed.
 pub spec fn is_in_comment(text: [u8], at: Int) -> Bool {
@@ -114,4 +115,26 @@ pub spec fn spells(part: [u8], name: [u8], value: [u8]) -> Bool {
     and part[..equals].trim() == name
     and shows_something(part[equals + 1..])
     and part[equals + 1..].trim() == value
+}
+
+// A name of a template or a field that has no markup in it, and no spaces around it.
+pub spec fn is_plain_name(name: [u8]) -> Bool {
+  is_plain(name, '|') and not name.has('=') and name.trim() == name
+}
+
+pub spec fn is_well_formed_value(value: [u8]) -> Bool {
+  is_well_formed(value, '|') and shows_something(value) and value.trim() == value
+}
+
+pub spec fn fits_in_comment(note: [u8]) -> Bool { not note.contains("-->") }
+
+// The grammar takes in what infoboxes usually hold, so the claims that ask for it aren't empty.
+pub proof fn usual_values_are_well_formed(words: [u8], inside: [u8]) {
+  require is_plain(words, '|'), is_plain(inside, ']'), not inside.is_empty()
+  claim is_well_formed(
+    words + "[[" + inside + "]]<br>" + `{{` + inside + `}}` + "<ref>a|b</ref><!-- | -->",
+    '|',
+  )
+
+  usual_pieces_are_well_formed(words, inside)
 }

@@ -336,3 +336,32 @@ pub proof fn plain_is_cut(text: [u8], end: Int, separator: u8) {
   has_no_bare(text, 0, end, separator)
   plain_has_no_comments(text[..end], 0)
 }
+
+proof fn one_more_piece(text: [u8], piece: [u8]) {
+  require is_well_formed(text, '|'), is_piece(piece, '|')
+  claim is_well_formed(text + piece, '|')
+
+  piece_is_well_formed(piece, '|')
+  both_are_well_formed(text, piece, '|')
+}
+
+proof fn usual_pieces_are_well_formed(words: [u8], inside: [u8]) {
+  require is_plain(words, '|'), is_plain(inside, ']'), not inside.is_empty()
+  claim is_well_formed(
+    words + "[[" + inside + "]]<br>" + `{{` + inside + `}}` + "<ref>a|b</ref><!-- | -->",
+    '|',
+  )
+
+  (link, template) = ("[[" + inside + "]]", `{{` + inside + `}}`)
+  piece_is_well_formed(inside, ']')
+  piece_is_well_formed(inside, '}')
+  prove link[2..link.size - 2] == inside and template[2..template.size - 2] == inside
+  prove is_group(link) and is_group(template)
+  prove is_inline("<br>", '|') and is_footnote("<ref>a|b</ref>") and is_comment("<!-- | -->")
+  piece_is_well_formed(words, '|')
+  one_more_piece(words, link)
+  one_more_piece(words + link, "<br>")
+  one_more_piece(words + link + "<br>", template)
+  one_more_piece(words + link + "<br>" + template, "<ref>a|b</ref>")
+  one_more_piece(words + link + "<br>" + template + "<ref>a|b</ref>", "<!-- | -->")
+}
