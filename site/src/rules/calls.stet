@@ -13,7 +13,8 @@ pub Field is Json
 
 // One part of a call. Its value is empty if it holds nothing but comments. `notes` are the comments
 // that aren't in a filled-in value.
-data Part { field: Field, notes: List<Text> }
+type Part { field: Field, notes: List<Text> }
+  claim every note in @notes { markup.fits_in_comment(note) }
 
 spec fn is_in_braces(source: [u8]) -> Bool { source.starts_with(`{{`) and source.ends_with(`}}`) }
 
@@ -172,11 +173,19 @@ spec fn name_in(source: [u8]) -> [u8] {
 }
 
 fn read_notes(source: Str) -> List<Text> {
+  claim every note in result { markup.fits_in_comment(note) }
+  claim never panics
+  claim terminates
+
   raws = raw_parts(source)
   var notes = nesting.take_comments(raws[0]).1
   for part in read_parts(raws) {
     for note in part.notes {
-      notes.push("{part.field.name.replace("-->", "--&gt;")}: {note}")
+      // The name mustn't close the comment in which this is written.
+      label = part.field.name.replace(">", "&gt;")
+      proof replace_lacks(part.field.name, ">", "&gt;", '>')
+      proof markup.labeled_note_fits(label, note)
+      notes.push("{label}: {note}")
     }
   }
 
@@ -249,7 +258,13 @@ pub fn name_key(name: Str) -> Text {
 
 // `lead` is the article's text between the previous call and this one, and `source` is the call
 // as it's written. `fields` has just those that are filled in.
-pub data Call { lead: Text, source: Text, fields: List<Field>, notes: List<Text> }
+pub type Call {
+  pub readonly lead: Text,
+  pub readonly source: Text,
+  pub readonly fields: List<Field>,
+  pub readonly notes: List<Text>,
+}
+  claim every note in @notes { markup.fits_in_comment(note) }
 
 // An article, cut at the calls of one template. It's tangled if one of those is never closed, is
 // inside another, or may not be a call at all.

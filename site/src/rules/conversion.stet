@@ -1,6 +1,7 @@
 // Converts an article. The claims here are the three rules of SPEC.md.
 import ./calls { Call, Field, Reading }
 import ./ledger { Entry, Fix }
+import ./markup
 import ./plan { Plan }
 import ./templates { Template }
 
@@ -10,8 +11,13 @@ pub data Rewrite { entries: List<Entry>, text: Text? }
 // `text` is the new article, or none if its conversion is stopped.
 pub data Outcome { rewrites: List<Rewrite>, text: Text? }
 
+spec fn is_carried(field: Field, entries: [Entry]) -> Bool {
+  any entry in entries { entry.fate is :carried(writes) and writes.has(field) }
+}
+
 // Each field is written once, in the kept template's order.
 fn fields_to_write(entries: [Entry], kept_fields: [Text]) -> List<Field> {
+  claim every field in result { kept_fields.has(field.name) and is_carried(field, entries) }
   claim every entry in entries {
     if entry.fate is :carried(writes) and every other in entries { ledger.agree(entry, other) } {
       every write in writes {
@@ -24,6 +30,13 @@ fn fields_to_write(entries: [Entry], kept_fields: [Text]) -> List<Field> {
 }
 
 fn carried_to(name: Str, entries: [Entry]) -> Field? {
+  claim if result is some(field) { field.name == name and is_carried(field, entries) }
+  claim result is not none or every entry in entries {
+    if entry.fate is :carried(writes) {
+      every write in writes { write.name != name }
+    }
+  }
+
   for entry in entries {
     :carried(writes) = entry.fate else continue
     if writes.first_where(write => write.name == name) is some(write) { return write }
@@ -69,6 +82,25 @@ pub spec fn has_no_clash(entries: [Entry]) -> Bool {
   }
 }
 
+// The new call is the kept template's, and has no value but those that were carried.
+pub spec fn invents_nothing(rewrite: Rewrite, kept: Template) -> Bool {
+  if rewrite.text is some(text) {
+    calls.name_of(text) == kept.name()
+      and every field in calls.filled_fields(text) { is_carried(field, rewrite.entries) }
+  }
+}
+
+// No values clash, and there's no broken markup in what has to be written.
+pub spec fn has_no_cause_to_stop(entries: [Entry], kept: Template) -> Bool {
+  has_no_clash(entries) and markup.is_plain_name(kept.name()) and every entry in entries {
+    if entry.fate is :carried(writes) {
+      every write in writes {
+        markup.is_plain_name(write.name) and markup.is_well_formed_value(write.value)
+      }
+    }
+  }
+}
+
 fn rewrite_call(call: Call, index: Int, plan: Plan, fixes: [Fix], kept: Template) -> Rewrite {
   claim is_accounted_for(result, call, index, plan, fixes)
   claim every entry in result.entries { ledger.follows_plan(entry, index, plan, fixes) }
@@ -77,7 +109,9 @@ fn rewrite_call(call: Call, index: Int, plan: Plan, fixes: [Fix], kept: Template
     ledger.has_paired_value(entry, call.fields, index, plan, fixes, kept.fields)
   }
 
+  claim invents_nothing(result, kept)
   claim result.text is none or has_no_clash(result.entries)
+  claim if has_no_cause_to_stop(result.entries, kept) { result.text is not none }
 
   entries = ledger.account(call.fields, index, plan, fixes, kept.fields)
   Rewrite { text: new_call(call, entries, kept), entries }
@@ -135,6 +169,16 @@ pub fn convert(reading: Reading, plan: Plan, fixes: [Fix], kept: Template) -> Ou
     result.text is none or (has_no_clash(rewrite.entries) and rewrite.text is not none)
   }
 
+  claim if reading.is_tangled { result.text is none }
+
+  // No article is stopped without cause.
+  claim if result.text is none {
+    reading.is_tangled
+      or any rewrite in result.rewrites { not has_no_cause_to_stop(rewrite.entries, kept) }
+  }
+
+  claim every rewrite in result.rewrites { invents_nothing(rewrite, kept) }
+
   // Text outside the calls stays exactly as it was.
   claim if result.text is some(text) { text.bytes == with_new_calls(reading, result.rewrites) }
 
@@ -142,7 +186,9 @@ pub fn convert(reading: Reading, plan: Plan, fixes: [Fix], kept: Template) -> Ou
   for i, call in reading.calls {
     invariant rewrites.size == i
     invariant every k, rewrite in rewrites {
-      rewrite == rewrite_call(reading.calls[k], k, plan, fixes, kept)
+      every entry in rewrite.entries {
+        ledger.has_paired_value(entry, reading.calls[k].fields, k, plan, fixes, kept.fields)
+      }
     }
 
     rewrites.push(rewrite_call(call, i, plan, fixes, kept))

@@ -172,6 +172,7 @@ pub fn split(text: Str, separator: Str) -> List<Text> {
 pub fn take_comments(text: Str) -> (Text, List<Text>) {
   claim result.0.bytes == scanning.without_comments(text, 0)
   claim markup.keeps_what_shows(result.0, text, text.size)
+  claim every comment in result.1 { markup.fits_in_comment(comment) }
   claim never panics
   claim terminates
 
@@ -186,7 +187,9 @@ pub fn take_comments(text: Str) -> (Text, List<Text>) {
       proof markup.adding_keeps_what_shows(rest, text, start, at)
       prove every inside in at..end { markup.is_in_comment(text, inside) }
       rest.add(text[start..at])
-      comments.push(text[at + 4..end].trim_suffix("-->").trim())
+      said = text[at + 4..end].trim_suffix("-->")
+      proof markup.comment_fits(text, at, end, said)
+      comments.push(said.trim())
       start = end
       at = end
     } else {

@@ -145,3 +145,42 @@ pub proof fn head_is_read(name: [u8], notes: [Text], gap: [u8]) {
   piece_is_well_formed(name + gap, '|')
   both_are_well_formed(name + gap, as_comments(notes, gap), '|')
 }
+
+pub proof fn part_of_note_fits(note: [u8], from: Int, to: Int) {
+  require 0 <= from <= to <= note.size, every at in from..to - 2 { not appears_at(note, "-->", at) }
+  claim fits_in_comment(note[from..to])
+
+  prove every at in 0..=to - from {
+    if appears_at(note[from..to], "-->", at) { appears_at(note, "-->", from + at) }
+  }
+}
+
+// What a comment says has no closer in it, even if the comment is never closed.
+pub proof fn comment_fits(text: [u8], start: Int, end: Int, said: [u8]) {
+  require 0 <= start, start + 4 <= end <= text.size, scanning.comment_end(text, start) == end
+  require said == (text[start + 4..end].strip_suffix("-->") else text[start + 4..end])
+  claim fits_in_comment(said.trim())
+
+  prove said == text[start + 4..start + 4 + said.size]
+
+  if scanning.past(text, start + 4, "-->") is not none {
+    prove text[start + 4..end].ends_with("-->")
+  }
+
+  part_of_note_fits(text, start + 4, start + 4 + said.size)
+  from = spaces_from(said, 0)
+  part_of_note_fits(said, from, spaces_back(said, from, said.size))
+}
+
+pub proof fn labeled_note_fits(label: [u8], note: [u8]) {
+  require not label.has('>'), fits_in_comment(note)
+  claim fits_in_comment(label + ": " + note)
+
+  whole = label + ": " + note
+  prove every at in 0..=whole.size {
+    if appears_at(whole, "-->", at) { appears_at(note, "-->", at - label.size - 2) }
+  } by {
+    prove whole[at] == '-' and whole[at + 1] == '-' and whole[at + 2] == '>'
+    prove at >= label.size + 2
+  }
+}
