@@ -1,6 +1,6 @@
 // What a merge does to its sample articles, value by value.
 import ./calls { Call, Reading }
-import ./conversion { Outcome }
+import ./conversion { Outcome, Rewrite }
 import ./ledger { Clash, Entry, Fix }
 import ./merge { Article, Merge }
 import ./templates { Template }
@@ -11,6 +11,12 @@ pub data Sample { key id: Int, title: Text, reading: Reading, kept_calls: List<C
 pub fn Sample.uses_retiring(self) -> Bool { not @reading.calls.is_empty() or @reading.is_tangled }
 
 pub fn read_samples(articles: [Article], retiring: Template, kept: Template) -> List<Sample> {
+  claim result.size == articles.size
+  claim every i, article in articles {
+    result[i].id == article.id
+      and result[i].reading == calls.read_article(article.text, retiring.names)
+  }
+
   articles.map(article => Sample {
     id: article.id,
     title: article.title,
@@ -24,14 +30,28 @@ pub data Item { call: Int, entry: Entry, clash: Clash? }
 
 pub fn Item.needs_repair(self) -> Bool { @clash is not none or @entry.fate is :listed(_, _) }
 
+// An item names the call that it's from, so a repair that's made from it finds its value. It has a
+// clash just when another value there disagrees with it.
+spec fn Item.is_from(self, rewrites: [Rewrite]) -> Bool {
+  rewrite = rewrites.get(@call) else return false
+  rewrite.entries.has(@entry)
+    and (@clash is none) == every other in rewrite.entries { ledger.agree(@entry, other) }
+}
+
 fn call_items(call: Int, entries: [Entry]) -> List<Item> {
   claim result.map(item => item.entry) == entries
+  claim every item in result {
+    item.call == call
+      and entries.has(item.entry)
+      and (item.clash is none) == every other in entries { ledger.agree(item.entry, other) }
+  }
 
   entries.map(entry => Item { call, entry, clash: ledger.clash_of(entry, entries) })
 }
 
 fn items_of(outcome: Outcome) -> List<Item> {
   claim result.map(item => item.entry) == outcome.rewrites.flat_map(rewrite => rewrite.entries)
+  claim every item in result { item.is_from(outcome.rewrites) }
 
   var items = List<Item>()
   for call, rewrite in outcome.rewrites {
@@ -53,8 +73,19 @@ pub type Converted {
 }
   // The page is told of every value that the conversion accounted for.
   claim @items.map(item => item.entry) == @outcome.rewrites.flat_map(rewrite => rewrite.entries)
+  claim every item in @items { item.is_from(@outcome.rewrites) }
 
 pub fn convert_all(samples: [Sample], merge: Merge) -> List<Converted> {
+  // Each article that uses the retiring template is converted, with its own repairs.
+  spec used = samples.filter(sample => sample.reading.is_tangled or sample.reading.calls.size > 0)
+  claim result.size == used.size
+  claim every i, sample in used {
+    result[i].id == sample.id
+      and result[i].fixes == merge.fixes_for(sample.id)
+      and result[i].outcome
+        == conversion.convert(sample.reading, merge.plan, result[i].fixes, merge.kept.template())
+  }
+
   kept = merge.kept.template()
   var all = List<Converted>()
   for sample in samples {
@@ -99,6 +130,15 @@ pub table Status | label: Str {
 }
 
 pub fn Converted.status(self) -> Status {
+  claim (result == :stopped) == (@outcome.text is none)
+
+  // An article is never called ready while its new text leaves out a listed value.
+  claim if result == :ready {
+    every rewrite in @outcome.rewrites {
+      every entry in rewrite.entries { entry.fate is not :listed(_, _) }
+    }
+  }
+
   if @is_stopped() { return :stopped }
   if @items.any(item => item.needs_repair()) { :incomplete } else { :ready }
 }

@@ -11,11 +11,27 @@ fn Repair.rank(self) -> Int {
   if item.clash is not none { 0 } else if item.entry.fate is :listed(:unpaired, _) { 2 } else { 1 }
 }
 
+// The list has each of the article's values that needs repair, and names it if it's stopped.
+spec fn covers(repairs: [Repair], article: Converted) -> Bool {
+  (every item in article.items {
+    if item.entry.fate is :listed(_, _) or item.clash is not none {
+      any repair in repairs { repair.article == article.id and repair.item == item }
+    }
+  })
+    and if article.outcome.text is none {
+      any repair in repairs { repair.article == article.id and repair.is_stopped }
+    }
+}
+
 pub fn gather(all: [Converted]) -> List<Repair> {
+  claim every article in all { covers(result, article) }
+
   all.flat_map(article => repairs_of(article)).sorted_by(repair => repair.rank())
 }
 
 fn repairs_of(article: Converted) -> List<Repair> {
+  claim covers(result, article)
+
   whole = Repair {
     article: article.id,
     title: article.title,
