@@ -1,0 +1,238 @@
+// A plain model of a whole merge, from the decisions to the new text and the repairs. It calls
+// none of the rules' code: what each value converts and splits to was worked out by hand.
+import ./calls { Field }
+import ./importing { Page }
+import ./ledger { Fix }
+import ./merge { Merge }
+import ./pairings { Pairing, Pattern }
+import ./report
+import ./templates { Pasted }
+import ./units { Conversion }
+
+type Source = a | b | c
+
+// The kept template has x and y, in that order.
+type Target = x | y | gone
+
+table Value | body: Str                   | footnote: Str    | meters: Str? | left: Str?               | right: Str {
+  hundred   | "100"                       | ""               | "30.5"       | none                     | ""
+  halved    | "30.5"                      | ""               | "9.3"        | none                     | ""
+  cited     | "100"                       | "<ref>r|s</ref>" | "30.5"       | none                     | ""
+  own_unit  | "30.5 m"                    | ""               | "30.5"       | none                     | ""
+  pair      | "100, 30.5"                 | ""               | none         | "100"                    | "30.5"
+  linked    | "[[A|a, b]],<ref>q</ref> é" | "<ref name=r/>"  | none         | "[[A|a, b]]<ref>q</ref>" | "é"
+  triple    | "a, b, c"                   | ""               | none         | none                     | ""
+  empty     | ""                          | ""               | none         | none                     | ""
+}
+
+fn Value.text(self) -> Text { @body + @footnote }
+
+// A join takes its source and then the next one. A split fills y and then its target.
+type Kind = carry | convert | split | join(is_template: Bool, needs_all: Bool) | drop | by_hand
+data Decision { source: Source, kind: Kind, target: Target }
+
+fn Decision.sources(self) -> List<Source> {
+  if @kind is :join(_, _) { [@source, Source.all[(Int(@source) + 1) % 3]] } else { [@source] }
+}
+
+fn Decision.targets(self) -> List<Target> {
+  match @kind {
+    :split => [:y, @target]
+    :drop | :by_hand => []
+    else => [@target]
+  }
+}
+
+fn Decision.pairing(self) -> Pairing {
+  commas = Pattern { between: ", " }
+  coord = Pattern { before: `{{coord|`, between: "|", after: `}}` }
+  (source, target) = (@source.name, @target.name)
+  match @kind {
+    :carry => :carry(source, target)
+    :convert => :convert(source, target, Conversion { from: :ft, to: :m, style: :number })
+    :split => :split(source, ["y", target], commas)
+    :join(is_template, needs_all) => :join(
+      @sources().map(it => "{it.name}"),
+      target,
+      if is_template { coord } else { commas },
+      needs_all,
+    )
+    :drop => :drop(source)
+    :by_hand => :by_hand(source)
+  }
+}
+
+// The latest decision about a field stands, unless a later one took over another of its fields.
+fn decision_for(source: Source, decisions: [Decision]) -> Decision? {
+  at = try decisions.find_last_where(it => it.sources().has(source))
+  later = decisions[at + 1..].flat_map(it => it.sources())
+  if decisions[at].sources().any(it => later.has(it)) { none } else { decisions[at] }
+}
+
+type Repair = untouched | dropped | placed(Target, Value) | spilled(Target)
+data Filled { source: Source, value: Value }
+type Fields = List<Filled> where it.size <= 4
+
+// An editor may repair the call's first value.
+data ModelCall { filled_in: Fields, repair: Repair, has_lines: Bool }
+
+fn ModelCall.repair_of(self, filled: Filled) -> Repair {
+  if @filled_in.first() == filled { @repair } else { :untouched }
+}
+
+type Ending = carried | dropped | listed
+data Course { ending: Ending, headed: List<(Target, Text)> }
+
+fn heading(headed: List<(Target, Text)>, fits: Bool) -> Course {
+  is_carried = fits and headed.all(((target, _)) => target != :gone)
+  Course { ending: if is_carried { :carried } else { :listed }, headed }
+}
+
+fn joined(parts: [Value], is_template: Bool) -> Text {
+  if not is_template { return parts.map(part => part.text()).join(", ") }
+  bodies = parts.map(part => "{part.body}").join("|")
+  `{{coord|` + bodies + `}}` + parts.map(part => "{part.footnote}").join("")
+}
+
+fn ModelCall.result_of(self, filled: Filled, decisions: [Decision]) -> Course {
+  match @repair_of(filled) {
+    :untouched => {}
+    :dropped => return Course { ending: :dropped, headed: [] }
+    :placed(target, value) => return heading([(target, value.text())], value != :empty)
+    :spilled(target) => return heading([(target, "a|b")], false)
+  }
+
+  value = filled.value
+  decision = decision_for(filled.source, decisions) else return heading([], false)
+  if decision.kind == :drop { return Course { ending: :dropped, headed: [] } }
+  open = @filled_in.filter(it => it.value != :empty and @repair_of(it) == :untouched)
+  whole = heading(decision.targets().map(target => (target, value.text())), false)
+  if open.any(it => it.source == filled.source and it.value != value) { return whole }
+
+  match decision.kind {
+    :carry => heading(whole.headed, true)
+    :convert if value.meters is some(meters) =>
+      heading([(decision.target, meters + value.footnote)], true)
+    :split if value.left is some(left) =>
+      heading([(:y, "{left}"), (decision.target, value.right + value.footnote)], true)
+    :join(is_template, needs_all) => {
+      parts =
+        decision.sources().filter_map(source => open.first_where(it => it.source == source)?.value)
+      heading([(decision.target, joined(parts, is_template))], parts.size == 2 or not needs_all)
+    }
+    else => whole
+  }
+}
+
+fn ModelCall.spelled(self, name: Str, fields: [(Text, Text)]) -> Text {
+  (bar, equals, ending) = if @has_lines { ("| ", " = ", "\n") } else { ("|", "=", "") }
+  parts = fields.map(((field, value)) => "{bar}{field}{equals}{value}{ending}")
+  `{{` + name + ending + parts.join("") + `}}`
+}
+
+// `values` has each filled-in value's field, its text, how it ends and whether it clashes.
+data Expected { new_call: Text?, values: List<(Text, Text, Ending, Bool)> }
+
+fn ModelCall.expected(self, decisions: [Decision]) -> Expected {
+  filled = @filled_in.filter(it => it.value != :empty)
+  results = filled.map(it => @result_of(it, decisions))
+  headed = results.flat_map(result => result.headed)
+  contested = Target.all.filter(target => Set.of(headed.filter(it => it.0 == target)).size > 1)
+  values = List.filled_by(filled.size, i => {
+    clashes = results[i].headed.any(it => contested.has(it.0))
+    ("{filled[i].source.name}", filled[i].value.text(), results[i].ending, clashes)
+  })
+
+  carried = results.filter(result => result.ending == :carried).flat_map(result => result.headed)
+  written = [Target.x, :y].filter_map(target => carried.first_where(it => it.0 == target))
+  new_call = @spelled("New", written.map(((target, text)) => ("{target.name}", text)))
+  Expected { new_call: if contested.is_empty() { new_call } else { none }, values }
+}
+
+fn ModelCall.fix(self, index: Int) -> Fix? {
+  first = try @filled_in.first()
+  remedy: ledger.Remedy = match @repair {
+    :untouched => return none
+    :dropped => :drop
+    :placed(target, value) => :place([Field { name: target.name, value: value.text() }])
+    :spilled(target) => :place([Field { name: target.name, value: "a|b" }])
+  }
+
+  Fix { call: index, field: Field { name: first.source.name, value: first.value.text() }, remedy }
+}
+
+type Article = List<ModelCall> where 1 <= it.size <= 2
+
+fn article_text(written: [Text]) -> Text {
+  " é\r\n" + written.join(`<ref>{{x|a=1}}</ref>`) + "\t\n"
+}
+
+fn merge_of(articles: [Article], decisions: [Decision]) -> Merge {
+  var made = Merge {
+    retiring: Pasted { listing: `{{Old|a|b|c}}` },
+    kept: Pasted { listing: `{{New|x|y}}` },
+  }
+
+  for decision in decisions { made.plan.approve(decision.pairing()) }
+
+  for i, article in articles {
+    written = article.map(
+      call => call.spelled("Old", call.filled_in.map(it => ("{it.source.name}", it.value.text())))
+    )
+    _ = made.add_articles([Page { title: "Lake {i}", text: article_text(written) }])
+    for index, call in article {
+      if call.fix(index) is some(fix) { made.set_fix(made.articles[i].id, fix) }
+    }
+  }
+
+  made
+}
+
+table ending_of(fate: pairings.Fate) -> Ending {
+  :carried(_)   => :carried
+  :dropped      => :dropped
+  :listed(_, _) => :listed
+}
+
+fn expect_model(articles: [Article], decisions: [Decision]) {
+  given = merge_of(articles, decisions)
+  samples = report.read_samples(given.articles, given.retiring.template(), given.kept.template())
+  all = report.convert_all(samples, given)
+  expect all.size == articles.size
+  for i, article in articles {
+    expected = article.map(call => call.expected(decisions))
+    new_calls = expected.filter_map(call => call.new_call)
+    expect all[i].outcome.text
+      == if new_calls.size == article.size { some(article_text(new_calls)) } else { none }
+
+    values = all[i].items.map(item => {
+      (
+        item.entry.field.name,
+        item.entry.field.value,
+        ending_of(item.entry.fate),
+        item.clash is not none,
+      )
+    })
+
+    expect values == expected.flat_map(call => call.values)
+  }
+}
+
+test "a merge matches a plain model" (articles: [Article; 2], decisions: List<Decision>) {
+  expect_model(articles, decisions)
+}
+
+test "each two values match the model, under each kind of pairing for the first" {
+  (first, second, target) = (each(Value.all), each(Value.all), each(Target.all))
+  kind =
+    each(Kind.carry, :convert, :split, :join(each(true, false), each(true, false)), :drop, :by_hand)
+  filled_in = [
+    Filled { source: :a, value: first },
+    Filled { source: each(Source.a, :b), value: second },
+  ]
+  decisions = [
+    Decision { source: :b, kind: :carry, target: :x },
+    Decision { source: :a, kind, target },
+  ]
+  expect_model([[ModelCall { filled_in, repair: :untouched, has_lines: false }]], decisions)
+}
