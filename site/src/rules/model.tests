@@ -222,7 +222,10 @@ test "a merge matches a plain model" (articles: [Article; 2], decisions: List<De
   expect_model(articles, decisions)
 }
 
-test "each two values match the model, under each kind of pairing for the first" {
+// Generated merges seldom line up a pairing, a value that suits it and a repair.
+test "any two values match the model, under each kind of pairing and repair for the first" {
+  set_time_limit(120s)
+  repair = each(Repair.untouched, :dropped, :placed(:x, :halved), :spilled(:y))
   (first, second, target) = (each(Value.all), each(Value.all), each(Target.all))
   kind =
     each(Kind.carry, :convert, :split, :join(each(true, false), each(true, false)), :drop, :by_hand)
@@ -234,5 +237,5 @@ test "each two values match the model, under each kind of pairing for the first"
     Decision { source: :b, kind: :carry, target: :x },
     Decision { source: :a, kind, target },
   ]
-  expect_model([[ModelCall { filled_in, repair: :untouched, has_lines: false }]], decisions)
+  expect_model([[ModelCall { filled_in, repair, has_lines: false }]], decisions)
 }
