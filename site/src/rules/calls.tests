@@ -206,3 +206,12 @@ test "every call that an article was built from is found, with every filled-in v
 test "a call that loses its closing braces is never passed over" (call: KnownCall) {
   expect read_lakes(spell_out(call.prose) + call.written().0.trim_suffix(`}}`)).is_tangled
 }
+
+test "whatever values were read can be written, and read back in either layout" (known: KnownCall) {
+  (source, filled) = known.written()
+  original = read_lakes(source).calls[0]
+  expect filled.all(field => is_writable(field.value))
+  rewritten = read_article(write_call("Water", filled, original), ["Water"])
+  expect rewritten.calls.map(call => call.fields) == [filled]
+  expect rewritten.calls[0].lead + rewritten.tail == "" and not rewritten.is_tangled
+}

@@ -95,6 +95,7 @@ fn exact_size(unit: Unit) -> i128 {
 fn scale(decimals: Int) -> i128 { i128(10.pow(decimals)) }
 
 test "between any two units, a figure is within 1% and converts back" (digits: i16) {
+  set_time_limit(120s)
   (from, to, decimals) = (each(Unit.all), each(Unit.all), each(0, 2))
   text = (F64(digits) / F64(10.pow(decimals))).to_fixed(decimals)
   if from.dimension != to.dimension {

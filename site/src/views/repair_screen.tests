@@ -70,3 +70,36 @@ test "the copied list quotes each value, and names broken articles and drops too
 
     """
 }
+
+test "a placed value reaches just its own field, call and article" {
+  set_time_limit(120s)
+  twice = `{{Old|a=1}} {{Old|a=2}} Deep.<ref>Survey</ref>`
+  tab = own_merge("a", "x, y", "<!-- article: A -->\n{twice}\n<!-- article: B -->\n{twice}")
+  tab.click("Repair")
+  tab.click("Place a = 2 in B")
+  tab.type("Kept field 1", "y")
+  tab.type("Value 1", "two<ref>Log")
+  expect tab.is_visible("A stray bar, bracket, tag or comment would break the call.")
+  expect tab.is_disabled("Place it")
+  tab.type("Value 1", "two<ref>Log</ref>")
+  tab.click("Place it")
+  tab.reload()
+  tab.click("Collect")
+  tab.click("Copy the article")
+  expect tab.copied() == `{{New}} {{New}} Deep.<ref>Survey</ref>` + "\n"
+  tab.click("B: Needs repair")
+  tab.click("Copy the article")
+  expect tab.copied() == `{{New}} {{New|y=two<ref>Log</ref>}} Deep.<ref>Survey</ref>`
+  expect tab.texts(css(".problems .field-value")) == ["a = 1"]
+}
+
+test "a call that lacks the bar after its name is listed, and can't be taken" {
+  set_time_limit(120s)
+  tab = own_merge("a", "a", "<!-- article: A -->\n\{\{Old \{\{coord|1|2}} |a=1}}")
+  tab.click("Repair")
+  expect tab.count(css(".badge", text: "Article stopped")) == 1
+  tab.click("Collect")
+  expect tab.texts(css(".alert"))
+    == ["A call is unclosed, nested or broken, so edit the article itself."]
+  expect not tab.is_visible("Copy the article")
+}
