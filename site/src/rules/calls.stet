@@ -133,9 +133,6 @@ pub fn filled_fields(source: Str) -> List<Field> {
 
   all = all_fields(source)
   filled = all.filter(field => not field.value.is_empty())
-  prove every i, raw in raw_parts(source)[1..] {
-    holds_value_of(all[i], raw) and (all[i].value.is_empty() or filled.has(all[i]))
-  }
 
   spec parts = scanning.call_parts(source)
   prove if is_in_braces(source) { are_filled_from(filled, parts) } by {
@@ -148,12 +145,6 @@ pub fn filled_fields(source: Str) -> List<Field> {
     } by {
       spelled_fields_are_read(parts[i], all[i - 1])
     }
-  }
-
-  prove every fields: List<Field> {
-    if is_call_of(source, name_in(source), fields) { filled == fields }
-  } by {
-    fields_are_read(source, name_in(source), fields, all)
   }
 
   filled
@@ -183,8 +174,6 @@ fn read_notes(source: Str) -> List<Text> {
     for note in part.notes {
       // The name mustn't close the comment in which this is written.
       label = part.field.name.replace(">", "&gt;")
-      proof replace_lacks(part.field.name, ">", "&gt;", '>')
-      proof markup.labeled_note_fits(label, note)
       notes.push("{label}: {note}")
     }
   }
@@ -206,7 +195,6 @@ pub fn name_at(text: Str, start: Int) -> Text {
 
   var at = start + 2
   while at < text.size and text[at] is not ('|' | '{' | '}') {
-    invariant start + 2 <= at <= text.size
     invariant every stop in start + 2..at {
       not (markup.is_plain(text.bytes[start + 2..stop], '|') and text[stop] is '|' | '}')
     }
@@ -398,7 +386,7 @@ pub fn read_article(text: Str, names: [Text]) -> Reading {
   claim result.text() == text.bytes
   claim every call in result.calls { call.fields == filled_fields(call.source) }
 
-  // No call is passed over, and nothing else is taken for one.
+  // No call is passed over, and each that's found has one of these names.
   claim result.is_tangled or every at in 0..text.size {
     if is_called_at(text, at, names) {
       any i in 0..result.calls.size { start_of(result.calls, i) == at }
@@ -428,7 +416,6 @@ pub fn read_article(text: Str, names: [Text]) -> Reading {
 
     invariant every i, call in calls { is_read_at(text, start_of(calls, i), call) }
     invariant every i, call in calls { has_name_at(text, start_of(calls, i), call, names) }
-    invariant 0 <= done <= text.size
     invariant calls.flat_map(call => call.lead.bytes + call.source.bytes) == text.bytes[..done]
 
     if start >= done

@@ -111,7 +111,6 @@ pub fn group_end(text: Str, start: Int) -> Int? {
   first = try bracket_at(text, start)
   var unclosed: List<Bracket> = [first], at = start + first.open.size
   while unclosed.last() is some(innermost) {
-    invariant start + 2 <= at <= text.size
     invariant if unclosed.is_empty() {
       start + 4 <= at and appears_at(text, first.close, at - first.close.size)
     } else {
@@ -178,18 +177,14 @@ pub fn take_comments(text: Str) -> (Text, List<Text>) {
 
   var rest = "", comments = List<Text>(), start = 0, at = 0
   while at < text.size {
-    invariant 0 <= start <= at <= text.size and text.is_boundary(start)
     invariant rest.bytes + text.bytes[start..at] + scanning.without_comments(text, at)
       == scanning.without_comments(text, 0)
     invariant markup.keeps_what_shows(rest, text, start)
 
     if comment_end(text, at) is some(end) {
       proof markup.adding_keeps_what_shows(rest, text, start, at)
-      prove every inside in at..end { markup.is_in_comment(text, inside) }
       rest.add(text[start..at])
-      said = text[at + 4..end].trim_suffix("-->")
-      proof markup.comment_fits(text, at, end, said)
-      comments.push(said.trim())
+      comments.push(text[at + 4..end].trim_suffix("-->").trim())
       start = end
       at = end
     } else {
@@ -210,7 +205,6 @@ pub fn cut_footnotes(value: Str) -> (Text, Text) {
 
   var body_end = 0, at = 0
   while at < value.size {
-    invariant 0 <= body_end <= at <= value.size
     invariant body_end == at or (value.is_boundary(body_end) and value.is_boundary(at))
 
     if (comment_end(value, at) else tag_end(value, at, "ref")) is some(end) {

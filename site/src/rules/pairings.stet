@@ -85,7 +85,6 @@ pub fn Pattern.parts_of(self, value: Str) -> List<Text>? {
   raws = separators.split(inner, separator, @after)
   proof fidelity.separator_has_no_gist(raws, separator, self)
   prove gist(@before, self).is_empty() and gist(@after, self).is_empty()
-  prove gist(value, self) == gist(inner, self)
   for i, raw in raws {
     invariant parts.size == i and gist(parts.join(""), self) == gist(raws[..i].join(""), self)
 
@@ -98,7 +97,6 @@ pub fn Pattern.parts_of(self, value: Str) -> List<Text>? {
     if not calls.is_filled_in(raw[start..]) { return none }
     parts.push(raw[start..].trim())
     prove parts.join("") == earlier + raw[..start] + raw[start..].trim()
-    prove raws[..i + 1].join("") == raws[..i].join("") + raw
     proof fidelity.adding_keeps_gist(earlier, raws[..i].join(""), raw, start, self)
   }
 

@@ -54,12 +54,7 @@ fn items_of(outcome: Outcome) -> List<Item> {
   claim every item in result { item.is_from(outcome.rewrites) }
 
   var items = List<Item>()
-  for call, rewrite in outcome.rewrites {
-    invariant items.map(item => item.entry)
-      == outcome.rewrites[..call].flat_map(done => done.entries)
-
-    items.append(call_items(call, rewrite.entries))
-  }
+  for call, rewrite in outcome.rewrites { items.append(call_items(call, rewrite.entries)) }
 
   items
 }

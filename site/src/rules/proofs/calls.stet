@@ -1,3 +1,5 @@
+// The steps from the grammar in markup.stet to the fields that are read and the calls that are
+// written.
 part of calls
 
 proof fn spelled_fields_are_read(part: [u8], found: Field) {
@@ -28,11 +30,7 @@ proof fn call_has_field(
 
   source = markup.call_text(head, parts)
   markup.call_is_read(head, parts)
-  prove text[start..start + source.size] == source
   markup.group_ends(text, start, start + source.size)
-  prove call.source.bytes == source
-  at = parts.find_where(part => markup.spells(part, field.name, field.value)) else return
-  prove scanning.call_parts(source)[at + 1] == parts[at]
 }
 
 proof fn plain_name_is_read(text: [u8], start: Int, stop: Int, end: Int) {
@@ -40,10 +38,7 @@ proof fn plain_name_is_read(text: [u8], start: Int, stop: Int, end: Int) {
   claim name_in(text[start..end]) == text[start + 2..stop].trim()
 
   inside = text[start + 2..end - 2]
-  prove text[start..end][2..end - start - 2] == inside
-  prove inside[..stop - start - 2] == text[start + 2..stop]
   markup.plain_is_cut(inside, stop - start - 2, '|')
-  prove scanning.call_parts(text[start..end])[0] == text[start + 2..stop]
 }
 
 // A call that's laid out in lines has a gap between them, and spaces around its equals signs.
@@ -76,25 +71,12 @@ proof fn layout_is_read(name: [u8], fields: [Field], notes: [Text], gap: [u8], w
   }
 
   markup.call_is_read(head, parts)
-  prove every i in 0..parts.size { ([head] + parts)[i + 1] == parts[i] }
 }
 
 proof fn call_is_whole(source: [u8], after: [u8]) {
   claim if markup.is_group(source) { scanning.group_end(source + after, 0) == source.size }
 
-  prove (source + after)[0..source.size] == source
-
   if markup.is_group(source) { markup.group_ends(source + after, 0, source.size) }
-}
-
-proof fn fields_are_read(source: [u8], name: [u8], fields: [Field], all: [Field]) {
-  require is_call_of(source, name, fields), all.size == fields.size
-  require every i, field in all { is_read_from(field, scanning.call_parts(source)[i + 1]) }
-  claim all == fields and every field in all { not field.value.is_empty() }
-
-  prove every i, field in all { field == fields[i] and not field.value.is_empty() } by {
-    spelled_fields_are_read(scanning.call_parts(source)[i + 1], field)
-  }
 }
 
 // The call in which `is_writable` tries a value.
@@ -108,7 +90,6 @@ proof fn trial_is_read(field: Field, source: [u8]) {
   markup.head_is_read("t", [], [])
   prove "t" + [] + markup.as_comments([], []) == "t"
   markup.call_is_read("t", [part])
-  prove source == markup.call_text("t", [part])
 }
 
 proof fn lines_are_laid_out(lines: [Text], fields: [Field], notes: [Text], gap: [u8], width: Int) {
@@ -128,6 +109,4 @@ proof fn lines_are_laid_out(lines: [Text], fields: [Field], notes: [Text], gap: 
     lines[..notes.size + n].join("")
       == markup.as_comments(notes, gap) + parts[..n].flat_map(part => "|" + part)
   }
-
-  prove lines[..notes.size + parts.size] == lines
 }

@@ -14,34 +14,18 @@ proof fn no_tag_opens(text: [u8], at: Int, index: Int) {
   if index < nesting.sealed_tags.size { no_tag_opens(text, at, index + 1) }
 }
 
-proof fn tag_names_are_lower_case() {
-  claim every name in nesting.sealed_tags {
-    not name.is_empty() and every c in name.bytes { 'a' <= c <= 'z' }
-  }
-}
-
 proof fn inline_is_inert(text: [u8], from: Int, to: Int, banned: u8) {
   require 0 <= from < to <= text.size, is_inline(text[from..to], banned)
   claim every at in from..to {
     is_inert(text, at) and text[at] != banned and text[at] != '}'
   }
 
-  piece = text[from..to]
-  prove every at in from + 1..to { text[at] == piece[1..][at - from - 1] }
-  prove every at in from + 1..to {
-    text[at] is not ('{' | '}' | '[' | '<') and text[at] != banned
-  }
-
   if text[from] == '<' {
-    tag_names_are_lower_case()
     prove every name in nesting.sealed_tags {
       not scanning.is_tag_name_at(text, from + 1, name)
     } by {
       name_is_inside(text, from, to, name)
     }
-
-    no_tag_opens(text, from, 0)
-    prove not appears_at(text, "<!--", from)
   }
 }
 
@@ -51,26 +35,16 @@ proof fn name_is_inside(text: [u8], from: Int, to: Int, name: [u8]) {
   claim if scanning.is_tag_name_at(text, from + 1, name) {
     text[from..to][1..].starts_with_no_case_ascii(name)
   }
-
-  if scanning.is_tag_name_at(text, from + 1, name) and name.size > to - from - 2 {
-    prove text[from + 1..from + 1 + name.size][to - from - 2].lower_ascii()
-      == name[to - from - 2].lower_ascii()
-  }
 }
 
 proof fn comment_is_sealed(text: [u8], from: Int, to: Int) {
   require 0 <= from < to <= text.size, is_comment(text[from..to])
   claim scanning.comment_end(text, from) == to and scanning.sealed_end(text, from) == to
 
-  prove appears_at(text, "<!--", from) and appears_at(text, "-->", to - 3)
   prove every at in from + 4..to - 3 {
     appears_at(text, "-->", at) == appears_at(text[from..to], "-->", at - from)
   }
 
-  prove scanning.comment_end(text, from) == to
-
-  tag_names_are_lower_case()
-  prove text[from + 1] == '!'
   no_tag_opens(text, from, 0)
 }
 
@@ -80,13 +54,8 @@ proof fn footnote_is_sealed(text: [u8], from: Int, to: Int) {
 
   piece = text[from..to]
   open = piece.find('>') else return
-  prove scanning.is_tag_name_at(text, from + 1, "ref")
   prove appears_at(text, ">", from + open)
-  prove every at in from..from + open {
-    text[at] == piece[at - from] and not appears_at(text, ">", at)
-  }
 
-  prove scanning.past(text, from, ">") == from + open + 1
   if not appears_at(piece, "/", open - 1) {
     prove every at in from + open..to - 6 {
       appears_at(text, "</r", at) == appears_at(piece, "</r", at - from)
@@ -95,8 +64,6 @@ proof fn footnote_is_sealed(text: [u8], from: Int, to: Int) {
 
     footnote_closes(text, from + open + 1, to)
   }
-
-  prove scanning.tag_end(text, from, "ref") == to
 }
 
 proof fn footnote_closes(text: [u8], from: Int, to: Int) {
@@ -108,17 +75,9 @@ proof fn footnote_closes(text: [u8], from: Int, to: Int) {
   decreases to - from
   claim scanning.closing_tag_end(text, from, "ref") == to
 
-  prove appears_at(text, "</", to - 6) and appears_at(text, ">", to - 1)
-
   name = scanning.past(text, from, "</") else return
-  if name == to - 4 {
-    prove scanning.is_tag_name_at(text, name, "ref")
-    prove scanning.past(text, name, ">") == to
-  } else {
-    prove name <= to - 6
+  if name == to - 4 {} else {
     prove not appears_at(text, "</r", name - 2) and not appears_at(text, "</R", name - 2)
-    prove text[name] != 'r' and text[name] != 'R'
-    prove not scanning.is_tag_name_at(text, name, "ref")
     footnote_closes(text, name, to)
   }
 }
@@ -192,11 +151,7 @@ proof fn group_closes(text: [u8], from: Int, to: Int, closers: [[u8]]) {
     == scanning.closed_at(text, to, closers)
 
   closer = scanning.closer_for(text, from)
-  prove text[from..to][2..to - from - 2] == text[from + 2..to - 2]
-  prove closer == if text[from] == '[' { "]]" } else { `}}` }
-  prove appears_at(text, closer, to - 2)
   stays_open(text, from + 2, to - 2, closer[0], closers + [closer])
-  prove (closers + [closer])[..closers.size] == closers
 }
 
 pub proof fn group_ends(text: [u8], from: Int, to: Int) {
@@ -204,7 +159,6 @@ pub proof fn group_ends(text: [u8], from: Int, to: Int) {
   claim from < to and text[from] is '[' | '{' and scanning.group_end(text, from) == to
 
   group_closes(text, from, to, [])
-  prove [] + [scanning.closer_for(text, from)] == [scanning.closer_for(text, from)]
 }
 
 pub proof fn has_no_bare(text: [u8], from: Int, to: Int, separator: u8) {
@@ -240,8 +194,6 @@ proof fn inert_has_no_bare(text: [u8], from: Int, to: Int, separator: u8) {
 proof fn piece_is_well_formed(text: [u8], banned: u8) {
   require is_piece(text, banned)
   claim is_well_formed(text, banned)
-
-  prove text[..text.size] == text and is_well_formed(text[text.size..], banned)
 }
 
 pub proof fn both_are_well_formed(first: [u8], second: [u8], banned: u8) {
@@ -250,7 +202,6 @@ pub proof fn both_are_well_formed(first: [u8], second: [u8], banned: u8) {
   claim is_well_formed(first + second, banned)
 
   if first.is_empty() { return }
-  prove first[0..first.size] == first
   end = first_piece_end(first, 0, first.size, banned)
   both_are_well_formed(first[end..], second, banned)
   prove (first + second)[..end] == first[0..end]
@@ -263,10 +214,8 @@ proof fn may_have_bars(text: [u8]) {
   claim is_well_formed(text, '}')
 
   if text.is_empty() { return }
-  prove text[0..text.size] == text
   end = first_piece_end(text, 0, text.size, '|')
   may_have_bars(text[end..])
-  prove is_piece(text[..end], '}')
 }
 
 spec fn barred(parts: [[u8]]) -> [u8] { parts.flat_map(part => "|" + part) }
@@ -278,10 +227,7 @@ proof fn parts_are_well_formed(parts: [[u8]]) {
   if parts.is_empty() { return }
   parts_are_well_formed(parts[1..])
   may_have_bars(parts[0])
-  piece_is_well_formed("|", '}')
   both_are_well_formed("|", parts[0], '}')
-  both_are_well_formed("|" + parts[0], barred(parts[1..]), '}')
-  prove barred(parts) == "|" + parts[0] + barred(parts[1..])
 }
 
 proof fn parts_are_found(text: [u8], from: Int, first: [u8], others: [[u8]]) {
@@ -291,15 +237,10 @@ proof fn parts_are_found(text: [u8], from: Int, first: [u8], others: [[u8]]) {
   claim scanning.parts_from(text, from, "|") == [first] + others
 
   end = from + first.size
-  prove text[from..end] == first
   has_no_bare(text, from, end, '|')
   if others.is_empty() { return }
   prove barred(others) == "|" + others[0] + barred(others[1..])
-  prove text[end..] == barred(others)
-  prove text[end] == '|' and text[end + 1..] == others[0] + barred(others[1..])
-  prove scanning.next_bare(text, from, "|") == end
   parts_are_found(text, end + 1, others[0], others[1..])
-  prove others == [others[0]] + others[1..]
 }
 
 // A well-formed call ends at its own braces, and is cut into just the parts that it was made of.
@@ -309,12 +250,10 @@ pub proof fn call_is_read(head: [u8], parts: [[u8]]) {
   claim scanning.call_parts(call_text(head, parts)) == [head] + parts
 
   (source, inside) = (call_text(head, parts), head + barred(parts))
-  prove source[2..source.size - 2] == inside
   parts_are_found(inside, 0, head, parts)
   may_have_bars(head)
   parts_are_well_formed(parts)
   both_are_well_formed(head, barred(parts), '}')
-  prove is_between(source, `{{`, `}}`) and source[2] != '{'
 }
 
 pub proof fn plain_has_no_comments(text: [u8], at: Int) {
@@ -332,7 +271,6 @@ pub proof fn plain_is_cut(text: [u8], end: Int, separator: u8) {
   claim scanning.next_bare(text, 0, [separator]) == end
   claim scanning.without_comments(text[..end], 0) == text[..end]
 
-  piece_is_well_formed(text[..end], separator)
   has_no_bare(text, 0, end, separator)
   plain_has_no_comments(text[..end], 0)
 }
@@ -341,7 +279,6 @@ proof fn one_more_piece(text: [u8], piece: [u8]) {
   require is_well_formed(text, '|'), is_piece(piece, '|')
   claim is_well_formed(text + piece, '|')
 
-  piece_is_well_formed(piece, '|')
   both_are_well_formed(text, piece, '|')
 }
 
@@ -355,13 +292,6 @@ proof fn usual_pieces_are_well_formed(words: [u8], inside: [u8]) {
   (link, template) = ("[[" + inside + "]]", `{{` + inside + `}}`)
   piece_is_well_formed(inside, ']')
   piece_is_well_formed(inside, '}')
-  prove link[2..link.size - 2] == inside and template[2..template.size - 2] == inside
-  prove is_group(link) and is_group(template)
-  prove is_inline("<br>", '|') and is_footnote("<ref>a|b</ref>") and is_comment("<!-- | -->")
-  piece_is_well_formed(words, '|')
   one_more_piece(words, link)
-  one_more_piece(words + link, "<br>")
   one_more_piece(words + link + "<br>", template)
-  one_more_piece(words + link + "<br>" + template, "<ref>a|b</ref>")
-  one_more_piece(words + link + "<br>" + template + "<ref>a|b</ref>", "<!-- | -->")
 }

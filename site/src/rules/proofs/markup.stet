@@ -1,3 +1,4 @@
+// Taking out comments, trimming and cutting leave whatever shows in a text.
 part of markup
 
 // A text has each character that starts in it.
@@ -6,9 +7,6 @@ proof fn has_character(text: [u8], at: Int) {
   claim utf8_chars(text).has(utf8_point(text, at))
 
   utf8_chars_cut(text, at)
-  prove utf8_whole(text[at..], 0)
-  prove utf8_point(text[at..], 0) == utf8_point(text, at)
-  prove utf8_chars(text[at..])[0] == utf8_point(text, at)
 }
 
 // `kept` isn't blank if it has some of the text before `end` that shows.
@@ -23,23 +21,15 @@ pub proof fn adding_keeps_what_shows(kept: [u8], text: [u8], start: Int, end: In
   require text.is_boundary(start), text.is_boundary(end), keeps_what_shows(kept, text, start)
   claim keeps_what_shows(kept + text[start..end], text, end)
 
-  utf8_part(text, start, end)
-  utf8_chars_join(kept, text[start..end])
   prove every at in start..end {
     if text.is_boundary(at) { utf8_chars(text[start..end]).has(utf8_point(text, at)) }
   } by {
     has_character(text[start..end], at - start)
-    prove utf8_whole(text[start..end], at - start)
-    prove utf8_point(text[start..end], at - start) == utf8_point(text, at)
   }
 }
 
 pub proof fn trimming_leaves_what_shows(text: [u8]) {
   claim if shows_something(text) { not text.trim().is_empty() }
-
-  if text.trim().is_empty() {
-    prove every at in 0..text.size { text[at].is_space() }
-  }
 }
 
 pub proof fn join_from_front(texts: [[u8]], between: [u8]) {
@@ -47,8 +37,5 @@ pub proof fn join_from_front(texts: [[u8]], between: [u8]) {
     texts.join(between) == texts[0] + between + texts[1..].join(between)
   }
 
-  if texts.size > 2 {
-    join_from_front(texts[..texts.size - 1], between)
-    prove texts[1..][..texts.size - 2] == texts[..texts.size - 1][1..]
-  }
+  if texts.size > 2 { join_from_front(texts[..texts.size - 1], between) }
 }
