@@ -185,13 +185,15 @@ pub fn convert(reading: Reading, plan: Plan, fixes: [Fix], kept: Template) -> Ou
   var rewrites = List<Rewrite>()
   for i, call in reading.calls {
     invariant rewrites.size == i
-    invariant every k, rewrite in rewrites {
-      every entry in rewrite.entries {
+    invariant every k, done in rewrites {
+      every entry in done.entries {
         ledger.has_paired_value(entry, reading.calls[k].fields, k, plan, fixes, kept.fields)
       }
     }
 
-    rewrites.push(rewrite_call(call, i, plan, fixes, kept))
+    rewrite = rewrite_call(call, i, plan, fixes, kept)
+    prove identical(call.fields, reading.calls[i].fields)
+    rewrites.push(rewrite)
   }
 
   text = if reading.is_tangled { none } else { assemble(reading, rewrites) }
