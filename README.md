@@ -25,7 +25,8 @@ It's written in Stet, whose pages are experimental.
 ## The rules that it keeps
 
 **No filled-in value disappears silently.** It's carried over, dropped because an editor said so, or
-listed for repair. A listed value is left out of the new call, and the page says so beside that call.
+listed for repair. A listed value is left out of the new call, and the page says so beside that
+call.
 
 **Two different values headed for one field stop that article.** It then gets no new text at all.
 
@@ -37,13 +38,21 @@ Where the brief is silent, these were chosen:
   64 and 64.0 don't.
 - A value that needs repair still counts as headed for its field, so "about 90 ft" beside 27 m stops
   the article. So does a paired field that's filled in twice with different values.
-- A value that doesn't fit its pairing, such as a range, is listed whole. Footnotes that follow a
-  converted value stay with it.
+- A value that doesn't fit its pairing, such as a range, is listed whole. So is a convert
+  template that shows words or a note beside its figure. Footnotes that follow a converted value
+  stay with it.
 - A converted figure has the fewest decimals that are within 1% and convert back to the original.
   A bare number's unit comes from its field's name or from an editor, and is never guessed.
-- A call that's never closed, or is inside another call of the same template, stops its article.
-  One in a comment, or in a tag such as `<nowiki>` or `<ref>`, counts as outside text.
-- A new call follows the kept template's order and leaves out empty fields, but keeps their comments.
+- A call that's never closed, or is inside another call of the same template, stops its article. So
+  does one whose name runs on into a brace, as in `{{Lake {{coord|1|2}}|…}}`, or that has a third
+  brace at each end. One in a comment, or in a tag such as `<nowiki>` or `<ref>`, counts as outside
+  text.
+- A value is filled in if it has anything besides comments and spaces. All that comes before a
+  part's first equals sign is a field's name, so `|see page?id=` is an empty field.
+- A value with a stray bar or bracket, or with a comment or a tag such as `<ref>` that's left open,
+  is listed, since it would swallow what follows it. The same goes for one that's placed by hand.
+- A new call follows the kept template's order and leaves out empty fields, but keeps their
+  comments.
 - A file's byte order mark isn't counted as part of its text.
 
 ## Splits and joins
@@ -76,38 +85,85 @@ approve it. Any other comma or point among digits counts too, so `46,14` splits 
 
 ## What's proved
 
-These hold for every article and every set of decisions, whenever the conversion returns. The main
-claims are on `convert`, in site/src/rules/conversion.stet.
+These hold for every article and every set of decisions, whenever the code returns. The main claims
+are on `read_article` in site/src/rules/calls.stet, and on `convert` in conversion.stet beside it.
 
-- Each value that's read from a call is carried, dropped or listed. It's only dropped if an editor
-  dropped that field or that very value. An article's repairs include each value that's listed.
-- Unless it was repaired by hand, a value is headed for just the fields that its approved pairing
-  names, and a plain carry doesn't change it.
+Some of them ask for *well-formed* wikitext, which markup.stet defines apart from the reader. That's
+words, links and templates to any depth, comments, lower-case `<ref>` footnotes, external links, and
+tags such as `<br>`. It leaves out lone braces, `{{{parameters}}}`, a `<` that starts no tag, and
+tags such as `<nowiki>` and `<math>`. A *plain* name has no markup in it, not even a comment.
+
+**Reading**
+
+- Reading always ends and never panics, and an article is cut at its calls with no byte lost.
+- Wherever two braces and the template's name stand outside comments and tags such as `<nowiki>`,
+  a call is found or the article is stopped. Each call that's found has nothing before its first bar
+  but that name and comments. Which spellings mean the same name is only tested.
+- However garbled a call is, each of its values that shows anything is read whole.
+- A well-formed call ends at its own braces and is cut at just its own bars, and each plainly named
+  value in it is read under that name. For other markup, where those cuts fall is only tested.
+
+**What becomes of a value**
+
+- Each value that's read is carried, dropped or listed. It's only dropped if an editor dropped that
+  field or that very value.
+- A value that's placed by hand is carried to just the fields that the editor chose, in just their
+  words, or is listed if those can't be written. Saving a repair changes no other.
+- Any other value is headed for just the fields that its approved pairing names, as follows.
+  - A plain carry doesn't change it.
+  - A conversion writes the converted figure and then the same footnotes. Reading the figure and its
+    unit is only tested, and so are the units' sizes.
+  - A split gives each field its part, and apart from spaces and the pattern's own characters, the
+    parts have all of the value, in order. Where it cuts is only tested.
+  - A join writes the filled-in parts in the pairing's order and inside its pattern, and has the
+    whole of each part and of its footnotes. Finding where the footnotes begin is only tested.
+- What a pairing makes of a value is carried, unless its field is filled in twice with different
+  values, the kept template lacks its target, or it can't be written. A well-formed value can always
+  be written. That ordinary values do convert and split is only tested.
+
+**What becomes of an article**
+
 - If two different values in a call are headed for one field, the article gets no new text.
-- An article is cut at the calls that were found with no byte lost, and its new text is those same
-  pieces with only the calls replaced.
+- Its new text is the pieces that it was cut into, with only the calls replaced.
+- It's never stopped without cause. It gets new text if no values clash, what's carried is well
+  formed and plainly named, and its calls, even any in comments, are closed, plainly named and not
+  nested or just after a third brace.
+- A new call that's made of such values is well formed too, and spells just those values.
+- Each article that uses the retiring template is converted, with its own repairs. The repair list
+  has each listed or clashing value and each stopped article, and none with a listed value is Ready.
 - No two approved pairings overlap, and approving one keeps all those that it doesn't overlap.
 
-That the new call really holds what was carried is **checked on every conversion**, by reading it
-back. It's proved that no new text is given without passing that check.
+## What's checked on every conversion
+
+It's proved that nothing is handed back without passing these checks.
+
+- Each new call is read back, and has to be the kept template's, with every carried value and no
+  other. That's the reader's own opinion, which the proofs above vouch for only on well-formed text.
+- A converted figure has to be within 1% of the original, and to convert back to it.
 
 ## What's only tested
 
-- Reading wikitext: finding the calls, and their fields and values. It follows MediaWiki's rules for
-  what infoboxes usually hold, but hasn't been compared with MediaWiki itself.
+- The reader, on generated articles whose calls and values are known, including markup that isn't
+  well formed and calls that are only quoted. It follows MediaWiki's rules for what infoboxes
+  usually hold, but hasn't been compared with MediaWiki itself.
+- That a value with a stray bar, bracket or tag is listed, and that a new call keeps loose comments.
+- Whole merges, against a plain model that has every kind of pairing, repairs by hand, clashes and
+  several calls in an article.
+- Conversions between every two units, against exact arithmetic.
+- Where a split cuts, and where splits and joins put footnotes, on generated values.
 - Reading field lists, pastes and exports.
-- That a converted, split or joined value says what the original did. Where a split cuts, and where
-  splits and joins put footnotes, are tried on generated values.
-- That an article isn't stopped without cause. Conversion is compared with a plain model.
 - That a trial foretells what approving will do, which is tried on generated merges.
 - The proposals, which are guesses, and know only English names.
-- Everything that the page shows, copies, downloads and saves.
+- Everything that the page shows, copies, downloads and saves, and that its forms pass on what was
+  typed.
 
 ## The code
 
 In site/src, rules/ has the wikitext, the pairings and the conversion, and proposals/ has the
-guessing. Neither has vars or views. session.stet has the state, and app.stet and views/ draw it.
-A call is cut into fields by rules/nesting.stet, and a value into parts by rules/separators.stet.
+guessing. Neither has vars or views. session.stet has the state, and app.stet and views/ draw it. A
+call is cut into fields by rules/nesting.stet, and a value into parts by rules/separators.stet. In
+rules/, markup.stet, scanning.stet and fidelity.stet only define what the claims mean, and proofs/
+has their lemmas. None of those is ever run.
 
 The page uses Stet's look, data tables, code and diff views, undo, uploads, icons, tabs, dialogs,
 toasts, tooltips, shortcuts and MultiSelect. It leaves these:
