@@ -49,8 +49,9 @@ Where the brief is silent, these were chosen:
   text.
 - A value is filled in if it has anything besides comments and spaces. All that comes before a
   part's first equals sign is a field's name, so `|see page?id=` is an empty field.
-- A value with a stray bar or bracket, or with a comment or a tag such as `<ref>` that's left open,
-  is listed, since it would swallow what follows it. The same goes for one that's placed by hand.
+- A value is listed if it would spill out of its field or swallow what follows, as one does that has
+  a stray bar or `}}`, or leaves a link, a template, a comment or a tag such as `<ref>` open. The
+  same goes for one that's placed by hand.
 - A new call follows the kept template's order and leaves out empty fields, but keeps their
   comments.
 - A file's byte order mark isn't counted as part of its text.
