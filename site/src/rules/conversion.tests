@@ -94,6 +94,13 @@ test "a tag that's left open is listed, since it would swallow all up to the nex
   expect placed.rewrites[0].entries[0].fate is :listed(:unwritable, _)
 }
 
+test "a bar inside a formula, or in text that's only for including, doesn't cut its value" {
+  expect run(`{{Lake|title=<ce>A|B</ce>}} has <ce>NaCl</ce>`).text
+    == `{{Water|name=<ce>A|B</ce>}} has <ce>NaCl</ce>`
+  expect run(`{{Lake|title=A<includeonly>|color=red</includeonly>}} Deep.`).text
+    == `{{Water|name=A<includeonly>|color=red</includeonly>}} Deep.`
+}
+
 test "a last value that ends in a brace doesn't stop its article" {
   expect run(`{{Lake|title={x} }}`).text == `{{Water|name={x} }}`
   expect run(`{{Lake|title={{x}} }}`).text == `{{Water|name={{x}}}}`
