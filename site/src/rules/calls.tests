@@ -215,3 +215,26 @@ test "whatever values were read can be written, and read back in either layout" 
   expect rewritten.calls.map(call => call.fields) == [filled]
   expect rewritten.calls[0].lead + rewritten.tail == "" and not rewritten.is_tangled
 }
+
+// The extension tags that Wikipedia has, and the one whose contents an article leaves out. The
+// claims take their tags from the reader's own list, so this one is kept apart from it.
+const wikipedia_tags = """
+  categorytree ce charinsert chem gallery graph hiero imagemap indicator inputbox langconvert
+  mapframe maplink math nowiki page-collection phonos poem pre ref references score section source
+  syntaxhighlight templatedata templatestyles timeline includeonly
+  """
+
+test "a value keeps all that's inside any of Wikipedia's tags, and can't leave one open" (
+  junk: List<Junk>,
+) {
+  tag = each(wikipedia_tags.words().list())
+  value = "<{tag}>|{junk.map(it => it.text).join("")}</{tag}>"
+  reading = read_lakes("\{\{Lakebox|a={value}|b=1}}")
+  expect reading.calls.map(call => spell(call.fields)) == [["a={value}", "b=1"]]
+  expect is_writable(value) and not is_writable("<{tag}>x")
+}
+
+test "a tag of HTML's hides no bar, even if its name starts as one of those does" {
+  tag = each("center", "small", "p", "span")
+  expect spell(filled_fields("\{\{t|a=<{tag}>x|b=y</{tag}>}}")) == ["a=<{tag}>x", "b=y</{tag}>"]
+}
