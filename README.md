@@ -45,8 +45,9 @@ Where the brief is silent, these were chosen:
   A bare number's unit comes from its field's name or from an editor, and is never guessed.
 - A call that's never closed, or is inside another call of the same template, stops its article. So
   does one whose name runs on into a brace, as in `{{Lake {{coord|1|2}}|…}}`, or that has a third
-  brace at each end. One in a comment, or in a tag such as `<nowiki>` or `<ref>`, counts as outside
-  text.
+  brace at each end.
+- Wikipedia's extension tags, such as `<nowiki>`, `<ref>` and `<ce>`, hide bars and braces, and so
+  does `<includeonly>`. A call in one of those, or in a comment, counts as outside text.
 - A value is filled in if it has anything besides comments and spaces. All that comes before a
   part's first equals sign is a field's name, so `|see page?id=` is an empty field.
 - A value is listed if it would spill out of its field or swallow what follows, as one does that has

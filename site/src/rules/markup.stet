@@ -28,12 +28,17 @@ pub spec fn shows_something(text: [u8]) -> Bool {
   any at in 0..text.size { shows_at(text, at) }
 }
 
+// Whether the text starts with this name, and not with a longer one, as <center> does with <ce>.
+spec fn starts_with_name(text: [u8], name: [u8]) -> Bool {
+  text.starts_with_no_case_ascii(name) and text.get(name.size) is not some('a'..='z' | 'A'..='Z')
+}
+
 // Whether a comment or a tag such as <nowiki> opens here.
 pub spec fn opens_quote(text: [u8], at: Int) -> Bool {
   0 <= at < text.size
     and text[at] == '<'
     and (appears_at(text, "<!--", at)
-      or any name in nesting.sealed_tags { text[at + 1..].starts_with_no_case_ascii(name) })
+      or any name in nesting.sealed_tags { starts_with_name(text[at + 1..], name) })
 }
 
 // From here on, this is a grammar of well-formed wikitext. `banned` is a byte that would end the

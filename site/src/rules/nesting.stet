@@ -3,10 +3,13 @@
 import ./markup
 import ./scanning
 
-// MediaWiki doesn't look for bars or braces inside these tags.
+// MediaWiki doesn't look for bars or braces inside these tags. All but the last are extension tags,
+// and these are the ones that Wikipedia has.
 pub const sealed_tags: List<Text> = [
   "ref", "references", "nowiki", "pre", "math", "chem", "gallery", "imagemap", "mapframe",
   "maplink", "poem", "score", "source", "syntaxhighlight", "templatedata", "timeline",
+  "categorytree", "ce", "charinsert", "graph", "hiero", "indicator", "inputbox", "langconvert",
+  "page-collection", "phonos", "section", "templatestyles", "includeonly",
 ]
 
 // This text would close any sealed tag that's open before it, even one that lacks its own `>`.

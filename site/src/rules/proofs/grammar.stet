@@ -31,9 +31,9 @@ proof fn inline_is_inert(text: [u8], from: Int, to: Int, banned: u8) {
 
 proof fn name_is_inside(text: [u8], from: Int, to: Int, name: [u8]) {
   require 0 <= from, from + 2 <= to <= text.size, text[to - 1] == '>'
-  require every c in name { 'a' <= c <= 'z' }
+  require every c in name { c is 'a'..='z' | '-' }
   claim if scanning.is_tag_name_at(text, from + 1, name) {
-    text[from..to][1..].starts_with_no_case_ascii(name)
+    starts_with_name(text[from..to][1..], name)
   }
 }
 
