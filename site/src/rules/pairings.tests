@@ -305,3 +305,13 @@ test "a part that's only a footnote is missing from a template that needs them a
   expect written(join(["<ref>x</ref>", "2"], coord, needs_all: false))
     == [`to={{coord||2}}<ref>x</ref>`]
 }
+
+test "a part with an equals sign isn't joined into a template, which would take it for a name" {
+  list = Pattern { before: `{{ubl|`, between: "|", after: `}}` }
+  expect join(["[https://a.example/?id=5 Map]", "Guide"], list) is :listed(_, _)
+}
+
+test "a template's named options aren't split off as if they were its parts" {
+  expect split(each(`{{coord|qid=Q5|display=title}}`, `{{coord|2=14|1=46}}`), coord)
+    is :listed(:wrong_parts(2), _)
+}
