@@ -315,3 +315,45 @@ test "a template's named options aren't split off as if they were its parts" {
   expect split(each(`{{coord|qid=Q5|display=title}}`, `{{coord|2=14|1=46}}`), coord)
     is :listed(:wrong_parts(2), _)
 }
+
+table Part | text: Str {
+  word     | "Bled"
+  address  | "[https://a.example/?id=5 Map]"
+  styled   | `<span style="a">Bled</span>`
+  option   | "display=title"
+  linked   | "[[E=mc2]]"
+  nested   | `{{lang|sl|text=Bled}}`
+  remark   | "Bled<!-- a=b -->"
+  cited    | "Bled<ref name=a/> shore"
+}
+
+// `first` and `second` are the names by which the template knows the two parts.
+table Host | before: Str        | between: Str  | after: Str | first: Str | second: Str {
+  unnamed  | `{{t|`             | "|"           | `}}`       | "1"        | "2"
+  named    | `{{t|a=`           | "|b="         | `}}`       | "a"        | "b"
+  mixed    | `{{t|a=`           | "|"           | `}}`       | "a"        | "1"
+  options  | `{{t|c={{u|d=1}}|` | `|{{u|d=1}}|` | `|e=1}}`   | "1"        | "3"
+}
+
+test "parts go into a template, and come out of one, just when it reads them as they are" (
+  first: Part,
+  second: Part,
+  host: Host,
+) {
+  pattern = Pattern { before: host.before, between: host.between, after: host.after }
+  whole = host.before + first.text + host.between + second.text + host.after
+  seen = calls.filled_fields(whole)
+  is_read = seen.has(Field { name: host.first, value: first.text })
+    and seen.has(Field { name: host.second, value: second.text })
+
+  expect written(join([first.text, second.text], pattern))
+    == if is_read { ["to={whole}"] } else { [] }
+  expect written(split(whole, pattern))
+    == if is_read { ["a={first.text}", "b={second.text}"] } else { [] }
+}
+
+test "outside a template, an equals sign is like any other text" (first: Part, second: Part) {
+  whole = "{first.text}, {second.text}"
+  expect written(join([first.text, second.text], commas)) == ["to={whole}"]
+  expect written(split(whole, commas)) == ["a={first.text}", "b={second.text}"]
+}
