@@ -81,6 +81,11 @@ value.** A footnote is a `<ref>` tag, and not a template such as `{{efn}}`.
   nothing but a footnote then counts as not filled in.
 - Other joins keep each footnote beside its part.
 
+**A part is never mistaken for a template's option, nor an option for a part.** A template takes
+all before an equals sign for a name. So a join is listed if it would write a part such as
+`[https://a.example/?id=5 Map]` into an unnamed place in one, and `{{coord|46|display=title}}`
+doesn't split.
+
 **No rule can tell whether a part really is a region or a country.** "Slovenia, Bled" splits as well
 as "Bled, Slovenia" does, and both are marked "Nothing lost", so read a split's trial before you
 approve it. Any other comma or point among digits counts too, so `46,14` splits at a comma.

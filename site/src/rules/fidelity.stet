@@ -52,6 +52,10 @@ pub spec fn parts_to_join(fields: [Field], sources: [Text]) -> [Field] {
   sources.filter_map(source => fields.first_where(field => field.name == source))
 }
 
+pub spec fn has_no_options(parts: [Field], pattern: Pattern) -> Bool {
+  every i, part in parts { not pattern.makes_option_of(i, part.value) }
+}
+
 // The parts that are filled in are written in the pairing's order, and inside its pattern.
 pub spec fn is_joined(
   fields: [Field],
@@ -69,7 +73,7 @@ pub spec fn is_joined(
 
   fate.headed() is [write]
     and write.value.bytes == pattern.before.bytes + inner + pattern.after.bytes + outer
-    and (fate is :carried(_)) == (is_complete or not needs_all)
+    and (fate is :carried(_)) == ((is_complete or not needs_all) and has_no_options(parts, pattern))
 }
 
 // Whether this is exactly what the pairing makes of the value. `fields` are all of the call's.

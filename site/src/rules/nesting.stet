@@ -254,3 +254,19 @@ pub fn leaves_template_open(text: Str) -> Bool {
 
   false
 }
+
+// Whether it would be in a part of a template that has had no equals sign yet.
+pub fn leaves_part_unnamed(text: Str) -> Bool {
+  claim never panics
+  claim terminates
+
+  var at = 0, is_in_template = false, is_unnamed = false
+  while at < text.size {
+    if is_at(text, at, `{{`) and group_end(text, at) is none { is_in_template = true }
+    if text[at] == '|' { is_unnamed = is_in_template }
+    if text[at] == '=' { is_unnamed = false }
+    at = next_at_top(text, at)
+  }
+
+  is_unnamed
+}

@@ -27,6 +27,7 @@ pub type Reason =
   | unconvertible(Unconvertible)
   | wrong_parts(wanted: Int)
   | missing_part(source: Text)
+  | equals_sign(source: Text)
   | repeated
   | unknown_target
   | unwritable
@@ -73,6 +74,13 @@ pub fn Pairing.overlaps(self, other: Pairing) -> Bool {
   @sources().any(source => other.covers(source))
 }
 
+// Whether the part in this place has an equals sign that makes it a named option of the pattern's
+// template, as display=title is in {{coord|46|display=title}}.
+pub fn Pattern.makes_option_of(self, index: Int, part: Str) -> Bool {
+  nesting.split(part, "=").size > 1
+    and nesting.leaves_part_unnamed(@before + @between.repeat(index))
+}
+
 // Returns none unless the value has this pattern, with something in each part. The spaces around
 // a separator are optional, unless it's a word or nothing but spaces.
 pub fn Pattern.parts_of(self, value: Str) -> List<Text>? {
@@ -94,7 +102,7 @@ pub fn Pattern.parts_of(self, value: Str) -> List<Text>? {
     spec earlier = parts.join("")
     if follows_closely { parts[i - 1].add(raw[..start]) }
     prove parts.join("") == earlier + raw[..start]
-    if not calls.is_filled_in(raw[start..]) { return none }
+    if not calls.is_filled_in(raw[start..]) or @makes_option_of(i, raw) { return none }
     parts.push(raw[start..].trim())
     prove parts.join("") == earlier + raw[..start] + raw[start..].trim()
     proof fidelity.adding_keeps_gist(earlier, raws[..i].join(""), raw, start, self)
@@ -139,7 +147,7 @@ fn join_values(
 
   is_template =
     nesting.leaves_template_open(pattern.before) or nesting.leaves_template_open(pattern.between)
-  var parts = List<Field>(), footnotes = ""
+  var parts = List<Field>(), footnotes = "", misread: Text? = none
   for i, source in sources {
     spec done = fidelity.parts_to_join(fields, sources[..i])
 
@@ -149,8 +157,10 @@ fn join_values(
     }
 
     invariant footnotes.bytes == done.flat_map(part => fidelity.outside(part.value, pattern))
+    invariant (misread is none) == fidelity.has_no_options(done, pattern)
 
     field = fields.first_where(it => it.name == source) else continue
+    if pattern.makes_option_of(parts.size, field.value) { misread = source }
     (body, tail) = nesting.cut_footnotes(field.value)
 
     // A template would take a footnote for part of its figure, but it doesn't see a comment.
@@ -166,6 +176,7 @@ fn join_values(
   })
 
   if needs_all and missing is some(source) { return :listed(:missing_part(source), joined) }
+  if misread is some(source) { return :listed(:equals_sign(source), joined) }
   :carried(joined)
 }
 

@@ -308,7 +308,7 @@ test "a part that's only a footnote is missing from a template that needs them a
 
 test "a part with an equals sign isn't joined into a template, which would take it for a name" {
   list = Pattern { before: `{{ubl|`, between: "|", after: `}}` }
-  expect join(["[https://a.example/?id=5 Map]", "Guide"], list) is :listed(_, _)
+  expect join(["[https://a.example/?id=5 Map]", "Guide"], list) is :listed(:equals_sign("0"), _)
 }
 
 test "a template's named options aren't split off as if they were its parts" {

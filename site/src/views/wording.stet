@@ -24,6 +24,7 @@ fn explain(reason: Reason) -> Text {
     :unconvertible(:wrong_dimension) => "Its unit measures something else."
     :wrong_parts(wanted) => "It doesn't split into {wanted} parts."
     :missing_part(source) => "It can't be joined without {source}."
+    :equals_sign(source) => "An equals sign in {source} would hide it in the joined template."
     :repeated => "Its field is filled in again, with a different value."
     :unknown_target => "It's headed for a field that the kept template lacks."
     :unwritable => "It would have a stray bar, bracket or tag, which breaks the call."
