@@ -357,3 +357,11 @@ test "outside a template, an equals sign is like any other text" (first: Part, s
   expect written(join([first.text, second.text], commas)) == ["to={whole}"]
   expect written(split(whole, commas)) == ["a={first.text}", "b={second.text}"]
 }
+
+test "a split at semicolons doesn't cut a character that's written as an entity" {
+  semicolons = Pattern { between: "; " }
+  expect split(each("Lake&nbsp;Bled", "Trinidad &amp; Tobago"), semicolons)
+    is :listed(:wrong_parts(2), _)
+  expect written(split("Lake&nbsp;Bled; Slovenia", semicolons))
+    == ["a=Lake&nbsp;Bled", "b=Slovenia"]
+}
