@@ -94,6 +94,9 @@ table Word    | text: Str {
   thousands   | "km 1,200"
   millions    | "area 12,345,678.5"
   broken_line | "north<br />shore"
+  named       | "Lake&nbsp;Bled &amp; km&sup2;"
+  numbered    | "May&#8211;June&#x2F;July"
+  ampersand   | "R & D &"
 }
 
 // Something that belongs together, however many separators are inside it.
