@@ -63,8 +63,8 @@ Where the brief is silent, these were chosen:
 such as 1,200, in different fields.**
 
 - A separator doesn't count inside a wiki link, a template, a comment, parentheses, single square
-  brackets, bold or italics, inside a tag, or between a tag and its closing tag. Nor does a comma
-  with a digit just before it and exactly three just after it.
+  brackets, bold or italics, inside a tag or an entity such as `&nbsp;`, or between a tag and its
+  closing tag. Nor does a comma with a digit just before it and exactly three just after it.
 - The separators that remain decide the parts. If there are too few or too many, or a part is empty,
   the value is listed whole.
 - An opener that's never closed hides nothing, and neither does a lone apostrophe.

@@ -5,6 +5,7 @@ import ./nesting { is_at }
 const digits = ascii_set("0123456789")
 const apostrophes = ascii_set("'")
 const name_characters = ascii_set_where(c => c is 'a'..='z' | 'A'..='Z' | '0'..='9' | '-')
+const entity_characters = ascii_set_where(c => c is 'a'..='z' | 'A'..='Z' | '0'..='9' | '#')
 
 // One opening, closing or empty tag, without what it encloses.
 data Tag { name: Text, is_closing: Bool, is_empty: Bool, end: Int }
@@ -26,13 +27,21 @@ fn tag_at(text: Str, start: Int) -> Tag? {
   Tag { name, is_closing, is_empty: text[at - 1] == '/', end: at + 1 }
 }
 
+// No entity's name is a single letter, so "R&D;" isn't one.
+fn entity_end(text: Str, start: Int) -> Int? {
+  if text[start] != '&' { return none }
+  end = text.bytes.skip(start + 1, entity_characters)
+  if end - start > 2 and text.get(end) == ';' { end + 1 } else { none }
+}
+
 // A piece is never cut. It's a link, a template, a comment, a footnote or other sealed tag, a tag
-// by itself, a run of apostrophes, or else one byte.
+// by itself, an entity such as &nbsp;, a run of apostrophes, or else one byte.
 fn piece_end(text: Str, at: Int) -> Int {
   if text[at] == '\'' { return text.bytes.skip(at, apostrophes) }
   nesting.sealed_end(text, at)
     else nesting.group_end(text, at)
     else tag_at(text, at)?.end
+    else entity_end(text, at)
     else (at + 1)
 }
 

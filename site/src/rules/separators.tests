@@ -9,6 +9,7 @@ test split {
   "<b/>a, b</b>", ",", ""               => ["<b/>a", " b</b>"]
   "<5 m, >3 m", ",", ""                 => ["<5 m", " >3 m"]
   "<b id=a,b<!---->>c, d", ",", ""      => ["<b id=a,b<!---->>c", " d"]
+  "R&D; a&lt;b", ";", ""                => ["R&D", " a&lt;b"]
   "1;200", ";", ""                      => ["1", "200"]
 }
 
