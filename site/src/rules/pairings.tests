@@ -368,3 +368,10 @@ test "a split at semicolons doesn't cut a character that's written as an entity"
   expect written(split("Lake&nbsp;Bled; Slovenia", semicolons))
     == ["a=Lake&nbsp;Bled", "b=Slovenia"]
 }
+
+test "a pattern's own opener and closer aren't taken from two different parts" {
+  expect split("(A), (B)", Pattern { before: "(", between: ", ", after: ")" })
+    is :listed(:wrong_parts(2), _)
+  small = Pattern { before: "<small>", between: ", ", after: "</small>" }
+  expect split("<small>A</small>, <small>B</small>", small) is :listed(:wrong_parts(2), _)
+}
