@@ -374,4 +374,22 @@ test "a pattern's own opener and closer aren't taken from two different parts" {
     is :listed(:wrong_parts(2), _)
   small = Pattern { before: "<small>", between: ", ", after: "</small>" }
   expect split("<small>A</small>, <small>B</small>", small) is :listed(:wrong_parts(2), _)
+  expect split("'''A, B'''", Pattern { before: "''", between: ", ", after: "''" })
+    is :listed(:wrong_parts(2), _)
+}
+
+test "a split only takes off an opener and a closer that are around all of the parts" (
+  wrapper: Wrapper,
+  first: Fact,
+  second: Fact,
+) {
+  pattern = Pattern { before: wrapper.open, between: ", ", after: wrapper.close }
+  (a, b) = (first.text(:comma, [wrapper]), second.text(:comma, [wrapper]))
+  (open, close) = (wrapper.open, wrapper.close)
+  expect_parts("{open}x {a} y, {b} z{close}", pattern, ["x {a} y", "{b} z"])
+
+  // Half of a link or a template is listed later, when it's found that it can't be written.
+  apart = each("{a} y{close}, {open}x {b}", "{a} y, x{close} and {open}x {b}")
+  fate = split("{open}x {apart} z{close}", pattern)
+  expect fate is :listed(_, _) or fate.headed().any(write => not calls.is_writable(write.value))
 }
