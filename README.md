@@ -70,6 +70,8 @@ such as 1,200, in different fields.**
 - An opener that's never closed hides nothing, and neither does a lone apostrophe.
 - A pairing whose own separator is a parenthesis, or a tag such as `<br>`, still splits there,
   unless that's inside something else.
+- What a pairing has before and after its parts can't be one end of something in a part. So `(A, B)`
+  splits inside parentheses, and `(A), (B)` is listed.
 
 **Every footnote of a split or joined value is in the new call exactly once, or is listed with its
 value.** A footnote is a `<ref>` tag, and not a template such as `{{efn}}`.

@@ -91,6 +91,7 @@ pub fn Pattern.parts_of(self, value: Str) -> List<Text>? {
   separator = if is_word { @between[..] } else { @between.trim() }
   var parts = List<Text>()
   raws = separators.split(inner, separator, @after)
+  if separators.strands_an_end(@before, raws, separator, @after) { return none }
   proof fidelity.separator_has_no_gist(raws, separator, self)
   prove gist(@before, self).is_empty() and gist(@after, self).is_empty()
   for i, raw in raws {

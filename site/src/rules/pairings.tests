@@ -383,9 +383,10 @@ test "a split only takes off an opener and a closer that are around all of the p
   first: Fact,
   second: Fact,
 ) {
-  pattern = Pattern { before: wrapper.open, between: ", ", after: wrapper.close }
+  // Unless the template's place has a name, a fact's equals sign would give it one.
+  (open, close) = (if wrapper == :template { `{{nowrap|1=` } else { wrapper.open }, wrapper.close)
+  pattern = Pattern { before: open, between: ", ", after: close }
   (a, b) = (first.text(:comma, [wrapper]), second.text(:comma, [wrapper]))
-  (open, close) = (wrapper.open, wrapper.close)
   expect_parts("{open}x {a} y, {b} z{close}", pattern, ["x {a} y", "{b} z"])
 
   // Half of a link or a template is listed later, when it's found that it can't be written.

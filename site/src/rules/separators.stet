@@ -107,11 +107,15 @@ fn between_pairs(runs: [Span]) -> List<Span> {
   List.filled_by(runs.size / 2, i => Span { start: runs[2 * i].end, end: runs[2 * i + 1].start })
 }
 
+fn insides_of(text: Str) -> List<Span> {
+  pieces = pieces_of(text)
+  bracketed(text, pieces) + emphasized(text, pieces)
+}
+
 // For each byte, how many openers and their closers it's between.
 fn depths_of(text: Str) -> List<Int> {
-  pieces = pieces_of(text)
   var depths = List.filled(text.size, 0)
-  for inside in bracketed(text, pieces) + emphasized(text, pieces) {
+  for inside in insides_of(text) {
     depths[inside.start] += 1
     depths[inside.end] -= 1
   }
@@ -159,4 +163,25 @@ pub fn split(text: Str, separator: Str, after: Str) -> List<Text> {
 
   parts.push(text[start..])
   parts
+}
+
+// Whether taking `before` and `after` from around these parts would leave one end of something in
+// a part, as taking the outer parentheses from "(A), (B)" would.
+pub fn strands_an_end(before: Str, parts: [Text], separator: Str, after: Str) -> Bool {
+  if before.is_empty() and after.is_empty() { return false }
+
+  text = before + parts.join(separator) + after
+  (start, end) = (before.size, text.size - after.size)
+  if [start, end].any(at => at > 0 and is_at(text, at - 1, "''")) { return true }
+
+  var is_in_part = List.filled(text.size, false), at = start
+  for part in parts {
+    is_in_part[at..at + part.size].fill(true)
+    at += part.size + separator.size
+  }
+
+  insides_of(text).any(inside => {
+    (opener, closer) = (inside.start - 1, inside.end)
+    (opener < start and is_in_part[closer]) or (closer >= end and is_in_part[opener])
+  })
 }
