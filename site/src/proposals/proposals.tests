@@ -73,3 +73,13 @@ test "a join of figures needs them all, even with a comma between them" {
   expect propose("lat, long", "coords", text: `{{Old|lat=1|long=2}}{{New|coords=3.5, 4.5}}`)
     == [:join(["lat", "long"], "coords", commas, true)]
 }
+
+test "a name's unit isn't mistaken for another, or passed over" {
+  expect propose("volume_cu_ft", "volume_cu_m") == []
+  expect propose("area_sq_ft", "area") == []
+  expect propose("water_temp_f", "water_temp_c") == []
+  expect propose("size_mi", "length, width", text: `{{Old|size_mi=6 × 5}}`) == []
+  expect propose("max depth (ft)", "max depth (m)") == [
+    :convert("max depth (ft)", "max depth (m)", Conversion { from: :ft, to: :m, style: :number }),
+  ]
+}
