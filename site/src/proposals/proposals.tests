@@ -3,6 +3,7 @@ import ../rules/importing { Page }
 import ../rules/merge { Merge }
 import ../rules/pairings { Pattern }
 import ../rules/templates { Pasted }
+import ../rules/units { Unit }
 
 const commas = Pattern { between: ", " }
 const coord = Pattern { before: `{{coord|`, between: "|", after: `}}` }
@@ -82,4 +83,60 @@ test "a name's unit isn't mistaken for another, or passed over" {
   expect propose("max depth (ft)", "max depth (m)") == [
     :convert("max depth (ft)", "max depth (m)", Conversion { from: :ft, to: :m, style: :number }),
   ]
+}
+
+// Two spellings are the same unit if they have the same meaning. `unit` is none if the page can't
+// convert it.
+table Spelling | text: Str       | meaning: Str   | unit: Unit? {
+  feet         | "ft"            | "ft"           | :ft
+  in_feet      | "in feet"       | "ft"           | :ft
+  meters       | "m"             | "m"            | :m
+  square_miles | "sq mi"         | "sq mi"        | :sqmi
+  square_km    | "km 2"          | "km2"          | :km2
+  acre_feet    | "acre ft"       | "acre-ft"      | :acreft
+  cubic_meters | "m3"            | "m3"           | :m3
+  square_feet  | "sq ft"         | "sq ft"        | none
+  square_yards | "sqyd"          | "sq yd"        | none
+  cubic_feet   | "cubic feet"    | "cu ft"        | none
+  millions     | "million m3"    | "million m3"   | none
+  thousands    | "1000 acre ft"  | "1000 acre-ft" | none
+  density      | "per km2"       | "per km2"      | none
+  flow         | "m3/s"          | "m3/s"         | none
+  nautical     | "nautical mile" | "nmi"          | none
+  inches       | "inches"        | "in"           | none
+  centimeters  | "cm"            | "cm"           | none
+  fahrenheit   | "°F"            | "F"            | none
+  celsius      | "c"             | "C"            | none
+}
+
+test "a proposal only carries a figure to the same unit, and converts it from the right one" {
+  (old_unit, new_unit) = (each(Spelling.all), each(Spelling.all))
+  form = each("max_figure_#", "max figure (#)", "figure-#-max")
+  (source, target) = (form.replace("#", old_unit.text), form.replace("#", new_unit.text))
+  expected: List<Pairing> = if old_unit.meaning == new_unit.meaning {
+    [:carry(source, target)]
+  } else if old_unit.unit is some(from)
+      and new_unit.unit is some(to)
+      and from.dimension == to.dimension {
+    [:convert(source, target, Conversion { from, to, style: :number })]
+  } else {
+    []
+  }
+
+  expect propose(source, target) == expected
+}
+
+test "a bare number never goes to a field with no unit in its name without its own" {
+  spelling = each(Spelling.all)
+  source = "max_figure_{spelling.text}"
+  expected: List<Pairing> = match spelling.unit {
+    some(unit) => [
+      :convert(source, "max_figure", Conversion { from: unit, to: unit, style: :with_unit }),
+    ]
+    none => []
+  }
+
+  expect propose(source, "max_figure") == expected
+  whole = "size_{spelling.text}"
+  expect propose(whole, "length, width", text: "\{\{Old|{whole}=6 × 5}}") == []
 }
