@@ -43,6 +43,8 @@ Where the brief is silent, these were chosen:
   stay with it.
 - A converted figure has the fewest decimals that are within 1% and convert back to the original.
   A bare number's unit comes from its field's name or from an editor, and is never guessed.
+- A field whose name has a unit that the page can't convert, such as `area_sq_ft` or `temp_f`, is
+  only proposed for a field with the same. No split or join is proposed for a name with any unit.
 - A call that's never closed, or is inside another call of the same template, stops its article. So
   does one whose name runs on into a brace, as in `{{Lake {{coord|1|2}}|…}}`, or that has a third
   brace at each end.

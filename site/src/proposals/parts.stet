@@ -39,8 +39,7 @@ fn match_columns(columns: [Profile], candidates: [Profile]) -> List<Text>? {
 
   var fields = List<Text>()
   for column in columns {
-    // A unit that's in a field's name would be lost by a join, and ignored by a split.
-    free = candidates.filter(it => it.meaning.unit is none and not fields.has(it.name))
+    free = candidates.filter(it => not fields.has(it.name))
     best = try free.max_by(candidate => profiles.compare(column, candidate).score)
     if profiles.compare(column, best).score < profiles.least_score { return none }
     fields.push(best.name)
@@ -51,9 +50,13 @@ fn match_columns(columns: [Profile], candidates: [Profile]) -> List<Text>? {
 
 pub fn find(whole: Profile, candidates: [Profile]) -> Parts? {
   if whole.shape is some(:figure | :picture) { return none }
+
+  // A split or a join would lose or ignore a unit that's in a field's name.
+  if whole.meaning.has_unit() { return none }
+  unitless = candidates.filter(it => not it.meaning.has_unit())
   for pattern in likely_patterns(whole) {
     columns = columns_of(whole, pattern) else continue
-    fields = match_columns(columns, candidates) else continue
+    fields = match_columns(columns, unitless) else continue
     share = "{columns[0].values.size} of {whole.values.size}"
     reasons: List<Text> = [
       "{share} values of {whole.name} have {columns.size} parts",

@@ -75,11 +75,16 @@ pub data Likeness { score: Int, is_same_name: Bool, reasons: List<Text> }
 
 pub const least_score = 65
 
+fn units_conflict(a: Profile, b: Profile) -> Bool {
+  if a.meaning.other_unit != b.meaning.other_unit { return true }
+  (a.meaning.unit else a.unit) is some(ours)
+    and (b.meaning.unit else b.unit) is some(theirs)
+    and ours.dimension != theirs.dimension
+}
+
 // Either the names or the values can make a match. Their shapes only tip the balance.
 pub fn compare(a: Profile, b: Profile) -> Likeness {
-  if (a.meaning.unit else a.unit) is some(ours)
-      and (b.meaning.unit else b.unit) is some(theirs)
-      and ours.dimension != theirs.dimension {
+  if units_conflict(a, b) {
     return Likeness { score: 0, is_same_name: false, reasons: [] }
   }
 
