@@ -71,3 +71,13 @@ test "a plain list can be written in several ways" {
 test "a redirect doesn't take the place of a blank call's name" {
   expect Pasted { names: "Loch", listing: `{{Lake|a=}}` }.template().names == ["Lake", "Loch"]
 }
+
+test "a list's invisible marks, comments and sample values aren't taken for names" {
+  listing = each(
+    "\{\{Lake\n| name\u{a0}\u{a0}=\n|\u{a0}depth\u{200e} =\n}}",
+    "name\ndepth <!-- use \{\{convert|5|m}} -->",
+    "\{\{Lake\n| name = Bled,\nSlovenia\n| depth =\n}}",
+  )
+  expect Pasted { names: "Lake", listing }.template()
+    == Template { names: ["Lake"], fields: ["name", "depth"] }
+}
