@@ -57,6 +57,7 @@ Where the brief is silent, these were chosen:
   same goes for one that's placed by hand.
 - A new call follows the kept template's order and leaves out empty fields, but keeps their
   comments.
+- In a field list, the spaces of any kind and the direction marks around a name aren't part of it.
 - A file's byte order mark isn't counted as part of its text.
 
 ## Splits and joins

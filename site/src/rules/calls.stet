@@ -211,7 +211,7 @@ pub fn name_at(text: Str, start: Int) -> Text {
   nesting.take_comments(text[start + 2..at]).0.trim()
 }
 
-const direction_marks: List<Text> = [
+pub const direction_marks: List<Text> = [
   "\u{200e}",
   "\u{200f}",
   "\u{202a}",

@@ -1,5 +1,6 @@
 // A template's names and fields, read from what an editor pastes.
 import json { Json }
+import unicode
 import ./calls
 import ./nesting
 
@@ -15,10 +16,18 @@ pub fn Template.name(self) -> Str { @names.first() else "" }
 
 pub fn Template.is_complete(self) -> Bool { not @names.is_empty() and not @fields.is_empty() }
 
+// These come along when a list is copied from a web page, and MediaWiki would count them as part of
+// a field's name.
+fn is_invisible(c: Char) -> Bool {
+  c.is_space() or c is '\u{200b}' | '\u{feff}' or calls.direction_marks.has("{c}")
+}
+
+fn trimmed(text: Str) -> Text { unicode.trim_where(text, c => is_invisible(c)) }
+
 fn tidy(names: [Text]) -> List<Text> {
   var kept = List<Text>()
-  for name in names {
-    if not name.is_blank() and not kept.has(name.trim()) { kept.push(name.trim()) }
+  for name in names.map(it => trimmed(it)) {
+    if not name.is_blank() and not kept.has(name) { kept.push(name) }
   }
 
   kept
@@ -36,20 +45,27 @@ fn blank_call(listing: Str) -> Str? {
 }
 
 fn listed_fields(listing: Str) -> List<Text> {
-  lines = nesting.split(nesting.take_comments(listing).0, "\n")
-  parts = lines.flat_map(line => nesting.split(line.trim().trim_prefix("*"), "|"))
+  lines = nesting.split(listing, "\n")
+  parts = lines.flat_map(line => nesting.split(trimmed(line).trim_prefix("*"), "|"))
   parts.flat_map(part => nesting.split(part.cut('=').0, ","))
+}
+
+// In a blank call, a bare word is a field's name and not an unnamed value.
+fn fields_of(source: Str) -> List<Text> {
+  // Comments are still there if the call was inside <pre>.
+  inside = nesting.take_comments(source[2..].trim_suffix(`}}`)).0
+  nesting.split(inside, "|")[1..].flat_map(part => {
+    if part.cut('=') is (name, some(_)) { ["{name}"] } else { listed_fields(part) }
+  })
 }
 
 pub fn Pasted.template(self) -> Template {
   typed = nesting.split(@names.replace(`{{`, "").replace(`}}`, ""), ",")
   names: List<Text> = typed.map(name => "{name.trim().trim_prefix("Template:")}")
-  source = blank_call(@listing)
-    else return Template { names: tidy(names), fields: tidy(listed_fields(@listing)) }
-
-  // In a blank call, a bare word is a field's name and not an unnamed value.
-  fields = listed_fields(nesting.split(source[2..].trim_suffix(`}}`), "|")[1..].join("\n"))
-  Template { names: tidy([calls.name_at(source, 0)] + names), fields: tidy(fields) }
+  listing = nesting.take_comments(@listing).0
+  source = blank_call(listing)
+    else return Template { names: tidy(names), fields: tidy(listed_fields(listing)) }
+  Template { names: tidy([calls.name_at(source, 0)] + names), fields: tidy(fields_of(source)) }
 }
 
 test "a blank call gives both the name and the fields" {
