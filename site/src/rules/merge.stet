@@ -135,3 +135,14 @@ test "a template can't be merged into itself" {
 
   expect merge.obstacle() == "The two templates need different names."
 }
+
+test "a name that's pasted as a link, or with other markup, has to be put right" {
+  (good, bad) = (
+    Pasted { names: "Old", listing: "a" },
+    Pasted { names: each("[[Template:New]]", `{{tl|New}}`, "<code>New</code>"), listing: "a" },
+  )
+
+  problem = "A template's name can't have a bar, a brace or a square or angle bracket."
+  expect Merge { retiring: good, kept: bad }.obstacle() == problem
+  expect Merge { retiring: bad, kept: good }.obstacle() == problem
+}
