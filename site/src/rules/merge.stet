@@ -3,6 +3,7 @@ import json { Json }
 import ./calls { Field }
 import ./importing { Page }
 import ./ledger { Fix }
+import ./markup
 import ./plan { Plan }
 import ./templates { Pasted }
 
@@ -26,6 +27,11 @@ pub Merge is Json
 
 // Says what has to be pasted or changed before there's anything to pair.
 pub fn Merge.obstacle(self) -> Str? {
+  // No call is looked for or written under a name that has markup in it.
+  claim result is not none or every name in @retiring.template().names + @kept.template().names {
+    markup.is_plain(name, '|')
+  }
+
   (retiring, kept) = (@retiring.template(), @kept.template())
   if not retiring.is_complete() { return "The retiring template needs a name and some fields." }
   if not kept.is_complete() { return "The kept template needs a name and some fields." }
