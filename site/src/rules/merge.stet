@@ -25,6 +25,11 @@ pub Article is Json
 pub ArticleFix is Json
 pub Merge is Json
 
+// No title on a wiki has any of these.
+pub fn has_markup(title: Str) -> Bool {
+  title.bytes.any(c => c is '|' | '{' | '}' | '[' | ']' | '<' | '>')
+}
+
 // Says what has to be pasted or changed before there's anything to pair.
 pub fn Merge.obstacle(self) -> Str? {
   // No call is looked for or written under a name that has markup in it.
@@ -35,6 +40,10 @@ pub fn Merge.obstacle(self) -> Str? {
   (retiring, kept) = (@retiring.template(), @kept.template())
   if not retiring.is_complete() { return "The retiring template needs a name and some fields." }
   if not kept.is_complete() { return "The kept template needs a name and some fields." }
+  if (retiring.names + kept.names).any(name => has_markup(name)) {
+    return "A template's name can't have a bar, a brace or a square or angle bracket."
+  }
+
   kept_keys = kept.names.map(name => calls.name_key(name))
   if retiring.names.any(name => kept_keys.has(calls.name_key(name))) {
     return "The two templates need different names."
