@@ -1,5 +1,5 @@
 import test_tabs { css }
-import ../helpers { decided_example, own_merge, tally }
+import ../helpers { decided_example, own_merge, paste_articles, tally }
 
 with test_tabs
 
@@ -102,4 +102,14 @@ test "a call that lacks the bar after its name is listed, and can't be taken" {
   expect tab.texts(css(".alert"))
     == ["A call is unclosed, nested or broken, so edit the article itself."]
   expect not tab.is_visible("Copy the article")
+}
+
+test "an article's title doesn't take effect as markup in the copied list" {
+  tab = own_merge("a", "z", `{{Old|a=1}} '''Bled<!-- not '''Bohinj''' -->'''`)
+  paste_articles(tab, "<!-- article: Category:Lakes -->\n\{\{Old|a=2}}")
+  tab.click("Repair")
+  tab.click("Copy the list as wikitext")
+  lines = (tab.copied() else "").lines()
+  expect lines[1].starts_with("* <nowiki>Bled&lt;!-- not</nowiki> (left out")
+  expect lines[2].starts_with("* [[:Category:Lakes]] (left out")
 }
