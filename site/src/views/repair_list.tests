@@ -1,0 +1,56 @@
+import ../rules/importing { Page }
+import ../rules/merge { Merge }
+import ../rules/nesting
+import ../rules/report
+import ../rules/templates { Pasted }
+
+table Scrap | text: Str {
+  word      | "Bled"
+  colon     | "File:"
+  comment   | "<!--"
+  nowiki    | "</nowiki>"
+  template  | `{{lang|fr`
+  link      | "]]"
+  line      | "\n"
+  signature | "~~~~"
+}
+
+// The text that's outside <nowiki>, where the wiki acts on it.
+fn unquoted(text: Str) -> Text {
+  var rest = "", at = 0
+  while at < text.size {
+    if nesting.is_at(text, at, "<nowiki>") and nesting.sealed_end(text, at) is some(end) {
+      at = end
+    } else {
+      rest.push(text[at])
+      at += 1
+    }
+  }
+
+  rest
+}
+
+test "whatever an article's title, the copied list has just its own markup" (scraps: List<Scrap>) {
+  title = "A" + scraps.map(scrap => scrap.text).join("") + "z"
+  var given = Merge { retiring: Pasted { names: "Old" }, kept: Pasted { names: "New" } }
+  _ = given.add_articles([Page { title, text: `{{Old|a=<!--x-->1|b={{c}}</nowiki>}}` }])
+  given.plan.approve(:drop("b"))
+  samples = report.read_samples(given.articles, given.retiring.template(), given.kept.template())
+
+  // A colon in front makes a plain link of a category or a file.
+  link = if scraps.any(scrap => scrap is not (:word | :colon)) {
+    ""
+  } else if scraps.has(:colon) {
+    "[[:{title}]]"
+  } else {
+    "[[{title}]]"
+  }
+
+  expect unquoted(as_wikitext(report.convert_all(samples, given))).lines() == [
+    "== Needs hand repair ==",
+    "* {link} (left out of the new call): <code></code> ",
+    "",
+    "== Dropped on purpose ==",
+    "* {link}: <code></code>",
+  ]
+}
