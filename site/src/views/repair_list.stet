@@ -1,4 +1,5 @@
 // The list of what needs hand repair, for the screen and for a talk page.
+import ../rules/merge
 import ../rules/report { Converted, Item }
 import ./wording
 
@@ -51,6 +52,13 @@ fn quoted(text: Str) -> Text {
   "<nowiki>{text.replace("&", "&amp;").replace("<", "&lt;").replace("\n", "&#10;")}</nowiki>"
 }
 
+// A title that was guessed from bold words may be one that no link can hold. Without a colon in
+// front, a link to a category or a file would put that on the talk page.
+fn link_to(title: Str) -> Text {
+  if merge.has_markup(title) or title.has('\n') or title.contains("~~~") { return quoted(title) }
+  if title.has(':') { "[[:{title}]]" } else { "[[{title}]]" }
+}
+
 fn quoted_field(item: Item) -> Text {
   "<code>{quoted("{item.entry.field.name} = {item.entry.field.value}")}</code>"
 }
@@ -60,13 +68,15 @@ pub fn as_wikitext(all: [Converted]) -> Text {
   for repair in gather(all) {
     state = if repair.is_stopped { "not converted" } else { "left out of the new call" }
     value = if repair.item is some(item) { "{quoted_field(item)} " } else { "" }
-    text.add("* [[{repair.title}]] ({state}): {value}{quoted(repair.problem)}\n")
+    text.add("* {link_to(repair.title)} ({state}): {value}{quoted(repair.problem)}\n")
   }
 
   text.add("\n== Dropped on purpose ==\n")
   for article in all {
     for item in article.items {
-      if item.entry.fate is :dropped { text.add("* [[{article.title}]]: {quoted_field(item)}\n") }
+      if item.entry.fate is :dropped {
+        text.add("* {link_to(article.title)}: {quoted_field(item)}\n")
+      }
     }
   }
 
