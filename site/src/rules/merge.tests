@@ -36,3 +36,61 @@ test "a repair stays with its call when an earlier one is mended" {
   revise(edit given, `{{Old|lake=Upper|depth=5}}{{Old|lake=Lower|depth=5}}`)
   expect new_text(given) == `{{New|lake=Upper|depth=5}}{{New|lake=Lower}}`
 }
+
+// Every lake has the same depth, so only its call tells whose depth was dropped.
+data Lake { name: Text, is_redirected: Bool, is_dropped: Bool = false }
+
+type Step =
+  | add(u8, Bool)
+  | remove(u8)
+  | swap(u8, u8)
+  | rename(u8)
+  | drop(u8)
+  | revert(u8)
+  | redirect
+
+fn Lake.written(self) -> Text {
+  "\{\{{if @is_redirected { "Box" } else { "Old" }}|lake={@name}|depth=5}}"
+}
+
+test "however an article and the template's names change, just the dropped values go" (
+  steps: List<Step>,
+) {
+  var lakes: List<Lake> = [
+    Lake { name: "a", is_redirected: true },
+    Lake { name: "b", is_redirected: false },
+  ]
+  var given = merge_of(lakes.map(lake => lake.written()).join("")), knows_redirect = false
+  for count, step in steps {
+    found =
+      List.filled_by(lakes.size, i => i).filter(i => knows_redirect or not lakes[i].is_redirected)
+    match step {
+      :add(at, is_redirected) =>
+        lakes.insert(Int(at) % (lakes.size + 1), Lake { name: "{count}", is_redirected })
+      :remove(at) if lakes.size > 1 => _ = lakes.remove(Int(at) % lakes.size)
+      :swap(a, b) => lakes.swap(Int(a) % lakes.size, Int(b) % lakes.size)
+      :rename(at) if not found.is_empty() => lakes[found[Int(at) % found.size]].name = "{count}"
+      :drop(at) if not found.is_empty() => {
+        drop_depth(edit given, Int(at) % found.size)
+        lakes[found[Int(at) % found.size]].is_dropped = true
+      }
+      :revert(at) if not found.is_empty() => {
+        given.remove_fix(1, Int(at) % found.size, Field { name: "depth", value: "5" })
+        lakes[found[Int(at) % found.size]].is_dropped = false
+      }
+      :redirect => {
+        knows_redirect = not knows_redirect
+        given.retiring.names = if knows_redirect { "Box" } else { "" }
+      }
+      else => {}
+    }
+
+    revise(edit given, lakes.map(lake => lake.written()).join(""))
+    expected = lakes.map(lake => {
+      if lake.is_redirected and not knows_redirect { return lake.written() }
+      "\{\{New|lake={lake.name}{if lake.is_dropped { "" } else { "|depth=5" }}}}"
+    })
+
+    expect (new_text(given) else given.articles[0].text) == expected.join("")
+  }
+}
