@@ -55,6 +55,8 @@ Where the brief is silent, these were chosen:
 - A value is listed if it would spill out of its field or swallow what follows, as one does that has
   a stray bar or `}}`, or leaves a link, a template, a comment or a tag such as `<ref>` open. The
   same goes for one that's placed by hand.
+- A repair stays with its call when others come, go or move, and when that call alone is edited. It
+  lapses if its value changes, or if the same edit changes its call and another.
 - A new call follows the kept template's order and leaves out empty fields, but keeps their
   comments.
 - In a field list, the spaces of any kind and the direction marks around a name aren't part of it.
@@ -121,6 +123,8 @@ tags such as `<nowiki>` and `<math>`. A *plain* name has no markup in it, not ev
   field or that very value.
 - A value that's placed by hand is carried to just the fields that the editor chose, in just their
   words, or is listed if those can't be written. Saving a repair changes no other.
+- A repair only reaches a call that's word for word the one saved with it. Carrying it over to an
+  edited call is only tested, and one that an older build saved goes by its call's position.
 - Any other value is headed for just the fields that its approved pairing names, as follows.
   - A plain carry doesn't change it.
   - A conversion writes the converted figure and then the same footnotes. Reading the figure and its

@@ -9,7 +9,9 @@ import ./templates { Pasted }
 
 pub data Article { key id: Int, title: Text, text: Text }
 
-pub data ArticleFix { article: Int, fix: Fix }
+// `source` is the text of the call that the repair is for, since its position changes when others
+// come or go. One that was saved by an older build has none, and goes by position alone.
+pub data ArticleFix { article: Int, fix: Fix, source: Text? = none }
 
 pub data Merge {
   retiring: Pasted = Pasted {},
@@ -88,7 +90,19 @@ fn Merge.free_title(self, wanted: Str, id: Int) -> Text {
 
 pub fn Merge.revise_article(edit self, id: Int, page: Page) {
   at = @articles.find_where(article => article.id == id) else return
+  before = @sources_in(id)
   @articles[at] = Article { id, title: @free_title(page.title, id), text: page.text }
+  after = @sources_in(id)
+
+  // If just one call is different, that's the same call as edited, and it keeps its repairs.
+  if before.size != after.size { return }
+  [edited] = List.filled_by(after.size, i => i).filter(i => before[i] != after[i]) else return
+  for edit saved in @fixes {
+    if saved.article == id and saved.call_among(before) == edited {
+      saved.fix.call = edited
+      saved.source = after[edited]
+    }
+  }
 }
 
 pub fn Merge.remove_article(edit self, id: Int) {
@@ -96,37 +110,74 @@ pub fn Merge.remove_article(edit self, id: Int) {
   @fixes.retain(saved => saved.article != id)
 }
 
-pub fn Merge.fixes_for(self, article: Int) -> List<Fix> {
-  claim every fix in result { @fixes.has(ArticleFix { article, fix }) }
-  claim every saved in @fixes { saved.article != article or result.has(saved.fix) }
-
-  @fixes.filter(saved => saved.article == article).map(saved => saved.fix)
+// The text of each of an article's calls of the retiring template.
+fn Merge.sources_in(self, id: Int) -> List<Text> {
+  article = @articles.first_where(it => it.id == id) else return []
+  calls.read_article(article.text, @retiring.template().names).calls.map(call => call.source)
 }
 
-spec fn ArticleFix.is_for(self, article: Int, call: Int, field: Field) -> Bool {
-  @article == article and @fix.call == call and @fix.field == field
+// Where its call is now, unless that's gone or can't be told from another.
+fn ArticleFix.call_among(self, sources: [Text]) -> Int? {
+  // A repair never reaches a call that differs from its own.
+  claim if result is some(call) and @source is some(source) { sources.get(call) == source }
+
+  source = @source else return @fix.call
+  if sources.get(@fix.call) == source { return @fix.call }
+  if sources.count(it => it == source) == 1 { sources.find(source) } else { none }
+}
+
+spec fn ArticleFix.is_for(self, article: Int, call: Int, field: Field, sources: [Text]) -> Bool {
+  @article == article and @call_among(sources) == call and @fix.field == field
+}
+
+// An article's repairs, each with the position that its call has now.
+pub fn Merge.fixes_for(self, article: Int) -> List<Fix> {
+  spec sources = @sources_in(article)
+  claim every fix in result {
+    any saved in @fixes {
+      saved.is_for(article, fix.call, fix.field, sources) and saved.fix.remedy == fix.remedy
+    }
+  }
+
+  claim every saved in @fixes {
+    if saved.article == article and saved.call_among(sources) is some(call) {
+      result.has(Fix { ..saved.fix, call })
+    }
+  }
+
+  // Most articles have none, and needn't be read again.
+  own = @fixes.filter(saved => saved.article == article)
+  if own.is_empty() { return [] }
+  found = @sources_in(article)
+  own.filter_map(saved => Fix { ..saved.fix, call: try saved.call_among(found) })
 }
 
 pub fn Merge.remove_fix(edit self, article: Int, call: Int, field: Field) {
-  claim @fixes == (old @fixes).filter(saved => not saved.is_for(article, call, field))
+  claim @fixes
+    == (old @fixes).filter(saved => not saved.is_for(article, call, field, @sources_in(article)))
   claim identical(self, Merge { ..old self, fixes: @fixes })
 
+  sources = @sources_in(article)
   @fixes.retain(
-    saved => saved.article != article or saved.fix.call != call or saved.fix.field != field
+    saved => saved.article != article
+      or saved.call_among(sources) != call
+      or saved.fix.field != field
   )
 }
 
 pub fn Merge.set_fix(edit self, article: Int, take fix: Fix) {
   // It's the one that a conversion will find for that value, and the other values keep theirs.
   spec given = old fix
+  spec sources = old @sources_in(article)
   claim ledger.fix_for(@fixes_for(article), given.call, given.field) == given
   claim @fixes
-    == (old @fixes).filter(saved => not saved.is_for(article, given.call, given.field))
-      + [ArticleFix { article, fix: given }]
+    == (old @fixes).filter(saved => not saved.is_for(article, given.call, given.field, sources))
+      + [ArticleFix { article, fix: given, source: sources.get(given.call) }]
   claim identical(self, Merge { ..old self, fixes: @fixes })
 
   @remove_fix(article, fix.call, fix.field)
-  @fixes.push(ArticleFix { article, fix })
+  source: Text? = @sources_in(article).get(fix.call)
+  @fixes.push(ArticleFix { article, fix, source })
 }
 
 test "a repeated paste is skipped, and another article with the same title is numbered" {

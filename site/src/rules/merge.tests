@@ -94,3 +94,26 @@ test "however an article and the template's names change, just the dropped value
     expect (new_text(given) else given.articles[0].text) == expected.join("")
   }
 }
+
+test "a repair lapses if its call is edited along with another, until that's undone" {
+  text = `{{Old|lake=a|depth=5}}{{Old|lake=b|depth=5}}`
+  var given = merge_of(text)
+  drop_depth(edit given, 0)
+  revise(edit given, `{{Old|lake=B|depth=5}}{{Old|lake=A|depth=5}}`)
+  expect new_text(given) == `{{New|lake=B|depth=5}}{{New|lake=A|depth=5}}`
+  revise(edit given, text)
+  expect new_text(given) == `{{New|lake=a}}{{New|lake=b|depth=5}}`
+}
+
+test "calls that are word for word the same have their own repairs" {
+  var given = merge_of(`{{Old|depth=5}}{{Old|depth=5}}`)
+  drop_depth(edit given, 1)
+  expect new_text(given) == `{{New|depth=5}}{{New}}`
+}
+
+test "a repair that was saved without its call's text still applies" {
+  var given = merge_of(`{{Old|lake=a|depth=5}}`)
+  drop_depth(edit given, 0)
+  given.fixes[0].source = none
+  expect new_text(given) == `{{New|lake=a}}`
+}
