@@ -69,3 +69,20 @@ test "with nothing to convert, the screen says so" {
   tab.click("Collect")
   expect tab.is_visible("None of the sample articles uses the retiring template.")
 }
+
+test "mending a call on the page leaves the article's line endings as they were" {
+  set_time_limit(120s)
+  tab = own_merge("a", "a", "plain")
+  tab.add_file("Awe.txt", "text/plain", "Loch\r\nAwe\r\n\{\{Old|a=1\r\nis long.\r\n".bytes)
+  tab.drop_files(css(".drop-zone"), ["Awe.txt"])
+  tab.click("Edit Awe")
+
+  // A browser gives back a text field's line endings as line feeds.
+  tab.type("Wikitext", "Loch\nAwe\n\{\{Old|a=1}}\nis long.\n")
+  tab.click("Save")
+  tab.click("Pair")
+  tab.click("Approve")
+  tab.click("Collect")
+  tab.click("Download")
+  expect tab.downloads()[0].text() == "Loch\r\nAwe\r\n\{\{New|a=1}}\r\nis long.\r\n"
+}
