@@ -117,3 +117,23 @@ test "a repair that was saved without its call's text still applies" {
   given.fixes[0].source = none
   expect new_text(given) == `{{New|lake=a}}`
 }
+
+table Ending | text: Str {
+  unix       | "\n"
+  windows    | "\r\n"
+  lone       | "\r"
+}
+
+test "an edit leaves the line endings before and after it as they were" (
+  above: List<Ending>,
+  below: List<Ending>,
+  own: Ending,
+) {
+  (head, tail) = (above.map(it => "a{it.text}").join(""), below.map(it => "z{it.text}").join(""))
+  var given = merge_of("{head}old{own.text}{tail}")
+
+  // The lines that are typed end as the one that they replace did.
+  typed = each("new\n", "new\nlines\n", "old\n", "")
+  revise(edit given, "a\n".repeat(above.size) + typed + "z\n".repeat(below.size))
+  expect given.articles[0].text == head + typed.replace("\n", own.text) + tail
+}
