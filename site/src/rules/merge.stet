@@ -3,6 +3,7 @@ import json { Json }
 import ./calls { Field }
 import ./importing { Page }
 import ./ledger { Fix }
+import ./line_endings
 import ./markup
 import ./plan { Plan }
 import ./templates { Pasted }
@@ -91,7 +92,8 @@ fn Merge.free_title(self, wanted: Str, id: Int) -> Text {
 pub fn Merge.revise_article(edit self, id: Int, page: Page) {
   at = @articles.find_where(article => article.id == id) else return
   before = @sources_in(id)
-  @articles[at] = Article { id, title: @free_title(page.title, id), text: page.text }
+  text = line_endings.restore(page.text, @articles[at].text)
+  @articles[at] = Article { id, title: @free_title(page.title, id), text }
   after = @sources_in(id)
 
   // If just one call is different, that's the same call as edited, and it keeps its repairs.
