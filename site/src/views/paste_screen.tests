@@ -77,3 +77,14 @@ test "removing a kept field sends its approved values to repair" {
   tab.click("Pair")
   expect tally(tab) == "0 0 1 0 0"
 }
+
+test "an edit isn't lost if another tab removes its article meanwhile" {
+  first = own_merge("a", "a", "<!-- article: A -->\n\{\{Old|a=1")
+  first.click("Edit A")
+  first.type("Wikitext", `{{Old|a=1}}`)
+  second = open_tab("/")
+  second.click("Paste")
+  second.click("Remove A")
+  first.click("Save")
+  expect first.texts(css("tbody td:first-child")) == ["A"]
+}
