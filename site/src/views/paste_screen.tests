@@ -88,3 +88,42 @@ test "an edit isn't lost if another tab removes its article meanwhile" {
   first.click("Save")
   expect first.texts(css("tbody td:first-child")) == ["A"]
 }
+
+type Meanwhile = nothing | removed | edited | added | started_over
+
+fn text_of(tab: test_tabs.BrowserTab, title: Str) -> Text {
+  tab.click("Edit {title}")
+  text = tab.value("Wikitext")
+  tab.click("Cancel")
+  text
+}
+
+test "whatever another tab does during an edit, what was typed in both is kept" {
+  set_time_limit(120s)
+  first = own_merge("a", "a", "<!-- article: A -->\noriginal")
+  first.click("Edit A")
+  first.type("Wikitext", "ours")
+  second = open_tab("/")
+  second.click("Paste")
+  meanwhile = each(Meanwhile.all)
+  match meanwhile {
+    :nothing => {}
+    :removed => second.click("Remove A")
+    :edited => {
+      second.click("Edit A")
+      second.type("Wikitext", "theirs")
+      second.click("Save")
+    }
+    :added => paste_articles(second, "theirs")
+    :started_over => {
+      second.click("Start over")
+      second.click("Discard")
+      paste_articles(second, "theirs")
+    }
+  }
+
+  first.click("Save")
+  texts = first.texts(css("tbody td:first-child")).map(title => text_of(first, title))
+  expect texts.sorted()
+    == if meanwhile is :nothing | :removed { ["ours"] } else { ["ours", "theirs"] }
+}
