@@ -14,6 +14,7 @@ browser, and opens on an example about lakes, whose figures are only illustrativ
 4. **Collect** each new call or whole article, or download them all as JSON.
 
 Every change can be undone. The work is saved in the browser, which has room for about 5 MB.
+If another tab changes an article while it's being edited, both versions are kept.
 
     stet run --watch    # serves the page, and needs Node 22.15 or later
     stet test           # some of the page tests need Chromium

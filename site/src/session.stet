@@ -6,7 +6,7 @@ import ./proposals/proposals
 import ./proposals/agenda { Line }
 import ./rules/importing { Page }
 import ./rules/templates { Pasted }
-import ./rules/merge { Merge }
+import ./rules/merge { Article, Merge }
 import ./rules/pairings { Pairing }
 import ./rules/ledger { Fix }
 import ./rules/report { Item }
@@ -92,7 +92,7 @@ pub fn add_articles(pages: [Page]) -> Int {
   added
 }
 
-pub fn revise_article(id: Int, page: Page) { change(it => it.revise_article(id, page)) }
+pub fn revise_article(original: Article, page: Page) { change(it => it.revise_article(original, page)) }
 
 pub fn remove_article(id: Int) { change(it => it.remove_article(id)) }
 

@@ -89,14 +89,23 @@ fn Merge.free_title(self, wanted: Str, id: Int) -> Text {
   title
 }
 
-pub fn Merge.revise_article(edit self, id: Int, page: Page) {
-  at = @articles.find_where(article => article.id == id) else return
-  before = @sources_in(id)
-  text = line_endings.restore(page.text, @articles[at].text)
-  @articles[at] = Article { id, title: @free_title(page.title, id), text }
-  after = @sources_in(id)
+// If another tab has changed or removed the original, the edit is added as an article of its own.
+pub fn Merge.revise_article(edit self, original: Article, page: Page) {
+  (id, text) = (original.id, line_endings.restore(page.text, original.text))
+  at = @articles.find(original) else {
+    _ = @add_articles([Page { ..page, text }])
+    return
+  }
 
-  // If just one call is different, that's the same call as edited, and it keeps its repairs.
+  before = @sources_in(id)
+  @articles[at] = Article { id, title: @free_title(page.title, id), text }
+  @follow_edited_call(id, before)
+}
+
+// If just one of an article's calls is different, that's the same call as edited, and it keeps its
+// repairs.
+fn Merge.follow_edited_call(edit self, id: Int, before: [Text]) {
+  after = @sources_in(id)
   if before.size != after.size { return }
   [edited] = List.filled_by(after.size, i => i).filter(i => before[i] != after[i]) else return
   for edit saved in @fixes {

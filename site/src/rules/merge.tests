@@ -16,7 +16,9 @@ fn drop_depth(edit given: Merge, call: Int) {
   given.set_fix(1, Fix { call, field: Field { name: "depth", value: "5" }, remedy: :drop })
 }
 
-fn revise(edit given: Merge, text: Str) { given.revise_article(1, Page { title: "A", text }) }
+fn revise(edit given: Merge, text: Str) {
+  given.revise_article(copy given.articles[0], Page { title: "A", text })
+}
 
 fn new_text(given: Merge) -> Text? {
   samples = report.read_samples(given.articles, given.retiring.template(), given.kept.template())

@@ -117,7 +117,11 @@ view ArticleDialog(article: Article?, on.close) {
 
   fn save() {
     if article is some(original) {
-      session.revise_article(original.id, Page { title: @title, text: @text })
+      if not session.articles.has(original) {
+        toasts.show("Another tab changed that article, so your edit is added as a new one.")
+      }
+
+      session.revise_article(original, Page { title: @title, text: @text })
     } else {
       add_pages(@text, @title)
     }

@@ -87,6 +87,7 @@ test "an edit isn't lost if another tab removes its article meanwhile" {
   second.click("Remove A")
   first.click("Save")
   expect first.texts(css("tbody td:first-child")) == ["A"]
+  expect first.is_visible("Another tab changed that article, so your edit is added as a new one.")
 }
 
 type Meanwhile = nothing | removed | edited | added | started_over
