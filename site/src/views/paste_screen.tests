@@ -128,3 +128,16 @@ test "whatever another tab does during an edit, what was typed in both is kept" 
   expect texts.sorted()
     == if meanwhile is :nothing | :removed { ["ours"] } else { ["ours", "theirs"] }
 }
+
+test "an export that's cut short says so, and doesn't give an old revision as the newest" {
+  tab = own_merge(
+    "a",
+    "a",
+    """
+      <mediawiki><page><title>A</title><revision><text>whole</text></revision></page>
+      <page><title>B</title><revision><text>old</text></revision><revision><id>7
+      """,
+  )
+  expect tab.texts(css("tbody td:first-child")) == ["A"]
+  expect tab.is_visible("That export is cut short, so some of its articles may be missing.")
+}
