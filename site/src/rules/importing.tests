@@ -41,3 +41,12 @@ test "a paste gives back exactly what's between its markers" (
 
   expect read_pages(paste, "") == expected
 }
+
+test "wherever an export is cut, it gives just the pages that are whole" {
+  revisions = "<revision><text>old</text></revision><revision><text>new</text></revision>"
+  pages = ["A", "B"].map(title => "<page><title>{title}</title>{revisions}</page>")
+  xml = "<mediawiki>{pages.join("")}</mediawiki>"
+  start = xml[..each("<mediawiki".size..=xml.size)]
+  whole = ["A", "B"][..pages.count(page => start.contains(page))]
+  expect read_pages(start, "") == whole.map(title => Page { title, text: "new" })
+}
