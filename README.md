@@ -61,6 +61,7 @@ Where the brief is silent, these were chosen:
 - A new call follows the kept template's order and leaves out empty fields, but keeps their
   comments.
 - In a field list, the spaces of any kind and the direction marks around a name aren't part of it.
+- An export that's cut short gives just its whole pages, with a warning.
 - A file's byte order mark isn't counted as part of its text. Editing an article on the page keeps
   the line endings before and after the edit. A browser turns those of a paste into line feeds.
 

@@ -70,12 +70,19 @@ fn marked_pages(text: Str, title: Str) -> List<Page> {
   pages
 }
 
+fn is_export(text: Str) -> Bool {
+  text.trim().starts_with("<mediawiki") or text.starts_with("<?xml")
+}
+
+pub fn is_cut_short(text: Str) -> Bool { is_export(text) and not text.contains("</mediawiki>") }
+
 // The text is one article, several that each follow a line such as <!-- article: Loch Ness -->, or
 // the XML from a wiki's Special:Export. An article with no title is named by its first bold words.
 pub fn read_pages(text: Str, title: Str) -> List<Page> {
-  is_export = text.trim().starts_with("<mediawiki") or text.starts_with("<?xml")
-  var pages = if is_export {
-    text.split_text("<page>")[1..].map(xml => exported_page(xml))
+  var pages = if is_export(text) {
+    // A page that's cut short may lack its newest revision.
+    whole = text.split_text("<page>")[1..].filter(xml => xml.contains("</page>"))
+    whole.map(xml => exported_page(xml))
   } else {
     marked_pages(text, title.trim())
   }

@@ -49,4 +49,5 @@ test "wherever an export is cut, it gives just the pages that are whole" {
   start = xml[..each("<mediawiki".size..=xml.size)]
   whole = ["A", "B"][..pages.count(page => start.contains(page))]
   expect read_pages(start, "") == whole.map(title => Page { title, text: "new" })
+  expect is_cut_short(start) == (start != xml)
 }

@@ -28,6 +28,9 @@ fn add_pages(text: Str, title: Str) {
   added = session.add_articles(pages)
   skipped = if added < pages.size { " Skipped {pages.size - added} already here." } else { "" }
   toasts.show("Added {added.with_noun("article", "articles")}.{skipped}")
+  if importing.is_cut_short(text) {
+    toasts.show("That export is cut short, so some of its articles may be missing.", kind: :error)
+  }
 }
 
 action open_file(file: File) {
