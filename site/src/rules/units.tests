@@ -49,6 +49,8 @@ test "a value that says more than one figure isn't trimmed down to one" {
     `{{convert|5|ft|disp=x| at most}}`,
     `{{convert|5|ft|{{efn|in May}}}}`,
     `{{convert|5|ft|1=20}}`,
+    `{{convert|5|ft|6 in}}`,
+    `{{convert|5|ft|in May}}`,
     `{{convert|5}}`,
     "1234567890123",
     "-",
