@@ -126,3 +126,37 @@ test "a figure that's too large or too small to write in the new unit is refused
   expect convert("999,999,999 km3", :m3) fails Unconvertible.not_a_measure
   expect convert("0.00001 m3", :km3) fails Unconvertible.not_a_measure
 }
+
+table Extra | text: Str    | is_unit: Bool | is_rounding: Bool {
+  empty     | ""           | true          | false
+  known     | "m"          | true          | false
+  several   | "m yd"       | true          | false
+  other     | "ftin"       | true          | false
+  scaled    | "e3m"        | true          | false
+  decimals  | "1"          | false         | true
+  tens      | "-1"         | false         | true
+  inches    | "6 in"       | false         | false
+  remark    | "in May"     | false         | false
+  word      | "estimated"  | false         | false
+  link      | "[[Survey]]" | false         | false
+}
+
+type Extras = List<Extra> where it.size <= 3
+
+test "after its figure, a convert template may only say which units to show and how to round" (
+  extras: Extras,
+) {
+  text = `{{convert|100|ft` + extras.map(extra => "|{extra.text}").join("") + `}}`
+  says_no_more = match extras {
+    [] => true
+    [only] => only.is_unit or only.is_rounding
+    [unit, rounding] => unit.is_unit and rounding.is_rounding
+    else => false
+  }
+
+  if says_no_more {
+    expect convert(text, :m) == "30.5"
+  } else {
+    expect convert(text, :m) fails Unconvertible.not_a_measure
+  }
+}
