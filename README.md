@@ -40,8 +40,8 @@ Where the brief is silent, these were chosen:
 - A value that needs repair still counts as headed for its field, so "about 90 ft" beside 27 m stops
   the article. So does a paired field that's filled in twice with different values.
 - A value that doesn't fit its pairing, such as a range, is listed whole. So is a convert
-  template that shows words or a note beside its figure. Footnotes that follow a converted value
-  stay with it.
+  template that has words or a note beside its figure, or asks for an unusual unit. Footnotes that
+  follow a converted value stay with it.
 - A converted figure has the fewest decimals that are within 1% and convert back to the original.
   A bare number's unit comes from its field's name or from an editor, and is never guessed.
 - A field whose name has a unit that the page can't convert, such as `area_sq_ft` or `temp_f`, is

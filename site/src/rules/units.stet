@@ -85,6 +85,20 @@ fn adds_words(option: Field) -> Bool {
   "{option.name}={option.value}" is "adj=mid" | "adj=pre" | "disp=x" | "disp=preunit"
 }
 
+// The convert template can show these, though the page can't read them.
+const other_codes: List<Text> = [
+  "mm", "cm", "in", "ftin", "nmi", "sqft", "sqyd", "sqnmi", "cuft", "cuyd", "L", "ML", "GL",
+  "USgal", "impgal",
+]
+
+// Whether a part only names the units to show, as "km mi" and "e6acre.ft" do.
+fn names_units(part: Str) -> Bool {
+  part.words().list().all(word => {
+    code = word.trim_prefix("e3").trim_prefix("e6").trim_prefix("e9")
+    read_unit(code) is not none or other_codes.has(code)
+  })
+}
+
 // Reads a convert template that has one figure, and so not a range, or feet and inches.
 fn read_convert_template(source: Str) -> Measure? {
   // A footnote, a comment or another template inside it would have nowhere to go.
@@ -101,10 +115,15 @@ fn read_convert_template(source: Str) -> Measure? {
     parts.push(field.value)
   }
 
-  if not (2 <= parts.size <= 4) { return none }
+  // After the figure and its unit, it may only say which units to show and how to round.
+  says_no_more = match parts {
+    [_, _] => true
+    [_, _, last] => names_units(last) or last.to_int() is not none
+    [_, _, shown, rounding] => names_units(shown) and rounding.to_int() is not none
+    else => false
+  }
 
-  // A fourth part may only say how to round.
-  if parts.size == 4 and parts[3].to_int() is none { return none }
+  if not says_no_more { return none }
   Measure { figure: try read_figure(parts[0]), unit: try read_unit(parts[1]), style: :template }
 }
 
