@@ -117,6 +117,8 @@ tags such as `<nowiki>` and `<math>`. A *plain* name has no markup in it, not ev
   a call is found or the article is stopped. Each call that's found has nothing before its first bar
   but that name and comments. Which spellings mean the same name is only tested.
 - However garbled a call is, each of its values that shows anything is read whole.
+- Those two leave out what follows an opener that's only quoted, as in `<nowiki><!--</nowiki>`.
+  That's only tested.
 - A well-formed call ends at its own braces and is cut at just its own bars, and each plainly named
   value in it is read under that name. For other markup, where those cuts fall is only tested.
 
@@ -135,7 +137,8 @@ tags such as `<nowiki>` and `<math>`. A *plain* name has no markup in it, not ev
   - A split gives each field its part, and apart from spaces and the pattern's own characters, the
     parts have all of the value, in order. Where it cuts is only tested.
   - A join writes the filled-in parts in the pairing's order and inside its pattern, and has the
-    whole of each part and of its footnotes. Finding where the footnotes begin is only tested.
+    whole of each part and of its footnotes. Finding where the footnotes begin, and which parts a
+    template would take for options, is only tested.
 - What a pairing makes of a value is carried, unless its field is filled in twice with different
   values, the kept template lacks its target, or it can't be written. A well-formed value can always
   be written. That ordinary values do convert and split is only tested.
@@ -150,6 +153,7 @@ tags such as `<nowiki>` and `<math>`. A *plain* name has no markup in it, not ev
 - A new call that's made of such values is well formed too, and spells just those values.
 - Each article that uses the retiring template is converted, with its own repairs. The repair list
   has each listed or clashing value and each stopped article, and none with a listed value is Ready.
+- A merge only goes ahead if no name of either template has a bar, a brace, `[` or `<`.
 - No two approved pairings overlap, and approving one keeps all those that it doesn't overlap.
 
 ## What's checked on every conversion
@@ -165,12 +169,13 @@ It's proved that nothing is handed back without passing these checks.
 - The reader, on generated articles whose calls and values are known, including markup that isn't
   well formed and calls that are only quoted. It follows MediaWiki's rules for what infoboxes
   usually hold, but hasn't been compared with MediaWiki itself.
-- That a value with a stray bar, bracket or tag is listed, and that a new call keeps loose comments.
+- That a value with a stray bar, bracket or tag is listed, that one with only comments counts as
+  empty, and that a new call keeps loose comments.
 - Whole merges, against a plain model that has every kind of pairing, repairs by hand, clashes and
   several calls in an article.
 - Conversions between every two units, against exact arithmetic.
 - Where a split cuts, and where splits and joins put footnotes, on generated values.
-- Reading field lists, pastes and exports.
+- Reading field lists, pastes and exports, and keeping an edited article's line endings.
 - That a trial foretells what approving will do, which is tried on generated merges.
 - The proposals, which are guesses, and know only English names.
 - Everything that the page shows, copies, downloads and saves, and that its forms pass on what was

@@ -92,7 +92,9 @@ pub fn add_articles(pages: [Page]) -> Int {
   added
 }
 
-pub fn revise_article(original: Article, page: Page) { change(it => it.revise_article(original, page)) }
+pub fn revise_article(original: Article, page: Page) {
+  change(it => it.revise_article(original, page))
+}
 
 pub fn remove_article(id: Int) { change(it => it.remove_article(id)) }
 

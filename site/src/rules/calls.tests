@@ -33,6 +33,13 @@ test "other templates and calls that are only quoted are left alone" {
   expect read_lakes(text) == Reading { calls: [], tail: text, is_tangled: false }
 }
 
+// The claims take any opener for a real one, and so say nothing of these.
+test "a comment or a tag that opens inside another hides no call, and no value" {
+  quoted = each("<!-- <ref> -->", "<nowiki><!--</nowiki>")
+  reading = read_lakes("{quoted}\{\{Lakebox|a={quoted}1}}</ref>")
+  expect reading.calls.map(call => spell(call.fields)) == [["a={quoted}1"]]
+}
+
 test "a call inside another template is found" {
   reading = read_lakes(`{{Park|module={{Lakebox|a=1}}}}`)
   expect reading.calls.map(call => call.source) == [`{{Lakebox|a=1}}`] and not reading.is_tangled
