@@ -23,6 +23,28 @@ If another tab changes an article while it's being edited, both versions are kep
 
 It's written in Stet, whose pages are experimental.
 
+## Open questions for the owner
+
+In each of these, the page can call an article Ready when an editor might not agree.
+
+1. **Should "Approve with no losses" take splits, joins and conversions?** It does, unseen. A trial
+   can't tell that "Slovenia, Bled" is backward, that `6 × 5 mi` leaves a length with no unit, or
+   that a name such as `density_km2` or `depth_chains` misleads. It could take only plain carries.
+2. **Should a join into a template skip an empty part?** It does unless "Every part has to be filled
+   in" is ticked, which a new form leaves off. That suits a list, but a lone longitude becomes
+   `{{coord|14}}`, a latitude. It could always need every part.
+3. **Should a split cut `46,14`, `46.14` or a bare web address?** It does, if its separator is
+   there. Listing them would also list `46,14` where that's a pair of coordinates.
+4. **Should `|see page?id=` be listed?** It's an empty field, as on the wiki, so its words leave the
+   wikitext unlisted. Any empty field that the retiring template lacks could be listed instead.
+5. **Should a call that the page doesn't convert stop its article?** One inside `<ref>`, `<poem>` or
+   `<includeonly>` is left as it is, and so are `{{msg:Lake}}`, `{{Lake#x}}` and a name with an
+   entity or a tag in it. They'd break when the retiring template is deleted.
+6. **Is this for a wiki with other markup?** A bar cuts a value inside `-{…}-`, `<noinclude>` or an
+   extension tag that Wikipedia lacks, and the first half can be carried with that left open.
+7. **Will a bot save by the JSON's titles?** They may be guessed from bold words or a file's name,
+   or numbered as in "Bled (2)", and so name another page. Such titles could be marked.
+
 ## The rules that it keeps
 
 **No filled-in value disappears silently.** It's carried over, dropped because an editor said so, or
