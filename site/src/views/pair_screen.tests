@@ -1,5 +1,5 @@
 import test_tabs { css, open_tab }
-import ../helpers { own_merge, tally }
+import ../helpers { own_merge, paste_articles, tally }
 
 with test_tabs
 
@@ -121,4 +121,28 @@ test "with many articles a line becomes a bar, and its trial has pages" {
   expect tab.texts(css(".trials .marked"))[..2] == ["L29", "L2"]
   tab.click("Next page")
   expect tab.texts(css(".trials .marked")) == ["L26", "L27", "L28"]
+}
+
+test "approving in bulk leaves a split, a conversion and a join to be read" {
+  tab = own_merge(
+    "name, location, depth_ft, lat, long",
+    "name, region, country, depth_m, coordinates",
+    `{{Old|name=A|location=Slovenia, Bled|depth_ft=100|lat=46.36|long=14.09}}`,
+  )
+  paste_articles(
+    tab,
+    `{{New|name=K|region=Cumbria|country=England|depth_m=9|coordinates={{coord|54.1|-2.9}}}}`,
+  )
+  tab.click("Pair")
+  tab.click("Approve 1 with no losses")
+  for line in [
+    "name, approved",
+    "location, proposed",
+    "depth_ft, proposed",
+    "lat and long, proposed",
+  ] {
+    expect tab.is_visible(line)
+  }
+
+  expect tally(tab) == "1 0 0 0 4"
 }
