@@ -38,6 +38,9 @@ pub data Line { row: Row, trials: List<Trial> }
 // The proposals that some article tries out and none suffers from. Those that share a target are
 // left out, since they haven't been tried against each other.
 pub fn harmless(lines: [Line]) -> List<Pairing> {
+  // What's approved unread never changes a value.
+  claim every pairing in result { pairing is :carry(_, _) }
+
   open = lines.filter(line => line.row.stage == :proposed)
   targets = open.flat_map(line => line.row.pairing.targets())
   open
