@@ -9,7 +9,9 @@ browser, and opens on an example about lakes, whose figures are only illustrativ
    Articles that already use the kept template show what its values look like.
 2. **Pair.** The board has a line for each pairing and a column for each article. A pairing carries
    a value over, converts its unit, splits it or joins it with others. Approve it, change it, drop
-   the field or leave it for repair. Nothing takes effect until it's approved.
+   the field or leave it for repair. Nothing takes effect until it's approved. "Approve with no
+   losses" takes only plain carries that some article tries, that lose nothing, and whose kept field
+   no other proposal wants.
 3. **Repair** what doesn't fit, by placing or dropping each value, or copy the list for a talk page.
 4. **Collect** each new call or whole article, or download them all as JSON.
 
@@ -27,9 +29,6 @@ It's written in Stet, whose pages are experimental.
 
 In each of these, the page can call an article Ready when an editor might not agree.
 
-1. **Should "Approve with no losses" take splits, joins and conversions?** It does, unseen. A trial
-   can't tell that "Slovenia, Bled" is backward, that `6 × 5 mi` leaves a length with no unit, or
-   that a name such as `density_km2` or `depth_chains` misleads. It could take only plain carries.
 2. **Should a join into a template skip an empty part?** It does unless "Every part has to be filled
    in" is ticked, which a new form leaves off. That suits a list, but a lone longitude becomes
    `{{coord|14}}`, a latitude. It could always need every part.
@@ -177,6 +176,7 @@ tags such as `<nowiki>` and `<math>`. A *plain* name has no markup in it, not ev
   has each listed or clashing value and each stopped article, and none with a listed value is Ready.
 - A merge only goes ahead if no name of either template has a bar, a brace, `[` or `<`.
 - No two approved pairings overlap, and approving one keeps all those that it doesn't overlap.
+- "Approve with no losses" picks nothing but plain carries. Which ones it picks is only tested.
 
 ## What's checked on every conversion
 

@@ -35,8 +35,8 @@ pub fn rows(fields: [Text], proposed: [Proposal], plan: Plan) -> List<Row> {
 
 pub data Line { row: Row, trials: List<Trial> }
 
-// The proposals that some article tries out and none suffers from. Those that share a target are
-// left out, since they haven't been tried against each other.
+// The plain carries that some article tries out and none suffers from. Those that share a target
+// with any other proposal are left out, since they haven't been tried against each other.
 pub fn harmless(lines: [Line]) -> List<Pairing> {
   // What's approved unread never changes a value.
   claim every pairing in result { pairing is :carry(_, _) }
@@ -46,7 +46,7 @@ pub fn harmless(lines: [Line]) -> List<Pairing> {
   open
     .filter(line => trials.is_lossless(line.trials) and line.trials.any(it => it.verdict == :kept))
     .map(line => line.row.pairing)
-    .filter(pairing => pairing.targets().all(target => targets.count(it => it == target) == 1))
+    .filter(pairing => pairing is :carry(_, target) and targets.count(it => it == target) == 1)
 }
 
 test "the agenda keeps a field whose proposed partner was decided alone" {
