@@ -394,3 +394,14 @@ test "a split only takes off an opener and a closer that are around all of the p
   fate = split("{open}x {apart} z{close}", pattern)
   expect fate is :listed(_, _) or fate.headed().any(write => not calls.is_writable(write.value))
 }
+
+test "a part that's missing from a join into a template leaves its place empty" {
+  pairing = Pairing.join(["d", "m", "s", "ns"], "to", coord, false)
+  (d, m, ns) = (
+    Field { name: "d", value: "54" },
+    Field { name: "m", value: "3" },
+    Field { name: "ns", value: "N" },
+  )
+  expect written(pairing.fate_of("3", [d, m, ns])) == [`to={{coord|54|3||N}}`]
+  expect written(pairing.fate_of("3", [m])) == [`to={{coord||3||}}`]
+}

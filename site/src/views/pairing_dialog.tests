@@ -61,3 +61,24 @@ test "a form that's abandoned changes nothing, and starts afresh" {
   tab.click("Pair it…")
   expect tab.is_disabled("Approve this pairing")
 }
+
+test "a new join needs every part, and without that each keeps its place in a template" {
+  set_time_limit(120s)
+  tab = open_form("d, m, s, ns", "at", `{{Old|d=54|m=3|ns=N}} {{Old|m=3|s=<!-- no -->}} {{Old|d=}}`)
+  tab.click("Join")
+  for name in ["m", "s", "ns"] { pick(tab, "Retiring fields", name) }
+
+  tab.type("Kept field", "at")
+  tab.type("Before the parts", `{{coord|`)
+  tab.type("Between them", "|")
+  tab.type("After them", `}}`)
+  expect tab.is_checked("Every part has to be filled in")
+  expect tried(tab) == ["d = 54", "m = 3", "ns = N", "m = 3"]
+  expect tab.texts(css("dialog .problem"))
+    == ["It can't be joined without s.", "It can't be joined without d."]
+  tab.click("Every part has to be filled in")
+  tab.click("Approve this pairing")
+  tab.click("Collect")
+  tab.click("Copy the article")
+  expect tab.copied() == `{{New|at={{coord|54|3||N}}}} {{New|at={{coord||3||}}}} {{New}}`
+}
