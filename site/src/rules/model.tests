@@ -89,7 +89,10 @@ fn heading(headed: List<(Target, Text)>, fits: Bool) -> Course {
 }
 
 fn joined(parts: [Value], is_template: Bool) -> Text {
-  if not is_template { return parts.map(part => part.text()).join(", ") }
+  if not is_template {
+    return parts.filter(it => it != :empty).map(it => it.text()).join(", ")
+  }
+
   bodies = parts.map(part => "{part.body}").join("|")
   `{{coord|` + bodies + `}}` + parts.map(part => "{part.footnote}").join("")
 }
@@ -116,9 +119,12 @@ fn ModelCall.result_of(self, filled: Filled, decisions: [Decision]) -> Course {
     :split if value.left is some(left) =>
       heading([(:y, "{left}"), (decision.target, value.right + value.footnote)], true)
     :join(is_template, needs_all) => {
-      parts =
-        decision.sources().filter_map(source => open.first_where(it => it.source == source)?.value)
-      heading([(decision.target, joined(parts, is_template))], parts.size == 2 or not needs_all)
+      parts = decision.sources()
+        .map(source => open.first_where(it => it.source == source)?.value else :empty)
+      heading(
+        [(decision.target, joined(parts, is_template))],
+        not (needs_all and parts.has(:empty)),
+      )
     }
     else => whole
   }

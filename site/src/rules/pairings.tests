@@ -405,3 +405,58 @@ test "a part that's missing from a join into a template leaves its place empty" 
   expect written(pairing.fate_of("3", [d, m, ns])) == [`to={{coord|54|3||N}}`]
   expect written(pairing.fate_of("3", [m])) == [`to={{coord||3||}}`]
 }
+
+// `seen` is what a template should find in the part's place. No tag may reach from one to the next.
+table Filling | value: Str?     | seen: Str    | is_broken: Bool {
+  missing     | none            | ""           | false
+  word        | "w"             | "w"          | false
+  cited       | "c<ref>x</ref>" | "c"          | false
+  footnote    | "<ref name=y/>" | ""           | false
+  equals      | "a=b"           | "a=b"        | false
+  opens       | "o<nowiki>"     | ""           | true
+  closes      | "z</nowiki>"    | "z</nowiki>" | false
+}
+
+type Fillings = List<Filling> where 2 <= it.size <= 5
+
+fn join_fillings(fillings: [Filling], pattern: Pattern, needs_all: Bool) -> Fate {
+  sources = List.filled_by(fillings.size, i => "{i}")
+  fields = List
+    .filled_by(fillings.size, i => i)
+    .filter_map(i => Field { name: "{i}", value: try fillings[i].value })
+  Pairing.join(sources, "to", pattern, needs_all).fate_of(fields.first()?.value else "", fields)
+}
+
+test "a template finds each joined part in its own place, whichever others are missing" (
+  fillings: Fillings,
+  is_first_named: Bool,
+  needs_all: Bool,
+) {
+  pattern = Pattern { ..coord, before: if is_first_named { `{{t|0=` } else { `{{t|` } }
+  fate = join_fillings(fillings, pattern, needs_all)
+  first = if is_first_named { 0 } else { 1 }
+  is_sound = not fillings.any(it => it.is_broken) and not fillings[1 - first..].has(:equals)
+  is_whole = fillings.all(it => not it.seen.is_empty())
+  expect (fate is :carried(_)) == (is_sound and (is_whole or not needs_all))
+
+  // What's listed is offered for placing by hand, so it has to be right too.
+  if not is_sound { return }
+  call = nesting.cut_footnotes(fate.headed()[0].value).0
+  expect calls.all_fields(call)
+    == List.filled_by(fillings.size, i => Field { name: "{first + i}", value: fillings[i].seen })
+}
+
+test "a join only skips a missing part if it writes no template" (frame: Frame, filled: [Bool; 3]) {
+  pattern = Pattern { before: frame.before, between: frame.between, after: frame.after }
+  fillings = filled.map(it => if it { Filling.word } else { Filling.missing })
+  parts = fillings.filter(it => frame.is_template or it == :word).map(it => it.seen)
+  expect written(join_fillings(fillings, pattern, false))
+    == ["to={frame.before}{parts.join(frame.between)}{frame.after}"]
+}
+
+test "a missing part at either end leaves no space there, which a call couldn't hold" {
+  (flag, small) =
+    (Pattern { before: `{{flag|`, between: `}} ` }, Pattern { between: ` {{small|`, after: `}}` })
+  expect written(join_fillings([:word, :missing], flag, false)) == [`to={{flag|w}}`]
+  expect written(join_fillings([:missing, :word], small, false)) == [`to={{small|w}}`]
+}
