@@ -29,9 +29,6 @@ It's written in Stet, whose pages are experimental.
 
 In each of these, the page can call an article Ready when an editor might not agree.
 
-2. **Should a join into a template skip an empty part?** It does unless "Every part has to be filled
-   in" is ticked, which a new form leaves off. That suits a list, but a lone longitude becomes
-   `{{coord|14}}`, a latitude. It could always need every part.
 3. **Should a split cut `46,14`, `46.14` or a bare web address?** It does, if its separator is
    there. Listing them would also list `46,14` where that's a pair of coordinates.
 4. **Should `|see page?id=` be listed?** It's an empty field, as on the wiki, so its words leave the
@@ -112,6 +109,12 @@ value.** A footnote is a `<ref>` tag, and not a template such as `{{efn}}`.
   nothing but a footnote then counts as not filled in.
 - Other joins keep each footnote beside its part.
 
+**In a join into a template, no part ever lands in another part's place.** One that's missing or
+empty is written as nothing, as in `{{coord|54|3||N}}`, and a space that this leaves at either end of
+the value goes. The join is listed if a part leaves a tag open, which could hide the bar after it.
+Other joins skip empty parts. Either kind is listed for a missing part if "Every part has to be
+filled in" is ticked, as it is on a new join's form.
+
 **A part is never mistaken for a template's option, nor an option for a part.** A template takes
 all before an equals sign for a name. So a join is listed if it would write a part such as
 `[https://a.example/?id=5 Map]` into an unnamed place in one, and `{{coord|46|display=title}}`
@@ -158,8 +161,9 @@ tags such as `<nowiki>` and `<math>`. A *plain* name has no markup in it, not ev
   - A split gives each field its part, and apart from spaces and the pattern's own characters, the
     parts have all of the value, in order. Where it cuts is only tested.
   - A join writes the filled-in parts in the pairing's order and inside its pattern, and has the
-    whole of each part and of its footnotes. Finding where the footnotes begin, and which parts a
-    template would take for options, is only tested.
+    whole of each part and of its footnotes, apart from spaces at their ends. In a template, it
+    writes a place for every part. Telling that a pattern is a template, finding where the footnotes
+    begin, and that the template then reads each part in its place, are only tested.
 - What a pairing makes of a value is carried, unless its field is filled in twice with different
   values, the kept template lacks its target, or it can't be written. A well-formed value can always
   be written. That ordinary values do convert and split is only tested.

@@ -21,7 +21,7 @@ pub data Draft {
   targets: List<Text>,
   conversion: Conversion,
   pattern: Pattern = Pattern { between: ", " },
-  needs_all: Bool = false,
+  needs_all: Bool = true,
 }
 
 pub fn Draft.new(field: Str, pairing: Pairing) -> Draft {

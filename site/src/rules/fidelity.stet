@@ -33,9 +33,12 @@ pub spec fn is_split(value: Str, count: Int, pattern: Pattern, fate: Fate) -> Bo
   }
 }
 
+spec fn writes_template(pattern: Pattern) -> Bool {
+  nesting.leaves_template_open(pattern.before) or nesting.leaves_template_open(pattern.between)
+}
+
 spec fn moves_footnotes(part: Str, pattern: Pattern) -> Bool {
-  (nesting.leaves_template_open(pattern.before) or nesting.leaves_template_open(pattern.between))
-    and calls.is_filled_in(nesting.cut_footnotes(part).1)
+  writes_template(pattern) and calls.is_filled_in(nesting.cut_footnotes(part).1)
 }
 
 // What a join writes of a part inside its pattern.
@@ -48,15 +51,24 @@ pub spec fn outside(part: Str, pattern: Pattern) -> [u8] {
   if moves_footnotes(part, pattern) { nesting.cut_footnotes(part).1.bytes } else { [] }
 }
 
-pub spec fn parts_to_join(fields: [Field], sources: [Text]) -> [Field] {
-  sources.filter_map(source => fields.first_where(field => field.name == source))
+// In a template, each source has a part in its own place, which is empty if it isn't filled in.
+pub spec fn parts_to_join(fields: [Field], sources: [Text], pattern: Pattern) -> [Field] {
+  if writes_template(pattern) {
+    sources.map(source => fields.first_where(field => field.name == source) else Field { name: source, value: "" })
+  } else {
+    sources.filter_map(source => fields.first_where(field => field.name == source))
+  }
 }
 
-pub spec fn has_no_options(parts: [Field], pattern: Pattern) -> Bool {
-  every i, part in parts { not pattern.makes_option_of(i, part.value) }
+// No part would be taken for a template's option, or reach into the next part's place.
+pub spec fn are_read_in_place(parts: [Field], pattern: Pattern) -> Bool {
+  every i, part in parts {
+    not pattern.makes_option_of(i, part.value)
+      and (not writes_template(pattern) or part.value.is_empty() or calls.is_writable(part.value))
+  }
 }
 
-// The parts that are filled in are written in the pairing's order, and inside its pattern.
+// The parts are written in the pairing's order, and inside its pattern.
 pub spec fn is_joined(
   fields: [Field],
   sources: [Text],
@@ -64,16 +76,17 @@ pub spec fn is_joined(
   needs_all: Bool,
   fate: Fate,
 ) -> Bool {
-  parts = parts_to_join(fields, sources)
+  parts = parts_to_join(fields, sources, pattern)
   inner = parts.map(part => inside(part.value, pattern)).join(pattern.between)
   outer = parts.flat_map(part => outside(part.value, pattern))
   is_complete = every source in sources {
     any part in parts { part.name == source and inside(part.value, pattern).size > 0 }
   }
 
+  whole = pattern.before.bytes + inner + pattern.after.bytes + outer
   fate.headed() is [write]
-    and write.value.bytes == pattern.before.bytes + inner + pattern.after.bytes + outer
-    and (fate is :carried(_)) == ((is_complete or not needs_all) and has_no_options(parts, pattern))
+    and write.value.bytes == (if writes_template(pattern) { whole.trim() } else { whole })
+    and (fate is :carried(_)) == ((is_complete or not needs_all) and are_read_in_place(parts, pattern))
 }
 
 // Whether this is exactly what the pairing makes of the value. `fields` are all of the call's.
@@ -106,8 +119,8 @@ pub spec fn keeps_words(pairing: Pairing, value: Str, writes: [Field]) -> Bool {
     :split(_, _, pattern) =>
       gist(writes.flat_map(write => write.value.bytes), pattern) == gist(value, pattern)
     :join(_, _, _, _) => writes is [write]
-      and write.value.bytes.contains(body)
-      and write.value.bytes.contains(footnotes)
+      and write.value.bytes.contains(body.trim())
+      and write.value.bytes.contains(footnotes.trim())
     :drop(_) | :by_hand(_) => false
   }
 }

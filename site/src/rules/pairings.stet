@@ -148,9 +148,9 @@ fn join_values(
 
   is_template =
     nesting.leaves_template_open(pattern.before) or nesting.leaves_template_open(pattern.between)
-  var parts = List<Field>(), footnotes = "", misread: Text? = none
+  var parts = List<Field>(), footnotes = "", misread: Reason? = none
   for i, source in sources {
-    spec done = fidelity.parts_to_join(fields, sources[..i])
+    spec done = fidelity.parts_to_join(fields, sources[..i], pattern)
 
     invariant parts.size == done.size
     invariant every k, part in parts {
@@ -158,10 +158,21 @@ fn join_values(
     }
 
     invariant footnotes.bytes == done.flat_map(part => fidelity.outside(part.value, pattern))
-    invariant (misread is none) == fidelity.has_no_options(done, pattern)
+    invariant (misread is none) == fidelity.are_read_in_place(done, pattern)
 
-    field = fields.first_where(it => it.name == source) else continue
-    if pattern.makes_option_of(parts.size, field.value) { misread = source }
+    // A template knows its parts by their places, so a missing one can't be skipped.
+    field = fields.first_where(it => it.name == source) else {
+      if is_template { parts.push(Field { name: source, value: "" }) }
+      continue
+    }
+
+    if pattern.makes_option_of(parts.size, field.value) { misread = :equals_sign(source) }
+
+    // A tag that's left open could be closed by a later part, and hide the bars between them.
+    if is_template and not field.value.is_empty() and not calls.is_writable(field.value) {
+      misread = :unwritable
+    }
+
     (body, tail) = nesting.cut_footnotes(field.value)
 
     // A template would take a footnote for part of its figure, but it doesn't see a comment.
@@ -170,14 +181,16 @@ fn join_values(
     if moves { footnotes.add(tail) }
   }
 
+  // An empty part at either end may leave a space there, which a field can't hold.
   whole = pattern.before + parts.map(part => part.value).join(pattern.between) + pattern.after
-  joined: List<Field> = [Field { name: target, value: whole + footnotes }]
+  value: Text = if is_template { (whole + footnotes).trim() } else { whole }
+  joined: List<Field> = [Field { name: target, value }]
   missing = sources.first_where(source => {
     not parts.any(part => part.name == source and not part.value.is_empty())
   })
 
   if needs_all and missing is some(source) { return :listed(:missing_part(source), joined) }
-  if misread is some(source) { return :listed(:equals_sign(source), joined) }
+  if misread is some(reason) { return :listed(reason, joined) }
   :carried(joined)
 }
 

@@ -80,5 +80,6 @@ test "a new join needs every part, and without that each keeps its place in a te
   tab.click("Approve this pairing")
   tab.click("Collect")
   tab.click("Copy the article")
-  expect tab.copied() == `{{New|at={{coord|54|3||N}}}} {{New|at={{coord||3||}}}} {{New}}`
+  expect tab.copied()
+    == `{{New|at={{coord|54|3||N}}}} {{New<!-- s: no -->|at={{coord||3||}}}} {{New}}`
 }

@@ -41,11 +41,11 @@ proof fn join_keeps_words(
   require is_joined(fields, sources, pattern, needs_all, :carried(writes))
   require sources.has(field.name), fields.has(field)
   require every other in fields { other.name != field.name or other.value == field.value }
-  claim writes[0].value.bytes.contains(nesting.cut_footnotes(field.value).0)
-  claim writes[0].value.bytes.contains(nesting.cut_footnotes(field.value).1)
+  claim writes[0].value.bytes.contains(nesting.cut_footnotes(field.value).0.trim())
+  claim writes[0].value.bytes.contains(nesting.cut_footnotes(field.value).1.trim())
 
   (body, footnotes) = nesting.cut_footnotes(field.value)
-  parts = parts_to_join(fields, sources)
+  parts = parts_to_join(fields, sources, pattern)
   at = parts.find(field) else return
   insides = parts.map(part => inside(part.value, pattern))
   contains_itself(footnotes)
@@ -55,6 +55,36 @@ proof fn join_keeps_words(
   if moves_footnotes(field.value, pattern) {
     prove parts == parts[..at] + [field] + parts[at + 1..]
   }
+
+  outer = parts.flat_map(part => outside(part.value, pattern))
+  whole = pattern.before.bytes + insides.join(pattern.between) + pattern.after.bytes + outer
+  trimming_keeps_inside(whole, body)
+  trimming_keeps_inside(whole, footnotes)
+}
+
+spec fn leading_spaces(text: [u8]) -> Int {
+  claim appears_at(text, text.trim(), result)
+  claim every at, c in text { c.is_space() or result <= at < result + text.trim().size }
+
+  text.find_where(c => not c.is_space()) else text.size
+}
+
+// A trimmed part starts and ends with something that trimming the whole text won't take.
+proof fn trimming_keeps_inside(text: [u8], part: [u8]) {
+  require text.contains(part)
+  claim text.contains(part.trim()) and text.trim().contains(part.trim())
+
+  core = part.trim()
+  if core.is_empty() {
+    prove appears_at(text, core, 0) and appears_at(text.trim(), core, 0)
+    return
+  }
+
+  start = text.find_bytes(part) else return
+  at = start + leading_spaces(part)
+  prove appears_at(text, core, at)
+  prove text[at] == core[0] and text[at + core.size - 1] == core[core.size - 1]
+  prove appears_at(text.trim(), core, at - leading_spaces(text))
 }
 
 proof fn contains_itself(text: [u8]) { claim text.contains(text) }
