@@ -460,3 +460,21 @@ test "a missing part at either end leaves no space there, which a call couldn't 
   expect written(join_fillings([:word, :missing], flag, false)) == [`to={{flag|w}}`]
   expect written(join_fillings([:missing, :word], small, false)) == [`to={{small|w}}`]
 }
+
+test "a footnote template stays with its fact in a split" {
+  expect written(split(`Bled,<ref>A</ref>{{rp|4}} Slovenia{{Efn|x, y}}`, commas))
+    == [`a=Bled<ref>A</ref>{{rp|4}}`, `b=Slovenia{{Efn|x, y}}`]
+  expect written(split(`Bled,{{flag|Slovenia}}`, commas)) == ["a=Bled", `b={{flag|Slovenia}}`]
+}
+
+test "a footnote template comes after a joined template" {
+  expect written(join([`46.36{{sfn|A|1}}`, `14.09{{citation needed|date=May 2020}}`], coord))
+    == [`to={{coord|46.36|14.09}}{{sfn|A|1}}{{citation needed|date=May 2020}}`]
+}
+
+const to_meters = Pairing.convert("ft", "m", Conversion { from: :ft, to: :m, style: :number })
+
+test "a footnote template follows a converted figure" {
+  expect written(to_meters.fate_of(`100{{sfn|A|1}}`, [])) == [`m=30.5{{sfn|A|1}}`]
+  expect to_meters.fate_of(`100{{sfnx|A|1}}`, []) is :listed(:unconvertible(:not_a_measure), _)
+}
