@@ -18,6 +18,7 @@ table Value | body: Str                   | footnote: Str    | meters: Str? | le
   hundred   | "100"                       | ""               | "30.5"       | none                     | ""
   halved    | "30.5"                      | ""               | "9.3"        | none                     | ""
   cited     | "100"                       | "<ref>r|s</ref>" | "30.5"       | none                     | ""
+  noted     | "100"                       | `{{sfn|r|p=1}}`  | "30.5"       | none                     | ""
   own_unit  | "30.5 m"                    | ""               | "30.5"       | none                     | ""
   pair      | "100, 30.5"                 | ""               | none         | "100"                    | "30.5"
   linked    | "[[A|a, b]],<ref>q</ref> é" | "<ref name=r/>"  | none         | "[[A|a, b]]<ref>q</ref>" | "é"

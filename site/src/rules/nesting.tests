@@ -35,3 +35,8 @@ expect cut_footnotes("voilà") == ("voilà", "")
 test "splitting loses nothing" (text: Text, separator: Text) {
   expect split(text, separator).join(separator) == text
 }
+
+test "a footnote template that's never closed, or is a parameter, isn't a footnote" {
+  value = each(`9{{sfn|a`, `9{{{r}}}`, `9{{{r|a}}}`)
+  expect cut_footnotes(value).1 == "" and leading_footnotes_end(value[1..]) == 0
+}

@@ -200,7 +200,7 @@ test "a footnote that directly follows a separator goes with the part before it"
     == ["a=[[Cumbria]]<ref>Survey</ref>", "b=England<ref name=b/>"]
 }
 
-type Footnote = full | reused | commented
+type Footnote = full | reused | commented | short | explained
 type Footnotes = List<Footnote> where it.size <= 3
 
 // Each has its own label, so one that's lost, repeated or out of order shows.
@@ -209,6 +209,8 @@ fn cite(footnotes: [Footnote], label: Str) -> Text {
     :full => "<ref>Survey {label}{i}, pp. 1; 2 (a/b and c</ref>"
     :reused => "<REF name={label}{i} />"
     :commented => "<!-- check, please --><ref>\{\{cite|{label}{i}}}</ref>"
+    :short => "\{\{sfn|{label}{i}|p=1, 2}}"
+    :explained => "\{\{Efn|See {label}{i}; [[a|b]]<ref>c, d</ref>\{\{rp|4}}}}"
   })
 
   texts.join("")
@@ -477,4 +479,40 @@ const to_meters = Pairing.convert("ft", "m", Conversion { from: :ft, to: :m, sty
 test "a footnote template follows a converted figure" {
   expect written(to_meters.fate_of(`100{{sfn|A|1}}`, [])) == [`m=30.5{{sfn|A|1}}`]
   expect to_meters.fate_of(`100{{sfnx|A|1}}`, []) is :listed(:unconvertible(:not_a_measure), _)
+}
+
+// Tries a call wherever a footnote is treated differently from part of a fact.
+fn expect_footnote(call: Str, is_footnote: Bool) {
+  expect written(split("A,{call} B", commas))
+    == if is_footnote { ["a=A{call}", "b=B"] } else { ["a=A", "b={call} B"] }
+  expect written(split("\{\{coord|1|2}}{call}", coord))
+    == if is_footnote { ["a=1", "b=2{call}"] } else { [] }
+  expect written(join(["1{call}", "2"], coord))
+    == if is_footnote { ["to=\{\{coord|1|2}}{call}"] } else { ["to=\{\{coord|1{call}|2}}"] }
+  expect written(join(["A{call}", "B"], commas)) == ["to=A{call}, B"]
+  expect (join([call, "2"], coord) is :listed(:missing_part("0"), _)) == is_footnote
+  expect written(to_meters.fate_of("100{call}", []))
+    == if is_footnote { ["m=30.5{call}"] } else { [] }
+}
+
+test "each footnote template is one under any spelling of its name, and no other template is" {
+  name = each("sfn", "sfnp", "efn", "refn", "r", "rp", "cn", "citation needed")
+  capital = name[..1].upper_ascii() + name[1..]
+  rest = each("", "|A, B|p=1")
+  for spelling in [
+    "{name}", capital, " {name}\n", "{name.replace(" ", "_")}_", name.replace(" ", " \u{a0}"),
+    "Template:{name}", ":template : {capital}", "<!-- a|b -->{name}\u{200e}",
+  ] {
+    expect_footnote(`{{` + spelling + rest + `}}`, true)
+  }
+
+  for spelling in [
+    "{name}x", "x{name}", "{name}/doc", ":{name}", "User:{name}", "msg:{name}", "nowrap|{name}",
+    name + `{{x}}`, "{name[..name.size - 1]}X",
+  ] {
+    expect_footnote(`{{` + spelling + rest + `}}`, false)
+  }
+
+  expect_footnote(`{{` + name.upper_ascii() + rest + `}}`, name == "r")
+  expect_footnote("[[{name}{rest}]]", false)
 }
