@@ -99,8 +99,10 @@ such as 1,200, in different fields.**
 - What a pairing has before and after its parts can't be one end of something in a part. So `(A, B)`
   splits inside parentheses, and `(A), (B)` is listed.
 
-**Every footnote of a split or joined value is in the new call exactly once, or is listed with its
-value.** A footnote is a `<ref>` tag, and not a template such as `{{efn}}`.
+**Every footnote of a split, joined or converted value is in the new call exactly once, or is listed
+with its value.** A footnote is a `<ref>` tag, or a call of `sfn`, `sfnp`, `efn`, `refn`, `r`, `rp`,
+`cn` or `citation needed` under any spelling of that name, such as `{{Citation_needed}}`. No other
+template is one, not even a redirect such as `{{fact}}`.
 
 - Footnotes that directly follow a separator, with no space between, go at the end of the part
   before it. Those that follow the whole value stay with its last part.
@@ -200,7 +202,8 @@ It's proved that nothing is handed back without passing these checks.
 - Whole merges, against a plain model that has every kind of pairing, repairs by hand, clashes and
   several calls in an article.
 - Conversions between every two units, against exact arithmetic.
-- Where a split cuts, and where splits and joins put footnotes, on generated values.
+- Where a split cuts, what counts as a footnote, and that each is written just once and in the right
+  place, on generated values.
 - Reading field lists, pastes and exports, and keeping an edited article's line endings.
 - That a trial foretells what approving will do, which is tried on generated merges.
 - The proposals, which are guesses, and know only English names.

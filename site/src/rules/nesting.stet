@@ -1,5 +1,6 @@
 // How wikitext nests. A bar or a comma that's inside a link, a template, a comment or a footnote
 // belongs to that, and not to the text around it.
+import ./calls
 import ./markup
 import ./scanning
 
@@ -200,6 +201,16 @@ pub fn take_comments(text: Str) -> (Text, List<Text>) {
   (rest, comments)
 }
 
+// These are written as `calls.name_key` gives them.
+const footnote_templates: List<Text> = ["sfn", "sfnp", "efn", "refn", "r", "rp", "cn", "citation needed"]
+
+// Returns the end of the <ref> tag or the call of a footnote template that starts here, if one does.
+fn footnote_end(text: Str, at: Int) -> Int? {
+  if text[at] != '{' { return tag_end(text, at, "ref") }
+  end = try group_end(text, at)
+  if footnote_templates.has(calls.name_key(calls.name_of(text[at..end]))) { end } else { none }
+}
+
 // Separates a value from the footnotes and comments that follow it.
 pub fn cut_footnotes(value: Str) -> (Text, Text) {
   claim result.0 + result.1 == value
@@ -210,7 +221,7 @@ pub fn cut_footnotes(value: Str) -> (Text, Text) {
   while at < value.size {
     invariant body_end == at or (value.is_boundary(body_end) and value.is_boundary(at))
 
-    if (comment_end(value, at) else tag_end(value, at, "ref")) is some(end) {
+    if (comment_end(value, at) else footnote_end(value, at)) is some(end) {
       at = end
     } else if value[at].is_space() {
       at += 1
@@ -230,7 +241,7 @@ pub fn leading_footnotes_end(text: Str) -> Int {
 
   var footnotes_end = 0, at = 0
   while at < text.size {
-    if tag_end(text, at, "ref") is some(end) {
+    if footnote_end(text, at) is some(end) {
       at = end
       footnotes_end = end
     } else {

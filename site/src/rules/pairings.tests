@@ -1,3 +1,5 @@
+import ./ledger
+
 const commas = Pattern { between: ", " }
 const coord = Pattern { before: `{{coord|`, between: "|", after: `}}` }
 
@@ -485,7 +487,8 @@ test "a footnote template follows a converted figure" {
 fn expect_footnote(call: Str, is_footnote: Bool) {
   expect written(split("A,{call} B", commas))
     == if is_footnote { ["a=A{call}", "b=B"] } else { ["a=A", "b={call} B"] }
-  expect written(split("\{\{coord|1|2}}{call}", coord))
+  whole = Field { name: "from", value: "\{\{coord|1|2}}{call}" }
+  expect written(ledger.paired_fate(whole, [], :split("from", ["a", "b"], coord), ["a", "b"]))
     == if is_footnote { ["a=1", "b=2{call}"] } else { [] }
   expect written(join(["1{call}", "2"], coord))
     == if is_footnote { ["to=\{\{coord|1|2}}{call}"] } else { ["to=\{\{coord|1{call}|2}}"] }
