@@ -519,3 +519,9 @@ test "each footnote template is one under any spelling of its name, and no other
   expect_footnote(`{{` + name.upper_ascii() + rest + `}}`, name == "r")
   expect_footnote("[[{name}{rest}]]", false)
 }
+
+test "a split doesn't cut a bare web address" {
+  address = "https://maps.example/?q=46,14"
+  expect split(address, commas) == :listed(:wrong_parts(2), headed_for(["a", "b"], address))
+  expect written(split("Bled {address}, Slovenia", commas)) == ["a=Bled {address}", "b=Slovenia"]
+}
