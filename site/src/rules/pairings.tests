@@ -525,3 +525,63 @@ test "a split doesn't cut a bare web address" {
   expect split(address, commas) == :listed(:wrong_parts(2), headed_for(["a", "b"], address))
   expect written(split("Bled {address}, Slovenia", commas)) == ["a=Bled {address}", "b=Slovenia"]
 }
+
+table Crumb   | text: Str {
+  word        | "é4"
+  comma       | ","
+  point       | "."
+  semicolon   | ";"
+  slash       | "/"
+  query       | "?q=46&r"
+  parentheses | "_(lake)"
+  archived    | "/http://b"
+}
+
+// What follows an address, and isn't part of it.
+table Stop   | text: Str {
+  space      | " x"
+  line       | "\nx"
+  wide_space | "\u{a0}x"
+  link       | "[[x]]"
+  bracket    | "]"
+  template   | `{{x}}`
+  brace      | `}`
+  tag        | "<b>x</b>"
+  footnote   | "<ref>x</ref>"
+  comment    | "<!-- x -->"
+}
+
+test "a separator counts just before and after a web address, and never inside it" (
+  crumbs: List<Crumb>,
+  stop: Stop,
+) {
+  (scheme, between) = (each("http://", "https://", "HTTPS://"), each(",", ".", ";", "/"))
+  address = scheme + crumbs.map(crumb => crumb.text).join("") + "z"
+  pattern = Pattern { between }
+  expect_parts(address, pattern, [address])
+  expect_parts("A{between}{address}", pattern, ["A", address])
+  expect_parts("({address}){between}B", pattern, ["({address})", "B"])
+  expect_parts("{address} {between}B", pattern, [address, "B"])
+  expect_parts("{address}{stop.text}{between}B", pattern, [address + stop.text, "B"])
+
+  // Only punctuation is left off its end.
+  ended = "{address}{between} B"
+  expect_parts(ended, pattern, if between == "/" { [ended] } else { [address, "B"] })
+}
+
+test "a web address doesn't hide either end of what's around it" (wrapper: Wrapper) {
+  fact = "{wrapper.open}a, https://a.example/1,2{wrapper.close}"
+  expect_parts("{fact}, B", commas, [fact, "B"])
+  expect_parts("https://a.example/(a, b), B", commas, ["https://a.example/(a, b)", "B"])
+}
+
+test "all the punctuation at an address's end is outside it, even before a footnote" {
+  expect_parts("http://a,b;., B", Pattern { between: ";" }, ["http://a,b", "., B"])
+  expect_parts(`http://a,b,<ref>x</ref>{{rp|4}} B`, commas, [`http://a,b<ref>x</ref>{{rp|4}}`, "B"])
+}
+
+test "a pattern's own markup still cuts beside an address" {
+  expect_parts("http://a,b<br>B", Pattern { between: "<br>" }, ["http://a,b", "B"])
+  expect_parts(`{{coord|http://a,b|B}}`, coord, ["http://a,b", "B"])
+  expect_parts("http://a/?q=46,14", Pattern { before: "http://a/?q=", between: "," }, ["46", "14"])
+}
