@@ -29,8 +29,6 @@ It's written in Stet, whose pages are experimental.
 
 In each of these, the page can call an article Ready when an editor might not agree.
 
-3. **Should a split cut `46,14`, `46.14` or a bare web address?** It does, if its separator is
-   there. Listing them would also list `46,14` where that's a pair of coordinates.
 4. **Should `|see page?id=` be listed?** It's an empty field, as on the wiki, so its words leave the
    wikitext unlisted. Any empty field that the retiring template lacks could be listed instead.
 5. **Should a call that the page doesn't convert stop its article?** One inside `<ref>`, `<poem>` or
@@ -91,6 +89,9 @@ such as 1,200, in different fields.**
 - A separator doesn't count inside a wiki link, a template, a comment, parentheses, single square
   brackets, bold or italics, inside a tag or an entity such as `&nbsp;`, or between a tag and its
   closing tag. Nor does a comma with a digit just before it and exactly three just after it.
+- Nor does one count inside a bare web address. That runs from `http://` or `https://`, in either
+  case, to the next space, square bracket, brace or tag, less any commas, points or semicolons at its
+  end. A closing parenthesis that it didn't open ends it too, as does a template's own bar.
 - The separators that remain decide the parts. If there are too few or too many, or a part is empty,
   the value is listed whole.
 - An opener that's never closed hides nothing, and neither does a lone apostrophe.

@@ -18,7 +18,7 @@ pub const every_closing_tag: Text = ">" + sealed_tags.map(name => "</{name}>").j
 
 pub fn is_at(text: Str, at: Int, part: Str) -> Bool { text.bytes[at..].starts_with(part) }
 
-fn is_at_in_any_case(text: Str, at: Int, part: Str) -> Bool {
+pub fn is_at_in_any_case(text: Str, at: Int, part: Str) -> Bool {
   part.size <= text.size - at and text.bytes[at..at + part.size].equals_no_case_ascii(part)
 }
 

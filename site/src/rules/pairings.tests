@@ -532,7 +532,7 @@ table Crumb   | text: Str {
   point       | "."
   semicolon   | ";"
   slash       | "/"
-  query       | "?q=46&r"
+  query       | "?q=46&r="
   parentheses | "_(lake)"
   archived    | "/http://b"
 }

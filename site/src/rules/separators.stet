@@ -112,10 +112,42 @@ fn insides_of(text: Str) -> List<Span> {
   bracketed(text, pieces) + emphasized(text, pieces)
 }
 
-// For each byte, how many openers and their closers it's between.
+// The size of the web address that starts a text. It may have parentheses of its own, but one that
+// it didn't open ends it. So does a bar, which in a value is always a template's or a link's.
+fn address_size(text: Str) -> Int {
+  var at = 0, size = 0, unclosed = 0
+  for c in text.chars {
+    if c == '(' { unclosed += 1 }
+    if c == ')' { unclosed -= 1 }
+    if unclosed < 0 or c.is_space() or c is '[' | ']' | '{' | '}' | '<' | '>' | '|' { break }
+    at += c.utf8_size()
+    if c is not (',' | '.' | ';') { size = at }
+  }
+
+  size
+}
+
+// An address isn't a piece, since a parenthesis or emphasis may open or close in it.
+fn addresses_in(text: Str) -> List<Span> {
+  var addresses = List<Span>(), at = 0
+  while at < text.size {
+    if nesting.is_at_in_any_case(text, at, "http://")
+        or nesting.is_at_in_any_case(text, at, "https://") {
+      end = at + address_size(text[at..])
+      addresses.push(Span { start: at, end })
+      at = end
+    } else {
+      at += 1
+    }
+  }
+
+  addresses
+}
+
+// For each byte, how many things it's inside: an opener and its closer, or a web address.
 fn depths_of(text: Str) -> List<Int> {
-  var depths = List.filled(text.size, 0)
-  for inside in insides_of(text) {
+  var depths = List.filled(text.size + 1, 0)
+  for inside in insides_of(text) + addresses_in(text) {
     depths[inside.start] += 1
     depths[inside.end] -= 1
   }
