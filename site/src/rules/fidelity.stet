@@ -54,7 +54,8 @@ pub spec fn outside(part: Str, pattern: Pattern) -> [u8] {
 // In a template, each source has a part in its own place, which is empty if it isn't filled in.
 pub spec fn parts_to_join(fields: [Field], sources: [Text], pattern: Pattern) -> [Field] {
   if writes_template(pattern) {
-    sources.map(source => fields.first_where(field => field.name == source) else Field { name: source, value: "" })
+    sources.map(source => fields.first_where(field => field.name == source)
+      else Field { name: source, value: "" })
   } else {
     sources.filter_map(source => fields.first_where(field => field.name == source))
   }
@@ -86,7 +87,8 @@ pub spec fn is_joined(
   whole = pattern.before.bytes + inner + pattern.after.bytes + outer
   fate.headed() is [write]
     and write.value.bytes == (if writes_template(pattern) { whole.trim() } else { whole })
-    and (fate is :carried(_)) == ((is_complete or not needs_all) and are_read_in_place(parts, pattern))
+    and (fate is :carried(_))
+      == ((is_complete or not needs_all) and are_read_in_place(parts, pattern))
 }
 
 // Whether this is exactly what the pairing makes of the value. `fields` are all of the call's.

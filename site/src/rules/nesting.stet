@@ -202,9 +202,12 @@ pub fn take_comments(text: Str) -> (Text, List<Text>) {
 }
 
 // These are written as `calls.name_key` gives them.
-const footnote_templates: List<Text> = ["sfn", "sfnp", "efn", "refn", "r", "rp", "cn", "citation needed"]
+const footnote_templates: List<Text> = [
+  "sfn", "sfnp", "efn", "refn", "r", "rp", "cn", "citation needed",
+]
 
-// Returns the end of the <ref> tag or the call of a footnote template that starts here, if one does.
+// Returns the end of the <ref> tag or the call of a footnote template that starts here, if one
+// does.
 fn footnote_end(text: Str, at: Int) -> Int? {
   if text[at] != '{' { return tag_end(text, at, "ref") }
   end = try group_end(text, at)

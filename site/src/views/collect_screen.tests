@@ -1,5 +1,5 @@
-import test_tabs { css }
-import ../helpers { decided_example, own_merge }
+import test_tabs { BrowserTab, css }
+import ../helpers { decided_example, own_merge, paste_articles }
 
 with test_tabs
 
@@ -85,4 +85,41 @@ test "mending a call on the page leaves the article's line endings as they were"
   tab.click("Collect")
   tab.click("Download")
   expect tab.downloads()[0].text() == "Loch\r\nAwe\r\n\{\{New|a=1}}\r\nis long.\r\n"
+}
+
+// What a bot reads to choose the page that it saves.
+data Addressed { title: Text, title_guessed: Bool, status: Text }
+
+Addressed is Json
+
+fn addressed(tab: BrowserTab) -> List<Addressed> {
+  tab.click("Collect")
+  tab.click("Download all as JSON")
+  files = tab.downloads()
+  tab.click("Paste")
+  json.decode<List<Addressed>>(files[files.size - 1].text())
+}
+
+fn titles(tab: BrowserTab) -> List<(Text, Bool)> {
+  addressed(tab).map(it => (it.title, it.title_guessed))
+}
+
+fn revise(tab: BrowserTab, title: Str, field: Str, typed: Str) {
+  tab.click("Edit {title}")
+  tab.type(field, typed)
+  tab.click("Save")
+}
+
+test "a title from bold words is guessed until it's changed" {
+  set_time_limit(120s)
+  tab = own_merge("name", "name", `{{Old|name=A}} '''Bled''' is a lake.`)
+  expect titles(tab) == [("Bled", true)]
+  revise(tab, "Bled", "Wikitext", `{{Old|name=B}} '''Bled''' is a lake.`)
+  expect titles(tab) == [("Bled", true)]
+  tab.reload()
+  expect titles(tab) == [("Bled", true)]
+  revise(tab, "Bled", "Title", "Lake Bled")
+  expect titles(tab) == [("Lake Bled", false)]
+  tab.click("Undo")
+  expect titles(tab) == [("Bled", true)]
 }
