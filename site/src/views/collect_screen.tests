@@ -123,3 +123,88 @@ test "a title from bold words is guessed until it's changed" {
   tab.click("Undo")
   expect titles(tab) == [("Bled", true)]
 }
+
+table Origin   | title: Str | is_guessed: Bool {
+  export       | "Ness"     | false
+  marker       | "Ness"     | false
+  typed        | "Ness"     | false
+  marked_file  | "Ness"     | false
+  file         | "Awe"      | true
+  bold         | "Bled"     | true
+  blank_marker | "Bled"     | true
+  blank_export | "Bled"     | true
+  nothing      | "Untitled" | true
+}
+
+fn add_from(tab: BrowserTab, origin: Origin, call: Str) {
+  text = "{call} '''Bled'''"
+  given = match origin {
+    :export => "<mediawiki><page><title>Ness</title><text>{text}</text></page></mediawiki>"
+    :blank_export => "<mediawiki><page><text>{text}</text></page></mediawiki>"
+    :marker | :marked_file => "<!-- article: Ness -->\n{text}"
+    :blank_marker => "<!-- article: -->\n{text}"
+    :typed | :file | :bold => text
+    :nothing => "{call}"
+  }
+
+  if origin is :file | :marked_file {
+    tab.add_file("Awe.txt", "text/plain", given.bytes)
+    tab.drop_files(css(".drop-zone"), ["Awe.txt"])
+  } else {
+    tab.click("Paste articles")
+    tab.type("Wikitext", given)
+    tab.type("Title", if origin == :typed { " Ness " } else { " " })
+    tab.click("Save")
+  }
+}
+
+test "wherever a title came from, it's only known if it was given and has no number added" {
+  set_time_limit(240s)
+  tab = own_merge("a", "a", "<!-- article: Other -->\nplain")
+  origin = each(Origin.all)
+  add_from(tab, origin, `{{Old|a=1}}`)
+  add_from(tab, origin, `{{Old|a=2}}`)
+  expect titles(tab) == [("{origin.title}", origin.is_guessed), ("{origin.title} (2)", true)]
+}
+
+test "an edit only makes a title known if it gives a new one that can be used as it is" {
+  set_time_limit(240s)
+  tab = own_merge("a", "a", "<!-- article: Other -->\nplain")
+  origin = each(Origin.marker, :bold)
+  add_from(tab, origin, `{{Old|a=1}}`)
+  for (field, typed, title, is_guessed) in [
+    ("Wikitext", `{{Old|a=2}}`, "{origin.title}", origin.is_guessed),
+    ("Title", " {origin.title} ", "{origin.title}", origin.is_guessed),
+    ("Title", "Other", "Other (2)", true),
+    ("Title", " ", "Untitled", true),
+    ("Title", "Bled (lake)", "Bled (lake)", false),
+  ] {
+    revise(tab, origin.title, field, typed)
+    expect titles(tab) == [(title, is_guessed)]
+    if field == "Title" and title != origin.title { tab.click("Undo") }
+  }
+}
+
+// This is what the page saved before it knew where a title came from.
+const old_save: Text = `{"retiring":{"names":"Old","listing":"name, a"},`
+  + `"kept":{"names":"New","listing":"name"},`
+  + `"articles":[{"id":1,"title":"Bled","text":"{{Old|name=A|a=1}}"}],`
+  + `"plan":{"pairings":[{"carry":["name","name"]}]},`
+  + `"fixes":[{"article":1,"fix":{"call":0,"field":{"name":"a","value":"1"},"remedy":"drop"},`
+  + `"source":"{{Old|name=A|a=1}}"}],"next_id":2,"is_example":false}`
+
+fn open_old_save() -> BrowserTab {
+  tab = test_tabs.open_tab("/")
+  tab.store(:local, "merge", old_save)
+  tab.reload()
+  tab
+}
+
+test "an older save opens with its pairings and repairs, and its titles are guessed" {
+  set_time_limit(120s)
+  tab = open_old_save()
+  expect addressed(tab) == [Addressed { title: "Bled", title_guessed: true, status: "ready" }]
+  tab.click("Collect")
+  tab.click("Copy the article")
+  expect tab.copied() == `{{New|name=A}}`
+}
