@@ -36,8 +36,6 @@ In each of these, the page can call an article Ready when an editor might not ag
    entity or a tag in it. They'd break when the retiring template is deleted.
 6. **Is this for a wiki with other markup?** A bar cuts a value inside `-{…}-`, `<noinclude>` or an
    extension tag that Wikipedia lacks, and the first half can be carried with that left open.
-7. **Will a bot save by the JSON's titles?** They may be guessed from bold words or a file's name,
-   or numbered as in "Bled (2)", and so name another page. Such titles could be marked.
 
 ## The rules that it keeps
 
@@ -127,6 +125,18 @@ doesn't split.
 as "Bled, Slovenia" does, and both are marked "Nothing lost", so read a split's trial before you
 approve it. Any other comma or point among digits counts too, so `46,14` splits at a comma.
 
+## Titles
+
+**A guessed title is never handed over as a known one.** Each article in the JSON has
+`"title_guessed"`, and a bot shouldn't save one for which that's true.
+
+- A title is known if it came from an export or an `<!-- article: … -->` line, or was typed, and the
+  page didn't add a number to it. Any other is guessed: one from bold words or a file's name,
+  "Untitled", "Bled (2)", and each that was saved before the page kept track of this.
+- Changing a title counts as typing it. Editing only the text, or only the spaces around the title,
+  leaves it as it was, and so does pasting the same article again.
+- A guessed title doesn't change its article's status.
+
 ## What's proved
 
 These hold for every article and every set of decisions, whenever the code returns. The main claims
@@ -183,6 +193,9 @@ tags such as `<nowiki>` and `<math>`. A *plain* name has no markup in it, not ev
   has each listed or clashing value and each stopped article, and none with a listed value is Ready.
 - A merge only goes ahead if no name of either template has a bar, a brace, `[` or `<`.
 - No two approved pairings overlap, and approving one keeps all those that it doesn't overlap.
+- Adding an article only makes its title known if it came as known and is used as it is, and an edit
+  only does by changing it. The JSON's record of an article says what's saved for it. Telling where
+  a pasted title came from is only tested.
 - "Approve with no losses" picks nothing but plain carries. Which ones it picks is only tested.
 
 ## What's checked on every conversion

@@ -1,7 +1,7 @@
 // Reads the articles in a paste or a file.
 
-// The title is empty if nothing gives one.
-pub data Page { title: Text, text: Text }
+// The title is empty if nothing gives one. It's known if an export, a marker or an editor gave it.
+pub data Page { title: Text, text: Text, is_title_known: Bool = false }
 
 fn between(text: Str, open: Str, close: Str) -> Str? {
   from text
@@ -50,6 +50,7 @@ fn exported_page(xml: Str) -> Page {
   Page {
     title: unescape(between(xml, "<title>", "</title>") else ""),
     text: unescape(between(element, ">", "</text>") else ""),
+    is_title_known: true,
   }
 }
 
@@ -57,11 +58,11 @@ fn marker_title(line: Str) -> Str? {
   (try (try line.trim().strip_prefix("<!-- article:")).strip_suffix("-->")).trim()
 }
 
-fn marked_pages(text: Str, title: Str) -> List<Page> {
-  var pages: List<Page> = [Page { title, text: "" }]
+fn marked_pages(text: Str, title: Str, is_typed: Bool) -> List<Page> {
+  var pages: List<Page> = [Page { title, text: "", is_title_known: is_typed }]
   for line in text.split_inclusive('\n') {
     if marker_title(line) is some(next_title) {
-      pages.push(Page { title: next_title, text: "" })
+      pages.push(Page { title: next_title, text: "", is_title_known: true })
     } else {
       pages[pages.size - 1].text.add(line)
     }
@@ -78,18 +79,21 @@ pub fn is_cut_short(text: Str) -> Bool { is_export(text) and not text.contains("
 
 // The text is one article, several that each follow a line such as <!-- article: Loch Ness -->, or
 // the XML from a wiki's Special:Export. An article with no title is named by its first bold words.
-pub fn read_pages(text: Str, title: Str) -> List<Page> {
+// `title` is for what comes before any such line, and is only a guess unless an editor typed it.
+pub fn read_pages(text: Str, title: Str, is_typed: Bool = false) -> List<Page> {
   var pages = if is_export(text) {
     // A page that's cut short may lack its newest revision.
     whole = text.split_text("<page>")[1..].filter(xml => xml.contains("</page>"))
     whole.map(xml => exported_page(xml))
   } else {
-    marked_pages(text, title.trim())
+    marked_pages(text, title.trim(), is_typed)
   }
 
   pages.retain(page => not page.text.is_blank())
   for edit page in pages {
-    if page.title.is_empty() { page.title = copy (between(page.text, "'''", "'''") else "") }
+    if not page.title.is_empty() { continue }
+    page.title = copy (between(page.text, "'''", "'''") else "")
+    page.is_title_known = false
   }
 
   pages
@@ -99,8 +103,10 @@ expect read_pages(" a\r\n\r\n", "T") == [Page { title: "T", text: " a\r\n\r\n" }
 expect read_pages("The '''Dead Sea''' is", "")[0].title == "Dead Sea"
 expect read_pages(" \n", "T").is_empty()
 
-expect read_pages("<!-- article: A -->\r\none\n<!-- article: B -->\ntwo", "")
-  == [Page { title: "A", text: "one\n" }, Page { title: "B", text: "two" }]
+expect read_pages("<!-- article: A -->\r\none\n<!-- article: B -->\ntwo", "") == [
+  Page { title: "A", text: "one\n", is_title_known: true },
+  Page { title: "B", text: "two", is_title_known: true },
+]
 
 test "an export gives the newest text of each page" {
   xml = """
@@ -108,5 +114,6 @@ test "an export gives the newest text of each page" {
     <text bytes="9">&lt;ref&gt;&amp;nbsp;&#39;&#xe9;</text></page>
     <page><title>Empty</title><text bytes="0" /></page></mediawiki>
     """
-  expect read_pages(xml, "") == [Page { title: "A & B", text: "<ref>&nbsp;'é" }]
+  expect read_pages(xml, "")
+    == [Page { title: "A & B", text: "<ref>&nbsp;'é", is_title_known: true }]
 }

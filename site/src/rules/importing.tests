@@ -23,7 +23,7 @@ test "an export gives back each article's text exactly" (
     xml.add(
       "<page><title>{i}</title><revision><text bytes=\"9\">{escaped}</text></revision></page>\n"
     )
-    expected.push(Page { title: "{i}", text: spell(scraps) })
+    expected.push(Page { title: "{i}", text: spell(scraps), is_title_known: true })
   }
 
   expect read_pages(xml + "</mediawiki>", "") == expected
@@ -36,7 +36,7 @@ test "a paste gives back exactly what's between its markers" (
   for i, (start, end) in articles {
     text = spell(start + [Scrap.word] + end + [Scrap.line])
     paste.add("<!-- article: {i} -->\n{text}")
-    expected.push(Page { title: "{i}", text })
+    expected.push(Page { title: "{i}", text, is_title_known: true })
   }
 
   expect read_pages(paste, "") == expected
@@ -48,6 +48,7 @@ test "wherever an export is cut, it gives just the pages that are whole" {
   xml = "<mediawiki>{pages.join("")}</mediawiki>"
   start = xml[..each("<mediawiki".size..=xml.size)]
   whole = ["A", "B"][..pages.count(page => start.contains(page))]
-  expect read_pages(start, "") == whole.map(title => Page { title, text: "new" })
+  expect read_pages(start, "")
+    == whole.map(title => Page { title, text: "new", is_title_known: true })
   expect is_cut_short(start) == (start != xml)
 }

@@ -8,7 +8,9 @@ import ./markup
 import ./plan { Plan }
 import ./templates { Pasted }
 
-pub data Article { key id: Int, title: Text, text: Text }
+// A title that isn't known is only guessed, and may be another page's. So are all that an older
+// build saved.
+pub data Article { key id: Int, title: Text, text: Text, is_title_known: Bool = false }
 
 // `source` is the text of the call that the repair is for, since its position changes when others
 // come or go. One that was saved by an older build has none, and goes by position alone.
@@ -57,6 +59,13 @@ pub fn Merge.obstacle(self) -> Str? {
 
 // Returns how many were added. An article that's already here, word for word, is skipped.
 pub fn Merge.add_articles(edit self, pages: [Page]) -> Int {
+  // No title becomes known here unless it came as a known one.
+  claim every article in @articles {
+    (old @articles).has(article)
+      or not article.is_title_known
+      or any page in pages { page.is_title_known and article.title == page.title.trim() }
+  }
+
   before = @articles.size
   for page in pages {
     is_here = @articles.any(article => {
@@ -65,16 +74,18 @@ pub fn Merge.add_articles(edit self, pages: [Page]) -> Int {
     })
 
     if is_here { continue }
-    @articles.push(Article {
-      id: @next_id,
-      title: @free_title(page.title, @next_id),
-      text: page.text,
-    })
-
+    @articles.push(@article_of(page, @next_id))
     @next_id += 1
   }
 
   @articles.size - before
+}
+
+// A title that had to be numbered or made up isn't the one that was given.
+fn Merge.article_of(self, page: Page, id: Int) -> Article {
+  title = @free_title(page.title, id)
+  is_title_known = page.is_title_known and title == page.title.trim()
+  Article { id, title, text: page.text, is_title_known }
 }
 
 // Titles are kept apart by a number, since the repair list names articles by them.
@@ -91,15 +102,28 @@ fn Merge.free_title(self, wanted: Str, id: Int) -> Text {
 
 // If another tab has changed or removed the original, the edit is added as an article of its own.
 pub fn Merge.revise_article(edit self, original: Article, page: Page) {
-  (id, text) = (original.id, line_endings.restore(page.text, original.text))
+  // An edit only makes a title known by changing it, and then it's just what was typed.
+  claim every article in @articles {
+    (old @articles).has(article)
+      or not article.is_title_known
+      or (article.title == page.title.trim()
+        and (original.is_title_known or article.title != original.title))
+  }
+
+  revised = Page {
+    title: page.title,
+    text: line_endings.restore(page.text, original.text),
+    is_title_known: original.is_title_known or page.title.trim() != original.title,
+  }
+
   at = @articles.find(original) else {
-    _ = @add_articles([Page { ..page, text }])
+    _ = @add_articles([revised])
     return
   }
 
-  before = @sources_in(id)
-  @articles[at] = Article { id, title: @free_title(page.title, id), text }
-  @follow_edited_call(id, before)
+  before = @sources_in(original.id)
+  @articles[at] = @article_of(revised, original.id)
+  @follow_edited_call(original.id, before)
 }
 
 // If just one of an article's calls is different, that's the same call as edited, and it keeps its

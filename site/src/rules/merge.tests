@@ -139,3 +139,13 @@ test "an edit leaves the line endings before and after it as they were" (
   revise(edit given, "a\n".repeat(above.size) + typed + "z\n".repeat(below.size))
   expect given.articles[0].text == head + typed.replace("\n", own.text) + tail
 }
+
+test "an edit that's added anew, after another tab removed its article, keeps its title's standing" {
+  (is_title_known, title) = (each(true, false), each("A", "B"))
+  var given = Merge {}
+  _ = given.add_articles([Page { title: "A", text: "1", is_title_known }])
+  original = copy given.articles[0]
+  given.remove_article(original.id)
+  given.revise_article(original, Page { title, text: "2" })
+  expect given.articles.map(it => it.is_title_known) == [is_title_known or title == "B"]
+}

@@ -6,7 +6,13 @@ import ./merge { Article, Merge }
 import ./templates { Template }
 
 // `reading` is cut at the retiring template's calls. The kept one's only serve as examples.
-pub data Sample { key id: Int, title: Text, reading: Reading, kept_calls: List<Call> }
+pub data Sample {
+  key id: Int,
+  title: Text,
+  is_title_known: Bool,
+  reading: Reading,
+  kept_calls: List<Call>,
+}
 
 pub fn Sample.uses_retiring(self) -> Bool { not @reading.calls.is_empty() or @reading.is_tangled }
 
@@ -14,12 +20,15 @@ pub fn read_samples(articles: [Article], retiring: Template, kept: Template) -> 
   claim result.size == articles.size
   claim every i, article in articles {
     result[i].id == article.id
+      and result[i].title == article.title
+      and result[i].is_title_known == article.is_title_known
       and result[i].reading == calls.read_article(article.text, retiring.names)
   }
 
   articles.map(article => Sample {
     id: article.id,
     title: article.title,
+    is_title_known: article.is_title_known,
     reading: calls.read_article(article.text, retiring.names),
     kept_calls: calls.read_article(article.text, kept.names).calls,
   })
@@ -62,6 +71,7 @@ fn items_of(outcome: Outcome) -> List<Item> {
 pub type Converted {
   pub readonly key id: Int,
   pub readonly title: Text,
+  pub readonly is_title_known: Bool,
   pub readonly outcome: Outcome,
   pub readonly items: List<Item>,
   pub readonly fixes: List<Fix>,
@@ -76,6 +86,8 @@ pub fn convert_all(samples: [Sample], merge: Merge) -> List<Converted> {
   claim result.size == used.size
   claim every i, sample in used {
     result[i].id == sample.id
+      and result[i].title == sample.title
+      and result[i].is_title_known == sample.is_title_known
       and result[i].fixes == merge.fixes_for(sample.id)
       and result[i].outcome
         == conversion.convert(sample.reading, merge.plan, result[i].fixes, merge.kept.template())
@@ -90,6 +102,7 @@ pub fn convert_all(samples: [Sample], merge: Merge) -> List<Converted> {
     all.push(Converted {
       id: sample.id,
       title: sample.title,
+      is_title_known: sample.is_title_known,
       items: items_of(outcome),
       outcome,
       fixes,

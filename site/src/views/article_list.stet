@@ -23,8 +23,8 @@ fn role_of(sample: Sample) -> Str {
   }
 }
 
-fn add_pages(text: Str, title: Str) {
-  pages = importing.read_pages(text, title)
+fn add_pages(text: Str, title: Str, is_typed: Bool = false) {
+  pages = importing.read_pages(text, title, is_typed: is_typed)
   added = session.add_articles(pages)
   skipped = if added < pages.size { " Skipped {pages.size - added} already here." } else { "" }
   toasts.show("Added {added.with_noun("article", "articles")}.{skipped}")
@@ -126,7 +126,7 @@ view ArticleDialog(article: Article?, on.close) {
 
       session.revise_article(original, Page { title: @title, text: @text })
     } else {
-      add_pages(@text, @title)
+      add_pages(@text, @title, is_typed: true)
     }
 
     on.close()

@@ -11,13 +11,23 @@ import ./values { FieldValue }
 import ./wording
 
 // An article in the file for a bot. A stopped one has no text.
-data Handed { title: Text, status: Text, text: Text?, repairs: List<HandedRepair> }
+data Handed {
+  title: Text,
+  title_guessed: Bool,
+  status: Text,
+  text: Text?,
+  repairs: List<HandedRepair>,
+}
+
 data HandedRepair { field: Text, value: Text, problem: Text }
 
 Handed is Json
 HandedRepair is Json
 
 fn hand_over(article: Converted) -> Handed {
+  // A guessed title is never handed over as a known one.
+  claim result.title == article.title and result.title_guessed == not article.is_title_known
+
   repairs = article.repairs().map(item => HandedRepair {
     field: item.entry.field.name,
     value: item.entry.field.value,
@@ -26,6 +36,7 @@ fn hand_over(article: Converted) -> Handed {
 
   Handed {
     title: article.title,
+    title_guessed: not article.is_title_known,
     status: article.status().name,
     text: article.outcome.text,
     repairs,

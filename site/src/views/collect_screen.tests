@@ -208,3 +208,13 @@ test "an older save opens with its pairings and repairs, and its titles are gues
   tab.click("Copy the article")
   expect tab.copied() == `{{New|name=A}}`
 }
+
+test "a guessed title with a line break isn't changed by the form, whose field can't hold one" {
+  set_time_limit(120s)
+  tab = own_merge("a", "a", "\{\{Old|a=1}} '''Lake\nBled'''")
+  tab.click(css("tbody button", text: "Edit"))
+  tab.type("Wikitext", `{{Old|a=2}}`)
+  tab.click("Title")
+  tab.click("Save")
+  expect titles(tab) == [("Lake\nBled", true)]
+}
