@@ -133,6 +133,7 @@ approve it. Any other comma or point among digits counts too, so `46,14` splits 
 - A title is known if it came from an export or an `<!-- article: … -->` line, or was typed, and the
   page didn't add a number to it. Any other is guessed: one from bold words or a file's name,
   "Untitled", "Bled (2)", and each that was saved before the page kept track of this.
+- Paste and Collect mark a guessed title, and each has a button to confirm it, which makes it known.
 - Changing a title counts as typing it. Editing only the text, or only the spaces around the title,
   leaves it as it was, and so does pasting the same article again.
 - A guessed title doesn't change its article's status.
@@ -194,8 +195,8 @@ tags such as `<nowiki>` and `<math>`. A *plain* name has no markup in it, not ev
 - A merge only goes ahead if no name of either template has a bar, a brace, `[` or `<`.
 - No two approved pairings overlap, and approving one keeps all those that it doesn't overlap.
 - Adding an article only makes its title known if it came as known and is used as it is, and an edit
-  only does by changing it. The JSON's record of an article says what's saved for it. Telling where
-  a pasted title came from is only tested.
+  only does by changing it. Confirming a title changes no other. The JSON's record of an article has
+  the title and the mark that are saved for it. Telling where a pasted title came from is only tested.
 - "Approve with no losses" picks nothing but plain carries. Which ones it picks is only tested.
 
 ## What's checked on every conversion

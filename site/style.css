@@ -246,6 +246,7 @@ button.board-line {
   border-radius: 0;
   text-align: start;
 }
+.titled { display: grid; justify-items: start; gap: 0.15rem }
 .problems { margin: 0; padding: 0; list-style: none }
 .problems li { display: flex; flex-wrap: wrap; align-items: baseline; gap: 0 1rem }
 

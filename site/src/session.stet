@@ -96,6 +96,8 @@ pub fn revise_article(original: Article, page: Page) {
   change(it => it.revise_article(original, page))
 }
 
+pub fn confirm_title(id: Int) { change(it => it.confirm_title(id)) }
+
 pub fn remove_article(id: Int) { change(it => it.remove_article(id)) }
 
 pub fn start_over(fresh: Merge) { change(it => it = fresh) }

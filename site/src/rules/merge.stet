@@ -140,6 +140,18 @@ fn Merge.follow_edited_call(edit self, id: Int, before: [Text]) {
   }
 }
 
+pub fn Merge.confirm_title(edit self, id: Int) {
+  claim @articles.size == old @articles.size
+  claim every i, article in old @articles {
+    @articles[i]
+      == Article { ..article, is_title_known: article.is_title_known or article.id == id }
+  }
+
+  for edit article in @articles {
+    if article.id == id { article.is_title_known = true }
+  }
+}
+
 pub fn Merge.remove_article(edit self, id: Int) {
   @articles.retain(article => article.id != id)
   @fixes.retain(saved => saved.article != id)

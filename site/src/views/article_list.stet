@@ -9,8 +9,9 @@ import ../rules/importing { Page }
 import ../rules/merge { Article }
 import ../rules/report { Sample }
 import ../session
+import ./guessed_title { ConfirmTitle, GuessedBadge }
 
-data ArticleRow { id: Int, title: Text, role: Text }
+data ArticleRow { id: Int, title: Text, role: Text, is_title_known: Bool }
 
 ArticleRow is fields.Fields
 
@@ -52,11 +53,13 @@ pub view ArticleList() {
     id: sample.id,
     title: sample.title,
     role: role_of(sample),
+    is_title_known: sample.is_title_known,
   })
 
   live columns = [
     data_table.column("title", "Article"),
     data_table.column("role", "Role", filter: true),
+    data_table.column("check", "To check", has_data: false),
     data_table.actions_column("Actions", width: 160),
   ]
   live table = data_table.table(@rows, row => "{row.id}", @columns)
@@ -84,6 +87,10 @@ pub view ArticleList() {
       view cell(row, field) {
         if field is "title" | "role" {
           "{@table.cell_text(row, field)}"
+        } else if field == "check" {
+          if not row.is_title_known {
+            <div class="row"><GuessedBadge/><ConfirmTitle id={row.id} title={row.title}/></div>
+          }
         } else {
           <button
             class="ghost small"

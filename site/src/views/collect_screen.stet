@@ -7,6 +7,7 @@ import extra/diff_view
 import ../rules/report { Converted, Status }
 import ../session
 import ./clipboard
+import ./guessed_title { ConfirmTitle, GuessedBadge }
 import ./values { FieldValue }
 import ./wording
 
@@ -77,7 +78,10 @@ pub view CollectScreen() {
             aria-current={if article.id == @shown?.id { "true" } else { "false" }}
             on.click={select(article.id)}
           >
-            <span>{article.title}</span>
+            <span class="titled">
+              <span>{article.title}</span>
+              if not article.is_title_known { <GuessedBadge/> }
+            </span>
             <span class="badge {tone(article.status())}">{article.status().label}</span>
           </button>
         }
@@ -96,8 +100,20 @@ pub view CollectScreen() {
   </div>
 }
 
+view TitleCheck(article: Converted) {
+  if article.is_title_known { return }
+  <div class="row">
+    <GuessedBadge/>
+    <p class="muted">
+      "Check that it's this article's title on the wiki, or change it under Paste."
+    </p>
+    <ConfirmTitle id={article.id} title={article.title}/>
+  </div>
+}
+
 view Stopped(article: Converted) {
   <h2 id="rewritten" tabindex="-1">{article.title}</h2>
+  <TitleCheck article={article}/>
   <p class="alert danger">
     if article.is_garbled() {
       {wording.garbled}
@@ -121,6 +137,7 @@ view Rewritten(article: Converted, text: Str) {
       <Icon name={icons.clipboard_copy}/>"Copy the article"
     </button>
   </header>
+  <TitleCheck article={article}/>
   if @left_out > 0 {
     <p class="alert warning">
       "The new call leaves out {@left_out.with_noun("value", "values")}, listed for repair."

@@ -218,3 +218,29 @@ test "a guessed title with a line break isn't changed by the form, whose field c
   tab.click("Save")
   expect titles(tab) == [("Lake\nBled", true)]
 }
+
+test "both screens mark just the guessed titles, and either can confirm one" {
+  set_time_limit(120s)
+  marker = "<!-- article: Ness -->\n"
+  tab = own_merge("a", "a", "{marker}\{\{Old|a=1}}\n{marker}\{\{Old|a=2}}\n{marker}\{\{Old|a=")
+  marks = css("tbody td:nth-child(3)")
+  expect tab.texts(marks).map(text => text.contains("Title guessed")) == [false, true, true]
+  before = addressed(tab)
+  tab.double_click("Confirm the title Ness (2)")
+  expect tab.texts(marks).map(text => text.contains("Title guessed")) == [false, false, true]
+
+  tab.click("Collect")
+  expect tab.count(css(".guessed")) == 1
+  expect tab.count(css("[aria-label='Ness (3): Stopped'] .guessed")) == 1
+  tab.click("Ness (3): Stopped")
+  tab.click("Confirm the title Ness (3)")
+  expect tab.count(css(".guessed")) == 0
+  expect addressed(tab) == before.map(it => Addressed { ..it, title_guessed: false })
+
+  tab.click("Undo")
+  tab.click("Undo")
+  tab.click("Collect")
+  tab.click("Ness (2): Needs repair")
+  expect tab.count(css(".rewritten .guessed")) == 1
+  expect addressed(tab) == before
+}
