@@ -1,5 +1,5 @@
 import test_tabs { css }
-import ../helpers { decided_example, own_merge, paste_articles, tally }
+import ../helpers { decided_example, example_with, own_merge, paste_articles, tally }
 
 with test_tabs
 
@@ -112,4 +112,20 @@ test "an article's title doesn't take effect as markup in the copied list" {
   lines = (tab.copied() else "").lines()
   expect lines[1].starts_with("* <nowiki>Bled&lt;!-- not</nowiki> (left out")
   expect lines[2].starts_with("* [[:Category:Lakes]] (left out")
+}
+
+test "a value that didn't split is offered for its first field alone" {
+  set_time_limit(120s)
+  tab = example_with("location=Cumbria")
+  tab.click("Approve")
+  tab.click("Repair")
+  tab.type("Search", "Added")
+  tab.click("Place location = Cumbria in Added")
+  expect ["Kept field 1", "Value 1", "Kept field 2", "Value 2"].map(label => tab.value(label))
+    == ["region", "Cumbria", "country", ""]
+  tab.click("Place it")
+  tab.click("Collect")
+  tab.click("Added: Ready")
+  tab.click("Copy the article")
+  expect tab.copied() == `{{Infobox body of water|region=Cumbria}}`
 }
