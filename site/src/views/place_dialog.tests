@@ -1,0 +1,48 @@
+import ../rules/ledger { Entry, Fix }
+import ../rules/pairings { Pairing, Pattern }
+import ../rules/plan { Plan }
+import ../rules/units { Conversion }
+
+type Kind = carry | convert | split_in_two | split_in_three | join | by_hand
+
+fn Kind.pairing(self) -> Pairing {
+  commas = Pattern { between: ", " }
+  match self {
+    :carry => :carry("a", "x")
+    :convert => :convert("a", "x", Conversion { from: :ft, to: :m, style: :number })
+    :split_in_two => :split("a", ["x", "y"], commas)
+    :split_in_three => :split("a", ["z", "x", "y"], commas)
+    :join => :join(["b", "a"], "x", commas, true)
+    :by_hand => :by_hand("a")
+  }
+}
+
+fn offered(fields: [Field], pairing: Pairing, fixes: [Fix], kept: [Text]) -> List<Field> {
+  var plan = Plan()
+  plan.approve(pairing)
+  entry = ledger.account(fields, 0, plan, fixes, kept)[0]
+  first_writes(Item { call: 0, entry, clash: none })
+}
+
+test "whatever became of a value, the form offers its pairing's fields, and each of its words once" {
+  (pairing, count) = (each(Kind.all).pairing(), each(1..=4))
+  (is_repeated, kept) = (each(true, false), each("x y z", "x").words().list())
+  words = ["P", "Q", "R", "S"][..count]
+  value = words.join(", ") + "<ref>N</ref>"
+  var fields: List<Field> = [Field { name: "a", value }]
+  if is_repeated { fields.push(Field { name: "a", value: "other" }) }
+
+  rows = offered(fields, pairing, [], kept.map(name => "{name}"))
+  expect rows.map(row => row.name) == if pairing is :by_hand(_) { [""] } else { pairing.targets() }
+  for word in words + ["N"] { expect rows.count(row => row.value.contains(word)) == 1 }
+
+  expect rows[1..].all(row => row.value != value)
+}
+
+test "parts that are alike, and what an editor placed twice on purpose, are offered as they are" {
+  field = Field { name: "a", value: "Bled" }
+  twice = pairings.headed_for(["x", "y"], "Bled")
+  split = Kind.split_in_two.pairing()
+  expect offered([Field { name: "a", value: "Bled, Bled" }], split, [], ["x", "y"]) == twice
+  expect offered([field], split, [Fix { call: 0, field, remedy: :place(twice) }], ["x"]) == twice
+}
