@@ -70,6 +70,8 @@ Where the brief is silent, these were chosen:
 - A value is listed if it would spill out of its field or swallow what follows, as one does that has
   a stray bar or `}}`, or leaves a link, a template, a comment or a tag such as `<ref>` open. The
   same goes for one that's placed by hand.
+- For a value that wasn't split, "Place…" offers the split's fields, with the value in the first
+  alone.
 - A repair stays with its call when others come, go or move, and when that call alone is edited. It
   lapses if its value changes, or if the same edit changes its call and another.
 - A new call follows the kept template's order and leaves out empty fields, but keeps their

@@ -8,6 +8,12 @@ import ./values { FieldValue }
 fn first_writes(item: Item) -> List<Field> {
   headed = item.entry.headed()
   if headed.is_empty() { return [Field { name: "", value: item.entry.field.value }] }
+
+  // A value that wasn't split is headed whole for each field, but should be written just once.
+  if item.entry.fate is :listed(:wrong_parts(_) | :repeated, _) {
+    return [headed[0]] + headed[1..].map(write => Field { ..write, value: "" })
+  }
+
   headed
 }
 
