@@ -61,3 +61,23 @@ test "the trials and the new call have each footnote after what it vouches for" 
     == `{{Infobox body of water|region=[[Cumbria]]<ref>Survey</ref>|country=England`
       + "|coordinates={coordinates}}}"
 }
+
+const notice = "The saved merge couldn't be read, so this is the example. The next change will replace what was saved."
+
+fn open_with(saved: Str) -> test_tabs.BrowserTab {
+  tab = open_tab("/")
+  tab.store(:local, "merge", saved)
+  tab.reload()
+  tab
+}
+
+test "a save that can't be read is announced, and stays until something is changed" {
+  expect not open_tab("/").is_visible(notice)
+  tab = open_with(`{"retiring":`)
+  expect tab.is_visible(notice) and tally(tab) == "0 0 0 0 131"
+  expect tab.stored(:local, "merge") == `{"retiring":`
+  tab.click("Approve")
+  expect not tab.is_visible(notice)
+  tab.reload()
+  expect not tab.is_visible(notice) and tally(tab) == "11 0 1 0 119"
+}
