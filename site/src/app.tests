@@ -81,3 +81,27 @@ test "a save that can't be read is announced, and stays until something is chang
   tab.reload()
   expect not tab.is_visible(notice) and tally(tab) == "11 0 1 0 119"
 }
+
+test "however a save is damaged, each screen says so, and looking around doesn't replace it" {
+  set_time_limit(120s)
+  damaged = each(
+    "",
+    "null",
+    "[]",
+    `{"next_id":1`,
+    `{"articles":[{"id":1}]}`,
+    `{"plan":{"pairings":[{"swap":["a","b"]}]}}`,
+    `{"plan":{"pairings":[{"drop":"a"},{"drop":"a"}]}}`,
+  )
+  tab = open_with(damaged)
+  for screen in ["Repair", "Pair", "Paste"] {
+    tab.click(screen)
+    expect tab.is_visible(notice)
+  }
+
+  // Neither of these changes anything.
+  tab.click("Edit Windermere")
+  tab.click("Save")
+  tab.press("ctrl+z")
+  expect tab.is_visible(notice) and tab.stored(:local, "merge") == damaged
+}
