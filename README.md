@@ -16,7 +16,8 @@ browser, and opens on an example about lakes, whose figures are only illustrativ
 4. **Collect** each new call or whole article, or download them all as JSON.
 
 Every change can be undone. The work is saved in the browser, which has room for about 5 MB.
-If another tab changes an article while it's being edited, both versions are kept.
+If another tab changes an article while it's being edited, both versions are kept. If the saved merge
+can't be read, the page opens on the example and says so, and the next change replaces that save.
 
     stet run --watch    # serves the page, and needs Node 22.15 or later
     stet test           # some of the page tests need Chromium

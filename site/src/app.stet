@@ -66,6 +66,11 @@ view Page() {
   <div class="app" on.keydown={press(event)}>
     <Masthead/>
     <main class="stack">
+      if session.is_save_unreadable {
+        <p class="alert warning" role="alert">
+          "The saved merge couldn't be read, so this is the example. The next change will replace what was saved."
+        </p>
+      }
       <tabs.Tabs
         id="steps"
         class="steps"

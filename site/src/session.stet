@@ -22,6 +22,7 @@ var typing_in: Side? = none
 live saved = storage.slot("merge", example.lakes(), on.outside_change: @history.clear())
 
 pub live current = @saved.value
+pub live is_save_unreadable = @saved.is_unreadable
 
 // Each of these is only worked out again when what it reads has changed. So approving a pairing
 // doesn't parse the articles again.
