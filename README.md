@@ -28,15 +28,24 @@ It's written in Stet, whose pages are experimental.
 
 ## Open questions for the owner
 
+1. **Do parentheses or a bar end a bare web address?** A "bracket" was read as a square or angle
+   one, or a closing parenthesis that the address didn't open, so `https://a.example/Bled_(lake),2`
+   stays whole. A template's own bar ends one too, so `{{URL|https://a.example|Map}}` still splits.
+2. **Should the copied repair list mark a guessed title?** It links to each title as it is, since
+   it's for people and nothing is saved by it. So a guessed one may link to another page.
+
+## Limits
+
 In each of these, the page can call an article Ready when an editor might not agree.
 
-4. **Should `|see page?id=` be listed?** It's an empty field, as on the wiki, so its words leave the
-   wikitext unlisted. Any empty field that the retiring template lacks could be listed instead.
-5. **Should a call that the page doesn't convert stop its article?** One inside `<ref>`, `<poem>` or
-   `<includeonly>` is left as it is, and so are `{{msg:Lake}}`, `{{Lake#x}}` and a name with an
-   entity or a tag in it. They'd break when the retiring template is deleted.
-6. **Is this for a wiki with other markup?** A bar cuts a value inside `-{…}-`, `<noinclude>` or an
-   extension tag that Wikipedia lacks, and the first half can be carried with that left open.
+- **Check what still uses the retiring template before you delete it.** A call inside `<ref>`,
+  `<poem>` or `<includeonly>` is outside text, and is left as it is. So is one that's spelled as in
+  `{{msg:Lake}}` or `{{Lake#x}}`, or with an entity or a tag in its name.
+- `46,14` and `46.14` split at their separator.
+- `|see page?id=` is an empty field, as on the wiki, so its words leave the wikitext unlisted.
+- The page is for the English Wikipedia's markup. A bar cuts a value inside `-{…}-`, `<noinclude>` or
+  an extension tag that Wikipedia lacks, and the first half can be carried with that left open.
+- A field's name, such as `density_km2` or `depth_chains`, can mislead a proposal.
 
 ## The rules that it keeps
 
