@@ -85,7 +85,10 @@ pub spec fn is_joined(
   }
 
   whole = pattern.before.bytes + inner + pattern.after.bytes + outer
-  fate.headed() is [write]
+
+  // Reading a footnote template's name takes memory, so a proof has to be told that it returned.
+  (every part in parts { nesting.cut_footnotes(part.value) returns _ })
+    and fate.headed() is [write]
     and write.value.bytes == (if writes_template(pattern) { whole.trim() } else { whole })
     and (fate is :carried(_))
       == ((is_complete or not needs_all) and are_read_in_place(parts, pattern))

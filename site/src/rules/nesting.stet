@@ -209,6 +209,11 @@ const footnote_templates: List<Text> = [
 // Returns the end of the <ref> tag or the call of a footnote template that starts here, if one
 // does.
 fn footnote_end(text: Str, at: Int) -> Int? {
+  require 0 <= at < text.size
+  claim if result is some(end) { at < end <= text.size and text.is_boundary(end) }
+  claim never panics
+  claim terminates
+
   if text[at] != '{' { return tag_end(text, at, "ref") }
   end = try group_end(text, at)
   if footnote_templates.has(calls.name_key(calls.name_of(text[at..end]))) { end } else { none }

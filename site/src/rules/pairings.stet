@@ -157,6 +157,7 @@ fn join_values(
       part.name == done[k].name and part.value.bytes == fidelity.inside(done[k].value, pattern)
     }
 
+    invariant every part in done { nesting.cut_footnotes(part.value) returns _ }
     invariant footnotes.bytes == done.flat_map(part => fidelity.outside(part.value, pattern))
     invariant (misread is none) == fidelity.are_read_in_place(done, pattern)
 

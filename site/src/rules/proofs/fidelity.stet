@@ -5,11 +5,15 @@ pub proof fn made_keeps_words(pairing: Pairing, field: Field, fields: [Field], f
   require pairing.targets().is_empty()
     or every other in fields { other.name != field.name or other.value == field.value }
   claim if fate is :carried(writes) and pairing.covers(field.name) and fields.has(field) {
-    if is_made_by(pairing, field.value, fields, fate) { keeps_words(pairing, field.value, writes) }
+    if nesting.cut_footnotes(field.value) returns _
+        and is_made_by(pairing, field.value, fields, fate) {
+      keeps_words(pairing, field.value, writes)
+    }
   }
 
   :carried(writes) = fate else return
   if not pairing.covers(field.name) or not fields.has(field) { return }
+  if not (nesting.cut_footnotes(field.value) returns _) { return }
   if not is_made_by(pairing, field.value, fields, fate) { return }
   match pairing {
     :split(_, targets, pattern) => split_keeps_words(field.value, targets.size, pattern, writes)
