@@ -144,8 +144,5 @@ pub proof fn usual_values_are_well_formed(words: [u8], inside: [u8]) {
 
   claim is_plain_name("max depth") and is_well_formed_value("5 m") and spells("a = 5", "a", "5")
 
-  prove shows_at("5 m", 0) and shows_at(" 5", 1)
-
-  piece_is_well_formed("5 m", '|')
   usual_pieces_are_well_formed(words, inside)
 }

@@ -105,7 +105,6 @@ pub fn Pattern.parts_of(self, value: Str) -> List<Text>? {
     prove parts.join("") == earlier + raw[..start]
     if not calls.is_filled_in(raw[start..]) or @makes_option_of(i, raw) { return none }
     parts.push(raw[start..].trim())
-    prove parts.join("") == earlier + raw[..start] + raw[start..].trim()
     proof fidelity.adding_keeps_gist(earlier, raws[..i].join(""), raw, start, self)
   }
 

@@ -62,6 +62,8 @@ proof fn join_keeps_words(
 
   outer = parts.flat_map(part => outside(part.value, pattern))
   whole = pattern.before.bytes + insides.join(pattern.between) + pattern.after.bytes + outer
+
+  // Trimming the joined value takes nothing from inside the part or its footnotes.
   trimming_keeps_inside(whole, body)
   trimming_keeps_inside(whole, footnotes)
 }

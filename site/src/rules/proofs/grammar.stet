@@ -5,15 +5,6 @@ spec fn is_inert(text: [u8], at: Int) -> Bool {
   scanning.sealed_end(text, at) is none and scanning.closer_for(text, at).is_empty()
 }
 
-proof fn no_tag_opens(text: [u8], at: Int, index: Int) {
-  require 0 <= index
-  require every name in nesting.sealed_tags { not scanning.is_tag_name_at(text, at + 1, name) }
-  decreases nesting.sealed_tags.size - index
-  claim scanning.sealed_end_from(text, at, index) == scanning.comment_end(text, at)
-
-  if index < nesting.sealed_tags.size { no_tag_opens(text, at, index + 1) }
-}
-
 proof fn inline_is_inert(text: [u8], from: Int, to: Int, banned: u8) {
   require 0 <= from < to <= text.size, is_inline(text[from..to], banned)
   claim every at in from..to {
@@ -21,19 +12,7 @@ proof fn inline_is_inert(text: [u8], from: Int, to: Int, banned: u8) {
   }
 
   if text[from] == '<' {
-    prove every name in nesting.sealed_tags {
-      not scanning.is_tag_name_at(text, from + 1, name)
-    } by {
-      name_is_inside(text, from, to, name)
-    }
-  }
-}
-
-proof fn name_is_inside(text: [u8], from: Int, to: Int, name: [u8]) {
-  require 0 <= from, from + 2 <= to <= text.size, text[to - 1] == '>'
-  require every c in name { c is 'a'..='z' | '-' }
-  claim if scanning.is_tag_name_at(text, from + 1, name) {
-    starts_with_name(text[from..to][1..], name)
+    prove every name in nesting.sealed_tags { not scanning.is_tag_name_at(text, from + 1, name) }
   }
 }
 
@@ -44,8 +23,6 @@ proof fn comment_is_sealed(text: [u8], from: Int, to: Int) {
   prove every at in from + 4..to - 3 {
     appears_at(text, "-->", at) == appears_at(text[from..to], "-->", at - from)
   }
-
-  no_tag_opens(text, from, 0)
 }
 
 proof fn footnote_is_sealed(text: [u8], from: Int, to: Int) {
