@@ -16,8 +16,9 @@ browser, and opens on an example about lakes, whose figures are only illustrativ
 4. **Collect** each new call or whole article, or download them all as JSON.
 
 Every change can be undone. The work is saved in the browser, which has room for about 5 MB.
-If another tab changes an article while it's being edited, both versions are kept. If the saved merge
-can't be read, the page opens on the example and says so, and the next change replaces that save.
+If another tab changes an article while it's being edited, both versions are kept. If the saved
+merge can't be read, the page opens on the example and says so, and the next change replaces that
+save.
 
     stet run --watch    # serves the page, and needs Node 22.15 or later
     stet test           # some of the page tests need Chromium
@@ -43,8 +44,8 @@ In each of these, the page can call an article Ready when an editor might not ag
   `{{msg:Lake}}` or `{{Lake#x}}`, or with an entity or a tag in its name.
 - `46,14` and `46.14` split at their separator.
 - `|see page?id=` is an empty field, as on the wiki, so its words leave the wikitext unlisted.
-- The page is for the English Wikipedia's markup. A bar cuts a value inside `-{…}-`, `<noinclude>` or
-  an extension tag that Wikipedia lacks, and the first half can be carried with that left open.
+- The page is for the English Wikipedia's markup. A bar cuts a value inside `-{…}-`, `<noinclude>`
+  or an extension tag that Wikipedia lacks, and the first half can be carried with that left open.
 - A field's name, such as `density_km2` or `depth_chains`, can mislead a proposal.
 
 ## The rules that it keeps
@@ -100,8 +101,8 @@ such as 1,200, in different fields.**
   brackets, bold or italics, inside a tag or an entity such as `&nbsp;`, or between a tag and its
   closing tag. Nor does a comma with a digit just before it and exactly three just after it.
 - Nor does one count inside a bare web address. That runs from `http://` or `https://`, in either
-  case, to the next space, square bracket, brace or tag, less any commas, points or semicolons at its
-  end. A closing parenthesis that it didn't open ends it too, as does a template's own bar.
+  case, to the next space, square bracket, brace or tag, less any commas, points or semicolons at
+  its end. A closing parenthesis that it didn't open ends it too, as does a template's own bar.
 - The separators that remain decide the parts. If there are too few or too many, or a part is empty,
   the value is listed whole.
 - An opener that's never closed hides nothing, and neither does a lone apostrophe.
@@ -123,9 +124,9 @@ template is one, not even a redirect such as `{{fact}}`.
 - Other joins keep each footnote beside its part.
 
 **In a join into a template, no part ever lands in another part's place.** One that's missing or
-empty is written as nothing, as in `{{coord|54|3||N}}`, and a space that this leaves at either end of
-the value goes. The join is listed if a part leaves a tag open, which could hide the bar after it.
-Other joins skip empty parts. Either kind is listed for a missing part if "Every part has to be
+empty is written as nothing, as in `{{coord|54|3||N}}`, and a space that this leaves at either end
+of the value goes. The join is listed if a part leaves a tag open, which could hide the bar after
+it. Other joins skip empty parts. Either kind is listed for a missing part if "Every part has to be
 filled in" is ticked, as it is on a new join's form.
 
 **A part is never mistaken for a template's option, nor an option for a part.** A template takes
@@ -207,8 +208,9 @@ tags such as `<nowiki>` and `<math>`. A *plain* name has no markup in it, not ev
 - A merge only goes ahead if no name of either template has a bar, a brace, `[` or `<`.
 - No two approved pairings overlap, and approving one keeps all those that it doesn't overlap.
 - Adding an article only makes its title known if it came as known and is used as it is, and an edit
-  only does by changing it. Confirming a title changes no other. The JSON's record of an article has
-  the title and the mark that are saved for it. Telling where a pasted title came from is only tested.
+  only does by changing it. Confirming a title changes no other. Converting an article and making its
+  record for the JSON keep its title and its mark. Telling where a pasted title came from, and that
+  a title which should be known is, are only tested.
 - "Approve with no losses" picks nothing but plain carries. Which ones it picks is only tested.
 
 ## What's checked on every conversion
