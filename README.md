@@ -8,11 +8,12 @@ browser, and opens on an example about lakes, whose figures are only illustrativ
 1. **Paste** both field lists and some articles, as text, as files or as a Special:Export file.
    Articles that already use the kept template show what its values look like.
 2. **Pair.** The board has a line for each pairing and a column for each article. A pairing carries
-   a value over, converts its unit, splits it or joins it with others. Approve it, change it, drop
-   the field or leave it for repair. Nothing takes effect until it's approved. "Approve with no
-   losses" takes only plain carries that some article tries, that lose nothing, and whose kept field
-   no other proposal wants.
-3. **Repair** what doesn't fit, by placing or dropping each value, or copy the list for a talk page.
+   a value over, converts its unit, splits it or joins it with others, and can first rewrite the
+   values that look alike. Approve it, change it, drop the field or leave it for repair. Nothing
+   takes effect until it's approved. "Approve with no losses" takes only plain carries that some
+   article tries, that lose nothing, and whose kept field no other proposal wants.
+3. **Repair** what doesn't fit, by placing or dropping each value or rewriting all like it, or copy
+   the list for a talk page.
 4. **Collect** each new call or whole article, or download them all as JSON.
 
 Every change can be undone. The work is saved in the browser, which has room for about 5 MB.
@@ -29,11 +30,11 @@ It's written in Stet, whose pages are experimental.
 
 ## Open questions for the owner
 
-1. **Do parentheses or a bar end a bare web address?** A "bracket" was read as a square or angle
-   one, or a closing parenthesis that the address didn't open, so `https://a.example/Bled_(lake),2`
-   stays whole. A template's own bar ends one too, so `{{URL|https://a.example|Map}}` still splits.
-2. **Should the copied repair list mark a guessed title?** It links to each title as it is, since
-   it's for people and nothing is saved by it. So a guessed one may link to another page.
+1. **May a hole take half of a `[[`, or some of a run of apostrophes?** It may not, so `[$1]`
+   doesn't match `[[Bled]]`, and `''$1''` matches neither `'''Bled'''` nor `'''''Bled'''''`.
+2. **Is a result that's only a comment or a footnote empty?** One that's only a comment is, as in an
+   article, so its value is dropped. An empty "Becomes" leaves `unknown<ref>A</ref>` listed, even in
+   a carry, which could have written the footnote by itself.
 
 ## Limits
 
@@ -138,6 +139,46 @@ doesn't split.
 as "Bled, Slovenia" does, and both are marked "Nothing lost", so read a split's trial before you
 approve it. Any other comma or point among digits counts too, so `46,14` splits at a comma.
 
+## Rewrites
+
+A carry, conversion, split or join can have a list of rewrites, each with a "Looks like" and a
+"Becomes", such as `$1 ft ($2 m)` and `$2 m`. They're approved, undone and saved with their pairing,
+and stay when its kind is changed. Proposals have none.
+
+- `$1` to `$9` are holes, `$$` is a dollar sign, and all else stands for itself, with case counting.
+  The spaces at a box's ends aren't part of it.
+- The form refuses an empty "Looks like", two holes side by side there, the same hole twice in a
+  box, and a hole that only "Becomes" has.
+- The footnotes and comments that end a value are set aside, and put back after. "Looks like" must
+  match all the rest.
+- A hole takes one character or more, and earlier holes take as little as they can. It never takes
+  one end of a link, template, comment, entity, bracket, emphasis or tag pair and leaves the other.
+  Those pair up as they do for a split, but a hole may lie inside one, or cut a number or an address.
+- Only the first rewrite that matches applies, once. Its result, less spaces at its ends, goes
+  through the pairing as if the article had it, and clashes are judged on what would be written. An
+  empty result drops the value.
+- A listed value is shown as the article has it, and is headed for its field in those words.
+- A join rewrites each part. A dropped part counts as not filled in, and if one part is listed, so
+  are the others that weren't dropped.
+- A value that's placed or dropped by hand isn't rewritten, and neither is a field that's filled in
+  twice with different values.
+- A rewrite's count is of the values that it's the first to match, even those that are then listed
+  or come out the same.
+- "Rewrite all like this…", under Repair, opens the pairing's form with a new first rewrite. Both
+  boxes hold the value, less its ending footnotes and comments, with a hole for each of its first
+  nine numbers.
+
+**A rewrite never loses or repeats a footnote.** The value is listed unless each of its footnotes,
+even one inside a link or a template, is in the result word for word and just as often. A rewrite
+may add a footnote that the value didn't have.
+
+**No new text has a value changed or dropped by a rewrite unless its article reports that.** Each
+article in the JSON has `"rewritten"`, with a `field`, `value` and `became` for each unlisted value
+that a rewrite changed or dropped. It's empty for a stopped article, and Collect shows the same. The
+board and the trial mark a changed value "Rewritten", and the trial shows what any unused hole took.
+
+**Without rewrites, every article converts exactly as it did before there were any.**
+
 ## Titles
 
 **A guessed title is never handed over as a known one.** Each article in the JSON has
@@ -147,6 +188,7 @@ approve it. Any other comma or point among digits counts too, so `46,14` splits 
   page didn't add a number to it. Any other is guessed: one from bold words or a file's name,
   "Untitled", "Bled (2)", and each that was saved before the page kept track of this.
 - Paste and Collect mark a guessed title, and each has a button to confirm it, which makes it known.
+- The copied repair list puts ` (title guessed)` after each guessed title.
 - Changing a title counts as typing it. Editing only the text, or only the spaces around the title,
   leaves it as it was, and so does pasting the same article again.
 - A guessed title doesn't change its article's status.
