@@ -4,7 +4,14 @@ import ../rules/report { Converted, Item }
 import ./wording
 
 // A repair with no item is for the article's markup as a whole.
-pub data Repair { article: Int, title: Text, is_stopped: Bool, item: Item?, problem: Text }
+pub data Repair {
+  article: Int,
+  title: Text,
+  is_title_known: Bool,
+  is_stopped: Bool,
+  item: Item?,
+  problem: Text,
+}
 
 // What stops an article comes first, and what only awaits a pairing comes last.
 fn Repair.rank(self) -> Int {
@@ -36,6 +43,7 @@ fn repairs_of(article: Converted) -> List<Repair> {
   whole = Repair {
     article: article.id,
     title: article.title,
+    is_title_known: article.is_title_known,
     is_stopped: article.is_stopped(),
     item: none,
     problem: wording.garbled,
@@ -59,6 +67,10 @@ fn link_to(title: Str) -> Text {
   if title.has(':') { "[[:{title}]]" } else { "[[{title}]]" }
 }
 
+fn marked_link(title: Str, is_known: Bool) -> Text {
+  if is_known { link_to(title) } else { "{link_to(title)} (title guessed)" }
+}
+
 fn quoted_field(item: Item) -> Text {
   "<code>{quoted("{item.entry.field.name} = {item.entry.field.value}")}</code>"
 }
@@ -68,14 +80,15 @@ pub fn as_wikitext(all: [Converted]) -> Text {
   for repair in gather(all) {
     state = if repair.is_stopped { "not converted" } else { "left out of the new call" }
     value = if repair.item is some(item) { "{quoted_field(item)} " } else { "" }
-    text.add("* {link_to(repair.title)} ({state}): {value}{quoted(repair.problem)}\n")
+    link = marked_link(repair.title, repair.is_title_known)
+    text.add("* {link} ({state}): {value}{quoted(repair.problem)}\n")
   }
 
   text.add("\n== Dropped on purpose ==\n")
   for article in all {
     for item in article.items {
       if item.entry.fate is :dropped {
-        text.add("* {link_to(article.title)}: {quoted_field(item)}\n")
+        text.add("* {marked_link(article.title, article.is_title_known)}: {quoted_field(item)}\n")
       }
     }
   }

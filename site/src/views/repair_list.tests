@@ -32,8 +32,11 @@ fn unquoted(text: Str) -> Text {
 
 test "whatever an article's title, the copied list has just its own markup" (scraps: List<Scrap>) {
   title = "A" + scraps.map(scrap => scrap.text).join("") + "z"
+  is_title_known = each(true, false)
   var given = Merge { retiring: Pasted { names: "Old" }, kept: Pasted { names: "New" } }
-  _ = given.add_articles([Page { title, text: `{{Old|a=<!--x-->1|b={{c}}</nowiki>}}` }])
+  _ = given.add_articles([
+    Page { title, is_title_known, text: `{{Old|a=<!--x-->1|b={{c}}</nowiki>}}` },
+  ])
   given.plan.approve(:drop("b"))
   samples = report.read_samples(given.articles, given.retiring.template(), given.kept.template())
 
@@ -46,11 +49,12 @@ test "whatever an article's title, the copied list has just its own markup" (scr
     "[[{title}]]"
   }
 
+  mark = if is_title_known { "" } else { " (title guessed)" }
   expect unquoted(as_wikitext(report.convert_all(samples, given))).lines() == [
     "== Needs hand repair ==",
-    "* {link} (left out of the new call): <code></code> ",
+    "* {link}{mark} (left out of the new call): <code></code> ",
     "",
     "== Dropped on purpose ==",
-    "* {link}: <code></code>",
+    "* {link}{mark}: <code></code>",
   ]
 }
