@@ -16,7 +16,7 @@
   --blank: light-dark(#e2ddd1, #36332e);
 }
 
-body { background: var(--paper) }
+html, body { min-height: 100dvh; background: var(--paper) }
 code { padding: 0; border: 0; background: none; font-size: 0.8rem; overflow-wrap: anywhere }
 p { margin-block: 0 }
 h2 { font-family: var(--font-heading); font-size: 1.25rem; overflow-wrap: anywhere }

@@ -1,5 +1,5 @@
 import test_tabs { css, open_tab }
-import ./helpers { example_with, tally }
+import ./helpers { example_with, own_merge, tally }
 
 with test_tabs
 
@@ -22,6 +22,15 @@ test "every screen fits a phone, where picking a pairing brings its buttons into
     tab.click(screen.label)
     expect not tab.overflows_horizontally(css("html"))
   }
+}
+
+test "the background fills a window that's taller than the page" {
+  set_time_limit(120s)
+  tab = own_merge("a", "a", `{{Old|a=1}}`)
+  tab.resize(1280, 1400)
+  tab.click("Collect")
+  expect tab.bounding_box(css(".app")).height < 1000.0
+  expect tab.bounding_box(css("body")).height == 1400.0
 }
 
 test "nothing that's clicked or typed at random breaks the page" {
