@@ -58,15 +58,15 @@ test "fields are read as MediaWiki reads them, but a repeated one keeps both val
   expect spell(filled_fields(source)) == ["a=x=y", "1=first", "d=[[e|f]]", "a=2", `2={{g|h=i}}`]
 }
 
-fn rewrite(source: Str) -> Text {
+fn replacement(source: Str) -> Text {
   call = read_lakes(source).calls[0]
   write_call("Water", call.fields, call)
 }
 
 test "a new call keeps the old one's layout, line endings and loose comments" {
-  expect rewrite(`{{Lakebox | a = 1 | bb = 2}}`) == `{{Water|a=1|bb=2}}`
-  expect rewrite("\{\{Lakebox\r\n|a=1\r\n|bb=2}}") == "\{\{Water\r\n| a  = 1\r\n| bb = 2\r\n}}"
-  expect rewrite(`{{Lakebox<!--top-->|a=<!-- 4? -->}}`) == `{{Water<!-- top --><!-- a: 4? -->}}`
+  expect replacement(`{{Lakebox | a = 1 | bb = 2}}`) == `{{Water|a=1|bb=2}}`
+  expect replacement("\{\{Lakebox\r\n|a=1\r\n|bb=2}}") == "\{\{Water\r\n| a  = 1\r\n| bb = 2\r\n}}"
+  expect replacement(`{{Lakebox<!--top-->|a=<!-- 4? -->}}`) == `{{Water<!-- top --><!-- a: 4? -->}}`
 }
 
 expect is_writable(each("[[a|b]]", "a=b", `{{c|d}}`, "9<ref>|</ref>"))

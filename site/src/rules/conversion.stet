@@ -6,10 +6,10 @@ import ./plan { Plan }
 import ./templates { Template }
 
 // `text` is the new call, or none if it can't be written.
-pub data Rewrite { entries: List<Entry>, text: Text? }
+pub data Replacement { entries: List<Entry>, text: Text? }
 
 // `text` is the new article, or none if its conversion is stopped.
-pub data Outcome { rewrites: List<Rewrite>, text: Text? }
+pub data Outcome { replacements: List<Replacement>, text: Text? }
 
 spec fn is_carried(field: Field, entries: [Entry]) -> Bool {
   any entry in entries { entry.fate is :carried(writes) and writes.has(field) }
@@ -59,21 +59,22 @@ fn new_call(call: Call, entries: [Entry], kept: Template) -> Text? {
 // Each filled-in value has an entry. It's only dropped if an editor said so, and if it's carried,
 // it can be read back from the new call.
 pub spec fn is_accounted_for(
-  rewrite: Rewrite,
+  replacement: Replacement,
   call: Call,
   index: Int,
   plan: Plan,
   fixes: [Fix],
 ) -> Bool {
-  rewrite.entries.map(entry => entry.field) == call.fields and every entry in rewrite.entries {
-    match entry.fate {
-      :dropped => ledger.is_told_to_drop(entry.field, index, plan, fixes)
-      :carried(writes) => not writes.is_empty() and every write in writes {
-        if rewrite.text is some(text) { calls.filled_fields(text).has(write) }
+  replacement.entries.map(entry => entry.field) == call.fields
+    and every entry in replacement.entries {
+      match entry.fate {
+        :dropped => ledger.is_told_to_drop(entry.field, index, plan, fixes)
+        :carried(writes) => not writes.is_empty() and every write in writes {
+          if replacement.text is some(text) { calls.filled_fields(text).has(write) }
+        }
+        :listed(_, _) => true
       }
-      :listed(_, _) => true
     }
-  }
 }
 
 pub spec fn has_no_clash(entries: [Entry]) -> Bool {
@@ -83,10 +84,10 @@ pub spec fn has_no_clash(entries: [Entry]) -> Bool {
 }
 
 // The new call is the kept template's, and has no value but those that were carried.
-pub spec fn invents_nothing(rewrite: Rewrite, kept: Template) -> Bool {
-  if rewrite.text is some(text) {
+pub spec fn invents_nothing(replacement: Replacement, kept: Template) -> Bool {
+  if replacement.text is some(text) {
     calls.name_of(text) == kept.name()
-      and every field in calls.filled_fields(text) { is_carried(field, rewrite.entries) }
+      and every field in calls.filled_fields(text) { is_carried(field, replacement.entries) }
   }
 }
 
@@ -101,7 +102,7 @@ pub spec fn has_no_cause_to_stop(entries: [Entry], kept: Template) -> Bool {
   }
 }
 
-fn rewrite_call(call: Call, index: Int, plan: Plan, fixes: [Fix], kept: Template) -> Rewrite {
+fn replace_call(call: Call, index: Int, plan: Plan, fixes: [Fix], kept: Template) -> Replacement {
   claim is_accounted_for(result, call, index, plan, fixes)
   claim every entry in result.entries { ledger.follows_plan(entry, index, plan, fixes) }
   claim every entry in result.entries { ledger.follows_fix(entry, index, fixes, kept.fields) }
@@ -114,27 +115,27 @@ fn rewrite_call(call: Call, index: Int, plan: Plan, fixes: [Fix], kept: Template
   claim if has_no_cause_to_stop(result.entries, kept) { result.text is not none }
 
   entries = ledger.account(call.fields, index, plan, fixes, kept.fields)
-  Rewrite { text: new_call(call, entries, kept), entries }
+  Replacement { text: new_call(call, entries, kept), entries }
 }
 
 // The article, with other text in place of each call.
-pub spec fn with_new_calls(reading: Reading, rewrites: [Rewrite]) -> [u8] {
-  pieces = range_list(0, rewrites.size).flat_map(i => {
-    reading.calls[i].lead.bytes + (rewrites[i].text else "").bytes
+pub spec fn with_new_calls(reading: Reading, replacements: [Replacement]) -> [u8] {
+  pieces = range_list(0, replacements.size).flat_map(i => {
+    reading.calls[i].lead.bytes + (replacements[i].text else "").bytes
   })
 
   pieces + reading.tail.bytes
 }
 
-fn assemble(reading: Reading, rewrites: [Rewrite]) -> Text? {
-  require rewrites.size == reading.calls.size
-  claim (result is not none) == every rewrite in rewrites { rewrite.text is not none }
-  claim if result is some(text) { text.bytes == with_new_calls(reading, rewrites) }
+fn assemble(reading: Reading, replacements: [Replacement]) -> Text? {
+  require replacements.size == reading.calls.size
+  claim (result is not none) == every replacement in replacements { replacement.text is not none }
+  claim if result is some(text) { text.bytes == with_new_calls(reading, replacements) }
 
   var text = ""
-  for i, rewrite in rewrites {
+  for i, replacement in replacements {
     text.add(reading.calls[i].lead)
-    text.add(try rewrite.text)
+    text.add(try replacement.text)
   }
 
   text + reading.tail
@@ -142,60 +143,61 @@ fn assemble(reading: Reading, rewrites: [Rewrite]) -> Text? {
 
 pub fn convert(reading: Reading, plan: Plan, fixes: [Fix], kept: Template) -> Outcome {
   // No filled-in value disappears silently.
-  claim result.rewrites.size == reading.calls.size
-  claim every i, rewrite in result.rewrites {
-    is_accounted_for(rewrite, reading.calls[i], i, plan, fixes)
+  claim result.replacements.size == reading.calls.size
+  claim every i, replacement in result.replacements {
+    is_accounted_for(replacement, reading.calls[i], i, plan, fixes)
   }
 
   // Each is headed where its approved pairing says, unless it was dealt with by hand.
-  claim every i, rewrite in result.rewrites {
-    every entry in rewrite.entries { ledger.follows_plan(entry, i, plan, fixes) }
+  claim every i, replacement in result.replacements {
+    every entry in replacement.entries { ledger.follows_plan(entry, i, plan, fixes) }
   }
 
   // What's written there is what the pairing makes of it, and has lost none of its words.
-  claim every i, rewrite in result.rewrites {
-    every entry in rewrite.entries {
+  claim every i, replacement in result.replacements {
+    every entry in replacement.entries {
       ledger.has_paired_value(entry, reading.calls[i].fields, i, plan, fixes, kept.fields)
     }
   }
 
   // One that was dealt with by hand goes where the editor said.
-  claim every i, rewrite in result.rewrites {
-    every entry in rewrite.entries { ledger.follows_fix(entry, i, fixes, kept.fields) }
+  claim every i, replacement in result.replacements {
+    every entry in replacement.entries { ledger.follows_fix(entry, i, fixes, kept.fields) }
   }
 
   // Two different values that are headed for one field stop the whole article.
-  claim every rewrite in result.rewrites {
-    result.text is none or (has_no_clash(rewrite.entries) and rewrite.text is not none)
+  claim every replacement in result.replacements {
+    result.text is none or (has_no_clash(replacement.entries) and replacement.text is not none)
   }
 
   claim if reading.is_tangled { result.text is none }
 
   // No article is stopped without cause.
   claim if result.text is none {
-    reading.is_tangled
-      or any rewrite in result.rewrites { not has_no_cause_to_stop(rewrite.entries, kept) }
+    reading.is_tangled or any replacement in result.replacements {
+      not has_no_cause_to_stop(replacement.entries, kept)
+    }
   }
 
-  claim every rewrite in result.rewrites { invents_nothing(rewrite, kept) }
+  claim every replacement in result.replacements { invents_nothing(replacement, kept) }
 
   // Text outside the calls stays exactly as it was.
-  claim if result.text is some(text) { text.bytes == with_new_calls(reading, result.rewrites) }
+  claim if result.text is some(text) { text.bytes == with_new_calls(reading, result.replacements) }
 
-  var rewrites = List<Rewrite>()
+  var replacements = List<Replacement>()
   for i, call in reading.calls {
-    invariant rewrites.size == i
-    invariant every k, done in rewrites {
+    invariant replacements.size == i
+    invariant every k, done in replacements {
       every entry in done.entries {
         ledger.has_paired_value(entry, reading.calls[k].fields, k, plan, fixes, kept.fields)
       }
     }
 
-    rewrite = rewrite_call(call, i, plan, fixes, kept)
+    replacement = replace_call(call, i, plan, fixes, kept)
     prove identical(call.fields, reading.calls[i].fields)
-    rewrites.push(rewrite)
+    replacements.push(replacement)
   }
 
-  text = if reading.is_tangled { none } else { assemble(reading, rewrites) }
-  Outcome { rewrites, text }
+  text = if reading.is_tangled { none } else { assemble(reading, replacements) }
+  Outcome { replacements, text }
 }

@@ -27,7 +27,7 @@ test "only the calls change, and their fields follow the kept template's order" 
 test "each value is carried, dropped or listed" {
   outcome = run(`{{Lake|title=A|color=red|ice=May|feet=deep|fish=Pike|town=}}`)
   expect outcome.text == `{{Water|name=A}}`
-  expect outcome.rewrites[0].entries.map(entry => entry.fate) is [
+  expect outcome.replacements[0].entries.map(entry => entry.fate) is [
     :carried(_),
     :dropped,
     :listed(:unpaired, _),
@@ -66,7 +66,7 @@ test "a value that's placed by hand obeys the same rules" {
   expect run(`{{Lake|title=A|ice=May}}`, fixes: [clashing]).text is none
 
   spilling = Fix { call: 0, field: ice, remedy: :place([Field { name: "place", value: "a|b" }]) }
-  expect run(`{{Lake|ice=May}}`, fixes: [spilling]).rewrites[0].entries[0].fate
+  expect run(`{{Lake|ice=May}}`, fixes: [spilling]).replacements[0].entries[0].fate
     is :listed(:unwritable, _)
 }
 
@@ -85,13 +85,13 @@ test "a call that wouldn't read back as the kept template's stops the article" {
 test "a tag that's left open is listed, since it would swallow all up to the next closer" {
   outcome = run(`{{Lake|town=b</ref>|title=<ref>a}}`)
   expect outcome.text == `{{Water|place=b</ref>}}`
-  expect outcome.rewrites[0].entries[1].fate is :listed(:unwritable, _)
+  expect outcome.replacements[0].entries[1].fate is :listed(:unwritable, _)
 
   ice = Field { name: "ice", value: "May" }
   fix = Fix { call: 0, field: ice, remedy: :place([Field { name: "name", value: "May<ref>Log" }]) }
   placed = run(`{{Lake|ice=May|meters=5}} Deep.<ref>Survey</ref>`, fixes: [fix])
   expect placed.text == `{{Water|depth_m=5}} Deep.<ref>Survey</ref>`
-  expect placed.rewrites[0].entries[0].fate is :listed(:unwritable, _)
+  expect placed.replacements[0].entries[0].fate is :listed(:unwritable, _)
 }
 
 test "a bar inside a formula, or in text that's only for including, doesn't cut its value" {
@@ -170,7 +170,7 @@ test "each footnote of a split or joined value is in the new call once, or else 
   plan.approve(:split("where", ["name", "place"], commas))
   plan.approve(:join(["lat", "long"], "depth_m", each(commas, coord), needs_all))
   outcome = convert(calls.read_article("\{\{Lake{written}}}", ["Lake"]), plan, [], water)
-  listed = outcome.rewrites[0].entries.filter(entry => entry.fate is :listed(_, _))
+  listed = outcome.replacements[0].entries.filter(entry => entry.fate is :listed(_, _))
   new_text = outcome.text else panic("nothing here should stop the article")
   handed_back = new_text + listed.map(entry => entry.field.value).join("")
   expect footnotes.all(footnote => handed_back.split_text(footnote).list().size == 2)

@@ -1,6 +1,6 @@
 // What a merge does to its sample articles, value by value.
 import ./calls { Call, Reading }
-import ./conversion { Outcome, Rewrite }
+import ./conversion { Outcome, Replacement }
 import ./ledger { Clash, Entry, Fix }
 import ./merge { Article, Merge }
 import ./templates { Template }
@@ -41,10 +41,10 @@ pub fn Item.needs_repair(self) -> Bool { @clash is not none or @entry.fate is :l
 
 // An item names the call that it's from, so a repair that's made from it finds its value. It has a
 // clash just when another value there disagrees with it.
-spec fn Item.is_from(self, rewrites: [Rewrite]) -> Bool {
-  rewrite = rewrites.get(@call) else return false
-  rewrite.entries.has(@entry)
-    and (@clash is none) == every other in rewrite.entries { ledger.agree(@entry, other) }
+spec fn Item.is_from(self, replacements: [Replacement]) -> Bool {
+  replacement = replacements.get(@call) else return false
+  replacement.entries.has(@entry)
+    and (@clash is none) == every other in replacement.entries { ledger.agree(@entry, other) }
 }
 
 fn call_items(call: Int, entries: [Entry]) -> List<Item> {
@@ -59,11 +59,14 @@ fn call_items(call: Int, entries: [Entry]) -> List<Item> {
 }
 
 fn items_of(outcome: Outcome) -> List<Item> {
-  claim result.map(item => item.entry) == outcome.rewrites.flat_map(rewrite => rewrite.entries)
-  claim every item in result { item.is_from(outcome.rewrites) }
+  claim result.map(item => item.entry)
+    == outcome.replacements.flat_map(replacement => replacement.entries)
+  claim every item in result { item.is_from(outcome.replacements) }
 
   var items = List<Item>()
-  for call, rewrite in outcome.rewrites { items.append(call_items(call, rewrite.entries)) }
+  for call, replacement in outcome.replacements {
+    items.append(call_items(call, replacement.entries))
+  }
 
   items
 }
@@ -77,8 +80,9 @@ pub type Converted {
   pub readonly fixes: List<Fix>,
 }
   // The page is told of every value that the conversion accounted for.
-  claim @items.map(item => item.entry) == @outcome.rewrites.flat_map(rewrite => rewrite.entries)
-  claim every item in @items { item.is_from(@outcome.rewrites) }
+  claim @items.map(item => item.entry)
+    == @outcome.replacements.flat_map(replacement => replacement.entries)
+  claim every item in @items { item.is_from(@outcome.replacements) }
 
 pub fn convert_all(samples: [Sample], merge: Merge) -> List<Converted> {
   // Each article that uses the retiring template is converted, with its own repairs.
@@ -142,8 +146,8 @@ pub fn Converted.status(self) -> Status {
 
   // An article is never called ready while its new text leaves out a listed value.
   claim if result == :ready {
-    every rewrite in @outcome.rewrites {
-      every entry in rewrite.entries { entry.fate is not :listed(_, _) }
+    every replacement in @outcome.replacements {
+      every entry in replacement.entries { entry.fate is not :listed(_, _) }
     }
   }
 

@@ -28,7 +28,7 @@ data Candidate { pairing: Pairing, displaced: List<Text>, kept_fields: List<Text
 
 // Only the pairing's own values are worked out again, which is far quicker than converting.
 fn Candidate.try_call(self, article: Converted, call: Int) -> List<Item> {
-  entries = article.outcome.rewrites[call].entries
+  entries = article.outcome.replacements[call].entries
   var own = List<Entry>(), open = List<Field>(), rivals = List<Entry>()
   targets = @pairing.targets()
   for entry in entries {
@@ -67,7 +67,9 @@ pub fn try_on_all(
 
   all.map(article => {
     var items = List<Item>()
-    for call in 0..article.outcome.rewrites.size { items.append(candidate.try_call(article, call)) }
+    for call in 0..article.outcome.replacements.size {
+      items.append(candidate.try_call(article, call))
+    }
 
     Trial { id: article.id, title: article.title, verdict: verdict_on(items), items }
   })

@@ -144,8 +144,8 @@ view Rewritten(article: Converted, text: Str) {
     </p>
     <Problems article={article}/>
   }
-  for i, rewrite in article.outcome.rewrites key i {
-    if rewrite.text is some(call) {
+  for i, replacement in article.outcome.replacements key i {
+    if replacement.text is some(call) {
       <code_view.Code text={call} title="The new call" line_numbers={false} wrap={true}/>
     }
   }
