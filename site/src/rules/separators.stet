@@ -1,5 +1,6 @@
-// Where a split may cut a value. More things belong together for a reader than hide a bar from
-// MediaWiki, so this goes further than `nesting.split`, which finds a call's fields.
+// Where a split or a rewrite's hole may cut a value. More things belong together for a reader than
+// hide a bar from MediaWiki, so this goes further than `nesting.split`, which finds a call's
+// fields.
 import ./nesting { is_at }
 
 const digits = ascii_set("0123456789")
@@ -216,4 +217,72 @@ pub fn strands_an_end(before: Str, parts: [Text], separator: Str, after: Str) ->
     (opener, closer) = (inside.start - 1, inside.end)
     (opener < start and is_in_part[closer]) or (closer >= end and is_in_part[opener])
   })
+}
+
+// The stretches of a piece that hold text of their own, which leaves out its brackets.
+fn contents_of(text: Str, piece: Span) -> List<Span> {
+  source = text.bytes[piece.start..piece.end]
+  if source.size == 1 or source[0] == '\'' { return [] }
+
+  (start, end) = (piece.start, piece.end)
+  if source.starts_with("<!--") {
+    // One that's never closed ends at a place that belongs to the text around it.
+    if not source[4..].ends_with("-->") { return [] }
+    return [Span { start: start + 4, end: end - 3 }]
+  }
+
+  if source[0] == '<' and nesting.sealed_end(text, start) is not none {
+    opened = start + (source.find('>') else panic("a tag has an end")) + 1
+    closing = start + (source.find_last('<') else panic("a tag has a start"))
+    if opened <= closing {
+      return [
+        Span { start: start + 1, end: opened - 1 },
+        Span { start: opened, end: closing },
+        Span { start: closing + 1, end: end - 1 },
+      ]
+    }
+  }
+
+  width = if source.starts_with(`{{{`) { 3 } else if source[0] is '{' | '[' { 2 } else { 1 }
+  [Span { start: start + width, end: end - width }]
+}
+
+// What a place in a value is inside. `opened_at` is where the inside of the latest of those things
+// starts. Nothing opens again once it has closed, so that and their number tell which they all are.
+pub data Context { opened_at: Int, depth: Int }
+
+// Gives each place in a text its context, from before the first byte to after the last. Two places
+// have the same one just if the text between them has both ends of each thing, or neither. A place
+// in the middle of an end, such as "[[", has none.
+pub fn contexts_of(text: Str) -> List<Context?> {
+  claim result.size == text.size + 1
+
+  var contexts = List<Context?>.filled(text.size + 1, none)
+  var scopes: List<Span> = [Span { start: 0, end: text.size }]
+  while scopes.pop() is some(scope) {
+    // Nothing in a piece pairs up with what's outside it.
+    part = text[scope.start..scope.end]
+    pieces = pieces_of(part)
+    insides = (bracketed(part, pieces) + emphasized(part, pieces)).sorted_by(it => it.start)
+    ends = insides.map(it => it.end).sorted()
+    var open = List<Span>(), opened = 0, closed = 0
+    for at in pieces.map(piece => piece.start) + [part.size] {
+      while insides.get(opened) is some(inside) and inside.start <= at {
+        open.push(inside)
+        opened += 1
+      }
+
+      while ends.get(closed) is some(end) and end < at { closed += 1 }
+      while open.last() is some(latest) and latest.end < at { _ = open.pop() }
+
+      opened_at = scope.start + (open.last()?.start else 0)
+      contexts[scope.start + at] = Context { opened_at, depth: opened - closed }
+    }
+
+    for inner in pieces.flat_map(piece => contents_of(part, piece)) {
+      scopes.push(Span { start: scope.start + inner.start, end: scope.start + inner.end })
+    }
+  }
+
+  contexts
 }
