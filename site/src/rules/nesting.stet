@@ -219,6 +219,24 @@ fn footnote_end(text: Str, at: Int) -> Int? {
   if footnote_templates.has(calls.name_key(calls.name_of(text[at..end]))) { end } else { none }
 }
 
+// What's in these sealed tags is shown as wikitext, so a footnote there is still one.
+const wikitext_tags: List<Text> = [
+  "gallery", "imagemap", "includeonly", "indicator", "langconvert", "poem", "references",
+]
+
+// Every footnote in a value, even one that's inside a link or a template.
+pub fn footnotes_in(value: Str) -> List<Text> {
+  var footnotes = List<Text>(), at = 0
+  while at < value.size {
+    if footnote_end(value, at) is some(end) { footnotes.push(value[at..end]) }
+
+    is_wikitext = value[at] == '<' and wikitext_tags.any(name => is_tag_name_at(value, at + 1, name))
+    at = if is_wikitext { at + 1 } else { sealed_end(value, at) else (at + 1) }
+  }
+
+  footnotes
+}
+
 // Separates a value from the footnotes and comments that follow it.
 pub fn cut_footnotes(value: Str) -> (Text, Text) {
   claim result.0 + result.1 == value
