@@ -2,8 +2,9 @@
 import json { Json }
 import ./calls { Field }
 import ./fidelity
-import ./pairings { Fate, Pairing }
+import ./pairings { Fate, Pairing, Reason }
 import ./plan { Plan }
+import ./rewrites { Effect, Rewrite, Rewriting }
 
 pub type Remedy = place(List<Field>) | drop
 
@@ -14,9 +15,21 @@ pub data Fix { call: Int, field: Field, remedy: Remedy }
 pub Remedy is Json
 pub Fix is Json
 
-pub data Entry { field: Field, fate: Fate }
+// `field` is as the article has it, whatever a rewrite did.
+pub data Entry { field: Field, fate: Fate, rewriting: Rewriting? = none }
 
 pub fn Entry.headed(self) -> [Field] { @fate.headed() }
+
+// What a rewrite changed the value to, which is empty if it dropped it. A listed value isn't
+// changed.
+pub fn Entry.became(self) -> Text? {
+  if @fate is :listed(_, _) { return none }
+  match try @rewriting?.effect {
+    :changed(became) => became
+    :emptied => ""
+    :unchanged | :harms_footnote => none
+  }
+}
 
 pub fn fix_for(fixes: [Fix], call: Int, field: Field) -> read Fix? {
   claim (result is none) == every fix in fixes { fix.call != call or fix.field != field }
@@ -111,6 +124,10 @@ fn vetted(take fate: Fate, kept_fields: [Text]) -> Fate {
   fate
 }
 
+fn is_repeated(field: Field, fields: [Field]) -> Bool {
+  fields.any(other => other.name == field.name and other.value != field.value)
+}
+
 // `unfixed` has the call's values that nobody has dealt with by hand.
 pub fn paired_fate(field: Field, unfixed: [Field], pairing: Pairing, kept_fields: [Text]) -> Fate {
   claim pairing.is_followed_by(field.value, result)
@@ -124,14 +141,87 @@ pub fn paired_fate(field: Field, unfixed: [Field], pairing: Pairing, kept_fields
     not writes.is_empty() and every write in writes { kept_fields.has(write.name) }
   }
 
-  is_repeated = unfixed.any(other => other.name == field.name and other.value != field.value)
-  if is_repeated and not pairing.targets().is_empty() {
+  if is_repeated(field, unfixed) and not pairing.targets().is_empty() {
     return :listed(:repeated, pairings.headed_for(pairing.targets(), field.value))
   }
 
   made = pairing.fate_of(field.value, unfixed)
   proof fidelity.made_keeps_words(pairing, field, unfixed, made)
   vetted(made, kept_fields)
+}
+
+// A field that's filled in twice with different values isn't rewritten.
+fn rewriting_of(field: Field, unfixed: [Field], list: [Rewrite]) -> Rewriting? {
+  if list.is_empty() or is_repeated(field, unfixed) { return none }
+  rewrites.apply_first(list, field.value)
+}
+
+// One of a pairing's values in a call, and what its rewrites do to it.
+data Part { field: Field, effect: Effect }
+
+fn Part.rewritten(self) -> Field {
+  if @effect is :changed(became) { Field { name: @field.name, value: became } } else { @field }
+}
+
+fn parts_for(pairing: Pairing, unfixed: [Field], list: [Rewrite]) -> List<Part> {
+  unfixed.filter(field => pairing.covers(field.name)).map(field => Part {
+    field,
+    effect: rewriting_of(field, unfixed, list)?.effect else :unchanged,
+  })
+}
+
+// Why a rewrite of one part keeps them all from going through their pairing.
+fn Part.obstacle(self, pairing: Pairing) -> Reason? {
+  match @effect {
+    :harms_footnote => :harmed_footnote(@field.name)
+    // A comment that's left open could be closed by a later part, and hide its footnotes.
+    :changed(became) if pairing is :join(_, _, _, _) and not calls.is_writable(became) =>
+      :unwritable
+    else => none
+  }
+}
+
+// Where a listed value is headed, in the article's own words.
+fn headed_unchanged(field: Field, parts: [Part], pairing: Pairing) -> List<Field> {
+  if pairing is :join(_, _, _, _) {
+    return pairing.fate_of(field.value, parts.map(part => part.field)).headed()
+  }
+
+  pairings.headed_for(pairing.targets(), field.value)
+}
+
+// `own` goes through the pairing as if the article had what the rewrites make of `parts`.
+fn rewritten_fate(own: Part, parts: [Part], pairing: Pairing, kept_fields: [Text]) -> Fate {
+  if own.effect == :emptied { return :dropped }
+
+  left = parts.filter(part => part.effect != :emptied)
+  if left.filter_map(part => part.obstacle(pairing)).first() is some(reason) {
+    return :listed(reason, headed_unchanged(own.field, left, pairing))
+  }
+
+  fate = paired_fate(own.rewritten(), left.map(part => part.rewritten()), pairing, kept_fields)
+  :listed(reason, _) = fate else return fate
+  :listed(reason, headed_unchanged(own.field, left, pairing))
+}
+
+// `list` has the pairing's rewrites.
+pub fn paired_entry(
+  field: Field,
+  unfixed: [Field],
+  pairing: Pairing,
+  list: [Rewrite],
+  kept_fields: [Text],
+) -> Entry {
+  rewriting = rewriting_of(field, unfixed, list)
+  if not list.is_empty() and not is_repeated(field, unfixed) {
+    parts = parts_for(pairing, unfixed, list)
+    if parts.any(part => part.effect != :unchanged) {
+      own = Part { field, effect: rewriting?.effect else :unchanged }
+      return Entry { field, fate: rewritten_fate(own, parts, pairing, kept_fields), rewriting }
+    }
+  }
+
+  Entry { field, fate: paired_fate(field, unfixed, pairing, kept_fields), rewriting }
 }
 
 pub fn unfixed_fields(fields: [Field], call: Int, fixes: [Fix]) -> List<Field> {
@@ -168,18 +258,18 @@ pub fn account(
   unfixed = unfixed_fields(fields, call, fixes)
   var entries = List<Entry>()
   for field in fields {
-    fate: Fate = if fix_for(fixes, call, field) is some(fix) {
+    entry = if fix_for(fixes, call, field) is some(fix) {
       match fix.remedy {
-        :place(writes) => vetted(:carried(writes), kept_fields)
-        :drop => :dropped
+        :place(writes) => Entry { field, fate: vetted(:carried(writes), kept_fields) }
+        :drop => Entry { field, fate: :dropped }
       }
     } else if plan.pairing_for(field.name) is some(pairing) {
-      paired_fate(field, unfixed, pairing, kept_fields)
+      paired_entry(field, unfixed, pairing, plan.rewrites_of(pairing), kept_fields)
     } else {
-      :listed(:unpaired, [])
+      Entry { field, fate: :listed(:unpaired, []) }
     }
 
-    entries.push(Entry { field, fate })
+    entries.push(entry)
   }
 
   entries

@@ -28,6 +28,7 @@ pub type Reason =
   | wrong_parts(wanted: Int)
   | missing_part(source: Text)
   | equals_sign(source: Text)
+  | harmed_footnote(source: Text)
   | repeated
   | unknown_target
   | unwritable
@@ -69,6 +70,8 @@ pub fn Pairing.covers(self, name: Str) -> Bool {
     :join(sources, _, _, _) => sources.any(source => source == name)
   }
 }
+
+pub fn Pairing.can_have_rewrites(self) -> Bool { self is not (:drop(_) | :by_hand(_)) }
 
 pub fn Pairing.overlaps(self, other: Pairing) -> Bool {
   @sources().any(source => other.covers(source))

@@ -1,13 +1,20 @@
 // The pairings that the editors have approved.
 import json { Json }
 import ./pairings { Pairing }
+import ./rewrites { Rewrite }
 
-pub type Plan { pub readonly pairings: List<Pairing> }
+pub type Plan {
+  pub readonly pairings: List<Pairing>,
+  rewrites: Map<Pairing, List<Rewrite>> = Map(),
+}
   // No retiring field has two pairings, so none is ever ignored in favor of another.
   // allow(slow-guard): A template has a few hundred fields at most.
   claim every later in 0..@pairings.size {
     every earlier in 0..later { not @pairings[later].overlaps(@pairings[earlier]) }
   }
+  // Rewrites come and go with their pairing.
+  // allow(slow-guard): As above.
+  claim every pairing, _ in @rewrites { @pairings.has(pairing) and pairing.can_have_rewrites() }
 
 pub Plan is Json
 
@@ -23,17 +30,33 @@ pub fn Plan.pairing_for(self, name: Str) -> read Pairing? {
   @pairings.first_where(pairing => pairing.covers(name))
 }
 
+pub fn Plan.rewrites_of(self, pairing: Pairing) -> List<Rewrite> {
+  claim result.is_empty() or pairing.can_have_rewrites()
+
+  @rewrites.get(pairing) else []
+}
+
 // Takes the place of any pairings for the same fields.
-pub fn Plan.approve(edit self, take pairing: Pairing) {
-  claim @pairings.has(old pairing)
+pub fn Plan.approve(edit self, take pairing: Pairing, rewrites: [Rewrite] = []) {
+  require rewrites.is_empty() or pairing.can_have_rewrites()
+  claim @pairings.has(old pairing) and @rewrites_of(old pairing) == rewrites
+  claim every other in @pairings {
+    other == old pairing or @rewrites_of(other) == (old self).rewrites_of(other)
+  }
+
   claim every other in old @pairings { (old pairing).overlaps(other) or @pairings.has(other) }
   claim every other in @pairings { other == old pairing or (old @pairings).has(other) }
 
   @pairings.retain(other => not pairing.overlaps(other))
+  @rewrites.retain((other, _) => other != pairing and not pairing.overlaps(other))
+  if not rewrites.is_empty() { @rewrites[pairing] = rewrites }
   @pairings.push(pairing)
 }
 
-pub fn Plan.withdraw(edit self, pairing: Pairing) { @pairings.retain(other => other != pairing) }
+pub fn Plan.withdraw(edit self, pairing: Pairing) {
+  @pairings.retain(other => other != pairing)
+  @rewrites.retain((other, _) => other != pairing)
+}
 
 test "approving a pairing replaces those that share a field with it, and no others" {
   var plan = Plan()
@@ -44,4 +67,16 @@ test "approving a pairing replaces those that share a field with it, and no othe
   expect plan.pairing_for("a") is none
   plan.withdraw(:drop("b"))
   expect plan.pairings == [:carry("c", "x")]
+}
+
+test "rewrites are saved with their pairing, and go when it's replaced or withdrawn" {
+  (first, second) = (Pairing.carry("a", "x"), Pairing.carry("b", "y"))
+  list: List<Rewrite> = [Rewrite { looks_like: "$1 m", becomes: "$1" }]
+  var plan = Plan()
+  plan.approve(first, rewrites: list)
+  plan.approve(second, rewrites: list)
+  expect json.decode<Plan>(json.encode(plan)).rewrites_of(first) == list
+  if each(true, false) { plan.withdraw(first) } else { plan.approve(each(first, :drop("a"))) }
+
+  expect plan.rewrites_of(first).is_empty() and plan.rewrites_of(second) == list
 }

@@ -25,6 +25,7 @@ fn explain(reason: Reason) -> Text {
     :wrong_parts(wanted) => "It doesn't split into {wanted} parts."
     :missing_part(source) => "It can't be joined without {source}."
     :equals_sign(source) => "An equals sign in {source} would hide it in the joined template."
+    :harmed_footnote(source) => "A rewrite would lose, change or repeat a footnote in {source}."
     :repeated => "Its field is filled in again, with a different value."
     :unknown_target => "It's headed for a field that the kept template lacks."
     :unwritable => "It would have a stray bar, bracket or tag, which breaks the call."
