@@ -1,11 +1,13 @@
 // A plain model of a whole merge, from the decisions to the new text and the repairs. It calls
-// none of the rules' code: what each value converts and splits to was worked out by hand.
+// none of the rules' code: what each value converts, splits and is rewritten to was worked out by
+// hand.
 import ./calls { Field }
 import ./importing { Page }
 import ./ledger { Fix }
 import ./merge { Merge }
 import ./pairings { Pairing, Pattern }
 import ./report
+import ./rewrites { Rewrite }
 import ./templates { Pasted }
 import ./units { Conversion }
 
@@ -20,6 +22,7 @@ table Value | body: Str                   | footnote: Str    | meters: Str? | le
   cited     | "100"                       | "<ref>r|s</ref>" | "30.5"       | none                     | ""
   noted     | "100"                       | `{{sfn|r|p=1}}`  | "30.5"       | none                     | ""
   own_unit  | "30.5 m"                    | ""               | "30.5"       | none                     | ""
+  rough     | "c. 100"                    | "<ref>r|s</ref>" | none         | none                     | ""
   pair      | "100, 30.5"                 | ""               | none         | "100"                    | "30.5"
   linked    | "[[A|a, b]],<ref>q</ref> é" | "<ref name=r/>"  | none         | "[[A|a, b]]<ref>q</ref>" | "é"
   triple    | "a, b, c"                   | ""               | none         | none                     | ""
@@ -28,9 +31,30 @@ table Value | body: Str                   | footnote: Str    | meters: Str? | le
 
 fn Value.text(self) -> Text { @body + @footnote }
 
+const some_rewrites: List<Rewrite> = [
+  Rewrite { looks_like: "$1 m", becomes: "$1" },
+  Rewrite { looks_like: "c. $1", becomes: "$1" },
+  Rewrite { looks_like: "a, $1", becomes: "100, 30.5" },
+  Rewrite { looks_like: "$1,$2", becomes: "$1" },
+  Rewrite { looks_like: "100", becomes: "" },
+  Rewrite { looks_like: "$1.$2", becomes: "$1.$2" },
+]
+
+// What those make of each value. It's none if a footnote would be lost.
+table rewritten(value: Value) -> Value? {
+  :own_unit or :halved        => :halved
+  :rough                      => :cited
+  :triple                     => :pair
+  :pair                       => :hundred
+  :hundred or :empty          => :empty
+  :cited or :noted or :linked => none
+}
+
 // A join takes its source and then the next one. A split fills y and then its target.
 type Kind = carry | convert | split | join(is_template: Bool, needs_all: Bool) | drop | by_hand
-data Decision { source: Source, kind: Kind, target: Target }
+data Decision { source: Source, kind: Kind, target: Target, wants_rewrites: Bool = false }
+
+fn Decision.has_rewrites(self) -> Bool { @wants_rewrites and @kind is not (:drop | :by_hand) }
 
 fn Decision.sources(self) -> List<Source> {
   if @kind is :join(_, _) { [@source, Source.all[(Int(@source) + 1) % 3]] } else { [@source] }
@@ -82,7 +106,7 @@ fn ModelCall.repair_of(self, filled: Filled) -> Repair {
 }
 
 type Ending = carried | dropped | listed
-data Course { ending: Ending, headed: List<(Target, Text)> }
+data Course { ending: Ending, headed: List<(Target, Text)>, became: Text? = none }
 
 fn heading(headed: List<(Target, Text)>, fits: Bool) -> Course {
   is_carried = fits and headed.all(((target, _)) => target != :gone)
@@ -113,6 +137,35 @@ fn ModelCall.result_of(self, filled: Filled, decisions: [Decision]) -> Course {
   whole = heading(decision.targets().map(target => (target, value.text())), false)
   if open.any(it => it.source == filled.source and it.value != value) { return whole }
 
+  if not decision.has_rewrites() { return paired(decision, value, open) }
+
+  if rewritten(value) == :empty { return Course { ending: :dropped, headed: [], became: "" } }
+  var as_given = List<Filled>(), as_rewritten = List<Filled>(), loses_footnote = false
+  for part in open.filter(it => decision.sources().has(it.source)) {
+    is_twice = open.any(it => it.source == part.source and it.value != part.value)
+    result = if is_twice { some(part.value) } else { rewritten(part.value) }
+    if result == :empty { continue }
+    as_given.push(part)
+    if result is some(new) {
+      as_rewritten.push(Filled { ..part, value: new })
+    } else {
+      loses_footnote = true
+    }
+  }
+
+  if not loses_footnote and rewritten(value) is some(new) {
+    course = paired(decision, new, as_rewritten)
+    became = if new == value { none } else { some(new.text()) }
+    if course.ending == :carried { return Course { ..course, became } }
+  }
+
+  is_join = decision.kind is :join(_, _)
+  if not is_join and rewritten(value) == value { return paired(decision, value, open) }
+  if is_join { heading(paired(decision, value, as_given).headed, false) } else { whole }
+}
+
+fn paired(decision: Decision, value: Value, open: [Filled]) -> Course {
+  whole = heading(decision.targets().map(target => (target, value.text())), false)
   match decision.kind {
     :carry => heading(whole.headed, true)
     :convert if value.meters is some(meters) =>
@@ -137,8 +190,9 @@ fn ModelCall.spelled(self, name: Str, fields: [(Text, Text)]) -> Text {
   `{{` + name + ending + parts.join("") + `}}`
 }
 
-// `values` has each filled-in value's field, its text, how it ends and whether it clashes.
-data Expected { new_call: Text?, values: List<(Text, Text, Ending, Bool)> }
+// `values` has each filled-in value's field, its text, how it ends, whether it clashes and what a
+// rewrite changed it to.
+data Expected { new_call: Text?, values: List<(Text, Text, Ending, Bool, Text?)> }
 
 fn ModelCall.expected(self, decisions: [Decision]) -> Expected {
   filled = @filled_in.filter(it => it.value != :empty)
@@ -147,7 +201,13 @@ fn ModelCall.expected(self, decisions: [Decision]) -> Expected {
   contested = Target.all.filter(target => Set.of(headed.filter(it => it.0 == target)).size > 1)
   values = List.filled_by(filled.size, i => {
     clashes = results[i].headed.any(it => contested.has(it.0))
-    ("{filled[i].source.name}", filled[i].value.text(), results[i].ending, clashes)
+    (
+      "{filled[i].source.name}",
+      filled[i].value.text(),
+      results[i].ending,
+      clashes,
+      results[i].became,
+    )
   })
 
   carried = results.filter(result => result.ending == :carried).flat_map(result => result.headed)
@@ -180,7 +240,12 @@ fn merge_of(articles: [Article], decisions: [Decision]) -> Merge {
     kept: Pasted { listing: `{{New|x|y}}` },
   }
 
-  for decision in decisions { made.plan.approve(decision.pairing()) }
+  for decision in decisions {
+    made.plan.approve(
+      decision.pairing(),
+      rewrites: if decision.has_rewrites() { some_rewrites } else { [] },
+    )
+  }
 
   for i, article in articles {
     written = article.map(
@@ -218,6 +283,7 @@ fn expect_model(articles: [Article], decisions: [Decision]) {
         item.entry.field.value,
         ending_of(item.entry.fate),
         item.clash is not none,
+        item.entry.became(),
       )
     })
 
@@ -242,7 +308,7 @@ test "any two values match the model, under each kind of pairing and repair for 
   ]
   decisions = [
     Decision { source: :b, kind: :carry, target: :x },
-    Decision { source: :a, kind, target },
+    Decision { source: :a, kind, target, wants_rewrites: each(false, true) },
   ]
   expect_model([[ModelCall { filled_in, repair, has_lines: false }]], decisions)
 }
