@@ -9,6 +9,7 @@
   --retiring: light-dark(#86407d, #e2a6da);
   --kept: light-dark(#0f627a, #7fcfe6);
   --good: light-dark(#58a88a, #3f9474);
+  --changed: light-dark(#3f74c4, #7ba6e8);
   --caution: light-dark(#f0b13e, #e0a336);
   --caution-text: light-dark(#875400, #f0c070);
   --bad: light-dark(#c23b2e, #f28378);
@@ -80,6 +81,8 @@ dialog .segmented { align-self: start; justify-self: start }
 .retiring-name { color: var(--retiring) }
 .kept-name { color: var(--kept) }
 .field-value { line-height: 1.35; white-space: pre-wrap }
+.rewrite-note { margin-top: 0.25rem; color: var(--muted-foreground); white-space: pre-wrap }
+.rewrite-note code:not(.retiring-name) { color: var(--foreground) }
 .problem { color: var(--caution-text) }
 .problem.is-clash { color: var(--bad) }
 
@@ -87,6 +90,7 @@ dialog .segmented { align-self: start; justify-self: start }
 
 .verdict-unused, .standing-waiting { background: var(--blank) }
 .verdict-kept, .standing-carried { background: var(--good) }
+.verdict-rewritten { background: var(--changed) }
 .verdict-dropped, .standing-dropped { background: var(--gone) }
 .verdict-lost, .standing-listed { background: var(--caution) }
 .verdict-clash, .standing-held { background: var(--bad) }
@@ -105,6 +109,7 @@ dialog .segmented { align-self: start; justify-self: start }
   transition: background 0.25s;
 }
 .mark.verdict-unused { scale: 0.4; border-radius: 50% }
+.mark.verdict-rewritten::before { content: "~" }
 .mark.verdict-dropped::before { content: "–" }
 .mark.verdict-lost::before { content: "!"; color: #402800 }
 .mark.verdict-clash::before { content: "×" }

@@ -1,4 +1,9 @@
+import json
 import test_tabs { BrowserTab, css }
+import ./rules/importing { Page }
+import ./rules/merge { Merge }
+import ./rules/plan { Plan }
+import ./rules/templates { Pasted }
 
 // The counts of values that are carried, dropped, to repair, held and not paired.
 pub fn tally(tab: BrowserTab) -> Text { tab.texts(css(".tally li b")).join(" ") }
@@ -18,6 +23,29 @@ pub fn own_merge(old_fields: Str, new_fields: Str, articles: Str) -> BrowserTab 
   tab.type("Name of the kept template", "New")
   tab.type("Fields of the kept template", new_fields)
   paste_articles(tab, articles)
+  tab
+}
+
+// Opens a merge that was saved with these articles and this plan, whose templates are Old and New.
+pub fn saved_merge(kept_fields: Str, calls: [Str], plan: Plan) -> BrowserTab {
+  var merge = Merge {
+    retiring: Pasted {
+      names: "Old",
+      listing: plan.pairings.flat_map(it => it.sources()).join(", "),
+    },
+    kept: Pasted { names: "New", listing: kept_fields },
+    plan,
+  }
+
+  for i, fields in calls {
+    _ = merge.add_articles([
+      Page { title: "L{i + 1}", is_title_known: true, text: "\{\{Old|{fields}}}" },
+    ])
+  }
+
+  tab = test_tabs.open_tab("/")
+  tab.store(:local, "merge", json.encode(merge))
+  tab.reload()
   tab
 }
 

@@ -10,6 +10,7 @@ import ./rules/merge { Article, Merge }
 import ./rules/pairings { Pairing }
 import ./rules/ledger { Fix }
 import ./rules/report { Item }
+import ./rules/rewrites { Rewrite }
 import ./rules/trials { Trial }
 
 pub type Side = retiring | kept
@@ -36,15 +37,15 @@ live proposed = @study.propose()
 pub live converted = report.convert_all(@samples, @current)
 
 pub live lines = agenda.rows(@source_fields, @proposed, @current.plan)
-  .map(row => Line { row, trials: try_pairing(row.pairing) })
+  .map(row => Line { row, trials: try_pairing(row.pairing, row.rewrites) })
 
 pub live harmless = agenda.harmless(@lines)
 
 pub live can_undo = @history.can_undo()
 pub live can_redo = @history.can_redo()
 
-pub fn try_pairing(pairing: Pairing) -> List<Trial> {
-  trials.try_on_all(pairing, @converted, @current.plan, @kept.fields)
+pub fn try_pairing(pairing: Pairing, rewrites: [Rewrite]) -> List<Trial> {
+  trials.try_on_all(pairing, rewrites, @converted, @current.plan, @kept.fields)
 }
 
 fn change(make_change: fn(edit Merge)) {

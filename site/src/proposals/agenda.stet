@@ -1,13 +1,21 @@
 // What the editors have to decide.
 import ../rules/pairings { Pairing, Pattern }
 import ../rules/plan { Plan }
+import ../rules/rewrites { Rewrite }
 import ../rules/trials { Trial }
 import ./proposals { Proposal }
 
 pub type Stage = unmatched | proposed | approved
 
-// A line of the editors' agenda, which is known by the first retiring field that it covers.
-pub data Row { key field: Text, pairing: Pairing, stage: Stage, reasons: List<Text> }
+// A line of the editors' agenda, which is known by the first retiring field that it covers. Only an
+// approved pairing has rewrites.
+pub data Row {
+  key field: Text,
+  pairing: Pairing,
+  rewrites: List<Rewrite> = [],
+  stage: Stage,
+  reasons: List<Text>,
+}
 
 // Gives each retiring field its approved pairing, or else its proposal, or else an empty place.
 pub fn rows(fields: [Text], proposed: [Proposal], plan: Plan) -> List<Row> {
@@ -17,7 +25,8 @@ pub fn rows(fields: [Text], proposed: [Proposal], plan: Plan) -> List<Row> {
     if made.any(row => row.pairing.covers(field)) { continue }
     if plan.pairing_for(field) is some(pairing) {
       reasons = proposed.first_where(it => it.pairing == pairing)?.reasons else []
-      made.push(Row { field, pairing, stage: :approved, reasons })
+      rewrites = plan.rewrites_of(pairing)
+      made.push(Row { field, pairing, rewrites, stage: :approved, reasons })
     } else if open.first_where(it => it.pairing.covers(field)) is some(proposal) {
       made.push(Row {
         field,

@@ -230,7 +230,8 @@ pub fn footnotes_in(value: Str) -> List<Text> {
   while at < value.size {
     if footnote_end(value, at) is some(end) { footnotes.push(value[at..end]) }
 
-    is_wikitext = value[at] == '<' and wikitext_tags.any(name => is_tag_name_at(value, at + 1, name))
+    is_wikitext =
+      value[at] == '<' and wikitext_tags.any(name => is_tag_name_at(value, at + 1, name))
     at = if is_wikitext { at + 1 } else { sealed_end(value, at) else (at + 1) }
   }
 

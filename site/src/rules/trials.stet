@@ -4,11 +4,13 @@ import ./ledger { Entry }
 import ./pairings { Pairing }
 import ./plan { Plan }
 import ./report { Converted, Item }
+import ./rewrites { Rewrite }
 
 // These run from the best to the worst.
 pub table Verdict | label: Str {
   unused          | "Not filled in"
   kept            | "Nothing lost"
+  rewritten       | "Rewritten"
   dropped         | "Dropped"
   lost            | "Needs repair"
   clash           | "Clash"
@@ -17,14 +19,25 @@ pub table Verdict | label: Str {
 pub data Trial { key id: Int, title: Text, items: List<Item>, verdict: Verdict }
 
 fn verdict_on(items: [Item]) -> Verdict {
+  // A value that a rewrite changed or dropped is never marked "Nothing lost".
+  claim if result is :kept | :unused {
+    every item in items { item.entry.became() is none }
+  }
+
   if items.is_empty() { return :unused }
   if items.any(item => item.clash is not none) { return :clash }
   if items.any(item => item.needs_repair()) { return :lost }
-  if items.any(item => item.entry.fate is :dropped) { :dropped } else { :kept }
+  if items.any(item => item.entry.fate is :dropped) { return :dropped }
+  if items.any(item => item.entry.became() is not none) { :rewritten } else { :kept }
 }
 
 // `displaced` has the fields whose approved pairings this one would replace.
-data Candidate { pairing: Pairing, displaced: List<Text>, kept_fields: List<Text> }
+data Candidate {
+  pairing: Pairing,
+  rewrites: List<Rewrite>,
+  displaced: List<Text>,
+  kept_fields: List<Text>,
+}
 
 // Only the pairing's own values are worked out again, which is far quicker than converting.
 fn Candidate.try_call(self, article: Converted, call: Int) -> List<Item> {
@@ -44,7 +57,7 @@ fn Candidate.try_call(self, article: Converted, call: Int) -> List<Item> {
   }
 
   for field in open {
-    own.push(Entry { field, fate: ledger.paired_fate(field, open, @pairing, @kept_fields) })
+    own.push(ledger.paired_entry(field, open, @pairing, @rewrites, @kept_fields))
   }
 
   rivals.extend(own)
@@ -54,6 +67,7 @@ fn Candidate.try_call(self, article: Converted, call: Int) -> List<Item> {
 // Returns a trial for each article, in order.
 pub fn try_on_all(
   pairing: Pairing,
+  rewrites: [Rewrite],
   all: [Converted],
   plan: Plan,
   kept_fields: [Text],
@@ -61,6 +75,7 @@ pub fn try_on_all(
   replaced = plan.pairings.filter(other => pairing.overlaps(other))
   candidate = Candidate {
     pairing,
+    rewrites,
     displaced: replaced.flat_map(other => other.sources()),
     kept_fields,
   }
@@ -73,6 +88,11 @@ pub fn try_on_all(
 
     Trial { id: article.id, title: article.title, verdict: verdict_on(items), items }
   })
+}
+
+// How many values the rewrite at this place in the list applies to, whatever then becomes of them.
+pub fn count_matches(trials: [Trial], index: Int) -> Int {
+  trials.sum(trial => trial.items.count(item => item.entry.rewriting?.index == index))
 }
 
 pub fn is_lossless(trials: [Trial]) -> Bool {

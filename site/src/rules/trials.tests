@@ -41,8 +41,24 @@ test "a trial gives each article's verdict" {
   var given = merge_of([`{{Old|c=1}}`, `{{Old|a=1,2|b=2}}`, `{{Old|a=1}}`, `{{Old|a=1,2|b=3}}`])
   given.plan.approve(:carry("b", "b"))
   pairing = Pairing.split("a", ["a", "b"], Pattern { between: "," })
-  trials = try_on_all(pairing, convert(given), given.plan, ["a", "b"])
+  trials = try_on_all(pairing, [], convert(given), given.plan, ["a", "b"])
   expect trials.map(trial => trial.verdict) == [:unused, :kept, :lost, :clash]
+}
+
+test "a changed value is never marked as losing nothing, and each rewrite counts its own" {
+  values = ["1", "1 m", "2 m", "1 km", "?", `?{{cn}}`, "1 m|a=2 m", "3 m"]
+  var given = merge_of(values.map(value => "\{\{Old|a={value}}}"))
+  given.set_fix(8, Fix { call: 0, field: Field { name: "a", value: "3 m" }, remedy: :drop })
+  list = [
+    Rewrite { looks_like: "$1 m", becomes: "$1" },
+    Rewrite { looks_like: "$1m", becomes: "$1m" },
+    Rewrite { looks_like: "?", becomes: "" },
+    Rewrite { looks_like: "1 m", becomes: "" },
+  ]
+  trials = try_on_all(:carry("a", "a"), list, convert(given), given.plan, ["a"])
+  expect trials.map(trial => trial.verdict)
+    == [:kept, :rewritten, :rewritten, :kept, :dropped, :lost, :clash, :dropped]
+  expect List.filled_by(4, index => count_matches(trials, index)) == [2, 1, 2, 0]
 }
 
 type Name = a | b | c
@@ -65,24 +81,31 @@ fn Step.pairing(self) -> Pairing {
   }
 }
 
+fn rewrites_for(step: Step, is_wanted: Bool) -> List<Rewrite> {
+  if step is :drop(_) or not is_wanted { return [] }
+  [Rewrite { looks_like: "$1,$2", becomes: "$2" }, Rewrite { looks_like: "2", becomes: "" }]
+}
+
 test "a trial foretells what approving does" (
   filled: List<(Name, Value)>,
-  approved: List<Step>,
+  approved: List<(Step, Bool)>,
   tried: Step,
   placed: (Name, Name)?,
 ) {
   written = filled.map(((name, value)) => "|{name.name}={value.text}").join("")
   var given = merge_of(["\{\{Old{written}}}"])
-  for step in approved { given.plan.approve(step.pairing()) }
+  for (step, is_wanted) in approved {
+    given.plan.approve(step.pairing(), rewrites: rewrites_for(step, is_wanted))
+  }
 
   if placed is some((from, to)) {
     remedy = ledger.Remedy.place([Field { name: to.name, value: "2" }])
     given.set_fix(1, Fix { call: 0, field: Field { name: from.name, value: "1" }, remedy })
   }
 
-  pairing = tried.pairing()
-  foretold = try_on_all(pairing, convert(given), given.plan, ["a", "b", "c"])[0].items
-  given.plan.approve(pairing)
+  (pairing, rewrites) = (tried.pairing(), rewrites_for(tried, each(false, true)))
+  foretold = try_on_all(pairing, rewrites, convert(given), given.plan, ["a", "b", "c"])[0].items
+  given.plan.approve(pairing, rewrites: rewrites)
   real = convert(given)[0].items.filter(item => pairing.covers(item.entry.field.name))
   expect foretold.size == real.size
   for item in real {

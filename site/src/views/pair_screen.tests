@@ -1,5 +1,7 @@
 import test_tabs { css, open_tab }
-import ../helpers { own_merge, paste_articles, tally }
+import ../helpers { own_merge, paste_articles, saved_merge, tally }
+import ../rules/plan { Plan }
+import ../rules/rewrites { Rewrite }
 
 with test_tabs
 
@@ -145,4 +147,44 @@ test "approving in bulk leaves a split, a conversion and a join to be read" {
   }
 
   expect tally(tab) == "1 0 0 0 4"
+}
+
+test "the board and the trial mark a rewritten value, and show what its rewrite left out" {
+  var plan = Plan()
+  plan.approve(:carry("photo", "image"), rewrites: [
+    Rewrite { looks_like: "[[File:$1|$2]]", becomes: "$1" },
+    Rewrite { looks_like: "none $1", becomes: "" },
+  ])
+  tab = saved_merge(
+    "image",
+    [
+      "photo=[[File:A.jpg|250px|In [[May|spring]]]]",
+      "photo=B.jpg",
+      "photo=[[file:A.jpg|250px]]",
+      "photo=[[File:A.jpg|Spring<ref>B</ref>]]",
+      "photo=none yet",
+    ],
+    plan,
+  )
+  expect List.filled_by(
+    5,
+    i => tab.attribute(css(".board-line .mark:nth-child({i + 1})"), "data-tip") else "",
+  ) == ["L1: Rewritten", "L2: Nothing lost", "L3: Nothing lost", "L4: Needs repair", "L5: Dropped"]
+  expect tab.texts(css(".verdicts li"))
+    == ["Needs repair: 1", "Dropped: 1", "Rewritten: 1", "Nothing lost: 2"]
+  expect tab.texts(css(".trials .field-value"))[..4] == [
+    "photo = [[File:A.jpg|Spring<ref>B</ref>]]",
+    "photo = none yet",
+    "photo = [[File:A.jpg|250px|In [[May|spring]]]]",
+    "image = A.jpg",
+  ]
+  expect tab.texts(css(".problem"))
+    == ["A rewrite would lose, change or repeat a footnote in photo."]
+  expect tab.texts(css(".rewrite-note p")) == [
+    "A rewrite drops photo",
+    "Left out: yet",
+    "Rewritten to A.jpg",
+    "Left out: 250px|In [[May|spring]]",
+  ]
+  expect tally(tab) == "3 1 1 0 0"
 }

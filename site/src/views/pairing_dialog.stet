@@ -39,7 +39,7 @@ pub view PairingDialog(row: Row, on.approve: Pairing, on.close) {
       if @draft.gap() is some(gap) {
         <p class="empty">{gap}</p>
       } else {
-        <TrialTable tried={session.try_pairing(@draft.pairing())}/>
+        <TrialTable tried={session.try_pairing(@draft.pairing(), [])}/>
       }
     </div>
   </dialog.AlertDialog>

@@ -1,6 +1,7 @@
 // What one pairing does to each article, with the worst first.
 import fields
 import extra/data_table
+import ../rules/ledger { Entry }
 import ../rules/trials { Trial, Verdict }
 import ./values { FateOf, FieldValue, Mark }
 
@@ -56,6 +57,23 @@ view TrialCell(trial: Trial, column: Str) {
           <FateOf item={item}/>
         }
       }
+      for i, item in trial.items key i { <RewriteNote entry={item.entry}/> }
     </div>
   }
+}
+
+// What a rewrite made of a value before its pairing had it, and what its unused holes took.
+view RewriteNote(entry: Entry) {
+  became = entry.became() else return
+
+  <div class="rewrite-note">
+    if became.is_empty() {
+      <p>"A rewrite drops " <code class="retiring-name">{entry.field.name}</code></p>
+    } else {
+      <p><span class="badge primary">"Rewritten"</span> " to " <code>{became}</code></p>
+    }
+    for i, taken in entry.rewriting?.left_out else [] key i {
+      <p class="left-out">"Left out: " <code>{taken}</code></p>
+    }
+  </div>
 }
