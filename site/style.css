@@ -76,6 +76,24 @@ dialog .segmented { align-self: start; justify-self: start }
 .picker > span { font-weight: 500 }
 .drop-zone.dropping { outline: 2px dashed var(--kept) }
 
+/* Rewrites */
+
+.rewrites { --gap: 0.5rem }
+.rewrites h3 { margin: 0; font-size: 1rem }
+.rewrites hgroup { flex: 1 1 18rem }
+.rewrite {
+  display: grid;
+  flex: 1;
+  grid-template-columns: minmax(0, 1fr) minmax(0, 1fr) auto;
+  align-items: start;
+  gap: 0.25rem 0.5rem;
+}
+.rewrite textarea { min-height: 0; max-height: 8rem; font-family: var(--font-mono, monospace) }
+.rewrite > button { align-self: center }
+.rewrite > p { grid-column: 1 / -1; font-size: 0.85rem }
+.approved-rewrites { margin: 0; font-size: 0.85rem }
+.approved-rewrites li + li { margin-top: 0.25rem }
+
 /* Fields and values */
 
 .retiring-name { color: var(--retiring) }
@@ -267,6 +285,8 @@ button.board-line {
 @media (max-width: 640px) {
   .card { padding: 0.75rem }
   .list.repaired > li { grid-template-columns: minmax(0, 1fr); justify-items: start }
+  .rewrite { grid-template-columns: minmax(0, 1fr) auto }
+  .rewrite > label { grid-column: 1 }
   .board-head { display: none }
   button.board-line {
     grid-template-columns: minmax(0, 1fr) 1.25rem;

@@ -1,6 +1,7 @@
 // A pairing while it's being edited. It keeps every kind's settings, so that switching between
 // kinds loses nothing that was typed.
 import ../rules/pairings { Pairing, Pattern }
+import ../rules/rewrites { Rewrite }
 import ../rules/units { Conversion }
 import ./names
 
@@ -10,6 +11,9 @@ pub table Kind | label: Str {
   split        | "Split"
   join         | "Join"
 }
+
+// The id keeps a rewrite's boxes with it when it's moved.
+pub data RewriteRow { key id: Int, rewrite: Rewrite }
 
 // `field` is the retiring field that's being paired. A join uses `sources` in its place, and a
 // split uses `targets` in place of `target`.
@@ -22,9 +26,10 @@ pub data Draft {
   conversion: Conversion,
   pattern: Pattern = Pattern { between: ", " },
   needs_all: Bool = true,
+  rows: List<RewriteRow>,
 }
 
-pub fn Draft.new(field: Str, pairing: Pairing) -> Draft {
+pub fn Draft.new(field: Str, pairing: Pairing, rewrites: [Rewrite]) -> Draft {
   targets = pairing.targets()
   target = targets.first() else ""
   from = names.meaning_of(field).unit
@@ -34,7 +39,8 @@ pub fn Draft.new(field: Str, pairing: Pairing) -> Draft {
     style: :number,
   }
 
-  plain = Draft { field, sources: pairing.sources(), target, targets, conversion }
+  rows = List.filled_by(rewrites.size, id => RewriteRow { id, rewrite: rewrites[id] })
+  plain = Draft { field, sources: pairing.sources(), target, targets, conversion, rows }
 
   match pairing {
     :carry(_, _) | :drop(_) | :by_hand(_) => plain
@@ -50,6 +56,8 @@ pub fn Draft.aim_at(edit self, target: Str) {
   if names.meaning_of(target).unit is some(unit) { @conversion.to = unit }
 }
 
+pub fn Draft.rewrites(self) -> List<Rewrite> { @rows.map(row => row.rewrite) }
+
 // Says what has to be put right before this can be approved.
 pub fn Draft.gap(self) -> Str? {
   match @kind {
@@ -58,6 +66,7 @@ pub fn Draft.gap(self) -> Str? {
     :join if @sources.size < 2 => "Choose two or more retiring fields, in the order to join them."
     :join if @target.is_empty() => "Choose a kept field."
     :split | :join if @pattern.between.is_empty() => "Say what goes between the parts."
+    _ if @rows.any(row => row.rewrite.fault() is not none) => "Mend or remove the marked rewrite."
     else => none
   }
 }
@@ -84,7 +93,11 @@ pub fn Draft.pairing(self) -> Pairing {
   }
 }
 
-test "a draft that's left alone gives back its pairing" (pairing: Pairing) {
+test "a draft that's left alone gives back its pairing" (
+  pairing: Pairing,
+  rewrites: List<Rewrite>,
+) {
   if pairing is :drop(_) | :by_hand(_) { return }
-  expect Draft(pairing.sources().first() else "", pairing).pairing() == pairing
+  draft = Draft(pairing.sources().first() else "", pairing, rewrites)
+  expect draft.pairing() == pairing and draft.rewrites() == rewrites
 }

@@ -1,11 +1,14 @@
 // The screen on which editors review each pairing.
 import icons { Icon }
 import ../proposals/agenda { Line, Row }
+import ../proposals/drafts { Draft }
 import ../rules/pairings { Pairing }
+import ../rules/rewrites { Rewrite }
 import ../rules/trials
 import ../session
 import ./board { Board }
 import ./pairing_dialog { PairingDialog }
+import ./rewrite_list { ApprovedRewrites }
 import ./trial_table { TrialTable }
 
 var chosen_field: Text? = none
@@ -26,8 +29,8 @@ fn select(field: Str) {
 }
 
 // Approves a pairing, and moves on to the next one that's undecided.
-fn decide(take pairing: Pairing) {
-  session.approve(pairing)
+fn decide(take pairing: Pairing, rewrites: [Rewrite] = []) {
+  session.approve(pairing, rewrites)
   at = session.lines.find_where(line => line.row.pairing == pairing) else return
   next = session.lines[at..].first_where(line => line.row.stage != :approved)
     else session.lines.first_where(line => line.row.stage != :approved)
@@ -106,13 +109,14 @@ view Detail(line: Line) {
       <p class="muted reasons">{grounds(line.row)}</p>
     </hgroup>
     <Decisions row={line.row}/>
+    <ApprovedRewrites rewrites={line.row.rewrites} tried={line.trials}/>
     <TypicalValues targets={line.row.pairing.targets()}/>
     <TrialTable key={line.row.field} tried={line.trials}/>
   </section>
 }
 
 view Decisions(row: Row) {
-  var editing: Row? = none
+  var editing: Draft? = none
 
   // The second click of a double click would land on the next pairing, before anyone had seen it.
   fn press(click: PointerEvent, pairing: Pairing) {
@@ -133,7 +137,7 @@ view Decisions(row: Row) {
       :approved => <button on.click={withdraw(event)}>"Withdraw approval"</button>
       :unmatched => {}
     }
-    <button on.click={@editing = row}>
+    <button on.click={@editing = Draft(row.field, row.pairing, row.rewrites)}>
       <Icon name={icons.pencil}/>
       if row.pairing.targets().is_empty() { "Pair it…" } else { "Change…" }
     </button>
@@ -149,11 +153,11 @@ view Decisions(row: Row) {
   if @editing is some(edited) {
     <PairingDialog
       key={edited.field}
-      row={edited}
+      initial={edited}
       on.close={@editing = none}
       on.approve={
         @editing = none
-        decide(value)
+        decide(value.pairing(), rewrites: value.rewrites())
       }
     />
   }

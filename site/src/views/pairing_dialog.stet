@@ -2,26 +2,24 @@
 import text_search
 import widgets/combobox
 import widgets/dialog
-import ../proposals/agenda { Row }
 import ../proposals/drafts { Draft, Kind }
-import ../rules/pairings { Pairing, Pattern }
+import ../rules/pairings { Pattern }
 import ../rules/units { Conversion, Style, Unit }
 import ../session
+import ./rewrite_list { RewriteFields }
 import ./trial_table { TrialTable }
 
-pub view PairingDialog(row: Row, on.approve: Pairing, on.close) {
-  var draft = Draft(row.field, row.pairing)
+pub view PairingDialog(initial: Draft, on.approve: Draft, on.close) {
+  var draft = initial
 
-  <dialog.AlertDialog class="roomy pinned" aria-label="Pair {row.field}" on.close={on.close()}>
+  live tried = session.try_pairing(@draft.pairing(), @draft.rewrites())
+
+  <dialog.AlertDialog class="roomy pinned" aria-label="Pair {initial.field}" on.close={on.close()}>
     <div class="stack">
       <header class="row">
-        <h2>"Pair " <span class="retiring-name">{row.field}</span></h2>
+        <h2>"Pair " <span class="retiring-name">{initial.field}</span></h2>
         <button class="end" on.click={on.close()}>"Cancel"</button>
-        <button
-          class="primary"
-          disabled={@draft.gap() is not none}
-          on.click={on.approve(@draft.pairing())}
-        >
+        <button class="primary" disabled={@draft.gap() is not none} on.click={on.approve(@draft)}>
           "Approve this pairing"
         </button>
       </header>
@@ -36,10 +34,11 @@ pub view PairingDialog(row: Row, on.approve: Pairing, on.close) {
       if @draft.unit_warning() is some(warning) {
         <p class="alert warning" role="alert">{warning}</p>
       }
+      <RewriteFields rows={edit @draft.rows} tried={@tried}/>
       if @draft.gap() is some(gap) {
         <p class="empty">{gap}</p>
       } else {
-        <TrialTable tried={session.try_pairing(@draft.pairing(), [])}/>
+        <TrialTable tried={@tried}/>
       }
     </div>
   </dialog.AlertDialog>

@@ -56,8 +56,8 @@ view TrialCell(trial: Trial, column: Str) {
             or trial.items[i - 1].call != item.call {
           <FateOf item={item}/>
         }
+        <RewriteNote entry={item.entry}/>
       }
-      for i, item in trial.items key i { <RewriteNote entry={item.entry}/> }
     </div>
   }
 }

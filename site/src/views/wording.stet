@@ -1,6 +1,7 @@
 // The sentences in which the page explains what happens to a value.
 import ../rules/pairings { Pairing, Reason }
 import ../rules/report { Item }
+import ../rules/rewrites { Fault }
 
 pub const garbled = "A call is unclosed, nested or broken, so edit the article itself."
 
@@ -29,6 +30,15 @@ fn explain(reason: Reason) -> Text {
     :repeated => "Its field is filled in again, with a different value."
     :unknown_target => "It's headed for a field that the kept template lacks."
     :unwritable => "It would have a stray bar, bracket or tag, which breaks the call."
+  }
+}
+
+pub fn refusal(fault: Fault) -> Text {
+  match fault {
+    :empty => "“Looks like” can't be empty."
+    :side_by_side(first, second) => "“Looks like” needs something between ${first} and ${second}."
+    :twice(number) => "${number} can't be in the same box twice."
+    :unknown(number) => "“Becomes” has ${number}, but “Looks like” doesn't."
   }
 }
 
