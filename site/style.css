@@ -99,8 +99,8 @@ dialog .segmented { align-self: start; justify-self: start }
 .retiring-name { color: var(--retiring) }
 .kept-name { color: var(--kept) }
 .field-value { line-height: 1.35; white-space: pre-wrap }
-.rewrite-note { margin-top: 0.25rem; color: var(--muted-foreground); white-space: pre-wrap }
-.rewrite-note code:not(.retiring-name) { color: var(--foreground) }
+.became, .left-out { color: var(--muted-foreground); white-space: pre-wrap }
+:is(.became, .left-out) code { color: var(--foreground) }
 .problem { color: var(--caution-text) }
 .problem.is-clash { color: var(--bad) }
 
@@ -270,8 +270,8 @@ button.board-line {
   text-align: start;
 }
 .titled { display: grid; justify-items: start; gap: 0.15rem }
-.problems { margin: 0; padding: 0; list-style: none }
-.problems li { display: flex; flex-wrap: wrap; align-items: baseline; gap: 0 1rem }
+.problems, .changes { margin: 0; padding: 0; list-style: none }
+:is(.problems, .changes) li { display: flex; flex-wrap: wrap; align-items: baseline; gap: 0 1rem }
 
 @media (max-width: 860px) {
   .collect-screen { grid-template-columns: minmax(0, 1fr) }

@@ -67,7 +67,9 @@ pub fn step_forward() {
   if @history.redo(edit next) { @saved.set(next) }
 }
 
-pub fn approve(pairing: Pairing, rewrites: [Rewrite]) { change(it => it.plan.approve(pairing, rewrites: rewrites)) }
+pub fn approve(pairing: Pairing, rewrites: [Rewrite]) {
+  change(it => it.plan.approve(pairing, rewrites: rewrites))
+}
 
 pub fn withdraw(pairing: Pairing) { change(it => it.plan.withdraw(pairing)) }
 

@@ -1,4 +1,5 @@
 // What a merge does to its sample articles, value by value.
+import json { Json }
 import ./calls { Call, Reading }
 import ./conversion { Outcome, Replacement }
 import ./ledger { Clash, Entry, Fix }
@@ -122,6 +123,30 @@ pub fn Converted.repairs(self) -> List<Item> {
   }
 
   @items.filter(item => item.needs_repair())
+}
+
+// A value that a rewrite changed, or dropped if `became` is empty.
+pub data Change { field: Text, value: Text, became: Text }
+
+pub Change is Json
+
+pub fn Change.of(entry: Entry) -> Change? {
+  Change { field: entry.field.name, value: entry.field.value, became: try entry.became() }
+}
+
+// What rewrites did to the values of its new text, in the article's order.
+pub fn Converted.changes(self) -> List<Change> {
+  claim if @outcome.text is none {
+    result.is_empty()
+  } else {
+    result == @outcome.replacements.flat_map(it => it.entries).filter_map(entry => Change.of(entry))
+  }
+
+  if @is_stopped() {
+    []
+  } else {
+    @items.map(item => item.entry).filter_map(entry => Change.of(entry))
+  }
 }
 
 pub fn Converted.is_stopped(self) -> Bool { @outcome.text is none }

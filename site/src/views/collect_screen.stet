@@ -4,11 +4,12 @@ import icons { Icon }
 import json { Json }
 import extra/code_view
 import extra/diff_view
-import ../rules/report { Converted, Status }
+import ../rules/calls { Field }
+import ../rules/report { Change, Converted, Status }
 import ../session
 import ./clipboard
 import ./guessed_title { ConfirmTitle, GuessedBadge }
-import ./values { FieldValue }
+import ./values { Became, FieldValue }
 import ./wording
 
 // An article in the file for a bot. A stopped one has no text.
@@ -18,6 +19,7 @@ data Handed {
   status: Text,
   text: Text?,
   repairs: List<HandedRepair>,
+  rewritten: List<Change>,
 }
 
 data HandedRepair { field: Text, value: Text, problem: Text }
@@ -28,6 +30,15 @@ HandedRepair is Json
 fn hand_over(article: Converted) -> Handed {
   // A guessed title is never handed over as a known one.
   claim result.title == article.title and result.title_guessed == not article.is_title_known
+
+  // No new text has a value changed or dropped by a rewrite unless its article reports that.
+  claim result.text is none or every replacement in article.outcome.replacements {
+    every entry in replacement.entries {
+      if entry.became() is some(became) {
+        result.rewritten.has(Change { field: entry.field.name, value: entry.field.value, became })
+      }
+    }
+  }
 
   repairs = article.repairs().map(item => HandedRepair {
     field: item.entry.field.name,
@@ -41,6 +52,7 @@ fn hand_over(article: Converted) -> Handed {
     status: article.status().name,
     text: article.outcome.text,
     repairs,
+    rewritten: article.changes(),
   }
 }
 
@@ -144,12 +156,26 @@ view Rewritten(article: Converted, text: Str) {
     </p>
     <Problems article={article}/>
   }
+  <Changes changes={article.changes()}/>
   for i, replacement in article.outcome.replacements key i {
     if replacement.text is some(call) {
       <code_view.Code text={call} title="The new call" line_numbers={false} wrap={true}/>
     }
   }
   <diff_view.Diff path="Changes to the whole article" before={@original} after={text}/>
+}
+
+view Changes(changes: [Change]) {
+  if changes.is_empty() { return }
+  <p class="alert">"Rewrites changed or dropped {changes.size.with_noun("value", "values")}."</p>
+  <ul class="changes" aria-label="Rewritten values">
+    for i, change in changes key i {
+      <li>
+        <FieldValue field={Field { name: change.field, value: change.value }}/>
+        <Became text={change.became}/>
+      </li>
+    }
+  </ul>
 }
 
 view Problems(article: Converted) {

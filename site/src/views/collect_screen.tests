@@ -1,5 +1,8 @@
 import test_tabs { BrowserTab, css }
-import ../helpers { decided_example, own_merge, paste_articles }
+import ../helpers { decided_example, own_merge, paste_articles, saved_merge, tally }
+import ../rules/plan { Plan }
+import ../rules/rewrites { Rewrite }
+import ../rules/units { Conversion }
 
 with test_tabs
 
@@ -207,6 +210,74 @@ test "an older save opens with its pairings and repairs, and its titles are gues
   tab.click("Collect")
   tab.click("Copy the article")
   expect tab.copied() == `{{New|name=A}}`
+}
+
+fn downloaded(tab: BrowserTab) -> Text {
+  tab.click("Collect")
+  tab.click("Download all as JSON")
+  tab.downloads()[0].text()
+}
+
+test "a save from before there were rewrites reports none" {
+  set_time_limit(120s)
+  expect downloaded(open_old_save())
+    == `[{"title":"Bled","title_guessed":true,"status":"ready","text":"{{New|name=A}}",`
+      + `"repairs":[],"rewritten":[]}]`
+}
+
+test "each article reports what rewrites did to its new text, in the JSON and on the screen" {
+  set_time_limit(120s)
+  var plan = Plan()
+  plan.approve(:carry("depth_m", "depth_m"))
+  plan.approve(:carry("photo", "image"), rewrites: [
+    Rewrite { looks_like: "[[File:$1|$2]]", becomes: "$1" },
+  ])
+  plan.approve(
+    :convert("depth", "depth_m", Conversion { from: none, to: :m, style: :number }),
+    rewrites: [
+      Rewrite { looks_like: "$1 ($2)", becomes: "$1" },
+      Rewrite { looks_like: "approx. $1", becomes: "$1" },
+      Rewrite { looks_like: "unknown", becomes: "" },
+    ],
+  )
+  photo = "[[File:A.jpg|250px|In [[May|spring]]]]"
+  tab = saved_merge(
+    "image, depth_m",
+    [
+      "depth=unknown|photo={photo}|depth_m=30",
+      "depth=90 ft (30 m)<ref>A</ref>|photo=B.jpg",
+      "depth=approx. 90 ft (30 m)",
+      "depth=90 ft (30 m)|depth_m=30|photo={photo}",
+    ],
+    plan,
+  )
+  text = downloaded(tab)
+  expect text.contains(
+    `"rewritten":[{"field":"depth","value":"unknown","became":""},`
+      + `{"field":"photo","value":"`
+      + photo
+      + `","became":"A.jpg"}]`
+  )
+  handed = json.decode<List<Handed>>(text)
+  expect handed.map(it => it.status) == ["ready", "ready", "incomplete", "stopped"]
+  expect handed[0].text == `{{New|image=A.jpg|depth_m=30}}`
+  expect handed[1..].map(it => it.rewritten.map(change => change.became).join("¦"))
+    == ["90 ft<ref>A</ref>", "", ""]
+  expect handed[2].repairs.map(repair => repair.value) == ["approx. 90 ft (30 m)"]
+  expect tally(tab) == "4 1 3 1 0"
+
+  expect tab.texts(css(".changes .field-value")) == ["depth = unknown", "photo = {photo}"]
+  expect tab.texts(css(".changes .became")) == ["Dropped by a rewrite", "Rewritten to A.jpg"]
+  for choice in ["L3: Needs repair", "L4: Stopped"] {
+    tab.click(choice)
+    expect tab.count(css(".changes")) == 0
+  }
+
+  tab.click("Repair")
+  tab.click("Copy the list as wikitext")
+  expect (tab.copied() else "").ends_with(
+    "== Dropped on purpose ==\n* [[L1]]: <code><nowiki>depth = unknown</nowiki></code>\n"
+  )
 }
 
 test "a guessed title with a line break isn't changed by the form, whose field can't hold one" {

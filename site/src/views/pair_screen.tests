@@ -181,7 +181,7 @@ test "the board and the trial mark a rewritten value, and show what its rewrite 
   expect tab.texts(css(".problem"))
     == ["A rewrite would lose, change or repeat a footnote in photo."]
   expect tab.texts(css(".rewrite-note p")) == [
-    "A rewrite drops photo",
+    "Dropped by a rewrite",
     "Left out: yet",
     "Rewritten to A.jpg",
     "Left out: 250px|In [[May|spring]]",

@@ -73,11 +73,7 @@ view RewriteBoxes(edit row: RewriteRow, index: Int, tried: [Trial], on.remove) {
         value={edit @row.rewrite.becomes}
       ></textarea>
     </label>
-    <button
-      class="ghost icon"
-      aria-label="Remove rewrite {index + 1}"
-      on.click={on.remove()}
-    >
+    <button class="ghost icon" aria-label="Remove rewrite {index + 1}" on.click={on.remove()}>
       <Icon name={icons.x}/>
     </button>
     fault = @row.rewrite.fault()

@@ -3,7 +3,7 @@ import fields
 import extra/data_table
 import ../rules/ledger { Entry }
 import ../rules/trials { Trial, Verdict }
-import ./values { FateOf, FieldValue, Mark }
+import ./values { Became, FateOf, FieldValue, Mark }
 
 data TrialRow { position: Int, title: Text }
 
@@ -67,11 +67,7 @@ view RewriteNote(entry: Entry) {
   became = entry.became() else return
 
   <div class="rewrite-note">
-    if became.is_empty() {
-      <p>"A rewrite drops " <code class="retiring-name">{entry.field.name}</code></p>
-    } else {
-      <p><span class="badge primary">"Rewritten"</span> " to " <code>{became}</code></p>
-    }
+    <Became text={became}/>
     for i, taken in entry.rewriting?.left_out else [] key i {
       <p class="left-out">"Left out: " <code>{taken}</code></p>
     }

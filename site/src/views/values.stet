@@ -17,12 +17,25 @@ pub view FieldValue(field: Field, is_kept: Bool = false) {
 pub view FateOf(item: Item) {
   match item.entry.fate {
     :carried(writes) => for i, write in writes key i { <FieldValue field={write} is_kept={true}/> }
-    :dropped => <div class="muted">"Dropped"</div>
+    :dropped => if item.entry.rewriting is none { <div class="muted">"Dropped"</div> }
     :listed(_, _) => {}
   }
   if wording.problem(item) is some(problem) {
     <div class="problem" class.is-clash={item.clash is not none}>{problem}</div>
   }
+}
+
+// What a rewrite made of a value, which is empty if it dropped it.
+pub view Became(text: Str) {
+  <p class="became">
+    if text.is_empty() {
+      "Dropped by a rewrite"
+    } else {
+      <span class="badge primary">"Rewritten"</span>
+      " to "
+      <code>{text}</code>
+    }
+  </p>
 }
 
 // The style sheet gives each verdict a sign as well as a color.
