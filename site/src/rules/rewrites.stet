@@ -91,3 +91,25 @@ pub fn apply_first(rewrites: [Rewrite], value: Str) -> Rewriting? {
 
   none
 }
+
+const number_characters = ascii_set("0123456789,.")
+
+// A rewrite to start from, which matches the values that differ from this one only in their first
+// nine numbers, and leaves them as they are.
+pub fn like(value: Str) -> Rewrite {
+  body = nesting.cut_footnotes(value).0
+  var box = "", rest = body[..]
+  for number in 1..=9 {
+    start = rest.bytes.find_where(c => c.is_digit()) else break
+    var end = rest.bytes.skip(start, number_characters)
+    while not rest[end - 1].is_digit() { end -= 1 }
+
+    box.add("{escaped(rest[..start])}${number}")
+    rest = rest[end..]
+  }
+
+  box.add(escaped(rest))
+  Rewrite { looks_like: box, becomes: box }
+}
+
+fn escaped(text: Str) -> Text { text.replace("$", "$$") }

@@ -88,3 +88,35 @@ test "whatever a rewrite makes of a value has each of its footnotes once" (scrap
     if scrap.text.has('#') { expect became.split_text("@{i}, b@").list().size == 2 }
   }
 }
+
+fn box_like(value: Str) -> Text { like(value).looks_like }
+
+test box_like {
+  "1,200 ft (365.8 m)<ref>A 1</ref> <!-- 2 -->" => "$1 ft ($2 m)"
+  "c. 5, or .6."                                => "c. $1, or .$2."
+  "US$5 or $"                                   => "US$$$1 or $$"
+  "1 2 3 4 5 6 7 8 9 10 $1"                     => "$1 $2 $3 $4 $5 $6 $7 $8 $9 10 $$1"
+  "unknown"                                     => "unknown"
+}
+
+table Token | text: Str {
+  number    | "1,200"
+  digit     | "5"
+  point     | "."
+  dollar    | "$"
+  word      | " é\n"
+  entity    | "&#160;"
+  heading   | "<h2>3</h2>"
+  template  | `{{convert|9|ft}}`
+  footnote  | "<ref name=a1>p. 2</ref>"
+  comment   | "<!-- 4 -->"
+  round     | "("
+  unround   | ")"
+  italics   | "''"
+}
+
+test "a rewrite that's made from a value matches it, and changes nothing" (tokens: List<Token>) {
+  value = ("a" + tokens.map(token => token.text).join("")).trim()
+  expect apply_first([like(value)], value)
+    == Rewriting { index: 0, effect: :unchanged, left_out: [] }
+}

@@ -10,7 +10,9 @@ fn first_writes(item: Item) -> List<Field> {
   if headed.is_empty() { return [Field { name: "", value: item.entry.field.value }] }
 
   // A value that wasn't split is headed whole for each field, but should be written just once.
-  if item.entry.fate is :listed(:wrong_parts(_) | :repeated, _) {
+  is_rewritten = item.entry.rewriting?.effect is some(:changed(_) | :harms_footnote)
+  if item.entry.fate is :listed(reason, _)
+      and (is_rewritten or reason is :wrong_parts(_) | :repeated) {
     return [headed[0]] + headed[1..].map(write => Field { ..write, value: "" })
   }
 

@@ -1,6 +1,7 @@
 import ../rules/ledger { Entry, Fix }
 import ../rules/pairings { Pairing, Pattern }
 import ../rules/plan { Plan }
+import ../rules/rewrites { Rewrite }
 import ../rules/units { Conversion }
 
 type Kind = carry | convert | split_in_two | split_in_three | join | by_hand
@@ -45,4 +46,16 @@ test "parts that are alike, and what an editor placed twice on purpose, are offe
   split = Kind.split_in_two.pairing()
   expect offered([Field { name: "a", value: "Bled, Bled" }], split, [], ["x", "y"]) == twice
   expect offered([field], split, [Fix { call: 0, field, remedy: :place(twice) }], ["x"]) == twice
+}
+
+test "a value that's listed after a rewrite is offered once, as the article has it" {
+  field = Field { name: "a", value: "P<ref>N</ref> in Q" }
+
+  // These give too few parts, lose the footnote and leave a stray bar.
+  becomes = each("$1 $2", "$2, R", "$1, $2|")
+  var plan = Plan()
+  plan.approve(Kind.split_in_two.pairing(), rewrites: [Rewrite { looks_like: "$1 in $2", becomes }])
+  entry = ledger.account([field], 0, plan, [], ["x", "y"])[0]
+  expect first_writes(Item { call: 0, entry, clash: none })
+    == [Field { name: "x", value: field.value }, Field { name: "y", value: "" }]
 }

@@ -2,9 +2,13 @@
 import fields
 import icons { Icon }
 import extra/data_table
+import ../proposals/drafts { Draft }
+import ../rules/calls { Field }
 import ../rules/ledger { Fix, Remedy }
+import ../rules/rewrites
 import ../session
 import ./clipboard
+import ./pairing_dialog { PairingDialog }
 import ./place_dialog { PlaceDialog }
 import ./repair_list { Repair }
 import ./values { FateOf, FieldValue }
@@ -30,8 +34,20 @@ fn mend(repair: Repair, remedy: Remedy) {
   session.set_fix(repair.article, Fix { call: item.call, field: item.entry.field, remedy })
 }
 
+// The approved pairing of this value, with a new first rewrite, if it's one that can have any.
+fn draft_for_all_like(field: Field) -> Draft? {
+  pairing = try session.current.plan.pairing_for(field.name)
+  if not pairing.can_have_rewrites() { return none }
+  Draft(
+    field.name,
+    pairing,
+    [rewrites.like(field.value)] + session.current.plan.rewrites_of(pairing),
+  )
+}
+
 pub view RepairScreen() {
   var placing: Repair? = none
+  var rewriting: Draft? = none
 
   live rows = List.filled_by(@repairs.size, position => row_for(position, @repairs[position]))
   live columns = [
@@ -39,7 +55,7 @@ pub view RepairScreen() {
     data_table.column("effect", "Effect", filter: true),
     data_table.column("value", "Value", cell_class: "wrap"),
     data_table.column("problem", "Problem", cell_class: "wrap"),
-    data_table.actions_column("Actions", width: 160),
+    data_table.actions_column("Actions", width: 310),
   ]
   live table = data_table.table(@rows, row => "{row.position}", @columns)
 
@@ -65,7 +81,13 @@ pub view RepairScreen() {
     >
       view cell(row, field) {
         if @repairs.get(row.position) is some(repair) {
-          <RepairCell repair={repair} row={row} column={field} on.place={@placing = repair}/>
+          <RepairCell
+            repair={repair}
+            row={row}
+            column={field}
+            on.place={@placing = repair}
+            on.rewrite={@rewriting = value}
+          />
         }
       }
     </data_table.DataTable>
@@ -83,9 +105,19 @@ pub view RepairScreen() {
       }
     />
   }
+  if @rewriting is some(draft) {
+    <PairingDialog
+      initial={draft}
+      on.close={@rewriting = none}
+      on.approve={
+        @rewriting = none
+        session.approve(value.pairing(), value.rewrites())
+      }
+    />
+  }
 }
 
-view RepairCell(repair: Repair, row: RepairRow, column: Str, on.place) {
+view RepairCell(repair: Repair, row: RepairRow, column: Str, on.place, on.rewrite: Draft) {
   match column {
     "title" => "{row.title}"
     "effect" => <span
@@ -97,7 +129,16 @@ view RepairCell(repair: Repair, row: RepairRow, column: Str, on.place) {
     </span>
     "value" => if repair.item is some(item) { <FieldValue field={item.entry.field}/> }
     "problem" => "{row.problem}"
-    else => if repair.item is not none {
+    else => if repair.item is some(item) {
+      if draft_for_all_like(item.entry.field) is some(draft) {
+        <button
+          class="ghost small"
+          aria-label="Rewrite all like this… {row.value} in {row.title}"
+          on.click={on.rewrite(draft)}
+        >
+          "Rewrite all like this…"
+        </button>
+      }
       <button class="small" aria-label="Place {row.value} in {row.title}" on.click={on.place()}>
         "Place…"
       </button>

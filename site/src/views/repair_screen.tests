@@ -1,5 +1,9 @@
 import test_tabs { css }
-import ../helpers { decided_example, example_with, own_merge, paste_articles, tally }
+import ../helpers { decided_example, example_with, own_merge, paste_articles, saved_merge, tally }
+import ../rules/pairings { Pattern }
+import ../rules/plan { Plan }
+import ../rules/rewrites { Rewrite }
+import ../rules/units { Conversion }
 
 with test_tabs
 
@@ -142,4 +146,63 @@ test "a value that didn't split is offered for its first field alone" {
   tab.click("Added: Ready")
   tab.click("Copy the article")
   expect tab.copied() == `{{Infobox body of water|region=Cumbria}}`
+}
+
+fn new_depths(tab: test_tabs.BrowserTab) -> List<Text> {
+  tab.click("Collect")
+  ["L1", "L2", "L3"].map(title => {
+    tab.click("{title}: Ready")
+    tab.click("Copy the article")
+    (tab.copied() else "").replace(`{{New|depth_m=`, "").replace(`}}`, "")
+  })
+}
+
+test "all the values like a listed one are rewritten at once, but for one that's placed by hand" {
+  set_time_limit(120s)
+  var plan = Plan()
+  plan.approve(:convert("depth", "depth_m", Conversion { from: none, to: :m, style: :number }))
+  values = ["1,200 ft (365.8 m)<ref>A</ref>", "90 ft (30 m)", "88 ft (27 m)"]
+  tab = saved_merge(
+    "depth_m",
+    ["depth={values[0]}", "depth={values[1]}", "depth={values[2]}"],
+    plan,
+  )
+  tab.click("Repair")
+  tab.click("Place depth = {values[2]} in L3")
+  tab.type("Value 1", "26.8")
+  tab.click("Place it")
+  tab.click("Rewrite all like this… depth = {values[0]} in L1")
+  expect tab.value("Looks like 1") == "$1 ft ($2 m)" and tab.value("Becomes 1") == "$1 ft ($2 m)"
+  expect tab.is_visible("Applies to 2 values")
+  tab.type("Becomes 1", "$2 m")
+  tab.click("Approve this pairing")
+  expect tally(tab) == "3 0 0 0 0"
+
+  tab.click("Undo")
+  expect tab.texts(css(".repairs .field-value")) == ["depth = {values[0]}", "depth = {values[1]}"]
+  tab.click("Redo")
+  tab.reload()
+  expect tab.texts(css(".approved-rewrites code")) == ["$1 ft ($2 m)", "$2 m"]
+  expect new_depths(tab) == ["365.8<ref>A</ref>", "30", "26.8"]
+}
+
+test "a new rewrite goes before its pairing's others, and is only offered where it can be had" {
+  set_time_limit(120s)
+  var plan = Plan()
+  plan.approve(:by_hand("c"))
+  plan.approve(:join(["a", "b"], "z", Pattern { between: ", " }, true), rewrites: [
+    Rewrite { looks_like: "$1 m", becomes: "$1" },
+  ])
+  tab = saved_merge("z", ["b=4 m|c=1|d=1"], plan)
+  tab.click("Repair")
+  expect tab.count(css(".repairs button", text: "Rewrite all like this…")) == 1
+  tab.click("Rewrite all like this… b = 4 m in L1")
+  expect ["Becomes 1", "Becomes 2"].map(label => tab.value(label)) == ["$1 m", "$1"]
+  tab.click("Cancel")
+  expect tab.is_disabled("Undo")
+
+  tab.click("Rewrite all like this… b = 4 m in L1")
+  tab.type("Becomes 1", "")
+  tab.click("Approve this pairing")
+  expect tally(tab) == "0 1 1 0 1"
 }
