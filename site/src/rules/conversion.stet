@@ -68,7 +68,7 @@ pub spec fn is_accounted_for(
   replacement.entries.map(entry => entry.field) == call.fields
     and every entry in replacement.entries {
       match entry.fate {
-        :dropped => ledger.is_told_to_drop(entry.field, index, plan, fixes)
+        :dropped => ledger.is_told_to_drop(entry, index, plan, fixes)
         :carried(writes) => not writes.is_empty() and every write in writes {
           if replacement.text is some(text) { calls.filled_fields(text).has(write) }
         }
@@ -110,6 +110,7 @@ fn replace_call(call: Call, index: Int, plan: Plan, fixes: [Fix], kept: Template
     ledger.has_paired_value(entry, call.fields, index, plan, fixes, kept.fields)
   }
 
+  claim every entry in result.entries { ledger.keeps_footnotes(entry) }
   claim invents_nothing(result, kept)
   claim result.text is none or has_no_clash(result.entries)
   claim if has_no_cause_to_stop(result.entries, kept) { result.text is not none }
@@ -153,11 +154,17 @@ pub fn convert(reading: Reading, plan: Plan, fixes: [Fix], kept: Template) -> Ou
     every entry in replacement.entries { ledger.follows_plan(entry, i, plan, fixes) }
   }
 
-  // What's written there is what the pairing makes of it, and has lost none of its words.
+  // What's written there is what the pairing makes of it, or of what its entry says a rewrite made
+  // of it, and has lost none of those words.
   claim every i, replacement in result.replacements {
     every entry in replacement.entries {
       ledger.has_paired_value(entry, reading.calls[i].fields, i, plan, fixes, kept.fields)
     }
+  }
+
+  // A rewrite never loses or repeats a footnote.
+  claim every replacement in result.replacements {
+    every entry in replacement.entries { ledger.keeps_footnotes(entry) }
   }
 
   // One that was dealt with by hand goes where the editor said.

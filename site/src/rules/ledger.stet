@@ -38,14 +38,33 @@ pub fn fix_for(fixes: [Fix], call: Int, field: Field) -> read Fix? {
   fixes.first_where(fix => fix.call == call and fix.field == field)
 }
 
-pub spec fn is_told_to_drop(field: Field, call: Int, plan: Plan, fixes: [Fix]) -> Bool {
-  plan.pairings.has(:drop(field.name)) or fixes.has(Fix { call, field, remedy: :drop })
+// The value that its pairing goes by.
+spec fn Entry.paired_value(self) -> Text { @became() else @field.value }
+
+// An editor dropped its field or that very value, or approved a rewrite that leaves nothing of it.
+pub spec fn is_told_to_drop(entry: Entry, call: Int, plan: Plan, fixes: [Fix]) -> Bool {
+  field = entry.field
+  plan.pairings.has(:drop(field.name))
+    or fixes.has(Fix { call, field, remedy: :drop })
+    or (entry.became() == ""
+      and plan.pairing_for(field.name) is some(pairing)
+      and entry.rewriting == rewrites.apply_first(plan.rewrites_of(pairing), field.value))
+}
+
+spec fn follows_pairing(entry: Entry, pairing: Pairing) -> Bool {
+  if entry.became() == "" { return entry.fate is :dropped }
+  pairing.is_followed_by(entry.paired_value(), entry.fate)
+}
+
+// A value that a rewrite changed or dropped has lost and repeated none of its footnotes.
+pub spec fn keeps_footnotes(entry: Entry) -> Bool {
+  if entry.became() is some(became) { rewrites.has_footnotes_of(entry.field.value, became) }
 }
 
 pub spec fn follows_plan(entry: Entry, call: Int, plan: Plan, fixes: [Fix]) -> Bool {
   if fix_for(fixes, call, entry.field) is not none { return true }
   pairing = plan.pairing_for(entry.field.name) else return entry.fate is :listed(:unpaired, _)
-  pairing.is_followed_by(entry.field.value, entry.fate)
+  follows_pairing(entry, pairing)
 }
 
 pub spec fn can_be_written(writes: [Field], kept_fields: [Text]) -> Bool {
@@ -57,7 +76,7 @@ pub spec fn can_be_written(writes: [Field], kept_fields: [Text]) -> Bool {
 // An editor's decision outranks any pairing. What's placed goes just there, in just those words.
 pub spec fn follows_fix(entry: Entry, call: Int, fixes: [Fix], kept_fields: [Text]) -> Bool {
   fix = fix_for(fixes, call, entry.field) else return true
-  match fix.remedy {
+  entry.rewriting is none and match fix.remedy {
     :drop => entry.fate is :dropped
     :place(writes) if can_be_written(writes, kept_fields) => entry.fate == :carried(writes)
     :place(writes) => entry.fate is :listed(_, headed) and headed == writes
@@ -91,6 +110,49 @@ spec fn is_paired_by(
   fidelity.is_made_by(pairing, value, unfixed, made) and is_vetted(entry.fate, made, kept_fields)
 }
 
+// The value goes through its pairing as if the article had what the rewrites make of `parts`. If it
+// can't, it's listed in the article's own words.
+spec fn is_rewritten_among(
+  fate: Fate,
+  own: Part,
+  parts: [Part],
+  pairing: Pairing,
+  kept_fields: [Text],
+) -> Bool {
+  if own.effect == :emptied { return fate is :dropped }
+  left = parts.filter(part => part.effect != :emptied)
+  if (every part in left { part.obstacle(pairing) is none })
+      and paired_fate(own.rewritten(), left.map(part => part.rewritten()), pairing, kept_fields)
+        is :carried(writes) {
+    return fate == :carried(writes)
+  }
+
+  fate is :listed(_, headed)
+    and (pairing is :join(_, _, _, _) or every field in headed { field.value == own.field.value })
+}
+
+// Unless a rewrite does something to one of the pairing's values, it's as if there were none.
+spec fn is_entered_by(
+  entry: Entry,
+  unfixed: [Field],
+  pairing: Pairing,
+  list: [Rewrite],
+  kept_fields: [Text],
+) -> Bool {
+  if list.is_empty() or is_repeated(entry.field, unfixed) {
+    return entry.rewriting is none and is_paired_by(entry, unfixed, pairing, kept_fields)
+  }
+
+  parts = parts_for(pairing, unfixed, list)
+  own = Part { field: entry.field, effect: entry.rewriting?.effect else :unchanged }
+  entry.rewriting == rewrites.apply_first(list, entry.field.value)
+    and if every part in parts { part.effect == :unchanged } {
+      is_paired_by(entry, unfixed, pairing, kept_fields)
+    } else {
+      is_rewritten_among(entry.fate, own, parts, pairing, kept_fields)
+    }
+}
+
 // `fields` are all of the call's.
 pub spec fn has_paired_value(
   entry: Entry,
@@ -102,9 +164,10 @@ pub spec fn has_paired_value(
 ) -> Bool {
   if fix_for(fixes, call, entry.field) is not none { return true }
   pairing = plan.pairing_for(entry.field.name) else return entry.headed().is_empty()
-  is_paired_by(entry, unfixed_fields(fields, call, fixes), pairing, kept_fields)
+  unfixed = unfixed_fields(fields, call, fixes)
+  is_entered_by(entry, unfixed, pairing, plan.rewrites_of(pairing), kept_fields)
     and if entry.fate is :carried(writes) {
-      fidelity.keeps_words(pairing, entry.field.value, writes)
+      fidelity.keeps_words(pairing, entry.paired_value(), writes)
     }
 }
 
@@ -192,6 +255,18 @@ fn headed_unchanged(field: Field, parts: [Part], pairing: Pairing) -> List<Field
 
 // `own` goes through the pairing as if the article had what the rewrites make of `parts`.
 fn rewritten_fate(own: Part, parts: [Part], pairing: Pairing, kept_fields: [Text]) -> Fate {
+  require parts.has(own), pairing.covers(own.field.name), pairing.can_have_rewrites()
+  claim is_rewritten_among(result, own, parts, pairing, kept_fields)
+  claim (result is :dropped) == (own.effect == :emptied)
+  claim if result is :listed(_, _) { pairing.is_followed_by(own.field.value, result) }
+  claim if result is :carried(writes) {
+    own.effect != :harms_footnote
+      and pairing.is_followed_by(own.rewritten().value, result)
+      and fidelity.keeps_words(pairing, own.rewritten().value, writes)
+      and not writes.is_empty()
+      and every write in writes { kept_fields.has(write.name) }
+  }
+
   if own.effect == :emptied { return :dropped }
 
   left = parts.filter(part => part.effect != :emptied)
@@ -212,6 +287,21 @@ pub fn paired_entry(
   list: [Rewrite],
   kept_fields: [Text],
 ) -> Entry {
+  require unfixed.has(field), pairing.covers(field.name)
+  require list.is_empty() or pairing.can_have_rewrites()
+  claim result.field == field and follows_pairing(result, pairing) and keeps_footnotes(result)
+  claim is_entered_by(result, unfixed, pairing, list, kept_fields)
+  claim if result.fate is :dropped {
+    pairing is :drop(_)
+      or (result.became() == "" and result.rewriting == rewrites.apply_first(list, field.value))
+  }
+
+  claim if result.fate is :carried(writes) {
+    fidelity.keeps_words(pairing, result.paired_value(), writes)
+      and not writes.is_empty()
+      and every write in writes { kept_fields.has(write.name) }
+  }
+
   rewriting = rewriting_of(field, unfixed, list)
   if not list.is_empty() and not is_repeated(field, unfixed) {
     parts = parts_for(pairing, unfixed, list)
@@ -246,9 +336,10 @@ pub fn account(
 
   claim every entry in result { follows_fix(entry, call, fixes, kept_fields) }
   claim every entry in result {
-    if entry.fate is :dropped { is_told_to_drop(entry.field, call, plan, fixes) }
+    if entry.fate is :dropped { is_told_to_drop(entry, call, plan, fixes) }
   }
 
+  claim every entry in result { keeps_footnotes(entry) }
   claim every entry in result {
     if entry.fate is :carried(writes) {
       not writes.is_empty() and every write in writes { kept_fields.has(write.name) }

@@ -57,7 +57,14 @@ pub type Effect = unchanged | changed(became: Text) | emptied | harms_footnote
 pub data Rewriting { index: Int, effect: Effect, left_out: List<Text> }
 
 // Each of the value's footnotes is there word for word, and just as often.
-pub fn keeps_footnotes(value: Str, became: Str) -> Bool {
+pub spec fn has_footnotes_of(value: Str, became: Str) -> Bool {
+  every footnote in nesting.footnotes_in(value) {
+    nesting.footnotes_in(became).count(it => it == footnote)
+      == nesting.footnotes_in(value).count(it => it == footnote)
+  }
+}
+
+fn keeps_footnotes(value: Str, became: Str) -> Bool {
   (before, after) = (nesting.footnotes_in(value), nesting.footnotes_in(became))
   before.all(footnote => after.count(it => it == footnote) == before.count(it => it == footnote))
 }
@@ -75,10 +82,15 @@ pub fn apply_first(rewrites: [Rewrite], value: Str) -> Rewriting? {
 
   // A rewrite never loses or repeats a footnote.
   claim if result?.effect is some(:changed(became)) {
-    became != value and not became.is_empty() and keeps_footnotes(value, became)
+    became != value and not became.is_empty() and has_footnotes_of(value, became)
   }
 
-  claim if result?.effect is some(:emptied) { nesting.footnotes_in(value).is_empty() }
+  claim if result?.effect is some(:emptied) { has_footnotes_of(value, "") }
+
+  // What ended the value still ends it.
+  claim if result?.effect is some(:changed(became)) {
+    became.ends_with(nesting.cut_footnotes(value).1)
+  }
 
   if rewrites.is_empty() { return none }
 

@@ -32,11 +32,27 @@ pub fn read(box: Str) -> Shape {
 
 pub fn Shape.numbers(self) -> List<Int> { @holes.map(hole => hole.number) }
 
-// The shape with each of these in its hole, in order.
+// As much of the shape as these fill, with each in its hole, in order.
+spec fn Shape.spelled_with(self, taken: [Text]) -> [u8] {
+  require taken.size <= @holes.size
+
+  if taken.is_empty() { return @lead.bytes }
+  last = taken.size - 1
+  @spelled_with(taken[..last]) + taken[last].bytes + @holes[last].then.bytes
+}
+
 pub fn Shape.filled_with(self, taken: [Text]) -> Text {
   require taken.size == @holes.size
+  claim result.bytes == @spelled_with(taken)
 
-  @lead + List.filled_by(taken.size, i => taken[i] + @holes[i].then).join("")
+  var text = @lead
+  for i, part in taken {
+    invariant text.bytes == @spelled_with(taken[..i])
+
+    text.add(part + @holes[i].then)
+  }
+
+  text
 }
 
 // Whether the holes from `hole` on can match the text from `at` on, as `result[hole][at]`. Working
@@ -66,7 +82,7 @@ pub fn Shape.take_from(self, text: Str) -> List<Text>? {
   claim if result is some(taken) {
     taken.size == @holes.size
       and (every part in taken { not part.is_empty() })
-      and @filled_with(taken) == text
+      and @spelled_with(taken) == text.bytes
   }
 
   if not text.starts_with(@lead) or not @holes.all(hole => text.contains(hole.then)) { return none }
@@ -75,6 +91,9 @@ pub fn Shape.take_from(self, text: Str) -> List<Text>? {
   fits = @fits_in(text, contexts)
   var taken = List<Text>(), start = @lead.size
   for i, hole in @holes {
+    invariant taken.size == i and every part in taken { not part.is_empty() }
+    invariant 0 <= start <= text.size and @spelled_with(taken) == text.bytes[..start]
+
     if not fits[i][start] { return none }
 
     var end = start + 1
@@ -84,7 +103,10 @@ pub fn Shape.take_from(self, text: Str) -> List<Text>? {
       end += 1
     }
 
+    spec before = @spelled_with(taken)
     taken.push(text[start..end])
+    prove @spelled_with(taken) == before + text.bytes[start..end] + hole.then.bytes
+    prove text.bytes[end..end + hole.then.size] == hole.then.bytes
     start = end + hole.then.size
   }
 
