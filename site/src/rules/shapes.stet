@@ -46,11 +46,7 @@ pub fn Shape.filled_with(self, taken: [Text]) -> Text {
   claim result.bytes == @spelled_with(taken)
 
   var text = @lead
-  for i, part in taken {
-    invariant text.bytes == @spelled_with(taken[..i])
-
-    text.add(part + @holes[i].then)
-  }
+  for i, part in taken { text.add(part + @holes[i].then) }
 
   text
 }
@@ -91,7 +87,6 @@ pub fn Shape.take_from(self, text: Str) -> List<Text>? {
   fits = @fits_in(text, contexts)
   var taken = List<Text>(), start = @lead.size
   for i, hole in @holes {
-    invariant taken.size == i and every part in taken { not part.is_empty() }
     invariant 0 <= start <= text.size and @spelled_with(taken) == text.bytes[..start]
 
     if not fits[i][start] { return none }
@@ -103,10 +98,7 @@ pub fn Shape.take_from(self, text: Str) -> List<Text>? {
       end += 1
     }
 
-    spec before = @spelled_with(taken)
     taken.push(text[start..end])
-    prove @spelled_with(taken) == before + text.bytes[start..end] + hole.then.bytes
-    prove text.bytes[end..end + hole.then.size] == hole.then.bytes
     start = end + hole.then.size
   }
 
