@@ -221,7 +221,7 @@ fn footnote_end(text: Str, at: Int) -> Int? {
 
 // What's in these sealed tags is shown as wikitext, so a footnote there is still one.
 const wikitext_tags: List<Text> = [
-  "gallery", "imagemap", "includeonly", "indicator", "langconvert", "poem", "references",
+  "gallery", "imagemap", "indicator", "langconvert", "poem", "references",
 ]
 
 // Every footnote in a value, even one that's inside a link or a template.

@@ -27,27 +27,30 @@ test "a value's ending is set aside, and its result is trimmed before that's put
 }
 
 test effect {
-  "US$$$1", "$1", "US$5"                                   => :changed("5")
-  "$1", "$$$1", "$2"                                       => :changed("$$2")
-  "$1 m", "$1 m", "5 m<ref>A</ref>"                        => :unchanged
-  "$1$2", "$1", "ab"                                       => none
-  "unknown", "", "unknown"                                 => :emptied
-  "unknown", "", "unknown<!-- ask -->"                     => :emptied
-  "unknown", "<!-- ? -->", "unknown"                       => :emptied
-  "a$1b", "$1", "a b"                                      => :emptied
-  "unknown", "", `unknown{{cn}}`                           => :harms_footnote
+  "$1, $2", "$2: $1", "A, B, C"                              => :changed("B, C: A")
+  "$1, $2", "$2: $1", "[[A, B]], C"                          => :changed("C: [[A, B]]")
+  "US$$$1", "$1", "US$5"                                     => :changed("5")
+  "$1", "$$$1", "$2"                                         => :changed("$$2")
+  "$1 m", "$1 m", "5 m<ref>A</ref>"                          => :unchanged
+  "$1$2", "$1", "ab"                                         => none
+  "unknown", "", "unknown"                                   => :emptied
+  "unknown", "", "unknown<!-- ask -->"                       => :emptied
+  "unknown", "<!-- ? -->", "unknown"                         => :emptied
+  "a$1b", "$1", "a b"                                        => :emptied
+  "unknown", "", `unknown{{cn}}`                             => :harms_footnote
   "[[File:$1|$2]]", "$1", "[[File:A.jpg|Spring<ref>B</ref>]]" => :harms_footnote
-  "$1 ($2)", "$1", `a ({{small|b{{Sfn|c}}}})`              => :harms_footnote
-  "$1 ($2)", "$1", `a{{cn}} (b{{cn}})`                     => :harms_footnote
-  "$1 ($2)", "$1", "a (<poem>b<ref>c</ref></poem>)"        => :harms_footnote
-  "$1 ($2)", "$1", "a (b<!-- <ref>c</ref> -->)"            => :changed("a")
-  "$1 ($2)", "$1", `a (<nowiki>{{cn}}</nowiki>)`           => :changed("a")
+  "$1 ($2)", "$1", `a ({{small|b{{Sfn|c}}}})`                => :harms_footnote
+  "$1 ($2)", "$1", `a{{cn}} (b{{cn}})`                       => :harms_footnote
+  "$1 ($2)", "$1", "a (<poem>b<ref>c</ref></poem>)"          => :harms_footnote
+  "$1 ($2)", "$1", "a (b<!-- <ref>c</ref> -->)"              => :changed("a")
+  "$1 ($2)", "$1", `a (<nowiki>{{cn}}</nowiki>)`             => :changed("a")
   "$1<ref>$2</ref> m", "$1<ref>see $2</ref>", "5<ref>A</ref> m" => :harms_footnote
-  "$1 ($2)", "$1<!-- $2 -->", "a (b<ref>c</ref>)"          => :harms_footnote
-  "$1 ($2)", "$1 <nowiki>$2</nowiki>", "a (b<ref>c</ref>)" => :harms_footnote
-  "$1", "$1 <!--", "a<ref>c</ref>"                         => :harms_footnote
-  "$1", `$1{{cn}}`, `a{{cn}}`                              => :harms_footnote
-  "$1?", `$1{{cn}}`, "a?"                                  => :changed(`a{{cn}}`)
+  "$1 ($2)", "$1<!-- $2 -->", "a (b<ref>c</ref>)"            => :harms_footnote
+  "$1 ($2)", "$1 <nowiki>$2</nowiki>", "a (b<ref>c</ref>)"   => :harms_footnote
+  "$1 m", "<includeonly>$1</includeonly>", "a<ref>c</ref> m" => :harms_footnote
+  "$1", "$1 <!--", "a<ref>c</ref>"                           => :harms_footnote
+  "$1", `$1{{cn}}`, `a{{cn}}`                                => :harms_footnote
+  "$1?", `$1{{cn}}`, "a?"                                    => :changed(`a{{cn}}`)
 }
 
 test "only the first rewrite that matches applies, once, and says what it left out" {
