@@ -32,9 +32,9 @@ It's written in Stet, whose pages are experimental.
 
 1. **May a hole take half of a `[[`, or some of a run of apostrophes?** It may not, so `[$1]`
    doesn't match `[[Bled]]`, and `''$1''` matches neither `'''Bled'''` nor `'''''Bled'''''`.
-2. **Is a result that's only a comment or a footnote empty?** One that's only a comment is, as in an
-   article, so its value is dropped. An empty "Becomes" leaves `unknown<ref>A</ref>` listed, even in
-   a carry, which could have written the footnote by itself.
+2. **Is a result empty if just a comment or a footnote is left?** Comments alone count as empty, as
+   in an article, so `unknown<!-- ask -->` is dropped with its comment by an empty "Becomes". That
+   lists `unknown<ref>A</ref>`, even in a carry, which could have written the footnote by itself.
 
 ## Limits
 
@@ -153,20 +153,22 @@ and stay when its kind is changed. Proposals have none.
   match all the rest.
 - A hole takes one character or more, and earlier holes take as little as they can. It never takes
   one end of a link, template, comment, entity, bracket, emphasis or tag pair and leaves the other.
-  Those pair up as they do for a split, but a hole may lie inside one, or cut a number or an address.
+  Those pair up as for a split, but a hole may lie inside one, or cut a number or a web address.
 - Only the first rewrite that matches applies, once. Its result, less spaces at its ends, goes
   through the pairing as if the article had it, and clashes are judged on what would be written. An
   empty result drops the value.
 - A listed value is shown as the article has it, and is headed for its field in those words.
 - A join rewrites each part. A dropped part counts as not filled in, and if one part is listed, so
-  are the others that weren't dropped.
+  are the others that weren't dropped. A rewritten part is listed if it would spill out of a field
+  by itself, even though another part might close what it opens.
 - A value that's placed or dropped by hand isn't rewritten, and neither is a field that's filled in
   twice with different values.
 - A rewrite's count is of the values that it's the first to match, even those that are then listed
   or come out the same.
 - "Rewrite all like this…", under Repair, opens the pairing's form with a new first rewrite. Both
   boxes hold the value, less its ending footnotes and comments, with a hole for each of its first
-  nine numbers.
+  nine numbers. It's offered for a clashing value too.
+- A line break in a box is a line feed once that box is edited, so it won't match a file's CRLF.
 
 **A rewrite never loses or repeats a footnote.** The value is listed unless each of its footnotes,
 even one inside a link or a template, is in the result word for word and just as often. A rewrite
@@ -218,12 +220,13 @@ tags such as `<nowiki>` and `<math>`. A *plain* name has no markup in it, not ev
 **What becomes of a value**
 
 - Each value that's read is carried, dropped or listed. It's only dropped if an editor dropped that
-  field or that very value.
+  field or that very value, or if a rewrite of its approved pairing leaves nothing of it.
 - A value that's placed by hand is carried to just the fields that the editor chose, in just their
   words, or is listed if those can't be written. Saving a repair changes no other.
 - A repair only reaches a call that's word for word the one saved with it. Carrying it over to an
   edited call is only tested, and one that an older build saved goes by its call's position.
-- Any other value is headed for just the fields that its approved pairing names, as follows.
+- Any other value is headed for just the fields that its approved pairing names, as follows. If a
+  rewrite changed it and it isn't listed, these hold for what it became.
   - A plain carry doesn't change it.
   - A conversion writes the converted figure and then the same footnotes. Reading the figure and its
     unit is only tested, and so are the units' sizes.
@@ -234,8 +237,25 @@ tags such as `<nowiki>` and `<math>`. A *plain* name has no markup in it, not ev
     writes a place for every part. Telling that a pattern is a template, finding where the footnotes
     begin, and that the template then reads each part in its place, are only tested.
 - What a pairing makes of a value is carried, unless its field is filled in twice with different
-  values, the kept template lacks its target, or it can't be written. A well-formed value can always
-  be written. That ordinary values do convert and split is only tested.
+  values, the kept template lacks its target, it can't be written, or a rewrite harmed a footnote or
+  left a join's part unwritable. A well-formed value can always be written. That ordinary values do
+  convert and split is only tested.
+
+**Rewrites**
+
+- If a pairing has no rewrites, or they change none of its values in a call, all of the above holds
+  for those values as the article has them.
+- A value that's placed or dropped by hand isn't rewritten, nor is a field that's filled in twice
+  with different values.
+- When "Looks like" matches, each hole has taken something, and its words and holes together are all
+  of the text that it was tried on. Reading the boxes, which rewrite matches, where its holes end
+  and which of them go where in "Becomes" are only tested.
+- A changed value still ends with the footnotes and comments that ended it.
+- If an article has new text, its record for the JSON has each unlisted value that a rewrite changed
+  or dropped, with what it became. A trial that has such a value is never marked "Nothing lost".
+  That a join's parts are all listed together, so that none is written unreported, is only tested.
+- Approving a pairing gives it just the rewrites that were passed, and changes no other's. None
+  outlasts its pairing.
 
 **What becomes of an article**
 
@@ -262,6 +282,8 @@ It's proved that nothing is handed back without passing these checks.
 - Each new call is read back, and has to be the kept template's, with every carried value and no
   other. That's the reader's own opinion, which the proofs above vouch for only on well-formed text.
 - A converted figure has to be within 1% of the original, and to convert back to it.
+- What a rewrite makes of a value has to have each of that value's footnotes, word for word and just
+  as often. Finding the footnotes is only tested.
 
 ## What's only tested
 
@@ -270,8 +292,9 @@ It's proved that nothing is handed back without passing these checks.
   usually hold, but hasn't been compared with MediaWiki itself.
 - That a value with a stray bar, bracket or tag is listed, that one with only comments counts as
   empty, and that a new call keeps loose comments.
-- Whole merges, against a plain model that has every kind of pairing, repairs by hand, clashes and
-  several calls in an article.
+- Whole merges, against a plain model that has every kind of pairing, rewrites, repairs by hand,
+  clashes and several calls in an article.
+- What holes take, against a plain search on generated values, and which rewrites the form refuses.
 - Conversions between every two units, against exact arithmetic.
 - Where a split cuts, what counts as a footnote, and that each is written just once and in the right
   place, on generated values.
@@ -285,14 +308,15 @@ It's proved that nothing is handed back without passing these checks.
 
 In site/src, rules/ has the wikitext, the pairings and the conversion, and proposals/ has the
 guessing. Neither has vars or views. session.stet has the state, and app.stet and views/ draw it. A
-call is cut into fields by rules/nesting.stet, and a value into parts by rules/separators.stet. In
+call is cut into fields by rules/nesting.stet, and a value into parts by rules/separators.stet.
+rules/shapes.stet matches a value, rewrites.stet rewrites it, and ledger.stet decides its fate. In
 rules/, markup.stet, scanning.stet and fidelity.stet only define what the claims mean, and proofs/
 has their lemmas. None of those is ever run.
 
 The page uses Stet's look, data tables, code and diff views, undo, uploads, icons, tabs, dialogs,
-toasts, tooltips, shortcuts and MultiSelect. It leaves these:
+toasts, tooltips, shortcuts, MultiSelect and, for rewrites, sortable. It leaves these:
 
 - data_table for the board, whose lines are single buttons that draw a wire and a row of marks.
-- CodeField for pasting, since pasted text needs neither indenting nor line numbers.
+- CodeField for pasting and for a rewrite's boxes, which need neither indenting nor line numbers.
 - sortable for a join's parts, which are few, and follow the order in which they're picked.
 - panes, since the board needs a fixed width, and the two halves stack on a narrow screen.
