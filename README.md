@@ -11,7 +11,8 @@ browser, and opens on an example about lakes, whose figures are only illustrativ
    a value over, converts its unit, splits it or joins it with others, and can first rewrite the
    values that look alike. Approve it, change it, drop the field or leave it for repair. Nothing
    takes effect until it's approved. "Approve with no losses" takes only plain carries that some
-   article tries, that lose nothing, and whose kept field no other proposal wants.
+   article tries, that lose nothing, and whose kept field no other proposal wants. A kept field can
+   also be given a default.
 3. **Repair** what doesn't fit, by placing or dropping each value or rewriting all like it, or copy
    the list for a talk page.
 4. **Collect** each new call or whole article, or download them all as JSON.
@@ -30,11 +31,10 @@ It's written in Stet, whose pages are experimental.
 
 ## Open questions for the owner
 
-1. **May a hole take half of a `[[`, or some of a run of apostrophes?** It may not, so `[$1]`
-   doesn't match `[[Bled]]`, and `''$1''` matches neither `'''Bled'''` nor `'''''Bled'''''`.
-2. **Is a result empty if just a comment or a footnote is left?** Comments alone count as empty, as
-   in an article, so `unknown<!-- ask -->` is dropped with its comment by an empty "Becomes". That
-   lists `unknown<ref>A</ref>`, even in a carry, which could have written the footnote by itself.
+1. **Does a field get its default while its own value is listed for repair?** It does, since the new
+   call would have nothing there. So with `type` left for repair, `{{Old|type=Reservoir}}` gives
+   `{{New|type=Lake}}`. The article is marked "Needs repair", and reports both the listed value and
+   the default. Placing the value there takes the default away.
 
 ## Limits
 
@@ -154,9 +154,13 @@ and stay when its kind is changed. Proposals have none.
 - A hole takes one character or more, and earlier holes take as little as they can. It never takes
   one end of a link, template, comment, entity, bracket, emphasis or tag pair and leaves the other.
   Those pair up as for a split, but a hole may lie inside one, or cut a number or a web address.
+- Nor does a hole take half of a `[[`, or some of a run of apostrophes. So `[$1]` doesn't match
+  `[[Bled]]`, and `''$1''` matches neither `'''Bled'''` nor `'''''Bled'''''`.
 - Only the first rewrite that matches applies, once. Its result, less spaces at its ends, goes
   through the pairing as if the article had it, and clashes are judged on what would be written. An
   empty result drops the value.
+- Comments alone count as empty, so an empty "Becomes" drops `unknown<!-- ask -->` with its comment.
+  It lists `unknown<ref>A</ref>`, even in a carry.
 - A listed value is shown as the article has it, and is headed for its field in those words.
 - A join rewrites each part. A dropped part counts as not filled in, and if one part is listed, so
   are the others that weren't dropped. A rewritten part is listed if it would spill out of a field
@@ -180,6 +184,32 @@ that a rewrite changed or dropped. It's empty for a stopped article, and Collect
 board and the trial mark a changed value "Rewritten", and the trial shows what any unused hole took.
 
 **Without rewrites, every article converts exactly as it did before there were any.**
+
+## Defaults
+
+On Pair, an editor can give any kept field one default, such as `type = Lake`, and change or remove
+it. Where a new call would have nothing in that field, it gets the default, in the kept template's
+order and laid out like its other fields. Defaults are undone and saved as pairings are, and none is
+proposed.
+
+- A default is written as typed, less spaces at its ends. It isn't converted or rewritten.
+- The form refuses, saying why, one that's empty or only a comment, or that would spill out of its
+  field. If a save that was edited by hand has such a one, it isn't written.
+- Each of an article's calls is taken by itself. One that already uses the kept template gets none.
+- A field whose value is dropped or listed has nothing in it, and so gets its default. A default
+  never clashes with a value.
+- A default isn't written while its field is missing from the kept template's list. Pair still shows
+  it, and says so.
+- Pair shows each default with the number of articles whose new text gets it. Defaults aren't
+  tallied as values.
+
+**A default never replaces a value that's carried to its field.**
+
+**No new text has a default unless its article reports that.** Each article in the JSON has
+`"defaulted"`, with the names of the fields that got a default, once each, in the kept template's
+order. It's empty for a stopped article, and Collect shows the same.
+
+**Without defaults, every article converts exactly as it did before there were any.**
 
 ## Titles
 
