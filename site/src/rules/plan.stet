@@ -1,4 +1,4 @@
-// The pairings that the editors have approved.
+// The pairings that the editors have approved, and the defaults that they've given kept fields.
 import json { Json }
 import ./pairings { Pairing }
 import ./rewrites { Rewrite }
@@ -6,6 +6,7 @@ import ./rewrites { Rewrite }
 pub type Plan {
   pub readonly pairings: List<Pairing>,
   rewrites: Map<Pairing, List<Rewrite>> = Map(),
+  pub readonly defaults: Map<Text, Text> = Map(),
 }
   // No retiring field has two pairings, so none is ever ignored in favor of another.
   // allow(slow-guard): A template has a few hundred fields at most.
@@ -58,6 +59,11 @@ pub fn Plan.withdraw(edit self, pairing: Pairing) {
   @rewrites.retain((other, _) => other != pairing)
 }
 
+// Takes the place of any default that the field has.
+pub fn Plan.set_default(edit self, name: Str, value: Str) { @defaults[name] = value }
+
+pub fn Plan.remove_default(edit self, name: Str) { @defaults.retain((other, _) => other != name) }
+
 test "approving a pairing replaces those that share a field with it, and no others" {
   var plan = Plan()
   plan.approve(:join(["a", "b"], "ab", pairings.Pattern { between: "," }, false))
@@ -79,4 +85,16 @@ test "rewrites are saved with their pairing, and go when it's replaced or withdr
   if each(true, false) { plan.withdraw(first) } else { plan.approve(each(first, :drop("a"))) }
 
   expect plan.rewrites_of(first).is_empty() and plan.rewrites_of(second) == list
+}
+
+test "a field has one default, which is saved, and stays as pairings come and go" {
+  var plan = Plan()
+  plan.set_default("x", "Lake")
+  plan.set_default("y", "UK")
+  plan.set_default("x", "Loch")
+  plan.approve(:carry("x", "x"))
+  plan.withdraw(:carry("x", "x"))
+  expect json.decode<Plan>(json.encode(plan)).defaults.into_list() == [("x", "Loch"), ("y", "UK")]
+  plan.remove_default("x")
+  expect plan.defaults.keys() == ["y"]
 }
