@@ -5,18 +5,19 @@ import ./markup
 import ./plan { Plan }
 import ./templates { Template }
 
-// `text` is the new call, or none if it can't be written.
-pub data Replacement { entries: List<Entry>, text: Text? }
+// `text` is the new call, or none if it can't be written. `defaults` are those that it gets.
+pub data Replacement { entries: List<Entry>, defaults: List<Field>, text: Text? }
 
-// `text` is the new article, or none if its conversion is stopped.
-pub data Outcome { replacements: List<Replacement>, text: Text? }
+// `text` is the new article, or none if its conversion is stopped. `defaulted` names the fields
+// that have a default in that text.
+pub data Outcome { replacements: List<Replacement>, text: Text?, defaulted: List<Text> }
 
 spec fn is_carried(field: Field, entries: [Entry]) -> Bool {
   any entry in entries { entry.fate is :carried(writes) and writes.has(field) }
 }
 
 // Each field is written once, in the kept template's order.
-fn fields_to_write(entries: [Entry], kept_fields: [Text]) -> List<Field> {
+fn fields_to_write(entries: [Entry], defaults: [Field], kept_fields: [Text]) -> List<Field> {
   claim every field in result { kept_fields.has(field.name) and is_carried(field, entries) }
   claim every entry in entries {
     if entry.fate is :carried(writes) and every other in entries { ledger.agree(entry, other) } {
@@ -26,7 +27,9 @@ fn fields_to_write(entries: [Entry], kept_fields: [Text]) -> List<Field> {
     }
   }
 
-  kept_fields.filter_map(name => carried_to(name, entries))
+  kept_fields.filter_map(
+    name => carried_to(name, entries) else defaults.first_where(it => it.name == name)
+  )
 }
 
 fn carried_to(name: Str, entries: [Entry]) -> Field? {
@@ -45,9 +48,19 @@ fn carried_to(name: Str, entries: [Entry]) -> Field? {
   none
 }
 
-fn new_call(call: Call, entries: [Entry], kept: Template) -> Text? {
+fn defaults_for(entries: [Entry], plan: Plan, kept_fields: [Text]) -> List<Field> {
+  kept_fields.filter_map(name => {
+    value = try plan.defaults.get(name)
+
+    // The form refuses one that can't be written, but a save may have been edited by hand.
+    if carried_to(name, entries) is not none or not calls.is_writable(value) { return none }
+    Field { name, value }
+  })
+}
+
+fn new_call(call: Call, entries: [Entry], defaults: [Field], kept: Template) -> Text? {
   if entries.any(entry => ledger.clash_of(entry, entries) is not none) { return none }
-  fields = fields_to_write(entries, kept.fields)
+  fields = fields_to_write(entries, defaults, kept.fields)
   text = calls.write_call(kept.name(), fields, call)
 
   // The values were only tried one by one, and the kept template's names not at all. So the call is
@@ -116,7 +129,8 @@ fn replace_call(call: Call, index: Int, plan: Plan, fixes: [Fix], kept: Template
   claim if has_no_cause_to_stop(result.entries, kept) { result.text is not none }
 
   entries = ledger.account(call.fields, index, plan, fixes, kept.fields)
-  Replacement { text: new_call(call, entries, kept), entries }
+  defaults = defaults_for(entries, plan, kept.fields)
+  Replacement { text: new_call(call, entries, defaults, kept), entries, defaults }
 }
 
 // The article, with other text in place of each call.
@@ -140,6 +154,10 @@ fn assemble(reading: Reading, replacements: [Replacement]) -> Text? {
   }
 
   text + reading.tail
+}
+
+fn defaulted_in(replacements: [Replacement], kept_fields: [Text]) -> List<Text> {
+  kept_fields.filter(name => replacements.any(it => it.defaults.any(field => field.name == name)))
 }
 
 pub fn convert(reading: Reading, plan: Plan, fixes: [Fix], kept: Template) -> Outcome {
@@ -206,5 +224,6 @@ pub fn convert(reading: Reading, plan: Plan, fixes: [Fix], kept: Template) -> Ou
   }
 
   text = if reading.is_tangled { none } else { assemble(reading, replacements) }
-  Outcome { replacements, text }
+  defaulted = if text is none { [] } else { defaulted_in(replacements, kept.fields) }
+  Outcome { replacements, text, defaulted }
 }
