@@ -190,11 +190,23 @@ fn ModelCall.spelled(self, name: Str, fields: [(Text, Text)]) -> Text {
   `{{` + name + ending + parts.join("") + `}}`
 }
 
+// An editor gives a kept field a default, or removes its default if the value is empty.
+data Default { target: Target, value: Value }
+
+fn default_for(target: Target, defaults: [Default]) -> Text? {
+  latest = try defaults.last_where(it => it.target == target)
+  if latest.value == :empty { none } else { latest.value.text() }
+}
+
 // `values` has each filled-in value's field, its text, how it ends, whether it clashes and what a
 // rewrite changed it to.
-data Expected { new_call: Text?, values: List<(Text, Text, Ending, Bool, Text?)> }
+data Expected {
+  new_call: Text?,
+  values: List<(Text, Text, Ending, Bool, Text?)>,
+  defaulted: List<Target>,
+}
 
-fn ModelCall.expected(self, decisions: [Decision]) -> Expected {
+fn ModelCall.expected(self, decisions: [Decision], defaults: [Default]) -> Expected {
   filled = @filled_in.filter(it => it.value != :empty)
   results = filled.map(it => @result_of(it, decisions))
   headed = results.flat_map(result => result.headed)
@@ -211,9 +223,18 @@ fn ModelCall.expected(self, decisions: [Decision]) -> Expected {
   })
 
   carried = results.filter(result => result.ending == :carried).flat_map(result => result.headed)
-  written = [Target.x, :y].filter_map(target => carried.first_where(it => it.0 == target))
+  var written = List<(Target, Text)>(), defaulted = List<Target>()
+  for target in [Target.x, :y] {
+    if carried.first_where(it => it.0 == target) is some(write) {
+      written.push(write)
+    } else if default_for(target, defaults) is some(text) {
+      written.push((target, text))
+      defaulted.push(target)
+    }
+  }
+
   new_call = @spelled("New", written.map(((target, text)) => ("{target.name}", text)))
-  Expected { new_call: if contested.is_empty() { new_call } else { none }, values }
+  Expected { new_call: if contested.is_empty() { new_call } else { none }, values, defaulted }
 }
 
 fn ModelCall.fix(self, index: Int) -> Fix? {
@@ -234,10 +255,18 @@ fn article_text(written: [Text]) -> Text {
   " é\r\n" + written.join(`<ref>{{x|a=1}}</ref>`) + "\t\n"
 }
 
-fn merge_of(articles: [Article], decisions: [Decision]) -> Merge {
+fn merge_of(articles: [Article], decisions: [Decision], defaults: [Default]) -> Merge {
   var made = Merge {
     retiring: Pasted { listing: `{{Old|a|b|c}}` },
     kept: Pasted { listing: `{{New|x|y}}` },
+  }
+
+  for default in defaults {
+    if default.value == :empty {
+      made.plan.remove_default(default.target.name)
+    } else {
+      made.plan.set_default(default.target.name, default.value.text())
+    }
   }
 
   for decision in decisions {
@@ -266,16 +295,22 @@ table ending_of(fate: pairings.Fate) -> Ending {
   :listed(_, _) => :listed
 }
 
-fn expect_model(articles: [Article], decisions: [Decision]) {
-  given = merge_of(articles, decisions)
+fn expect_model(articles: [Article], decisions: [Decision], defaults: [Default] = []) {
+  given = merge_of(articles, decisions, defaults)
   samples = report.read_samples(given.articles, given.retiring.template(), given.kept.template())
   all = report.convert_all(samples, given)
   expect all.size == articles.size
   for i, article in articles {
-    expected = article.map(call => call.expected(decisions))
+    expected = article.map(call => call.expected(decisions, defaults))
     new_calls = expected.filter_map(call => call.new_call)
     expect all[i].outcome.text
       == if new_calls.size == article.size { some(article_text(new_calls)) } else { none }
+
+    defaulted = Target.all.filter(target => {
+      new_calls.size == article.size and expected.any(call => call.defaulted.has(target))
+    })
+
+    expect all[i].outcome.defaulted == defaulted.map(target => "{target.name}")
 
     values = all[i].items.map(item => {
       (
@@ -295,9 +330,17 @@ test "a merge matches a plain model" (articles: [Article; 2], decisions: List<De
   expect_model(articles, decisions)
 }
 
+test "a merge with defaults matches the model" (
+  articles: [Article; 2],
+  decisions: List<Decision>,
+  defaults: List<Default>,
+) {
+  expect_model(articles, decisions, defaults: defaults)
+}
+
 // Generated merges seldom line up a pairing, a value that suits it and a repair.
 test "any two values match the model, under each kind of pairing and repair for the first" {
-  set_time_limit(120s)
+  set_time_limit(240s)
   repair = each(Repair.untouched, :dropped, :placed(:x, :halved), :spilled(:y))
   (first, second, target) = (each(Value.all), each(Value.all), each(Target.all))
   kind =
@@ -310,5 +353,10 @@ test "any two values match the model, under each kind of pairing and repair for 
     Decision { source: :b, kind: :carry, target: :x },
     Decision { source: :a, kind, target, wants_rewrites: each(false, true) },
   ]
-  expect_model([[ModelCall { filled_in, repair, has_lines: false }]], decisions)
+  article: Article = [ModelCall { filled_in, repair, has_lines: false }]
+  expect_model([article], decisions)
+  expect_model([article], decisions, defaults: [
+    Default { target: :y, value: :rough },
+    Default { target: :x, value: :hundred },
+  ])
 }
