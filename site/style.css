@@ -270,7 +270,7 @@ button.board-line {
   text-align: start;
 }
 .titled { display: grid; justify-items: start; gap: 0.15rem }
-.problems, .changes { margin: 0; padding: 0; list-style: none }
+.problems, .changes, .defaulted { margin: 0; padding: 0; list-style: none }
 :is(.problems, .changes) li { display: flex; flex-wrap: wrap; align-items: baseline; gap: 0 1rem }
 
 @media (max-width: 860px) {

@@ -20,6 +20,7 @@ data Handed {
   text: Text?,
   repairs: List<HandedRepair>,
   rewritten: List<Change>,
+  defaulted: List<Text>,
 }
 
 data HandedRepair { field: Text, value: Text, problem: Text }
@@ -53,6 +54,7 @@ fn hand_over(article: Converted) -> Handed {
     text: article.outcome.text,
     repairs,
     rewritten: article.changes(),
+    defaulted: article.outcome.defaulted,
   }
 }
 
@@ -157,6 +159,7 @@ view Rewritten(article: Converted, text: Str) {
     <Problems article={article}/>
   }
   <Changes changes={article.changes()}/>
+  <Defaulted names={article.outcome.defaulted}/>
   for i, replacement in article.outcome.replacements key i {
     if replacement.text is some(call) {
       <code_view.Code text={call} title="The new call" line_numbers={false} wrap={true}/>
@@ -175,6 +178,14 @@ view Changes(changes: [Change]) {
         <Became text={change.became}/>
       </li>
     }
+  </ul>
+}
+
+view Defaulted(names: [Text]) {
+  if names.is_empty() { return }
+  <p class="alert">"{names.size.with_noun("field", "fields")} got a default."</p>
+  <ul class="defaulted" aria-label="Fields that got a default">
+    for name in names { <li><code class="kept-name">{name}</code></li> }
   </ul>
 }
 

@@ -196,16 +196,16 @@ const old_save: Text = `{"retiring":{"names":"Old","listing":"name, a"},`
   + `"fixes":[{"article":1,"fix":{"call":0,"field":{"name":"a","value":"1"},"remedy":"drop"},`
   + `"source":"{{Old|name=A|a=1}}"}],"next_id":2,"is_example":false}`
 
-fn open_old_save() -> BrowserTab {
+fn open_save(saved: Str) -> BrowserTab {
   tab = test_tabs.open_tab("/")
-  tab.store(:local, "merge", old_save)
+  tab.store(:local, "merge", saved)
   tab.reload()
   tab
 }
 
 test "an older save opens with its pairings and repairs, and its titles are guessed" {
   set_time_limit(120s)
-  tab = open_old_save()
+  tab = open_save(old_save)
   expect addressed(tab) == [Addressed { title: "Bled", title_guessed: true, status: "ready" }]
   tab.click("Collect")
   tab.click("Copy the article")
@@ -218,11 +218,28 @@ fn downloaded(tab: BrowserTab) -> Text {
   tab.downloads()[0].text()
 }
 
-test "a save from before there were rewrites reports none" {
+test "a save from before there were rewrites or defaults reports none" {
   set_time_limit(120s)
-  expect downloaded(open_old_save())
+  expect downloaded(open_save(old_save))
     == `[{"title":"Bled","title_guessed":true,"status":"ready","text":"{{New|name=A}}",`
-      + `"repairs":[],"rewritten":[]}]`
+      + `"repairs":[],"rewritten":[],"defaulted":[]}]`
+}
+
+// This is what the page saved when it had rewrites, but no defaults.
+const save_with_rewrites: Text = `{"retiring":{"names":"Old","listing":"type"},`
+  + `"kept":{"names":"New","listing":"name, type"},`
+  + `"articles":[{"id":1,"title":"L1","text":"{{Old|type=unknown|owner=B}}","is_title_known":true}],`
+  + `"plan":{"pairings":[{"carry":["type","type"]}],`
+  + `"rewrites":[[{"carry":["type","type"]},[{"looks_like":"unknown","becomes":""}]]]},`
+  + `"fixes":[],"next_id":2,"is_example":false}`
+
+test "a save with rewrites opens with the same new texts and repairs, and no defaults" {
+  set_time_limit(120s)
+  expect downloaded(open_save(save_with_rewrites))
+    == `[{"title":"L1","title_guessed":false,"status":"incomplete","text":"{{New}}",`
+      + `"repairs":[{"field":"owner","value":"B",`
+      + `"problem":"Its field has no approved pairing yet."}],`
+      + `"rewritten":[{"field":"type","value":"unknown","became":""}],"defaulted":[]}]`
 }
 
 test "each article reports what rewrites did to its new text, in the JSON and on the screen" {
@@ -278,6 +295,38 @@ test "each article reports what rewrites did to its new text, in the JSON and on
   expect (tab.copied() else "").ends_with(
     "== Dropped on purpose ==\n* [[L1]]: <code><nowiki>depth = unknown</nowiki></code>\n"
   )
+}
+
+test "each article reports the fields that got a default, in the JSON and on the screen" {
+  set_time_limit(120s)
+  var plan = Plan()
+  plan.approve(:carry("land", "country"))
+  plan.approve(:carry("type", "type"), rewrites: [
+    Rewrite { looks_like: "unknown", becomes: "" },
+    Rewrite { looks_like: "Lake", becomes: "Loch" },
+  ])
+  plan.set_default("country", "UK")
+  plan.set_default("type", "Lake")
+  tab = saved_merge(
+    "type, country",
+    ["owner=B", "type=unknown|land=Wales", "type=Tarn|land=Wales", "type=A|type=B"],
+    plan,
+  )
+  handed = json.decode<List<Handed>>(downloaded(tab))
+  expect handed.map(it => "{it.status} {it.text else "-"} [{it.defaulted.join(", ")}]") == [
+    `incomplete {{New|type=Lake|country=UK}} [type, country]`,
+    `ready {{New|type=Lake|country=Wales}} [type]`,
+    `ready {{New|type=Tarn|country=Wales}} []`,
+    "stopped - []",
+  ]
+  expect handed[0].repairs.map(repair => repair.field) == ["owner"]
+  expect handed[1].rewritten == [Change { field: "type", value: "unknown", became: "" }]
+
+  expect tab.is_visible("2 fields got a default.")
+  for i, choice in ["L1: Needs repair", "L2: Ready", "L3: Ready", "L4: Stopped"] {
+    tab.click(choice)
+    expect tab.texts(css(".defaulted li")) == handed[i].defaulted
+  }
 }
 
 test "a guessed title with a line break isn't changed by the form, whose field can't hold one" {
