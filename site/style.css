@@ -94,6 +94,10 @@ dialog .segmented { align-self: start; justify-self: start }
 .approved-rewrites { margin: 0; font-size: 0.85rem }
 .approved-rewrites li + li { margin-top: 0.25rem }
 
+/* Defaults */
+
+.defaults textarea { min-height: 0; font-family: var(--font-mono, monospace) }
+
 /* Fields and values */
 
 .retiring-name { color: var(--retiring) }
@@ -158,6 +162,7 @@ dialog .segmented { align-self: start; justify-self: start }
 .pair-screen {
   display: grid;
   grid-template-columns: 41rem minmax(0, 1fr);
+  grid-template-rows: auto 1fr;
   align-items: start;
   gap: 1rem;
 }
@@ -230,6 +235,7 @@ button.board-line {
 }
 
 .detail { position: sticky; top: 0.75rem; max-height: calc(100dvh - 1.5rem); overflow-y: auto }
+.pair-screen > .detail { grid-row: span 2 }
 .detail > * { flex-shrink: 0 }
 .trials table { width: 100%; table-layout: fixed }
 .trials thead th:first-child { width: 24% }
@@ -279,6 +285,7 @@ button.board-line {
 
 @media (max-width: 1150px) {
   .pair-screen { grid-template-columns: minmax(0, 1fr) }
+  .pair-screen > .detail { grid-row: auto }
   .detail { position: static; max-height: none }
 }
 

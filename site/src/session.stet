@@ -80,6 +80,10 @@ pub fn approve_harmless() {
   })
 }
 
+pub fn set_default(name: Str, value: Str) { change(it => it.plan.set_default(name, value)) }
+
+pub fn remove_default(name: Str) { change(it => it.plan.remove_default(name)) }
+
 pub fn set_template(side: Side, pasted: Pasted) {
   if @typing_in != side { @history.record(@current) }
   @typing_in = side

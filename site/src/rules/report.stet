@@ -205,3 +205,8 @@ pub fn Converted.standing(self, item: Item) -> Standing {
 pub fn count_values(all: [Converted], standing: Standing) -> Int {
   all.sum(article => article.items.count(item => article.standing(item) == standing))
 }
+
+// How many of the articles have this field's default in their new text.
+pub fn count_defaulted(all: [Converted], name: Str) -> Int {
+  all.count(article => article.outcome.defaulted.has(name))
+}

@@ -7,6 +7,7 @@ import ../rules/rewrites { Rewrite }
 import ../rules/trials
 import ../session
 import ./board { Board }
+import ./default_list { DefaultList }
 import ./pairing_dialog { PairingDialog }
 import ./rewrite_list { ApprovedRewrites }
 import ./trial_table { TrialTable }
@@ -59,6 +60,7 @@ pub view PairScreen(on.done) {
       <Board selected={@selected?.row.field else ""} on.select={select(value)}/>
     </section>
     if @selected is some(line) { <Detail line={line}/> }
+    <DefaultList/>
   </div>
 }
 

@@ -23,7 +23,7 @@ fn marks(tab: test_tabs.BrowserTab, line: Int) -> Text {
 test "the page opens on a pairing that would lose something, with nothing yet in effect" {
   tab = open_tab("/")
   expect tab.texts(css("h2"))
-    == ["0 of 15 pairings decided", "Split location into region and country"]
+    == ["0 of 15 pairings decided", "Split location into region and country", "Defaults"]
   expect tab.texts(css(".tally p")) == ["131 values in 12 articles"]
   expect tally(tab) == "0 0 0 0 131"
   expect tab.texts(css(".verdicts li")) == ["Needs repair: 1", "Nothing lost: 11"]

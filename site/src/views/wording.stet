@@ -1,4 +1,5 @@
 // The sentences in which the page explains what happens to a value.
+import ../rules/defaults
 import ../rules/pairings { Pairing, Reason }
 import ../rules/report { Item }
 import ../rules/rewrites { Fault }
@@ -40,6 +41,12 @@ pub fn refusal(fault: Fault) -> Text {
     :twice(number) => "${number} can't be in the same box twice."
     :unknown(number) => "“Becomes” has ${number}, but “Looks like” doesn't."
   }
+}
+
+pub table default_refusal(fault: defaults.Fault) -> Str {
+  :empty        => "A default can't be empty."
+  :only_comment => "A default can't be only a comment."
+  :spills       => "It would spill out of its field, by a stray bar, bracket, tag or comment."
 }
 
 pub fn problem(item: Item) -> Text? {
