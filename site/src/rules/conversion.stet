@@ -16,9 +16,20 @@ spec fn is_carried(field: Field, entries: [Entry]) -> Bool {
   any entry in entries { entry.fate is :carried(writes) and writes.has(field) }
 }
 
+spec fn has_carried_value(name: Str, entries: [Entry]) -> Bool {
+  any entry in entries {
+    entry.fate is :carried(writes) and any write in writes { write.name == name }
+  }
+}
+
 // Each field is written once, in the kept template's order.
 fn fields_to_write(entries: [Entry], defaults: [Field], kept_fields: [Text]) -> List<Field> {
-  claim every field in result { kept_fields.has(field.name) and is_carried(field, entries) }
+  claim every field in result {
+    kept_fields.has(field.name)
+      and (is_carried(field, entries)
+        or (defaults.has(field) and not has_carried_value(field.name, entries)))
+  }
+
   claim every entry in entries {
     if entry.fate is :carried(writes) and every other in entries { ledger.agree(entry, other) } {
       every write in writes {
@@ -48,7 +59,19 @@ fn carried_to(name: Str, entries: [Entry]) -> Field? {
   none
 }
 
+// Whether this is the default of a kept field to which nothing is carried, and can be written.
+spec fn is_due(default: Field, entries: [Entry], plan: Plan, kept_fields: [Text]) -> Bool {
+  plan.defaults.get(default.name) == default.value
+    and kept_fields.has(default.name)
+    and not has_carried_value(default.name, entries)
+    and calls.is_writable(default.value)
+}
+
 fn defaults_for(entries: [Entry], plan: Plan, kept_fields: [Text]) -> List<Field> {
+  claim every field: Field {
+    result.has(field) == is_due(field, entries, plan, kept_fields)
+  }
+
   kept_fields.filter_map(name => {
     value = try plan.defaults.get(name)
 
@@ -96,22 +119,50 @@ pub spec fn has_no_clash(entries: [Entry]) -> Bool {
   }
 }
 
-// The new call is the kept template's, and has no value but those that were carried.
+// The new call has just the defaults that are due to it, and each can be read back from it.
+pub spec fn has_its_defaults(replacement: Replacement, plan: Plan, kept: Template) -> Bool {
+  (every field: Field {
+    replacement.defaults.has(field) == is_due(field, replacement.entries, plan, kept.fields)
+  })
+    and if replacement.text is some(text) {
+      every default in replacement.defaults { calls.filled_fields(text).has(default) }
+    }
+}
+
+// A field that a value is carried to has nothing else in the new call, not even further on.
+pub spec fn replaces_nothing(replacement: Replacement) -> Bool {
+  if replacement.text is some(text) {
+    every field in calls.filled_fields(text) {
+      if has_carried_value(field.name, replacement.entries) {
+        is_carried(field, replacement.entries)
+      }
+    }
+  }
+}
+
+// The new call is the kept template's, and has no value but its defaults and those that were
+// carried.
 pub spec fn invents_nothing(replacement: Replacement, kept: Template) -> Bool {
   if replacement.text is some(text) {
-    calls.name_of(text) == kept.name()
-      and every field in calls.filled_fields(text) { is_carried(field, replacement.entries) }
+    calls.name_of(text) == kept.name() and every field in calls.filled_fields(text) {
+      is_carried(field, replacement.entries) or replacement.defaults.has(field)
+    }
   }
 }
 
 // No values clash, and there's no broken markup in what has to be written.
-pub spec fn has_no_cause_to_stop(entries: [Entry], kept: Template) -> Bool {
-  has_no_clash(entries) and markup.is_plain_name(kept.name()) and every entry in entries {
-    if entry.fate is :carried(writes) {
-      every write in writes {
-        markup.is_plain_name(write.name) and markup.is_well_formed_value(write.value)
-      }
+pub spec fn has_no_cause_to_stop(replacement: Replacement, kept: Template) -> Bool {
+  has_no_clash(replacement.entries)
+    and markup.is_plain_name(kept.name())
+    and are_well_formed(replacement.defaults)
+    and every entry in replacement.entries {
+      if entry.fate is :carried(writes) { are_well_formed(writes) }
     }
+}
+
+spec fn are_well_formed(writes: [Field]) -> Bool {
+  every write in writes {
+    markup.is_plain_name(write.name) and markup.is_well_formed_value(write.value)
   }
 }
 
@@ -125,8 +176,10 @@ fn replace_call(call: Call, index: Int, plan: Plan, fixes: [Fix], kept: Template
 
   claim every entry in result.entries { ledger.keeps_footnotes(entry) }
   claim invents_nothing(result, kept)
+  claim has_its_defaults(result, plan, kept)
+  claim replaces_nothing(result)
   claim result.text is none or has_no_clash(result.entries)
-  claim if has_no_cause_to_stop(result.entries, kept) { result.text is not none }
+  claim if has_no_cause_to_stop(result, kept) { result.text is not none }
 
   entries = ledger.account(call.fields, index, plan, fixes, kept.fields)
   defaults = defaults_for(entries, plan, kept.fields)
@@ -199,12 +252,36 @@ pub fn convert(reading: Reading, plan: Plan, fixes: [Fix], kept: Template) -> Ou
 
   // No article is stopped without cause.
   claim if result.text is none {
-    reading.is_tangled or any replacement in result.replacements {
-      not has_no_cause_to_stop(replacement.entries, kept)
-    }
+    reading.is_tangled
+      or any replacement in result.replacements { not has_no_cause_to_stop(replacement, kept) }
   }
 
   claim every replacement in result.replacements { invents_nothing(replacement, kept) }
+
+  // Each call gets a kept field's default just where it would have nothing in that field.
+  claim every replacement in result.replacements { has_its_defaults(replacement, plan, kept) }
+
+  // A default never replaces a value that's carried to its field.
+  claim every replacement in result.replacements { replaces_nothing(replacement) }
+
+  // The fields that got a default are reported in the kept template's order.
+  claim if result.text is none {
+    result.defaulted.is_empty()
+  } else {
+    result.defaulted == kept.fields.filter(name => any replacement in result.replacements {
+      any default in replacement.defaults { default.name == name }
+    })
+  }
+
+  // Whatever the new text has in a field, that was carried there, or else the field is reported.
+  claim result.text is none or every replacement in result.replacements {
+    every field in calls.filled_fields(replacement.text else "") {
+      is_carried(field, replacement.entries) or result.defaulted.has(field.name)
+    }
+  }
+
+  // Without defaults, nothing is reported, and so all that's written was carried.
+  claim if plan.defaults.is_empty() { result.defaulted.is_empty() }
 
   // Text outside the calls stays exactly as it was.
   claim if result.text is some(text) { text.bytes == with_new_calls(reading, result.replacements) }

@@ -1,10 +1,15 @@
 // A default is what a kept field gets in a new call that would have nothing there.
 import ./calls
+import ./markup
 
 // Why a default can't be used.
 pub type Fault = empty | only_comment | spills
 
 pub fn fault_in(value: Str) -> Fault? {
+  // The form takes just those that a conversion will write, which include all well-formed ones.
+  claim (result is none) == calls.is_writable(value)
+  claim if markup.is_well_formed_value(value) { result is none }
+
   if calls.is_writable(value) { return none }
   if value.is_blank() { return :empty }
   if calls.is_filled_in(value) { :spills } else { :only_comment }

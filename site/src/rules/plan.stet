@@ -60,9 +60,27 @@ pub fn Plan.withdraw(edit self, pairing: Pairing) {
 }
 
 // Takes the place of any default that the field has.
-pub fn Plan.set_default(edit self, name: Str, value: Str) { @defaults[name] = value }
+pub fn Plan.set_default(edit self, name: Str, value: Str) {
+  claim @defaults.get(name) == value
+  claim every other: Text {
+    other == name or @defaults.get(other) == (old @defaults).get(other)
+  }
 
-pub fn Plan.remove_default(edit self, name: Str) { @defaults.retain((other, _) => other != name) }
+  claim identical(self, Plan { ..old self, defaults: @defaults })
+
+  @defaults[name] = value
+}
+
+pub fn Plan.remove_default(edit self, name: Str) {
+  claim not @defaults.has(name)
+  claim every other: Text {
+    other == name or @defaults.get(other) == (old @defaults).get(other)
+  }
+
+  claim identical(self, Plan { ..old self, defaults: @defaults })
+
+  @defaults.retain((other, _) => other != name)
+}
 
 test "approving a pairing replaces those that share a field with it, and no others" {
   var plan = Plan()

@@ -41,6 +41,9 @@ fn hand_over(article: Converted) -> Handed {
     }
   }
 
+  // No new text has a default unless its article reports that.
+  claim result.text == article.outcome.text and result.defaulted == article.outcome.defaulted
+
   repairs = article.repairs().map(item => HandedRepair {
     field: item.entry.field.name,
     value: item.entry.field.value,
