@@ -287,13 +287,24 @@ tags such as `<nowiki>` and `<math>`. A *plain* name has no markup in it, not ev
 - Approving a pairing gives it just the rewrites that were passed, and changes no other's. None
   outlasts its pairing.
 
+**Defaults**
+
+- A new call has a field's default whenever the kept template has that field, no value is carried to
+  it and the default can be written, as a well-formed one always can.
+- A field that a value is carried to has that value in the new call, and no other.
+- Whatever else a new call has in a field is that field's default, word for word. So without
+  defaults it has only carried values. Their order and layout are only tested.
+- An article's record for the JSON names just the fields that got a default in its new text, in the
+  kept template's order, and none if it's stopped. Counting them on Pair is only tested.
+- Giving, changing or removing a default changes no other, and no pairing.
+
 **What becomes of an article**
 
 - If two different values in a call are headed for one field, the article gets no new text.
 - Its new text is the pieces that it was cut into, with only the calls replaced.
-- It's never stopped without cause. It gets new text if no values clash, what's carried is well
-  formed and plainly named, and its calls, even any in comments, are closed, plainly named and not
-  nested or just after a third brace.
+- It's never stopped without cause. It gets new text if no values clash, what's carried and the
+  defaults that it gets are well formed and plainly named, and its calls, even any in comments, are
+  closed, plainly named and not nested or just after a third brace.
 - A new call that's made of such values is well formed too, and spells just those values.
 - Each article that uses the retiring template is converted, with its own repairs. The repair list
   has each listed or clashing value and each stopped article, and none with a listed value is Ready.
@@ -309,8 +320,9 @@ tags such as `<nowiki>` and `<math>`. A *plain* name has no markup in it, not ev
 
 It's proved that nothing is handed back without passing these checks.
 
-- Each new call is read back, and has to be the kept template's, with every carried value and no
-  other. That's the reader's own opinion, which the proofs above vouch for only on well-formed text.
+- Each new call is read back, and has to be the kept template's, with every carried value, its
+  defaults and nothing else. That's the reader's own opinion, which the proofs above vouch for only
+  on well-formed text.
 - A converted figure has to be within 1% of the original, and to convert back to it.
 - What a rewrite makes of a value has to have each of that value's footnotes, word for word and just
   as often. Finding the footnotes is only tested.
@@ -322,8 +334,9 @@ It's proved that nothing is handed back without passing these checks.
   usually hold, but hasn't been compared with MediaWiki itself.
 - That a value with a stray bar, bracket or tag is listed, that one with only comments counts as
   empty, and that a new call keeps loose comments.
-- Whole merges, against a plain model that has every kind of pairing, rewrites, repairs by hand,
-  clashes and several calls in an article.
+- Whole merges, against a plain model that has every kind of pairing, rewrites, defaults, repairs by
+  hand, clashes and several calls in an article.
+- That the form refuses a default that's empty, only a comment or would spill, and says which.
 - What holes take, against a plain search on generated values, and which rewrites the form refuses.
 - Conversions between every two units, against exact arithmetic.
 - Where a split cuts, what counts as a footnote, and that each is written just once and in the right
@@ -339,14 +352,16 @@ It's proved that nothing is handed back without passing these checks.
 In site/src, rules/ has the wikitext, the pairings and the conversion, and proposals/ has the
 guessing. Neither has vars or views. session.stet has the state, and app.stet and views/ draw it. A
 call is cut into fields by rules/nesting.stet, and a value into parts by rules/separators.stet.
-rules/shapes.stet matches a value, rewrites.stet rewrites it, and ledger.stet decides its fate. In
-rules/, markup.stet, scanning.stet and fidelity.stet only define what the claims mean, and proofs/
-has their lemmas. None of those is ever run.
+rules/shapes.stet matches a value, rewrites.stet rewrites it, ledger.stet decides its fate, and
+conversion.stet adds the defaults and writes the new text. In rules/, markup.stet, scanning.stet and
+fidelity.stet only define what the claims mean, and proofs/ has their lemmas. None of those is ever
+run.
 
 The page uses Stet's look, data tables, code and diff views, undo, uploads, icons, tabs, dialogs,
 toasts, tooltips, shortcuts, MultiSelect and, for rewrites, sortable. It leaves these:
 
 - data_table for the board, whose lines are single buttons that draw a wire and a row of marks.
-- CodeField for pasting and for a rewrite's boxes, which need neither indenting nor line numbers.
+- CodeField for pasting, a rewrite's boxes and a default, which need neither indenting nor line
+  numbers.
 - sortable for a join's parts, which are few, and follow the order in which they're picked.
 - panes, since the board needs a fixed width, and the two halves stack on a narrow screen.
