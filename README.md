@@ -227,25 +227,32 @@ order. It's empty for a stopped article, and Collect shows the same.
 
 ## What's proved
 
-These hold for every article and every set of decisions, whenever the code returns. The main claims
-are on `read_article` in site/src/rules/calls.stet, and on `convert` in conversion.stet beside it.
+These hold for every article and every set of decisions, unless the page crashes or hangs. The main
+claims are on `read_article` in site/src/rules/calls.stet, and on `convert` in conversion.stet
+beside it.
 
 Some of them ask for *well-formed* wikitext, which markup.stet defines apart from the reader. That's
 words, links and templates to any depth, comments, lower-case `<ref>` footnotes, external links, and
-tags such as `<br>`. It leaves out lone braces, `{{{parameters}}}`, a `<` that starts no tag, and
-tags such as `<nowiki>` and `<math>`. A *plain* name has no markup in it, not even a comment.
+tags such as `<br>`. It leaves out lone braces, `{{{parameters}}}`, tables, a `<` that starts no
+tag, and tags such as `<nowiki>` and `<math>`. A *plain* name has no markup in it, not even a
+comment.
+
+**Where a call ends, and where it's cut into fields, is only proved for a well-formed call.** For
+any other, the rules below hold for the call as the page reads it, which may not be as the wiki
+does. So the page could stop a sound article, or take outside text for part of a call. It can do
+both with a table that opens with `{{{!}}` (REVIEWS.md, bug 2).
 
 **Reading**
 
 - Reading always ends and never panics, and an article is cut at its calls with no byte lost.
 - Wherever two braces and the template's name stand outside comments and tags such as `<nowiki>`,
   a call is found or the article is stopped. Each call that's found has nothing before its first bar
-  but that name and comments. Which spellings mean the same name is only tested.
+  but that name and comments. Which spellings mean the same name is only tested, and so is finding
+  a call that has a comment beside its name.
 - However garbled a call is, each of its values that shows anything is read whole.
-- Those two leave out what follows an opener that's only quoted, as in `<nowiki><!--</nowiki>`.
-  That's only tested.
+- Finding calls and values after a quoted opener, as in `<nowiki><!--</nowiki>`, is only tested.
 - A well-formed call ends at its own braces and is cut at just its own bars, and each plainly named
-  value in it is read under that name. For other markup, where those cuts fall is only tested.
+  value in it is read under that name.
 
 **What becomes of a value**
 
@@ -253,19 +260,23 @@ tags such as `<nowiki>` and `<math>`. A *plain* name has no markup in it, not ev
   field or that very value, or if a rewrite of its approved pairing leaves nothing of it.
 - A value that's placed by hand is carried to just the fields that the editor chose, in just their
   words, or is listed if those can't be written. Saving a repair changes no other.
-- A repair only reaches a call that's word for word the one saved with it. Carrying it over to an
+- A repair only reaches a call that's word for word the one saved with it. If an article has two
+  such calls, an edit can move it to the wrong one (REVIEWS.md, bug 1). Carrying it over to an
   edited call is only tested, and one that an older build saved goes by its call's position.
 - Any other value is headed for just the fields that its approved pairing names, as follows. If a
   rewrite changed it and it isn't listed, these hold for what it became.
   - A plain carry doesn't change it.
   - A conversion writes the converted figure and then the same footnotes. Reading the figure and its
     unit is only tested, and so are the units' sizes.
-  - A split gives each field its part, and apart from spaces and the pattern's own characters, the
-    parts have all of the value, in order. Where it cuts is only tested.
-  - A join writes the filled-in parts in the pairing's order and inside its pattern, and has the
-    whole of each part and of its footnotes, apart from spaces at their ends. In a template, it
-    writes a place for every part. Telling that a pattern is a template, finding where the footnotes
-    begin, and that the template then reads each part in its place, are only tested.
+  - A split gives each field its part. The parts have all of the value, in order, apart from spaces
+    and any character that's in the split's separator, or before or after its parts. Where it cuts
+    is only tested.
+  - A join writes the filled-in parts in the pairing's order, with its text before, between and
+    after them. It has the whole of each part and of its footnotes, apart from spaces at their ends.
+    In a template, it writes a place for every part. Telling that it's writing a template, and that
+    the template then reads each part in its place, are only tested.
+- For a conversion, a split, a join or a rewrite, finding the footnotes that end a value is only
+  tested.
 - What a pairing makes of a value is carried, unless its field is filled in twice with different
   values, the kept template lacks its target, it can't be written, or a rewrite harmed a footnote or
   left a join's part unwritable. A well-formed value can always be written. That ordinary values do
@@ -273,13 +284,16 @@ tags such as `<nowiki>` and `<math>`. A *plain* name has no markup in it, not ev
 
 **Rewrites**
 
+What a rewrite makes of a value is only tested: reading its boxes, which rewrite matches, where its
+holes end, filling in "Becomes", and telling that the result is empty and so drops the value. These
+are proved:
+
 - If a pairing has no rewrites, or they change none of its values in a call, all of the above holds
   for those values as the article has them.
 - A value that's placed or dropped by hand isn't rewritten, nor is a field that's filled in twice
   with different values.
 - When "Looks like" matches, each hole has taken something, and its words and holes together are all
-  of the text that it was tried on. Reading the boxes, which rewrite matches, where its holes end
-  and which of them go where in "Becomes" are only tested.
+  of the text that it was tried on.
 - A changed value still ends with the footnotes and comments that ended it.
 - If an article has new text, its record for the JSON has each unlisted value that a rewrite changed
   or dropped, with what it became. A trial that has such a value is never marked "Nothing lost".
@@ -302,18 +316,30 @@ tags such as `<nowiki>` and `<math>`. A *plain* name has no markup in it, not ev
 
 - If two different values in a call are headed for one field, the article gets no new text.
 - Its new text is the pieces that it was cut into, with only the calls replaced.
-- It's never stopped without cause. It gets new text if no values clash, what's carried and the
-  defaults that it gets are well formed and plainly named, and its calls, even any in comments, are
-  closed, plainly named and not nested or just after a third brace.
-- A new call that's made of such values is well formed too, and spells just those values.
+- It's never stopped without cause, which is proved for well-formed calls. It gets new text if:
+  - No values clash.
+  - Its carried values and its defaults are well formed, and their fields are plainly named.
+  - Each call, even one in a comment, is well formed and plainly named. None is inside another, or
+    comes just after a third brace.
+- A new call whose values are well formed and plainly named is well formed too, and has just those
+  values.
 - Each article that uses the retiring template is converted, with its own repairs. The repair list
   has each listed or clashing value and each stopped article, and none with a listed value is Ready.
+  That the JSON's `"status"` and `"repairs"` say the same is only tested.
+
+**Titles**
+
+- A new article's title is only known if it came as a known one and is used unchanged. An edit only
+  makes a guessed title known by changing it, and confirming a title changes no other.
+- An article's record for the JSON has its title, and says whether that's guessed.
+- Telling where a pasted title came from is only tested. So is that each new article is added, with
+  its own text under its own title. One can be skipped wrongly (REVIEWS.md, bug 4).
+
+**Setting up and approving**
+
 - A merge only goes ahead if no name of either template has a bar, a brace, `[` or `<`.
-- No two approved pairings overlap, and approving one keeps all those that it doesn't overlap.
-- Adding an article only makes its title known if it came as known and is used as it is, and an edit
-  only does by changing it. Confirming a title changes no other. Converting an article and making its
-  record for the JSON keep its title and its mark. Telling where a pasted title came from, and that
-  a title which should be known is, are only tested.
+- No retiring field is in two approved pairings. Approving one keeps all those that share no
+  retiring field with it.
 - "Approve with no losses" picks nothing but plain carries. Which ones it picks is only tested.
 
 ## What's checked on every conversion
