@@ -106,3 +106,78 @@ Each of these was seen, may be deliberate, and could hurt. README.md doesn't nam
 - **These are Ready too.** `46,14` and `Slovenia, Bled` split at the comma. `|see page?id=` vanishes
   unlisted. With `type` dropped, `{{Old|name=A<noinclude>|type=x</noinclude>}}` leaves `<noinclude>`
   open. A rewrite may leave out a `{{fact}}`, though it reports the change.
+
+## 2027-01-09, at 2365e8c
+
+A second review of the same code, which looks where the first didn't. I drove the released site in
+Chromium, and tried odd marker lines, exports and field lists, units in fields' names, forms left
+open while another tab makes a change, and two tabs over a full save. These showed nothing new:
+
+- 64,000 random calls with plain carries, against a model of MediaWiki's rules for braces that I
+  wrote from memory. Each Ready article had the same values and outside text. The only sound calls
+  that were stopped had a `{` just before a template, as in bug 2 above.
+- 18,000 random calls through random splits, joins, conversions and rewrites. Nothing crashed, and
+  no Ready article lost a footnote.
+- 3,475 random clicks and entries, with 536 of the changes undone and redone.
+- Repairs in a sorted, paged or searched table, and the end of a long list under Collect.
+- Templates of 400 fields with 1,250 articles, where an approval takes 2 s and a reload 4 s, and an
+  export of 5,000 pages, which opens in under a second.
+
+### Bugs, worst first
+
+The numbers go on from the first review's, whose five bugs are still open.
+
+**6. Wikitext on a marker's line is lost if that line ends with a comment.**
+
+    <!-- article: Ness -->
+    {{Old|name=Ness}}
+    <!-- article: Bled --> {{Old|name=Bled}} <!-- check -->
+
+- Input: paste this under "Paste articles".
+- Right: Bled's call is converted or listed, or the paste is refused. The marker ends at its own
+  `-->`, and SPEC.md says "No filled-in value disappears silently."
+- Seen: "Added 1 article." Bled is nowhere, not even in Ness's text, and nothing says it was skipped.
+
+If more text follows, the article is added without its call, as "Uses neither template". Its title
+is `Bled --> {{Old|name=Bled}} <!-- check`, and counts as known. Likewise, an article under
+`<!-- article: Bled --><!-- Use British English -->` loses that second comment, and is Ready in the
+JSON as `Bled --><!-- Use British English`, with `"title_guessed": false`.
+
+**7. A value is placed in a different call if another tab adds one while "Place…" is open.**
+
+- Input: an article has just `{{Old|name=Lower|depth=see text}}`, and `name` is carried. Open
+  "Place…" for its depth, choose `depth_m` and type `90`. In a second tab, edit the article and put
+  `{{Old|name=Upper|depth=see text}}` above that call. Then click "Place it" in the first.
+- Right: Lower gets `depth_m=90`, or the form says that the article has changed. README.md says "A
+  repair stays with its call when others come, go or move." Unlike in bug 1, the two calls differ.
+- Seen: `{{New|name=Upper|depth_m=90}}` and `{{New|name=Lower}}`, with no warning. Lower's depth is
+  still listed, and Upper's isn't.
+
+### For the owner to decide
+
+Each of these was seen, may be deliberate, and could hurt.
+
+- **"Approve with no losses" carries a figure into a field for another unit.** `max_volume_gl=5`
+  becomes `max_volume_ml=5`, and `residence_time_yr=3` becomes `residence_time_day=3`. Both are
+  marked "Nothing lost", and the article is Ready. So is `area_ac=40` as `area=40`. README.md warns
+  that a name can mislead a proposal, but it also says that a field with a unit that the page can't
+  convert "is only proposed for a field with the same". That only holds for some units.
+- **A marker that shares its line joins two articles under the first one's known title.** A page's
+  wikitext has no final line break, so `{{Old|name=Ness}}<!-- article: Bled -->` is an easy slip.
+  Ness is then Ready with all of Bled in it, which a bot would save. `<!-- Article: Bled -->` does
+  the same.
+- **A comment that looks like a marker cuts an article short.** Paste one article, type its title,
+  and have `<!-- article: needs a map -->` on a line of it. The part above is Ready under the known
+  title, so a bot would delete the rest. A marker inside `<pre>` cuts it too. The page also writes
+  such a line itself, for `|article=<!-- main page -->` in a call on several lines.
+- **Dropping a value can break a footnote elsewhere.** With `owner` dropped,
+  `{{Old|name=A|owner=B<ref name=s>Smith 2001</ref>}} Deep.<ref name=s/>` is Ready, and the source
+  for "Deep" is gone.
+- **An export that's copied from the browser's window is taken for one article.** Chromium's copy
+  starts with "This XML file does not appear to have any style information". The result is Ready,
+  with all of the XML as its text and a guessed title.
+- **An export's timestamps are ignored.** If it lists a page's revisions newest first, the oldest
+  is converted, under the known title.
+- **A template in a field list overrides the typed name.** With the name `New` and the list
+  `{{tlx|New|name=|type=}}`, articles are Ready as `{{tlx|name=A}}`. The page's heading does show
+  that name. A blank call below `== Usage ==` is read as a single field.
