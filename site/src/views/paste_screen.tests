@@ -141,3 +141,64 @@ test "an export that's cut short says so, and doesn't give an old revision as th
   expect tab.texts(css("tbody td:first-child")) == ["A"]
   expect tab.is_visible("That export is cut short, so some of its articles may be missing.")
 }
+
+fn lakes_around(line: Str) -> Text {
+  ["<!-- article: Ness -->", `{{Old|name=Ness}}`, line, `{{Old|name=Bled}}`].join("\n")
+}
+
+fn titles(tab: test_tabs.BrowserTab) -> List<Text> { tab.texts(css("tbody td:first-child")) }
+
+const line_3_refused =
+  "Line 3 has to be just one marker, spelled as in <!-- article: Loch Ness -->, or have none."
+
+test "a paste with a marker that's misspelled or shares its line stays in its form" {
+  set_time_limit(120s)
+  tab = own_merge("name", "name", "plain")
+  tab.click("Paste articles")
+  for line in [
+    `<!-- article: Bled --> {{Old|name=Bled}} <!-- check -->`,
+    "<!-- article: Bled --><!-- Use British English -->",
+    "<!-- article: Bled -->Text.",
+    "Text.<!-- article: Bled -->",
+    "<!-- Article: Bled -->",
+    "<!--article:Bled-->",
+  ] {
+    tab.type("Wikitext", lakes_around(line))
+    expect tab.count(css("dialog .alert")) == 0
+    tab.click("Save")
+    expect tab.texts(css("dialog .alert")) == ["Nothing was added. {line_3_refused}"]
+    expect tab.value("Wikitext") == lakes_around(line)
+  }
+
+  tab.type("Wikitext", lakes_around("  <!-- article: Bled -->  "))
+  tab.click("Save")
+  expect tab.is_visible("Added 2 articles.") and titles(tab) == ["Untitled", "Ness", "Bled"]
+}
+
+test "a comment that only mentions an article stays in its text" {
+  set_time_limit(120s)
+  tab = own_merge("name", "name", lakes_around("<!-- see the article: Bled -->"))
+  expect titles(tab) == ["Ness"]
+  expect text_of(tab, "Ness").lines()[1] == "<!-- see the article: Bled -->"
+}
+
+test "a file with such a marker is refused by name, and one that's opened with it is added" {
+  set_time_limit(120s)
+  tab = own_merge("name", "name", "plain")
+  tab.add_file("lakes.wiki", "text/plain", lakes_around("Text.<!-- article: Bled -->").bytes)
+  tab.add_file("Awe.wiki", "text/plain", `{{Old|name=Awe}}`.bytes)
+  tab.drop_files(css(".drop-zone"), ["lakes.wiki", "Awe.wiki"])
+  expect titles(tab) == ["Untitled", "Awe"]
+  expect tab.is_visible("Nothing in lakes.wiki was added. {line_3_refused}")
+}
+
+test "an export and an edit aren't checked for markers" {
+  set_time_limit(120s)
+  page = "<page><title>A</title><text>a&lt;!-- article: B --&gt;</text></page>"
+  tab = own_merge("name", "name", "<mediawiki><!--article:A-->{page}</mediawiki>")
+  expect text_of(tab, "A") == "a<!-- article: B -->"
+  tab.click("Edit A")
+  tab.type("Wikitext", "a<!-- Article: C -->")
+  tab.click("Save")
+  expect titles(tab) == ["A"] and text_of(tab, "A") == "a<!-- Article: C -->"
+}
