@@ -1,4 +1,5 @@
 // Reads the articles in a paste or a file.
+import ./markup
 
 // The title is empty if nothing gives one. It's known if an export, a marker or an editor gave it.
 pub data Page { title: Text, text: Text, is_title_known: Bool = false }
@@ -55,10 +56,17 @@ fn exported_page(xml: Str) -> Page {
 }
 
 fn marker_title(line: Str) -> Str? {
+  // A marker's line has nothing else on it that could be lost.
+  claim result is none or markup.is_comment(line.trim())
+
   (try (try line.trim().strip_prefix("<!-- article:")).strip_suffix("-->")).trim()
 }
 
 fn marked_pages(text: Str, title: Str, is_typed: Bool) -> List<Page> {
+  // Every line but the markers is in one of the pages, in order.
+  claim result.flat_map(page => page.text.bytes)
+    == text.split_inclusive('\n').filter(line => marker_title(line) is none).join("")
+
   var pages: List<Page> = [Page { title, text: "", is_title_known: is_typed }]
   for line in text.split_inclusive('\n') {
     if marker_title(line) is some(next_title) {

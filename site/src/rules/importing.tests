@@ -52,3 +52,42 @@ test "wherever an export is cut, it gives just the pages that are whole" {
     == whole.map(title => Page { title, text: "new", is_title_known: true })
   expect is_cut_short(start) == (start != xml)
 }
+
+// `opens` is whether it starts a marker, however that's spelled.
+table Token | text: Str                | opens: Bool {
+  marker    | "<!-- article: T -->"    | true
+  unclosed  | "<!-- article: "         | true
+  shouted   | "<!--\t ARTICLE: T -->"  | true
+  tight     | "<!--article:T-->"       | true
+  wide      | "<!--\u{a0}Article:T-->" | true
+  comment   | "<!-- an article: é -->" | false
+  call      | `{{Old|a=1}}`            | false
+  space     | " "                      | false
+  carriage  | "\r"                     | false
+}
+
+type Line = List<Token> where it.size <= 3
+
+fn is_just_a_marker(line: Line) -> Bool {
+  line.filter(token => token is not (:space | :carriage)) == [:marker]
+}
+
+test "a paste is cut at each of its markers with nothing else lost, or else it's refused" (
+  lines: List<Line>,
+) {
+  var paste = "", expected: List<(Text, Text)> = [("Typed", "")]
+  for line in lines {
+    written = line.map(token => token.text).join("") + "\n"
+    paste.add(written)
+    if is_just_a_marker(line) {
+      expected.push(("T", ""))
+    } else {
+      expected[expected.size - 1].1.add(written)
+    }
+  }
+
+  stray = lines.find_where(line => line.any(token => token.opens) and not is_just_a_marker(line))
+  pages = read_pages(paste, "Typed")
+  expect stray is none
+  expect pages.map(page => (page.title, page.text)) == expected.filter(it => not it.1.is_blank())
+}

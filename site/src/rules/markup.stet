@@ -78,7 +78,7 @@ spec fn is_between(text: [u8], open: [u8], close: [u8]) -> Bool {
     and appears_at(text, close, text.size - close.size)
 }
 
-spec fn is_comment(text: [u8]) -> Bool {
+pub spec fn is_comment(text: [u8]) -> Bool {
   is_between(text, "<!--", "-->")
     and every at in 4..text.size - 3 { not appears_at(text, "-->", at) }
 }
