@@ -93,6 +93,18 @@ Where the brief is silent, these were chosen:
 - A file's byte order mark isn't counted as part of its text. Editing an article on the page keeps
   the line endings before and after the edit. A browser turns those of a paste into line feeds.
 
+## Pasting several articles
+
+**All of an accepted paste, apart from its markers and blank articles, is added or is reported as
+skipped.** A marker is a line such as `<!-- article: Loch Ness -->`, with any spaces at its ends.
+
+- Wherever `<!--` is followed by `article:`, in any case and after any spaces or line breaks, its
+  line has to be just one marker, spelled that way and with no other `<!--` or `-->`.
+- Otherwise nothing of that paste or file is added. The page gives the first such line's number and
+  any file's name, and a paste stays in its form. Other files that are opened with it are added.
+- Exports, and edits of an article, aren't checked for this. Of an export, only each page's title
+  and last revision are read, so paste nothing else with it.
+
 ## Splits and joins
 
 **A split never leaves the two ends of a bracket, emphasis or tag, or the two halves of a number
@@ -327,8 +339,10 @@ are proved:
   has each listed or clashing value and each stopped article, and none with a listed value is Ready.
   That the JSON's `"status"` and `"repairs"` say the same is only tested.
 
-**Titles**
+**Pastes and titles**
 
+- A paste is cut into pages with no line lost but its markers, and a marker's line is one comment
+  and nothing else. That every stray marker is refused is only tested.
 - A new article's title is only known if it came as a known one and is used unchanged. An edit only
   makes a guessed title known by changing it, and confirming a title changes no other.
 - An article's record for the JSON has its title, and says whether that's guessed.

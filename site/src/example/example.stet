@@ -14,7 +14,8 @@ pub fn lakes() -> Merge {
     is_example: true,
   }
 
-  _ = example.add_articles(importing.read_pages(articles, ""))
+  pages = importing.read_pages(articles, "") catch _ { panic("the example has a stray marker") }
+  _ = example.add_articles(pages)
   example
 }
 

@@ -1,8 +1,12 @@
 // Reads the articles in a paste or a file.
+import unicode
 import ./markup
 
 // The title is empty if nothing gives one. It's known if an export, a marker or an editor gave it.
 pub data Page { title: Text, text: Text, is_title_known: Bool = false }
+
+// A marker that's misspelled, or shares its line. Lines count from 1.
+pub data StrayMarker { line_number: Int }
 
 fn between(text: Str, open: Str, close: Str) -> Str? {
   from text
@@ -59,7 +63,23 @@ fn marker_title(line: Str) -> Str? {
   // A marker's line has nothing else on it that could be lost.
   claim result is none or markup.is_comment(line.trim())
 
-  (try (try line.trim().strip_prefix("<!-- article:")).strip_suffix("-->")).trim()
+  (title, some("")) =
+    (try line.trim().strip_prefix("<!-- article:")).cut_text("-->") else return none
+  if title.contains("<!--") { none } else { title.trim() }
+}
+
+// Taking such a comment for an article's text would join two articles under the first one's title.
+fn first_stray_marker(text: Str) -> StrayMarker? {
+  var rest = text
+  while rest.cut_text("<!--").1 is some(comment) {
+    rest = comment
+    if not unicode.trim(comment).bytes.starts_with_no_case_ascii("article:") { continue }
+    before = text[..text.size - comment.size]
+    line = (before.cut_last('\n').1 else before) + comment.cut('\n').0
+    if marker_title(line) is none { return StrayMarker { line_number: before.count("\n") + 1 } }
+  }
+
+  none
 }
 
 fn marked_pages(text: Str, title: Str, is_typed: Bool) -> List<Page> {
@@ -88,12 +108,14 @@ pub fn is_cut_short(text: Str) -> Bool { is_export(text) and not text.contains("
 // The text is one article, several that each follow a line such as <!-- article: Loch Ness -->, or
 // the XML from a wiki's Special:Export. An article with no title is named by its first bold words.
 // `title` is for what comes before any such line, and is only a guess unless an editor typed it.
+// Unless it's an export, a text that has a stray marker is refused whole.
 pub fn read_pages(text: Str, title: Str, is_typed: Bool = false) -> List<Page> {
   var pages = if is_export(text) {
     // A page that's cut short may lack its newest revision.
     whole = text.split_text("<page>")[1..].filter(xml => xml.contains("</page>"))
     whole.map(xml => exported_page(xml))
   } else {
+    if first_stray_marker(text) is some(stray) { fail stray }
     marked_pages(text, title.trim(), is_typed)
   }
 
@@ -115,6 +137,8 @@ expect read_pages("<!-- article: A -->\r\none\n<!-- article: B -->\ntwo", "") ==
   Page { title: "A", text: "one\n", is_title_known: true },
   Page { title: "B", text: "two", is_title_known: true },
 ]
+
+expect read_pages("a\n<!--\n  article: B\n-->", "") fails StrayMarker { line_number: 2 }
 
 test "an export gives the newest text of each page" {
   xml = """

@@ -87,7 +87,11 @@ test "a paste is cut at each of its markers with nothing else lost, or else it's
   }
 
   stray = lines.find_where(line => line.any(token => token.opens) and not is_just_a_marker(line))
-  pages = read_pages(paste, "Typed")
+  pages = read_pages(paste, "Typed") catch refusal {
+    expect stray == refusal.line_number - 1
+    return
+  }
+
   expect stray is none
   expect pages.map(page => (page.title, page.text)) == expected.filter(it => not it.1.is_blank())
 }

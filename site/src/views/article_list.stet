@@ -10,6 +10,7 @@ import ../rules/merge { Article }
 import ../rules/report { Sample }
 import ../session
 import ./guessed_title { ConfirmTitle, GuessedBadge }
+import ./wording
 
 data ArticleRow { id: Int, title: Text, role: Text, is_title_known: Bool }
 
@@ -39,7 +40,11 @@ action open_file(file: File) {
 
   name = Files.name(file)
   if await Files.read_text(file) is some(text) {
-    add_pages(text, name.cut_last('.').0)
+    add_pages(text, name.cut_last('.').0) catch stray {
+      // This stays until it's dismissed, since the line has to be looked up in the file.
+      message = "Nothing in {name} was added. {wording.marker_refusal(stray)}"
+      toasts.show(message, kind: :error, duration: 0s)
+    }
   } else {
     toasts.show("{name} isn't UTF-8 text.", kind: :error)
   }
@@ -122,6 +127,7 @@ pub view ArticleList() {
 view ArticleDialog(article: Article?, on.close) {
   var title: Text = article?.title else ""
   var text: Text = article?.text else ""
+  var refusal: Text? = none
 
   live heading = if article is none { "New articles" } else { "Edit the article" }
 
@@ -133,7 +139,10 @@ view ArticleDialog(article: Article?, on.close) {
 
       session.revise_article(original, Page { title: @title, text: @text })
     } else {
-      add_pages(@text, @title, is_typed: true)
+      add_pages(@text, @title, is_typed: true) catch stray {
+        @refusal = "Nothing was added. {wording.marker_refusal(stray)}"
+        return
+      }
     }
 
     on.close()
@@ -150,6 +159,7 @@ view ArticleDialog(article: Article?, on.close) {
           autofocus
           spellcheck="false"
           value={edit @text}
+          on.input={@refusal = none}
         ></textarea>
         if article is none {
           <small>
@@ -159,6 +169,7 @@ view ArticleDialog(article: Article?, on.close) {
           </small>
         }
       </label>
+      if @refusal is some(refusal) { <p class="alert danger" role="alert">{refusal}</p> }
       <label>"Title" <input placeholder="Optional" value={edit @title}/></label>
       <footer>
         <button type="button" on.click={on.close()}>"Cancel"</button>

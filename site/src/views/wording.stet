@@ -1,5 +1,6 @@
 // The sentences in which the page explains what happens to a value.
 import ../rules/defaults
+import ../rules/importing { StrayMarker }
 import ../rules/pairings { Pairing, Reason }
 import ../rules/report { Item }
 import ../rules/rewrites { Fault }
@@ -47,6 +48,11 @@ pub table default_refusal(fault: defaults.Fault) -> Str {
   :empty        => "A default can't be empty."
   :only_comment => "A default can't be only a comment."
   :spills       => "It would spill out of its field, by a stray bar, bracket, tag or comment."
+}
+
+pub fn marker_refusal(stray: StrayMarker) -> Text {
+  "Line {stray.line_number} has to be just one marker, spelled as in <!-- article: Loch Ness -->, "
+    + "or have none."
 }
 
 pub fn problem(item: Item) -> Text? {
