@@ -1,0 +1,76 @@
+// Whole articles under one plan, with the new text and the repairs that an editor should get.
+import ./calls { Field }
+import ./importing { Page }
+import ./ledger { Fix }
+import ./merge { Merge }
+import ./pairings { Pairing, Pattern }
+import ./plan { Plan }
+import ./report { Converted }
+import ./templates { Pasted }
+import ./units { Conversion }
+
+// `changes` take the place of the usual pairings for their fields.
+fn plan_with(changes: [Pairing]) -> Plan {
+  var plan = Plan()
+  for name in ["name", "type", "map"] { plan.approve(:carry(name, name)) }
+
+  plan.approve(:convert("depth", "depth_m", Conversion { from: none, to: :m, style: :number }))
+  plan.approve(:split("place", ["region", "country"], Pattern { between: ", " }))
+  plan.approve(:drop("owner"))
+  for pairing in changes { plan.approve(pairing) }
+
+  plan
+}
+
+fn convert(text: Str, plan: Plan, fixes: [Fix] = []) -> Converted {
+  var given = Merge {
+    retiring: Pasted { listing: `{{Old|name=|type=|depth=|owner=|place=|map=}}` },
+    kept: Pasted { listing: `{{New|name=|type=|depth_m=|region=|country=|map=}}` },
+    plan,
+  }
+
+  _ = given.add_articles([Page { title: "A", text }])
+  for fix in fixes { given.set_fix(given.articles[0].id, fix) }
+
+  samples = report.read_samples(given.articles, given.retiring.template(), given.kept.template())
+  report.convert_all(samples, given)[0]
+}
+
+// The new text, and then the status, with the fields whose values need repair.
+fn Converted.summary(self) -> Text {
+  fields = @repairs().map(item => " {item.entry.field.name}").join("")
+  "{@outcome.text else "-"} ¦ {@status().label}{fields}"
+}
+
+fn usually(text: Str) -> Text { convert(text, plan_with([])).summary() }
+
+fn without_map(text: Str) -> Text { convert(text, plan_with([:drop("map")])).summary() }
+
+fn lines(all: [Str]) -> Text { all.join("\n") }
+
+test "a table is carried or dropped like any value" {
+  map = lines([`{{{!}} class="wikitable"`, `{{!}} a`, `{{!}}}`])
+  article = lines([`{{Old`, "| type = Tarn", "| map = {map}", "| depth = 5 m", `}} text`])
+  start = lines([`{{New`, "| type    = Tarn", "| depth_m = 5"])
+  expect usually(article) == lines([start, "| map     = {map}", `}} text ¦ Ready`])
+  expect without_map(article) == lines([start, `}} text ¦ Ready`])
+}
+
+expect usually(`{{Old|type={{{1|Tarn}}}}}`) == `{{New|type={{{1|Tarn}}}}} ¦ Ready`
+
+test "a table is listed whole, even by a split whose separator is in it" {
+  name = each("depth", "place")
+  article = lines(["\{\{Old|{name}=" + `{{{!}}`, `{{!}} Bled, Slovenia`, `{{!}}}`, `}}`])
+  expect usually(article) == lines([`{{New`, "}} ¦ Needs repair {name}"])
+}
+
+test "a call with a table takes nothing from the template around it" {
+  start = lines([`{{Outer|box={{Old|type=Tarn|map={{{!}}`, `{{!}} a`])
+  new_start = lines([`{{Outer|box={{New`, "| type = Tarn"])
+  expect without_map(lines([start, `{{!}}}`, `}}|depth=5 m}} text`]))
+    == lines([new_start, `}}|depth=5 m}} text ¦ Ready`])
+
+  // Here the wiki takes the table's last brace for one of the call's, and leaves one over.
+  expect without_map(lines([start, `{{!}}}}}|depth=5 m}} text`]))
+    == lines([new_start, `}}}|depth=5 m}} text ¦ Ready`])
+}
