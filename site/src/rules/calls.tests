@@ -107,6 +107,7 @@ table Word   | text: Str {
   address    | "[https://a.example map]"
   braced     | `{x} y`
   reused     | "<ref name=a/>"
+  grid       | `{{{!}} a {{!}}} b`
 }
 
 // Nothing between one of these and its closer is markup.

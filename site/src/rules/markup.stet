@@ -59,7 +59,11 @@ pub spec fn is_well_formed(text: [u8], banned: u8) -> Bool {
 spec fn is_piece(text: [u8], banned: u8) -> Bool {
   decreases (text.size, 1)
 
-  is_inline(text, banned) or is_comment(text) or is_footnote(text) or is_group(text)
+  is_inline(text, banned)
+    or is_comment(text)
+    or is_footnote(text)
+    or is_table_edge(text, banned)
+    or is_group(text)
 }
 
 // Plain words, the start of an external link, or a tag such as <br> or </small>.
@@ -93,6 +97,13 @@ spec fn is_footnote(text: [u8]) -> Bool {
     and every at in open..text.size - 6 {
       not appears_at(text, "</r", at) and not appears_at(text, "</R", at)
     }
+}
+
+// The start or the end of a table, and the byte that keeps it apart from any braces that follow.
+spec fn is_table_edge(text: [u8], banned: u8) -> Bool {
+  text.size == 7
+    and (appears_at(text, `{{{!}}`, 0) or appears_at(text, `{{!}}}`, 0))
+    and is_plain(text[6..], banned)
 }
 
 // A link or a template, with anything that's well formed inside it.

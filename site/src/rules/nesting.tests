@@ -40,3 +40,58 @@ test "a footnote template that's never closed, or is a parameter, isn't a footno
   value = each(`9{{sfn|a`, `9{{{r}}}`, `9{{{r|a}}}`)
   expect cut_footnotes(value).1 == "" and leading_footnotes_end(value[1..]) == 0
 }
+
+table Token | text: Str {
+  open      | `{`
+  open_two  | `{{`
+  close     | `}`
+  close_two | `}}`
+  bar       | "|"
+  word      | "!"
+}
+
+// A plain model of the wiki, a brace at a time. Two or three closing braces in a row pair up with
+// as many of the latest that are open, if those are in a row too. Gives where each pair starts and
+// ends.
+fn paired_braces(text: Str) -> List<(Int, Int)> {
+  var open = List<Int>(), pairs = List<(Int, Int)>(), at = 0
+  while at < text.size {
+    if text[at] == '{' { open.push(at) }
+
+    // A brace that's left by itself is just text.
+    while text[at] == '}' and open.last() is some(last) and not open.has(last - 1) {
+      _ = open.pop()
+    }
+
+    if text[at..].starts_with(`}}`) and open.last() is some(last) {
+      width = if text[at..].starts_with(`}}}`) and open.has(last - 2) { 3 } else { 2 }
+      open.truncate(open.size - width)
+      at += width
+      pairs.push((last + 1 - width, at))
+    } else {
+      at += 1
+    }
+  }
+
+  pairs
+}
+
+test "in any jumble of braces, a call ends and its bars count as they do on the wiki" (
+  tokens: List<Token>,
+) {
+  inside = tokens.map(token => token.text).join("")
+  text = `{{t` + inside + `}}}}}`
+  expect group_end(text, 0) == paired_braces(text).first_where(pair => pair.0 == 0)?.1
+
+  pairs = paired_braces(inside)
+  var parts: List<Text> = [""]
+  for at, c in inside.bytes {
+    if c == '|' and not pairs.any(((start, end)) => start < at < end) {
+      parts.push("")
+    } else {
+      parts[parts.size - 1].add(inside[at..at + 1])
+    }
+  }
+
+  expect split(inside, "|") == parts
+}

@@ -88,6 +88,7 @@ table Wrapper | open: Str                  | close: Str {
   span        | `<SPAN title="a, b; c/d">` | "</span >"
   link        | "[[a|"                     | "]]"
   template    | `{{nowrap|`                | `}}`
+  grid        | `{{{!}} `                  | ` {{!}}}`
 }
 
 table Word    | text: Str {

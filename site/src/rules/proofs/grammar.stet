@@ -103,9 +103,17 @@ proof fn stays_open(text: [u8], from: Int, to: Int, banned: u8, closers: [[u8]])
     comment_is_sealed(text, from, end)
   } else if is_footnote(text[from..end]) {
     footnote_is_sealed(text, from, end)
+  } else if is_table_edge(text[from..end], banned) {
+    table_edge_stays_open(text, from, banned, closers)
   } else {
     group_closes(text, from, end, closers)
   }
+}
+
+proof fn table_edge_stays_open(text: [u8], from: Int, banned: u8, closers: [[u8]]) {
+  require 0 <= from <= text.size - 7, is_table_edge(text[from..from + 7], banned)
+  require is_awaiting(closers, banned)
+  claim scanning.closed_at(text, from, closers) == scanning.closed_at(text, from + 7, closers)
 }
 
 proof fn inert_stays_open(text: [u8], from: Int, to: Int, banned: u8, closers: [[u8]]) {
@@ -154,9 +162,18 @@ pub proof fn has_no_bare(text: [u8], from: Int, to: Int, separator: u8) {
     comment_is_sealed(text, from, end)
   } else if is_footnote(text[from..end]) {
     footnote_is_sealed(text, from, end)
+  } else if is_table_edge(text[from..end], separator) {
+    table_edge_has_no_bare(text, from, separator)
   } else {
     group_ends(text, from, end)
   }
+}
+
+proof fn table_edge_has_no_bare(text: [u8], from: Int, separator: u8) {
+  require 0 <= from <= text.size - 7, is_table_edge(text[from..from + 7], separator)
+  require separator is '|' | '='
+  claim scanning.next_bare(text, from, [separator])
+    == scanning.next_bare(text, from + 7, [separator])
 }
 
 proof fn inert_has_no_bare(text: [u8], from: Int, to: Int, separator: u8) {
