@@ -75,6 +75,9 @@ Where the brief is silent, these were chosen:
 - A call that's never closed, or is inside another call of the same template, stops its article. So
   does one whose name runs on into a brace, as in `{{Lake {{coord|1|2}}|…}}`, or that has a third
   brace at each end.
+- Braces pair up as on the wiki, so `{{{!}}` and `{{!}}}`, which open and close a table, are each a
+  lone brace beside a template. A call that's closed straight after its table, as in `{{!}}}}}`,
+  takes the table's last brace for one of its own, and the one left over is outside text.
 - Wikipedia's extension tags, such as `<nowiki>`, `<ref>` and `<ce>`, hide bars and braces, and so
   does `<includeonly>`. A call in one of those, or in a comment, counts as outside text.
 - A value is filled in if it has anything besides comments and spaces. All that comes before a
@@ -111,8 +114,8 @@ skipped.** A marker is a line such as `<!-- article: Loch Ness -->`, with any sp
 such as 1,200, in different fields.**
 
 - A separator doesn't count inside a wiki link, a template, a comment, parentheses, single square
-  brackets, bold or italics, inside a tag or an entity such as `&nbsp;`, or between a tag and its
-  closing tag. Nor does a comma with a digit just before it and exactly three just after it.
+  brackets, a table, bold or italics, inside a tag or an entity such as `&nbsp;`, or between a tag
+  and its closing tag. Nor does a comma with a digit just before it and exactly three just after it.
 - Nor does one count inside a bare web address. That runs from `http://` or `https://`, in either
   case, to the next space, square bracket, brace or tag, less any commas, points or semicolons at
   its end. A closing parenthesis that it didn't open ends it too, as does a template's own bar.
@@ -164,8 +167,9 @@ and stay when its kind is changed. Proposals have none.
 - The footnotes and comments that end a value are set aside, and put back after. "Looks like" must
   match all the rest.
 - A hole takes one character or more, and earlier holes take as little as they can. It never takes
-  one end of a link, template, comment, entity, bracket, emphasis or tag pair and leaves the other.
-  Those pair up as for a split, but a hole may lie inside one, or cut a number or a web address.
+  one end of a link, template, table, comment, entity, bracket, emphasis or tag pair and leaves the
+  other. Those pair up as for a split, but a hole may lie inside one, or cut a number or a web
+  address.
 - Nor does a hole take half of a `[[`, or some of a run of apostrophes. So `[$1]` doesn't match
   `[[Bled]]`, and `''$1''` matches neither `'''Bled'''` nor `'''''Bled'''''`.
 - Only the first rewrite that matches applies, once. Its result, less spaces at its ends, goes
@@ -244,15 +248,16 @@ claims are on `read_article` in site/src/rules/calls.stet, and on `convert` in c
 beside it.
 
 Some of them ask for *well-formed* wikitext, which markup.stet defines apart from the reader. That's
-words, links and templates to any depth, comments, lower-case `<ref>` footnotes, external links, and
-tags such as `<br>`. It leaves out lone braces, `{{{parameters}}}`, tables, a `<` that starts no
-tag, and tags such as `<nowiki>` and `<math>`. A *plain* name has no markup in it, not even a
+words, links and templates to any depth, comments, lower-case `<ref>` footnotes, external links, tags
+such as `<br>`, and a table's `{{{!}}` or `{{!}}}` if a space, a line break or a word follows. It
+leaves out other lone braces, `{{{parameters}}}`, a `<` that starts no tag, and tags such as
+`<nowiki>` and `<math>`. So a call with a table can be well formed, but a value that ends with one
+isn't, and writing that is only checked and tested. A *plain* name has no markup in it, not even a
 comment.
 
 **Where a call ends, and where it's cut into fields, is only proved for a well-formed call.** For
 any other, the rules below hold for the call as the page reads it, which may not be as the wiki
-does. So the page could stop a sound article, or take outside text for part of a call. It can do
-both with a table that opens with `{{{!}}` (REVIEWS.md, bug 2).
+does. So the page could stop a sound article, or take outside text for part of a call.
 
 **Reading**
 
@@ -370,8 +375,9 @@ It's proved that nothing is handed back without passing these checks.
 ## What's only tested
 
 - The reader, on generated articles whose calls and values are known, including markup that isn't
-  well formed and calls that are only quoted. It follows MediaWiki's rules for what infoboxes
-  usually hold, but hasn't been compared with MediaWiki itself.
+  well formed and calls that are only quoted, and on any jumble of braces against a plain model. It
+  follows MediaWiki's rules for what infoboxes usually hold, but hasn't been compared with MediaWiki
+  itself.
 - That a value with a stray bar, bracket or tag is listed, that one with only comments counts as
   empty, and that a new call keeps loose comments.
 - Whole merges, against a plain model that has every kind of pairing, rewrites, defaults, repairs by

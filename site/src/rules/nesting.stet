@@ -84,26 +84,33 @@ pub fn sealed_end(text: Str, at: Int) -> Int? {
   comment_end(text, at)
 }
 
-table Bracket | open: Str | close: Str {
-  parameter   | `{{{`     | `}}}`
-  template    | `{{`      | `}}`
-  link        | "[["      | "]]"
-}
+const open_braces = ascii_set(`{`)
 
-fn bracket_at(text: Str, at: Int) -> Bracket? {
+// The brackets of a link, or those of a run of braces that are still open.
+data Opener { closer: u8, count: Int } where count >= 2
+
+fn opener_at(text: Str, at: Int) -> Opener? {
   require 0 <= at < text.size
-  claim (result is none) == scanning.closer_for(text, at).is_empty()
-  claim if result is some(bracket) {
-    bracket.close.bytes == scanning.closer_for(text, at) and appears_at(text, bracket.open, at)
+  claim (result is none) == (scanning.opener_at(text, at) is none)
+  claim if result is some(opener) {
+    scanning.opener_at(text, at) == (opener.closer, opener.count)
   }
 
-  if text[at] is not ('{' | '[') { return none }
-  Bracket.all.first_where(bracket => is_at(text, at, bracket.open))
+  claim never panics
+  claim terminates
+
+  if text[at] is not ('{' | '[') or text.get(at + 1) != text[at] { return none }
+  if text[at] == '[' { return Opener { closer: ']', count: 2 } }
+  Opener { closer: '}', count: text.bytes.skip(at, open_braces) - at }
 }
 
-spec fn closers_of(brackets: [Bracket]) -> [[u8]] { brackets.map(bracket => bracket.close.bytes) }
+spec fn as_pairs(openers: [Opener]) -> [(u8, Int)] {
+  openers.map(opener => (opener.closer, opener.count))
+}
 
-// Returns the end of the template or link that starts here, if one does and it's closed.
+// Returns the end of the template or link that starts here, if one does and it's closed. As in
+// MediaWiki, a run of braces is closed from its end, by three for a parameter or else by two, and
+// one that's left over is just text. So {{{!}} is a lone brace and then a template.
 pub fn group_end(text: Str, start: Int) -> Int? {
   require 0 <= start < text.size
   claim result == scanning.group_end(text, start)
@@ -112,24 +119,27 @@ pub fn group_end(text: Str, start: Int) -> Int? {
   claim never panics
   claim terminates
 
-  first = try bracket_at(text, start)
-  var unclosed: List<Bracket> = [first], at = start + first.open.size
-  while unclosed.last() is some(innermost) {
+  first = try opener_at(text, start)
+  var unclosed: List<Opener> = [first], at = start + first.count
+  while unclosed.last() is some(Opener { closer, count }) {
     invariant if unclosed.is_empty() {
-      start + 4 <= at and appears_at(text, first.close, at - first.close.size)
+      start + 4 <= at and appears_at(text, [first.closer, first.closer], at - 2)
     } else {
-      unclosed[0] == first
+      unclosed[0].closer == first.closer
     }
 
-    invariant scanning.closed_at(text, at, closers_of(unclosed)) == scanning.group_end(text, start)
+    invariant scanning.closed_at(text, at, as_pairs(unclosed)) == scanning.group_end(text, start)
 
     if at >= text.size { return none }
-    if is_at(text, at, innermost.close) {
-      at += innermost.close.size
+    if text[at] == closer and text.get(at + 1) == closer {
+      width = if count > 2 and is_at(text, at, `}}}`) { 3 } else { 2 }
+      at += width
       _ = unclosed.pop()
-    } else if bracket_at(text, at) is some(bracket) {
-      at += bracket.open.size
-      unclosed.push(bracket)
+      if count - width >= 2 { unclosed.push(Opener { closer, count: count - width }) }
+      if count - width == 1 and unclosed.is_empty() { return none }
+    } else if opener_at(text, at) is some(opener) {
+      at += opener.count
+      unclosed.push(opener)
     } else {
       at = sealed_end(text, at) else (at + 1)
     }
@@ -279,6 +289,11 @@ pub fn leading_footnotes_end(text: Str) -> Int {
   footnotes_end
 }
 
+// Whether two braces stay open here. The first of {{{!}} is just a lone one.
+fn is_left_open_at(text: Str, at: Int) -> Bool {
+  is_at(text, at, `{{`) and group_end(text, at) is none and group_end(text, at + 1) is none
+}
+
 // Whether what's written after this text would be inside a template.
 pub fn leaves_template_open(text: Str) -> Bool {
   claim never panics
@@ -286,7 +301,7 @@ pub fn leaves_template_open(text: Str) -> Bool {
 
   var at = 0
   while at < text.size {
-    if is_at(text, at, `{{`) and group_end(text, at) is none { return true }
+    if is_left_open_at(text, at) { return true }
     at = next_at_top(text, at)
   }
 
@@ -300,7 +315,7 @@ pub fn leaves_part_unnamed(text: Str) -> Bool {
 
   var at = 0, is_in_template = false, is_unnamed = false
   while at < text.size {
-    if is_at(text, at, `{{`) and group_end(text, at) is none { is_in_template = true }
+    if is_left_open_at(text, at) { is_in_template = true }
     if text[at] == '|' { is_unnamed = is_in_template }
     if text[at] == '=' { is_unnamed = false }
     at = next_at_top(text, at)

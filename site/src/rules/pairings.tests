@@ -273,6 +273,7 @@ table Frame    | before: Str         | between: Str | after: Str       | is_temp
   list         | ""                  | ", "         | ""               | false
   parentheses  | "("                 | "; "         | ")"              | false
   beside       | `{{flag|SI}} `      | `{{dot}}`    | ` {{efn|a}}`     | false
+  grid         | `{{{!}} `           | ` {{!}} `    | ` {{!}}}`        | false
   commented    | `<!-- {{ -->`       | "<br>"       | `<!-- }} -->`    | false
 }
 

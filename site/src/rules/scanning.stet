@@ -58,32 +58,48 @@ pub spec fn sealed_end_from(text: [u8], at: Int, index: Int) -> Int? {
 
 pub spec fn sealed_end(text: [u8], at: Int) -> Int? { sealed_end_from(text, at, 0) }
 
-// What closes the bracket that opens here, if one does. It's as long as its opener.
-pub spec fn closer_for(text: [u8], at: Int) -> [u8] {
-  if appears_at(text, `{{{`, at) { return `}}}` }
-  if appears_at(text, `{{`, at) { return `}}` }
-  if appears_at(text, "[[", at) { "]]" } else { "" }
+// Where the opening braces that start here stop.
+spec fn braces_end(text: [u8], at: Int) -> Int {
+  decreases text.size - at
+  claim at <= result and not appears_at(text, `{`, result)
+  claim every brace in at..result { appears_at(text, `{`, brace) }
+
+  if appears_at(text, `{`, at) { braces_end(text, at + 1) } else { at }
 }
 
-// Where all these closers have been met, from the last to the first.
-pub spec fn closed_at(text: [u8], at: Int, closers: [[u8]]) -> Int? {
-  decreases (text.size - at, closers.size)
-  claim if result is some(end) { at <= end and (closers.is_empty() or end <= text.size) }
+// The byte that closes the brackets that open here, if any do, and how many of them there are.
+pub spec fn opener_at(text: [u8], at: Int) -> (u8, Int)? {
+  claim if result is some((_, count)) { 2 <= count <= text.size - at }
 
-  innermost = closers.last() else return at
+  if appears_at(text, `{{`, at) { return ('}', braces_end(text, at) - at) }
+  if appears_at(text, "[[", at) { (']', 2) } else { none }
+}
+
+// Where all these openers have been closed, from the last to the first. It's none if the first
+// leaves a lone brace over.
+pub spec fn closed_at(text: [u8], at: Int, openers: [(u8, Int)]) -> Int? {
+  decreases text.size - at
+  claim if result is some(end) { at <= end and (openers.is_empty() or end <= text.size) }
+
+  (closer, count) = openers.last() else return at
   if at >= text.size { return none }
-  if appears_at(text, innermost, at) {
-    return closed_at(text, at + innermost.size, closers[..closers.size - 1])
+  if appears_at(text, [closer, closer], at) {
+    width = if count > 2 and appears_at(text, `}}}`, at) { 3 } else { 2 }
+    (outer, left) = (openers[..openers.size - 1], count - width)
+    if left >= 2 { return closed_at(text, at + width, outer + [(closer, left)]) }
+    return if left == 1 and outer.is_empty() { none } else { closed_at(text, at + width, outer) }
   }
 
-  closer = closer_for(text, at)
-  if not closer.is_empty() { return closed_at(text, at + closer.size, closers + [closer]) }
-  closed_at(text, sealed_end(text, at) else (at + 1), closers)
+  if opener_at(text, at) is some(opener) {
+    return closed_at(text, at + opener.1, openers + [opener])
+  }
+
+  closed_at(text, sealed_end(text, at) else (at + 1), openers)
 }
 
 pub spec fn group_end(text: [u8], start: Int) -> Int? {
-  closer = closer_for(text, start)
-  if closer.is_empty() { none } else { closed_at(text, start + closer.size, [closer]) }
+  opener = opener_at(text, start) else return none
+  closed_at(text, start + opener.1, [opener])
 }
 
 // Where the next separator is that isn't nested in anything, or else the end of the text.

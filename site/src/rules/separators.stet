@@ -59,10 +59,10 @@ fn pieces_of(text: Str) -> List<Span> {
   pieces
 }
 
-type Opener = round | square | tag(name: Text)
+type Opener = round | square | grid | tag(name: Text)
 
-// What's between each bracket or tag and its closer. Each kind is matched by itself, so a stray
-// one of another kind makes no difference.
+// What's between the two ends of each bracket, table or tag. Each kind is matched by itself, so a
+// stray one of another kind makes no difference.
 fn bracketed(text: Str, pieces: [Span]) -> List<Span> {
   var insides = List<Span>(), unclosed = Map<Opener, List<Int>>()
   for piece in pieces {
@@ -72,6 +72,8 @@ fn bracketed(text: Str, pieces: [Span]) -> List<Span> {
       ')' => (:round, -1)
       // A piece such as "[[[Bled]]" leaves a bracket open.
       '[' | ']' => (:square, bytes.count(c => c == '[') - bytes.count(c => c == ']'))
+      '{' if bytes.size == 1 and is_at(text, piece.end, `{{!}}`) => (:grid, 1)
+      '}' if text.bytes[..piece.start].ends_with(`{{!}}`) => (:grid, -1)
       else => {
         tag = tag_at(text, piece.start) else continue
         if tag.is_empty or tag.end != piece.end { continue }
@@ -243,7 +245,9 @@ fn contents_of(text: Str, piece: Span) -> List<Span> {
     }
   }
 
-  width = if source.starts_with(`{{{`) { 3 } else if source[0] is '{' | '[' { 2 } else { 1 }
+  // A template whose name starts with another has three braces in a row too.
+  is_parameter = source.starts_with(`{{{`) and nesting.group_end(text, start + 2) is none
+  width = if is_parameter { 3 } else if source[0] is '{' | '[' { 2 } else { 1 }
   [Span { start: start + width, end: end - width }]
 }
 

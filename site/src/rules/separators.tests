@@ -45,6 +45,9 @@ test is_balanced {
   `{{a|‹{{b|c}}›|d}}`              => true
   `{{a|‹{{b›|c}}|d}}`              => false
   `{{{‹1|a›}}}`                    => true
+  `{{‹{{a}}|é›}}`                  => true
+  `{{{!}}‹ a ›{{!}}}`              => true
+  `‹{{{!}} a› {{!}}}`              => false
   "a<!--‹ b ›-->"                  => true
   "‹a<!-- b› -->"                  => false
   "‹a<!-- ( -->›)"                 => true

@@ -2,7 +2,7 @@
 part of markup
 
 spec fn is_inert(text: [u8], at: Int) -> Bool {
-  scanning.sealed_end(text, at) is none and scanning.closer_for(text, at).is_empty()
+  scanning.sealed_end(text, at) is none and scanning.opener_at(text, at) is none
 }
 
 proof fn inline_is_inert(text: [u8], from: Int, to: Int, banned: u8) {
@@ -83,60 +83,60 @@ spec fn first_piece_end(text: [u8], from: Int, to: Int, banned: u8) -> Int {
 }
 
 // The innermost closer can't be met in text that bans this byte.
-spec fn is_awaiting(closers: [[u8]], banned: u8) -> Bool {
-  closers.last() is some(closer) and (closer == `}}` or (closer == "]]" and banned == ']'))
+spec fn is_awaiting(openers: [(u8, Int)], banned: u8) -> Bool {
+  openers.last() is some((closer, _)) and (closer == '}' or (closer == ']' and banned == ']'))
 }
 
-proof fn stays_open(text: [u8], from: Int, to: Int, banned: u8, closers: [[u8]]) {
+proof fn stays_open(text: [u8], from: Int, to: Int, banned: u8, openers: [(u8, Int)]) {
   require 0 <= from <= to <= text.size, is_well_formed(text[from..to], banned)
-  require is_awaiting(closers, banned)
+  require is_awaiting(openers, banned)
   decreases (to - from, 1)
-  claim scanning.closed_at(text, from, closers) == scanning.closed_at(text, to, closers)
+  claim scanning.closed_at(text, from, openers) == scanning.closed_at(text, to, openers)
 
   if from == to { return }
   end = first_piece_end(text, from, to, banned)
-  stays_open(text, end, to, banned, closers)
+  stays_open(text, end, to, banned, openers)
   if is_inline(text[from..end], banned) {
     inline_is_inert(text, from, end, banned)
-    inert_stays_open(text, from, end, banned, closers)
+    inert_stays_open(text, from, end, banned, openers)
   } else if is_comment(text[from..end]) {
     comment_is_sealed(text, from, end)
   } else if is_footnote(text[from..end]) {
     footnote_is_sealed(text, from, end)
   } else if is_table_edge(text[from..end], banned) {
-    table_edge_stays_open(text, from, banned, closers)
+    table_edge_stays_open(text, from, banned, openers)
   } else {
-    group_closes(text, from, end, closers)
+    group_closes(text, from, end, openers)
   }
 }
 
-proof fn table_edge_stays_open(text: [u8], from: Int, banned: u8, closers: [[u8]]) {
+proof fn table_edge_stays_open(text: [u8], from: Int, banned: u8, openers: [(u8, Int)]) {
   require 0 <= from <= text.size - 7, is_table_edge(text[from..from + 7], banned)
-  require is_awaiting(closers, banned)
-  claim scanning.closed_at(text, from, closers) == scanning.closed_at(text, from + 7, closers)
+  require is_awaiting(openers, banned)
+  claim scanning.closed_at(text, from, openers) == scanning.closed_at(text, from + 7, openers)
 }
 
-proof fn inert_stays_open(text: [u8], from: Int, to: Int, banned: u8, closers: [[u8]]) {
-  require 0 <= from <= to <= text.size, is_awaiting(closers, banned)
+proof fn inert_stays_open(text: [u8], from: Int, to: Int, banned: u8, openers: [(u8, Int)]) {
+  require 0 <= from <= to <= text.size, is_awaiting(openers, banned)
   require every at in from..to {
     is_inert(text, at) and text[at] != banned and text[at] != '}'
   }
 
   decreases to - from
-  claim scanning.closed_at(text, from, closers) == scanning.closed_at(text, to, closers)
+  claim scanning.closed_at(text, from, openers) == scanning.closed_at(text, to, openers)
 
-  if from < to { inert_stays_open(text, from + 1, to, banned, closers) }
+  if from < to { inert_stays_open(text, from + 1, to, banned, openers) }
 }
 
-proof fn group_closes(text: [u8], from: Int, to: Int, closers: [[u8]]) {
+proof fn group_closes(text: [u8], from: Int, to: Int, openers: [(u8, Int)]) {
   require 0 <= from <= to <= text.size, is_group(text[from..to])
   decreases (to - from, 0)
-  claim from < to and text[from] is '[' | '{' and scanning.closer_for(text, from).size == 2
-  claim scanning.closed_at(text, from + 2, closers + [scanning.closer_for(text, from)])
-    == scanning.closed_at(text, to, closers)
+  claim from < to and text[from] is '[' | '{'
+  claim scanning.opener_at(text, from) == (text[to - 1], 2)
+  claim scanning.closed_at(text, from + 2, openers + [(text[to - 1], 2)])
+    == scanning.closed_at(text, to, openers)
 
-  closer = scanning.closer_for(text, from)
-  stays_open(text, from + 2, to - 2, closer[0], closers + [closer])
+  stays_open(text, from + 2, to - 2, text[to - 1], openers + [(text[to - 1], 2)])
 }
 
 pub proof fn group_ends(text: [u8], from: Int, to: Int) {
