@@ -142,8 +142,9 @@ template is one, not even a redirect such as `{{fact}}`.
 **In a join into a template, no part ever lands in another part's place.** One that's missing or
 empty is written as nothing, as in `{{coord|54|3||N}}`, and a space that this leaves at either end
 of the value goes. The join is listed if a part leaves a tag open, which could hide the bar after
-it. Other joins skip empty parts. Either kind is listed for a missing part if "Every part has to be
-filled in" is ticked, as it is on a new join's form.
+it, or ends with a table, whose last brace the template could take. Other joins skip empty parts.
+Either kind is listed for a missing part if "Every part has to be filled in" is ticked, as it is on
+a new join's form.
 
 **A part is never mistaken for a template's option, nor an option for a part.** A template takes
 all before an equals sign for a name. So a join is listed if it would write a part such as

@@ -61,11 +61,13 @@ pub spec fn parts_to_join(fields: [Field], sources: [Text], pattern: Pattern) ->
   }
 }
 
-// No part would be taken for a template's option, or reach into the next part's place.
+// No part would be taken for a template's option, reach into the next part's place, or lose the end
+// of its table.
 pub spec fn are_read_in_place(parts: [Field], pattern: Pattern) -> Bool {
   every i, part in parts {
     not pattern.makes_option_of(i, part.value)
       and (not writes_template(pattern) or part.value.is_empty() or calls.is_writable(part.value))
+      and not (writes_template(pattern) and inside(part.value, pattern).ends_with(`{{!}}}`))
   }
 }
 

@@ -180,7 +180,11 @@ fn join_values(
 
     // A template would take a footnote for part of its figure, but it doesn't see a comment.
     moves = is_template and calls.is_filled_in(tail)
-    parts.push(Field { name: source, value: if moves { body } else { field.value } })
+    written = if moves { body } else { field.value }
+
+    // The template could take a table's last brace for one of its own.
+    if is_template and written.ends_with(`{{!}}}`) { misread = :unwritable }
+    parts.push(Field { name: source, value: written })
     if moves { footnotes.add(tail) }
   }
 

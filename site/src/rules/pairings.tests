@@ -587,3 +587,9 @@ test "a pattern's own markup still cuts beside an address" {
   expect_parts(`{{coord|http://a,b|B}}`, coord, ["http://a,b", "B"])
   expect_parts("http://a/?q=46,14", Pattern { before: "http://a/?q=", between: "," }, ["46", "14"])
 }
+
+test "a table isn't joined into a template, which could take its last brace for one of its own" {
+  grid = `{{{!}} a {{!}}}` + each("", "<ref>x</ref>")
+  expect join(["A", grid], coord) is :listed(:unwritable, _)
+  expect written(join(["A", grid], commas)) == ["to=A, {grid}"]
+}
