@@ -74,3 +74,55 @@ test "a call with a table takes nothing from the template around it" {
   expect without_map(lines([start, `{{!}}}}}|depth=5 m}} text`]))
     == lines([new_start, `}}}|depth=5 m}} text ¦ Ready`])
 }
+
+fn with_defaults(take plan: Plan, defaults: [(Str, Str)]) -> Plan {
+  for (name, value) in defaults { plan.set_default(name, value) }
+
+  plan
+}
+
+fn Converted.with_defaulted(self) -> Text { "{@summary()} [{@outcome.defaulted.join(", ")}]" }
+
+fn by_hand(name: Str, value: Str, remedy: ledger.Remedy) -> Fix {
+  Fix { call: 0, field: Field { name, value }, remedy }
+}
+
+test "a field gets no default until the value that's listed for it is dropped or placed elsewhere" {
+  plan = with_defaults(plan_with([]), [("type", "Lake"), ("depth_m", "10"), ("country", "UK")])
+  article = `{{Old|place=Slovenia}}`
+  expect convert(article, plan).with_defaulted()
+    == `{{New|type=Lake|depth_m=10}} ¦ Needs repair place [type, depth_m]`
+  expect convert(article, plan, fixes: [by_hand("place", "Slovenia", :drop)]).summary()
+    == `{{New|type=Lake|depth_m=10|country=UK}} ¦ Ready`
+
+  placed = by_hand("place", "Slovenia", :place([Field { name: "name", value: "S" }]))
+  expect convert(article, plan, fixes: [placed]).summary()
+    == `{{New|name=S|type=Lake|depth_m=10|country=UK}} ¦ Ready`
+  expect convert(`{{Old|depth=about 90 ft}} {{Old|name=B}}`, plan).summary()
+    == `{{New|type=Lake|country=UK}} {{New|name=B|type=Lake|depth_m=10|country=UK}}`
+      + " ¦ Needs repair depth"
+}
+
+test "a listed value that's headed nowhere keeps the default out of the field of its own name" {
+  var plan = with_defaults(plan_with([]), [("type", "Lake")])
+  if each(true, false) {
+    plan.withdraw(:carry("type", "type"))
+  } else {
+    plan.approve(:by_hand("type"))
+  }
+
+  waiting = convert(`{{Old|type=Reservoir}}`, plan)
+  expect waiting.with_defaulted() == `{{New}} ¦ Needs repair type []`
+  expect report.count_defaulted([waiting], "type") == 0
+  expect convert(`{{Old|Type=Reservoir}}`, plan).summary()
+    == `{{New|type=Lake}} ¦ Needs repair Type`
+
+  plan.approve(:drop("type"))
+  expect convert(`{{Old|type=Reservoir}}`, plan).summary() == `{{New|type=Lake}} ¦ Ready`
+  plan.withdraw(:drop("owner"))
+  expect convert(`{{Old|name=A|owner=B}}`, plan).summary()
+    == `{{New|name=A|type=Lake}} ¦ Needs repair owner`
+  plan.approve(:carry("type", "gone"))
+  expect convert(`{{Old|type=Reservoir}}`, plan).summary()
+    == `{{New|type=Lake}} ¦ Needs repair type`
+}
