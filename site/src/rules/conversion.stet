@@ -140,6 +140,17 @@ pub spec fn replaces_nothing(replacement: Replacement) -> Bool {
   }
 }
 
+// No default is in a field for which a value is headed, or that has the name of a listed value
+// which is headed nowhere.
+spec fn contradicts_nothing(defaults: [Field], entries: [Entry]) -> Bool {
+  every default in defaults {
+    every entry in entries {
+      (every field in entry.headed() { field.name != default.name })
+        and not (entry.fate is :listed(_, []) and entry.field.name == default.name)
+    }
+  }
+}
+
 // The new call is the kept template's, and has no value but its defaults and those that were
 // carried.
 pub spec fn invents_nothing(replacement: Replacement, kept: Template) -> Bool {
@@ -178,6 +189,7 @@ fn replace_call(call: Call, index: Int, plan: Plan, fixes: [Fix], kept: Template
   claim invents_nothing(result, kept)
   claim has_its_defaults(result, plan, kept)
   claim replaces_nothing(result)
+  claim contradicts_nothing(result.defaults, result.entries)
   claim result.text is none or has_no_clash(result.entries)
   claim if has_no_cause_to_stop(result, kept) { result.text is not none }
 
@@ -263,6 +275,11 @@ pub fn convert(reading: Reading, plan: Plan, fixes: [Fix], kept: Template) -> Ou
 
   // A default never replaces a value that's carried to its field.
   claim every replacement in result.replacements { replaces_nothing(replacement) }
+
+  // Nor does it stand in for one that awaits repair.
+  claim every replacement in result.replacements {
+    contradicts_nothing(replacement.defaults, replacement.entries)
+  }
 
   // The fields that got a default are reported in the kept template's order.
   claim if result.text is none {

@@ -93,6 +93,28 @@ test "a listed value stays listed beside its field's default, until it's placed 
     == `{{New|type=Lake|depth_m=90}} [type]`
 }
 
+table Filling | text: Str          | awaits: Str? {
+  carried     | "name=A"           | "name"
+  unconverted | "depth=deep"       | "depth_m"
+  unwritable  | "type=<ref>"       | "type"
+  unpaired    | "country=Slovenia" | "country"
+  unknown     | "owner=B"          | none
+  empty       | "depth_m="         | none
+}
+
+test "a call gets just the defaults of the fields that none of its values is waiting for" (
+  fillings: List<Filling>,
+) {
+  var plan = lake_plan()
+  for name in kept.fields { plan.set_default(name, "?") }
+
+  outcome = run("\{\{Old{fillings.map(it => "|{it.text}").join("")}}}", plan)
+  free = kept.fields.filter(name => not fillings.any(it => it.awaits == name))
+  written = calls.filled_fields(outcome.text else panic("a default stopped the article"))
+  expect written.filter(field => field.value == "?").map(field => field.name) == free
+  expect outcome.defaulted == free
+}
+
 test "a default isn't written if the kept template lacks its field, or the form would refuse it" {
   (name, value) =
     each(("gone", "A"), ("country", ""), ("country", "A|name=B"), ("country", "<ref>"))

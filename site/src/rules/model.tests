@@ -227,7 +227,7 @@ fn ModelCall.expected(self, decisions: [Decision], defaults: [Default]) -> Expec
   for target in [Target.x, :y] {
     if carried.first_where(it => it.0 == target) is some(write) {
       written.push(write)
-    } else if default_for(target, defaults) is some(text) {
+    } else if not headed.any(it => it.0 == target) and default_for(target, defaults) is some(text) {
       written.push((target, text))
       defaulted.push(target)
     }
