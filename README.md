@@ -29,13 +29,6 @@ save.
 
 It's written in Stet, whose pages are experimental.
 
-## Open questions for the owner
-
-1. **Does a field get its default while its own value is listed for repair?** It does, since the new
-   call would have nothing there. So with `type` left for repair, `{{Old|type=Reservoir}}` gives
-   `{{New|type=Lake}}`. The article is marked "Needs repair", and reports both the listed value and
-   the default. Placing the value there takes the default away.
-
 ## Limits
 
 In each of these, the page can call an article Ready when an editor might not agree.
@@ -205,22 +198,25 @@ board and the trial mark a changed value "Rewritten", and the trial shows what a
 ## Defaults
 
 On Pair, an editor can give any kept field one default, such as `type = Lake`, and change or remove
-it. Where a new call would have nothing in that field, it gets the default, in the kept template's
-order and laid out like its other fields. Defaults are undone and saved as pairings are, and none is
-proposed.
+it. Where none of a call's values is headed for that field, the new call gets the default, in the
+kept template's order and laid out like its other fields. Defaults are undone and saved as pairings
+are, and none is proposed.
 
 - A default is written as typed, less spaces at its ends. It isn't converted or rewritten.
 - The form refuses, saying why, one that's empty or only a comment, or that would spill out of its
   field. If a save that was edited by hand has such a one, it isn't written.
 - Each of an article's calls is taken by itself. One that already uses the kept template gets none.
-- A field whose value is dropped or listed has nothing in it, and so gets its default. A default
-  never clashes with a value.
+- A field whose value is dropped has nothing in it, and so gets its default. A default never clashes
+  with a value, or stops an article.
 - A default isn't written while its field is missing from the kept template's list. Pair still shows
   it, and says so.
 - Pair shows each default with the number of articles whose new text gets it. Defaults aren't
   tallied as values.
 
-**A default never replaces a value that's carried to its field.**
+**No default is written in a field for which a value of that call is headed,** whether that value is
+carried or listed. For this rule alone, a listed value that's headed nowhere counts as headed for
+the kept field of exactly its own name. Once it's dropped or placed elsewhere, the default is
+written.
 
 **No new text has a default unless its article reports that.** Each article in the JSON has
 `"defaulted"`, with the names of the fields that got a default, once each, in the kept template's
@@ -321,8 +317,10 @@ are proved:
 
 **Defaults**
 
-- A new call has a field's default whenever the kept template has that field, no value is carried to
+- A new call has a field's default whenever the kept template has that field, no value is headed for
   it and the default can be written, as a well-formed one always can.
+- It has no default in a field for which a value is headed, or that has the name of a listed value
+  which is headed nowhere.
 - A field that a value is carried to has that value in the new call, and no other.
 - Whatever else a new call has in a field is that field's default, word for word. So without
   defaults it has only carried values. Their order and layout are only tested.

@@ -59,11 +59,23 @@ fn carried_to(name: Str, entries: [Entry]) -> Field? {
   none
 }
 
-// Whether this is the default of a kept field to which nothing is carried, and can be written.
+// Whether a listed value may yet be placed in this kept field. One that's headed nowhere is taken to
+// be meant for the field of its own name.
+fn is_awaited(name: Str, entries: [Entry]) -> Bool {
+  entries.any(entry => match entry.fate {
+    :listed(_, []) => entry.field.name == name
+    :listed(_, headed) => headed.any(field => field.name == name)
+    :carried(_) | :dropped => false
+  })
+}
+
+// Whether this is the default of a kept field that no value is carried to or listed for, and can be
+// written.
 spec fn is_due(default: Field, entries: [Entry], plan: Plan, kept_fields: [Text]) -> Bool {
   plan.defaults.get(default.name) == default.value
     and kept_fields.has(default.name)
     and not has_carried_value(default.name, entries)
+    and contradicts_nothing([default], entries)
     and calls.is_writable(default.value)
 }
 
@@ -74,9 +86,10 @@ fn defaults_for(entries: [Entry], plan: Plan, kept_fields: [Text]) -> List<Field
 
   kept_fields.filter_map(name => {
     value = try plan.defaults.get(name)
+    if carried_to(name, entries) is not none or is_awaited(name, entries) { return none }
 
     // The form refuses one that can't be written, but a save may have been edited by hand.
-    if carried_to(name, entries) is not none or not calls.is_writable(value) { return none }
+    if not calls.is_writable(value) { return none }
     Field { name, value }
   })
 }
@@ -270,7 +283,7 @@ pub fn convert(reading: Reading, plan: Plan, fixes: [Fix], kept: Template) -> Ou
 
   claim every replacement in result.replacements { invents_nothing(replacement, kept) }
 
-  // Each call gets a kept field's default just where it would have nothing in that field.
+  // Each call gets a kept field's default just where none of its values is meant for that field.
   claim every replacement in result.replacements { has_its_defaults(replacement, plan, kept) }
 
   // A default never replaces a value that's carried to its field.

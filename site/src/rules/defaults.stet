@@ -1,4 +1,4 @@
-// A default is what a kept field gets in a new call that would have nothing there.
+// A default is what a kept field gets in a new call that has no value for it, carried or listed.
 import ./calls
 import ./markup
 

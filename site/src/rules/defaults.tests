@@ -81,10 +81,10 @@ test "a default fills the field of a value that a rewrite drops, and isn't rewri
   expect outcome.replacements[0].entries.map(entry => entry.became()) == [some("")]
 }
 
-test "a listed value stays listed beside its field's default, until it's placed there" {
+test "a listed value keeps its field's default out, and so does placing it there" {
   plan = lake_plan_with("depth_m", "0")
   outcome = run(`{{Old|depth=deep}}`, plan)
-  expect outcome.summary() == `{{New|type=Lake|depth_m=0}} [type, depth_m]`
+  expect outcome.summary() == `{{New|type=Lake}} [type]`
   expect outcome.replacements[0].entries.map(entry => entry.fate) is [:listed(:unconvertible(_), _)]
 
   field = Field { name: "depth", value: "deep" }

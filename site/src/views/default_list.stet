@@ -38,7 +38,9 @@ pub view DefaultList() {
     <header class="row">
       <hgroup>
         <h2>"Defaults"</h2>
-        <p class="muted">"A new call gets one where it would have nothing in that field."</p>
+        <p class="muted">
+          "A new call gets one where no value is carried to that field, or awaits repair for it."
+        </p>
       </hgroup>
       <button
         class="small end"
