@@ -126,3 +126,24 @@ test "a listed value that's headed nowhere keeps the default out of the field of
   expect convert(`{{Old|type=Reservoir}}`, plan).summary()
     == `{{New|type=Lake}} ¦ Needs repair type`
 }
+
+const cited_owner = "B<ref name=s>Smith 2001</ref>"
+
+test "a dropped field's value is listed if the article reuses its footnote, until it's repaired" {
+  (article, plan) = ("\{\{Old|name=A|owner={cited_owner}}} Deep.<ref name=s/>", plan_with([]))
+  expect usually(article) == `{{New|name=A}} Deep.<ref name=s/> ¦ Needs repair owner`
+  expect convert(article, plan, fixes: [by_hand("owner", cited_owner, :drop)]).summary()
+    == `{{New|name=A}} Deep.<ref name=s/> ¦ Ready`
+
+  placed = by_hand("owner", cited_owner, :place([Field { name: "type", value: cited_owner }]))
+  expect convert(article, plan, fixes: [placed]).summary()
+    == "\{\{New|name=A|type={cited_owner}}} Deep.<ref name=s/> ¦ Ready"
+  expect usually(`{{Old|name=A<ref name=s />|owner=B<ref name="s">S</ref>}}`)
+    == `{{New|name=A<ref name=s />}} ¦ Needs repair owner`
+}
+
+test usually {
+  `{{Old|owner=B<ref name=s>S</ref>}} Deep.<ref name=t/>` => `{{New}} Deep.<ref name=t/> ¦ Ready`
+  `{{Old|owner=B<ref name=s/>}} Deep.<ref name=s>S</ref>` => `{{New}} Deep.<ref name=s>S</ref> ¦ Ready`
+  `{{Old|owner=B<ref name=s>S</ref>, C<ref name=s/>}}`    => `{{New}} ¦ Ready`
+}

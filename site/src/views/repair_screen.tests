@@ -206,3 +206,17 @@ test "a new rewrite goes before its pairing's others, and is only offered where 
   tab.click("Approve this pairing")
   expect tally(tab) == "0 1 1 0 1"
 }
+
+test "a drop that would break a footnote names it in the trial and the list, until it's repaired" {
+  set_time_limit(120s)
+  owner = "owner = B<ref name=s>Smith 2001</ref>"
+  tab = own_merge("owner", "name", "<!-- article: A -->\n\{\{Old|{owner}}} Deep.<ref name=s/>")
+  tab.click("Pair")
+  tab.click("Drop owner")
+  problem = "It defines the footnote “s”, which the article reuses elsewhere."
+  expect tab.texts(css(".trials .problem")) == [problem] and tally(tab) == "0 0 1 0 0"
+  tab.click("Repair")
+  expect tab.is_visible(problem)
+  tab.click("Drop {owner} from A")
+  expect tally(tab) == "0 1 0 0 0"
+}
