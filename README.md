@@ -89,6 +89,21 @@ Where the brief is silent, these were chosen:
 - A file's byte order mark isn't counted as part of its text. Editing an article on the page keeps
   the line endings before and after the edit. A browser turns those of a paste into line feeds.
 
+## Dropping a field
+
+**A dropped field's value is listed instead if it defines a named `<ref>` that the article reuses
+outside that value.** The reason names the first such footnote, and the drop's trial shows it too.
+Dropping or placing that very value by hand settles it.
+
+- A reuse is a `<ref>` tag with nothing in it, as in `<ref name=s/>` or `<ref name=s></ref>`. Quotes
+  around a name don't matter, but its case does, and each `group` has its own names.
+- A reuse counts even in another dropped value, or if the footnote is defined a second time. Neither
+  a reuse nor a definition counts in a comment, or in a tag such as `<nowiki>`.
+- **Other kinds of reuse aren't seen:** `{{r|s}}`, `{{efn|name=s}}`, `{{refn|name=s}}`,
+  `{{#tag:ref||name=s}}` and any other that a template makes, `<ref follow=s>`, a reuse inside
+  another `<ref>` or on another page, and one that spells the name differently, as with an entity.
+  Nor is a footnote that a template defines.
+
 ## Pasting several articles
 
 **All of an accepted paste, apart from its markers and blank articles, is added or is reported as
@@ -272,6 +287,9 @@ does. So the page could stop a sound article, or take outside text for part of a
 
 - Each value that's read is carried, dropped or listed. It's only dropped if an editor dropped that
   field or that very value, or if a rewrite of its approved pairing leaves nothing of it.
+- A dropped field's value is listed just when it defines a footnote that's reused outside it, unless
+  it was dealt with by hand. Finding the definitions and reuses, and reading their names, is only
+  tested.
 - A value that's placed by hand is carried to just the fields that the editor chose, in just their
   words, or is listed if those can't be written. Saving a repair changes no other.
 - A repair only reaches a call that's word for word the one saved with it. If an article has two
@@ -397,10 +415,10 @@ It's proved that nothing is handed back without passing these checks.
 In site/src, rules/ has the wikitext, the pairings and the conversion, and proposals/ has the
 guessing. Neither has vars or views. session.stet has the state, and app.stet and views/ draw it. A
 call is cut into fields by rules/nesting.stet, and a value into parts by rules/separators.stet.
-rules/shapes.stet matches a value, rewrites.stet rewrites it, ledger.stet decides its fate, and
-conversion.stet adds the defaults and writes the new text. In rules/, markup.stet, scanning.stet and
-fidelity.stet only define what the claims mean, and proofs/ has their lemmas. None of those is ever
-run.
+rules/shapes.stet matches a value, rewrites.stet rewrites it, named_refs.stet finds who needs its
+footnotes, ledger.stet decides its fate, and conversion.stet adds the defaults and writes the new
+text. In rules/, markup.stet, scanning.stet and fidelity.stet only define what the claims mean, and
+proofs/ has their lemmas. None of those is ever run.
 
 The page uses Stet's look, data tables, code and diff views, undo, uploads, icons, tabs, dialogs,
 toasts, tooltips, shortcuts, MultiSelect and, for rewrites, sortable. It leaves these:

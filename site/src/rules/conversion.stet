@@ -2,6 +2,7 @@
 import ./calls { Call, Field, Reading }
 import ./ledger { Entry, Fix }
 import ./markup
+import ./named_refs { RefName }
 import ./plan { Plan }
 import ./templates { Template }
 
@@ -59,8 +60,8 @@ fn carried_to(name: Str, entries: [Entry]) -> Field? {
   none
 }
 
-// Whether a listed value may yet be placed in this kept field. One that's headed nowhere is taken to
-// be meant for the field of its own name.
+// Whether a listed value may yet be placed in this kept field. One that's headed nowhere is taken
+// to be meant for the field of its own name.
 fn is_awaited(name: Str, entries: [Entry]) -> Bool {
   entries.any(entry => match entry.fate {
     :listed(_, []) => entry.field.name == name
@@ -190,7 +191,14 @@ spec fn are_well_formed(writes: [Field]) -> Bool {
   }
 }
 
-fn replace_call(call: Call, index: Int, plan: Plan, fixes: [Fix], kept: Template) -> Replacement {
+fn replace_call(
+  call: Call,
+  index: Int,
+  plan: Plan,
+  fixes: [Fix],
+  kept: Template,
+  reuses: [RefName],
+) -> Replacement {
   claim is_accounted_for(result, call, index, plan, fixes)
   claim every entry in result.entries { ledger.follows_plan(entry, index, plan, fixes) }
   claim every entry in result.entries { ledger.follows_fix(entry, index, fixes, kept.fields) }
@@ -199,6 +207,7 @@ fn replace_call(call: Call, index: Int, plan: Plan, fixes: [Fix], kept: Template
   }
 
   claim every entry in result.entries { ledger.keeps_footnotes(entry) }
+  claim every entry in result.entries { ledger.follows_drop(entry, index, plan, fixes, reuses) }
   claim invents_nothing(result, kept)
   claim has_its_defaults(result, plan, kept)
   claim replaces_nothing(result)
@@ -206,7 +215,7 @@ fn replace_call(call: Call, index: Int, plan: Plan, fixes: [Fix], kept: Template
   claim result.text is none or has_no_clash(result.entries)
   claim if has_no_cause_to_stop(result, kept) { result.text is not none }
 
-  entries = ledger.account(call.fields, index, plan, fixes, kept.fields)
+  entries = ledger.account(call.fields, index, plan, fixes, kept.fields, reuses)
   defaults = defaults_for(entries, plan, kept.fields)
   Replacement { text: new_call(call, entries, defaults, kept), entries, defaults }
 }
@@ -263,7 +272,14 @@ pub fn convert(reading: Reading, plan: Plan, fixes: [Fix], kept: Template) -> Ou
     every entry in replacement.entries { ledger.keeps_footnotes(entry) }
   }
 
-  // One that was dealt with by hand goes where the editor said.
+  // Dropping a field never takes away the source of a footnote that's used elsewhere.
+  claim every i, replacement in result.replacements {
+    every entry in replacement.entries {
+      ledger.follows_drop(entry, i, plan, fixes, reading.reuses)
+    }
+  }
+
+  // A value that was dealt with by hand goes where the editor said.
   claim every i, replacement in result.replacements {
     every entry in replacement.entries { ledger.follows_fix(entry, i, fixes, kept.fields) }
   }
@@ -325,7 +341,7 @@ pub fn convert(reading: Reading, plan: Plan, fixes: [Fix], kept: Template) -> Ou
       }
     }
 
-    replacement = replace_call(call, i, plan, fixes, kept)
+    replacement = replace_call(call, i, plan, fixes, kept, reading.reuses)
     prove identical(call.fields, reading.calls[i].fields)
     replacements.push(replacement)
   }

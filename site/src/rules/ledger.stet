@@ -2,6 +2,7 @@
 import json { Json }
 import ./calls { Field }
 import ./fidelity
+import ./named_refs { RefName }
 import ./pairings { Fate, Pairing, Reason }
 import ./plan { Plan }
 import ./rewrites { Effect, Rewrite, Rewriting }
@@ -51,9 +52,35 @@ pub spec fn is_told_to_drop(entry: Entry, call: Int, plan: Plan, fixes: [Fix]) -
       and entry.rewriting == rewrites.apply_first(plan.rewrites_of(pairing), field.value))
 }
 
+// Its field is dropped, but it's listed for a footnote. `follows_drop` says when that happens.
+spec fn is_spared(entry: Entry, pairing: Pairing) -> Bool {
+  pairing is :drop(_) and entry.fate is :listed(:reused_footnote(_), []) and entry.rewriting is none
+}
+
+spec fn is_dropped_unless_needed(entry: Entry, reuses: [RefName]) -> Bool {
+  match entry.fate {
+    :dropped => every name: Text { not named_refs.is_needed(entry.field.value, name, reuses) }
+    :listed(:reused_footnote(name), []) => named_refs.is_needed(entry.field.value, name, reuses)
+    else => false
+  }
+}
+
+// A dropped field's value is listed just when it defines a footnote that's reused outside it.
+pub spec fn follows_drop(
+  entry: Entry,
+  call: Int,
+  plan: Plan,
+  fixes: [Fix],
+  reuses: [RefName],
+) -> Bool {
+  fix_for(fixes, call, entry.field) is not none
+    or plan.pairing_for(entry.field.name) is not some(:drop(_))
+    or is_dropped_unless_needed(entry, reuses)
+}
+
 spec fn follows_pairing(entry: Entry, pairing: Pairing) -> Bool {
   if entry.became() == "" { return entry.fate is :dropped }
-  pairing.is_followed_by(entry.paired_value(), entry.fate)
+  is_spared(entry, pairing) or pairing.is_followed_by(entry.paired_value(), entry.fate)
 }
 
 // A value that a rewrite changed or dropped has lost and repeated none of its footnotes.
@@ -139,6 +166,7 @@ spec fn is_entered_by(
   list: [Rewrite],
   kept_fields: [Text],
 ) -> Bool {
+  if is_spared(entry, pairing) { return true }
   if list.is_empty() or is_repeated(entry.field, unfixed) {
     return entry.rewriting is none and is_paired_by(entry, unfixed, pairing, kept_fields)
   }
@@ -279,18 +307,20 @@ fn rewritten_fate(own: Part, parts: [Part], pairing: Pairing, kept_fields: [Text
   :listed(reason, headed_unchanged(own.field, left, pairing))
 }
 
-// `list` has the pairing's rewrites.
+// `list` has the pairing's rewrites, and `reuses` the article's reuses of named footnotes.
 pub fn paired_entry(
   field: Field,
   unfixed: [Field],
   pairing: Pairing,
   list: [Rewrite],
   kept_fields: [Text],
+  reuses: [RefName],
 ) -> Entry {
   require unfixed.has(field), pairing.covers(field.name)
   require list.is_empty() or pairing.can_have_rewrites()
   claim result.field == field and follows_pairing(result, pairing) and keeps_footnotes(result)
   claim is_entered_by(result, unfixed, pairing, list, kept_fields)
+  claim if pairing is :drop(_) { is_dropped_unless_needed(result, reuses) }
   claim if result.fate is :dropped {
     pairing is :drop(_)
       or (result.became() == "" and result.rewriting == rewrites.apply_first(list, field.value))
@@ -300,6 +330,10 @@ pub fn paired_entry(
     fidelity.keeps_words(pairing, result.paired_value(), writes)
       and not writes.is_empty()
       and every write in writes { kept_fields.has(write.name) }
+  }
+
+  if pairing is :drop(_) and named_refs.first_needed(field.value, reuses) is some(name) {
+    return Entry { field, fate: :listed(:reused_footnote(name), []) }
   }
 
   rewriting = rewriting_of(field, unfixed, list)
@@ -327,6 +361,7 @@ pub fn account(
   plan: Plan,
   fixes: [Fix],
   kept_fields: [Text],
+  reuses: [RefName],
 ) -> List<Entry> {
   claim result.map(entry => entry.field) == fields
   claim every entry in result { follows_plan(entry, call, plan, fixes) }
@@ -335,6 +370,7 @@ pub fn account(
   }
 
   claim every entry in result { follows_fix(entry, call, fixes, kept_fields) }
+  claim every entry in result { follows_drop(entry, call, plan, fixes, reuses) }
   claim every entry in result {
     if entry.fate is :dropped { is_told_to_drop(entry, call, plan, fixes) }
   }
@@ -355,7 +391,7 @@ pub fn account(
         :drop => Entry { field, fate: :dropped }
       }
     } else if plan.pairing_for(field.name) is some(pairing) {
-      paired_entry(field, unfixed, pairing, plan.rewrites_of(pairing), kept_fields)
+      paired_entry(field, unfixed, pairing, plan.rewrites_of(pairing), kept_fields, reuses)
     } else {
       Entry { field, fate: :listed(:unpaired, []) }
     }

@@ -234,18 +234,36 @@ const wikitext_tags: List<Text> = [
   "gallery", "imagemap", "indicator", "langconvert", "poem", "references",
 ]
 
+// Steps over a comment or a sealed tag, unless what's in it is shown as wikitext.
+fn next_shown(text: Str, at: Int) -> Int {
+  is_wikitext = text[at] == '<' and wikitext_tags.any(name => is_tag_name_at(text, at + 1, name))
+  if is_wikitext { at + 1 } else { sealed_end(text, at) else (at + 1) }
+}
+
 // Every footnote in a value, even one that's inside a link or a template.
 pub fn footnotes_in(value: Str) -> List<Text> {
   var footnotes = List<Text>(), at = 0
   while at < value.size {
     if footnote_end(value, at) is some(end) { footnotes.push(value[at..end]) }
-
-    is_wikitext =
-      value[at] == '<' and wikitext_tags.any(name => is_tag_name_at(value, at + 1, name))
-    at = if is_wikitext { at + 1 } else { sealed_end(value, at) else (at + 1) }
+    at = next_shown(value, at)
   }
 
   footnotes
+}
+
+// Just those that are <ref> tags, which is quick enough for a whole article.
+pub fn refs_in(text: Str) -> List<Str> {
+  claim never panics
+  claim terminates
+
+  var refs = List<Str>(), at = 0
+  while text.bytes[at..].find('<') is some(offset) {
+    at += offset
+    if tag_end(text, at, "ref") is some(end) { refs.push(text[at..end]) }
+    at = next_shown(text, at)
+  }
+
+  refs
 }
 
 // Separates a value from the footnotes and comments that follow it.

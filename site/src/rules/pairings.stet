@@ -29,6 +29,7 @@ pub type Reason =
   | missing_part(source: Text)
   | equals_sign(source: Text)
   | harmed_footnote(source: Text)
+  | reused_footnote(name: Text)
   | repeated
   | unknown_target
   | unwritable

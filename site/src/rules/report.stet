@@ -4,6 +4,7 @@ import ./calls { Call, Reading }
 import ./conversion { Outcome, Replacement }
 import ./ledger { Clash, Entry, Fix }
 import ./merge { Article, Merge }
+import ./named_refs { RefName }
 import ./templates { Template }
 
 // `reading` is cut at the retiring template's calls. The kept one's only serve as examples.
@@ -79,6 +80,7 @@ pub type Converted {
   pub readonly outcome: Outcome,
   pub readonly items: List<Item>,
   pub readonly fixes: List<Fix>,
+  pub readonly reuses: List<RefName>,
 }
   // The page is told of every value that the conversion accounted for.
   claim @items.map(item => item.entry)
@@ -111,6 +113,7 @@ pub fn convert_all(samples: [Sample], merge: Merge) -> List<Converted> {
       items: items_of(outcome),
       outcome,
       fixes,
+      reuses: sample.reading.reuses,
     })
   }
 

@@ -57,7 +57,7 @@ fn Candidate.try_call(self, article: Converted, call: Int) -> List<Item> {
   }
 
   for field in open {
-    own.push(ledger.paired_entry(field, open, @pairing, @rewrites, @kept_fields))
+    own.push(ledger.paired_entry(field, open, @pairing, @rewrites, @kept_fields, article.reuses))
   }
 
   rivals.extend(own)

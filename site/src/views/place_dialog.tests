@@ -21,7 +21,7 @@ fn Kind.pairing(self) -> Pairing {
 fn offered(fields: [Field], pairing: Pairing, fixes: [Fix], kept: [Text]) -> List<Field> {
   var plan = Plan()
   plan.approve(pairing)
-  entry = ledger.account(fields, 0, plan, fixes, kept)[0]
+  entry = ledger.account(fields, 0, plan, fixes, kept, [])[0]
   first_writes(Item { call: 0, entry, clash: none })
 }
 
@@ -55,7 +55,7 @@ test "a value that's listed after a rewrite is offered once, as the article has 
   becomes = each("$1 $2", "$2, R", "$1, $2|")
   var plan = Plan()
   plan.approve(Kind.split_in_two.pairing(), rewrites: [Rewrite { looks_like: "$1 in $2", becomes }])
-  entry = ledger.account([field], 0, plan, [], ["x", "y"])[0]
+  entry = ledger.account([field], 0, plan, [], ["x", "y"], [])[0]
   expect first_writes(Item { call: 0, entry, clash: none })
     == [Field { name: "x", value: field.value }, Field { name: "y", value: "" }]
 }

@@ -29,6 +29,8 @@ fn explain(reason: Reason) -> Text {
     :missing_part(source) => "It can't be joined without {source}."
     :equals_sign(source) => "An equals sign in {source} would hide it in the joined template."
     :harmed_footnote(source) => "A rewrite would lose, change or repeat a footnote in {source}."
+    :reused_footnote(name) =>
+      "It defines the footnote “{name}”, which the article reuses elsewhere."
     :repeated => "Its field is filled in again, with a different value."
     :unknown_target => "It's headed for a field that the kept template lacks."
     :unwritable => "It would have a stray bar, bracket or tag, which breaks the call."
