@@ -593,3 +593,46 @@ test "a table isn't joined into a template, which could take its last brace for 
   expect join(["A", grid], coord) is :listed(:unwritable, _)
   expect written(join(["A", grid], commas)) == ["to=A, {grid}"]
 }
+
+// Two signs count as one another if they have the same kind.
+table Sign    | text: Str | kind: Str {
+  dash        | "-"       | "dash"
+  slash       | "/"       | "slash"
+  times       | "×"       | "times"
+  br          | "<br>"    | "break"
+  br_closed   | "<br/>"   | "break"
+  br_spaced   | "<br />"  | "break"
+  br_shouted  | "<BR />"  | "break"
+  br_mixed    | "<Br>"    | "break"
+  rule        | "<hr>"    | "rule"
+  rule_closed | "<hr/>"   | "closed rule"
+}
+
+table Gap | text: Str {
+  tight   | ""
+  space   | " "
+  wide    | "  "
+  line    | "\n"
+}
+
+test "a split cuts at just the signs that its separator stands for, and a join writes it as typed" (
+  joints: List<(Gap, Sign, Gap)>,
+  sign: Sign,
+) {
+  (lead, trail) = (each("", " "), each("", " "))
+  needs_spaces = lead == " " and trail == " "
+  var value = "é", parts: List<Text> = ["é"]
+  for (before, found, after) in joints {
+    joint = "{before.text}{found.text}{after.text}é"
+    value.add(joint)
+    if found.kind == sign.kind and not (needs_spaces and [before, after].has(:tight)) {
+      parts.push("é")
+    } else {
+      parts[parts.size - 1].add(joint)
+    }
+  }
+
+  pattern = Pattern { between: "{lead}{sign.text}{trail}" }
+  expect_parts(value, pattern, parts)
+  expect written(join(["A", "B"], pattern)) == ["to=A{pattern.between}B"]
+}
