@@ -127,6 +127,11 @@ such as 1,200, in different fields.**
 - Nor does one count inside a bare web address. That runs from `http://` or `https://`, in either
   case, to the next space, square bracket, brace or tag, less any commas, points or semicolons at
   its end. A closing parenthesis that it didn't open ends it too, as does a template's own bar.
+- A separator that has a space at both ends only counts between spaces, of any kind, so ` - `
+  doesn't cut `Baden-Württemberg`. An entity such as `&nbsp;` isn't one. The spaces around any other
+  separator are optional, unless it's a word or nothing but spaces.
+- As separators, `<br>`, `<br/>` and `<br />` count as one another, in either case. A longer one,
+  such as `,<br>`, only counts as it's typed, and a join always writes its separator as typed.
 - The separators that remain decide the parts. If there are too few or too many, or a part is empty,
   the value is listed whole.
 - An opener that's never closed hides nothing, and neither does a lone apostrophe.
@@ -301,8 +306,8 @@ does. So the page could stop a sound article, or take outside text for part of a
   - A conversion writes the converted figure and then the same footnotes. Reading the figure and its
     unit is only tested, and so are the units' sizes.
   - A split gives each field its part. The parts have all of the value, in order, apart from spaces
-    and any character that's in the split's separator, or before or after its parts. Where it cuts
-    is only tested.
+    and any character that's in the split's separator, in any spelling of it, or before or after its
+    parts. Where it cuts is only tested.
   - A join writes the filled-in parts in the pairing's order, with its text before, between and
     after them. It has the whole of each part and of its footnotes, apart from spaces at their ends.
     In a template, it writes a place for every part. Telling that it's writing a template, and that

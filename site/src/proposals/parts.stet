@@ -1,9 +1,10 @@
 // Finds the fields of one template that make up a single field of the other. Seen from one side
 // that's a split, and from the other a join.
 import ../rules/pairings { Pattern }
+import ../rules/separators
 import ./profiles { Profile }
 
-const separators: List<Text> = [", ", "; ", " × ", " x ", " / ", "<br>", "<br />"]
+const punctuation: List<Text> = [", ", "; ", " × ", "×", " x ", " / "]
 
 // What the parts of a well-known whole are called.
 table usual_parts(whole: Str, count: Int) -> Str {
@@ -17,7 +18,12 @@ table usual_parts(whole: Str, count: Int) -> Str {
 pub data Parts { fields: List<Text>, pattern: Pattern, reasons: List<Text> }
 
 fn likely_patterns(whole: Profile) -> List<Pattern> {
-  if whole.shape != :template { return separators.map(between => Pattern { between }) }
+  if whole.shape != :template {
+    // Any spelling of a line break splits these values, but a join should write the usual one.
+    used = whole.values.flat_map(value => separators.line_breaks.filter(it => value.contains(it)))
+    return (punctuation + [profiles.commonest(used) else "<br>"]).map(between => Pattern { between })
+  }
+
   opening = profiles.commonest(whole.values.map(value => "{value.cut('|').0}|")) else ""
   [Pattern { before: opening, between: "|", after: `}}` }]
 }

@@ -75,6 +75,14 @@ test "a join of figures needs them all, even with a comma between them" {
     == [:join(["lat", "long"], "coords", commas, true)]
 }
 
+test "a proposed separator is spelled as the values have it" {
+  between = each("<br>", "<br/>", "<br />", " / ", " × ", "×")
+  (whole, parts) = ("location=Bled{between}Slovenia", "region=Bled|country=Slovenia")
+  expect propose("region, country", "location", text: "\{\{Old|{parts}}}\{\{New|{whole}}}")
+    == [:join(["region", "country"], "location", Pattern { between }, true)]
+  expect propose("location", "region, country", text: `{{Old|location=N/A}}`) == []
+}
+
 test "a name's unit isn't mistaken for another, or passed over" {
   expect propose("volume_cu_ft", "volume_cu_m") == []
   expect propose("area_sq_ft", "area") == []

@@ -2,6 +2,7 @@
 import ./calls { Field }
 import ./nesting
 import ./pairings { Fate, Pairing, Pattern }
+import ./separators
 import ./units { Conversion }
 
 part proofs/fidelity
@@ -107,13 +108,15 @@ pub spec fn is_made_by(pairing: Pairing, value: Str, fields: [Field], fate: Fate
   }
 }
 
-// What's left of a text without its spaces, and without the characters of this pattern.
+// What's left of a text without its spaces, and without the characters of this pattern. A line
+// break has those of all its spellings.
 pub spec fn gist(text: [u8], pattern: Pattern) -> [u8] {
   text.filter(
     c => not (c.is_space()
       or pattern.before.has(c)
       or pattern.between.has(c)
-      or pattern.after.has(c))
+      or pattern.after.has(c)
+      or (separators.is_line_break(pattern.between.trim()) and separators.is_in_line_breaks(c)))
   )
 }
 

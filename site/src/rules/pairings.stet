@@ -86,7 +86,7 @@ pub fn Pattern.makes_option_of(self, index: Int, part: Str) -> Bool {
 }
 
 // Returns none unless the value has this pattern, with something in each part. The spaces around
-// a separator are optional, unless it's a word or nothing but spaces.
+// a separator are optional, unless it's a word or nothing but spaces, or has one at both ends.
 pub fn Pattern.parts_of(self, value: Str) -> List<Text>? {
   claim if result is some(parts) { gist(parts.join(""), self) == gist(value, self) }
 
@@ -94,7 +94,8 @@ pub fn Pattern.parts_of(self, value: Str) -> List<Text>? {
   is_word = @between.bytes.all(c => c is 'a'..='z' | 'A'..='Z' | ' ')
   separator = if is_word { @between[..] } else { @between.trim() }
   var parts = List<Text>()
-  raws = separators.split(inner, separator, @after)
+  needs_spaces = not is_word and @between.starts_with(" ") and @between.ends_with(" ")
+  raws = separators.split(inner, separator, @after, needs_spaces: needs_spaces)
   if separators.strands_an_end(@before, raws, separator, @after) { return none }
   proof fidelity.separator_has_no_gist(raws, separator, self)
   prove gist(@before, self).is_empty() and gist(@after, self).is_empty()

@@ -102,11 +102,17 @@ table Word    | text: Str {
   ampersand   | "R & D &"
 }
 
+// A line break is only part of a fact if the separator isn't one too.
+fn Word.beside(self, separator: Str) -> Text {
+  if separator == "<br>" { @text.replace("<br />", "<hr />") } else { @text }
+}
+
 // Something that belongs together, however many separators are inside it.
 type Fact = word(Word) | wrapped(Wrapper, List<Fact>)
 
 fn Fact.text(self, separator: Separator, around: [Wrapper]) -> Text {
   match self {
+    :word(word) if around.is_empty() => word.beside(separator.text)
     :word(word) => word.text
     // Emphasis can't be inside itself, since its opener would close it.
     :wrapped(wrapper, _) if wrapper is :italics | :bold and around.has(wrapper) => "Bled"
@@ -233,9 +239,9 @@ test "a split leaves each footnote with the fact that it was written for" (
   for i, fact in facts {
     (early, late) = (cite(fact.early, "e{i}-"), cite(fact.late, "l{i}-"))
     is_last = i == facts.size - 1
-    value.add(fact.word.text + early + (if is_last { "" } else { between }) + late)
+    value.add(fact.word.beside(between) + early + (if is_last { "" } else { between }) + late)
     if gap and not is_last { value.add(" ") }
-    parts.push(fact.word.text + early + late)
+    parts.push(fact.word.beside(between) + early + late)
   }
 
   expect_parts(value, Pattern { between: "{between} " }, parts)

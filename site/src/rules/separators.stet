@@ -174,22 +174,58 @@ fn is_whole_pieces(text: Str, start: Int, end: Int) -> Bool {
   at == end
 }
 
+// These count as one another, in either case.
+pub const line_breaks: List<Text> = ["<br>", "<br/>", "<br />"]
+
+pub fn is_line_break(separator: [u8]) -> Bool {
+  line_breaks.any(spelling => separator.equals_no_case_ascii(spelling))
+}
+
+pub spec fn is_in_line_breaks(c: u8) -> Bool { c is '<' | 'b' | 'B' | 'r' | 'R' | ' ' | '/' | '>' }
+
+pub spec fn without_line_breaks(text: [u8]) -> [u8] { text.filter(c => not is_in_line_breaks(c)) }
+
+fn separator_end(text: Str, at: Int, separator: Str, is_break: Bool) -> Int? {
+  if not is_break {
+    return if is_at(text, at, separator) { at + separator.size } else { none }
+  }
+
+  at + (try line_breaks.first_where(it => nesting.is_at_in_any_case(text, at, it))).size
+}
+
+fn is_between_spaces(text: Str, start: Int, end: Int) -> Bool {
+  var before = text[..start], after = text[end..]
+  before.next_back() is some(left)
+    and left.is_space()
+    and after.next_char() is some(right)
+    and right.is_space()
+}
+
 // Splits at each separator that isn't inside something. A parenthesis or a tag isn't inside itself,
 // so it can be the separator. `after` is the rest of the value, which may close what `text` opens.
-pub fn split(text: Str, separator: Str, after: Str) -> List<Text> {
-  claim not result.is_empty() and result.join(separator) == text
+pub fn split(text: Str, separator: Str, after: Str, needs_spaces: Bool = false) -> List<Text> {
+  claim not result.is_empty()
+  claim if is_line_break(separator) {
+    without_line_breaks(result.join("")) == without_line_breaks(text)
+  } else {
+    result.join(separator) == text
+  }
 
-  if separator.is_empty() or not text.contains(separator) { return [text] }
+  is_break = is_line_break(separator)
+  if separator.is_empty() or not text.contains(if is_break { "<" } else { separator }) {
+    return [text]
+  }
 
   depths = depths_of(text + after)
   var parts = List<Text>(), start = 0, at = 0
   while at < text.size {
-    if is_at(text, at, separator)
+    if separator_end(text, at, separator, is_break) is some(end)
+        and (not needs_spaces or is_between_spaces(text, at, end))
         and depths[at] == 0
         and not is_thousands_comma(text, at)
-        and is_whole_pieces(text, at, at + separator.size) {
+        and is_whole_pieces(text, at, end) {
       parts.push(text[start..at])
-      at += separator.size
+      at = end
       start = at
     } else {
       at = piece_end(text, at)
