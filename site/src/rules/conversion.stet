@@ -6,6 +6,8 @@ import ./named_refs { RefName }
 import ./plan { Plan }
 import ./templates { Template }
 
+part proofs/conversion
+
 // `text` is the new call, or none if it can't be written. `defaults` are those that it gets.
 pub data Replacement { entries: List<Entry>, defaults: List<Field>, text: Text? }
 
@@ -85,6 +87,8 @@ fn defaults_for(entries: [Entry], plan: Plan, kept_fields: [Text]) -> List<Field
     result.has(field) == is_due(field, entries, plan, kept_fields)
   }
 
+  claim if plan.defaults.is_empty() { result.is_empty() }
+
   kept_fields.filter_map(name => {
     value = try plan.defaults.get(name)
     if carried_to(name, entries) is not none or is_awaited(name, entries) { return none }
@@ -125,6 +129,19 @@ pub spec fn is_accounted_for(
         :listed(_, _) => true
       }
     }
+}
+
+spec fn has_paired_values(
+  replacement: Replacement,
+  call: Call,
+  index: Int,
+  plan: Plan,
+  fixes: [Fix],
+  kept: Template,
+) -> Bool {
+  every entry in replacement.entries {
+    ledger.has_paired_value(entry, call.fields, index, plan, fixes, kept.fields)
+  }
 }
 
 pub spec fn has_no_clash(entries: [Entry]) -> Bool {
@@ -202,15 +219,13 @@ fn replace_call(
   claim is_accounted_for(result, call, index, plan, fixes)
   claim every entry in result.entries { ledger.follows_plan(entry, index, plan, fixes) }
   claim every entry in result.entries { ledger.follows_fix(entry, index, fixes, kept.fields) }
-  claim every entry in result.entries {
-    ledger.has_paired_value(entry, call.fields, index, plan, fixes, kept.fields)
-  }
-
+  claim has_paired_values(result, call, index, plan, fixes, kept)
   claim every entry in result.entries { ledger.keeps_footnotes(entry) }
   claim every entry in result.entries { ledger.follows_drop(entry, index, plan, fixes, reuses) }
   claim invents_nothing(result, kept)
   claim has_its_defaults(result, plan, kept)
   claim replaces_nothing(result)
+  claim if plan.defaults.is_empty() { result.defaults.is_empty() }
   claim contradicts_nothing(result.defaults, result.entries)
   claim result.text is none or has_no_clash(result.entries)
   claim if has_no_cause_to_stop(result, kept) { result.text is not none }
@@ -244,6 +259,12 @@ fn assemble(reading: Reading, replacements: [Replacement]) -> Text? {
 }
 
 fn defaulted_in(replacements: [Replacement], kept_fields: [Text]) -> List<Text> {
+  claim every replacement in replacements {
+    every default in replacement.defaults {
+      if kept_fields.has(default.name) { result.has(default.name) }
+    }
+  }
+
   kept_fields.filter(name => replacements.any(it => it.defaults.any(field => field.name == name)))
 }
 
@@ -262,9 +283,7 @@ pub fn convert(reading: Reading, plan: Plan, fixes: [Fix], kept: Template) -> Ou
   // What's written there is what the pairing makes of it, or of what its entry says a rewrite made
   // of it, and has lost none of those words.
   claim every i, replacement in result.replacements {
-    every entry in replacement.entries {
-      ledger.has_paired_value(entry, reading.calls[i].fields, i, plan, fixes, kept.fields)
-    }
+    has_paired_values(replacement, reading.calls[i], i, plan, fixes, kept)
   }
 
   // A rewrite never loses or repeats a footnote.
@@ -336,17 +355,39 @@ pub fn convert(reading: Reading, plan: Plan, fixes: [Fix], kept: Template) -> Ou
   for i, call in reading.calls {
     invariant replacements.size == i
     invariant every k, done in replacements {
-      every entry in done.entries {
-        ledger.has_paired_value(entry, reading.calls[k].fields, k, plan, fixes, kept.fields)
-      }
+      has_paired_values(done, reading.calls[k], k, plan, fixes, kept)
+    }
+
+    invariant every k, done in replacements {
+      every entry in done.entries { ledger.follows_fix(entry, k, fixes, kept.fields) }
     }
 
     replacement = replace_call(call, i, plan, fixes, kept, reading.reuses)
-    prove identical(call.fields, reading.calls[i].fields)
+    prove has_paired_values(replacement, reading.calls[i], i, plan, fixes, kept)
     replacements.push(replacement)
+    prove has_paired_values(replacements[i], reading.calls[i], i, plan, fixes, kept)
+    prove every k, done in replacements {
+      has_paired_values(done, reading.calls[k], k, plan, fixes, kept)
+    } by {
+      if k == i {
+        paired_at_same_place(replacements, reading.calls, i, k, plan, fixes, kept)
+      }
+    }
   }
 
   text = if reading.is_tangled { none } else { assemble(reading, replacements) }
   defaulted = if text is none { [] } else { defaulted_in(replacements, kept.fields) }
+  prove every replacement in replacements {
+    every default in replacement.defaults { kept.fields.has(default.name) }
+  }
+
+  prove text is none or every replacement in replacements {
+    every default in replacement.defaults { defaulted.has(default.name) }
+  }
+
+  prove if plan.defaults.is_empty() {
+    every replacement in replacements { replacement.defaults.is_empty() }
+  }
+
   Outcome { replacements, text, defaulted }
 }

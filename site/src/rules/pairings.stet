@@ -98,6 +98,10 @@ pub fn Pattern.parts_of(self, value: Str) -> List<Text>? {
   raws = separators.split(inner, separator, @after, needs_spaces: needs_spaces)
   if separators.strands_an_end(@before, raws, separator, @after) { return none }
   proof fidelity.separator_has_no_gist(raws, separator, self)
+  proof fidelity.line_breaks_have_no_gist(raws.join(""), self)
+  proof fidelity.line_breaks_have_no_gist(inner, self)
+  prove if separators.is_line_break(separator) { not is_word }
+  prove gist(raws.join(""), self) == gist(inner, self)
   prove gist(@before, self).is_empty() and gist(@after, self).is_empty()
   for i, raw in raws {
     invariant parts.size == i and gist(parts.join(""), self) == gist(raws[..i].join(""), self)

@@ -186,6 +186,16 @@ pub spec fn is_in_line_breaks(c: u8) -> Bool { c is '<' | 'b' | 'B' | 'r' | 'R' 
 pub spec fn without_line_breaks(text: [u8]) -> [u8] { text.filter(c => not is_in_line_breaks(c)) }
 
 fn separator_end(text: Str, at: Int, separator: Str, is_break: Bool) -> Int? {
+  require 0 <= at < text.size
+  claim if result is some(end) {
+    at <= end <= text.size
+      and if is_break {
+        without_line_breaks(text.bytes[at..end]).is_empty()
+      } else {
+        text.bytes[at..end] == separator.bytes
+      }
+  }
+
   if not is_break {
     return if is_at(text, at, separator) { at + separator.size } else { none }
   }
@@ -205,10 +215,9 @@ fn is_between_spaces(text: Str, start: Int, end: Int) -> Bool {
 // so it can be the separator. `after` is the rest of the value, which may close what `text` opens.
 pub fn split(text: Str, separator: Str, after: Str, needs_spaces: Bool = false) -> List<Text> {
   claim not result.is_empty()
+  claim is_line_break(separator) or result.join(separator) == text
   claim if is_line_break(separator) {
     without_line_breaks(result.join("")) == without_line_breaks(text)
-  } else {
-    result.join(separator) == text
   }
 
   is_break = is_line_break(separator)
@@ -219,6 +228,15 @@ pub fn split(text: Str, separator: Str, after: Str, needs_spaces: Bool = false) 
   depths = depths_of(text + after)
   var parts = List<Text>(), start = 0, at = 0
   while at < text.size {
+    invariant 0 <= start <= at and start <= text.size
+    invariant if is_break {
+      without_line_breaks(parts.join("")) == without_line_breaks(text.bytes[..start])
+    } else {
+      parts.is_empty() and start == 0
+        or not parts.is_empty()
+          and parts.join(separator).bytes + separator.bytes == text.bytes[..start]
+    }
+
     if separator_end(text, at, separator, is_break) is some(end)
         and (not needs_spaces or is_between_spaces(text, at, end))
         and depths[at] == 0

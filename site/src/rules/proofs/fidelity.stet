@@ -108,6 +108,15 @@ pub proof fn separator_has_no_gist(raws: [Text], separator: [u8], pattern: Patte
   }
 }
 
+pub proof fn line_breaks_have_no_gist(text: [u8], pattern: Pattern) {
+  decreases text.size
+  claim if separators.is_line_break(pattern.between.trim()) {
+    gist(separators.without_line_breaks(text), pattern) == gist(text, pattern)
+  }
+
+  if not text.is_empty() { line_breaks_have_no_gist(text[..text.size - 1], pattern) }
+}
+
 // One more part is added, and what starts it is moved to the part before.
 pub proof fn adding_keeps_gist(earlier: [u8], done: [u8], raw: [u8], start: Int, pattern: Pattern) {
   require 0 <= start <= raw.size, gist(earlier, pattern) == gist(done, pattern)
