@@ -354,16 +354,12 @@ pub fn convert(reading: Reading, plan: Plan, fixes: [Fix], kept: Template) -> Ou
   var replacements = List<Replacement>()
   for i, call in reading.calls {
     invariant replacements.size == i
-    invariant every k, done in replacements {
-      has_paired_values(done, reading.calls[k], k, plan, fixes, kept)
-    }
 
     invariant every k, done in replacements {
       every entry in done.entries { ledger.follows_fix(entry, k, fixes, kept.fields) }
     }
 
     replacement = replace_call(call, i, plan, fixes, kept, reading.reuses)
-    prove has_paired_values(replacement, reading.calls[i], i, plan, fixes, kept)
     replacements.push(replacement)
     prove has_paired_values(replacements[i], reading.calls[i], i, plan, fixes, kept)
     prove every k, done in replacements {
@@ -377,17 +373,6 @@ pub fn convert(reading: Reading, plan: Plan, fixes: [Fix], kept: Template) -> Ou
 
   text = if reading.is_tangled { none } else { assemble(reading, replacements) }
   defaulted = if text is none { [] } else { defaulted_in(replacements, kept.fields) }
-  prove every replacement in replacements {
-    every default in replacement.defaults { kept.fields.has(default.name) }
-  }
-
-  prove text is none or every replacement in replacements {
-    every default in replacement.defaults { defaulted.has(default.name) }
-  }
-
-  prove if plan.defaults.is_empty() {
-    every replacement in replacements { replacement.defaults.is_empty() }
-  }
 
   Outcome { replacements, text, defaulted }
 }

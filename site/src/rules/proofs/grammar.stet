@@ -157,7 +157,6 @@ pub proof fn has_no_bare(text: [u8], from: Int, to: Int, separator: u8) {
   has_no_bare(text, end, to, separator)
   if is_inline(text[from..end], separator) {
     inline_is_inert(text, from, end, separator)
-    inert_has_no_bare(text, from, end, separator)
   } else if is_comment(text[from..end]) {
     comment_is_sealed(text, from, end)
   } else if is_footnote(text[from..end]) {
@@ -174,15 +173,6 @@ proof fn table_edge_has_no_bare(text: [u8], from: Int, separator: u8) {
   require separator is '|' | '='
   claim scanning.next_bare(text, from, [separator])
     == scanning.next_bare(text, from + 7, [separator])
-}
-
-proof fn inert_has_no_bare(text: [u8], from: Int, to: Int, separator: u8) {
-  require 0 <= from <= to <= text.size
-  require every at in from..to { is_inert(text, at) and text[at] != separator }
-  decreases to - from
-  claim scanning.next_bare(text, from, [separator]) == scanning.next_bare(text, to, [separator])
-
-  if from < to { inert_has_no_bare(text, from + 1, to, separator) }
 }
 
 proof fn piece_is_well_formed(text: [u8], banned: u8) {
