@@ -11,16 +11,16 @@ browser, and opens on an example about lakes, whose figures are only illustrativ
    a value over, converts its unit, splits it or joins it with others, and can first rewrite the
    values that look alike. Approve it, change it, drop the field or leave it for repair. Nothing
    takes effect until it's approved. "Approve with no losses" takes only plain carries that some
-   article tries, that lose nothing, and whose kept field no other proposal wants. A kept field can
-   also be given a default.
+   article tries, that leave no value out, and whose kept field no other proposal wants. A kept
+   field can also be given a default.
 3. **Repair** what doesn't fit, by placing or dropping each value or rewriting all like it, or copy
    the list for a talk page.
 4. **Collect** each new call or whole article, or download them all as JSON.
 
-Every change can be undone. The work is saved in the browser, which has room for about 5 MB.
-If another tab changes an article while it's being edited, both versions are kept. If the saved
-merge can't be read, the page opens on the example and says so, and the next change replaces that
-save.
+Up to 100 changes can be undone, within the limits below. The work is saved in the browser, which
+has room for about 5 MB. If another tab changes an article while it's being edited, both versions
+are kept. If the saved merge can't be read, the page opens on the example and says so, and the next
+change replaces that save.
 
     stet run --watch    # serves the page, and needs Node 22.15 or later
     stet test           # some of the page tests need Chromium
@@ -31,18 +31,62 @@ It's written in Stet, whose pages are experimental.
 
 ## Limits
 
-In each of these, the page can call an article Ready when an editor might not agree.
+In most of these, the page can call an article Ready when an editor might not agree. REVIEWS.md has
+their inputs.
+
+**Reading articles**
 
 - **Check what still uses the retiring template before you delete it.** A call inside `<ref>`,
   `<poem>` or `<includeonly>` is outside text, and is left as it is. So is one that's spelled as in
   `{{msg:Lake}}` or `{{Lake#x}}`, or with an entity or a tag in its name.
-- `46,14` and `46.14` split at their separator.
 - `|see page?id=` is an empty field, as on the wiki, so its words leave the wikitext unlisted.
 - The page is for the English Wikipedia's markup. A bar cuts a value inside `-{…}-`, `<noinclude>`
   or an extension tag that Wikipedia lacks, and the first half can be carried with that left open.
-- A field's name, such as `density_km2` or `depth_chains`, can mislead a proposal.
+
+**Pasting**
+
+- A comment that looks just like a marker is one, even inside `<pre>`, and cuts its article short
+  under a known title. A new call has such a comment if the old one had `|article=<!-- … -->`.
+- An article is skipped as already here if one with a longer title, such as "Mud Lake (Ontario)" for
+  "Mud Lake", has the same text.
+- A newer export doesn't replace an older one. The old text keeps the known title, and the new text
+  gets a numbered one.
+- An export's timestamps are ignored, and a page's last revision is taken for its newest.
+- An export that's copied from a browser's window, with a line above its XML, is taken for one
+  article.
+- Opening hundreds of files at once can take minutes. One file with markers is quick.
+- A template in a field list, such as `{{tlx|New|…}}`, overrides the typed name. A blank call below
+  a heading such as `== Usage ==` is read as a single field.
+
+**Pairing**
+
+- A field's name, such as `depth_chains`, can mislead a proposal. A rate such as `density_km2` is
+  converted as an area.
+- A unit that the page doesn't know is passed over, so even "Approve with no losses" carries
+  `max_volume_gl` to `max_volume_ml`, years to days, or `area_ac` to `area`.
+- `46,14` and `46.14` split at their separator, and so does `Slovenia, Bled`.
+- A rewrite may leave out a `{{fact}}`, which isn't a footnote, though it reports the change.
+- A default can contradict a dropped value, as `type = Lake` does `Reservoir`.
+
+**Repairing**
+
+- If an article has two calls with the same text, an edit can move a repair to the wrong one.
+- A repair outlives an edit that changes what its call is about, such as its name.
+- If another tab adds a call above while "Place…" is open, and that has the same listed value, what's
+  placed goes to the new call.
+- Placing one part of a listed join as it's offered clashes with the other parts, and stops the
+  article until they're dealt with too.
+
+**Undoing**
+
+- Each file that's opened is a step, so opening over 100 can't be wholly undone.
+- Typing in a field list is one step, even across visits to other screens.
+- Another tab's change clears this tab's steps, and typing that goes on in the same list after that
+  can't be undone.
 
 ## The rules that it keeps
+
+These, and the rules in the sections after, hold apart from the limits above.
 
 **No filled-in value disappears silently.** It's carried over, dropped because an editor said so, or
 listed for repair. A listed value is left out of the new call, and the page says so beside that
@@ -63,8 +107,9 @@ Where the brief is silent, these were chosen:
   follow a converted value stay with it.
 - A converted figure has the fewest decimals that are within 1% and convert back to the original.
   A bare number's unit comes from its field's name or from an editor, and is never guessed.
-- A field whose name has a unit that the page can't convert, such as `area_sq_ft` or `temp_f`, is
-  only proposed for a field with the same. No split or join is proposed for a name with any unit.
+- A field whose name has a unit that the page knows but can't convert, such as `area_sq_ft` or
+  `temp_f`, is only proposed for a field with the same. No split or join is proposed for a name with
+  any unit that it knows.
 - A call that's never closed, or is inside another call of the same template, stops its article. So
   does one whose name runs on into a brace, as in `{{Lake {{coord|1|2}}|…}}`, or that has a third
   brace at each end.
@@ -80,8 +125,9 @@ Where the brief is silent, these were chosen:
   same goes for one that's placed by hand.
 - For a value that wasn't split, "Place…" offers the split's fields, with the value in the first
   alone.
-- A repair stays with its call when others come, go or move, and when that call alone is edited. It
-  lapses if its value changes, or if the same edit changes its call and another.
+- Once it's saved, a repair stays with its call when others come, go or move, if none of them has
+  the same text, and when that call alone is edited. It lapses if its value changes, or if the same
+  edit changes its call and another.
 - A new call follows the kept template's order and leaves out empty fields, but keeps their
   comments.
 - In a field list, the spaces of any kind and the direction marks around a name aren't part of it.
@@ -114,7 +160,7 @@ skipped.** A marker is a line such as `<!-- article: Loch Ness -->`, with any sp
 - Otherwise nothing of that paste or file is added. The page gives the first such line's number and
   any file's name, and a paste stays in its form. Other files that are opened with it are added.
 - Exports, and edits of an article, aren't checked for this. Of an export, only each page's title
-  and last revision are read, so paste nothing else with it.
+  and last revision are read, and text that's pasted after one is left out.
 
 ## Splits and joins
 
@@ -213,7 +259,7 @@ article in the JSON has `"rewritten"`, with a `field`, `value` and `became` for 
 that a rewrite changed or dropped. It's empty for a stopped article, and Collect shows the same. The
 board and the trial mark a changed value "Rewritten", and the trial shows what any unused hole took.
 
-**Without rewrites, every article converts exactly as it did before there were any.**
+**Without rewrites, every value goes through its pairing just as the article has it.**
 
 ## Defaults
 
@@ -242,7 +288,7 @@ written.
 `"defaulted"`, with the names of the fields that got a default, once each, in the kept template's
 order. It's empty for a stopped article, and Collect shows the same.
 
-**Without defaults, every article converts exactly as it did before there were any.**
+**Without defaults, a new call has only the values that were carried.**
 
 ## Titles
 
@@ -298,8 +344,8 @@ does. So the page could stop a sound article, or take outside text for part of a
 - A value that's placed by hand is carried to just the fields that the editor chose, in just their
   words, or is listed if those can't be written. Saving a repair changes no other.
 - A repair only reaches a call that's word for word the one saved with it. If an article has two
-  such calls, an edit can move it to the wrong one (REVIEWS.md, bug 1). Carrying it over to an
-  edited call is only tested, and one that an older build saved goes by its call's position.
+  such calls, an edit can move it to the wrong one. Carrying it over to an edited call is only
+  tested, and one that an older build saved goes by its call's position.
 - Any other value is headed for just the fields that its approved pairing names, as follows. If a
   rewrite changed it and it isn't listed, these hold for what it became.
   - A plain carry doesn't change it.
@@ -374,7 +420,7 @@ are proved:
   makes a guessed title known by changing it, and confirming a title changes no other.
 - An article's record for the JSON has its title, and says whether that's guessed.
 - Telling where a pasted title came from is only tested. So is that each new article is added, with
-  its own text under its own title. One can be skipped wrongly (REVIEWS.md, bug 4).
+  its own text under its own title. One can be skipped wrongly, as Limits says.
 
 **Setting up and approving**
 
@@ -409,7 +455,9 @@ It's proved that nothing is handed back without passing these checks.
 - Conversions between every two units, against exact arithmetic.
 - Where a split cuts, what counts as a footnote, and that each is written just once and in the right
   place, on generated values.
-- Reading field lists, pastes and exports, and keeping an edited article's line endings.
+- Reading field lists, pastes and exports, refusing stray markers, and keeping an edited article's
+  line endings.
+- Which named footnotes a value defines and an article reuses, on generated articles.
 - That a trial foretells what approving will do, which is tried on generated merges.
 - The proposals, which are guesses, and know only English names.
 - Everything that the page shows, copies, downloads and saves, and that its forms pass on what was
