@@ -72,8 +72,8 @@ their inputs.
 
 - If an article has two calls with the same text, an edit can move a repair to the wrong one.
 - A repair outlives an edit that changes what its call is about, such as its name.
-- If another tab adds a call above while "Place…" is open, and that has the same listed value, what's
-  placed goes to the new call.
+- If another tab adds a call above while "Place…" is open, and that has the same listed value,
+  what's placed goes to the new call.
 - Placing one part of a listed join as it's offered clashes with the other parts, and stops the
   article until they're dealt with too.
 
@@ -311,9 +311,9 @@ claims are on `read_article` in site/src/rules/calls.stet, and on `convert` in c
 beside it.
 
 Some of them ask for *well-formed* wikitext, which markup.stet defines apart from the reader. That's
-words, links and templates to any depth, comments, lower-case `<ref>` footnotes, external links, tags
-such as `<br>`, and a table's `{{{!}}` or `{{!}}}` if a space, a line break or a word follows. It
-leaves out other lone braces, `{{{parameters}}}`, a `<` that starts no tag, and tags such as
+words, links and templates to any depth, comments, lower-case `<ref>` footnotes, external links,
+tags such as `<br>`, and a table's `{{{!}}` or `{{!}}}` if a space, a line break or a word follows.
+It leaves out other lone braces, `{{{parameters}}}`, a `<` that starts no tag, and tags such as
 `<nowiki>` and `<math>`. So a call with a table can be well formed, but a value that ends with one
 isn't, and writing that is only checked and tested. A *plain* name has no markup in it, not even a
 comment.
@@ -415,7 +415,8 @@ are proved:
 **Pastes and titles**
 
 - A paste is cut into pages with no line lost but its markers, and a marker's line is one comment
-  and nothing else. That every stray marker is refused is only tested.
+  and nothing else. That every stray marker is refused, and that only blank pages are then left out,
+  is only tested.
 - A new article's title is only known if it came as a known one and is used unchanged. An edit only
   makes a guessed title known by changing it, and confirming a title changes no other.
 - An article's record for the JSON has its title, and says whether that's guessed.

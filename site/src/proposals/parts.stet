@@ -21,9 +21,8 @@ fn likely_patterns(whole: Profile) -> List<Pattern> {
   if whole.shape != :template {
     // Any spelling of a line break splits these values, but a join should write the usual one.
     used = whole.values.flat_map(value => separators.line_breaks.filter(it => value.contains(it)))
-    return (punctuation + [profiles.commonest(used) else "<br>"]).map(between => Pattern {
-      between,
-    })
+    line_break = profiles.commonest(used) else "<br>"
+    return (punctuation + [line_break]).map(between => Pattern { between })
   }
 
   opening = profiles.commonest(whole.values.map(value => "{value.cut('|').0}|")) else ""

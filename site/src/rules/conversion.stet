@@ -354,7 +354,6 @@ pub fn convert(reading: Reading, plan: Plan, fixes: [Fix], kept: Template) -> Ou
   var replacements = List<Replacement>()
   for i, call in reading.calls {
     invariant replacements.size == i
-
     invariant every k, done in replacements {
       every entry in done.entries { ledger.follows_fix(entry, k, fixes, kept.fields) }
     }
@@ -373,6 +372,5 @@ pub fn convert(reading: Reading, plan: Plan, fixes: [Fix], kept: Template) -> Ou
 
   text = if reading.is_tangled { none } else { assemble(reading, replacements) }
   defaulted = if text is none { [] } else { defaulted_in(replacements, kept.fields) }
-
   Outcome { replacements, text, defaulted }
 }

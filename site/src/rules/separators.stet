@@ -181,6 +181,7 @@ pub fn is_line_break(separator: [u8]) -> Bool {
   line_breaks.any(spelling => separator.equals_no_case_ascii(spelling))
 }
 
+// The characters that any of those is spelled with.
 pub spec fn is_in_line_breaks(c: u8) -> Bool { c is '<' | 'b' | 'B' | 'r' | 'R' | ' ' | '/' | '>' }
 
 pub spec fn without_line_breaks(text: [u8]) -> [u8] { text.filter(c => not is_in_line_breaks(c)) }
@@ -213,6 +214,7 @@ fn is_between_spaces(text: Str, start: Int, end: Int) -> Bool {
 
 // Splits at each separator that isn't inside something. A parenthesis or a tag isn't inside itself,
 // so it can be the separator. `after` is the rest of the value, which may close what `text` opens.
+// With `needs_spaces`, a separator only counts between two spaces, which stay with the parts.
 pub fn split(text: Str, separator: Str, after: Str, needs_spaces: Bool = false) -> List<Text> {
   claim not result.is_empty()
   claim is_line_break(separator) or result.join(separator) == text
