@@ -1,5 +1,5 @@
 import test_tabs { css, open_tab }
-import ./helpers { example_with, own_merge, tally }
+import ./helpers { example_with, open_save, own_merge, tally }
 
 with test_tabs
 
@@ -73,16 +73,9 @@ test "the trials and the new call have each footnote after what it vouches for" 
 
 const notice = "The saved merge couldn't be read, so this is the example. The next change will replace what was saved."
 
-fn open_with(saved: Str) -> test_tabs.BrowserTab {
-  tab = open_tab("/")
-  tab.store(:local, "merge", saved)
-  tab.reload()
-  tab
-}
-
 test "a save that can't be read is announced, and stays until something is changed" {
   expect not open_tab("/").is_visible(notice)
-  tab = open_with(`{"retiring":`)
+  tab = open_save(`{"retiring":`)
   expect tab.is_visible(notice) and tally(tab) == "0 0 0 0 131"
   expect tab.stored(:local, "merge") == `{"retiring":`
   tab.click("Approve")
@@ -102,7 +95,7 @@ test "however a save is damaged, each screen says so, and looking around doesn't
     `{"plan":{"pairings":[{"swap":["a","b"]}]}}`,
     `{"plan":{"pairings":[{"drop":"a"},{"drop":"a"}]}}`,
   )
-  tab = open_with(damaged)
+  tab = open_save(damaged)
   for screen in ["Repair", "Pair", "Paste"] {
     tab.click(screen)
     expect tab.is_visible(notice)

@@ -1,9 +1,7 @@
 import json
 import test_tabs { BrowserTab, css }
-import ./rules/importing { Page }
-import ./rules/merge { Merge }
+import ./rules/fixtures { merge_of }
 import ./rules/plan { Plan }
-import ./rules/templates { Pasted }
 
 // The counts of values that are carried, dropped, to repair, held and not paired.
 pub fn tally(tab: BrowserTab) -> Text { tab.texts(css(".tally li b")).join(" ") }
@@ -26,27 +24,19 @@ pub fn own_merge(old_fields: Str, new_fields: Str, articles: Str) -> BrowserTab 
   tab
 }
 
-// Opens a merge that was saved with these articles and this plan, whose templates are Old and New.
-pub fn saved_merge(kept_fields: Str, calls: [Str], plan: Plan) -> BrowserTab {
-  var merge = Merge {
-    retiring: Pasted {
-      names: "Old",
-      listing: plan.pairings.flat_map(it => it.sources()).join(", "),
-    },
-    kept: Pasted { names: "New", listing: kept_fields },
-    plan,
-  }
-
-  for i, fields in calls {
-    _ = merge.add_articles([
-      Page { title: "L{i + 1}", is_title_known: true, text: "\{\{Old|{fields}}}" },
-    ])
-  }
-
+// Opens the page with this in the browser's storage.
+pub fn open_save(saved: Str) -> BrowserTab {
   tab = test_tabs.open_tab("/")
-  tab.store(:local, "merge", json.encode(merge))
+  tab.store(:local, "merge", saved)
   tab.reload()
   tab
+}
+
+// Opens a merge that was saved with this plan. Each article is a call of Old with these fields.
+pub fn saved_merge(kept_fields: Str, calls: [Str], plan: Plan) -> BrowserTab {
+  paired_fields = plan.pairings.flat_map(it => it.sources()).join(", ")
+  texts = calls.map(fields => "\{\{Old|{fields}}}")
+  open_save(json.encode(merge_of(paired_fields, kept_fields, texts, plan: plan)))
 }
 
 // Opens the example, approves its 13 proposals, leaves freezes for repair and drops border_color.

@@ -1,31 +1,19 @@
 import ../example/example
-import ../rules/importing { Page }
+import ../rules/fixtures { commas, coord, feet_to_meters, merge_of, samples_of, to_meters }
 import ../rules/merge { Merge }
 import ../rules/pairings { Pattern }
-import ../rules/templates { Pasted }
 import ../rules/units { Unit }
 
-const commas = Pattern { between: ", " }
-const coord = Pattern { before: `{{coord|`, between: "|", after: `}}` }
-
 fn propose_for(given: Merge) -> List<Pairing> {
-  (retiring, kept) = (given.retiring.template(), given.kept.template())
-  found = study(report.read_samples(given.articles, retiring, kept), retiring, kept)
+  found = study(samples_of(given), given.retiring.template(), given.kept.template())
   found.propose().map(proposal => proposal.pairing)
 }
 
 fn propose(old_fields: Str, new_fields: Str, text: Str = "") -> List<Pairing> {
-  var given = Merge {
-    retiring: Pasted { names: "Old", listing: old_fields },
-    kept: Pasted { names: "New", listing: new_fields },
-  }
-
-  _ = given.add_articles([Page { title: "A", text }])
-  propose_for(given)
+  propose_for(merge_of(old_fields, new_fields, ["{text}"]))
 }
 
 test "the example's fields are paired as an editor would pair them" {
-  to_meters = Conversion { from: none, to: :m, style: :number }
   expected: List<Pairing> = [
     :carry("lake_name", "name"),
     :carry("photo", "image"),
@@ -59,8 +47,7 @@ test "merging the other way turns the split into a join, and the join into a spl
 }
 
 test "names alone are enough, and a field in the same unit is preferred" {
-  expect propose("depth_ft", "depth_m")
-    == [:convert("depth_ft", "depth_m", Conversion { from: :ft, to: :m, style: :number })]
+  expect propose("depth_ft", "depth_m") == [:convert("depth_ft", "depth_m", feet_to_meters)]
   expect propose("depth_feet", "depth_m, depth_ft") == [:carry("depth_feet", "depth_ft")]
 }
 
@@ -88,9 +75,8 @@ test "a name's unit isn't mistaken for another, or passed over" {
   expect propose("area_sq_ft", "area") == []
   expect propose("water_temp_f", "water_temp_c") == []
   expect propose("size_mi", "length, width", text: `{{Old|size_mi=6 × 5}}`) == []
-  expect propose("max depth (ft)", "max depth (m)") == [
-    :convert("max depth (ft)", "max depth (m)", Conversion { from: :ft, to: :m, style: :number }),
-  ]
+  expect propose("max depth (ft)", "max depth (m)")
+    == [:convert("max depth (ft)", "max depth (m)", feet_to_meters)]
 }
 
 // Two spellings are the same unit if they have the same meaning. `unit` is none if the page can't

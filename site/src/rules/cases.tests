@@ -1,51 +1,11 @@
 // Whole articles under one plan, with the new text and the repairs that an editor should get.
-import ./calls { Field }
-import ./importing { Page }
-import ./ledger { Fix }
-import ./merge { Merge }
-import ./pairings { Pairing, Pattern }
+import ./fixtures { fix_of, placed_in, run, summary, usual_plan, usually }
+import ./pairings { Pattern }
 import ./plan { Plan }
 import ./report { Converted }
-import ./templates { Pasted }
-import ./units { Conversion }
 import ./trials
 
-// `changes` take the place of the usual pairings for their fields.
-fn plan_with(changes: [Pairing]) -> Plan {
-  var plan = Plan()
-  for name in ["name", "type", "map"] { plan.approve(:carry(name, name)) }
-
-  plan.approve(:convert("depth", "depth_m", Conversion { from: none, to: :m, style: :number }))
-  plan.approve(:split("place", ["region", "country"], Pattern { between: ", " }))
-  plan.approve(:drop("owner"))
-  for pairing in changes { plan.approve(pairing) }
-
-  plan
-}
-
-fn convert(text: Str, plan: Plan, fixes: [Fix] = []) -> Converted {
-  var given = Merge {
-    retiring: Pasted { listing: `{{Old|name=|type=|depth=|owner=|place=|map=}}` },
-    kept: Pasted { listing: `{{New|name=|type=|depth_m=|region=|country=|map=}}` },
-    plan,
-  }
-
-  _ = given.add_articles([Page { title: "A", text }])
-  for fix in fixes { given.set_fix(given.articles[0].id, fix) }
-
-  samples = report.read_samples(given.articles, given.retiring.template(), given.kept.template())
-  report.convert_all(samples, given)[0]
-}
-
-// The new text, and then the status, with the fields whose values need repair.
-fn Converted.summary(self) -> Text {
-  fields = @repairs().map(item => " {item.entry.field.name}").join("")
-  "{@outcome.text else "-"} ¦ {@status().label}{fields}"
-}
-
-fn usually(text: Str) -> Text { convert(text, plan_with([])).summary() }
-
-fn without_map(text: Str) -> Text { convert(text, plan_with([:drop("map")])).summary() }
+fn without_map(text: Str) -> Text { summary(run(text, usual_plan(changes: [:drop("map")]))) }
 
 fn lines(all: [Str]) -> Text { all.join("\n") }
 
@@ -82,62 +42,58 @@ fn with_defaults(take plan: Plan, defaults: [(Str, Str)]) -> Plan {
   plan
 }
 
-fn Converted.with_defaulted(self) -> Text { "{@summary()} [{@outcome.defaulted.join(", ")}]" }
-
-fn by_hand(name: Str, value: Str, remedy: ledger.Remedy) -> Fix {
-  Fix { call: 0, field: Field { name, value }, remedy }
+fn with_defaulted(article: Converted) -> Text {
+  "{summary(article)} [{article.outcome.defaulted.join(", ")}]"
 }
 
 test "a field gets no default until the value that's listed for it is dropped or placed elsewhere" {
-  plan = with_defaults(plan_with([]), [("type", "Lake"), ("depth_m", "10"), ("country", "UK")])
+  plan = with_defaults(usual_plan(), [("type", "Lake"), ("depth_m", "10"), ("country", "UK")])
   article = `{{Old|place=Slovenia}}`
-  expect convert(article, plan).with_defaulted()
+  expect with_defaulted(run(article, plan))
     == `{{New|type=Lake|depth_m=10}} ¦ Needs repair place [type, depth_m]`
-  expect convert(article, plan, fixes: [by_hand("place", "Slovenia", :drop)]).summary()
+  expect summary(run(article, plan, fixes: [fix_of("place", "Slovenia", :drop)]))
     == `{{New|type=Lake|depth_m=10|country=UK}} ¦ Ready`
 
-  placed = by_hand("place", "Slovenia", :place([Field { name: "name", value: "S" }]))
-  expect convert(article, plan, fixes: [placed]).summary()
+  placed = fix_of("place", "Slovenia", placed_in("name", "S"))
+  expect summary(run(article, plan, fixes: [placed]))
     == `{{New|name=S|type=Lake|depth_m=10|country=UK}} ¦ Ready`
-  expect convert(`{{Old|depth=about 90 ft}} {{Old|name=B}}`, plan).summary()
+  expect summary(run(`{{Old|depth=about 90 ft}} {{Old|name=B}}`, plan))
     == `{{New|type=Lake|country=UK}} {{New|name=B|type=Lake|depth_m=10|country=UK}}`
       + " ¦ Needs repair depth"
 }
 
 test "a listed value that's headed nowhere keeps the default out of the field of its own name" {
-  var plan = with_defaults(plan_with([]), [("type", "Lake")])
+  var plan = with_defaults(usual_plan(), [("type", "Lake")])
   if each(true, false) {
     plan.withdraw(:carry("type", "type"))
   } else {
     plan.approve(:by_hand("type"))
   }
 
-  waiting = convert(`{{Old|type=Reservoir}}`, plan)
-  expect waiting.with_defaulted() == `{{New}} ¦ Needs repair type []`
+  waiting = run(`{{Old|type=Reservoir}}`, plan)
+  expect with_defaulted(waiting) == `{{New}} ¦ Needs repair type []`
   expect report.count_defaulted([waiting], "type") == 0
-  expect convert(`{{Old|Type=Reservoir}}`, plan).summary()
-    == `{{New|type=Lake}} ¦ Needs repair Type`
+  expect summary(run(`{{Old|Type=Reservoir}}`, plan)) == `{{New|type=Lake}} ¦ Needs repair Type`
 
   plan.approve(:drop("type"))
-  expect convert(`{{Old|type=Reservoir}}`, plan).summary() == `{{New|type=Lake}} ¦ Ready`
+  expect summary(run(`{{Old|type=Reservoir}}`, plan)) == `{{New|type=Lake}} ¦ Ready`
   plan.withdraw(:drop("owner"))
-  expect convert(`{{Old|name=A|owner=B}}`, plan).summary()
+  expect summary(run(`{{Old|name=A|owner=B}}`, plan))
     == `{{New|name=A|type=Lake}} ¦ Needs repair owner`
   plan.approve(:carry("type", "gone"))
-  expect convert(`{{Old|type=Reservoir}}`, plan).summary()
-    == `{{New|type=Lake}} ¦ Needs repair type`
+  expect summary(run(`{{Old|type=Reservoir}}`, plan)) == `{{New|type=Lake}} ¦ Needs repair type`
 }
 
 const cited_owner = "B<ref name=s>Smith 2001</ref>"
 
 test "a dropped field's value is listed if the article reuses its footnote, until it's repaired" {
-  (article, plan) = ("\{\{Old|name=A|owner={cited_owner}}} Deep.<ref name=s/>", plan_with([]))
+  (article, plan) = ("\{\{Old|name=A|owner={cited_owner}}} Deep.<ref name=s/>", usual_plan())
   expect usually(article) == `{{New|name=A}} Deep.<ref name=s/> ¦ Needs repair owner`
-  expect convert(article, plan, fixes: [by_hand("owner", cited_owner, :drop)]).summary()
+  expect summary(run(article, plan, fixes: [fix_of("owner", cited_owner, :drop)]))
     == `{{New|name=A}} Deep.<ref name=s/> ¦ Ready`
 
-  placed = by_hand("owner", cited_owner, :place([Field { name: "type", value: cited_owner }]))
-  expect convert(article, plan, fixes: [placed]).summary()
+  placed = fix_of("owner", cited_owner, placed_in("type", cited_owner))
+  expect summary(run(article, plan, fixes: [placed]))
     == "\{\{New|name=A|type={cited_owner}}} Deep.<ref name=s/> ¦ Ready"
   expect usually(`{{Old|name=A<ref name=s />|owner=B<ref name="s">S</ref>}}`)
     == `{{New|name=A<ref name=s />}} ¦ Needs repair owner`
@@ -200,18 +156,18 @@ test "a dropped value is listed just when it has the source of a footnote that's
     shown.any(it => it.spot != spot and it.tag.is_reuse and defined.has(it.source))
   })
 
-  article = convert(text, plan_with([]))
+  article = run(text, usual_plan())
   owners = article.items.filter(item => item.entry.field.name == "owner")
   expect owners.map(item => item.needs_repair()) == is_needed
 
-  undecided = plan_with([:by_hand("owner")])
-  tried = trials.try_on_all(:drop("owner"), [], [convert(text, undecided)], undecided, [])
+  undecided = usual_plan(changes: [:by_hand("owner")])
+  tried = trials.try_on_all(:drop("owner"), [], [run(text, undecided)], undecided, [])
   expect tried[0].items == owners
 }
 
 fn split_at(between: Str, place: Str) -> Text {
-  plan = plan_with([:split("place", ["region", "country"], Pattern { between })])
-  convert("\{\{Old|place={place}}}", plan).summary()
+  plan = usual_plan(changes: [:split("place", ["region", "country"], Pattern { between })])
+  summary(run("\{\{Old|place={place}}}", plan))
 }
 
 test split_at {

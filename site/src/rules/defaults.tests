@@ -1,18 +1,13 @@
-import ./calls { Field }
-import ./conversion { Outcome }
-import ./ledger { Fix }
+import ./fixtures { fix_of, placed_in, run, to_meters, usual_new_fields }
 import ./plan { Plan }
+import ./report { Converted }
 import ./rewrites { Rewrite }
-import ./templates { Template }
-import ./units { Conversion }
-
-const kept = Template { names: ["New"], fields: ["name", "type", "depth_m", "country"] }
 
 fn lake_plan() -> Plan {
   var plan = Plan()
   plan.approve(:carry("name", "name"))
   plan.approve(:carry("type", "type"))
-  plan.approve(:convert("depth", "depth_m", Conversion { from: none, to: :m, style: :number }))
+  plan.approve(:convert("depth", "depth_m", to_meters))
   plan.set_default("type", "Lake")
   plan
 }
@@ -23,14 +18,12 @@ fn lake_plan_with(name: Str, value: Str) -> Plan {
   plan
 }
 
-fn run(text: Str, plan: Plan, fixes: [Fix] = []) -> Outcome {
-  conversion.convert(calls.read_article(text, ["Old"]), plan, fixes, kept)
+// The new text, and then the fields that are reported as defaulted.
+fn reported(article: Converted) -> Text {
+  "{article.outcome.text else "stopped"} [{article.outcome.defaulted.join(", ")}]"
 }
 
-// The new text, and then the fields that are reported as defaulted.
-fn Outcome.summary(self) -> Text { "{@text else "stopped"} [{@defaulted.join(", ")}]" }
-
-fn with_lake(text: Str) -> Text { run(text, lake_plan()).summary() }
+fn with_lake(text: Str) -> Text { reported(run(text, lake_plan())) }
 
 test with_lake {
   `{{Old|name=Bled|depth=100 ft}}`             => `{{New|name=Bled|type=Lake|depth_m=30.5}} [type]`
@@ -51,7 +44,7 @@ test "each call is taken by itself, and one of the kept template gets no default
 
 test "defaults are laid out like the call's other fields" {
   plan = lake_plan_with("country", "[[United Kingdom|UK]]")
-  expect run(`{{Old}}`, plan).summary()
+  expect reported(run(`{{Old}}`, plan))
     == `{{New|type=Lake|country=[[United Kingdom|UK]]}} [type, country]`
 
   newline = each("\n", "\r\n")
@@ -62,11 +55,12 @@ test "defaults are laid out like the call's other fields" {
     "| country = [[United Kingdom|UK]]",
     `}}`,
   ]
-  expect run([`{{Old`, "| name = Ness", `}}`].join(newline), plan).text == lines.join(newline)
+  expect run([`{{Old`, "| name = Ness", `}}`].join(newline), plan).outcome.text
+    == lines.join(newline)
 }
 
 test "defaults are reported in the kept template's order, whichever was given or written first" {
-  expect run(`{{Old|name=A}} {{Old|type=Tarn}}`, lake_plan_with("name", "?")).summary()
+  expect reported(run(`{{Old|name=A}} {{Old|type=Tarn}}`, lake_plan_with("name", "?")))
     == `{{New|name=A|type=Lake}} {{New|name=?|type=Tarn}} [name, type]`
 }
 
@@ -76,20 +70,19 @@ test "a default fills the field of a value that a rewrite drops, and isn't rewri
     Rewrite { looks_like: "unknown", becomes: "" },
     Rewrite { looks_like: "Lake", becomes: "Loch" },
   ])
-  outcome = run(`{{Old|type=unknown}}`, plan)
-  expect outcome.summary() == `{{New|type=Lake|depth_m=100 ft}} [type, depth_m]`
-  expect outcome.replacements[0].entries.map(entry => entry.became()) == [some("")]
+  article = run(`{{Old|type=unknown}}`, plan)
+  expect reported(article) == `{{New|type=Lake|depth_m=100 ft}} [type, depth_m]`
+  expect article.items.map(item => item.entry.became()) == [some("")]
 }
 
 test "a listed value keeps its field's default out, and so does placing it there" {
   plan = lake_plan_with("depth_m", "0")
-  outcome = run(`{{Old|depth=deep}}`, plan)
-  expect outcome.summary() == `{{New|type=Lake}} [type]`
-  expect outcome.replacements[0].entries.map(entry => entry.fate) is [:listed(:unconvertible(_), _)]
+  article = run(`{{Old|depth=deep}}`, plan)
+  expect reported(article) == `{{New|type=Lake}} [type]`
+  expect article.items.map(item => item.entry.fate) is [:listed(:unconvertible(_), _)]
 
-  field = Field { name: "depth", value: "deep" }
-  fix = Fix { call: 0, field, remedy: :place([Field { name: "depth_m", value: "90" }]) }
-  expect run(`{{Old|depth=deep}}`, plan, fixes: [fix]).summary()
+  fix = fix_of("depth", "deep", placed_in("depth_m", "90"))
+  expect reported(run(`{{Old|depth=deep}}`, plan, fixes: [fix]))
     == `{{New|type=Lake|depth_m=90}} [type]`
 }
 
@@ -105,20 +98,21 @@ table Filling | text: Str          | awaits: Str? {
 test "a call gets just the defaults of the fields that none of its values is waiting for" (
   fillings: List<Filling>,
 ) {
+  kept_fields = usual_new_fields.split_text(", ").list().map(name => copy name)
   var plan = lake_plan()
-  for name in kept.fields { plan.set_default(name, "?") }
+  for name in kept_fields { plan.set_default(name, "?") }
 
-  outcome = run("\{\{Old{fillings.map(it => "|{it.text}").join("")}}}", plan)
-  free = kept.fields.filter(name => not fillings.any(it => it.awaits == name))
-  written = calls.filled_fields(outcome.text else panic("a default stopped the article"))
+  article = run("\{\{Old{fillings.map(it => "|{it.text}").join("")}}}", plan)
+  free = kept_fields.filter(name => not fillings.any(it => it.awaits == name))
+  written = calls.filled_fields(article.outcome.text else panic("a default stopped the article"))
   expect written.filter(field => field.value == "?").map(field => field.name) == free
-  expect outcome.defaulted == free
+  expect article.outcome.defaulted == free
 }
 
 test "a default isn't written if the kept template lacks its field, or the form would refuse it" {
   (name, value) =
     each(("gone", "A"), ("country", ""), ("country", "A|name=B"), ("country", "<ref>"))
-  expect run(`{{Old}} Deep.<ref>C</ref>`, lake_plan_with(name, value)).summary()
+  expect reported(run(`{{Old}} Deep.<ref>C</ref>`, lake_plan_with(name, value)))
     == `{{New|type=Lake}} Deep.<ref>C</ref> [type]`
 }
 
@@ -137,7 +131,7 @@ test "a default that the form takes is written whole beside any other, and stops
   for value in taken {
     var plan = lake_plan_with("name", other)
     plan.set_default("country", value)
-    text = run(call, plan).text else panic("{value} stopped its article")
+    text = run(call, plan).outcome.text else panic("{value} stopped its article")
     expect calls.filled_fields(text).map(field => field.value) == [other, "Lake", value]
   }
 }

@@ -1,13 +1,7 @@
 // What rewrites do to a whole call. Most of these are the cases that they were asked for with.
-import ./conversion { Outcome }
-import ./pairings { Pattern }
-import ./templates { Template }
-import ./units { Conversion }
+import ./fixtures { commas, coord, fix_of, placed_in, run, to_meters }
 
-const kept = Template {
-  names: ["New"],
-  fields: ["image", "depth_m", "region", "country", "coordinates"],
-}
+const new_fields = "image, depth_m, region, country, coordinates"
 
 fn plan_with(pairing: Pairing, boxes: [(Str, Str)]) -> Plan {
   var plan = Plan()
@@ -20,13 +14,9 @@ fn plan_with(pairing: Pairing, boxes: [(Str, Str)]) -> Plan {
   plan
 }
 
-fn run(plan: Plan, fields: Str, fixes: [Fix] = []) -> Outcome {
-  conversion.convert(calls.read_article("\{\{Old|{fields}}}", ["Old"]), plan, fixes, kept)
-}
-
 // The new call's fields, and then what became of each value.
 fn told(plan: Plan, fields: Str) -> Text {
-  outcome = run(plan, fields)
+  outcome = run("\{\{Old|{fields}}}", plan, new_fields: new_fields).outcome
   text = outcome.text else return "stopped"
   endings = outcome.replacements[0].entries.map(entry => match entry.fate {
     :listed(_, _) => "listed"
@@ -56,7 +46,7 @@ test photo {
 }
 
 fn depth_plan() -> Plan {
-  pairing = Pairing.convert("depth", "depth_m", Conversion { from: none, to: :m, style: :number })
+  pairing = Pairing.convert("depth", "depth_m", to_meters)
   plan_with(pairing, [("$1 ($2)", "$1"), ("approx. $1", "$1"), ("unknown", "")])
 }
 
@@ -74,7 +64,6 @@ test depth {
 }
 
 fn coord_plan(needs_all: Bool) -> Plan {
-  coord = Pattern { before: `{{coord|`, between: "|", after: `}}` }
   boxes = [("$1° S", "-$1"), ("$1° E", "$1"), ("unknown", "")]
   plan_with(:join(["lat", "long"], "coordinates", coord, needs_all), boxes)
 }
@@ -92,7 +81,7 @@ test place {
 }
 
 fn split_plan(targets: List<Text>) -> Plan {
-  plan_with(:split("location", targets, Pattern { between: ", " }), [("$1 in $2", "$1, $2")])
+  plan_with(:split("location", targets, commas), [("$1 in $2", "$1, $2")])
 }
 
 test "a value is split once it's rewritten" {
@@ -101,8 +90,8 @@ test "a value is split once it's rewritten" {
 }
 
 fn headed(plan: Plan, fields: Str) -> List<Text> {
-  entries = run(plan, fields).replacements[0].entries
-  entries.flat_map(entry => entry.headed().map(write => "{write.name}={write.value}"))
+  items = run("\{\{Old|{fields}}}", plan, new_fields: new_fields).items
+  items.flat_map(item => item.entry.headed().map(write => "{write.name}={write.value}"))
 }
 
 test "a listed value is headed for its fields in the article's own words" {
@@ -113,16 +102,16 @@ test "a listed value is headed for its fields in the article's own words" {
 }
 
 test "a value that's placed or dropped by hand isn't rewritten" {
-  field = Field { name: "depth", value: "88 ft (27 m)" }
-  placed = Field { name: "depth_m", value: "26.8 (about)" }
-  (remedy, text) =
-    each((Remedy.drop, `{{New}}`), (Remedy.place([placed]), `{{New|depth_m=26.8 (about)}}`))
-  outcome = run(depth_plan(), "depth={field.value}", fixes: [Fix { call: 0, field, remedy }])
-  expect outcome.text == text and outcome.replacements[0].entries[0].rewriting is none
+  (remedy, text) = each(
+    (Remedy.drop, `{{New}}`),
+    (placed_in("depth_m", "26.8 (about)"), `{{New|depth_m=26.8 (about)}}`),
+  )
+  fix = fix_of("depth", "88 ft (27 m)", remedy)
+  article = run(`{{Old|depth=88 ft (27 m)}}`, depth_plan(), fixes: [fix])
+  expect article.outcome.text == text and article.items[0].entry.rewriting is none
 }
 
 test "a comment that a rewrite leaves open in one part can't hide the next part's footnote" {
-  plan =
-    plan_with(:join(["a", "b"], "region", Pattern { between: ", " }, false), [("$1?", "$1<!--")])
+  plan = plan_with(:join(["a", "b"], "region", commas, false), [("$1?", "$1<!--")])
   expect told(plan, "a=A?|b=B<ref>C</ref><!-- d -->") == "¦ listed ¦ listed"
 }

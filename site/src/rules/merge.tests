@@ -1,12 +1,7 @@
-import ./report
+import ./fixtures { converted, merge_of }
 
-fn merge_of(text: Str) -> Merge {
-  var made = Merge {
-    retiring: Pasted { listing: `{{Old|lake|depth}}` },
-    kept: Pasted { listing: `{{New|lake|depth}}` },
-  }
-
-  _ = made.add_articles([Page { title: "A", text }])
+fn lakes_in(text: Str) -> Merge {
+  var made = merge_of("lake, depth", "lake, depth", ["{text}"])
   made.plan.approve(:carry("lake", "lake"))
   made.plan.approve(:carry("depth", "depth"))
   made
@@ -17,23 +12,20 @@ fn drop_depth(edit given: Merge, call: Int) {
 }
 
 fn revise(edit given: Merge, text: Str) {
-  given.revise_article(copy given.articles[0], Page { title: "A", text })
+  given.revise_article(copy given.articles[0], Page { title: "L1", text })
 }
 
-fn new_text(given: Merge) -> Text? {
-  samples = report.read_samples(given.articles, given.retiring.template(), given.kept.template())
-  report.convert_all(samples, given).first()?.outcome.text
-}
+fn new_text(given: Merge) -> Text? { converted(given).first()?.outcome.text }
 
 test "a repair stays with its call when a redirect brings an earlier one to light" {
-  var given = merge_of(`{{Box|lake=Upper|depth=5}}{{Old|lake=Lower|depth=5}}`)
+  var given = lakes_in(`{{Box|lake=Upper|depth=5}}{{Old|lake=Lower|depth=5}}`)
   drop_depth(edit given, 0)
-  given.retiring.names = "Box"
+  given.retiring.names = "Old, Box"
   expect new_text(given) == `{{New|lake=Upper|depth=5}}{{New|lake=Lower}}`
 }
 
 test "a repair stays with its call when an earlier one is mended" {
-  var given = merge_of(`{{Old {{x}}|lake=Upper|depth=5}}{{Old|lake=Lower|depth=5}}`)
+  var given = lakes_in(`{{Old {{x}}|lake=Upper|depth=5}}{{Old|lake=Lower|depth=5}}`)
   drop_depth(edit given, 0)
   revise(edit given, `{{Old|lake=Upper|depth=5}}{{Old|lake=Lower|depth=5}}`)
   expect new_text(given) == `{{New|lake=Upper|depth=5}}{{New|lake=Lower}}`
@@ -62,7 +54,7 @@ test "however an article and the template's names change, just the dropped value
     Lake { name: "a", is_redirected: true },
     Lake { name: "b", is_redirected: false },
   ]
-  var given = merge_of(lakes.map(lake => lake.written()).join("")), knows_redirect = false
+  var given = lakes_in(lakes.map(lake => lake.written()).join("")), knows_redirect = false
   for count, step in steps {
     found =
       List.filled_by(lakes.size, i => i).filter(i => knows_redirect or not lakes[i].is_redirected)
@@ -82,7 +74,7 @@ test "however an article and the template's names change, just the dropped value
       }
       :redirect => {
         knows_redirect = not knows_redirect
-        given.retiring.names = if knows_redirect { "Box" } else { "" }
+        given.retiring.names = if knows_redirect { "Old, Box" } else { "Old" }
       }
       else => {}
     }
@@ -99,7 +91,7 @@ test "however an article and the template's names change, just the dropped value
 
 test "a repair lapses if its call is edited along with another, until that's undone" {
   text = `{{Old|lake=a|depth=5}}{{Old|lake=b|depth=5}}`
-  var given = merge_of(text)
+  var given = lakes_in(text)
   drop_depth(edit given, 0)
   revise(edit given, `{{Old|lake=B|depth=5}}{{Old|lake=A|depth=5}}`)
   expect new_text(given) == `{{New|lake=B|depth=5}}{{New|lake=A|depth=5}}`
@@ -108,13 +100,13 @@ test "a repair lapses if its call is edited along with another, until that's und
 }
 
 test "calls that are word for word the same have their own repairs" {
-  var given = merge_of(`{{Old|depth=5}}{{Old|depth=5}}`)
+  var given = lakes_in(`{{Old|depth=5}}{{Old|depth=5}}`)
   drop_depth(edit given, 1)
   expect new_text(given) == `{{New|depth=5}}{{New}}`
 }
 
 test "a repair that was saved without its call's text still applies" {
-  var given = merge_of(`{{Old|lake=a|depth=5}}`)
+  var given = lakes_in(`{{Old|lake=a|depth=5}}`)
   drop_depth(edit given, 0)
   given.fixes[0].source = none
   expect new_text(given) == `{{New|lake=a}}`
@@ -132,7 +124,7 @@ test "an edit leaves the line endings before and after it as they were" (
   own: Ending,
 ) {
   (head, tail) = (above.map(it => "a{it.text}").join(""), below.map(it => "z{it.text}").join(""))
-  var given = merge_of("{head}old{own.text}{tail}")
+  var given = lakes_in("{head}old{own.text}{tail}")
 
   // The lines that are typed end as the one that they replace did.
   typed = each("new\n", "new\nlines\n", "old\n", "")

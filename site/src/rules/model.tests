@@ -2,14 +2,11 @@
 // none of the rules' code: what each value converts, splits and is rewritten to was worked out by
 // hand.
 import ./calls { Field }
-import ./importing { Page }
+import ./fixtures { commas, converted, coord, feet_to_meters, merge_of }
 import ./ledger { Fix }
 import ./merge { Merge }
-import ./pairings { Pairing, Pattern }
-import ./report
+import ./pairings { Pairing }
 import ./rewrites { Rewrite }
-import ./templates { Pasted }
-import ./units { Conversion }
 
 type Source = a | b | c
 
@@ -69,12 +66,10 @@ fn Decision.targets(self) -> List<Target> {
 }
 
 fn Decision.pairing(self) -> Pairing {
-  commas = Pattern { between: ", " }
-  coord = Pattern { before: `{{coord|`, between: "|", after: `}}` }
   (source, target) = (@source.name, @target.name)
   match @kind {
     :carry => :carry(source, target)
-    :convert => :convert(source, target, Conversion { from: :ft, to: :m, style: :number })
+    :convert => :convert(source, target, feet_to_meters)
     :split => :split(source, ["y", target], commas)
     :join(is_template, needs_all) => :join(
       @sources().map(it => "{it.name}"),
@@ -190,6 +185,10 @@ fn ModelCall.spelled(self, name: Str, fields: [(Text, Text)]) -> Text {
   `{{` + name + ending + parts.join("") + `}}`
 }
 
+fn ModelCall.as_written(self) -> Text {
+  @spelled("Old", @filled_in.map(it => ("{it.source.name}", it.value.text())))
+}
+
 // An editor gives a kept field a default, or removes its default if the value is empty.
 data Default { target: Target, value: Value }
 
@@ -255,12 +254,9 @@ fn article_text(written: [Text]) -> Text {
   " é\r\n" + written.join(`<ref>{{x|a=1}}</ref>`) + "\t\n"
 }
 
-fn merge_of(articles: [Article], decisions: [Decision], defaults: [Default]) -> Merge {
-  var made = Merge {
-    retiring: Pasted { listing: `{{Old|a|b|c}}` },
-    kept: Pasted { listing: `{{New|x|y}}` },
-  }
-
+fn real_merge(articles: [Article], decisions: [Decision], defaults: [Default]) -> Merge {
+  texts = articles.map(article => article_text(article.map(call => call.as_written())))
+  var made = merge_of("a, b, c", "x, y", texts)
   for default in defaults {
     if default.value == :empty {
       made.plan.remove_default(default.target.name)
@@ -277,10 +273,6 @@ fn merge_of(articles: [Article], decisions: [Decision], defaults: [Default]) -> 
   }
 
   for i, article in articles {
-    written = article.map(
-      call => call.spelled("Old", call.filled_in.map(it => ("{it.source.name}", it.value.text())))
-    )
-    _ = made.add_articles([Page { title: "Lake {i}", text: article_text(written) }])
     for index, call in article {
       if call.fix(index) is some(fix) { made.set_fix(made.articles[i].id, fix) }
     }
@@ -296,9 +288,7 @@ table ending_of(fate: pairings.Fate) -> Ending {
 }
 
 fn expect_model(articles: [Article], decisions: [Decision], defaults: [Default] = []) {
-  given = merge_of(articles, decisions, defaults)
-  samples = report.read_samples(given.articles, given.retiring.template(), given.kept.template())
-  all = report.convert_all(samples, given)
+  all = converted(real_merge(articles, decisions, defaults))
   expect all.size == articles.size
   for i, article in articles {
     expected = article.map(call => call.expected(decisions, defaults))

@@ -1,7 +1,5 @@
+import ./fixtures { commas, coord, feet_to_meters }
 import ./ledger
-
-const commas = Pattern { between: ", " }
-const coord = Pattern { before: `{{coord|`, between: "|", after: `}}` }
 
 fn written(fate: Fate) -> List<Text> {
   :carried(writes) = fate else return []
@@ -35,7 +33,7 @@ test "a join follows its own order, and only skips an empty part if it may" {
 }
 
 test "a converted value keeps its footnotes, and one that can't be converted is listed" {
-  pairing = Pairing.convert("ft", "m", Conversion { from: :ft, to: :m, style: :number })
+  pairing = Pairing.convert("ft", "m", feet_to_meters)
   expect written(pairing.fate_of("100<ref>Survey</ref>", [])) == ["m=30.5<ref>Survey</ref>"]
   expect pairing.fate_of("deep", []) is :listed(:unconvertible(:not_a_measure), _)
 }
@@ -484,7 +482,7 @@ test "a footnote template comes after a joined template" {
     == [`to={{coord|46.36|14.09}}{{sfn|A|1}}{{citation needed|date=May 2020}}`]
 }
 
-const to_meters = Pairing.convert("ft", "m", Conversion { from: :ft, to: :m, style: :number })
+const to_meters = Pairing.convert("ft", "m", feet_to_meters)
 
 test "a footnote template follows a converted figure" {
   expect written(to_meters.fate_of(`100{{sfn|A|1}}`, [])) == [`m=30.5{{sfn|A|1}}`]

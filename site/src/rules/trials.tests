@@ -1,27 +1,11 @@
-import ./importing { Page }
-import ./ledger { Fix }
-import ./merge { Merge }
+import ./fixtures { converted, fix_of, merge_of, placed_in }
 import ./pairings { Pattern }
 import ./report { Standing }
-import ./templates { Pasted }
 
-fn merge_of(texts: [Text]) -> Merge {
-  var made = Merge {
-    retiring: Pasted { listing: `{{Old|a|b|c}}` },
-    kept: Pasted { listing: `{{New|a|b|c}}` },
-  }
-
-  _ = made.add_articles(texts.map(text => Page { title: "", text }))
-  made
-}
-
-fn convert(given: Merge) -> List<Converted> {
-  samples = report.read_samples(given.articles, given.retiring.template(), given.kept.template())
-  report.convert_all(samples, given)
-}
+const fields = "a, b, c"
 
 test "each value and each article is counted once" {
-  var given = merge_of([
+  var given = merge_of(fields, fields, [
     `{{Old|a=1|c=1}}`,
     `{{Old|a=1|x=1|y=1|z=1}}`,
     `{{Old|a=1|b=2|c=3}}`,
@@ -31,31 +15,36 @@ test "each value and each article is counted once" {
   given.plan.approve(:carry("a", "a"))
   given.plan.approve(:carry("b", "a"))
   given.plan.approve(:drop("c"))
-  all = convert(given)
+  all = converted(given)
   expect all.map(article => article.status()) == [:ready, :incomplete, :stopped, :stopped]
   expect all.map(article => article.is_garbled()) == [false, false, false, true]
   expect Standing.all.map(standing => report.count_values(all, standing)) == [2, 1, 2, 1, 3]
 }
 
 test "a trial gives each article's verdict" {
-  var given = merge_of([`{{Old|c=1}}`, `{{Old|a=1,2|b=2}}`, `{{Old|a=1}}`, `{{Old|a=1,2|b=3}}`])
+  var given = merge_of(fields, fields, [
+    `{{Old|c=1}}`,
+    `{{Old|a=1,2|b=2}}`,
+    `{{Old|a=1}}`,
+    `{{Old|a=1,2|b=3}}`,
+  ])
   given.plan.approve(:carry("b", "b"))
   pairing = Pairing.split("a", ["a", "b"], Pattern { between: "," })
-  trials = try_on_all(pairing, [], convert(given), given.plan, ["a", "b"])
+  trials = try_on_all(pairing, [], converted(given), given.plan, ["a", "b"])
   expect trials.map(trial => trial.verdict) == [:unused, :kept, :lost, :clash]
 }
 
 test "a changed value is never marked as losing nothing, and each rewrite counts its own" {
   values = ["1", "1 m", "2 m", "1 km", "?", `?{{cn}}`, "1 m|a=2 m", "3 m"]
-  var given = merge_of(values.map(value => "\{\{Old|a={value}}}"))
-  given.set_fix(8, Fix { call: 0, field: Field { name: "a", value: "3 m" }, remedy: :drop })
+  var given = merge_of(fields, fields, values.map(value => "\{\{Old|a={value}}}"))
+  given.set_fix(8, fix_of("a", "3 m", :drop))
   list = [
     Rewrite { looks_like: "$1 m", becomes: "$1" },
     Rewrite { looks_like: "$1m", becomes: "$1m" },
     Rewrite { looks_like: "?", becomes: "" },
     Rewrite { looks_like: "1 m", becomes: "" },
   ]
-  trials = try_on_all(:carry("a", "a"), list, convert(given), given.plan, ["a"])
+  trials = try_on_all(:carry("a", "a"), list, converted(given), given.plan, ["a"])
   expect trials.map(trial => trial.verdict)
     == [:kept, :rewritten, :rewritten, :kept, :dropped, :lost, :clash, :dropped]
   expect List.filled_by(4, index => count_matches(trials, index)) == [2, 1, 2, 0]
@@ -93,20 +82,19 @@ test "a trial foretells what approving does" (
   placed: (Name, Name)?,
 ) {
   written = filled.map(((name, value)) => "|{name.name}={value.text}").join("")
-  var given = merge_of(["\{\{Old{written}}}"])
+  var given = merge_of(fields, fields, ["\{\{Old{written}}}"])
   for (step, is_wanted) in approved {
     given.plan.approve(step.pairing(), rewrites: rewrites_for(step, is_wanted))
   }
 
   if placed is some((from, to)) {
-    remedy = ledger.Remedy.place([Field { name: to.name, value: "2" }])
-    given.set_fix(1, Fix { call: 0, field: Field { name: from.name, value: "1" }, remedy })
+    given.set_fix(1, fix_of(from.name, "1", placed_in(to.name, "2")))
   }
 
   (pairing, rewrites) = (tried.pairing(), rewrites_for(tried, each(false, true)))
-  foretold = try_on_all(pairing, rewrites, convert(given), given.plan, ["a", "b", "c"])[0].items
+  foretold = try_on_all(pairing, rewrites, converted(given), given.plan, ["a", "b", "c"])[0].items
   given.plan.approve(pairing, rewrites: rewrites)
-  real = convert(given)[0].items.filter(item => pairing.covers(item.entry.field.name))
+  real = converted(given)[0].items.filter(item => pairing.covers(item.entry.field.name))
   expect foretold.size == real.size
   for item in real {
     expect foretold.any(

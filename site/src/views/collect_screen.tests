@@ -1,8 +1,8 @@
 import test_tabs { BrowserTab, css }
-import ../helpers { decided_example, own_merge, paste_articles, saved_merge, tally }
+import ../helpers { decided_example, open_save, own_merge, paste_articles, saved_merge, tally }
+import ../rules/fixtures { to_meters }
 import ../rules/plan { Plan }
 import ../rules/rewrites { Rewrite }
-import ../rules/units { Conversion }
 
 with test_tabs
 
@@ -196,13 +196,6 @@ const old_save: Text = `{"retiring":{"names":"Old","listing":"name, a"},`
   + `"fixes":[{"article":1,"fix":{"call":0,"field":{"name":"a","value":"1"},"remedy":"drop"},`
   + `"source":"{{Old|name=A|a=1}}"}],"next_id":2,"is_example":false}`
 
-fn open_save(saved: Str) -> BrowserTab {
-  tab = test_tabs.open_tab("/")
-  tab.store(:local, "merge", saved)
-  tab.reload()
-  tab
-}
-
 test "an older save opens with its pairings and repairs, and its titles are guessed" {
   set_time_limit(120s)
   tab = open_save(old_save)
@@ -249,14 +242,11 @@ test "each article reports what rewrites did to its new text, in the JSON and on
   plan.approve(:carry("photo", "image"), rewrites: [
     Rewrite { looks_like: "[[File:$1|$2]]", becomes: "$1" },
   ])
-  plan.approve(
-    :convert("depth", "depth_m", Conversion { from: none, to: :m, style: :number }),
-    rewrites: [
-      Rewrite { looks_like: "$1 ($2)", becomes: "$1" },
-      Rewrite { looks_like: "approx. $1", becomes: "$1" },
-      Rewrite { looks_like: "unknown", becomes: "" },
-    ],
-  )
+  plan.approve(:convert("depth", "depth_m", to_meters), rewrites: [
+    Rewrite { looks_like: "$1 ($2)", becomes: "$1" },
+    Rewrite { looks_like: "approx. $1", becomes: "$1" },
+    Rewrite { looks_like: "unknown", becomes: "" },
+  ])
   photo = "[[File:A.jpg|250px|In [[May|spring]]]]"
   tab = saved_merge(
     "image, depth_m",

@@ -1,7 +1,7 @@
 import test_tabs { BrowserTab, css }
 import ../helpers { saved_merge, tally }
+import ../rules/fixtures { to_meters }
 import ../rules/plan { Plan }
-import ../rules/units { Conversion }
 
 with test_tabs
 
@@ -10,7 +10,7 @@ fn lakes(articles: [Str]) -> BrowserTab {
   var plan = Plan()
   plan.approve(:carry("name", "name"))
   plan.approve(:carry("type", "type"))
-  plan.approve(:convert("depth", "depth_m", Conversion { from: none, to: :m, style: :number }))
+  plan.approve(:convert("depth", "depth_m", to_meters))
   saved_merge("name, type, depth_m, country", articles, plan)
 }
 

@@ -1,16 +1,15 @@
+import ../rules/fixtures { commas, feet_to_meters }
 import ../rules/ledger { Entry, Fix }
-import ../rules/pairings { Pairing, Pattern }
+import ../rules/pairings { Pairing }
 import ../rules/plan { Plan }
 import ../rules/rewrites { Rewrite }
-import ../rules/units { Conversion }
 
 type Kind = carry | convert | split_in_two | split_in_three | join | by_hand
 
 fn Kind.pairing(self) -> Pairing {
-  commas = Pattern { between: ", " }
   match self {
     :carry => :carry("a", "x")
-    :convert => :convert("a", "x", Conversion { from: :ft, to: :m, style: :number })
+    :convert => :convert("a", "x", feet_to_meters)
     :split_in_two => :split("a", ["x", "y"], commas)
     :split_in_three => :split("a", ["z", "x", "y"], commas)
     :join => :join(["b", "a"], "x", commas, true)

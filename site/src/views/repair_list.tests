@@ -1,8 +1,6 @@
+import ../rules/fixtures { converted, merge_of }
 import ../rules/importing { Page }
-import ../rules/merge { Merge }
 import ../rules/nesting
-import ../rules/report
-import ../rules/templates { Pasted }
 
 table Scrap | text: Str {
   word      | "Bled"
@@ -33,12 +31,11 @@ fn unquoted(text: Str) -> Text {
 test "whatever an article's title, the copied list has just its own markup" (scraps: List<Scrap>) {
   title = "A" + scraps.map(scrap => scrap.text).join("") + "z"
   is_title_known = each(true, false)
-  var given = Merge { retiring: Pasted { names: "Old" }, kept: Pasted { names: "New" } }
+  var given = merge_of("a, b", "z", [])
   _ = given.add_articles([
     Page { title, is_title_known, text: `{{Old|a=<!--x-->1|b={{c}}</nowiki>}}` },
   ])
   given.plan.approve(:drop("b"))
-  samples = report.read_samples(given.articles, given.retiring.template(), given.kept.template())
 
   // A colon in front makes a plain link of a category or a file.
   link = if scraps.any(scrap => scrap is not (:word | :colon)) {
@@ -50,7 +47,7 @@ test "whatever an article's title, the copied list has just its own markup" (scr
   }
 
   mark = if is_title_known { "" } else { " (title guessed)" }
-  expect unquoted(as_wikitext(report.convert_all(samples, given))).lines() == [
+  expect unquoted(as_wikitext(converted(given))).lines() == [
     "== Needs hand repair ==",
     "* {link}{mark} (left out of the new call): <code></code> ",
     "",

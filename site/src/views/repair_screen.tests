@@ -1,9 +1,9 @@
 import test_tabs { css }
 import ../helpers { decided_example, example_with, own_merge, paste_articles, saved_merge, tally }
+import ../rules/fixtures { to_meters }
 import ../rules/pairings { Pattern }
 import ../rules/plan { Plan }
 import ../rules/rewrites { Rewrite }
-import ../rules/units { Conversion }
 
 with test_tabs
 
@@ -160,7 +160,7 @@ fn new_depths(tab: test_tabs.BrowserTab) -> List<Text> {
 test "all the values like a listed one are rewritten at once, but for one that's placed by hand" {
   set_time_limit(120s)
   var plan = Plan()
-  plan.approve(:convert("depth", "depth_m", Conversion { from: none, to: :m, style: :number }))
+  plan.approve(:convert("depth", "depth_m", to_meters))
   values = ["1,200 ft (365.8 m)<ref>A</ref>", "90 ft (30 m)", "88 ft (27 m)"]
   tab = saved_merge(
     "depth_m",
