@@ -164,27 +164,3 @@ test "a dropped value is listed just when it has the source of a footnote that's
   tried = trials.try_on_all(:drop("owner"), [], [run(text, undecided)], undecided, [])
   expect tried[0].items == owners
 }
-
-fn split_at(between: Str, place: Str) -> Text {
-  plan = usual_plan(changes: [:split("place", ["region", "country"], Pattern { between })])
-  summary(run("\{\{Old|place={place}}}", plan))
-}
-
-test split_at {
-  " - ", "Baden-Württemberg"           => `{{New}} ¦ Needs repair place`
-  " - ", "Baden-Württemberg - Germany" => `{{New|region=Baden-Württemberg|country=Germany}} ¦ Ready`
-  " / ", "N/A"                         => `{{New}} ¦ Needs repair place`
-  " / ", "Bled / Slovenia"             => `{{New|region=Bled|country=Slovenia}} ¦ Ready`
-  "/", "Bled/Slovenia"                 => `{{New|region=Bled|country=Slovenia}} ¦ Ready`
-  ", ", "Bled,Slovenia"                => `{{New|region=Bled|country=Slovenia}} ¦ Ready`
-}
-
-test "a split at a line break cuts at each spelling of one" {
-  between = each("<br>", "<br />")
-  expect split_at(between, "Bled{each("<br>", "<br/>", "<BR />")}Slovenia")
-    == `{{New|region=Bled|country=Slovenia}} ¦ Ready`
-
-  three = "Bled<br>Slovenia<br />EU"
-  expect split_at(between, three) == `{{New}} ¦ Needs repair place`
-  expect Pattern { between }.parts_of(three) == ["Bled", "Slovenia", "EU"]
-}

@@ -3,7 +3,7 @@ import ./calls { Field }
 import ./importing { Page }
 import ./ledger { Fix, Remedy }
 import ./merge { Merge }
-import ./pairings { Pairing, Pattern }
+import ./pairings { Fate, Pairing, Pattern }
 import ./plan { Plan }
 import ./report { Converted, Sample }
 import ./templates { Pasted }
@@ -80,3 +80,9 @@ pub fn summary(article: Converted) -> Text {
 }
 
 pub fn usually(text: Str) -> Text { summary(run(text, usual_plan())) }
+
+// Each field that a value is carried to, with what it gets. A listed value has none.
+pub fn written(fate: Fate) -> List<Text> {
+  :carried(writes) = fate else return []
+  writes.map(write => "{write.name}={write.value}")
+}

@@ -1,3 +1,8 @@
+import ./fixtures { run, summary, usual_plan, written }
+import ./joins { join }
+import ./pairings { Pattern }
+import ./splits { expect_parts }
+
 test split {
   "'''''a'', b''', c", ",", ""          => ["'''''a'', b'''", " c"]
   "''a, b'''s c, d", ",", ""            => ["''a, b'''s c", " d"]
@@ -36,6 +41,73 @@ test "splitting a value loses nothing" (text: Text, separator: Text, after: Text
   } else {
     joined == text
   }
+}
+
+fn split_at(between: Str, place: Str) -> Text {
+  plan = usual_plan(changes: [:split("place", ["region", "country"], Pattern { between })])
+  summary(run("\{\{Old|place={place}}}", plan))
+}
+
+test split_at {
+  " - ", "Baden-Württemberg"           => `{{New}} ¦ Needs repair place`
+  " - ", "Baden-Württemberg - Germany" => `{{New|region=Baden-Württemberg|country=Germany}} ¦ Ready`
+  " / ", "N/A"                         => `{{New}} ¦ Needs repair place`
+  " / ", "Bled / Slovenia"             => `{{New|region=Bled|country=Slovenia}} ¦ Ready`
+  "/", "Bled/Slovenia"                 => `{{New|region=Bled|country=Slovenia}} ¦ Ready`
+  ", ", "Bled,Slovenia"                => `{{New|region=Bled|country=Slovenia}} ¦ Ready`
+}
+
+test "a split at a line break cuts at each spelling of one" {
+  between = each("<br>", "<br />")
+  expect split_at(between, "Bled{each("<br>", "<br/>", "<BR />")}Slovenia")
+    == `{{New|region=Bled|country=Slovenia}} ¦ Ready`
+
+  three = "Bled<br>Slovenia<br />EU"
+  expect split_at(between, three) == `{{New}} ¦ Needs repair place`
+  expect Pattern { between }.parts_of(three) == ["Bled", "Slovenia", "EU"]
+}
+
+// Two signs count as one another if they have the same kind.
+table Sign    | text: Str | kind: Str {
+  dash        | "-"       | "dash"
+  slash       | "/"       | "slash"
+  times       | "×"       | "times"
+  br          | "<br>"    | "break"
+  br_closed   | "<br/>"   | "break"
+  br_spaced   | "<br />"  | "break"
+  br_shouted  | "<BR />"  | "break"
+  br_mixed    | "<Br>"    | "break"
+  rule        | "<hr>"    | "rule"
+  rule_closed | "<hr/>"   | "closed rule"
+}
+
+table Gap | text: Str {
+  tight   | ""
+  space   | " "
+  wide    | "  "
+  line    | "\n"
+}
+
+test "a split cuts at just the signs that its separator stands for, and a join writes it as typed" (
+  joints: List<(Gap, Sign, Gap)>,
+  sign: Sign,
+) {
+  (lead, trail) = (each("", " "), each("", " "))
+  needs_spaces = lead == " " and trail == " "
+  var value = "é", parts: List<Text> = ["é"]
+  for (before, found, after) in joints {
+    joint = "{before.text}{found.text}{after.text}é"
+    value.add(joint)
+    if found.kind == sign.kind and not (needs_spaces and [before, after].has(:tight)) {
+      parts.push("é")
+    } else {
+      parts[parts.size - 1].add(joint)
+    }
+  }
+
+  pattern = Pattern { between: "{lead}{sign.text}{trail}" }
+  expect_parts(value, pattern, parts)
+  expect written(join(["A", "B"], pattern)) == ["to=A{pattern.between}B"]
 }
 
 // Whether the text between ‹ and › has both ends of each thing, or neither.
