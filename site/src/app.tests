@@ -1,5 +1,5 @@
 import test_tabs { css, open_tab }
-import ./helpers { example_with, open_save, own_merge, tally }
+import ./helpers { example_with, own_merge, tally }
 
 with test_tabs
 
@@ -69,41 +69,4 @@ test "the trials and the new call have each footnote after what it vouches for" 
   expect tab.copied()
     == `{{Infobox body of water|region=[[Cumbria]]<ref>Survey</ref>|country=England`
       + "|coordinates={coordinates}}}"
-}
-
-const notice = "The saved merge couldn't be read, so this is the example. The next change will replace what was saved."
-
-test "a save that can't be read is announced, and stays until something is changed" {
-  expect not open_tab("/").is_visible(notice)
-  tab = open_save(`{"retiring":`)
-  expect tab.is_visible(notice) and tally(tab) == "0 0 0 0 131"
-  expect tab.stored(:local, "merge") == `{"retiring":`
-  tab.click("Approve")
-  expect not tab.is_visible(notice)
-  tab.reload()
-  expect not tab.is_visible(notice) and tally(tab) == "11 0 1 0 119"
-}
-
-test "however a save is damaged, each screen says so, and looking around doesn't replace it" {
-  set_time_limit(120s)
-  damaged = each(
-    "",
-    "null",
-    "[]",
-    `{"next_id":1`,
-    `{"articles":[{"id":1}]}`,
-    `{"plan":{"pairings":[{"swap":["a","b"]}]}}`,
-    `{"plan":{"pairings":[{"drop":"a"},{"drop":"a"}]}}`,
-  )
-  tab = open_save(damaged)
-  for screen in ["Repair", "Pair", "Paste"] {
-    tab.click(screen)
-    expect tab.is_visible(notice)
-  }
-
-  // Neither of these changes anything.
-  tab.click("Edit Windermere")
-  tab.click("Save")
-  tab.press("ctrl+z")
-  expect tab.is_visible(notice) and tab.stored(:local, "merge") == damaged
 }

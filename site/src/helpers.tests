@@ -58,3 +58,11 @@ pub fn example_with(fields: Str) -> BrowserTab {
   tab.click("Pair")
   tab
 }
+
+// Goes to Collect, and returns the JSON for a bot.
+pub fn downloaded(tab: BrowserTab) -> Text {
+  tab.click("Collect")
+  tab.click("Download all as JSON")
+  files = tab.downloads()
+  files[files.size - 1].text()
+}

@@ -1,4 +1,6 @@
-import ./fixtures { commas, coord, feet_to_meters, fix_of, placed_in, run }
+import ./fixtures {
+  commas, coord, feet_to_meters, fix_of, placed_in, run, summary, usual_plan, usually,
+}
 
 fn lake_plan() -> Plan {
   var plan = Plan()
@@ -103,6 +105,37 @@ test "a last value that ends in a brace doesn't stop its article" {
 test "a field's name can't close the comment that's kept for it" {
   expect run(`{{Old|a --> b=<!-- c -->}}`, lake_plan()).outcome.text
     == `{{New<!-- a --&gt; b: c -->}}`
+}
+
+fn without_map(text: Str) -> Text { summary(run(text, usual_plan(changes: [:drop("map")]))) }
+
+fn lines(all: [Str]) -> Text { all.join("\n") }
+
+test "a table is carried or dropped like any value" {
+  map = lines([`{{{!}} class="wikitable"`, `{{!}} a`, `{{!}}}`])
+  article = lines([`{{Old`, "| type = Tarn", "| map = {map}", "| depth = 5 m", `}} text`])
+  start = lines([`{{New`, "| type    = Tarn", "| depth_m = 5"])
+  expect usually(article) == lines([start, "| map     = {map}", `}} text ¦ Ready`])
+  expect without_map(article) == lines([start, `}} text ¦ Ready`])
+}
+
+expect usually(`{{Old|type={{{1|Tarn}}}}}`) == `{{New|type={{{1|Tarn}}}}} ¦ Ready`
+
+test "a table is listed whole, even by a split whose separator is in it" {
+  name = each("depth", "place")
+  article = lines(["\{\{Old|{name}=" + `{{{!}}`, `{{!}} Bled, Slovenia`, `{{!}}}`, `}}`])
+  expect usually(article) == lines([`{{New`, "}} ¦ Needs repair {name}"])
+}
+
+test "a call with a table takes nothing from the template around it" {
+  start = lines([`{{Outer|box={{Old|type=Tarn|map={{{!}}`, `{{!}} a`])
+  new_start = lines([`{{Outer|box={{New`, "| type = Tarn"])
+  expect without_map(lines([start, `{{!}}}`, `}}|depth=5 m}} text`]))
+    == lines([new_start, `}}|depth=5 m}} text ¦ Ready`])
+
+  // Here the wiki takes the table's last brace for one of the call's, and leaves one over.
+  expect without_map(lines([start, `{{!}}}}}|depth=5 m}} text`]))
+    == lines([new_start, `}}}|depth=5 m}} text ¦ Ready`])
 }
 
 type Source = a | b | c | d

@@ -1,4 +1,4 @@
-import ./fixtures { fix_of, placed_in, run, to_meters, usual_new_fields }
+import ./fixtures { fix_of, placed_in, run, summary, to_meters, usual_new_fields, usual_plan }
 import ./plan { Plan }
 import ./report { Converted }
 import ./rewrites { Rewrite }
@@ -84,6 +84,55 @@ test "a listed value keeps its field's default out, and so does placing it there
   fix = fix_of("depth", "deep", placed_in("depth_m", "90"))
   expect reported(run(`{{Old|depth=deep}}`, plan, fixes: [fix]))
     == `{{New|type=Lake|depth_m=90}} [type]`
+}
+
+fn with_defaults(take plan: Plan, defaults: [(Str, Str)]) -> Plan {
+  for (name, value) in defaults { plan.set_default(name, value) }
+
+  plan
+}
+
+// As `reported`, with the status and the fields that need repair between the two.
+fn with_status(article: Converted) -> Text {
+  "{summary(article)} [{article.outcome.defaulted.join(", ")}]"
+}
+
+test "a field gets no default until the value that's listed for it is dropped or placed elsewhere" {
+  plan = with_defaults(usual_plan(), [("type", "Lake"), ("depth_m", "10"), ("country", "UK")])
+  article = `{{Old|place=Slovenia}}`
+  expect with_status(run(article, plan))
+    == `{{New|type=Lake|depth_m=10}} ¦ Needs repair place [type, depth_m]`
+  expect summary(run(article, plan, fixes: [fix_of("place", "Slovenia", :drop)]))
+    == `{{New|type=Lake|depth_m=10|country=UK}} ¦ Ready`
+
+  placed = fix_of("place", "Slovenia", placed_in("name", "S"))
+  expect summary(run(article, plan, fixes: [placed]))
+    == `{{New|name=S|type=Lake|depth_m=10|country=UK}} ¦ Ready`
+  expect summary(run(`{{Old|depth=about 90 ft}} {{Old|name=B}}`, plan))
+    == `{{New|type=Lake|country=UK}} {{New|name=B|type=Lake|depth_m=10|country=UK}}`
+      + " ¦ Needs repair depth"
+}
+
+test "a listed value that's headed nowhere keeps the default out of the field of its own name" {
+  var plan = with_defaults(usual_plan(), [("type", "Lake")])
+  if each(true, false) {
+    plan.withdraw(:carry("type", "type"))
+  } else {
+    plan.approve(:by_hand("type"))
+  }
+
+  waiting = run(`{{Old|type=Reservoir}}`, plan)
+  expect with_status(waiting) == `{{New}} ¦ Needs repair type []`
+  expect report.count_defaulted([waiting], "type") == 0
+  expect summary(run(`{{Old|Type=Reservoir}}`, plan)) == `{{New|type=Lake}} ¦ Needs repair Type`
+
+  plan.approve(:drop("type"))
+  expect summary(run(`{{Old|type=Reservoir}}`, plan)) == `{{New|type=Lake}} ¦ Ready`
+  plan.withdraw(:drop("owner"))
+  expect summary(run(`{{Old|name=A|owner=B}}`, plan))
+    == `{{New|name=A|type=Lake}} ¦ Needs repair owner`
+  plan.approve(:carry("type", "gone"))
+  expect summary(run(`{{Old|type=Reservoir}}`, plan)) == `{{New|type=Lake}} ¦ Needs repair type`
 }
 
 table Filling | text: Str          | awaits: Str? {

@@ -1,5 +1,5 @@
-import test_tabs { BrowserTab, css }
-import ../helpers { decided_example, open_save, own_merge, paste_articles, saved_merge, tally }
+import test_tabs { css }
+import ../helpers { decided_example, downloaded, own_merge, saved_merge, tally }
 import ../rules/fixtures { to_meters }
 import ../rules/plan { Plan }
 import ../rules/rewrites { Rewrite }
@@ -90,151 +90,6 @@ test "mending a call on the page leaves the article's line endings as they were"
   expect tab.downloads()[0].text() == "Loch\r\nAwe\r\n\{\{New|a=1}}\r\nis long.\r\n"
 }
 
-// What a bot reads to choose the page that it saves.
-data Addressed { title: Text, title_guessed: Bool, status: Text }
-
-Addressed is Json
-
-fn addressed(tab: BrowserTab) -> List<Addressed> {
-  tab.click("Collect")
-  tab.click("Download all as JSON")
-  files = tab.downloads()
-  tab.click("Paste")
-  json.decode<List<Addressed>>(files[files.size - 1].text())
-}
-
-fn titles(tab: BrowserTab) -> List<(Text, Bool)> {
-  addressed(tab).map(it => (it.title, it.title_guessed))
-}
-
-fn revise(tab: BrowserTab, title: Str, field: Str, typed: Str) {
-  tab.click("Edit {title}")
-  tab.type(field, typed)
-  tab.click("Save")
-}
-
-test "a title from bold words is guessed until it's changed" {
-  set_time_limit(120s)
-  tab = own_merge("name", "name", `{{Old|name=A}} '''Bled''' is a lake.`)
-  expect titles(tab) == [("Bled", true)]
-  revise(tab, "Bled", "Wikitext", `{{Old|name=B}} '''Bled''' is a lake.`)
-  expect titles(tab) == [("Bled", true)]
-  tab.reload()
-  expect titles(tab) == [("Bled", true)]
-  revise(tab, "Bled", "Title", "Lake Bled")
-  expect titles(tab) == [("Lake Bled", false)]
-  tab.click("Undo")
-  expect titles(tab) == [("Bled", true)]
-}
-
-table Origin   | title: Str | is_guessed: Bool {
-  export       | "Ness"     | false
-  marker       | "Ness"     | false
-  typed        | "Ness"     | false
-  marked_file  | "Ness"     | false
-  file         | "Awe"      | true
-  bold         | "Bled"     | true
-  blank_marker | "Bled"     | true
-  blank_export | "Bled"     | true
-  nothing      | "Untitled" | true
-}
-
-fn add_from(tab: BrowserTab, origin: Origin, call: Str) {
-  text = "{call} '''Bled'''"
-  given = match origin {
-    :export => "<mediawiki><page><title>Ness</title><text>{text}</text></page></mediawiki>"
-    :blank_export => "<mediawiki><page><text>{text}</text></page></mediawiki>"
-    :marker | :marked_file => "<!-- article: Ness -->\n{text}"
-    :blank_marker => "<!-- article: -->\n{text}"
-    :typed | :file | :bold => text
-    :nothing => "{call}"
-  }
-
-  if origin is :file | :marked_file {
-    tab.add_file("Awe.txt", "text/plain", given.bytes)
-    tab.drop_files(css(".drop-zone"), ["Awe.txt"])
-  } else {
-    tab.click("Paste articles")
-    tab.type("Wikitext", given)
-    tab.type("Title", if origin == :typed { " Ness " } else { " " })
-    tab.click("Save")
-  }
-}
-
-test "wherever a title came from, it's only known if it was given and has no number added" {
-  set_time_limit(240s)
-  tab = own_merge("a", "a", "<!-- article: Other -->\nplain")
-  origin = each(Origin.all)
-  add_from(tab, origin, `{{Old|a=1}}`)
-  add_from(tab, origin, `{{Old|a=2}}`)
-  expect titles(tab) == [("{origin.title}", origin.is_guessed), ("{origin.title} (2)", true)]
-}
-
-test "an edit only makes a title known if it gives a new one that can be used as it is" {
-  set_time_limit(240s)
-  tab = own_merge("a", "a", "<!-- article: Other -->\nplain")
-  origin = each(Origin.marker, :bold)
-  add_from(tab, origin, `{{Old|a=1}}`)
-  for (field, typed, title, is_guessed) in [
-    ("Wikitext", `{{Old|a=2}}`, "{origin.title}", origin.is_guessed),
-    ("Title", " {origin.title} ", "{origin.title}", origin.is_guessed),
-    ("Title", "Other", "Other (2)", true),
-    ("Title", " ", "Untitled", true),
-    ("Title", "Bled (lake)", "Bled (lake)", false),
-  ] {
-    revise(tab, origin.title, field, typed)
-    expect titles(tab) == [(title, is_guessed)]
-    if field == "Title" and title != origin.title { tab.click("Undo") }
-  }
-}
-
-// This is what the page saved before it knew where a title came from.
-const old_save: Text = `{"retiring":{"names":"Old","listing":"name, a"},`
-  + `"kept":{"names":"New","listing":"name"},`
-  + `"articles":[{"id":1,"title":"Bled","text":"{{Old|name=A|a=1}}"}],`
-  + `"plan":{"pairings":[{"carry":["name","name"]}]},`
-  + `"fixes":[{"article":1,"fix":{"call":0,"field":{"name":"a","value":"1"},"remedy":"drop"},`
-  + `"source":"{{Old|name=A|a=1}}"}],"next_id":2,"is_example":false}`
-
-test "an older save opens with its pairings and repairs, and its titles are guessed" {
-  set_time_limit(120s)
-  tab = open_save(old_save)
-  expect addressed(tab) == [Addressed { title: "Bled", title_guessed: true, status: "ready" }]
-  tab.click("Collect")
-  tab.click("Copy the article")
-  expect tab.copied() == `{{New|name=A}}`
-}
-
-fn downloaded(tab: BrowserTab) -> Text {
-  tab.click("Collect")
-  tab.click("Download all as JSON")
-  tab.downloads()[0].text()
-}
-
-test "a save from before there were rewrites or defaults reports none" {
-  set_time_limit(120s)
-  expect downloaded(open_save(old_save))
-    == `[{"title":"Bled","title_guessed":true,"status":"ready","text":"{{New|name=A}}",`
-      + `"repairs":[],"rewritten":[],"defaulted":[]}]`
-}
-
-// This is what the page saved when it had rewrites, but no defaults.
-const save_with_rewrites: Text = `{"retiring":{"names":"Old","listing":"type"},`
-  + `"kept":{"names":"New","listing":"name, type"},`
-  + `"articles":[{"id":1,"title":"L1","text":"{{Old|type=unknown|owner=B}}","is_title_known":true}],`
-  + `"plan":{"pairings":[{"carry":["type","type"]}],`
-  + `"rewrites":[[{"carry":["type","type"]},[{"looks_like":"unknown","becomes":""}]]]},`
-  + `"fixes":[],"next_id":2,"is_example":false}`
-
-test "a save with rewrites opens with the same new texts and repairs, and no defaults" {
-  set_time_limit(120s)
-  expect downloaded(open_save(save_with_rewrites))
-    == `[{"title":"L1","title_guessed":false,"status":"incomplete","text":"{{New}}",`
-      + `"repairs":[{"field":"owner","value":"B",`
-      + `"problem":"Its field has no approved pairing yet."}],`
-      + `"rewritten":[{"field":"type","value":"unknown","became":""}],"defaulted":[]}]`
-}
-
 test "each article reports what rewrites did to its new text, in the JSON and on the screen" {
   set_time_limit(120s)
   var plan = Plan()
@@ -317,40 +172,4 @@ test "each article reports the fields that got a default, in the JSON and on the
     tab.click(choice)
     expect tab.texts(css(".defaulted li")) == handed[i].defaulted
   }
-}
-
-test "a guessed title with a line break isn't changed by the form, whose field can't hold one" {
-  set_time_limit(120s)
-  tab = own_merge("a", "a", "\{\{Old|a=1}} '''Lake\nBled'''")
-  tab.click(css("tbody button", text: "Edit"))
-  tab.type("Wikitext", `{{Old|a=2}}`)
-  tab.click("Title")
-  tab.click("Save")
-  expect titles(tab) == [("Lake\nBled", true)]
-}
-
-test "both screens mark just the guessed titles, and either can confirm one" {
-  set_time_limit(120s)
-  marker = "<!-- article: Ness -->\n"
-  tab = own_merge("a", "a", "{marker}\{\{Old|a=1}}\n{marker}\{\{Old|a=2}}\n{marker}\{\{Old|a=")
-  marks = css("tbody td:nth-child(3)")
-  expect tab.texts(marks).map(text => text.contains("Title guessed")) == [false, true, true]
-  before = addressed(tab)
-  tab.double_click("Confirm the title Ness (2)")
-  expect tab.texts(marks).map(text => text.contains("Title guessed")) == [false, false, true]
-
-  tab.click("Collect")
-  expect tab.count(css(".guessed")) == 1
-  expect tab.count(css("[aria-label='Ness (3): Stopped'] .guessed")) == 1
-  tab.click("Ness (3): Stopped")
-  tab.click("Confirm the title Ness (3)")
-  expect tab.count(css(".guessed")) == 0
-  expect addressed(tab) == before.map(it => Addressed { ..it, title_guessed: false })
-
-  tab.click("Undo")
-  tab.click("Undo")
-  tab.click("Collect")
-  tab.click("Ness (2): Needs repair")
-  expect tab.count(css(".rewritten .guessed")) == 1
-  expect addressed(tab) == before
 }

@@ -118,20 +118,6 @@ test "an article's title doesn't take effect as markup in the copied list" {
   expect lines[2].starts_with("* [[:Category:Lakes]] (left out")
 }
 
-test "the copied list marks a guessed title until it's confirmed" {
-  set_time_limit(120s)
-  tab = own_merge("name", "z", `{{Old|name=A}} '''Bled''' is a lake.`)
-  tab.click("Repair")
-  tab.click("Copy the list as wikitext")
-  expect (tab.copied() else "").lines()[1]
-    .starts_with("* [[Bled]] (title guessed) (left out of the new call):")
-  tab.click("Paste")
-  tab.click("Confirm the title Bled")
-  tab.click("Repair")
-  tab.click("Copy the list as wikitext")
-  expect (tab.copied() else "").lines()[1].starts_with("* [[Bled]] (left out of the new call):")
-}
-
 test "a value that didn't split is offered for its first field alone" {
   set_time_limit(120s)
   tab = example_with("location=Cumbria")

@@ -1,5 +1,9 @@
-// What rewrites do to a whole call. Most of these are the cases that they were asked for with.
+// What becomes of a call's values once rewrites have changed them.
 import ./fixtures { commas, coord, fix_of, placed_in, run, to_meters }
+import ./ledger { Remedy }
+import ./pairings { Pairing }
+import ./plan { Plan }
+import ./rewrites { Rewrite }
 
 const new_fields = "image, depth_m, region, country, coordinates"
 
