@@ -1,6 +1,6 @@
 import json
 import test_tabs { BrowserTab, css }
-import ./rules/fixtures { merge_of }
+import ./rules/fixtures { merge_of, usual_new_fields, usual_old_fields }
 import ./rules/plan { Plan }
 
 // The counts of values that are carried, dropped, to repair, held and not paired.
@@ -37,6 +37,13 @@ pub fn saved_merge(kept_fields: Str, calls: [Str], plan: Plan) -> BrowserTab {
   paired_fields = plan.pairings.flat_map(it => it.sources()).join(", ")
   texts = calls.map(fields => "\{\{Old|{fields}}}")
   open_save(json.encode(merge_of(paired_fields, kept_fields, texts, plan: plan)))
+}
+
+// Opens a merge of the usual templates that was saved with this plan, and pastes these articles.
+pub fn usual_merge(plan: Plan, articles: Str) -> BrowserTab {
+  tab = open_save(json.encode(merge_of(usual_old_fields, usual_new_fields, [], plan: plan)))
+  paste_articles(tab, articles)
+  tab
 }
 
 // Opens the example, approves its 13 proposals, leaves freezes for repair and drops border_color.

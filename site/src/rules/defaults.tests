@@ -135,6 +135,14 @@ test "a listed value that's headed nowhere keeps the default out of the field of
   expect summary(run(`{{Old|type=Reservoir}}`, plan)) == `{{New|type=Lake}} ¦ Needs repair type`
 }
 
+test "a dropped value that's listed for its footnote keeps its field's default out" {
+  plan = with_defaults(usual_plan(changes: [:drop("type")]), [("type", "Lake")])
+  article = `{{Old|type=Tarn<ref name=s>S</ref>}} Deep.`
+  expect with_status(run(article + "<ref name=s/>", plan))
+    == `{{New}} Deep.<ref name=s/> ¦ Needs repair type []`
+  expect with_status(run(article, plan)) == `{{New|type=Lake}} Deep. ¦ Ready [type]`
+}
+
 table Filling | text: Str          | awaits: Str? {
   carried     | "name=A"           | "name"
   unconverted | "depth=deep"       | "depth_m"

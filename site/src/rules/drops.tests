@@ -1,4 +1,5 @@
 // A dropped field's value is listed if the article reuses a footnote that it defines.
+import ../views/wording
 import ./fixtures { fix_of, placed_in, run, summary, usual_plan, usually }
 import ./trials
 
@@ -21,6 +22,14 @@ test usually {
   `{{Old|owner=B<ref name=s>S</ref>}} Deep.<ref name=t/>` => `{{New}} Deep.<ref name=t/> ¦ Ready`
   `{{Old|owner=B<ref name=s/>}} Deep.<ref name=s>S</ref>` => `{{New}} Deep.<ref name=s>S</ref> ¦ Ready`
   `{{Old|owner=B<ref name=s>S</ref>, C<ref name=s/>}}`    => `{{New}} ¦ Ready`
+}
+
+test "the reason names the first of the value's footnotes that's reused" {
+  owner = "B<ref name=a>A</ref><ref name=b>B</ref><ref name=c>C</ref>"
+  article = run("\{\{Old|owner={owner}}} Deep.<ref name=c/><ref name=b/>", usual_plan())
+  expect summary(article) == `{{New}} Deep.<ref name=c/><ref name=b/> ¦ Needs repair owner`
+  expect wording.problem(article.items[0])
+    == "It defines the footnote “b”, which the article reuses elsewhere."
 }
 
 // Each of these is a different footnote.

@@ -1,6 +1,7 @@
 // What a join writes, and when it's listed. Where footnotes go is in footnotes.tests.
+import ../views/wording
 import ./calls { Field }
-import ./fixtures { commas, coord, written }
+import ./fixtures { commas, coord, run, usual_plan, written }
 import ./nesting
 import ./pairings { Fate, Pairing, Pattern }
 
@@ -33,6 +34,25 @@ test "a table isn't joined into a template, which could take its last brace for 
   grid = `{{{!}} a {{!}}}` + each("", "<ref>x</ref>")
   expect join(["A", grid], coord) is :listed(:unwritable, _)
   expect written(join(["A", grid], commas)) == ["to=A, {grid}"]
+}
+
+test "a missing part is the reason for listing a join, and otherwise the last misread part is" {
+  grid = `{{{!}} a {{!}}} `
+  (fields, count, reason) = each(
+    ("type=a=b|map={grid}", 2, "It would have a stray bar, bracket or tag, which breaks the call."),
+    ("type={grid}|map=a=b", 2, "An equals sign in map would hide it in the joined template."),
+    ("type=a=b", 1, "It can't be joined without map."),
+  )
+  list = Pattern { ..coord, before: `{{ubl|` }
+  plan = usual_plan(changes: [:join(["type", "map"], "map", list, true)])
+  article = run("\{\{Old|{fields}}}", plan)
+  expect article.outcome.text == `{{New}}`
+  expect article.repairs().filter_map(item => wording.problem(item))
+    == List<Text>.filled(count, reason)
+}
+
+test "a part that can't be written is listed for that, even if it has an equals sign too" {
+  expect join(["A", `a={{{!}} b {{!}}}`], coord) is :listed(:unwritable, _)
 }
 
 // `seen` is what a template should find in the part's place. No tag may reach from one to the next.

@@ -49,12 +49,20 @@ fn split_at(between: Str, place: Str) -> Text {
 }
 
 test split_at {
-  " - ", "Baden-Württemberg"           => `{{New}} ¦ Needs repair place`
-  " - ", "Baden-Württemberg - Germany" => `{{New|region=Baden-Württemberg|country=Germany}} ¦ Ready`
-  " / ", "N/A"                         => `{{New}} ¦ Needs repair place`
-  " / ", "Bled / Slovenia"             => `{{New|region=Bled|country=Slovenia}} ¦ Ready`
-  "/", "Bled/Slovenia"                 => `{{New|region=Bled|country=Slovenia}} ¦ Ready`
-  ", ", "Bled,Slovenia"                => `{{New|region=Bled|country=Slovenia}} ¦ Ready`
+  " - ", "Baden-Württemberg"               => `{{New}} ¦ Needs repair place`
+  " - ", "Baden-Württemberg - Germany"     => `{{New|region=Baden-Württemberg|country=Germany}} ¦ Ready`
+  " / ", "N/A"                             => `{{New}} ¦ Needs repair place`
+  " / ", "Bled / Slovenia"                 => `{{New|region=Bled|country=Slovenia}} ¦ Ready`
+  "/", "Bled/Slovenia"                     => `{{New|region=Bled|country=Slovenia}} ¦ Ready`
+  ", ", "Bled,Slovenia"                    => `{{New|region=Bled|country=Slovenia}} ¦ Ready`
+  " - ", "Bled<ref>A</ref> - Slovenia"     => `{{New|region=Bled<ref>A</ref>|country=Slovenia}} ¦ Ready`
+  " - ", "Bled -<ref>A</ref> Slovenia"     => `{{New}} ¦ Needs repair place`
+  " - ", "Bled&nbsp;- Slovenia"            => `{{New}} ¦ Needs repair place`
+  " and ", "Bled  and  Slovenia"           => `{{New|region=Bled|country=Slovenia}} ¦ Ready`
+  " and ", "Bled\nand  Slovenia"           => "\{\{New\n}} ¦ Needs repair place"
+  "<br>", "Bled<BR/><ref>A</ref> Slovenia" => `{{New|region=Bled<ref>A</ref>|country=Slovenia}} ¦ Ready`
+  ",<br>", "Bled,<br>Slovenia"             => `{{New|region=Bled|country=Slovenia}} ¦ Ready`
+  ",<br>", "Bled,<br />Slovenia"           => `{{New}} ¦ Needs repair place`
 }
 
 test "a split at a line break cuts at each spelling of one" {

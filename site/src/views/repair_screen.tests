@@ -1,6 +1,8 @@
 import test_tabs { css }
-import ../helpers { decided_example, example_with, own_merge, paste_articles, saved_merge, tally }
-import ../rules/fixtures { to_meters }
+import ../helpers {
+  decided_example, example_with, own_merge, paste_articles, saved_merge, tally, usual_merge,
+}
+import ../rules/fixtures { to_meters, usual_plan }
 import ../rules/pairings { Pattern }
 import ../rules/plan { Plan }
 import ../rules/rewrites { Rewrite }
@@ -205,4 +207,36 @@ test "a drop that would break a footnote names it in the trial and the list, unt
   expect tab.is_visible(problem)
   tab.click("Drop {owner} from A")
   expect tally(tab) == "0 1 0 0 0"
+}
+
+test "a dropped value that's listed for its footnote is repaired like one that's headed nowhere" {
+  set_time_limit(120s)
+  value = "B<ref name=s>S</ref>"
+  tab = usual_merge(usual_plan(), "<!-- article: A -->\n\{\{Old|owner={value}}} Deep.<ref name=s/>")
+  tab.click("Repair")
+  expect tab.texts(css(".repairs tbody button")) == ["Place…", "Drop"]
+  tab.click("Place owner = {value} in A")
+  expect tab.count(css("dialog .placing")) == 1
+  expect tab.value("Kept field 1") == "" and tab.value("Value 1") == value
+  tab.click("Cancel")
+
+  quoted = "<code><nowiki>owner = B&lt;ref name=s>S&lt;/ref></nowiki></code>"
+  problem = "<nowiki>It defines the footnote “s”, which the article reuses elsewhere.</nowiki>"
+  tab.click("Copy the list as wikitext")
+  expect tab.copied() == """
+    == Needs hand repair ==
+    * [[A]] (left out of the new call): {quoted} {problem}
+
+    == Dropped on purpose ==
+
+    """
+  tab.click("Drop owner = {value} from A")
+  tab.click("Copy the list as wikitext")
+  expect tab.copied() == """
+    == Needs hand repair ==
+
+    == Dropped on purpose ==
+    * [[A]]: {quoted}
+
+    """
 }
