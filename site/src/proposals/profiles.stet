@@ -1,7 +1,7 @@
 // How articles fill in a field, and how alike two fields look.
 import text_search
 import ../rules/calls { Call }
-import ../rules/nesting
+import ../rules/footnotes { cut_footnotes }
 import ../rules/units { Style, Unit }
 import ./names { Meaning }
 
@@ -64,7 +64,7 @@ pub fn profile_fields(listed: [Text], examples: [Call]) -> List<Profile> {
   var values = Map.of(listed, name => (name, List<Text>()))
   for call in examples {
     for field in call.fields {
-      values.get_or_insert(field.name, []).push(nesting.cut_footnotes(field.value).0)
+      values.get_or_insert(field.name, []).push(cut_footnotes(field.value).0)
     }
   }
 

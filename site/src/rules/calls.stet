@@ -2,7 +2,6 @@
 import json { Json }
 import unicode
 import ./markup
-import ./named_refs { RefName }
 import ./nesting { is_at }
 import ./scanning
 
@@ -256,8 +255,8 @@ pub type Call {
   claim every note in @notes { markup.fits_in_comment(note) }
 
 // An article, cut at the calls of one template. It's tangled if one of those is never closed, is
-// inside another, or may not be a call at all. `reuses` has each reuse of a named footnote in it.
-pub data Reading { calls: List<Call>, tail: Text, is_tangled: Bool, reuses: List<RefName> = [] }
+// inside another, or may not be a call at all.
+pub data Reading { calls: List<Call>, tail: Text, is_tangled: Bool }
 
 pub spec fn Reading.text(self) -> [u8] {
   @calls.flat_map(call => call.lead.bytes + call.source.bytes) + @tail.bytes
@@ -386,7 +385,6 @@ pub fn read_article(text: Str, names: [Text]) -> Reading {
   // Every byte of the article is in one of the pieces, in order.
   claim result.text() == text.bytes
   claim every call in result.calls { call.fields == filled_fields(call.source) }
-  claim result.calls.is_empty() or result.reuses == named_refs.reused_in(text)
 
   // No call is passed over, and each that's found has one of these names.
   claim result.is_tangled or every at in 0..text.size {
@@ -430,8 +428,7 @@ pub fn read_article(text: Str, names: [Text]) -> Reading {
     }
   }
 
-  reuses = if calls.is_empty() { [] } else { named_refs.reused_in(text) }
-  Reading { calls, tail: text[done..], is_tangled, reuses }
+  Reading { calls, tail: text[done..], is_tangled }
 }
 
 // A well-formed call is found whole, with each value that it spells, unless its article is stopped.

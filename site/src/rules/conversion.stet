@@ -1,8 +1,8 @@
 // Converts an article. The claims here are the three rules of SPEC.md.
 import ./calls { Call, Field, Reading }
+import ./footnotes { RefName }
 import ./ledger { Entry, Fix }
 import ./markup
-import ./named_refs { RefName }
 import ./plan { Plan }
 import ./templates { Template }
 
@@ -268,7 +268,14 @@ fn defaulted_in(replacements: [Replacement], kept_fields: [Text]) -> List<Text> 
   kept_fields.filter(name => replacements.any(it => it.defaults.any(field => field.name == name)))
 }
 
-pub fn convert(reading: Reading, plan: Plan, fixes: [Fix], kept: Template) -> Outcome {
+// `reuses` has each reuse of a named footnote in the article.
+pub fn convert(
+  reading: Reading,
+  plan: Plan,
+  fixes: [Fix],
+  kept: Template,
+  reuses: [RefName],
+) -> Outcome {
   // No filled-in value disappears silently.
   claim result.replacements.size == reading.calls.size
   claim every i, replacement in result.replacements {
@@ -293,9 +300,7 @@ pub fn convert(reading: Reading, plan: Plan, fixes: [Fix], kept: Template) -> Ou
 
   // Dropping a field never takes away the source of a footnote that's used elsewhere.
   claim every i, replacement in result.replacements {
-    every entry in replacement.entries {
-      ledger.follows_drop(entry, i, plan, fixes, reading.reuses)
-    }
+    every entry in replacement.entries { ledger.follows_drop(entry, i, plan, fixes, reuses) }
   }
 
   // A value that was dealt with by hand goes where the editor said.
@@ -358,7 +363,7 @@ pub fn convert(reading: Reading, plan: Plan, fixes: [Fix], kept: Template) -> Ou
       every entry in done.entries { ledger.follows_fix(entry, k, fixes, kept.fields) }
     }
 
-    replacement = replace_call(call, i, plan, fixes, kept, reading.reuses)
+    replacement = replace_call(call, i, plan, fixes, kept, reuses)
     replacements.push(replacement)
     prove has_paired_values(replacements[i], reading.calls[i], i, plan, fixes, kept)
     prove every k, done in replacements {

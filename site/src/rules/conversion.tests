@@ -76,7 +76,7 @@ test "a call that wouldn't read back as the kept template's stops the article" {
   var plan = Plan()
   plan.approve(:carry("title", field))
   reading = calls.read_article(`{{Old|title=A}}`, ["Old"])
-  expect convert(reading, plan, [], Template { names: [name], fields: [field] }).text is none
+  expect convert(reading, plan, [], Template { names: [name], fields: [field] }, []).text is none
 }
 
 test "a tag that's left open is listed, since it would swallow all up to the next closer" {

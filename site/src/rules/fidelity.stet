@@ -1,5 +1,6 @@
 // What a conversion, a split or a join has to write. Only claims use this, so it's never run.
 import ./calls { Field }
+import ./footnotes { cut_footnotes }
 import ./nesting
 import ./pairings { Fate, Pairing, Pattern }
 import ./separators
@@ -13,7 +14,7 @@ spec fn is_listed_whole(value: Str, fate: Fate) -> Bool {
 
 // The figure is converted, and its footnotes follow it unchanged.
 pub spec fn is_converted(value: Str, conversion: Conversion, fate: Fate) -> Bool {
-  (body, footnotes) = nesting.cut_footnotes(value)
+  (body, footnotes) = cut_footnotes(value)
   if conversion.apply(body) returns figure {
     fate is :carried([write]) and write.value == figure + footnotes
   } else {
@@ -23,7 +24,7 @@ pub spec fn is_converted(value: Str, conversion: Conversion, fate: Fate) -> Bool
 
 // Each field gets its own part, and the last gets the footnotes too.
 pub spec fn is_split(value: Str, count: Int, pattern: Pattern, fate: Fate) -> Bool {
-  (body, footnotes) = nesting.cut_footnotes(value)
+  (body, footnotes) = cut_footnotes(value)
   if pattern.parts_of(body) is some(parts) and parts.size == count and count > 0 {
     fate is :carried(writes)
       and writes.size == count
@@ -39,17 +40,17 @@ spec fn writes_template(pattern: Pattern) -> Bool {
 }
 
 spec fn moves_footnotes(part: Str, pattern: Pattern) -> Bool {
-  writes_template(pattern) and calls.is_filled_in(nesting.cut_footnotes(part).1)
+  writes_template(pattern) and calls.is_filled_in(cut_footnotes(part).1)
 }
 
 // What a join writes of a part inside its pattern.
 pub spec fn inside(part: Str, pattern: Pattern) -> [u8] {
-  if moves_footnotes(part, pattern) { nesting.cut_footnotes(part).0.bytes } else { part.bytes }
+  if moves_footnotes(part, pattern) { cut_footnotes(part).0.bytes } else { part.bytes }
 }
 
 // What it writes of that part after the whole pattern.
 pub spec fn outside(part: Str, pattern: Pattern) -> [u8] {
-  if moves_footnotes(part, pattern) { nesting.cut_footnotes(part).1.bytes } else { [] }
+  if moves_footnotes(part, pattern) { cut_footnotes(part).1.bytes } else { [] }
 }
 
 // In a template, each source has a part in its own place, which is empty if it isn't filled in.
@@ -90,7 +91,7 @@ pub spec fn is_joined(
   whole = pattern.before.bytes + inner + pattern.after.bytes + outer
 
   // Reading a footnote template's name takes memory, so a proof has to be told that it returned.
-  (every part in parts { nesting.cut_footnotes(part.value) returns _ })
+  (every part in parts { cut_footnotes(part.value) returns _ })
     and fate.headed() is [write]
     and write.value.bytes == (if writes_template(pattern) { whole.trim() } else { whole })
     and (fate is :carried(_))
@@ -122,7 +123,7 @@ pub spec fn gist(text: [u8], pattern: Pattern) -> [u8] {
 
 // The harm to rule out, whatever the rules above say: some of a carried value's words are gone.
 pub spec fn keeps_words(pairing: Pairing, value: Str, writes: [Field]) -> Bool {
-  (body, footnotes) = nesting.cut_footnotes(value)
+  (body, footnotes) = cut_footnotes(value)
   match pairing {
     :carry(_, _) => writes is [write] and write.value == value
     :convert(_, _, _) => writes is [write] and write.value.bytes.ends_with(footnotes)

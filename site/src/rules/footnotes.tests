@@ -50,6 +50,15 @@ test "a footnote template follows a converted figure" {
   expect in_meters.fate_of(`100{{sfnx|A|1}}`, []) is :listed(:unconvertible(:not_a_measure), _)
 }
 
+expect cut_footnotes("9 ft <ref>a</ref><!-- b -->") == ("9 ft", " <ref>a</ref><!-- b -->")
+expect cut_footnotes("9<ref>a</ref> ft") == ("9<ref>a</ref> ft", "")
+expect cut_footnotes("voilà") == ("voilà", "")
+
+test "a footnote template that's never closed, or is a parameter, isn't a footnote" {
+  value = each(`9{{sfn|a`, `9{{{r}}}`, `9{{{r|a}}}`)
+  expect cut_footnotes(value).1 == "" and leading_footnotes_end(value[1..]) == 0
+}
+
 type Footnote = full | reused | commented | short | explained
 type Footnotes = List<Footnote> where it.size <= 3
 
@@ -165,4 +174,15 @@ test "a join keeps its parts' footnotes in order, and out of any template that i
 
   pattern = Pattern { before: frame.before, between: frame.between, after: frame.after }
   expect written(join(values, pattern)) == ["to={expected}"]
+}
+
+// From here on, footnotes have names. drops.tests has those that a whole article reuses.
+
+test ref_name_of {
+  "<ref name=a=b group = c d" => RefName { name: "a=b", group: "c d" }
+  `<ref name="a'b=c d"`       => RefName { name: "a'b=c d", group: "" }
+  `<ref name="é`              => RefName { name: "é", group: "" }
+  `<ref title="name=a"`       => none
+  "<ref nickname=a"           => none
+  "<ref name="                => none
 }

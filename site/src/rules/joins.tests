@@ -2,7 +2,7 @@
 import ../views/wording
 import ./calls { Field }
 import ./fixtures { commas, coord, run, usual_plan, written }
-import ./nesting
+import ./footnotes { cut_footnotes }
 import ./pairings { Fate, Pairing, Pattern }
 
 pub fn join(values: [Text], pattern: Pattern, needs_all: Bool = true) -> Fate {
@@ -90,7 +90,7 @@ test "a template finds each joined part in its own place, whichever others are m
 
   // What's listed is offered for placing by hand, so it has to be right too.
   if not is_sound { return }
-  call = nesting.cut_footnotes(fate.headed()[0].value).0
+  call = cut_footnotes(fate.headed()[0].value).0
   expect calls.all_fields(call)
     == List.filled_by(fillings.size, i => Field { name: "{first + i}", value: fillings[i].seen })
 }

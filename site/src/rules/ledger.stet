@@ -2,7 +2,7 @@
 import json { Json }
 import ./calls { Field }
 import ./fidelity
-import ./named_refs { RefName }
+import ./footnotes { RefName }
 import ./pairings { Fate, Pairing, Reason }
 import ./plan { Plan }
 import ./rewrites { Effect, Rewrite, Rewriting }
@@ -59,8 +59,8 @@ spec fn is_spared(entry: Entry, pairing: Pairing) -> Bool {
 
 spec fn is_dropped_unless_needed(entry: Entry, reuses: [RefName]) -> Bool {
   match entry.fate {
-    :dropped => every name: Text { not named_refs.is_needed(entry.field.value, name, reuses) }
-    :listed(:reused_footnote(name), []) => named_refs.is_needed(entry.field.value, name, reuses)
+    :dropped => every name: Text { not footnotes.is_needed(entry.field.value, name, reuses) }
+    :listed(:reused_footnote(name), []) => footnotes.is_needed(entry.field.value, name, reuses)
     else => false
   }
 }
@@ -85,7 +85,7 @@ spec fn follows_pairing(entry: Entry, pairing: Pairing) -> Bool {
 
 // A value that a rewrite changed or dropped has lost and repeated none of its footnotes.
 pub spec fn keeps_footnotes(entry: Entry) -> Bool {
-  if entry.became() is some(became) { rewrites.has_footnotes_of(entry.field.value, became) }
+  if entry.became() is some(became) { footnotes.has_footnotes_of(entry.field.value, became) }
 }
 
 pub spec fn follows_plan(entry: Entry, call: Int, plan: Plan, fixes: [Fix]) -> Bool {
@@ -332,7 +332,7 @@ pub fn paired_entry(
       and every write in writes { kept_fields.has(write.name) }
   }
 
-  if pairing is :drop(_) and named_refs.first_needed(field.value, reuses) is some(name) {
+  if pairing is :drop(_) and footnotes.first_needed(field.value, reuses) is some(name) {
     return Entry { field, fate: :listed(:reused_footnote(name), []) }
   }
 

@@ -1,6 +1,5 @@
 // How wikitext nests. A bar or a comma that's inside a link, a template, a comment or a footnote
 // belongs to that, and not to the text around it.
-import ./calls
 import ./markup
 import ./scanning
 
@@ -31,7 +30,7 @@ fn past(text: Str, from: Int, part: Str) -> Int? {
 }
 
 // A comment that's never closed runs to the end of the text, as it does in MediaWiki.
-fn comment_end(text: Str, at: Int) -> Int? {
+pub fn comment_end(text: Str, at: Int) -> Int? {
   require 0 <= at < text.size
   claim result == scanning.comment_end(text, at)
   claim if result is some(end) { at + 4 <= end <= text.size and text.is_boundary(end) }
@@ -45,7 +44,7 @@ pub fn is_tag_name_at(text: Str, at: Int, name: Str) -> Bool {
     and text.get(at + name.size) is some(' ' | '\t' | '\r' | '\n' | '/' | '>')
 }
 
-fn tag_end(text: Str, at: Int, name: Str) -> Int? {
+pub fn tag_end(text: Str, at: Int, name: Str) -> Int? {
   require 0 <= at < text.size
   claim result == scanning.tag_end(text, at, name)
   claim if result is some(end) { at < end <= text.size and text.is_boundary(end) }
@@ -209,102 +208,6 @@ pub fn take_comments(text: Str) -> (Text, List<Text>) {
   proof markup.adding_keeps_what_shows(rest, text, start, text.size)
   rest.add(text[start..])
   (rest, comments)
-}
-
-// These are written as `calls.name_key` gives them.
-const footnote_templates: List<Text> = [
-  "sfn", "sfnp", "efn", "refn", "r", "rp", "cn", "citation needed",
-]
-
-// Returns the end of the <ref> tag or the call of a footnote template that starts here, if one
-// does.
-fn footnote_end(text: Str, at: Int) -> Int? {
-  require 0 <= at < text.size
-  claim if result is some(end) { at < end <= text.size and text.is_boundary(end) }
-  claim never panics
-  claim terminates
-
-  if text[at] != '{' { return tag_end(text, at, "ref") }
-  end = try group_end(text, at)
-  if footnote_templates.has(calls.name_key(calls.name_of(text[at..end]))) { end } else { none }
-}
-
-// What's in these sealed tags is shown as wikitext, so a footnote there is still one.
-const wikitext_tags: List<Text> = [
-  "gallery", "imagemap", "indicator", "langconvert", "poem", "references",
-]
-
-// Steps over a comment or a sealed tag, unless what's in it is shown as wikitext.
-fn next_shown(text: Str, at: Int) -> Int {
-  is_wikitext = text[at] == '<' and wikitext_tags.any(name => is_tag_name_at(text, at + 1, name))
-  if is_wikitext { at + 1 } else { sealed_end(text, at) else (at + 1) }
-}
-
-// Every footnote in a value, even one that's inside a link or a template.
-pub fn footnotes_in(value: Str) -> List<Text> {
-  var footnotes = List<Text>(), at = 0
-  while at < value.size {
-    if footnote_end(value, at) is some(end) { footnotes.push(value[at..end]) }
-    at = next_shown(value, at)
-  }
-
-  footnotes
-}
-
-// Just those that are <ref> tags, which is quick enough for a whole article.
-pub fn refs_in(text: Str) -> List<Str> {
-  claim never panics
-  claim terminates
-
-  var refs = List<Str>(), at = 0
-  while text.bytes[at..].find('<') is some(offset) {
-    at += offset
-    if tag_end(text, at, "ref") is some(end) { refs.push(text[at..end]) }
-    at = next_shown(text, at)
-  }
-
-  refs
-}
-
-// Separates a value from the footnotes and comments that follow it.
-pub fn cut_footnotes(value: Str) -> (Text, Text) {
-  claim result.0 + result.1 == value
-  claim never panics
-  claim terminates
-
-  var body_end = 0, at = 0
-  while at < value.size {
-    invariant body_end == at or (value.is_boundary(body_end) and value.is_boundary(at))
-
-    if (comment_end(value, at) else footnote_end(value, at)) is some(end) {
-      at = end
-    } else if value[at].is_space() {
-      at += 1
-    } else {
-      at = next_at_top(value, at)
-      body_end = at
-    }
-  }
-
-  (value[..body_end], value[body_end..])
-}
-
-// Returns the end of the footnotes that start a text, with nothing but comments before or between.
-pub fn leading_footnotes_end(text: Str) -> Int {
-  claim never panics
-  claim terminates
-
-  var footnotes_end = 0, at = 0
-  while at < text.size {
-    if footnote_end(text, at) is some(end) {
-      at = end
-      footnotes_end = end
-    } else {
-      at = comment_end(text, at) else break
-    }
-  }
-
-  footnotes_end
 }
 
 // Whether two braces stay open here. The first of {{{!}} is just a lone one.

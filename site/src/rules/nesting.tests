@@ -28,17 +28,8 @@ expect group_end(`{{a|[[b}}`, 0) is none
 expect take_comments("a<!-- one -->b<!--two") == ("ab", ["one", "two"])
 expect take_comments("<nowiki><!-- a --></nowiki>").1.is_empty()
 
-expect cut_footnotes("9 ft <ref>a</ref><!-- b -->") == ("9 ft", " <ref>a</ref><!-- b -->")
-expect cut_footnotes("9<ref>a</ref> ft") == ("9<ref>a</ref> ft", "")
-expect cut_footnotes("voilà") == ("voilà", "")
-
 test "splitting loses nothing" (text: Text, separator: Text) {
   expect split(text, separator).join(separator) == text
-}
-
-test "a footnote template that's never closed, or is a parameter, isn't a footnote" {
-  value = each(`9{{sfn|a`, `9{{{r}}}`, `9{{{r|a}}}`)
-  expect cut_footnotes(value).1 == "" and leading_footnotes_end(value[1..]) == 0
 }
 
 table Token | text: Str {

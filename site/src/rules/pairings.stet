@@ -2,6 +2,7 @@
 import json { Json }
 import ./calls { Field }
 import ./fidelity { gist }
+import ./footnotes { cut_footnotes, leading_footnotes_end }
 import ./nesting
 import ./separators
 import ./units { Conversion, Unconvertible }
@@ -108,7 +109,7 @@ pub fn Pattern.parts_of(self, value: Str) -> List<Text>? {
 
     // Editors put a footnote after the punctuation that ends its fact.
     follows_closely = i > 0 and not separator.ends_with(" ")
-    start = if follows_closely { nesting.leading_footnotes_end(raw) } else { 0 }
+    start = if follows_closely { leading_footnotes_end(raw) } else { 0 }
     spec earlier = parts.join("")
     if follows_closely { parts[i - 1].add(raw[..start]) }
     prove parts.join("") == earlier + raw[..start]
@@ -123,7 +124,7 @@ pub fn Pattern.parts_of(self, value: Str) -> List<Text>? {
 fn convert_value(value: Str, target: Str, conversion: Conversion) -> Fate {
   claim fidelity.is_converted(value, conversion, result)
 
-  (body, footnotes) = nesting.cut_footnotes(value)
+  (body, footnotes) = cut_footnotes(value)
   converted = conversion.apply(body) catch why {
     return :listed(:unconvertible(why), [Field { name: target, value }])
   }
@@ -135,7 +136,7 @@ fn convert_value(value: Str, target: Str, conversion: Conversion) -> Fate {
 fn split_value(value: Str, targets: [Text], pattern: Pattern) -> Fate {
   claim fidelity.is_split(value, targets.size, pattern, result)
 
-  (body, footnotes) = nesting.cut_footnotes(value)
+  (body, footnotes) = cut_footnotes(value)
   var parts = pattern.parts_of(body) else []
   if parts.is_empty() or parts.size != targets.size {
     return :listed(:wrong_parts(targets.size), headed_for(targets, value))
@@ -165,7 +166,7 @@ fn join_values(
       part.name == done[k].name and part.value.bytes == fidelity.inside(done[k].value, pattern)
     }
 
-    invariant every part in done { nesting.cut_footnotes(part.value) returns _ }
+    invariant every part in done { cut_footnotes(part.value) returns _ }
     invariant footnotes.bytes == done.flat_map(part => fidelity.outside(part.value, pattern))
     invariant (misread is none) == fidelity.are_read_in_place(done, pattern)
 
@@ -182,7 +183,7 @@ fn join_values(
       misread = :unwritable
     }
 
-    (body, tail) = nesting.cut_footnotes(field.value)
+    (body, tail) = cut_footnotes(field.value)
 
     // A template would take a footnote for part of its figure, but it doesn't see a comment.
     moves = is_template and calls.is_filled_in(tail)

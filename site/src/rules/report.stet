@@ -2,17 +2,19 @@
 import json { Json }
 import ./calls { Call, Reading }
 import ./conversion { Outcome, Replacement }
+import ./footnotes { RefName }
 import ./ledger { Clash, Entry, Fix }
 import ./merge { Article, Merge }
-import ./named_refs { RefName }
 import ./templates { Template }
 
 // `reading` is cut at the retiring template's calls. The kept one's only serve as examples.
+// `reuses` has each reuse of a named footnote, if there are any calls to convert.
 pub data Sample {
   key id: Int,
   title: Text,
   is_title_known: Bool,
   reading: Reading,
+  reuses: List<RefName>,
   kept_calls: List<Call>,
 }
 
@@ -25,14 +27,20 @@ pub fn read_samples(articles: [Article], retiring: Template, kept: Template) -> 
       and result[i].title == article.title
       and result[i].is_title_known == article.is_title_known
       and result[i].reading == calls.read_article(article.text, retiring.names)
+      and (result[i].reading.calls.is_empty()
+        or result[i].reuses == footnotes.reused_in(article.text))
   }
 
-  articles.map(article => Sample {
-    id: article.id,
-    title: article.title,
-    is_title_known: article.is_title_known,
-    reading: calls.read_article(article.text, retiring.names),
-    kept_calls: calls.read_article(article.text, kept.names).calls,
+  articles.map(article => {
+    reading = calls.read_article(article.text, retiring.names)
+    Sample {
+      id: article.id,
+      title: article.title,
+      is_title_known: article.is_title_known,
+      reuses: if reading.calls.is_empty() { [] } else { footnotes.reused_in(article.text) },
+      reading,
+      kept_calls: calls.read_article(article.text, kept.names).calls,
+    }
   })
 }
 
@@ -96,8 +104,13 @@ pub fn convert_all(samples: [Sample], merge: Merge) -> List<Converted> {
       and result[i].title == sample.title
       and result[i].is_title_known == sample.is_title_known
       and result[i].fixes == merge.fixes_for(sample.id)
-      and result[i].outcome
-        == conversion.convert(sample.reading, merge.plan, result[i].fixes, merge.kept.template())
+      and result[i].outcome == conversion.convert(
+        sample.reading,
+        merge.plan,
+        result[i].fixes,
+        merge.kept.template(),
+        sample.reuses,
+      )
   }
 
   kept = merge.kept.template()
@@ -105,7 +118,7 @@ pub fn convert_all(samples: [Sample], merge: Merge) -> List<Converted> {
   for sample in samples {
     if not sample.uses_retiring() { continue }
     fixes = merge.fixes_for(sample.id)
-    outcome = conversion.convert(sample.reading, merge.plan, fixes, kept)
+    outcome = conversion.convert(sample.reading, merge.plan, fixes, kept, sample.reuses)
     all.push(Converted {
       id: sample.id,
       title: sample.title,
@@ -113,7 +126,7 @@ pub fn convert_all(samples: [Sample], merge: Merge) -> List<Converted> {
       items: items_of(outcome),
       outcome,
       fixes,
-      reuses: sample.reading.reuses,
+      reuses: sample.reuses,
     })
   }
 

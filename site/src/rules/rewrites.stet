@@ -1,7 +1,7 @@
 // A rewrite says what the values of one shape become, before they go through their pairing.
 import json { Json }
 import ./calls
-import ./nesting
+import ./footnotes { cut_footnotes, has_footnotes_of, keeps_footnotes }
 import ./shapes { Shape }
 
 pub data Rewrite { looks_like: Text, becomes: Text }
@@ -56,19 +56,6 @@ pub type Effect = unchanged | changed(became: Text) | emptied | harms_footnote
 // What the first rewrite that matches a value does to it. `index` is its place in the list.
 pub data Rewriting { index: Int, effect: Effect, left_out: List<Text> }
 
-// Each of the value's footnotes is there word for word, and just as often.
-pub spec fn has_footnotes_of(value: Str, became: Str) -> Bool {
-  every footnote in nesting.footnotes_in(value) {
-    nesting.footnotes_in(became).count(it => it == footnote)
-      == nesting.footnotes_in(value).count(it => it == footnote)
-  }
-}
-
-fn keeps_footnotes(value: Str, became: Str) -> Bool {
-  (before, after) = (nesting.footnotes_in(value), nesting.footnotes_in(became))
-  before.all(footnote => after.count(it => it == footnote) == before.count(it => it == footnote))
-}
-
 fn effect_of(value: Str, filled: Str, ending: Str) -> Effect {
   // As in an article, a value that has nothing but comments is empty.
   became: Text = if calls.is_filled_in(filled) { filled + ending } else { "" }
@@ -88,13 +75,11 @@ pub fn apply_first(rewrites: [Rewrite], value: Str) -> Rewriting? {
   claim if result?.effect is some(:emptied) { has_footnotes_of(value, "") }
 
   // What ended the value still ends it.
-  claim if result?.effect is some(:changed(became)) {
-    became.ends_with(nesting.cut_footnotes(value).1)
-  }
+  claim if result?.effect is some(:changed(became)) { became.ends_with(cut_footnotes(value).1) }
 
   if rewrites.is_empty() { return none }
 
-  (body, ending) = nesting.cut_footnotes(value)
+  (body, ending) = cut_footnotes(value)
   for index, rewrite in rewrites {
     filled = rewrite.fill_from(body) else continue
     effect = effect_of(value, filled.text, ending)
@@ -109,7 +94,7 @@ const number_characters = ascii_set("0123456789,.")
 // A rewrite to start from, which matches the values that differ from this one only in their first
 // nine numbers, and leaves them as they are.
 pub fn like(value: Str) -> Rewrite {
-  body = nesting.cut_footnotes(value).0
+  body = cut_footnotes(value).0
   var box = "", rest = body[..]
   for number in 1..=9 {
     start = rest.bytes.find_where(c => c.is_digit()) else break

@@ -5,15 +5,14 @@ pub proof fn made_keeps_words(pairing: Pairing, field: Field, fields: [Field], f
   require pairing.targets().is_empty()
     or every other in fields { other.name != field.name or other.value == field.value }
   claim if fate is :carried(writes) and pairing.covers(field.name) and fields.has(field) {
-    if nesting.cut_footnotes(field.value) returns _
-        and is_made_by(pairing, field.value, fields, fate) {
+    if cut_footnotes(field.value) returns _ and is_made_by(pairing, field.value, fields, fate) {
       keeps_words(pairing, field.value, writes)
     }
   }
 
   :carried(writes) = fate else return
   if not pairing.covers(field.name) or not fields.has(field) { return }
-  if not (nesting.cut_footnotes(field.value) returns _) { return }
+  if not (cut_footnotes(field.value) returns _) { return }
   if not is_made_by(pairing, field.value, fields, fate) { return }
   match pairing {
     :split(_, targets, pattern) => split_keeps_words(field.value, targets.size, pattern, writes)
@@ -27,7 +26,7 @@ proof fn split_keeps_words(value: Str, count: Int, pattern: Pattern, writes: Lis
   require is_split(value, count, pattern, :carried(writes))
   claim gist(writes.flat_map(write => write.value.bytes), pattern) == gist(value, pattern)
 
-  (body, footnotes) = nesting.cut_footnotes(value)
+  (body, footnotes) = cut_footnotes(value)
   parts = pattern.parts_of(body) else return
   prove every n in 0..count {
     writes[..n].flat_map(write => write.value.bytes) == parts[..n].join("")
@@ -45,10 +44,10 @@ proof fn join_keeps_words(
   require is_joined(fields, sources, pattern, needs_all, :carried(writes))
   require sources.has(field.name), fields.has(field)
   require every other in fields { other.name != field.name or other.value == field.value }
-  claim writes[0].value.bytes.contains(nesting.cut_footnotes(field.value).0.trim())
-  claim writes[0].value.bytes.contains(nesting.cut_footnotes(field.value).1.trim())
+  claim writes[0].value.bytes.contains(cut_footnotes(field.value).0.trim())
+  claim writes[0].value.bytes.contains(cut_footnotes(field.value).1.trim())
 
-  (body, footnotes) = nesting.cut_footnotes(field.value)
+  (body, footnotes) = cut_footnotes(field.value)
   parts = parts_to_join(fields, sources, pattern)
   at = parts.find(field) else return
   insides = parts.map(part => inside(part.value, pattern))
