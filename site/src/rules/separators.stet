@@ -1,119 +1,8 @@
-// Where a split or a rewrite's hole may cut a value. More things belong together for a reader than
-// hide a bar from MediaWiki, so this goes further than `nesting.split`, which finds a call's
-// fields.
+// Which separators count in a value, and where.
 import ./nesting { is_at }
+import ./spans { Span, insides_of, piece_end, pieces_of }
 
 const digits = ascii_set("0123456789")
-const apostrophes = ascii_set("'")
-const name_characters = ascii_set_where(c => c is 'a'..='z' | 'A'..='Z' | '0'..='9' | '-')
-const entity_characters = ascii_set_where(c => c is 'a'..='z' | 'A'..='Z' | '0'..='9' | '#')
-
-// One opening, closing or empty tag, without what it encloses.
-data Tag { name: Text, is_closing: Bool, is_empty: Bool, end: Int }
-
-fn tag_at(text: Str, start: Int) -> Tag? {
-  if text[start] != '<' { return none }
-  is_closing = is_at(text, start, "</")
-  name_start = start + if is_closing { 2 } else { 1 }
-  if text.get(name_start) is not some('a'..='z' | 'A'..='Z') { return none }
-
-  var at = text.bytes.skip(name_start, name_characters)
-  name = text[name_start..at].lower_ascii()
-  if not nesting.is_tag_name_at(text, name_start, name) { return none }
-  while (try text.get(at)) != '>' {
-    if text[at] == '<' and nesting.sealed_end(text, at) is none { return none }
-    at = nesting.next_at_top(text, at)
-  }
-
-  Tag { name, is_closing, is_empty: text[at - 1] == '/', end: at + 1 }
-}
-
-// No entity's name is a single letter, so "R&D;" isn't one.
-fn entity_end(text: Str, start: Int) -> Int? {
-  if text[start] != '&' { return none }
-  end = text.bytes.skip(start + 1, entity_characters)
-  if end - start > 2 and text.get(end) == ';' { end + 1 } else { none }
-}
-
-// A piece is never cut. It's a link, a template, a comment, a footnote or other sealed tag, a tag
-// by itself, an entity such as &nbsp;, a run of apostrophes, or else one byte.
-fn piece_end(text: Str, at: Int) -> Int {
-  if text[at] == '\'' { return text.bytes.skip(at, apostrophes) }
-  nesting.sealed_end(text, at)
-    else nesting.group_end(text, at)
-    else tag_at(text, at)?.end
-    else entity_end(text, at)
-    else (at + 1)
-}
-
-data Span { start: Int, end: Int }
-
-fn pieces_of(text: Str) -> List<Span> {
-  var pieces = List<Span>(), start = 0
-  while start < text.size {
-    end = piece_end(text, start)
-    pieces.push(Span { start, end })
-    start = end
-  }
-
-  pieces
-}
-
-type Opener = round | square | grid | tag(name: Text)
-
-// What's between the two ends of each bracket, table or tag. Each kind is matched by itself, so a
-// stray one of another kind makes no difference.
-fn bracketed(text: Str, pieces: [Span]) -> List<Span> {
-  var insides = List<Span>(), unclosed = Map<Opener, List<Int>>()
-  for piece in pieces {
-    bytes = text.bytes[piece.start..piece.end]
-    (opener, change): (Opener, Int) = match bytes[0] {
-      '(' => (:round, 1)
-      ')' => (:round, -1)
-      // A piece such as "[[[Bled]]" leaves a bracket open.
-      '[' | ']' => (:square, bytes.count(c => c == '[') - bytes.count(c => c == ']'))
-      '{' if bytes.size == 1 and is_at(text, piece.end, `{{!}}`) => (:grid, 1)
-      '}' if text.bytes[..piece.start].ends_with(`{{!}}`) => (:grid, -1)
-      else => {
-        tag = tag_at(text, piece.start) else continue
-        if tag.is_empty or tag.end != piece.end { continue }
-        (:tag(tag.name), if tag.is_closing { -1 } else { 1 })
-      }
-    }
-
-    edit starts = unclosed.get_or_insert(opener, [])
-    for _ in 0..change { starts.push(piece.end) }
-    if change < 0 and starts.pop() is some(start) { insides.push(Span { start, end: piece.start }) }
-  }
-
-  insides
-}
-
-// What's in italics or in bold. Two apostrophes switch the one, three the other and five both.
-fn emphasized(text: Str, pieces: [Span]) -> List<Span> {
-  runs = pieces.filter(piece => text[piece.start] == '\'')
-  var italics = runs.filter(run => run.end - run.start is not (1 | 3 | 4))
-  var bold = runs.filter(run => run.end - run.start >= 3)
-
-  // With one of each left over, MediaWiki reads three as an apostrophe and two: ''Titanic'''s.
-  if italics.size % 2 == 1
-      and bold.size % 2 == 1
-      and bold.find_where(run => run.end - run.start < 5) is some(odd) {
-    italics.push(bold.remove(odd))
-    italics.sort_by(run => run.start)
-  }
-
-  between_pairs(italics) + between_pairs(bold)
-}
-
-fn between_pairs(runs: [Span]) -> List<Span> {
-  List.filled_by(runs.size / 2, i => Span { start: runs[2 * i].end, end: runs[2 * i + 1].start })
-}
-
-fn insides_of(text: Str) -> List<Span> {
-  pieces = pieces_of(text)
-  bracketed(text, pieces) + emphasized(text, pieces)
-}
 
 // The size of the web address that starts a text. It may have parentheses of its own, but one that
 // it didn't open ends it. So does a bar, which in a value is always a template's or a link's.
@@ -150,7 +39,7 @@ fn addresses_in(text: Str) -> List<Span> {
 // For each byte, how many things it's inside: an opener and its closer, or a web address.
 fn depths_of(text: Str) -> List<Int> {
   var depths = List.filled(text.size + 1, 0)
-  for inside in insides_of(text) + addresses_in(text) {
+  for inside in insides_of(text, pieces_of(text)) + addresses_in(text) {
     depths[inside.start] += 1
     depths[inside.end] -= 1
   }
@@ -271,78 +160,8 @@ pub fn strands_an_end(before: Str, parts: [Text], separator: Str, after: Str) ->
     at += part.size + separator.size
   }
 
-  insides_of(text).any(inside => {
+  insides_of(text, pieces_of(text)).any(inside => {
     (opener, closer) = (inside.start - 1, inside.end)
     (opener < start and is_in_part[closer]) or (closer >= end and is_in_part[opener])
   })
-}
-
-// The stretches of a piece that hold text of their own, which leaves out its brackets.
-fn contents_of(text: Str, piece: Span) -> List<Span> {
-  source = text.bytes[piece.start..piece.end]
-  if source.size == 1 or source[0] == '\'' { return [] }
-
-  (start, end) = (piece.start, piece.end)
-  if source.starts_with("<!--") {
-    // One that's never closed ends at a place that belongs to the text around it.
-    if not source[4..].ends_with("-->") { return [] }
-    return [Span { start: start + 4, end: end - 3 }]
-  }
-
-  if source[0] == '<' and nesting.sealed_end(text, start) is not none {
-    opened = start + (source.find('>') else panic("a tag has an end")) + 1
-    closing = start + (source.find_last('<') else panic("a tag has a start"))
-    if opened <= closing {
-      return [
-        Span { start: start + 1, end: opened - 1 },
-        Span { start: opened, end: closing },
-        Span { start: closing + 1, end: end - 1 },
-      ]
-    }
-  }
-
-  // A template whose name starts with another has three braces in a row too.
-  is_parameter = source.starts_with(`{{{`) and nesting.group_end(text, start + 2) is none
-  width = if is_parameter { 3 } else if source[0] is '{' | '[' { 2 } else { 1 }
-  [Span { start: start + width, end: end - width }]
-}
-
-// What a place in a value is inside. `opened_at` is where the inside of the latest of those things
-// starts. Nothing opens again once it has closed, so that and their number tell which they all are.
-pub data Context { opened_at: Int, depth: Int }
-
-// Gives each place in a text its context, from before the first byte to after the last. Two places
-// have the same one just if the text between them has both ends of each thing, or neither. A place
-// in the middle of an end, such as "[[", has none.
-pub fn contexts_of(text: Str) -> List<Context?> {
-  claim result.size == text.size + 1
-
-  var contexts = List<Context?>.filled(text.size + 1, none)
-  var scopes: List<Span> = [Span { start: 0, end: text.size }]
-  while scopes.pop() is some(scope) {
-    // Nothing in a piece pairs up with what's outside it.
-    part = text[scope.start..scope.end]
-    pieces = pieces_of(part)
-    insides = (bracketed(part, pieces) + emphasized(part, pieces)).sorted_by(it => it.start)
-    ends = insides.map(it => it.end).sorted()
-    var open = List<Span>(), opened = 0, closed = 0
-    for at in pieces.map(piece => piece.start) + [part.size] {
-      while insides.get(opened) is some(inside) and inside.start <= at {
-        open.push(inside)
-        opened += 1
-      }
-
-      while ends.get(closed) is some(end) and end < at { closed += 1 }
-      while open.last() is some(latest) and latest.end < at { _ = open.pop() }
-
-      opened_at = scope.start + (open.last()?.start else 0)
-      contexts[scope.start + at] = Context { opened_at, depth: opened - closed }
-    }
-
-    for inner in pieces.flat_map(piece => contents_of(part, piece)) {
-      scopes.push(Span { start: scope.start + inner.start, end: scope.start + inner.end })
-    }
-  }
-
-  contexts
 }

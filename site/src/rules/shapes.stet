@@ -1,6 +1,6 @@
 // A shape is a text with holes in it, such as "$1 ft ($2 m)", which a value can be matched against.
+import ./contexts { Context, contexts_of }
 import ./nesting { is_at }
-import ./separators { Context }
 
 // `then` is the text from this hole to the next, or to the end.
 pub data Hole { number: Int, then: Text }
@@ -83,7 +83,7 @@ pub fn Shape.take_from(self, text: Str) -> List<Text>? {
 
   if not text.starts_with(@lead) or not @holes.all(hole => text.contains(hole.then)) { return none }
 
-  contexts = separators.contexts_of(text)
+  contexts = contexts_of(text)
   fits = @fits_in(text, contexts)
   var taken = List<Text>(), start = @lead.size
   for i, hole in @holes {
