@@ -5,9 +5,9 @@ import ./example/example
 import ./proposals/proposals
 import ./proposals/agenda { Line }
 import ./rules/importing { Page }
+import ./rules/pairings { Pairing }
 import ./rules/templates { Pasted }
 import ./rules/merge { Article, Merge }
-import ./rules/pairings { Pairing }
 import ./rules/ledger { Fix }
 import ./rules/report { Item }
 import ./rules/rewrites { Rewrite }

@@ -1,5 +1,6 @@
 // What the editors have to decide.
-import ../rules/pairings { Pairing, Pattern }
+import ../rules/pairings { Pairing }
+import ../rules/patterns { Pattern }
 import ../rules/plan { Plan }
 import ../rules/rewrites { Rewrite }
 import ../rules/trials { Trial }

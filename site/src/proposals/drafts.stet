@@ -1,6 +1,7 @@
 // A pairing while it's being edited. It keeps every kind's settings, so that switching between
 // kinds loses nothing that was typed.
-import ../rules/pairings { Pairing, Pattern }
+import ../rules/pairings { Pairing }
+import ../rules/patterns { Pattern }
 import ../rules/rewrites { Rewrite }
 import ../rules/units { Conversion }
 import ./names

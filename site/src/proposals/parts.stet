@@ -1,7 +1,8 @@
 // Finds the fields of one template that make up a single field of the other. Seen from one side
 // that's a split, and from the other a join.
-import ../rules/pairings { Pattern }
+import ../rules/patterns { Pattern }
 import ../rules/separators
+import ../rules/splits
 import ./profiles { Profile }
 
 const punctuation: List<Text> = [", ", "; ", " × ", "×", " x ", " / "]
@@ -31,7 +32,8 @@ fn likely_patterns(whole: Profile) -> List<Pattern> {
 
 // Cuts the values that fit the pattern into columns, if at least half of them do.
 fn columns_of(whole: Profile, pattern: Pattern) -> List<Profile>? {
-  rows = whole.values.filter_map(value => pattern.parts_of(value)).filter(row => row.size > 1)
+  rows =
+    whole.values.filter_map(value => splits.parts_of(value, pattern)).filter(row => row.size > 1)
   count = try profiles.commonest(rows.map(row => row.size))
   fitting = rows.filter(row => row.size == count)
   if fitting.size * 2 < whole.values.size { return none }

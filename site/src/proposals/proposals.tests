@@ -1,7 +1,7 @@
 import ../example/example
 import ../rules/fixtures { commas, coord, feet_to_meters, merge_of, samples_of, to_meters }
 import ../rules/merge { Merge }
-import ../rules/pairings { Pattern }
+import ../rules/patterns { Pattern }
 import ../rules/units { Unit }
 
 fn propose_for(given: Merge) -> List<Pairing> {

@@ -1,9 +1,11 @@
 // What a conversion, a split or a join has to write. Only claims use this, so it's never run.
 import ./calls { Field }
+import ./fates { Fate }
 import ./footnotes { cut_footnotes }
-import ./nesting
-import ./pairings { Fate, Pairing, Pattern }
+import ./pairings { Pairing }
+import ./patterns { Pattern }
 import ./separators
+import ./splits
 import ./units { Conversion }
 
 part proofs/fidelity
@@ -25,7 +27,7 @@ pub spec fn is_converted(value: Str, conversion: Conversion, fate: Fate) -> Bool
 // Each field gets its own part, and the last gets the footnotes too.
 pub spec fn is_split(value: Str, count: Int, pattern: Pattern, fate: Fate) -> Bool {
   (body, footnotes) = cut_footnotes(value)
-  if pattern.parts_of(body) is some(parts) and parts.size == count and count > 0 {
+  if splits.parts_of(body, pattern) is some(parts) and parts.size == count and count > 0 {
     fate is :carried(writes)
       and writes.size == count
       and (every i in 0..count - 1 { writes[i].value == parts[i] })
@@ -36,7 +38,7 @@ pub spec fn is_split(value: Str, count: Int, pattern: Pattern, fate: Fate) -> Bo
 }
 
 spec fn writes_template(pattern: Pattern) -> Bool {
-  nesting.leaves_template_open(pattern.before) or nesting.leaves_template_open(pattern.between)
+  patterns.leaves_template_open(pattern.before) or patterns.leaves_template_open(pattern.between)
 }
 
 spec fn moves_footnotes(part: Str, pattern: Pattern) -> Bool {

@@ -1,9 +1,11 @@
 // The setup that tests share. In every merge here, Old is retiring and New is kept.
 import ./calls { Field }
+import ./fates { Fate }
 import ./importing { Page }
 import ./ledger { Fix, Remedy }
 import ./merge { Merge }
-import ./pairings { Fate, Pairing, Pattern }
+import ./pairings { Pairing }
+import ./patterns { Pattern }
 import ./plan { Plan }
 import ./report { Converted, Sample }
 import ./templates { Pasted }

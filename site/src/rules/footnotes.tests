@@ -3,7 +3,8 @@ import ./calls { Field }
 import ./fixtures { commas, coord, feet_to_meters, written }
 import ./joins { Frame, join }
 import ./ledger
-import ./pairings { Pairing, Pattern }
+import ./pairings { Pairing }
+import ./patterns { Pattern }
 import ./splits { Word, expect_parts, split_in_two, split_into }
 
 const in_meters = Pairing.convert("ft", "m", feet_to_meters)

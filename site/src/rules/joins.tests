@@ -1,9 +1,11 @@
 // What a join writes, and when it's listed. Where footnotes go is in footnotes.tests.
 import ../views/wording
 import ./calls { Field }
+import ./fates { Fate }
 import ./fixtures { commas, coord, run, usual_plan, written }
 import ./footnotes { cut_footnotes }
-import ./pairings { Fate, Pairing, Pattern }
+import ./pairings { Pairing }
+import ./patterns { Pattern }
 
 pub fn join(values: [Text], pattern: Pattern, needs_all: Bool = true) -> Fate {
   fields = List.filled_by(values.size, i => Field { name: "{i}", value: values[i] })

@@ -1,9 +1,10 @@
 // Accounts for each filled-in value of a call, and finds those that compete for one field.
 import json { Json }
 import ./calls { Field }
+import ./fates { Fate, Reason, headed_for }
 import ./fidelity
 import ./footnotes { RefName }
-import ./pairings { Fate, Pairing, Reason }
+import ./pairings { Pairing }
 import ./plan { Plan }
 import ./rewrites { Effect, Rewrite, Rewriting }
 
@@ -233,7 +234,7 @@ pub fn paired_fate(field: Field, unfixed: [Field], pairing: Pairing, kept_fields
   }
 
   if is_repeated(field, unfixed) and not pairing.targets().is_empty() {
-    return :listed(:repeated, pairings.headed_for(pairing.targets(), field.value))
+    return :listed(:repeated, headed_for(pairing.targets(), field.value))
   }
 
   made = pairing.fate_of(field.value, unfixed)
@@ -278,7 +279,7 @@ fn headed_unchanged(field: Field, parts: [Part], pairing: Pairing) -> List<Field
     return pairing.fate_of(field.value, parts.map(part => part.field)).headed()
   }
 
-  pairings.headed_for(pairing.targets(), field.value)
+  headed_for(pairing.targets(), field.value)
 }
 
 // `own` goes through the pairing as if the article had what the rewrites make of `parts`.

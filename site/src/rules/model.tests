@@ -2,6 +2,7 @@
 // none of the rules' code: what each value converts, splits and is rewritten to was worked out by
 // hand.
 import ./calls { Field }
+import ./fates { Fate }
 import ./fixtures { commas, converted, coord, feet_to_meters, merge_of }
 import ./ledger { Fix }
 import ./merge { Merge }
@@ -281,7 +282,7 @@ fn real_merge(articles: [Article], decisions: [Decision], defaults: [Default]) -
   made
 }
 
-table ending_of(fate: pairings.Fate) -> Ending {
+table ending_of(fate: Fate) -> Ending {
   :carried(_)   => :carried
   :dropped      => :dropped
   :listed(_, _) => :listed

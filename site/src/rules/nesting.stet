@@ -209,38 +209,3 @@ pub fn take_comments(text: Str) -> (Text, List<Text>) {
   rest.add(text[start..])
   (rest, comments)
 }
-
-// Whether two braces stay open here. The first of {{{!}} is just a lone one.
-fn is_left_open_at(text: Str, at: Int) -> Bool {
-  is_at(text, at, `{{`) and group_end(text, at) is none and group_end(text, at + 1) is none
-}
-
-// Whether what's written after this text would be inside a template.
-pub fn leaves_template_open(text: Str) -> Bool {
-  claim never panics
-  claim terminates
-
-  var at = 0
-  while at < text.size {
-    if is_left_open_at(text, at) { return true }
-    at = next_at_top(text, at)
-  }
-
-  false
-}
-
-// Whether it would be in a part of a template that has had no equals sign yet.
-pub fn leaves_part_unnamed(text: Str) -> Bool {
-  claim never panics
-  claim terminates
-
-  var at = 0, is_in_template = false, is_unnamed = false
-  while at < text.size {
-    if is_left_open_at(text, at) { is_in_template = true }
-    if text[at] == '|' { is_unnamed = is_in_template }
-    if text[at] == '=' { is_unnamed = false }
-    at = next_at_top(text, at)
-  }
-
-  is_unnamed
-}

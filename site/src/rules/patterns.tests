@@ -2,7 +2,7 @@
 import ./calls { Field }
 import ./fixtures { commas, coord, written }
 import ./joins { join }
-import ./pairings { Pattern }
+import ./patterns { Pattern }
 import ./splits { split_in_two }
 
 test "a part with an equals sign isn't joined into a template, which would take it for a name" {

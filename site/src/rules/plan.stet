@@ -1,6 +1,7 @@
 // The pairings that the editors have approved, and the defaults that they've given kept fields.
 import json { Json }
 import ./pairings { Pairing }
+import ./patterns { Pattern }
 import ./rewrites { Rewrite }
 
 pub type Plan {
@@ -84,7 +85,7 @@ pub fn Plan.remove_default(edit self, name: Str) {
 
 test "approving a pairing replaces those that share a field with it, and no others" {
   var plan = Plan()
-  plan.approve(:join(["a", "b"], "ab", pairings.Pattern { between: "," }, false))
+  plan.approve(:join(["a", "b"], "ab", Pattern { between: "," }, false))
   plan.approve(:carry("c", "x"))
   plan.approve(:drop("b"))
   expect plan.pairings == [:carry("c", "x"), :drop("b")]

@@ -1,6 +1,6 @@
 import ./fixtures { run, summary, usual_plan, written }
 import ./joins { join }
-import ./pairings { Pattern }
+import ./patterns { Pattern }
 import ./splits { expect_parts }
 
 test split {
@@ -72,7 +72,7 @@ test "a split at a line break cuts at each spelling of one" {
 
   three = "Bled<br>Slovenia<br />EU"
   expect split_at(between, three) == `{{New}} ¦ Needs repair place`
-  expect Pattern { between }.parts_of(three) == ["Bled", "Slovenia", "EU"]
+  expect splits.parts_of(three, Pattern { between }) == ["Bled", "Slovenia", "EU"]
 }
 
 // Two signs count as one another if they have the same kind.

@@ -1,8 +1,10 @@
 // Where a split cuts a value. Which spellings of a separator count is in separators.tests, and
 // where footnotes go is in footnotes.tests.
 import ./calls
+import ./fates { Fate, headed_for }
 import ./fixtures { commas, coord, written }
-import ./pairings { Fate, Pairing, Pattern, headed_for }
+import ./pairings { Pairing }
+import ./patterns { Pattern }
 
 pub fn split_in_two(value: Str, pattern: Pattern) -> Fate {
   Pairing.split("from", ["a", "b"], pattern).fate_of(value, [])

@@ -1,5 +1,5 @@
 import ./fixtures { converted, fix_of, merge_of, placed_in }
-import ./pairings { Pattern }
+import ./patterns { Pattern }
 
 const fields = "a, b, c"
 

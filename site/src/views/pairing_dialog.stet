@@ -3,7 +3,7 @@ import text_search
 import widgets/combobox
 import widgets/dialog
 import ../proposals/drafts { Draft, Kind }
-import ../rules/pairings { Pattern }
+import ../rules/patterns { Pattern }
 import ../rules/units { Conversion, Style, Unit }
 import ../session
 import ./rewrite_list { RewriteFields }

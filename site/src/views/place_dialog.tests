@@ -1,3 +1,4 @@
+import ../rules/fates { headed_for }
 import ../rules/fixtures { commas, feet_to_meters }
 import ../rules/ledger { Entry, Fix }
 import ../rules/pairings { Pairing }
@@ -41,7 +42,7 @@ test "whatever became of a value, the form offers its pairing's fields, and each
 
 test "parts that are alike, and what an editor placed twice on purpose, are offered as they are" {
   field = Field { name: "a", value: "Bled" }
-  twice = pairings.headed_for(["x", "y"], "Bled")
+  twice = headed_for(["x", "y"], "Bled")
   split = Kind.split_in_two.pairing()
   expect offered([Field { name: "a", value: "Bled, Bled" }], split, [], ["x", "y"]) == twice
   expect offered([field], split, [Fix { call: 0, field, remedy: :place(twice) }], ["x"]) == twice

@@ -3,7 +3,7 @@ import ../helpers {
   decided_example, example_with, own_merge, paste_articles, saved_merge, tally, usual_merge,
 }
 import ../rules/fixtures { to_meters, usual_plan }
-import ../rules/pairings { Pattern }
+import ../rules/patterns { Pattern }
 import ../rules/plan { Plan }
 import ../rules/rewrites { Rewrite }
 

@@ -1,7 +1,8 @@
 // The sentences in which the page explains what happens to a value.
 import ../rules/defaults
+import ../rules/fates { Reason }
 import ../rules/importing { StrayMarker }
-import ../rules/pairings { Pairing, Reason }
+import ../rules/pairings { Pairing }
 import ../rules/report { Item }
 import ../rules/rewrites { Fault }
 

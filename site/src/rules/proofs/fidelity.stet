@@ -27,7 +27,7 @@ proof fn split_keeps_words(value: Str, count: Int, pattern: Pattern, writes: Lis
   claim gist(writes.flat_map(write => write.value.bytes), pattern) == gist(value, pattern)
 
   (body, footnotes) = cut_footnotes(value)
-  parts = pattern.parts_of(body) else return
+  parts = splits.parts_of(body, pattern) else return
   prove every n in 0..count {
     writes[..n].flat_map(write => write.value.bytes) == parts[..n].join("")
   }
