@@ -3,7 +3,24 @@ import ./joins { join }
 import ./patterns { Pattern }
 import ./splits { expect_parts }
 
-test split {
+fn kind_of(between: Str) -> Kind { Separator(between).kind }
+
+test kind_of {
+  " and "    => :word
+  "x"        => :word
+  "  "       => :word
+  ", "       => :sign
+  " ("       => :sign
+  ",<br>"    => :sign
+  " - "      => :spaced_sign
+  " and/or " => :spaced_sign
+  "<BR/> "   => :line_break
+  " <br> "   => :spaced_line_break
+}
+
+fn cut(text: Str, between: Str, after: Str) -> List<Text> { split(text, Separator(between), after) }
+
+test cut {
   "'''''a'', b''', c", ",", ""          => ["'''''a'', b'''", " c"]
   "''a, b'''s c, d", ",", ""            => ["''a, b'''s c", " d"]
   "'''a, b'''', c", ",", ""             => ["'''a, b''''", " c"]
@@ -20,22 +37,23 @@ test split {
 
 test "a separator may be markup, or hold some, but can't be part of a piece" {
   separator = each("(", ")", "<br />", "</small>", `{{!}}`, "''or''", "), (")
-  expect split("a{separator}b", separator, "") == ["a", "b"]
-  expect split("a<br />b", each("<br", "/", " "), "").size == 1
+  expect cut("a{separator}b", separator, "") == ["a", "b"]
+  expect cut("a<br />b", each("<br", "/", " "), "").size == 1
 }
 
 test "what follows the parts can close an opener that's among them" {
-  expect split("Bled (Slovenia (EU)", "(", ")") == ["Bled ", "Slovenia (EU)"]
-  expect split("Bled (north, Slovenia", ",", ")").size == 1
-  expect split(`Bled {{small|Slovenia`, `{{small|`, `}}`) == ["Bled ", "Slovenia"]
+  expect cut("Bled (Slovenia (EU)", "(", ")") == ["Bled ", "Slovenia (EU)"]
+  expect cut("Bled (north, Slovenia", ",", ")").size == 1
+  expect cut(`Bled {{small|Slovenia`, `{{small|`, `}}`) == ["Bled ", "Slovenia"]
 }
 
 fn respelled(text: Str) -> Text {
   text.lower_ascii().replace("<br/>", "<br>").replace("<br />", "<br>")
 }
 
-test "splitting a value loses nothing" (text: Text, separator: Text, after: Text) {
-  joined = split(text, separator, after).join(separator)
+test "splitting a value loses nothing" (text: Text, between: Text, after: Text) {
+  separator = Separator(between).text
+  joined = cut(text, between, after).join(separator)
   expect if respelled(separator) == "<br>" {
     respelled(joined) == respelled(text)
   } else {

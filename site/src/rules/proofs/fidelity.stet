@@ -98,7 +98,7 @@ pub proof fn trimming_keeps_gist(text: [u8], pattern: Pattern) {
   claim gist(text.trim(), pattern) == gist(text, pattern)
 }
 
-pub proof fn separator_has_no_gist(raws: [Text], separator: [u8], pattern: Pattern) {
+proof fn separator_has_no_gist(raws: [Text], separator: [u8], pattern: Pattern) {
   require gist(separator, pattern).is_empty()
   claim gist(raws.join(separator), pattern) == gist(raws.join(""), pattern)
 
@@ -107,13 +107,31 @@ pub proof fn separator_has_no_gist(raws: [Text], separator: [u8], pattern: Patte
   }
 }
 
-pub proof fn line_breaks_have_no_gist(text: [u8], pattern: Pattern) {
+proof fn line_breaks_have_no_gist(text: [u8], pattern: Pattern) {
   decreases text.size
   claim if separators.is_line_break(pattern.between.trim()) {
     gist(separators.without_line_breaks(text), pattern) == gist(text, pattern)
   }
 
   if not text.is_empty() { line_breaks_have_no_gist(text[..text.size - 1], pattern) }
+}
+
+// `raws` are what `separators.split` makes of a text, at the pattern's separator.
+pub proof fn cutting_keeps_gist(text: [u8], raws: [Text], separator: [u8], pattern: Pattern) {
+  require separator == pattern.between.bytes or separator == pattern.between.bytes.trim()
+  require if separators.is_line_break(separator) {
+    separators.is_line_break(pattern.between.trim())
+      and separators.without_line_breaks(raws.join("")) == separators.without_line_breaks(text)
+  } else {
+    raws.join(separator) == text
+  }
+
+  claim gist(raws.join(""), pattern) == gist(text, pattern)
+  claim gist(pattern.before, pattern).is_empty() and gist(pattern.after, pattern).is_empty()
+
+  separator_has_no_gist(raws, separator, pattern)
+  line_breaks_have_no_gist(raws.join(""), pattern)
+  line_breaks_have_no_gist(text, pattern)
 }
 
 // One more part is added, and what starts it is moved to the part before.
