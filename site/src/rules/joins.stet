@@ -5,6 +5,11 @@ import ./fidelity
 import ./footnotes { cut_footnotes }
 import ./patterns { Pattern }
 
+// One part of a join. `inside` is what's written of its value in the pattern, and `outside` is
+// what's written after the whole pattern.
+data Place { field: Field, inside: Text, outside: Text }
+
+// `fields` are all of the call's.
 pub fn join_values(
   fields: [Field],
   sources: [Text],
@@ -15,53 +20,70 @@ pub fn join_values(
   claim fidelity.is_joined(fields, sources, pattern, needs_all, result)
 
   is_template = pattern.has_template()
-  var parts = List<Field>(), footnotes = "", misread: Reason? = none
-  for i, source in sources {
-    spec done = fidelity.parts_to_join(fields, sources[..i], pattern)
-
-    invariant parts.size == done.size
-    invariant every k, part in parts {
-      part.name == done[k].name and part.value.bytes == fidelity.inside(done[k].value, pattern)
-    }
-
-    invariant every part in done { cut_footnotes(part.value) returns _ }
-    invariant footnotes.bytes == done.flat_map(part => fidelity.outside(part.value, pattern))
-    invariant (misread is none) == fidelity.are_read_in_place(done, pattern)
-
-    // A template knows its parts by their places, so a missing one can't be skipped.
-    field = fields.first_where(it => it.name == source) else {
-      if is_template { parts.push(Field { name: source, value: "" }) }
-      continue
-    }
-
-    if pattern.makes_option_of(parts.size, field.value) { misread = :equals_sign(source) }
-
-    // A tag that's left open could be closed by a later part, and hide the bars between them.
-    if is_template and not field.value.is_empty() and not calls.is_writable(field.value) {
-      misread = :unwritable
-    }
-
-    (body, tail) = cut_footnotes(field.value)
-
-    // A template would take a footnote for part of its figure, but it doesn't see a comment.
-    moves = is_template and calls.is_filled_in(tail)
-    written = if moves { body } else { field.value }
-
-    // The template could take a table's last brace for one of its own.
-    if is_template and written.ends_with(`{{!}}}`) { misread = :unwritable }
-    parts.push(Field { name: source, value: written })
-    if moves { footnotes.add(tail) }
+  places = parts_in_order(fields, sources, is_template).map(part => place_of(part, is_template))
+  joined: List<Field> = [Field { name: target, value: laid_out(places, pattern, is_template) }]
+  if needs_all and first_missing(sources, places) is some(source) {
+    return :listed(:missing_part(source), joined)
   }
 
-  // An empty part at either end may leave a space there, which a field can't hold.
-  whole = pattern.before + parts.map(part => part.value).join(pattern.between) + pattern.after
-  value: Text = if is_template { (whole + footnotes).trim() } else { whole }
-  joined: List<Field> = [Field { name: target, value }]
-  missing = sources.first_where(source => {
-    not parts.any(part => part.name == source and not part.value.is_empty())
-  })
+  if last_misreading(places, pattern, is_template) is some(reason) {
+    return :listed(reason, joined)
+  }
 
-  if needs_all and missing is some(source) { return :listed(:missing_part(source), joined) }
-  if misread is some(reason) { return :listed(reason, joined) }
   :carried(joined)
+}
+
+// A template knows its parts by their places, so there a missing one can't be skipped.
+fn parts_in_order(fields: [Field], sources: [Text], is_template: Bool) -> List<Field> {
+  var parts = List<Field>()
+  for source in sources {
+    if fields.first_where(field => field.name == source) is some(field) {
+      parts.push(field)
+    } else if is_template {
+      parts.push(Field { name: source, value: "" })
+    }
+  }
+
+  parts
+}
+
+// A template would take a footnote for part of its figure, but it doesn't see a comment.
+fn place_of(field: Field, is_template: Bool) -> Place {
+  (body, footnotes) = cut_footnotes(field.value)
+  if is_template and calls.is_filled_in(footnotes) {
+    Place { field, inside: body, outside: footnotes }
+  } else {
+    Place { field, inside: field.value, outside: "" }
+  }
+}
+
+fn laid_out(places: [Place], pattern: Pattern, is_template: Bool) -> Text {
+  whole = pattern.before + places.map(place => place.inside).join(pattern.between) + pattern.after
+  if not is_template { return whole }
+
+  // An empty part at either end may leave a space there, which a field can't hold.
+  (whole + places.map(place => place.outside).join("")).trim()
+}
+
+fn first_missing(sources: [Text], places: [Place]) -> Text? {
+  sources.first_where(source => {
+    not places.any(place => place.field.name == source and not place.inside.is_empty())
+  })
+}
+
+// If several parts would be misread, the last of them gives the reason.
+fn last_misreading(places: [Place], pattern: Pattern, is_template: Bool) -> Reason? {
+  for index, place in reverse places {
+    if is_template and place.would_break_template() { return :unwritable }
+    if pattern.makes_option_of(index, place.field.value) { return :equals_sign(place.field.name) }
+  }
+
+  none
+}
+
+// A tag that's left open could be closed by a later part, and hide the bars between them. And the
+// template could take a table's last brace for one of its own.
+fn Place.would_break_template(self) -> Bool {
+  (not @field.value.is_empty() and not calls.is_writable(@field.value))
+    or @inside.ends_with(`{{!}}}`)
 }
