@@ -4,11 +4,11 @@ import extra/undo
 import ./example/example
 import ./proposals/proposals
 import ./proposals/agenda { Line }
+import ./rules/fixes { Fix }
 import ./rules/importing { Page }
 import ./rules/pairings { Pairing }
 import ./rules/templates { Pasted }
 import ./rules/merge { Article, Merge }
-import ./rules/ledger { Fix }
 import ./rules/report { Item }
 import ./rules/rewrites { Rewrite }
 import ./rules/trials { Trial }

@@ -1,7 +1,10 @@
 // Converts an article. The claims here are the three rules of SPEC.md.
+import ./accounting
 import ./calls { Call, Field, Reading }
+import ./clashes
+import ./fixes { Fix }
 import ./footnotes { RefName }
-import ./ledger { Entry, Fix }
+import ./ledger { Entry }
 import ./markup
 import ./plan { Plan }
 import ./templates { Template }
@@ -34,7 +37,7 @@ fn fields_to_write(entries: [Entry], defaults: [Field], kept_fields: [Text]) -> 
   }
 
   claim every entry in entries {
-    if entry.fate is :carried(writes) and every other in entries { ledger.agree(entry, other) } {
+    if entry.fate is :carried(writes) and every other in entries { clashes.agree(entry, other) } {
       every write in writes {
         if kept_fields.has(write.name) { result.has(write) }
       }
@@ -100,7 +103,7 @@ fn defaults_for(entries: [Entry], plan: Plan, kept_fields: [Text]) -> List<Field
 }
 
 fn new_call(call: Call, entries: [Entry], defaults: [Field], kept: Template) -> Text? {
-  if entries.any(entry => ledger.clash_of(entry, entries) is not none) { return none }
+  if entries.any(entry => clashes.clash_of(entry, entries) is not none) { return none }
   fields = fields_to_write(entries, defaults, kept.fields)
   text = calls.write_call(kept.name(), fields, call)
 
@@ -122,7 +125,7 @@ pub spec fn is_accounted_for(
   replacement.entries.map(entry => entry.field) == call.fields
     and every entry in replacement.entries {
       match entry.fate {
-        :dropped => ledger.is_told_to_drop(entry, index, plan, fixes)
+        :dropped => accounting.is_told_to_drop(entry, index, plan, fixes)
         :carried(writes) => not writes.is_empty() and every write in writes {
           if replacement.text is some(text) { calls.filled_fields(text).has(write) }
         }
@@ -140,13 +143,13 @@ spec fn has_paired_values(
   kept: Template,
 ) -> Bool {
   every entry in replacement.entries {
-    ledger.has_paired_value(entry, call.fields, index, plan, fixes, kept.fields)
+    accounting.has_paired_value(entry, call.fields, index, plan, fixes, kept.fields)
   }
 }
 
 pub spec fn has_no_clash(entries: [Entry]) -> Bool {
   every a in entries {
-    every b in entries { ledger.agree(a, b) }
+    every b in entries { clashes.agree(a, b) }
   }
 }
 
@@ -217,11 +220,11 @@ fn replace_call(
   reuses: [RefName],
 ) -> Replacement {
   claim is_accounted_for(result, call, index, plan, fixes)
-  claim every entry in result.entries { ledger.follows_plan(entry, index, plan, fixes) }
-  claim every entry in result.entries { ledger.follows_fix(entry, index, fixes, kept.fields) }
+  claim every entry in result.entries { accounting.follows_plan(entry, index, plan, fixes) }
+  claim every entry in result.entries { accounting.follows_fix(entry, index, fixes, kept.fields) }
   claim has_paired_values(result, call, index, plan, fixes, kept)
-  claim every entry in result.entries { ledger.keeps_footnotes(entry) }
-  claim every entry in result.entries { ledger.follows_drop(entry, index, plan, fixes, reuses) }
+  claim every entry in result.entries { accounting.keeps_footnotes(entry) }
+  claim every entry in result.entries { accounting.follows_drop(entry, index, plan, fixes, reuses) }
   claim invents_nothing(result, kept)
   claim has_its_defaults(result, plan, kept)
   claim replaces_nothing(result)
@@ -284,7 +287,7 @@ pub fn convert(
 
   // Each is headed where its approved pairing says, unless it was dealt with by hand.
   claim every i, replacement in result.replacements {
-    every entry in replacement.entries { ledger.follows_plan(entry, i, plan, fixes) }
+    every entry in replacement.entries { accounting.follows_plan(entry, i, plan, fixes) }
   }
 
   // What's written there is what the pairing makes of it, or of what its entry says a rewrite made
@@ -295,17 +298,17 @@ pub fn convert(
 
   // A rewrite never loses or repeats a footnote.
   claim every replacement in result.replacements {
-    every entry in replacement.entries { ledger.keeps_footnotes(entry) }
+    every entry in replacement.entries { accounting.keeps_footnotes(entry) }
   }
 
   // Dropping a field never takes away the source of a footnote that's used elsewhere.
   claim every i, replacement in result.replacements {
-    every entry in replacement.entries { ledger.follows_drop(entry, i, plan, fixes, reuses) }
+    every entry in replacement.entries { accounting.follows_drop(entry, i, plan, fixes, reuses) }
   }
 
   // A value that was dealt with by hand goes where the editor said.
   claim every i, replacement in result.replacements {
-    every entry in replacement.entries { ledger.follows_fix(entry, i, fixes, kept.fields) }
+    every entry in replacement.entries { accounting.follows_fix(entry, i, fixes, kept.fields) }
   }
 
   // Two different values that are headed for one field stop the whole article.
@@ -360,7 +363,7 @@ pub fn convert(
   for i, call in reading.calls {
     invariant replacements.size == i
     invariant every k, done in replacements {
-      every entry in done.entries { ledger.follows_fix(entry, k, fixes, kept.fields) }
+      every entry in done.entries { accounting.follows_fix(entry, k, fixes, kept.fields) }
     }
 
     replacement = replace_call(call, i, plan, fixes, kept, reuses)

@@ -1,8 +1,8 @@
 // The setup that tests share. In every merge here, Old is retiring and New is kept.
 import ./calls { Field }
 import ./fates { Fate }
+import ./fixes { Fix, Remedy }
 import ./importing { Page }
-import ./ledger { Fix, Remedy }
 import ./merge { Merge }
 import ./pairings { Pairing }
 import ./patterns { Pattern }

@@ -1,8 +1,8 @@
 // All that the editors have pasted and decided. Everything else is worked out from this.
 import json { Json }
 import ./calls { Field }
+import ./fixes { Fix, fix_for }
 import ./importing { Page }
-import ./ledger { Fix }
 import ./line_endings
 import ./markup
 import ./plan { Plan }
@@ -216,7 +216,7 @@ pub fn Merge.set_fix(edit self, article: Int, take fix: Fix) {
   // It's the one that a conversion will find for that value, and the other values keep theirs.
   spec given = old fix
   spec sources = old @sources_in(article)
-  claim ledger.fix_for(@fixes_for(article), given.call, given.field) == given
+  claim fix_for(@fixes_for(article), given.call, given.field) == given
   claim @fixes
     == (old @fixes).filter(saved => not saved.is_for(article, given.call, given.field, sources))
       + [ArticleFix { article, fix: given, source: sources.get(given.call) }]

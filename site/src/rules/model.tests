@@ -3,8 +3,8 @@
 // hand.
 import ./calls { Field }
 import ./fates { Fate }
+import ./fixes { Fix, Remedy }
 import ./fixtures { commas, converted, coord, feet_to_meters, merge_of }
-import ./ledger { Fix }
 import ./merge { Merge }
 import ./pairings { Pairing }
 import ./rewrites { Rewrite }
@@ -239,7 +239,7 @@ fn ModelCall.expected(self, decisions: [Decision], defaults: [Default]) -> Expec
 
 fn ModelCall.fix(self, index: Int) -> Fix? {
   first = try @filled_in.first()
-  remedy: ledger.Remedy = match @repair {
+  remedy: Remedy = match @repair {
     :untouched => return none
     :dropped => :drop
     :placed(target, value) => :place([Field { name: target.name, value: value.text() }])

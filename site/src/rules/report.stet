@@ -1,9 +1,11 @@
 // What a merge does to its sample articles, value by value.
 import json { Json }
 import ./calls { Call, Reading }
+import ./clashes { Clash }
 import ./conversion { Outcome, Replacement }
+import ./fixes { Fix, fix_for }
 import ./footnotes { RefName }
-import ./ledger { Clash, Entry, Fix }
+import ./ledger { Entry }
 import ./merge { Article, Merge }
 import ./templates { Template }
 
@@ -54,7 +56,7 @@ pub fn Item.needs_repair(self) -> Bool { @clash is not none or @entry.fate is :l
 spec fn Item.is_from(self, replacements: [Replacement]) -> Bool {
   replacement = replacements.get(@call) else return false
   replacement.entries.has(@entry)
-    and (@clash is none) == every other in replacement.entries { ledger.agree(@entry, other) }
+    and (@clash is none) == every other in replacement.entries { clashes.agree(@entry, other) }
 }
 
 fn call_items(call: Int, entries: [Entry]) -> List<Item> {
@@ -62,10 +64,10 @@ fn call_items(call: Int, entries: [Entry]) -> List<Item> {
   claim every item in result {
     item.call == call
       and entries.has(item.entry)
-      and (item.clash is none) == every other in entries { ledger.agree(item.entry, other) }
+      and (item.clash is none) == every other in entries { clashes.agree(item.entry, other) }
   }
 
-  entries.map(entry => Item { call, entry, clash: ledger.clash_of(entry, entries) })
+  entries.map(entry => Item { call, entry, clash: clashes.clash_of(entry, entries) })
 }
 
 fn items_of(outcome: Outcome) -> List<Item> {
@@ -173,7 +175,7 @@ pub fn Converted.is_garbled(self) -> Bool {
 }
 
 pub fn Converted.is_fixed(self, item: Item) -> Bool {
-  ledger.fix_for(@fixes, item.call, item.entry.field) is not none
+  fix_for(@fixes, item.call, item.entry.field) is not none
 }
 
 pub table Status | label: Str {

@@ -1,5 +1,7 @@
 // Tries a pairing on an article, as if it had been approved beside the others.
 import ./calls { Field }
+import ./clashes
+import ./fixes { fix_for }
 import ./ledger { Entry }
 import ./pairings { Pairing }
 import ./plan { Plan }
@@ -45,7 +47,7 @@ fn Candidate.try_call(self, article: Converted, call: Int) -> List<Item> {
   var own = List<Entry>(), open = List<Field>(), rivals = List<Entry>()
   targets = @pairing.targets()
   for entry in entries {
-    is_fixed = ledger.fix_for(article.fixes, call, entry.field) is not none
+    is_fixed = fix_for(article.fixes, call, entry.field) is not none
     if @pairing.covers(entry.field.name) {
       if is_fixed { own.push(entry) } else { open.push(entry.field) }
     } else if is_fixed or not @displaced.has(entry.field.name) {
@@ -61,7 +63,7 @@ fn Candidate.try_call(self, article: Converted, call: Int) -> List<Item> {
   }
 
   rivals.extend(own)
-  own.map(entry => Item { call, entry, clash: ledger.clash_of(entry, rivals) })
+  own.map(entry => Item { call, entry, clash: clashes.clash_of(entry, rivals) })
 }
 
 // Returns a trial for each article, in order.

@@ -1,6 +1,7 @@
 import ../rules/fates { headed_for }
+import ../rules/fixes { Fix }
 import ../rules/fixtures { commas, feet_to_meters }
-import ../rules/ledger { Entry, Fix }
+import ../rules/ledger { Entry }
 import ../rules/pairings { Pairing }
 import ../rules/plan { Plan }
 import ../rules/rewrites { Rewrite }

@@ -4,7 +4,7 @@ import icons { Icon }
 import extra/data_table
 import ../proposals/drafts { Draft }
 import ../rules/calls { Field }
-import ../rules/ledger { Fix, Remedy }
+import ../rules/fixes { Fix, Remedy }
 import ../rules/rewrites
 import ../session
 import ./clipboard

@@ -1,0 +1,170 @@
+// What the ledger's entries have to say. Only claims use this, so it's never run.
+import ./calls { Field }
+import ./fates { Fate }
+import ./fidelity
+import ./fixes { Fix, fix_for, unfixed_fields }
+import ./footnotes { RefName }
+import ./ledger { Entry, Part, is_repeated, paired_fate, parts_for }
+import ./pairings { Pairing }
+import ./plan { Plan }
+import ./rewrites { Rewrite }
+
+// The value that its pairing goes by.
+pub spec fn paired_value(entry: Entry) -> Text { entry.became() else entry.field.value }
+
+// An editor dropped its field or that very value, or approved a rewrite that leaves nothing of it.
+pub spec fn is_told_to_drop(entry: Entry, call: Int, plan: Plan, fixes: [Fix]) -> Bool {
+  field = entry.field
+  plan.pairings.has(:drop(field.name))
+    or fixes.has(Fix { call, field, remedy: :drop })
+    or (entry.became() == ""
+      and plan.pairing_for(field.name) is some(pairing)
+      and entry.rewriting == rewrites.apply_first(plan.rewrites_of(pairing), field.value))
+}
+
+// Its field is dropped, but it's listed for a footnote. `follows_drop` says when that happens.
+spec fn is_spared(entry: Entry, pairing: Pairing) -> Bool {
+  pairing is :drop(_) and entry.fate is :listed(:reused_footnote(_), []) and entry.rewriting is none
+}
+
+pub spec fn is_dropped_unless_needed(entry: Entry, reuses: [RefName]) -> Bool {
+  match entry.fate {
+    :dropped => every name: Text { not footnotes.is_needed(entry.field.value, name, reuses) }
+    :listed(:reused_footnote(name), []) => footnotes.is_needed(entry.field.value, name, reuses)
+    else => false
+  }
+}
+
+// A dropped field's value is listed just when it defines a footnote that's reused outside it.
+pub spec fn follows_drop(
+  entry: Entry,
+  call: Int,
+  plan: Plan,
+  fixes: [Fix],
+  reuses: [RefName],
+) -> Bool {
+  fix_for(fixes, call, entry.field) is not none
+    or plan.pairing_for(entry.field.name) is not some(:drop(_))
+    or is_dropped_unless_needed(entry, reuses)
+}
+
+pub spec fn follows_pairing(entry: Entry, pairing: Pairing) -> Bool {
+  if entry.became() == "" { return entry.fate is :dropped }
+  is_spared(entry, pairing) or pairing.is_followed_by(paired_value(entry), entry.fate)
+}
+
+// A value that a rewrite changed or dropped has lost and repeated none of its footnotes.
+pub spec fn keeps_footnotes(entry: Entry) -> Bool {
+  if entry.became() is some(became) { footnotes.has_footnotes_of(entry.field.value, became) }
+}
+
+pub spec fn follows_plan(entry: Entry, call: Int, plan: Plan, fixes: [Fix]) -> Bool {
+  if fix_for(fixes, call, entry.field) is not none { return true }
+  pairing = plan.pairing_for(entry.field.name) else return entry.fate is :listed(:unpaired, _)
+  follows_pairing(entry, pairing)
+}
+
+spec fn can_be_written(writes: [Field], kept_fields: [Text]) -> Bool {
+  not writes.is_empty() and every write in writes {
+    kept_fields.has(write.name) and calls.is_writable(write.value)
+  }
+}
+
+// An editor's decision outranks any pairing. What's placed goes just there, in just those words.
+pub spec fn follows_fix(entry: Entry, call: Int, fixes: [Fix], kept_fields: [Text]) -> Bool {
+  fix = fix_for(fixes, call, entry.field) else return true
+  entry.rewriting is none and match fix.remedy {
+    :drop => entry.fate is :dropped
+    :place(writes) if can_be_written(writes, kept_fields) => entry.fate == :carried(writes)
+    :place(writes) => entry.fate is :listed(_, headed) and headed == writes
+  }
+}
+
+pub spec fn is_vetted(fate: Fate, proposed: Fate, kept_fields: [Text]) -> Bool {
+  if proposed is :carried(writes) and not can_be_written(writes, kept_fields) {
+    fate is :listed(_, headed) and headed == writes
+  } else {
+    fate == proposed
+  }
+}
+
+// What the pairing makes of the value is carried, unless it can't be written, or the value's field
+// is filled in again with another.
+pub spec fn is_paired_by(
+  entry: Entry,
+  unfixed: [Field],
+  pairing: Pairing,
+  kept_fields: [Text],
+) -> Bool {
+  (name, value) = (entry.field.name, entry.field.value)
+  if not pairing.targets().is_empty()
+      and any other in unfixed { other.name == name and other.value != value } {
+    return entry.fate is :listed(:repeated, headed)
+      and every field in headed { field.value == value }
+  }
+
+  made = pairing.fate_of(value, unfixed)
+  fidelity.is_made_by(pairing, value, unfixed, made) and is_vetted(entry.fate, made, kept_fields)
+}
+
+// The value goes through its pairing as if the article had what the rewrites make of `parts`. If it
+// can't, it's listed in the article's own words.
+pub spec fn is_rewritten_among(
+  fate: Fate,
+  own: Part,
+  parts: [Part],
+  pairing: Pairing,
+  kept_fields: [Text],
+) -> Bool {
+  if own.effect == :emptied { return fate is :dropped }
+  left = parts.filter(part => part.effect != :emptied)
+  if (every part in left { part.obstacle(pairing) is none })
+      and paired_fate(own.rewritten(), left.map(part => part.rewritten()), pairing, kept_fields)
+        is :carried(writes) {
+    return fate == :carried(writes)
+  }
+
+  fate is :listed(_, headed)
+    and (pairing is :join(_, _, _, _) or every field in headed { field.value == own.field.value })
+}
+
+// Unless a rewrite does something to one of the pairing's values, it's as if there were none.
+pub spec fn is_entered_by(
+  entry: Entry,
+  unfixed: [Field],
+  pairing: Pairing,
+  list: [Rewrite],
+  kept_fields: [Text],
+) -> Bool {
+  if is_spared(entry, pairing) { return true }
+  if list.is_empty() or is_repeated(entry.field, unfixed) {
+    return entry.rewriting is none and is_paired_by(entry, unfixed, pairing, kept_fields)
+  }
+
+  parts = parts_for(pairing, unfixed, list)
+  own = Part { field: entry.field, effect: entry.rewriting?.effect else :unchanged }
+  entry.rewriting == rewrites.apply_first(list, entry.field.value)
+    and if every part in parts { part.effect == :unchanged } {
+      is_paired_by(entry, unfixed, pairing, kept_fields)
+    } else {
+      is_rewritten_among(entry.fate, own, parts, pairing, kept_fields)
+    }
+}
+
+// `fields` are all of the call's.
+pub spec fn has_paired_value(
+  entry: Entry,
+  fields: [Field],
+  call: Int,
+  plan: Plan,
+  fixes: [Fix],
+  kept_fields: [Text],
+) -> Bool {
+  if fix_for(fixes, call, entry.field) is not none { return true }
+  pairing = plan.pairing_for(entry.field.name) else return entry.headed().is_empty()
+  unfixed = unfixed_fields(fields, call, fixes)
+  is_entered_by(entry, unfixed, pairing, plan.rewrites_of(pairing), kept_fields)
+    and if entry.fate is :carried(writes) {
+      fidelity.keeps_words(pairing, paired_value(entry), writes)
+    }
+}
