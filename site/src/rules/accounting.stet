@@ -22,20 +22,7 @@ pub spec fn is_told_to_drop(entry: Entry, call: Int, plan: Plan, fixes: [Fix]) -
       and entry.rewriting == rewrites.apply_first(plan.rewrites_of(pairing), field.value))
 }
 
-// Its field is dropped, but it's listed for a footnote. `follows_drop` says when that happens.
-spec fn is_spared(entry: Entry, pairing: Pairing) -> Bool {
-  pairing is :drop(_) and entry.fate is :listed(:reused_footnote(_), []) and entry.rewriting is none
-}
-
-pub spec fn is_dropped_unless_needed(entry: Entry, reuses: [RefName]) -> Bool {
-  match entry.fate {
-    :dropped => every name: Text { not footnotes.is_needed(entry.field.value, name, reuses) }
-    :listed(:reused_footnote(name), []) => footnotes.is_needed(entry.field.value, name, reuses)
-    else => false
-  }
-}
-
-// A dropped field's value is listed just when it defines a footnote that's reused outside it.
+// A dropped field's value goes unless its footnote is needed, or it was dealt with by hand.
 pub spec fn follows_drop(
   entry: Entry,
   call: Int,
@@ -45,12 +32,12 @@ pub spec fn follows_drop(
 ) -> Bool {
   fix_for(fixes, call, entry.field) is not none
     or plan.pairing_for(entry.field.name) is not some(:drop(_))
-    or is_dropped_unless_needed(entry, reuses)
+    or fidelity.is_dropped_unless_needed(entry.field.value, reuses, entry.fate)
 }
 
 pub spec fn follows_pairing(entry: Entry, pairing: Pairing) -> Bool {
   if entry.became() == "" { return entry.fate is :dropped }
-  is_spared(entry, pairing) or pairing.is_followed_by(paired_value(entry), entry.fate)
+  pairing.is_followed_by(paired_value(entry), entry.fate)
 }
 
 // A value that a rewrite changed or dropped has lost and repeated none of its footnotes.
@@ -95,6 +82,7 @@ pub spec fn is_paired_by(
   unfixed: [Field],
   pairing: Pairing,
   kept_fields: [Text],
+  reuses: [RefName],
 ) -> Bool {
   (name, value) = (entry.field.name, entry.field.value)
   if not pairing.targets().is_empty()
@@ -103,7 +91,7 @@ pub spec fn is_paired_by(
       and every field in headed { field.value == value }
   }
 
-  made = pairing.fate_of(value, unfixed)
+  made = pairing.fate_of(value, unfixed, reuses)
   fidelity.is_made_by(pairing, value, unfixed, made) and is_vetted(entry.fate, made, kept_fields)
 }
 
@@ -119,7 +107,7 @@ pub spec fn is_rewritten_among(
   if own.effect == :emptied { return fate is :dropped }
   left = parts.filter(part => part.effect != :emptied)
   if (every part in left { part.obstacle(pairing) is none })
-      and paired_fate(own.rewritten(), left.map(part => part.rewritten()), pairing, kept_fields)
+      and paired_fate(own.rewritten(), left.map(part => part.rewritten()), pairing, kept_fields, [])
         is :carried(writes) {
     return fate == :carried(writes)
   }
@@ -135,17 +123,17 @@ pub spec fn is_entered_by(
   pairing: Pairing,
   list: [Rewrite],
   kept_fields: [Text],
+  reuses: [RefName],
 ) -> Bool {
-  if is_spared(entry, pairing) { return true }
   if list.is_empty() or is_repeated(entry.field, unfixed) {
-    return entry.rewriting is none and is_paired_by(entry, unfixed, pairing, kept_fields)
+    return entry.rewriting is none and is_paired_by(entry, unfixed, pairing, kept_fields, reuses)
   }
 
   parts = parts_for(pairing, unfixed, list)
   own = Part { field: entry.field, effect: entry.rewriting?.effect else :unchanged }
   entry.rewriting == rewrites.apply_first(list, entry.field.value)
     and if every part in parts { part.effect == :unchanged } {
-      is_paired_by(entry, unfixed, pairing, kept_fields)
+      is_paired_by(entry, unfixed, pairing, kept_fields, reuses)
     } else {
       is_rewritten_among(entry.fate, own, parts, pairing, kept_fields)
     }
@@ -159,11 +147,12 @@ pub spec fn has_paired_value(
   plan: Plan,
   fixes: [Fix],
   kept_fields: [Text],
+  reuses: [RefName],
 ) -> Bool {
   if fix_for(fixes, call, entry.field) is not none { return true }
   pairing = plan.pairing_for(entry.field.name) else return entry.headed().is_empty()
   unfixed = unfixed_fields(fields, call, fixes)
-  is_entered_by(entry, unfixed, pairing, plan.rewrites_of(pairing), kept_fields)
+  is_entered_by(entry, unfixed, pairing, plan.rewrites_of(pairing), kept_fields, reuses)
     and if entry.fate is :carried(writes) {
       fidelity.keeps_words(pairing, paired_value(entry), writes)
     }

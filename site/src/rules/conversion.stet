@@ -141,9 +141,10 @@ spec fn has_paired_values(
   plan: Plan,
   fixes: [Fix],
   kept: Template,
+  reuses: [RefName],
 ) -> Bool {
   every entry in replacement.entries {
-    accounting.has_paired_value(entry, call.fields, index, plan, fixes, kept.fields)
+    accounting.has_paired_value(entry, call.fields, index, plan, fixes, kept.fields, reuses)
   }
 }
 
@@ -222,7 +223,7 @@ fn replace_call(
   claim is_accounted_for(result, call, index, plan, fixes)
   claim every entry in result.entries { accounting.follows_plan(entry, index, plan, fixes) }
   claim every entry in result.entries { accounting.follows_fix(entry, index, fixes, kept.fields) }
-  claim has_paired_values(result, call, index, plan, fixes, kept)
+  claim has_paired_values(result, call, index, plan, fixes, kept, reuses)
   claim every entry in result.entries { accounting.keeps_footnotes(entry) }
   claim every entry in result.entries { accounting.follows_drop(entry, index, plan, fixes, reuses) }
   claim invents_nothing(result, kept)
@@ -293,7 +294,7 @@ pub fn convert(
   // What's written there is what the pairing makes of it, or of what its entry says a rewrite made
   // of it, and has lost none of those words.
   claim every i, replacement in result.replacements {
-    has_paired_values(replacement, reading.calls[i], i, plan, fixes, kept)
+    has_paired_values(replacement, reading.calls[i], i, plan, fixes, kept, reuses)
   }
 
   // A rewrite never loses or repeats a footnote.
@@ -368,12 +369,12 @@ pub fn convert(
 
     replacement = replace_call(call, i, plan, fixes, kept, reuses)
     replacements.push(replacement)
-    prove has_paired_values(replacements[i], reading.calls[i], i, plan, fixes, kept)
+    prove has_paired_values(replacements[i], reading.calls[i], i, plan, fixes, kept, reuses)
     prove every k, done in replacements {
-      has_paired_values(done, reading.calls[k], k, plan, fixes, kept)
+      has_paired_values(done, reading.calls[k], k, plan, fixes, kept, reuses)
     } by {
       if k == i {
-        paired_at_same_place(replacements, reading.calls, i, k, plan, fixes, kept)
+        paired_at_same_place(replacements, reading.calls, i, k, plan, fixes, kept, reuses)
       }
     }
   }

@@ -1,7 +1,7 @@
-// What a conversion, a split or a join has to write. Only claims use this, so it's never run.
+// What each kind of pairing has to make of a value. Only claims use this, so it's never run.
 import ./calls { Field }
 import ./fates { Fate }
-import ./footnotes { cut_footnotes }
+import ./footnotes { RefName, cut_footnotes, is_needed }
 import ./pairings { Pairing }
 import ./patterns { Pattern }
 import ./separators
@@ -98,6 +98,15 @@ pub spec fn is_joined(
     and write.value.bytes == (if writes_template(pattern) { whole.trim() } else { whole })
     and (fate is :carried(_))
       == ((is_complete or not needs_all) and are_read_in_place(parts, pattern))
+}
+
+// A dropped field's value is listed just when it defines a footnote that's reused outside it.
+pub spec fn is_dropped_unless_needed(value: Str, reuses: [RefName], fate: Fate) -> Bool {
+  match fate {
+    :dropped => every name: Text { not is_needed(value, name, reuses) }
+    :listed(:reused_footnote(name), []) => is_needed(value, name, reuses)
+    else => false
+  }
 }
 
 // Whether this is exactly what the pairing makes of the value. `fields` are all of the call's.

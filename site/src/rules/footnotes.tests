@@ -14,13 +14,13 @@ fn expect_footnote(call: Str, is_footnote: Bool) {
   expect written(split_in_two("A,{call} B", commas))
     == if is_footnote { ["a=A{call}", "b=B"] } else { ["a=A", "b={call} B"] }
   whole = Field { name: "from", value: "\{\{coord|1|2}}{call}" }
-  expect written(ledger.paired_fate(whole, [], :split("from", ["a", "b"], coord), ["a", "b"]))
+  expect written(ledger.paired_fate(whole, [], :split("from", ["a", "b"], coord), ["a", "b"], []))
     == if is_footnote { ["a=1", "b=2{call}"] } else { [] }
   expect written(join(["1{call}", "2"], coord))
     == if is_footnote { ["to=\{\{coord|1|2}}{call}"] } else { ["to=\{\{coord|1{call}|2}}"] }
   expect written(join(["A{call}", "B"], commas)) == ["to=A{call}, B"]
   expect (join([call, "2"], coord) is :listed(:missing_part("0"), _)) == is_footnote
-  expect written(in_meters.fate_of("100{call}", []))
+  expect written(in_meters.fate_of("100{call}", [], []))
     == if is_footnote { ["m=30.5{call}"] } else { [] }
 }
 
@@ -47,8 +47,8 @@ test "each footnote template is one under any spelling of its name, and no other
 }
 
 test "a footnote template follows a converted figure" {
-  expect written(in_meters.fate_of(`100{{sfn|A|1}}`, [])) == [`m=30.5{{sfn|A|1}}`]
-  expect in_meters.fate_of(`100{{sfnx|A|1}}`, []) is :listed(:unconvertible(:not_a_measure), _)
+  expect written(in_meters.fate_of(`100{{sfn|A|1}}`, [], [])) == [`m=30.5{{sfn|A|1}}`]
+  expect in_meters.fate_of(`100{{sfnx|A|1}}`, [], []) is :listed(:unconvertible(:not_a_measure), _)
 }
 
 expect cut_footnotes("9 ft <ref>a</ref><!-- b -->") == ("9 ft", " <ref>a</ref><!-- b -->")

@@ -9,15 +9,16 @@ import ./patterns { Pattern }
 
 pub fn join(values: [Text], pattern: Pattern, needs_all: Bool = true) -> Fate {
   fields = List.filled_by(values.size, i => Field { name: "{i}", value: values[i] })
-  Pairing.join(fields.map(field => field.name), "to", pattern, needs_all).fate_of(values[0], fields)
+  Pairing.join(fields.map(field => field.name), "to", pattern, needs_all)
+    .fate_of(values[0], fields, [])
 }
 
 test "a join follows its own order, and only skips an empty part if it may" {
   fields = [Field { name: "b", value: "2" }, Field { name: "a", value: "1" }]
   strict = Pairing.join(["a", "b"], "to", coord, true)
-  expect written(strict.fate_of("2", fields)) == [`to={{coord|1|2}}`]
-  expect strict.fate_of("2", fields[..1]) is :listed(:missing_part("a"), _)
-  expect written(Pairing.join(["a", "b"], "to", commas, false).fate_of("2", fields[..1]))
+  expect written(strict.fate_of("2", fields, [])) == [`to={{coord|1|2}}`]
+  expect strict.fate_of("2", fields[..1], []) is :listed(:missing_part("a"), _)
+  expect written(Pairing.join(["a", "b"], "to", commas, false).fate_of("2", fields[..1], []))
     == ["to=2"]
 }
 
@@ -28,8 +29,8 @@ test "a part that's missing from a join into a template leaves its place empty" 
     Field { name: "m", value: "3" },
     Field { name: "ns", value: "N" },
   )
-  expect written(pairing.fate_of("3", [d, m, ns])) == [`to={{coord|54|3||N}}`]
-  expect written(pairing.fate_of("3", [m])) == [`to={{coord||3||}}`]
+  expect written(pairing.fate_of("3", [d, m, ns], [])) == [`to={{coord|54|3||N}}`]
+  expect written(pairing.fate_of("3", [m], [])) == [`to={{coord||3||}}`]
 }
 
 test "a table isn't joined into a template, which could take its last brace for one of its own" {
@@ -75,7 +76,7 @@ fn join_fillings(fillings: [Filling], pattern: Pattern, needs_all: Bool) -> Fate
   fields = List
     .filled_by(fillings.size, i => i)
     .filter_map(i => Field { name: "{i}", value: try fillings[i].value })
-  Pairing.join(sources, "to", pattern, needs_all).fate_of(fields.first()?.value else "", fields)
+  Pairing.join(sources, "to", pattern, needs_all).fate_of(fields.first()?.value else "", fields, [])
 }
 
 test "a template finds each joined part in its own place, whichever others are missing" (

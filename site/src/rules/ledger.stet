@@ -36,7 +36,7 @@ pub fn account(
   claim result.map(entry => entry.field) == fields
   claim every entry in result { accounting.follows_plan(entry, call, plan, fixes) }
   claim every entry in result {
-    accounting.has_paired_value(entry, fields, call, plan, fixes, kept_fields)
+    accounting.has_paired_value(entry, fields, call, plan, fixes, kept_fields, reuses)
   }
 
   claim every entry in result { accounting.follows_fix(entry, call, fixes, kept_fields) }
@@ -86,8 +86,11 @@ pub fn paired_entry(
   claim result.field == field
     and accounting.follows_pairing(result, pairing)
     and accounting.keeps_footnotes(result)
-  claim accounting.is_entered_by(result, unfixed, pairing, list, kept_fields)
-  claim if pairing is :drop(_) { accounting.is_dropped_unless_needed(result, reuses) }
+  claim accounting.is_entered_by(result, unfixed, pairing, list, kept_fields, reuses)
+  claim if pairing is :drop(_) {
+    fidelity.is_dropped_unless_needed(field.value, reuses, result.fate)
+  }
+
   claim if result.fate is :dropped {
     pairing is :drop(_)
       or (result.became() == "" and result.rewriting == rewrites.apply_first(list, field.value))
@@ -99,10 +102,6 @@ pub fn paired_entry(
       and every write in writes { kept_fields.has(write.name) }
   }
 
-  if pairing is :drop(_) and footnotes.first_needed(field.value, reuses) is some(name) {
-    return Entry { field, fate: :listed(:reused_footnote(name), []) }
-  }
-
   rewriting = rewriting_of(field, unfixed, list)
   if not list.is_empty() and not is_repeated(field, unfixed) {
     parts = parts_for(pairing, unfixed, list)
@@ -112,7 +111,7 @@ pub fn paired_entry(
     }
   }
 
-  Entry { field, fate: paired_fate(field, unfixed, pairing, kept_fields), rewriting }
+  Entry { field, fate: paired_fate(field, unfixed, pairing, kept_fields, reuses), rewriting }
 }
 
 // A value that's written to a field which the kept template lacks would never be shown.
@@ -136,9 +135,21 @@ pub fn is_repeated(field: Field, fields: [Field]) -> Bool {
 }
 
 // `unfixed` has the call's values that nobody has dealt with by hand.
-pub fn paired_fate(field: Field, unfixed: [Field], pairing: Pairing, kept_fields: [Text]) -> Fate {
+pub fn paired_fate(
+  field: Field,
+  unfixed: [Field],
+  pairing: Pairing,
+  kept_fields: [Text],
+  reuses: [RefName],
+) -> Fate {
   claim pairing.is_followed_by(field.value, result)
-  claim accounting.is_paired_by(Entry { field, fate: result }, unfixed, pairing, kept_fields)
+  claim accounting.is_paired_by(
+    Entry { field, fate: result },
+    unfixed,
+    pairing,
+    kept_fields,
+    reuses,
+  )
   claim if result is :carried(writes) and unfixed.has(field) and pairing.covers(field.name) {
     fidelity.keeps_words(pairing, field.value, writes)
   }
@@ -152,7 +163,7 @@ pub fn paired_fate(field: Field, unfixed: [Field], pairing: Pairing, kept_fields
     return :listed(:repeated, headed_for(pairing.targets(), field.value))
   }
 
-  made = pairing.fate_of(field.value, unfixed)
+  made = pairing.fate_of(field.value, unfixed, reuses)
   proof fidelity.made_keeps_words(pairing, field, unfixed, made)
   vetted(made, kept_fields)
 }
@@ -191,7 +202,7 @@ pub fn Part.obstacle(self, pairing: Pairing) -> Reason? {
 // Where a listed value is headed, in the article's own words.
 fn headed_unchanged(field: Field, parts: [Part], pairing: Pairing) -> List<Field> {
   if pairing is :join(_, _, _, _) {
-    return pairing.fate_of(field.value, parts.map(part => part.field)).headed()
+    return pairing.fate_of(field.value, parts.map(part => part.field), []).headed()
   }
 
   headed_for(pairing.targets(), field.value)
@@ -218,7 +229,7 @@ fn rewritten_fate(own: Part, parts: [Part], pairing: Pairing, kept_fields: [Text
     return :listed(reason, headed_unchanged(own.field, left, pairing))
   }
 
-  fate = paired_fate(own.rewritten(), left.map(part => part.rewritten()), pairing, kept_fields)
+  fate = paired_fate(own.rewritten(), left.map(part => part.rewritten()), pairing, kept_fields, [])
   :listed(reason, _) = fate else return fate
   :listed(reason, headed_unchanged(own.field, left, pairing))
 }

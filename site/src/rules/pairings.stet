@@ -3,7 +3,7 @@ import json { Json }
 import ./calls { Field }
 import ./fates { Fate }
 import ./fidelity
-import ./footnotes { cut_footnotes }
+import ./footnotes { RefName, cut_footnotes, first_needed }
 import ./joins { join_values }
 import ./patterns { Pattern }
 import ./splits { split_value }
@@ -60,6 +60,15 @@ fn convert_value(value: Str, target: Str, conversion: Conversion) -> Fate {
   :carried([Field { name: target, value: converted + footnotes }])
 }
 
+// Dropping a footnote's definition would break each reuse of it.
+fn drop_value(value: Str, reuses: [RefName]) -> Fate {
+  if first_needed(value, reuses) is some(name) {
+    :listed(:reused_footnote(name), [])
+  } else {
+    :dropped
+  }
+}
+
 // A value is headed for each of its pairing's targets, even if it needs repair. A plain carry
 // doesn't change it.
 pub spec fn Pairing.is_followed_by(self, value: Str, fate: Fate) -> Bool {
@@ -69,16 +78,22 @@ pub spec fn Pairing.is_followed_by(self, value: Str, fate: Fate) -> Bool {
     :convert(_, target, _) | :join(_, target, _, _) => headed.size == 1 and headed[0].name == target
     :split(_, targets, _) => headed.size == targets.size
       and every i, target in targets { headed[i].name == target }
-    :drop(_) => fate is :dropped
+    :drop(_) => fate is :dropped | :listed(:reused_footnote(_), [])
     :by_hand(_) => fate is :listed(_, _)
   }
 }
 
-// `fields` are all of the call's, in which a join finds its other parts.
-pub fn Pairing.fate_of(self, value: Str, fields: [Field]) -> Fate {
+// `fields` are all of the call's, in which a join finds its other parts. `reuses` are the article's
+// reuses of named footnotes, which a drop mustn't break.
+pub fn Pairing.fate_of(self, value: Str, fields: [Field], reuses: [RefName]) -> Fate {
   claim @is_followed_by(value, result)
   claim fidelity.is_made_by(self, value, fields, result)
-  claim (result is :dropped) == (self is :drop(_))
+  claim if self is :drop(_) {
+    fidelity.is_dropped_unless_needed(value, reuses, result)
+  } else {
+    result is not :dropped
+  }
+
   claim if result is :carried(writes) { not writes.is_empty() }
   claim if self is :carry(_, target) {
     result is :carried([write]) and write.name == target and write.value == value
@@ -90,7 +105,7 @@ pub fn Pairing.fate_of(self, value: Str, fields: [Field]) -> Fate {
     :split(_, targets, pattern) => split_value(value, targets, pattern)
     :join(sources, target, pattern, needs_all) =>
       join_values(fields, sources, target, pattern, needs_all)
-    :drop(_) => :dropped
+    :drop(_) => drop_value(value, reuses)
     :by_hand(_) => :listed(:left_by_choice, [])
   }
 }

@@ -3,8 +3,8 @@ import ./fixtures { feet_to_meters, usually, written }
 
 test "a converted value keeps its footnotes, and one that can't be converted is listed" {
   pairing = Pairing.convert("ft", "m", feet_to_meters)
-  expect written(pairing.fate_of("100<ref>Survey</ref>", [])) == ["m=30.5<ref>Survey</ref>"]
-  expect pairing.fate_of("deep", []) is :listed(:unconvertible(:not_a_measure), _)
+  expect written(pairing.fate_of("100<ref>Survey</ref>", [], [])) == ["m=30.5<ref>Survey</ref>"]
+  expect pairing.fate_of("deep", [], []) is :listed(:unconvertible(:not_a_measure), _)
 }
 
 test usually {

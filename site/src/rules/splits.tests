@@ -7,11 +7,11 @@ import ./pairings { Pairing }
 import ./patterns { Pattern }
 
 pub fn split_in_two(value: Str, pattern: Pattern) -> Fate {
-  Pairing.split("from", ["a", "b"], pattern).fate_of(value, [])
+  Pairing.split("from", ["a", "b"], pattern).fate_of(value, [], [])
 }
 
 pub fn split_into(count: Int, value: Str, pattern: Pattern) -> Fate {
-  Pairing.split("from", List.filled_by(count, i => "{i}"), pattern).fate_of(value, [])
+  Pairing.split("from", List.filled_by(count, i => "{i}"), pattern).fate_of(value, [], [])
 }
 
 pub fn expect_parts(value: Str, pattern: Pattern, parts: [Text]) {

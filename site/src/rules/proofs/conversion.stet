@@ -10,8 +10,9 @@ proof fn paired_at_same_place(
   plan: Plan,
   fixes: [Fix],
   kept: Template,
+  reuses: [RefName],
 ) {
   require 0 <= i < all.size, i < found.size, k == i
-  require has_paired_values(all[i], found[i], i, plan, fixes, kept)
-  claim has_paired_values(all[k], found[k], k, plan, fixes, kept)
+  require has_paired_values(all[i], found[i], i, plan, fixes, kept, reuses)
+  claim has_paired_values(all[k], found[k], k, plan, fixes, kept, reuses)
 }
