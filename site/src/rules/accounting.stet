@@ -4,10 +4,11 @@ import ./fates { Fate }
 import ./fidelity
 import ./fixes { Fix, fix_for, unfixed_fields }
 import ./footnotes { RefName }
-import ./ledger { Entry, Part, is_repeated, paired_fate, parts_for }
+import ./ledger { Entry }
 import ./pairings { Pairing }
 import ./plan { Plan }
 import ./rewrites { Rewrite }
+import ./rewritten_values { Input, inputs_of }
 
 // The value that its pairing goes by.
 pub spec fn paired_value(entry: Entry) -> Text { entry.became() else entry.field.value }
@@ -51,33 +52,19 @@ pub spec fn follows_plan(entry: Entry, call: Int, plan: Plan, fixes: [Fix]) -> B
   follows_pairing(entry, pairing)
 }
 
-spec fn can_be_written(writes: [Field], kept_fields: [Text]) -> Bool {
-  not writes.is_empty() and every write in writes {
-    kept_fields.has(write.name) and calls.is_writable(write.value)
-  }
-}
-
 // An editor's decision outranks any pairing. What's placed goes just there, in just those words.
 pub spec fn follows_fix(entry: Entry, call: Int, fixes: [Fix], kept_fields: [Text]) -> Bool {
   fix = fix_for(fixes, call, entry.field) else return true
   entry.rewriting is none and match fix.remedy {
     :drop => entry.fate is :dropped
-    :place(writes) if can_be_written(writes, kept_fields) => entry.fate == :carried(writes)
+    :place(writes) if fidelity.can_be_written(writes, kept_fields) => entry.fate == :carried(writes)
     :place(writes) => entry.fate is :listed(_, headed) and headed == writes
-  }
-}
-
-pub spec fn is_vetted(fate: Fate, proposed: Fate, kept_fields: [Text]) -> Bool {
-  if proposed is :carried(writes) and not can_be_written(writes, kept_fields) {
-    fate is :listed(_, headed) and headed == writes
-  } else {
-    fate == proposed
   }
 }
 
 // What the pairing makes of the value is carried, unless it can't be written, or the value's field
 // is filled in again with another.
-pub spec fn is_paired_by(
+spec fn is_paired_by(
   entry: Entry,
   unfixed: [Field],
   pairing: Pairing,
@@ -91,24 +78,27 @@ pub spec fn is_paired_by(
       and every field in headed { field.value == value }
   }
 
-  made = pairing.fate_of(value, unfixed, reuses)
-  fidelity.is_made_by(pairing, value, unfixed, made) and is_vetted(entry.fate, made, kept_fields)
+  fidelity.is_made_and_vetted(pairing, value, unfixed, kept_fields, reuses, entry.fate)
 }
 
-// The value goes through its pairing as if the article had what the rewrites make of `parts`. If it
-// can't, it's listed in the article's own words.
+// The value goes through its pairing as if the article had what the rewrites make of `inputs`. If
+// it can't, it's listed in the article's own words.
 pub spec fn is_rewritten_among(
   fate: Fate,
-  own: Part,
-  parts: [Part],
+  own: Input,
+  inputs: [Input],
   pairing: Pairing,
   kept_fields: [Text],
 ) -> Bool {
-  if own.effect == :emptied { return fate is :dropped }
-  left = parts.filter(part => part.effect != :emptied)
-  if (every part in left { part.obstacle(pairing) is none })
-      and paired_fate(own.rewritten(), left.map(part => part.rewritten()), pairing, kept_fields, [])
-        is :carried(writes) {
+  if own.effect() == :emptied { return fate is :dropped }
+  left = inputs.filter(input => input.effect() != :emptied)
+  if (every input in left { input.obstacle(pairing) is none })
+      and pairing.vetted_fate_of(
+        own.rewritten(),
+        left.map(input => input.rewritten()),
+        kept_fields,
+        [],
+      ) is :carried(writes) {
     return fate == :carried(writes)
   }
 
@@ -125,17 +115,17 @@ pub spec fn is_entered_by(
   kept_fields: [Text],
   reuses: [RefName],
 ) -> Bool {
-  if list.is_empty() or is_repeated(entry.field, unfixed) {
+  if list.is_empty() or entry.field.is_repeated_in(unfixed) {
     return entry.rewriting is none and is_paired_by(entry, unfixed, pairing, kept_fields, reuses)
   }
 
-  parts = parts_for(pairing, unfixed, list)
-  own = Part { field: entry.field, effect: entry.rewriting?.effect else :unchanged }
+  inputs = inputs_of(pairing, unfixed, list)
+  own = Input { field: entry.field, rewriting: entry.rewriting }
   entry.rewriting == rewrites.apply_first(list, entry.field.value)
-    and if every part in parts { part.effect == :unchanged } {
+    and if every input in inputs { input.effect() == :unchanged } {
       is_paired_by(entry, unfixed, pairing, kept_fields, reuses)
     } else {
-      is_rewritten_among(entry.fate, own, parts, pairing, kept_fields)
+      is_rewritten_among(entry.fate, own, inputs, pairing, kept_fields)
     }
 }
 

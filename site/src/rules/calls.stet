@@ -11,6 +11,11 @@ pub data Field { name: Text, value: Text }
 
 pub Field is Json
 
+// Whether a call has this field again, with a different value.
+pub fn Field.is_repeated_in(self, fields: [Field]) -> Bool {
+  fields.any(other => other.name == @name and other.value != @value)
+}
+
 // One part of a call. Its value is empty if it holds nothing but comments. `notes` are the comments
 // that aren't in a filled-in value.
 type Part { field: Field, notes: List<Text> }

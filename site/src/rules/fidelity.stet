@@ -120,6 +120,33 @@ pub spec fn is_made_by(pairing: Pairing, value: Str, fields: [Field], fate: Fate
   }
 }
 
+pub spec fn can_be_written(writes: [Field], kept_fields: [Text]) -> Bool {
+  not writes.is_empty() and every write in writes {
+    kept_fields.has(write.name) and calls.is_writable(write.value)
+  }
+}
+
+pub spec fn is_vetted(fate: Fate, proposed: Fate, kept_fields: [Text]) -> Bool {
+  if proposed is :carried(writes) and not can_be_written(writes, kept_fields) {
+    fate is :listed(_, headed) and headed == writes
+  } else {
+    fate == proposed
+  }
+}
+
+// What the pairing makes of the value is carried, unless it can't be written.
+pub spec fn is_made_and_vetted(
+  pairing: Pairing,
+  value: Str,
+  fields: [Field],
+  kept_fields: [Text],
+  reuses: [RefName],
+  fate: Fate,
+) -> Bool {
+  made = pairing.fate_of(value, fields, reuses)
+  is_made_by(pairing, value, fields, made) and is_vetted(fate, made, kept_fields)
+}
+
 // What's left of a text without its spaces, and without the characters of this pattern. A line
 // break has those of all its spellings.
 pub spec fn gist(text: [u8], pattern: Pattern) -> [u8] {

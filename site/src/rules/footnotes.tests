@@ -2,7 +2,6 @@
 import ./calls { Field }
 import ./fixtures { commas, coord, feet_to_meters, written }
 import ./joins { Frame, join }
-import ./ledger
 import ./pairings { Pairing }
 import ./patterns { Pattern }
 import ./splits { Word, expect_parts, split_in_two, split_into }
@@ -14,7 +13,7 @@ fn expect_footnote(call: Str, is_footnote: Bool) {
   expect written(split_in_two("A,{call} B", commas))
     == if is_footnote { ["a=A{call}", "b=B"] } else { ["a=A", "b={call} B"] }
   whole = Field { name: "from", value: "\{\{coord|1|2}}{call}" }
-  expect written(ledger.paired_fate(whole, [], :split("from", ["a", "b"], coord), ["a", "b"], []))
+  expect written(Pairing.split("from", ["a", "b"], coord).vetted_fate_of(whole, [], ["a", "b"], []))
     == if is_footnote { ["a=1", "b=2{call}"] } else { [] }
   expect written(join(["1{call}", "2"], coord))
     == if is_footnote { ["to=\{\{coord|1|2}}{call}"] } else { ["to=\{\{coord|1{call}|2}}"] }

@@ -1,7 +1,7 @@
 // A pairing says where the values of some retiring fields go.
 import json { Json }
 import ./calls { Field }
-import ./fates { Fate }
+import ./fates { Fate, vetted }
 import ./fidelity
 import ./footnotes { RefName, cut_footnotes, first_needed }
 import ./joins { join_values }
@@ -108,4 +108,31 @@ pub fn Pairing.fate_of(self, value: Str, fields: [Field], reuses: [RefName]) -> 
     :drop(_) => drop_value(value, reuses)
     :by_hand(_) => :listed(:left_by_choice, [])
   }
+}
+
+// As `fate_of`, but what can't be written in the kept template is listed.
+pub fn Pairing.vetted_fate_of(
+  self,
+  field: Field,
+  fields: [Field],
+  kept_fields: [Text],
+  reuses: [RefName],
+) -> Fate {
+  claim @is_followed_by(field.value, result)
+  claim fidelity.is_made_and_vetted(self, field.value, fields, kept_fields, reuses, result)
+  claim if result is :carried(writes)
+      and fields.has(field)
+      and @covers(field.name)
+      and (@targets().is_empty() or not field.is_repeated_in(fields)) {
+    fidelity.keeps_words(self, field.value, writes)
+  }
+
+  claim if result is :dropped { self is :drop(_) }
+  claim if result is :carried(writes) {
+    not writes.is_empty() and every write in writes { kept_fields.has(write.name) }
+  }
+
+  made = @fate_of(field.value, fields, reuses)
+  proof fidelity.made_keeps_words(self, field, fields, made)
+  vetted(made, kept_fields)
 }

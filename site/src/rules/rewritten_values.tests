@@ -1,9 +1,6 @@
-// What becomes of a call's values once rewrites have changed them.
 import ./fixes { Remedy }
 import ./fixtures { commas, coord, fix_of, placed_in, run, to_meters }
-import ./pairings { Pairing }
 import ./plan { Plan }
-import ./rewrites { Rewrite }
 
 const new_fields = "image, depth_m, region, country, coordinates"
 

@@ -2,9 +2,10 @@
 part of fidelity
 
 pub proof fn made_keeps_words(pairing: Pairing, field: Field, fields: [Field], fate: Fate) {
-  require pairing.targets().is_empty()
-    or every other in fields { other.name != field.name or other.value == field.value }
-  claim if fate is :carried(writes) and pairing.covers(field.name) and fields.has(field) {
+  claim if fate is :carried(writes)
+      and pairing.covers(field.name)
+      and fields.has(field)
+      and (pairing.targets().is_empty() or not field.is_repeated_in(fields)) {
     if cut_footnotes(field.value) returns _ and is_made_by(pairing, field.value, fields, fate) {
       keeps_words(pairing, field.value, writes)
     }
@@ -12,6 +13,7 @@ pub proof fn made_keeps_words(pairing: Pairing, field: Field, fields: [Field], f
 
   :carried(writes) = fate else return
   if not pairing.covers(field.name) or not fields.has(field) { return }
+  if not pairing.targets().is_empty() and field.is_repeated_in(fields) { return }
   if not (cut_footnotes(field.value) returns _) { return }
   if not is_made_by(pairing, field.value, fields, fate) { return }
   match pairing {
