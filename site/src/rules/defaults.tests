@@ -1,7 +1,22 @@
 import ./fixtures { fix_of, placed_in, run, summary, to_meters, usual_new_fields, usual_plan }
-import ./plan { Plan }
 import ./report { Converted }
 import ./rewrites { Rewrite }
+
+test fault_in {
+  ""                  => :empty
+  "\u{a0}"            => :empty
+  "<!-- ask -->"      => :only_comment
+  "<!-- a --> <!-- b" => :only_comment
+  "Lake|Loch"         => :spills
+  `Lake}}`            => :spills
+  "[[Lake"            => :spills
+  "Lake<ref>A"        => :spills
+  "Lake<!-- ask"      => :spills
+  "Lake"              => none
+  "Lake<!-- a|b -->"  => none
+  "a=b"               => none
+  `{{abbr|L.|Lake}}`  => none
+}
 
 fn lake_plan() -> Plan {
   var plan = Plan()

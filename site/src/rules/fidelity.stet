@@ -56,8 +56,8 @@ pub spec fn outside(part: Str, pattern: Pattern) -> [u8] {
 }
 
 // In a template, each source has a part in its own place, which is empty if it isn't filled in.
-pub spec fn parts_to_join(fields: [Field], sources: [Text], pattern: Pattern) -> [Field] {
-  if writes_template(pattern) {
+pub spec fn parts_to_join(fields: [Field], sources: [Text], is_template: Bool) -> [Field] {
+  if is_template {
     sources.map(source => fields.first_where(field => field.name == source)
       else Field { name: source, value: "" })
   } else {
@@ -83,7 +83,7 @@ pub spec fn is_joined(
   needs_all: Bool,
   fate: Fate,
 ) -> Bool {
-  parts = parts_to_join(fields, sources, pattern)
+  parts = parts_to_join(fields, sources, writes_template(pattern))
   inner = parts.map(part => inside(part.value, pattern)).join(pattern.between)
   outer = parts.flat_map(part => outside(part.value, pattern))
   is_complete = every source in sources {

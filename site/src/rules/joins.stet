@@ -5,6 +5,8 @@ import ./fidelity
 import ./footnotes { cut_footnotes }
 import ./patterns { Pattern }
 
+part proofs/joins
+
 // One part of a join. `inside` is what's written of its value in the pattern, and `outside` is
 // what's written after the whole pattern.
 data Place { field: Field, inside: Text, outside: Text }
@@ -20,7 +22,9 @@ pub fn join_values(
   claim fidelity.is_joined(fields, sources, pattern, needs_all, result)
 
   is_template = pattern.has_template()
-  places = parts_in_order(fields, sources, is_template).map(part => place_of(part, is_template))
+  parts = parts_in_order(fields, sources, is_template)
+  places = parts.map(part => place_of(part, is_template))
+  proof places_are_the_parts(places, parts, pattern)
   joined: List<Field> = [Field { name: target, value: laid_out(places, pattern, is_template) }]
   if needs_all and first_missing(sources, places) is some(source) {
     return :listed(:missing_part(source), joined)
@@ -35,8 +39,12 @@ pub fn join_values(
 
 // A template knows its parts by their places, so there a missing one can't be skipped.
 fn parts_in_order(fields: [Field], sources: [Text], is_template: Bool) -> List<Field> {
+  claim result == fidelity.parts_to_join(fields, sources, is_template)
+
   var parts = List<Field>()
-  for source in sources {
+  for i, source in sources {
+    invariant parts == fidelity.parts_to_join(fields, sources[..i], is_template)
+
     if fields.first_where(field => field.name == source) is some(field) {
       parts.push(field)
     } else if is_template {
@@ -73,6 +81,11 @@ fn first_missing(sources: [Text], places: [Place]) -> Text? {
 
 // If several parts would be misread, the last of them gives the reason.
 fn last_misreading(places: [Place], pattern: Pattern, is_template: Bool) -> Reason? {
+  claim (result is none) == every index, place in places {
+    not (is_template and place.would_break_template())
+      and not pattern.makes_option_of(index, place.field.value)
+  }
+
   for index, place in reverse places {
     if is_template and place.would_break_template() { return :unwritable }
     if pattern.makes_option_of(index, place.field.value) { return :equals_sign(place.field.name) }

@@ -26,6 +26,8 @@ pub fn Entry.became(self) -> Text? {
   }
 }
 
+// `fields` are the filled-in ones of the article's call at this position. `reuses` has each reuse
+// of a named footnote in the article.
 pub fn account(
   fields: [Field],
   call: Int,
@@ -34,24 +36,36 @@ pub fn account(
   kept_fields: [Text],
   reuses: [RefName],
 ) -> List<Entry> {
+  // Each value has an entry. It's only dropped if an editor said so, and only carried to kept
+  // fields.
   claim result.map(entry => entry.field) == fields
-  claim every entry in result { accounting.follows_plan(entry, call, plan, fixes) }
-  claim every entry in result {
-    accounting.has_paired_value(entry, fields, call, plan, fixes, kept_fields, reuses)
-  }
-
-  claim every entry in result { accounting.follows_fix(entry, call, fixes, kept_fields) }
-  claim every entry in result { accounting.follows_drop(entry, call, plan, fixes, reuses) }
   claim every entry in result {
     if entry.fate is :dropped { accounting.is_told_to_drop(entry, call, plan, fixes) }
   }
 
-  claim every entry in result { accounting.keeps_footnotes(entry) }
   claim every entry in result {
     if entry.fate is :carried(writes) {
       not writes.is_empty() and every write in writes { kept_fields.has(write.name) }
     }
   }
+
+  // A value that was dealt with by hand goes where the editor said.
+  claim every entry in result { accounting.follows_fix(entry, call, fixes, kept_fields) }
+
+  // Any other is headed where its approved pairing says.
+  claim every entry in result { accounting.follows_plan(entry, call, plan, fixes) }
+
+  // What's written there is what the pairing makes of it, or of what its entry says a rewrite made
+  // of it, and has lost none of those words.
+  claim every entry in result {
+    accounting.has_paired_value(entry, fields, call, plan, fixes, kept_fields, reuses)
+  }
+
+  // A rewrite never loses or repeats a footnote.
+  claim every entry in result { accounting.keeps_footnotes(entry) }
+
+  // Dropping a field never takes away the source of a footnote that's used elsewhere.
+  claim every entry in result { accounting.follows_drop(entry, call, plan, fixes, reuses) }
 
   unfixed = unfixed_fields(fields, call, fixes)
   var entries = List<Entry>()

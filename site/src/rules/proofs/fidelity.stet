@@ -50,7 +50,7 @@ proof fn join_keeps_words(
   claim writes[0].value.bytes.contains(cut_footnotes(field.value).1.trim())
 
   (body, footnotes) = cut_footnotes(field.value)
-  parts = parts_to_join(fields, sources, pattern)
+  parts = parts_to_join(fields, sources, writes_template(pattern))
   at = parts.find(field) else return
   insides = parts.map(part => inside(part.value, pattern))
   contains_itself(footnotes)
