@@ -1,6 +1,6 @@
 // A dropped field's value is listed if the article reuses a footnote that it defines.
-import ../views/wording
 import ./fixtures { fix_of, placed_in, run, summary, usual_plan, usually }
+import ./problems
 import ./trials
 
 const cited_owner = "B<ref name=s>Smith 2001</ref>"
@@ -28,7 +28,7 @@ test "the reason names the first of the value's footnotes that's reused" {
   owner = "B<ref name=a>A</ref><ref name=b>B</ref><ref name=c>C</ref>"
   article = run("\{\{Old|owner={owner}}} Deep.<ref name=c/><ref name=b/>", usual_plan())
   expect summary(article) == `{{New}} Deep.<ref name=c/><ref name=b/> ¦ Needs repair owner`
-  expect wording.problem(article.items[0])
+  expect problems.problem(article.items[0])
     == "It defines the footnote “b”, which the article reuses elsewhere."
 }
 

@@ -1,11 +1,11 @@
 // What a join writes, and when it's listed. Where footnotes go is in footnotes.tests.
-import ../views/wording
 import ./calls { Field }
 import ./fates { Fate }
 import ./fixtures { commas, coord, run, usual_plan, written }
 import ./footnotes { cut_footnotes }
 import ./pairings { Pairing }
 import ./patterns { Pattern }
+import ./problems
 
 pub fn join(values: [Text], pattern: Pattern, needs_all: Bool = true) -> Fate {
   fields = List.filled_by(values.size, i => Field { name: "{i}", value: values[i] })
@@ -50,7 +50,7 @@ test "a missing part is the reason for listing a join, and otherwise the last mi
   plan = usual_plan(changes: [:join(["type", "map"], "map", list, true)])
   article = run("\{\{Old|{fields}}}", plan)
   expect article.outcome.text == `{{New}}`
-  expect article.repairs().filter_map(item => wording.problem(item))
+  expect article.repairs().filter_map(item => problems.problem(item))
     == List<Text>.filled(count, reason)
 }
 

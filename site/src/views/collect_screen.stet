@@ -1,69 +1,19 @@
 // The screen on which editors take away the rewritten calls and articles.
 import browser
 import icons { Icon }
-import json { Json }
 import extra/code_view
 import extra/diff_view
 import ../rules/calls { Field }
+import ../rules/handover
+import ../rules/problems
 import ../rules/report { Change, Converted, Status }
 import ../session
 import ./clipboard
 import ./guessed_title { ConfirmTitle, GuessedBadge }
 import ./values { Became, FieldValue }
-import ./wording
-
-// An article in the file for a bot. A stopped one has no text.
-data Handed {
-  title: Text,
-  title_guessed: Bool,
-  status: Text,
-  text: Text?,
-  repairs: List<HandedRepair>,
-  rewritten: List<Change>,
-  defaulted: List<Text>,
-}
-
-data HandedRepair { field: Text, value: Text, problem: Text }
-
-Handed is Json
-HandedRepair is Json
-
-fn hand_over(article: Converted) -> Handed {
-  // A guessed title is never handed over as a known one.
-  claim result.title == article.title and result.title_guessed == not article.is_title_known
-
-  // No new text has a value changed or dropped by a rewrite unless its article reports that.
-  claim result.text is none or every replacement in article.outcome.replacements {
-    every entry in replacement.entries {
-      if entry.became() is some(became) {
-        result.rewritten.has(Change { field: entry.field.name, value: entry.field.value, became })
-      }
-    }
-  }
-
-  // No new text has a default unless its article reports that.
-  claim result.text == article.outcome.text and result.defaulted == article.outcome.defaulted
-
-  repairs = article.repairs().map(item => HandedRepair {
-    field: item.entry.field.name,
-    value: item.entry.field.value,
-    problem: wording.problem(item) else "",
-  })
-
-  Handed {
-    title: article.title,
-    title_guessed: not article.is_title_known,
-    status: article.status().name,
-    text: article.outcome.text,
-    repairs,
-    rewritten: article.changes(),
-    defaulted: article.outcome.defaulted,
-  }
-}
 
 fn download_all() {
-  text = json.encode(session.converted.map(article => hand_over(article)))
-  Files.download(File([text], "rewritten-articles.json"))
+  Files.download(File([handover.as_json(session.converted)], "rewritten-articles.json"))
 }
 
 table tone(status: Status) -> Literal {
@@ -133,7 +83,7 @@ view Stopped(article: Converted) {
   <TitleCheck article={article}/>
   <p class="alert danger">
     if article.is_garbled() {
-      {wording.garbled}
+      {problems.garbled}
     } else {
       "Different values are headed for one field, so this article stays as it is. Settle that under Repair."
     }
@@ -197,7 +147,7 @@ view Problems(article: Converted) {
     for i, item in article.repairs() key i {
       <li>
         <FieldValue field={item.entry.field}/>
-        <span class="muted">{wording.problem(item) else ""}</span>
+        <span class="muted">{problems.problem(item) else ""}</span>
       </li>
     }
   </ul>

@@ -1,6 +1,8 @@
+import json
 import test_tabs { css }
 import ../helpers { decided_example, downloaded, own_merge, saved_merge, tally }
 import ../rules/fixtures { to_meters }
+import ../rules/handover { Handed }
 import ../rules/plan { Plan }
 import ../rules/rewrites { Rewrite }
 

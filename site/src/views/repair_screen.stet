@@ -5,12 +5,12 @@ import extra/data_table
 import ../proposals/drafts { Draft }
 import ../rules/calls { Field }
 import ../rules/fixes { Fix, Remedy }
+import ../rules/repair_list { Repair }
 import ../rules/rewrites
 import ../session
 import ./clipboard
 import ./pairing_dialog { PairingDialog }
 import ./place_dialog { PlaceDialog }
-import ./repair_list { Repair }
 import ./values { FateOf, FieldValue }
 
 data RepairRow { position: Int, title: Text, effect: Text, value: Text, problem: Text }

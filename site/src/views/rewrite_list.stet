@@ -78,7 +78,7 @@ view RewriteBoxes(edit row: RewriteRow, index: Int, tried: [Trial], on.remove) {
     </button>
     fault = @row.rewrite.fault()
     <p class={if fault is none { "muted" } else { "danger" }} role="status">
-      {fault.map(it => wording.refusal(it)) else reach(tried, index)}
+      {fault.map(it => wording.rewrite_refusal(it)) else reach(tried, index)}
     </p>
   </div>
 }

@@ -1,8 +1,8 @@
 // How a field, a value and its fate are drawn, on every screen.
 import ../rules/calls { Field }
+import ../rules/problems
 import ../rules/report { Item }
 import ../rules/trials { Verdict }
-import ./wording
 
 pub view FieldValue(field: Field, is_kept: Bool = false) {
   <div class="field-value">
@@ -20,7 +20,7 @@ pub view FateOf(item: Item) {
     :dropped => if item.entry.rewriting is none { <div class="muted">"Dropped"</div> }
     :listed(_, _) => {}
   }
-  if wording.problem(item) is some(problem) {
+  if problems.problem(item) is some(problem) {
     <div class="problem" class.is-clash={item.clash is not none}>{problem}</div>
   }
 }

@@ -1,10 +1,10 @@
-import ../rules/fates { headed_for }
-import ../rules/fixes { Fix }
-import ../rules/fixtures { commas, feet_to_meters }
-import ../rules/ledger { Entry }
-import ../rules/pairings { Pairing }
-import ../rules/plan { Plan }
-import ../rules/rewrites { Rewrite }
+import ./fates { headed_for }
+import ./fixes { Fix }
+import ./fixtures { commas, feet_to_meters }
+import ./ledger { Entry }
+import ./pairings { Pairing }
+import ./plan { Plan }
+import ./rewrites { Rewrite }
 
 type Kind = carry | convert | split_in_two | split_in_three | join | by_hand
 
@@ -23,7 +23,7 @@ fn offered(fields: [Field], pairing: Pairing, fixes: [Fix], kept: [Text]) -> Lis
   var plan = Plan()
   plan.approve(pairing)
   entry = ledger.account(fields, 0, plan, fixes, kept, [])[0]
-  first_writes(Item { call: 0, entry, clash: none })
+  first_writes(entry)
 }
 
 test "whatever became of a value, the form offers its pairing's fields, and each of its words once" {
@@ -57,6 +57,6 @@ test "a value that's listed after a rewrite is offered once, as the article has 
   var plan = Plan()
   plan.approve(Kind.split_in_two.pairing(), rewrites: [Rewrite { looks_like: "$1 in $2", becomes }])
   entry = ledger.account([field], 0, plan, [], ["x", "y"], [])[0]
-  expect first_writes(Item { call: 0, entry, clash: none })
+  expect first_writes(entry)
     == [Field { name: "x", value: field.value }, Field { name: "y", value: "" }]
 }

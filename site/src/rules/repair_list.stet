@@ -1,7 +1,7 @@
 // The list of what needs hand repair, for the screen and for a talk page.
-import ../rules/merge
-import ../rules/report { Converted, Item }
-import ./wording
+import ./merge
+import ./problems
+import ./report { Converted, Item }
 
 // A repair with no item is for the article's markup as a whole.
 pub data Repair {
@@ -46,11 +46,11 @@ fn repairs_of(article: Converted) -> List<Repair> {
     is_title_known: article.is_title_known,
     is_stopped: article.is_stopped(),
     item: none,
-    problem: wording.garbled,
+    problem: problems.garbled,
   }
 
   var repairs =
-    article.repairs().map(item => Repair { ..whole, item, problem: wording.problem(item) else "" })
+    article.repairs().map(item => Repair { ..whole, item, problem: problems.problem(item) else "" })
   if article.is_garbled() { repairs.push(whole) }
   repairs
 }

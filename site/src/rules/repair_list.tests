@@ -1,6 +1,6 @@
-import ../rules/fixtures { converted, merge_of }
-import ../rules/importing { Page }
-import ../rules/nesting
+import ./fixtures { converted, merge_of }
+import ./importing { Page }
+import ./nesting
 
 table Scrap | text: Str {
   word      | "Bled"
