@@ -89,17 +89,26 @@ view Page() {
   </div>
 }
 
+// What has to be pasted before this step has anything to show.
+live obstacle: Str? = match @step {
+  :paste => none
+  :pair => session.current.obstacle()
+  :repair | :collect => session.current.obstacle() else lack_of_articles()
+}
+
+fn lack_of_articles() -> Str? {
+  if not session.converted.is_empty() { return none }
+  "None of the sample articles uses the retiring template."
+}
+
 view Screen() {
-  if @step == :paste {
-    <PasteScreen on.done={@step = :pair}/>
-  } else if session.current.obstacle() is some(obstacle) {
-    <NotYet reason={obstacle}/>
-  } else if @step != :pair and session.converted.is_empty() {
-    <NotYet reason="None of the sample articles uses the retiring template."/>
+  if @obstacle is some(reason) {
+    <NotYet reason={reason}/>
   } else {
-    <Tally/>
+    if @step != :paste { <Tally/> }
     match @step {
-      :paste | :pair => <PairScreen on.done={@step = :repair}/>
+      :paste => <PasteScreen on.done={@step = :pair}/>
+      :pair => <PairScreen on.done={@step = :repair}/>
       :repair => <RepairScreen/>
       :collect => <CollectScreen/>
     }

@@ -10,6 +10,7 @@ import ../rules/merge { Article }
 import ../rules/report { Sample }
 import ../session
 import ./guessed_title { ConfirmTitle, GuessedBadge }
+import ./single_click { SingleClickButton }
 import ./wording
 
 data ArticleRow { id: Int, title: Text, role: Text, is_title_known: Bool }
@@ -104,13 +105,13 @@ pub view ArticleList() {
           >
             "Edit"
           </button>
-          <button
+          <SingleClickButton
             class="ghost small"
             aria-label="Remove {row.title}"
-            on.click={if event.click_count < 2 { session.remove_article(row.id) }}
+            on.press={session.remove_article(row.id)}
           >
             "Remove"
-          </button>
+          </SingleClickButton>
         }
       }
     </data_table.DataTable>

@@ -7,6 +7,7 @@ import ../rules/calls { Field }
 import ../rules/defaults
 import ../rules/report
 import ../session
+import ./single_click { SingleClickButton }
 import ./wording
 
 data DefaultRow { name: Text, value: Text, reach: Text }
@@ -87,14 +88,13 @@ view DefaultCell(row: DefaultRow, column: Str, on.revise) {
       >
         "Change…"
       </button>
-      // The second click of a double click would remove the default that moves up into this row.
-      <button
+      <SingleClickButton
         class="ghost small"
         aria-label="Remove the default for {row.name}"
-        on.click={if event.click_count < 2 { session.remove_default(row.name) }}
+        on.press={session.remove_default(row.name)}
       >
         "Remove"
-      </button>
+      </SingleClickButton>
     }
   }
 }

@@ -10,6 +10,7 @@ import ./board { Board }
 import ./default_list { DefaultList }
 import ./pairing_dialog { PairingDialog }
 import ./rewrite_list { ApprovedRewrites }
+import ./single_click { SingleClickButton }
 import ./trial_table { TrialTable }
 
 var chosen_field: Text? = none
@@ -120,23 +121,17 @@ view Detail(line: Line) {
 view Decisions(row: Row) {
   var editing: Draft? = none
 
-  // The second click of a double click would land on the next pairing, before anyone had seen it.
-  fn press(click: PointerEvent, pairing: Pairing) {
-    if click.click_count < 2 { decide(pairing) }
-  }
-
-  fn withdraw(click: PointerEvent) {
-    if click.click_count >= 2 { return }
+  fn withdraw() {
     @chosen_field = row.field
     session.withdraw(row.pairing)
   }
 
   <div class="row">
     match row.stage {
-      :proposed => <button class="primary" on.click={press(event, row.pairing)}>
+      :proposed => <SingleClickButton class="primary" on.press={decide(row.pairing)}>
         <Icon name={icons.check}/>"Approve"
-      </button>
-      :approved => <button on.click={withdraw(event)}>"Withdraw approval"</button>
+      </SingleClickButton>
+      :approved => <SingleClickButton on.press={withdraw()}>"Withdraw approval"</SingleClickButton>
       :unmatched => {}
     }
     <button on.click={@editing = Draft(row.field, row.pairing, row.rewrites)}>
@@ -144,12 +139,12 @@ view Decisions(row: Row) {
       if row.pairing.targets().is_empty() { "Pair it…" } else { "Change…" }
     </button>
     if row.stage != :approved {
-      <button class="ghost" on.click={press(event, :by_hand(row.field))}>
+      <SingleClickButton class="ghost" on.press={decide(:by_hand(row.field))}>
         <Icon name={icons.wrench}/>"Leave for repair"
-      </button>
-      <button class="ghost" on.click={press(event, :drop(row.field))}>
+      </SingleClickButton>
+      <SingleClickButton class="ghost" on.press={decide(:drop(row.field))}>
         <Icon name={icons.trash_2}/>"Drop {row.field}"
-      </button>
+      </SingleClickButton>
     }
   </div>
   if @editing is some(edited) {

@@ -11,6 +11,7 @@ import ../session
 import ./clipboard
 import ./pairing_dialog { PairingDialog }
 import ./place_dialog { PlaceDialog }
+import ./single_click { SingleClickButton }
 import ./values { FateOf, FieldValue }
 
 data RepairRow { position: Int, title: Text, effect: Text, value: Text, problem: Text }
@@ -142,14 +143,13 @@ view RepairCell(repair: Repair, row: RepairRow, column: Str, on.place, on.rewrit
       <button class="small" aria-label="Place {row.value} in {row.title}" on.click={on.place()}>
         "Place…"
       </button>
-      // The second click of a double click would drop the value that moves up into this row.
-      <button
+      <SingleClickButton
         class="ghost small"
         aria-label="Drop {row.value} from {row.title}"
-        on.click={if event.click_count < 2 { mend(repair, :drop) }}
+        on.press={mend(repair, :drop)}
       >
         "Drop"
-      </button>
+      </SingleClickButton>
     }
   }
 }
@@ -169,13 +169,13 @@ view Repaired() {
             <span>{article.title}</span>
             <FieldValue field={item.entry.field}/>
             <div><FateOf item={item}/></div>
-            <button
+            <SingleClickButton
               class="ghost small"
               aria-label="Revert {item.entry.field.name} in {article.title}"
-              on.click={if event.click_count < 2 { session.remove_fix(article.id, item) }}
+              on.press={session.remove_fix(article.id, item)}
             >
               "Revert"
-            </button>
+            </SingleClickButton>
           </li>
         }
       }

@@ -1,5 +1,4 @@
-// A double click on a button that goes away does its job once. Those on Approve, Drop, Confirm and
-// a default's Remove are tested with their screens.
+// A double click on Approve, Drop, Confirm or a default's Remove is tested with its screen.
 import test_tabs { BrowserTab, css }
 import ../helpers { usual_merge }
 import ../rules/fixtures { usual_plan }
