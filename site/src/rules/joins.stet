@@ -25,7 +25,7 @@ pub fn join_values(
   parts = parts_in_order(fields, sources, is_template)
   places = parts.map(part => place_of(part, is_template))
   proof places_are_the_parts(places, parts, pattern)
-  joined: List<Field> = [Field { name: target, value: laid_out(places, pattern, is_template) }]
+  joined: List<Field> = [Field { name: target, value: joined_text(places, pattern, is_template) }]
   if needs_all and first_missing(sources, places) is some(source) {
     return :listed(:missing_part(source), joined)
   }
@@ -65,7 +65,7 @@ fn place_of(field: Field, is_template: Bool) -> Place {
   }
 }
 
-fn laid_out(places: [Place], pattern: Pattern, is_template: Bool) -> Text {
+fn joined_text(places: [Place], pattern: Pattern, is_template: Bool) -> Text {
   whole = pattern.before + places.map(place => place.inside).join(pattern.between) + pattern.after
   if not is_template { return whole }
 

@@ -14,7 +14,9 @@ pub fn Pattern.has_template(self) -> Bool {
 // Whether the part in this place has an equals sign that makes it a named option of the pattern's
 // template, as display=title is in {{coord|46|display=title}}.
 pub fn Pattern.makes_option_of(self, index: Int, part: Str) -> Bool {
-  nesting.split(part, "=").size > 1 and leaves_part_unnamed(@before + @between.repeat(index))
+  part.has('=')
+    and nesting.split(part, "=").size > 1
+    and leaves_part_unnamed(@before + @between.repeat(index))
 }
 
 // Whether two braces stay open here. The first of {{{!}} is just a lone one.

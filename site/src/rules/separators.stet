@@ -90,7 +90,7 @@ pub spec fn without_line_breaks(text: [u8]) -> [u8] { text.filter(c => not is_in
 
 // Splits at each separator that isn't inside something. A parenthesis or a tag isn't inside itself,
 // so it can be the separator. `after` is the rest of the value, which may close what `text` opens.
-// The spaces that it has to be between stay with the parts.
+// Any spaces around a sign or a line break stay with the parts.
 pub fn split(text: Str, separator: Separator, after: Str) -> List<Text> {
   claim not result.is_empty()
   claim is_line_break(separator.text) or result.join(separator.text) == text
@@ -98,7 +98,7 @@ pub fn split(text: Str, separator: Separator, after: Str) -> List<Text> {
     without_line_breaks(result.join("")) == without_line_breaks(text)
   }
 
-  // Most values have no separator, and needn't be searched for what could hide one.
+  // A value that has no separator needn't be searched for what could hide one.
   sought = if separator.has_spellings() { "<" } else { separator.text[..] }
   if sought.is_empty() or not text.contains(sought) { return [text] }
 
